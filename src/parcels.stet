@@ -1,0 +1,56 @@
+// The fuel in a pipeline. Volumes are whole liters, so they add up exactly.
+import json { Json }
+
+// `turn` is the batch's place in the order of pumping, so a lower one is further down the line.
+pub data Batch { id: Int, turn: Int, product: Text }
+
+pub type Liters = Int where it >= 1
+
+// An unbroken stretch of one batch. It's in a mixed zone if `mixed_with` names other products,
+// which are kept sorted. A zone counts as part of the batch behind it.
+pub data Parcel is Json { batch: Batch, mixed_with: List<Text> = [], liters: Liters }
+
+pub fn Parcel.is_mixed(self) -> Bool { not @mixed_with.is_empty() }
+
+pub fn Parcel.products(self) -> List<Text> { [copy @batch.product] + @mixed_with }
+
+// Whether the two differ only in their size.
+pub fn Parcel.is_like(self, other: Parcel) -> Bool {
+  @batch == other.batch and @mixed_with == other.mixed_with
+}
+
+pub fn Parcel.sized(self, liters: Liters) -> Parcel {
+  Parcel { batch: @batch, mixed_with: @mixed_with, liters }
+}
+
+// What the parcel becomes once it has mixed with the fuel ahead of it.
+pub fn Parcel.blended_with(self, ahead: Parcel) -> Parcel {
+  var others = (@mixed_with + ahead.products()).filter(product => product != @batch.product)
+  others.sort()
+  others.dedup()
+  Parcel { batch: @batch, mixed_with: others, liters: @liters }
+}
+
+// ## Terms for claims
+// A list of parcels runs in the order that they'd pass a point, so the furthest along is first.
+
+pub spec fn total(parcels: [Parcel]) -> Int { parcels.sum(parcel => parcel.liters) }
+
+pub spec fn liters_of(parcels: [Parcel], batch: Batch) -> Int {
+  parcels.sum(parcel => if parcel.batch == batch { parcel.liters } else { 0 })
+}
+
+pub fn may_lead(ahead: Batch, behind: Batch) -> Bool { ahead.turn < behind.turn or ahead == behind }
+
+pub spec fn in_order(parcels: [Parcel]) -> Bool {
+  every j in 0..parcels.size { every i in 0..j { may_lead(parcels[i].batch, parcels[j].batch) } }
+}
+
+pub spec fn all_lead(ahead: [Parcel], behind: [Parcel]) -> Bool {
+  every a in ahead { every b in behind { may_lead(a.batch, b.batch) } }
+}
+
+// Whether every batch in `parcels` is also in `source`.
+pub spec fn comes_from(parcels: [Parcel], source: [Parcel]) -> Bool {
+  every parcel in parcels { any other in source { other.batch == parcel.batch } }
+}

@@ -1,0 +1,123 @@
+// A section is the pipe that leads to a terminal, from the source or from the terminal before.
+// It's always full, so whatever enters it pushes as much out of its far end.
+import json { Json }
+import ./parcels {
+  Batch, Liters, Parcel, all_lead, comes_from, in_order, liters_of, may_lead, total,
+}
+
+// A mixed zone grows to `mix_liters` as it enters the pipe. It has to fit, since a zone that's
+// still forming is measured from the fuel ahead of it.
+pub data Pipe { terminal: Int, liters: Liters, meters: Int, mix_liters: Liters }
+  where mix_liters <= liters
+
+pub type Section { pub readonly pipe: Pipe, pub readonly parcels: List<Parcel> }
+  claim @parcels.sum(parcel => parcel.liters) == @pipe.liters
+  // allow(slow-guard): a line holds a few hundred parcels at most, and only the server saves one.
+  claim every j in 0..@parcels.size {
+    every i in 0..j { may_lead(@parcels[i].batch, @parcels[j].batch) }
+  }
+
+pub Section is Json
+
+pub fn Section.full_of(pipe: Pipe, batch: Batch) -> Section {
+  Section { pipe, parcels: [Parcel { batch, liters: pipe.liters }] }
+}
+
+// Returns what leaves the far end.
+pub fn Section.push(edit self, inflow: [Parcel]) -> List<Parcel> {
+  proved require in_order(inflow) and all_lead(@parcels, inflow)
+
+  claim @pipe == old @pipe
+  claim total(result) == total(inflow)
+  claim every batch: Batch {
+    liters_of(result, batch) + liters_of(@parcels, batch)
+      == liters_of(old @parcels, batch) + liters_of(inflow, batch)
+  }
+
+  // What leaves is what was furthest along.
+  claim in_order(result) and all_lead(result, @parcels)
+  claim comes_from(result, old @parcels + inflow) and comes_from(@parcels, old @parcels + inflow)
+
+  for at, parcel in inflow {
+    invariant @pipe == old @pipe and total(@parcels) == @pipe.liters + total(inflow[..at])
+    invariant every batch: Batch {
+      liters_of(@parcels, batch) == liters_of(old @parcels, batch) + liters_of(inflow[..at], batch)
+    }
+
+    invariant in_order(@parcels) and all_lead(@parcels, inflow[at..])
+    invariant comes_from(@parcels, old @parcels + inflow)
+
+    enter(edit @parcels, parcel, @pipe.mix_liters)
+  }
+
+  take_front(edit @parcels, inflow.sum(parcel => parcel.liters))
+}
+
+// Whether `after` is `before` with that much of the batch added at the back, and nothing else
+// changed.
+spec fn is_extended(before: [Parcel], after: [Parcel], added: Batch, liters: Int) -> Bool {
+  total(after) == total(before) + liters
+    and (every batch: Batch {
+      liters_of(after, batch) == liters_of(before, batch) + if batch == added { liters } else { 0 }
+    })
+    and before.size <= after.size
+    and every i in 0..after.size {
+      after[i].batch == if i < before.size { before[i].batch } else { added }
+    }
+}
+
+// The first `mix_liters` of a product mix with whatever is ahead of them.
+fn enter(edit queue: List<Parcel>, parcel: Parcel, mix_liters: Liters) {
+  claim is_extended(old queue, queue, parcel.batch, parcel.liters)
+
+  ahead = queue.find_last_where(other => other.batch.product != parcel.batch.product)
+    else return append(edit queue, parcel)
+  to_mix = min(mix_liters - queue[ahead + 1..].sum(other => other.liters), parcel.liters)
+  if to_mix <= 0 { return append(edit queue, parcel) }
+
+  append(edit queue, parcel.sized(to_mix).blended_with(queue[ahead]))
+  if to_mix < parcel.liters { append(edit queue, parcel.sized(parcel.liters - to_mix)) }
+}
+
+fn append(edit queue: List<Parcel>, take parcel: Parcel) {
+  claim is_extended(old queue, queue, parcel.batch, parcel.liters)
+
+  if queue.last() is some(last) and last.is_like(parcel) {
+    queue[queue.size - 1].liters += parcel.liters
+  } else {
+    queue.push(parcel)
+  }
+}
+
+// Removes the first `liters` of the queue, and returns them.
+fn take_front(edit queue: List<Parcel>, liters: Int) -> List<Parcel> {
+  proved require liters >= 0
+
+  claim total(result) == liters and total(queue) == total(old queue) - liters
+  claim every batch: Batch {
+    liters_of(result, batch) + liters_of(queue, batch) == liters_of(old queue, batch)
+  }
+
+  claim if in_order(old queue) {
+    in_order(result) and in_order(queue) and all_lead(result, queue)
+  }
+
+  claim comes_from(result, old queue) and comes_from(queue, old queue)
+
+  var whole = 0, left = liters
+  while left >= queue[whole].liters {
+    invariant 0 <= whole <= queue.size and left >= 0 and left + total(queue[..whole]) == liters
+
+    left -= queue[whole].liters
+    whole += 1
+  }
+
+  var front = copy queue[..whole]
+  queue.remove_range(0, whole)
+  if left > 0 {
+    front.push(queue[0].sized(left))
+    queue[0].liters -= left
+  }
+
+  front
+}

@@ -1,0 +1,55 @@
+const diesel = Batch { id: 1, turn: 1, product: "diesel" }
+const jet = Batch { id: 2, turn: 2, product: "jet" }
+const more_jet = Batch { id: 3, turn: 3, product: "jet" }
+const regular = Batch { id: 4, turn: 4, product: "regular" }
+
+fn diesel_section() -> Section {
+  Section.full_of(Pipe { terminal: 1, liters: 100, meters: 1, mix_liters: 10 }, diesel)
+}
+
+fn clean(batch: Batch, liters: Liters) -> Parcel { Parcel { batch, liters } }
+
+fn mixed(batch: Batch, mixed_with: List<Text>, liters: Liters) -> Parcel {
+  Parcel { batch, mixed_with, liters }
+}
+
+test "a new product pushes the old one out, with a mixed zone between them" {
+  var section = diesel_section()
+  expect section.push([clean(jet, 30)]) == [clean(diesel, 30)]
+  expect section.parcels == [clean(diesel, 70), mixed(jet, ["diesel"], 10), clean(jet, 20)]
+}
+
+test "more than the section holds goes right through it" {
+  var section = diesel_section()
+  expect section.push([clean(jet, 150)])
+    == [clean(diesel, 100), mixed(jet, ["diesel"], 10), clean(jet, 40)]
+  expect section.parcels == [clean(jet, 100)]
+}
+
+test "a zone carries on into the next batch of the same product, and no new one forms" {
+  var section = diesel_section()
+  _ = section.push([clean(jet, 4), clean(more_jet, 16)])
+  expect section.parcels[1..]
+    == [mixed(jet, ["diesel"], 4), mixed(more_jet, ["diesel"], 6), clean(more_jet, 10)]
+}
+
+test "a batch that's shorter than its zone leaves a mixture of three products" {
+  var section = diesel_section()
+  _ = section.push([clean(jet, 4), clean(regular, 10)])
+  expect section.parcels[1..] == [mixed(jet, ["diesel"], 4), mixed(regular, ["diesel", "jet"], 10)]
+}
+
+test "a smaller zone grows as it enters" {
+  var section = diesel_section()
+  _ = section.push([mixed(jet, ["diesel"], 3), clean(jet, 17)])
+  expect section.parcels[1..] == [mixed(jet, ["diesel"], 10), clean(jet, 10)]
+}
+
+test "a saved section that doesn't add up, or is out of order, can't be read" {
+  var section = diesel_section()
+  _ = section.push([clean(jet, 30)])
+  saved = json.encode(section)
+  expect json.try_decode<Section>(saved) == section
+  expect json.try_decode<Section>(saved.replace("70", "71")) is none
+  expect json.try_decode<Section>(saved.replace(`"turn":1`, `"turn":3`)) is none
+}
