@@ -66,7 +66,7 @@ spec fn is_extended(before: [Parcel], after: [Parcel], added: Batch, liters: Int
     }
 }
 
-// The first `mix_liters` of a product mix with whatever is ahead of them.
+// The first `mix_liters` of a product mix with all that's in the fuel just ahead of them.
 fn enter(edit queue: List<Parcel>, parcel: Parcel, mix_liters: Liters) {
   claim is_extended(old queue, queue, parcel.batch, parcel.liters)
 
@@ -75,7 +75,7 @@ fn enter(edit queue: List<Parcel>, parcel: Parcel, mix_liters: Liters) {
   to_mix = min(mix_liters - queue[ahead + 1..].sum(other => other.liters), parcel.liters)
   if to_mix <= 0 { return append(edit queue, parcel) }
 
-  append(edit queue, parcel.sized(to_mix).blended_with(queue[ahead]))
+  append(edit queue, parcel.sized(to_mix).blended_with(queue[queue.size - 1]))
   if to_mix < parcel.liters { append(edit queue, parcel.sized(parcel.liters - to_mix)) }
 }
 

@@ -53,3 +53,9 @@ test "a saved section that doesn't add up, or is out of order, can't be read" {
   expect json.try_decode<Section>(saved.replace("70", "71")) is none
   expect json.try_decode<Section>(saved.replace(`"turn":1`, `"turn":3`)) is none
 }
+
+test "what a zone grows by has all of the zone's products" {
+  var section = diesel_section()
+  _ = section.push([mixed(regular, ["jet"], 3), clean(regular, 7)])
+  expect section.parcels[1..] == [mixed(regular, ["diesel", "jet"], 10)]
+}
