@@ -30,9 +30,11 @@ pub fn Tank.accepts(self, parcel: Parcel) -> Bool {
 // A metered volume that went into a tank, from either a batch's clean product or its mixed zone.
 pub data Draw { tank: Tank, batch: Int, is_mixed: Bool, liters: Liters }
 
-pub fn Draw.names(self, parcel: Parcel) -> Bool {
+fn Draw.names(self, parcel: Parcel) -> Bool {
   parcel.batch.id == @batch and parcel.is_mixed() == @is_mixed
 }
+
+fn Draw.may_take(self, parcel: Parcel) -> Bool { @names(parcel) and @tank.accepts(parcel) }
 
 // What a tank received. Only `draw_from` makes one.
 pub type Receipt { pub readonly tank: Tank, pub readonly parcel: Parcel }
@@ -46,52 +48,51 @@ pub type BadDraw =
   | not_passing(tank: Int, batch: Int, available: Int)
   | not_allowed(tank: Int, batch: Int)
 
-// Returns the fuel that carries on past the terminal, and what the tank received.
-pub fn draw_from(passing: [Parcel], draw: Draw) -> (List<Parcel>, List<Receipt>) {
+// Makes the draws that are at this terminal, in order. Returns the fuel that carries on past it,
+// and what its tanks received.
+pub fn draw_all(passing: [Parcel], terminal: Int, draws: [Draw]) -> (List<Parcel>, List<Receipt>) {
+  claim if succeeds { is_shared_out(passing, terminal, result.0, result.1) }
+
+  var rest = copy passing, receipts = List<Receipt>()
+  for draw in draws {
+    invariant is_shared_out(passing, terminal, rest, receipts)
+
+    if draw.tank.terminal != terminal { continue }
+    (left, taken) = draw_from(rest, draw)
+    rest = left
+    receipts.append(taken)
+  }
+
+  (rest, receipts)
+}
+
+// Each liter that passes either carries on, in its place, or goes to one of the terminal's tanks.
+pub spec fn is_shared_out(passing: [Parcel], terminal: Int, rest: [Parcel], receipts: [Receipt]) -> Bool {
+  (every batch: Batch { liters_of(rest, batch) + received(receipts, batch) == liters_of(passing, batch) })
+    and (if in_order(passing) { in_order(rest) })
+    and (every parcel in rest { is_among(parcel, passing) })
+    and every receipt in receipts { receipt.tank.terminal == terminal and is_among(receipt.parcel, passing) }
+}
+
+pub spec fn is_among(part: Parcel, parcels: [Parcel]) -> Bool {
+  any parcel in parcels { parcel.is_like(part) }
+}
+
+// A draw takes the first liters to pass that it names and that its tank may take.
+fn draw_from(passing: [Parcel], draw: Draw) -> (List<Parcel>, List<Receipt>) {
   // It's refused only if too little passes that the draw names and the tank may take.
   claim fails == (drawable(passing, draw) < draw.liters)
 
-  claim if succeeds {
-    (rest, receipts) = result
-    receipts.sum(receipt => receipt.parcel.liters) == draw.liters
-      and total(rest) == total(passing) - draw.liters
-      and (every batch: Batch {
-        liters_of(rest, batch) + received(receipts, batch) == liters_of(passing, batch)
-      })
-      and every receipt in receipts {
-        receipt.tank == draw.tank
-          and draw.names(receipt.parcel)
-          and any parcel in passing { parcel.is_like(receipt.parcel) }
-      }
-  }
-
-  claim if succeeds {
-    comes_from(result.0, passing) and if in_order(passing) { in_order(result.0) }
-  }
+  claim if succeeds { is_shared_out(passing, draw.tank.terminal, result.0, result.1) }
+  claim if succeeds { draw.is_met_by(result.1, draw.liters) }
 
   var rest = List<Parcel>(), receipts = List<Receipt>(), left: Int = draw.liters
   for at, parcel in passing {
     invariant left == max(draw.liters - drawable(passing[..at], draw), 0)
-    invariant receipts.sum(receipt => receipt.parcel.liters) == draw.liters - left
-    invariant total(rest) == total(passing[..at]) - (draw.liters - left)
-    invariant every batch: Batch {
-      liters_of(rest, batch) + received(receipts, batch) == liters_of(passing[..at], batch)
-    }
+    invariant is_shared_out(passing[..at], draw.tank.terminal, rest, receipts)
+    invariant draw.is_met_by(receipts, draw.liters - left)
 
-    invariant every receipt in receipts {
-      receipt.tank == draw.tank
-        and draw.names(receipt.parcel)
-        and any other in passing { other.is_like(receipt.parcel) }
-    }
-
-    invariant comes_from(rest, passing[..at]) and if in_order(passing) { in_order(rest) }
-
-    taken = if draw.names(parcel) and draw.tank.accepts(parcel) {
-      min(left, parcel.liters)
-    } else {
-      0
-    }
-
+    taken = if draw.may_take(parcel) { min(left, parcel.liters) } else { 0 }
     if taken > 0 {
       receipts.push(Receipt { tank: draw.tank, parcel: parcel.sized(taken) })
     }
@@ -104,12 +105,13 @@ pub fn draw_from(passing: [Parcel], draw: Draw) -> (List<Parcel>, List<Receipt>)
   (rest, receipts)
 }
 
-pub spec fn drawable(passing: [Parcel], draw: Draw) -> Int {
-  passing.sum(parcel => if draw.names(parcel) and draw.tank.accepts(parcel) {
-    parcel.liters
-  } else {
-    0
-  })
+spec fn drawable(passing: [Parcel], draw: Draw) -> Int {
+  passing.sum(parcel => if draw.may_take(parcel) { parcel.liters } else { 0 })
+}
+
+spec fn Draw.is_met_by(self, receipts: [Receipt], liters: Int) -> Bool {
+  receipts.sum(receipt => receipt.parcel.liters) == liters
+    and every receipt in receipts { receipt.tank == @tank and @names(receipt.parcel) }
 }
 
 fn why_refused(passing: [Parcel], draw: Draw) -> BadDraw {

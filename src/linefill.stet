@@ -1,0 +1,182 @@
+// A linefill is what a whole pipeline holds at one moment, and how metered volumes move it.
+import json { Json }
+import ./parcels {
+  Batch, Liters, Parcel, all_lead, comes_from, in_order, liters_of, may_lead, total,
+}
+import ./sections { Pipe, Section }
+import ./tanks { Draw, Receipt, received }
+
+// The sections run from the source to the last terminal, where the line ends.
+pub type Linefill { pub readonly sections: List<Section> }
+  claim @sections.size > 0
+  // Each section keeps its own batches in order, and this keeps them in order between sections.
+  // allow(slow-guard): a line holds a few hundred parcels at most, and only the server saves one.
+  claim every far in 0..@sections.size {
+    every near in 0..far {
+      every a in @sections[far].parcels {
+        every b in @sections[near].parcels { may_lead(a.batch, b.batch) }
+      }
+    }
+  }
+
+pub Linefill is Json { is_saved = true }
+
+// A volume of one batch that enters at the source.
+pub data Injection { batch: Int, product: Text, liters: Liters }
+
+pub type BadBalance = unbalanced(entered: Int, left: Int) | off_the_line
+
+// Returns a line that holds these batches, the furthest along first.
+pub fn Linefill.opening(pipes: [Pipe], batches: [Injection]) -> Linefill {
+  require pipes.size > 0 and batches.size > 0
+  require batches.sum(batch => batch.liters) == pipes.sum(pipe => pipe.liters)
+
+  // Pumping the others in behind the first forms their mixed zones, and pushes its surplus out.
+  first = Batch { id: batches[0].batch, turn: 1, product: batches[0].product }
+  var fill = Linefill { sections: pipes.map(pipe => Section.full_of(pipe, first)) }
+  for injection in batches[1..] { fill = fill.flow(injection, []).fill }
+  fill
+}
+
+// The batch that entered last.
+pub fn Linefill.at_source(self) -> Batch {
+  nearest = @sections[0].parcels
+  nearest[nearest.size - 1].batch
+}
+
+// More of the batch at the source keeps its turn, and any other batch takes the next.
+pub fn Linefill.batch_of(self, injection: Injection) -> Batch {
+  claim result.id == injection.batch
+  claim every section in @sections {
+    every parcel in section.parcels { may_lead(parcel.batch, result) }
+  }
+
+  last = @at_source()
+  if last.id == injection.batch { return last }
+  Batch { id: injection.batch, turn: last.turn + 1, product: injection.product }
+}
+
+// Returns the line after a reading, and what each tank received.
+pub fn Linefill.after(self, injection: Injection, draws: [Draw]) -> (Linefill, List<Receipt>) {
+  // The pipes are the same, so the batches still add up to the same volume.
+  claim if succeeds { same_pipes(result.0.sections, @sections) }
+
+  // No liter of any batch is lost or made up.
+  claim if succeeds {
+    every batch: Batch {
+      held(result.0.sections, batch) + received(result.1, batch)
+        == held(@sections, batch) + if batch == @batch_of(injection) { injection.liters } else { 0 }
+    }
+  }
+
+  claim if succeeds {
+    every receipt in result.1 {
+      any at in 0..@sections.size {
+        was_passing(receipt, at, @sections, result.0.sections, @batch_of(injection))
+      }
+    }
+  }
+
+  drawn = draws.sum(draw => Int(draw.liters))
+  if drawn != injection.liters { fail BadBalance.unbalanced(injection.liters, drawn) }
+
+  Flow { fill, receipts, overrun } = @flow(injection, draws)
+  if not overrun.is_empty() { fail BadBalance.off_the_line }
+  (fill, receipts)
+}
+
+// `overrun` is what reached the end of the line and wasn't drawn.
+type Flow { fill: Linefill, receipts: List<Receipt>, overrun: List<Parcel> }
+
+fn Linefill.flow(self, injection: Injection, draws: [Draw]) -> Flow {
+  claim if succeeds { same_pipes(result.fill.sections, @sections) }
+  claim if succeeds {
+    every batch: Batch {
+      held(result.fill.sections, batch)
+          + received(result.receipts, batch)
+          + liters_of(result.overrun, batch)
+        == held(@sections, batch) + if batch == @batch_of(injection) { injection.liters } else { 0 }
+    }
+  }
+
+  claim if succeeds {
+    every receipt in result.receipts {
+      any at in 0..@sections.size {
+        was_passing(receipt, at, @sections, result.fill.sections, @batch_of(injection))
+      }
+    }
+  }
+
+  spec pumped = @batch_of(injection)
+  var stream: List<Parcel> = [Parcel { batch: @batch_of(injection), liters: injection.liters }]
+  var moved = List<Section>(), receipts = List<Receipt>()
+  for at, before in @sections {
+    invariant same_pipes(moved, @sections[..at])
+    invariant every batch: Batch {
+      held(moved, batch) + received(receipts, batch) + liters_of(stream, batch)
+        == held(@sections[..at], batch) + if batch == pumped { injection.liters } else { 0 }
+    }
+
+    // The stream lies between the sections that have moved and those that are about to.
+    invariant in_order(stream) and every near in 0..at { all_lead(stream, moved[near].parcels) }
+    invariant every far in at..@sections.size {
+      all_lead(@sections[far].parcels, stream)
+        and every near in 0..at { all_lead(@sections[far].parcels, moved[near].parcels) }
+    }
+
+    invariant every far in 0..at {
+      every near in 0..far { all_lead(moved[far].parcels, moved[near].parcels) }
+    }
+
+    invariant every parcel in stream {
+      parcel.batch == pumped or is_within(parcel.batch, @sections, at)
+    }
+
+    invariant every receipt in receipts {
+      any stop in 0..at { was_passing(receipt, stop, @sections, moved, pumped) }
+    }
+
+    var section = copy before
+    passing = section.push(stream)
+    (rest, taken) = tanks.draw_all(passing, section.pipe.terminal, draws)
+    stream = rest
+    receipts.append(taken)
+    moved.push(section)
+  }
+
+  Flow { fill: Linefill { sections: moved }, receipts, overrun: stream }
+}
+
+// ## Terms for claims
+
+spec fn held(line: [Section], batch: Batch) -> Int {
+  line.sum(section => liters_of(section.parcels, batch))
+}
+
+spec fn same_pipes(a: [Section], b: [Section]) -> Bool {
+  a.size == b.size and every at in 0..a.size { a[at].pipe == b[at].pipe }
+}
+
+// Whether some of the batch is in the first `count` sections.
+spec fn is_within(batch: Batch, line: [Section], count: Int) -> Bool {
+  any at in 0..min(count, line.size) {
+    any parcel in line[at].parcels { parcel.batch == batch }
+  }
+}
+
+// The tank is at the end of section `at`. The batch hadn't wholly passed it before the reading, and
+// had reached it by the end, since nothing that's ahead of the batch is still upstream.
+spec fn was_passing(
+  receipt: Receipt,
+  at: Int,
+  before: [Section],
+  after: [Section],
+  pumped: Batch,
+) -> Bool {
+  batch = receipt.parcel.batch
+  0 <= at < before.size
+    and at < after.size
+    and receipt.tank.terminal == before[at].pipe.terminal
+    and (batch == pumped or is_within(batch, before, at + 1))
+    and every parcel in after[at].parcels { may_lead(batch, parcel.batch) }
+}

@@ -1,0 +1,157 @@
+import ./tanks { Tank }
+
+const pipes: List<Pipe> = [
+  Pipe { terminal: 1, liters: 100, meters: 1000, mix_liters: 10 },
+  Pipe { terminal: 2, liters: 200, meters: 4000, mix_liters: 20 },
+]
+
+// From the far end: 220 liters of diesel, then 80 of jet, whose first 10 are mixed.
+fn opened() -> Linefill {
+  Linefill.opening(pipes, [
+    Injection { batch: 1, product: "diesel", liters: 220 },
+    Injection { batch: 2, product: "jet", liters: 80 },
+  ])
+}
+
+fn regular(liters: Liters) -> Injection { Injection { batch: 3, product: "regular", liters } }
+
+fn draw(terminal: Int, batch: Int, product: Text?, liters: Liters) -> Draw {
+  tank = Tank {
+    id: 9,
+    terminal,
+    product,
+    mixtures: [["diesel", "jet", "regular"]],
+    capacity: 1000,
+    level: 0,
+  }
+
+  Draw { tank, batch, is_mixed: product is none, liters }
+}
+
+// Writes each section's parcels, the furthest along first.
+fn sketch(fill: Linefill) -> List<Text> {
+  fill.sections.map(section => {
+    section.parcels.map(parcel => "{parcel.liters} {parcel.products().join("+")}").join(", ")
+  })
+}
+
+test "a line opens with its mixed zones in place" {
+  expect sketch(opened()) == ["20 diesel, 10 jet+diesel, 70 jet", "200 diesel"]
+}
+
+test "what a terminal draws doesn't move the line beyond it" {
+  (fill, _) = opened().after(regular(15), [draw(1, 1, "diesel", 15)])
+  expect sketch(fill)
+    == ["5 diesel, 10 jet+diesel, 70 jet, 10 regular+jet, 5 regular", "200 diesel"]
+}
+
+test "a zone forms again when a terminal takes it out" {
+  (fill, _) = opened().after(regular(60), [draw(1, 2, none, 10), draw(2, 1, "diesel", 50)])
+  expect sketch(fill)[1] == "170 diesel, 20 jet+diesel, 10 jet"
+}
+
+test "when a terminal takes a whole batch, its neighbors mix" {
+  draws = [draw(1, 2, none, 10), draw(1, 2, "jet", 70), draw(2, 1, "diesel", 50)]
+  (fill, _) = opened().after(regular(130), draws)
+  expect sketch(fill)[1] == "170 diesel, 20 regular+diesel+jet, 10 regular"
+}
+
+test "a terminal can't draw a batch that hasn't come, or has gone by" {
+  expect opened().after(regular(30), [draw(1, 2, "jet", 30)]) fails tanks.BadDraw.not_passing(
+    9,
+    2,
+    0,
+  )
+  (fill, _) = opened().after(regular(30), [draw(2, 1, "diesel", 30)])
+  expect fill.after(regular(5), [draw(1, 1, "diesel", 5)]) fails tanks.BadDraw.not_passing(9, 1, 0)
+}
+
+test "as much has to leave as enters" {
+  expect opened().after(regular(5), [draw(2, 1, "diesel", 4)]) fails BadBalance.unbalanced(5, 4)
+  expect opened().after(regular(5), [draw(3, 1, "diesel", 5)]) fails BadBalance.off_the_line
+}
+
+// ## A model that moves one liter at a time
+
+type Fuel = diesel | jet | regular
+type Few = Int where 1 <= it <= 12
+type Stop = Int where 0 <= it <= 2
+
+// `stops` says which terminal draws, for each liter in turn, and starts again when it runs out.
+data Step { new_batch: Fuel?, liters: Few, stops: [Stop; 3] }
+data Liter { batch: Int, product: Text, contains: Set<Text> }
+
+fn model_push(edit pipe: List<Liter>, take liter: Liter, mix_liters: Int) -> Liter {
+  if pipe.last_items(mix_liters).any(other => other.product != liter.product) {
+    liter.contains.add_all(pipe[pipe.size - 1].contains)
+  }
+
+  pipe.push(liter)
+  pipe.remove(0)
+}
+
+// Draws the liter into a tank that's meant for just what it contains.
+fn draw_of(liter: Liter, terminal: Int) -> Draw {
+  tank = Tank {
+    id: 9,
+    terminal,
+    product: liter.product,
+    mixtures: [liter.contains.keys()],
+    capacity: 1,
+    level: 0,
+  }
+
+  Draw { tank, batch: liter.batch, is_mixed: liter.contains.size > 1, liters: 1 }
+}
+
+fn liters_in(parcel: Parcel) -> List<Liter> {
+  contains = Set.of(parcel.products())
+  List.filled(parcel.liters, Liter {
+    batch: parcel.batch.id,
+    product: parcel.batch.product,
+    contains,
+  })
+}
+
+test "a linefill agrees with the model" (steps: List<Step>) {
+  small: List<Pipe> = [
+    Pipe { terminal: 0, liters: 6, meters: 1, mix_liters: 2 },
+    Pipe { terminal: 1, liters: 4, meters: 1, mix_liters: 4 },
+    Pipe { terminal: 2, liters: 7, meters: 1, mix_liters: 3 },
+  ]
+  var batch = 1, product: Text = "diesel"
+  var fill = Linefill.opening(small, [Injection { batch, product, liters: 17 }])
+  var model = small.map(pipe => List.filled(pipe.liters, Liter {
+    batch,
+    product,
+    contains: Set.of([copy product]),
+  }))
+
+  for step in steps {
+    if step.new_batch is some(fuel) {
+      batch += 1
+      product = fuel.name
+    }
+
+    var draws = List<Draw>(), drawn = List<Liter>()
+    for count in 0..step.liters {
+      var liter = Liter { batch, product, contains: Set.of([copy product]) }
+      stop = step.stops[count % 3]
+      for at in 0..=stop {
+        liter = model_push(edit model[at], liter, small[at].mix_liters)
+      }
+
+      draws.push(draw_of(liter, stop))
+      drawn.push(liter)
+    }
+
+    (next, receipts) = fill.after(Injection { batch, product, liters: step.liters }, draws)
+    fill = next
+    expect fill.sections.map(section => section.parcels.flat_map(liters_in)) == model
+    expect receipts.size == drawn.size
+    for liter in drawn {
+      expect receipts.count(receipt => liters_in(receipt.parcel) == [copy liter])
+        == drawn.count(other => other == liter)
+    }
+  }
+}
