@@ -22,5 +22,6 @@ pub Migrations is db.Schema {
         insert into account (name, role) values ('admin', 'admin')
         """,
     ),
+    db.step("create_product", "create table product (name text primary key)"),
   ]
 }

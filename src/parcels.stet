@@ -43,14 +43,20 @@ pub spec fn liters_of(parcels: [Parcel], batch: Batch) -> Int {
 pub fn may_lead(ahead: Batch, behind: Batch) -> Bool { ahead.turn < behind.turn or ahead == behind }
 
 pub spec fn in_order(parcels: [Parcel]) -> Bool {
-  every j in 0..parcels.size { every i in 0..j { may_lead(parcels[i].batch, parcels[j].batch) } }
+  every j in 0..parcels.size {
+    every i in 0..j { may_lead(parcels[i].batch, parcels[j].batch) }
+  }
 }
 
 pub spec fn all_lead(ahead: [Parcel], behind: [Parcel]) -> Bool {
-  every a in ahead { every b in behind { may_lead(a.batch, b.batch) } }
+  every a in ahead {
+    every b in behind { may_lead(a.batch, b.batch) }
+  }
 }
 
 // Whether every batch in `parcels` is also in `source`.
 pub spec fn comes_from(parcels: [Parcel], source: [Parcel]) -> Bool {
-  every parcel in parcels { any other in source { other.batch == parcel.batch } }
+  every parcel in parcels {
+    any other in source { other.batch == parcel.batch }
+  }
 }

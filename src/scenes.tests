@@ -3,7 +3,7 @@
 import json
 import keys { FakeKeys }
 import server/db { Schema }
-import server/scenarios { TestClient, as_user }
+import server/scenarios { Reply, TestClient, as_user }
 import server/test_db
 import ./database
 import ./main
@@ -33,4 +33,8 @@ pub fn add_account(name: Str, role: Str) -> Account {
     id,
     client: with_token(name, admin().post("/accounts/{id}/token", "").text_at("token")),
   }
+}
+
+pub fn add_product(name: Str) -> Reply {
+  admin().post("/products", json.object().put("name", name).finish())
 }

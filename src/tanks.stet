@@ -67,11 +67,20 @@ pub fn draw_all(passing: [Parcel], terminal: Int, draws: [Draw]) -> (List<Parcel
 }
 
 // Each liter that passes either carries on, in its place, or goes to one of the terminal's tanks.
-pub spec fn is_shared_out(passing: [Parcel], terminal: Int, rest: [Parcel], receipts: [Receipt]) -> Bool {
-  (every batch: Batch { liters_of(rest, batch) + received(receipts, batch) == liters_of(passing, batch) })
+pub spec fn is_shared_out(
+  passing: [Parcel],
+  terminal: Int,
+  rest: [Parcel],
+  receipts: [Receipt],
+) -> Bool {
+  (every batch: Batch {
+    liters_of(rest, batch) + received(receipts, batch) == liters_of(passing, batch)
+  })
     and (if in_order(passing) { in_order(rest) })
     and (every parcel in rest { is_among(parcel, passing) })
-    and every receipt in receipts { receipt.tank.terminal == terminal and is_among(receipt.parcel, passing) }
+    and every receipt in receipts {
+      receipt.tank.terminal == terminal and is_among(receipt.parcel, passing)
+    }
 }
 
 pub spec fn is_among(part: Parcel, parcels: [Parcel]) -> Bool {
@@ -83,7 +92,10 @@ fn draw_from(passing: [Parcel], draw: Draw) -> (List<Parcel>, List<Receipt>) {
   // It's refused only if too little passes that the draw names and the tank may take.
   claim fails == (drawable(passing, draw) < draw.liters)
 
-  claim if succeeds { is_shared_out(passing, draw.tank.terminal, result.0, result.1) }
+  claim if succeeds {
+    is_shared_out(passing, draw.tank.terminal, result.0, result.1)
+  }
+
   claim if succeeds { draw.is_met_by(result.1, draw.liters) }
 
   var rest = List<Parcel>(), receipts = List<Receipt>(), left: Int = draw.liters
