@@ -4,6 +4,7 @@ import json { Json }
 import keys
 import sql { Row }
 import server/auth
+import server/db { Tx }
 import server/http
 import server/tables
 import server/verbs
@@ -19,6 +20,9 @@ const admin_rank = 3
 expect admin_rank == Int(Role.admin)
 
 pub type Admin = verbs.HasRole<Text, admin_rank>
+
+// A controller or an admin.
+pub type Controller = http.Staff<Text>
 
 // The first migration adds this account.
 const admin_id: Str = "1"
@@ -52,3 +56,17 @@ Accounts is tables.Shared {
 }
 
 pub fn accounts(_: Admin) -> sql.Writable<Accounts, sql.Everyone> { Accounts.rows() }
+
+pub fn is_shipper(edit tx: Tx, account: Int) -> Bool {
+  tx.one<Role>("select role from {Accounts.rows()} where id = {account}") == Role.shipper
+}
+
+pub type Batches {}
+
+Batches is tables.Shared {
+  name = "batch"
+  fixed = ["line_id", "shipper_id", "product", "opening_liters"]
+}
+
+// Every shipper's. package.stet lets only batches.stet call this.
+pub fn all_batches() -> sql.Writable<Batches, sql.Everyone> { Batches.rows() }

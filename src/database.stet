@@ -23,5 +23,32 @@ pub Migrations is db.Schema {
         """,
     ),
     db.step("create_product", "create table product (name text primary key)"),
+    db.step(
+      "create_line",
+      """
+        create table line (id bigserial primary key, name text not null unique);
+        create table terminal (
+          id bigserial primary key,
+          line_id bigint not null references line,
+          name text not null,
+          liters bigint not null,
+          meters bigint not null,
+          mix_liters bigint not null);
+        create index terminal_by_line on terminal (line_id, id);
+        create table batch (
+          id bigserial primary key,
+          line_id bigint not null references line,
+          shipper_id bigint not null references account,
+          product text not null references product,
+          opening_liters bigint not null);
+        create index batch_by_line on batch (line_id, id);
+        create index batch_by_shipper on batch (shipper_id, id);
+        create table snapshot (
+          line_id bigint not null references line,
+          at timestamptz not null,
+          fill jsonb not null,
+          primary key (line_id, at))
+        """,
+    ),
   ]
 }

@@ -34,7 +34,10 @@ pub fn Linefill.opening(pipes: [Pipe], batches: [Injection]) -> Linefill {
   // Pumping the others in behind the first forms their mixed zones, and pushes its surplus out.
   first = Batch { id: batches[0].batch, turn: 1, product: batches[0].product }
   var fill = Linefill { sections: pipes.map(pipe => Section.full_of(pipe, first)) }
-  for injection in batches[1..] { fill = fill.flow(injection, []).fill }
+  for injection in batches[1..] {
+    fill = fill.flow(injection, []).fill catch _ { panic("only a draw can be refused") }
+  }
+
   fill
 }
 

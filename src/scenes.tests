@@ -38,3 +38,37 @@ pub fn add_account(name: Str, role: Str) -> Account {
 pub fn add_product(name: Str) -> Reply {
   admin().post("/products", json.object().put("name", name).finish())
 }
+
+// This line is 100 liters to Midway, and 200 more to Harbor. It opens at 08:00 with 220 liters of
+// the first shipper's diesel, and behind that 80 of the second's jet fuel.
+pub fn line_body(name: Str, diesel_shipper: Int, jet_shipper: Int) -> Text {
+  body = `
+    {"name": "NAME", "at": "2027-03-01T08:00:00Z",
+     "terminals": [{"name": "Midway", "liters": 100, "meters": 1000, "mix_liters": 10},
+                   {"name": "Harbor", "liters": 200, "meters": 4000, "mix_liters": 20}],
+     "batches": [{"shipper": FIRST, "product": "diesel", "liters": 220},
+                 {"shipper": SECOND, "product": "jet", "liters": 80}]}
+    `
+  body.replace("NAME", name).replace("FIRST", "{diesel_shipper}").replace("SECOND", "{jet_shipper}")
+}
+
+pub data People { controller: TestClient, ann: Account, bo: Account }
+
+// Opens line 1, with terminals 1 and 2. Batch 1 is Ann's diesel, and batch 2 is Bo's jet fuel.
+pub fn open_line() -> People {
+  for name in ["diesel", "jet", "regular"] { _ = add_product(name) }
+  (ann, bo) = (add_account("ann", "shipper"), add_account("bo", "shipper"))
+  expect admin().post("/lines", line_body("Coast", ann.id, bo.id)).status() == 201
+  People { controller: add_account("cy", "controller").client, ann, bo }
+}
+
+// Writes the line's spans from the source outward, with a star on each that's mixed.
+pub fn sketch(query: Str = "") -> Text {
+  fill = admin().get("/lines/1/fill{query}")
+  List
+    .filled_by(fill.int_at("spans.size"), at => {
+      star = if fill.int_at("spans.{at}.mixed_with.size") > 0 { "*" } else { "" }
+      "{fill.int_at("spans.{at}.liters")} {fill.text_at("spans.{at}.product")}{star}"
+    })
+    .join(", ")
+}
