@@ -1,11 +1,12 @@
 // Who is calling, and which rows they may reach. Every test of a caller's role is in this file.
 
+import error
 import json { Json }
 import keys
 import sql { Row }
 import server/auth
 import server/db { Tx }
-import server/http
+import server/http { SignedIn }
 import server/tables
 import server/verbs
 
@@ -23,6 +24,37 @@ pub type Admin = verbs.HasRole<Text, admin_rank>
 
 // A controller or an admin.
 pub type Controller = http.Staff<Text>
+
+// A controller or an admin, or an operator of the terminal in the path.
+pub check AtTerminal {
+  pub readonly account: Int,
+  pub readonly terminal: Int,
+  pub readonly line: Int,
+}
+
+data InTerminal { terminal: Int }
+
+pub AtTerminal is verbs.Caller<Text> {
+  checks = ["controller, or the terminal's operator"]
+
+  fn admit(take by: SignedIn<Text>, given: InTerminal, edit tx: Tx) -> AtTerminal {
+    account = account_id(by)
+    is_allowed = is_controller(by)
+      or tx.one<Int>(
+        "select id from {Accounts.rows()} where id = {account} and terminal_id = {given.terminal}"
+      ) is not none
+    if not is_allowed { fail error.forbidden() }
+
+    line = error.found(tx.one<Int>("select line_id from terminal where id = {given.terminal}"))
+    AtTerminal { account, terminal: given.terminal, line }
+  }
+}
+
+fn is_controller(caller: SignedIn<Text>) -> Bool { caller.role >= Int(Role.controller) }
+
+pub fn account_id(caller: SignedIn<Text>) -> Int {
+  caller.id.to_int() else panic("sign_in gives each caller their account's number")
+}
 
 // The first migration adds this account.
 const admin_id: Str = "1"
@@ -52,7 +84,7 @@ pub type Accounts {}
 
 Accounts is tables.Shared {
   name = "account"
-  fixed = ["role"]
+  fixed = ["role", "terminal_id"]
 }
 
 pub fn accounts(_: Admin) -> sql.Writable<Accounts, sql.Everyone> { Accounts.rows() }

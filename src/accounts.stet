@@ -1,4 +1,5 @@
 // Admins add accounts, and hand out and revoke their tokens.
+import error
 import json { Json }
 import server/auth
 import server/db { Tx }
@@ -16,12 +17,18 @@ pub fn add_routes(edit router: http.Router<Text>) {
   router.change("DELETE /accounts/:id/token", revoke_token, key: :ignored)
 }
 
-data NewAccount is Json { name: Name, role: Role }
+data NewAccount is Json { name: Name, role: Role, terminal: Int? = none }
+  where (role == :operator) == (terminal is not none),
+    "an operator has a terminal, and nobody else does"
 
 fn add_account(admin: Admin, edit tx: Tx, new: NewAccount) -> Created<Added> {
+  if new.terminal is some(id) and tx.one<Int>("select id from terminal where id = {id}") is none {
+    fail error.bad_request("There's no terminal {id}.", code: "unknown_terminal")
+  }
+
   Created(row.required(tx.execute_one<Added>("""
-    insert into {access.accounts(admin)} (name, role) values ({new.name}, {new.role})
-    returning id
+    insert into {access.accounts(admin)} (name, role, terminal_id)
+    values ({new.name}, {new.role}, {new.terminal}) returning id
     """)))
 }
 

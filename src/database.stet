@@ -50,5 +50,28 @@ pub Migrations is db.Schema {
           primary key (line_id, at))
         """,
     ),
+    db.step(
+      "create_tank",
+      """
+        alter table account
+          add terminal_id bigint references terminal,
+          add constraint operator_has_terminal check ((role = 'operator') = (terminal_id is not null));
+        create table tank (
+          id bigserial primary key,
+          terminal_id bigint not null references terminal,
+          name text not null,
+          product text references product,
+          mixtures jsonb not null,
+          capacity bigint not null,
+          level bigint not null default 0 check (level >= 0));
+        create index tank_by_terminal on tank (terminal_id, id);
+        create table adjustment (
+          id bigserial primary key,
+          tank_id bigint not null references tank,
+          liters bigint not null,
+          made_by bigint not null references account,
+          made_at timestamptz not null default now())
+        """,
+    ),
   ]
 }

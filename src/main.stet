@@ -13,11 +13,13 @@ import ./accounts
 import ./database
 import ./lines
 import ./products
+import ./terminals
 
 fn add_routes(edit router: http.Router<Text>) {
   accounts.add_routes(edit router)
   products.add_routes(edit router)
   lines.add_routes(edit router)
+  terminals.add_routes(edit router)
   router.health("/healthz", () => true)
 }
 

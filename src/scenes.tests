@@ -25,14 +25,15 @@ pub fn admin() -> TestClient { with_token("admin", admin_token) }
 
 pub data Account { id: Int, client: TestClient }
 
-pub fn add_account(name: Str, role: Str) -> Account {
-  id = admin()
-    .post("/accounts", json.object().put("name", name).put("role", role).finish())
-    .int_at("id")
-  Account {
-    id,
-    client: with_token(name, admin().post("/accounts/{id}/token", "").text_at("token")),
-  }
+pub fn add_account(name: Str, role: Str, terminal: Int? = none) -> Account {
+  body = json.object().put("name", name).put("role", role).put("terminal", terminal).finish()
+  id = admin().post("/accounts", body).int_at("id")
+  token = admin().post("/accounts/{id}/token", "").text_at("token")
+  Account { id, client: with_token(name, token) }
+}
+
+pub fn add_operator(name: Str, terminal: Int) -> TestClient {
+  add_account(name, "operator", terminal).client
 }
 
 pub fn add_product(name: Str) -> Reply {

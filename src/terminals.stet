@@ -1,0 +1,133 @@
+// A terminal's tanks, which its operators keep up to date.
+import error
+import json { AsText, Json }
+import sql { Row }
+import server/db { Tx }
+import server/http { Created }
+import server/row
+import server/verbs { Verbs }
+import ./access { AtTerminal }
+import ./api { Added, Name, Volume, max_liters }
+import ./products { Product, max_products }
+
+const max_tanks = 50
+const max_mixtures = 20
+
+pub fn add_routes(edit router: http.Router<Text>) {
+  router.change("POST /terminals/:terminal/tanks", add_tank)
+  router.query("GET /terminals/:terminal/tanks", list_tanks)
+  router.change("PUT /terminals/:terminal/tanks/:id", change_tank)
+  router.change("POST /terminals/:terminal/tanks/:id/adjustments", adjust)
+}
+
+type Mixture = List<Product> where 2 <= it.size <= max_products
+type Mixtures = List<Mixture> where it.size <= max_mixtures
+
+data Settings is Json {
+  name: Name,
+  product: Product? = none,
+  mixtures: Mixtures = [],
+  capacity: Volume,
+}
+
+fn Settings.check(self, edit tx: Tx) {
+  named = @mixtures.flat_map(mixture => mixture.map(product => Text(product)))
+  products.check_known(
+    edit tx,
+    named + if @product is some(product) { [Text(product)] } else { [] },
+  )
+}
+
+data TankRow is Row {
+  id: Int,
+  terminal_id: Int,
+  name: Text,
+  product: Text?,
+  mixtures: AsText<List<List<Text>>>,
+  capacity: Int,
+  level: Int,
+}
+
+fn tank_rows(edit tx: Tx, terminal: Int) -> List<TankRow> {
+  tx.all<TankRow>("select * from tank where terminal_id = {terminal} order by id")
+}
+
+fn find_tank(edit tx: Tx, caller: AtTerminal, id: Int) -> TankRow {
+  error.found(
+    tx.one<TankRow>("select * from tank where terminal_id = {caller.terminal} and id = {id}")
+  )
+}
+
+// A new tank is empty.
+fn add_tank(caller: AtTerminal, edit tx: Tx, new: Settings) -> Created<Added> {
+  new.check(edit tx)
+  count =
+    row.required(tx.one<Int>("select count(*) from tank where terminal_id = {caller.terminal}"))
+  if count >= max_tanks {
+    fail error.conflict("A terminal can have at most {max_tanks} tanks.", code: "over_quota")
+  }
+
+  Created(row.required(tx.execute_one<Added>("""
+    insert into tank (terminal_id, name, product, mixtures, capacity)
+    values ({caller.terminal}, {new.name}, {new.product}, {AsText(new.mixtures)}, {new.capacity})
+    returning id
+    """)))
+}
+
+fn change_tank(caller: AtTerminal, edit tx: Tx, id: Int, new: Settings) {
+  tank = find_tank(edit tx, caller, id)
+  new.check(edit tx)
+  if tank.level > 0 and tank.product != new.product {
+    fail error.conflict("A tank has to be empty to change its product.", code: "not_empty")
+  }
+
+  tx.must_change("""
+    update tank
+    set name = {new.name}, product = {new.product}, mixtures = {AsText(new.mixtures)}, capacity = {new.capacity}
+    where id = {id}
+    """)
+}
+
+data TankView is Json {
+  id: Int,
+  name: Text,
+  product: Text?,
+  mixtures: List<List<Text>>,
+  capacity: Int,
+  level: Int,
+}
+
+fn list_tanks(caller: AtTerminal, edit tx: Tx) -> List<TankView> {
+  tank_rows(edit tx, caller.terminal).map(tank => TankView {
+    id: tank.id,
+    name: tank.name,
+    product: tank.product,
+    mixtures: tank.mixtures.value,
+    capacity: tank.capacity,
+    level: tank.level,
+  })
+}
+
+// Fuel that comes or goes other than by the pipeline, such as a truck's load, which is negative.
+// It's a change and not a new level, so it can't wipe out a reading that's recorded meanwhile.
+type Change = Int where -max_liters <= it <= max_liters and it != 0
+data Adjustment is Json { liters: Change }
+data Level is Json { level: Int }
+
+fn adjust(caller: AtTerminal, edit tx: Tx, id: Int, adjustment: Adjustment) -> Created<Level> {
+  tank = find_tank(edit tx, caller, id)
+  level = tank.level + adjustment.liters
+  if level < 0 {
+    fail error.conflict("The tank holds only {tank.level} liters.", code: "not_enough")
+  }
+
+  if adjustment.liters > 0 and level > tank.capacity {
+    fail error.conflict("The tank can hold only {tank.capacity} liters.", code: "no_room")
+  }
+
+  tx.execute(
+    "insert into adjustment (tank_id, liters, made_by) values ({id}, {adjustment.liters}, {caller.account})"
+  )
+  tx.must_change("update tank set level = {level} where id = {id}")
+  Created(Level { level })
+}
