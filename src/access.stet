@@ -100,5 +100,11 @@ Batches is tables.Shared {
   fixed = ["line_id", "shipper_id", "product", "opening_liters"]
 }
 
+// Controllers and admins see every batch, and anyone else only those that they ship.
+pub fn visible_batches(caller: SignedIn<Text>) -> sql.Rows<Batches> {
+  if is_controller(caller) { return Batches.rows().read_only() }
+  Batches.rows().where("shipper_id = {account_id(caller)}").read_only()
+}
+
 // Every shipper's. package.stet lets only batches.stet call this.
 pub fn all_batches() -> sql.Writable<Batches, sql.Everyone> { Batches.rows() }

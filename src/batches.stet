@@ -1,12 +1,30 @@
 // A batch is one shipper's lot of one product, which goes down one line.
 import error
-import server/db { Tx }
+import json { Json }
+import sql { Row }
+import server/db { Page, Tx }
+import server/http { Created, SignedIn }
 import server/row
-import ./access
-import ./products
+import server/verbs { Verbs }
+import ./access { Controller }
+import ./api { Added, Paging }
+import ./products { Product }
 
 // The most that a line may hold at once. Real lines hold a few dozen.
 pub const max_in_line = 250
+
+pub fn add_routes(edit router: http.Router<Text>) {
+  router.change("POST /lines/:line/batches", add_batch)
+  router.read("GET /batches", list_batches)
+}
+
+data NewBatch is Json { shipper: Int, product: Product }
+
+// It gets its place in the line once a reading says that some of it was pumped.
+fn add_batch(_: Controller, edit tx: Tx, line: Int, new: NewBatch) -> Created<Added> {
+  _ = error.found(tx.one<Int>("select id from line where id = {line}"))
+  Created(Added { id: add(edit tx, line, new.shipper, new.product) })
+}
 
 // `opening_liters` is how much of it the line held when it opened.
 pub fn add(edit tx: Tx, line: Int, shipper: Int, product: Text, opening_liters: Int = 0) -> Int {
@@ -19,4 +37,19 @@ pub fn add(edit tx: Tx, line: Int, shipper: Int, product: Text, opening_liters: 
     insert into {access.all_batches()} (line_id, shipper_id, product, opening_liters)
     values ({line}, {shipper}, {product}, {opening_liters}) returning id
     """))
+}
+
+pub data Summary is Json { id: Int, line: Int, shipper: Int, product: Text }
+
+pub Summary is Row {
+  line as "line_id"
+  shipper as "shipper_id"
+}
+
+data Filter is http.Query { line: Int? = none }
+
+fn list_batches(caller: SignedIn<Text>, filter: Filter, paging: Paging) -> Page<Summary> {
+  var rows = access.visible_batches(caller)
+  if filter.line is some(line) { rows = rows.where("line_id = {line}") }
+  db.page<Summary>(rows, "id", paging.page())
 }

@@ -10,6 +10,7 @@ import server/db { Db, Tx }
 import server/http
 import ./access { Role }
 import ./accounts
+import ./batches
 import ./database
 import ./lines
 import ./products
@@ -20,6 +21,7 @@ fn add_routes(edit router: http.Router<Text>) {
   products.add_routes(edit router)
   lines.add_routes(edit router)
   terminals.add_routes(edit router)
+  batches.add_routes(edit router)
   router.health("/healthz", () => true)
 }
 
