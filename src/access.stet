@@ -38,7 +38,7 @@ pub AtTerminal is verbs.Caller<Text> {
   checks = ["controller, or the terminal's operator"]
 
   fn admit(take by: SignedIn<Text>, given: InTerminal, edit tx: Tx) -> AtTerminal {
-    account = account_id(by)
+    account = account_id(by.id)
     is_allowed = is_controller(by)
       or tx.one<Int>(
         "select id from {Accounts.rows()} where id = {account} and terminal_id = {given.terminal}"
@@ -52,8 +52,8 @@ pub AtTerminal is verbs.Caller<Text> {
 
 fn is_controller(caller: SignedIn<Text>) -> Bool { caller.role >= Int(Role.controller) }
 
-pub fn account_id(caller: SignedIn<Text>) -> Int {
-  caller.id.to_int() else panic("sign_in gives each caller their account's number")
+pub fn account_id(caller_id: Str) -> Int {
+  caller_id.to_int() else panic("sign_in gives each caller their account's number")
 }
 
 // The first migration adds this account.
@@ -103,7 +103,7 @@ Batches is tables.Shared {
 // Controllers and admins see every batch, and anyone else only those that they ship.
 pub fn visible_batches(caller: SignedIn<Text>) -> sql.Rows<Batches> {
   if is_controller(caller) { return Batches.rows().read_only() }
-  Batches.rows().where("shipper_id = {account_id(caller)}").read_only()
+  Batches.rows().where("shipper_id = {account_id(caller.id)}").read_only()
 }
 
 // Every shipper's. package.stet lets only batches.stet call this.

@@ -39,6 +39,24 @@ pub fn add(edit tx: Tx, line: Int, shipper: Int, product: Text, opening_liters: 
     """))
 }
 
+// `pumped` is how much of the batch has entered the line.
+pub data Progress is Row { id: Int, product: Text, pumped: Int }
+
+// Leaves out any of `ids` that isn't a batch of this line.
+pub fn progress(edit tx: Tx, line: Int, ids: [Int]) -> Map<Int, Progress> {
+  found = tx.all<Progress>("""
+    select id, product, opening_liters + (
+      select coalesce(sum(liters), 0)::bigint from reading where batch_id = batch.id
+    ) as pumped
+    from {access.all_batches()} where line_id = {line} and id = any({ids})
+    """)
+  Map.of(found, batch => (batch.id, copy batch))
+}
+
+pub fn unknown(batch: Int) -> error.Error {
+  error.bad_request("This line has no batch {batch}.", code: "unknown_batch")
+}
+
 pub data Summary is Json { id: Int, line: Int, shipper: Int, product: Text }
 
 pub Summary is Row {

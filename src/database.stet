@@ -73,5 +73,28 @@ pub Migrations is db.Schema {
           made_at timestamptz not null default now())
         """,
     ),
+    db.step(
+      "create_reading",
+      """
+        create table reading (
+          id bigserial primary key,
+          line_id bigint not null references line,
+          at timestamptz not null,
+          batch_id bigint references batch,
+          liters bigint not null,
+          recorded_by bigint not null references account);
+        create index reading_by_line on reading (line_id, id);
+        create index reading_by_batch on reading (batch_id);
+        create table delivery (
+          id bigserial primary key,
+          reading_id bigint not null references reading,
+          tank_id bigint not null references tank,
+          batch_id bigint not null references batch,
+          mixed_with text[] not null,
+          liters bigint not null check (liters > 0));
+        create index delivery_by_reading on delivery (reading_id);
+        create index delivery_by_batch on delivery (batch_id)
+        """,
+    ),
   ]
 }

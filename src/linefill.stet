@@ -47,6 +47,10 @@ pub fn Linefill.at_source(self) -> Batch {
   nearest[nearest.size - 1].batch
 }
 
+pub fn Linefill.batch_ids(self) -> Set<Int> {
+  Set.of(@sections.flat_map(section => section.parcels.map(parcel => parcel.batch.id)))
+}
+
 // More of the batch at the source keeps its turn, and any other batch takes the next.
 pub fn Linefill.batch_of(self, injection: Injection) -> Batch {
   claim result.id == injection.batch

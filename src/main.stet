@@ -14,6 +14,7 @@ import ./batches
 import ./database
 import ./lines
 import ./products
+import ./readings
 import ./terminals
 
 fn add_routes(edit router: http.Router<Text>) {
@@ -22,6 +23,7 @@ fn add_routes(edit router: http.Router<Text>) {
   lines.add_routes(edit router)
   terminals.add_routes(edit router)
   batches.add_routes(edit router)
+  readings.add_routes(edit router)
   router.health("/healthz", () => true)
 }
 

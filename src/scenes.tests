@@ -1,6 +1,6 @@
 // Helpers for the tests that run the real server beside an empty database, on a simulated network
 // and clock. The clock starts on 2027-03-01, just after 09:00 UTC.
-import json
+import json { Json }
 import keys { FakeKeys }
 import server/db { Schema }
 import server/scenarios { Reply, TestClient, as_user }
@@ -72,4 +72,59 @@ pub fn sketch(query: Str = "") -> Text {
       "{fill.int_at("spans.{at}.liters")} {fill.text_at("spans.{at}.product")}{star}"
     })
     .join(", ")
+}
+
+// Tank 1 is for jet fuel at Midway. Harbor has tank 2 for diesel, 3 for jet fuel, and 4 for the two
+// mixed. Each holds 500 liters.
+pub fn open_line_with_tanks() -> People {
+  people = open_line()
+  for (terminal, takes) in [
+    (1, `"product": "jet"`),
+    (2, `"product": "diesel"`),
+    (2, `"product": "jet"`),
+    (2, `"mixtures": [["diesel", "jet"]]`),
+  ] {
+    body = `{"name": "tank", "capacity": 500, ` + takes + "}"
+    expect admin().post("/terminals/{terminal}/tanks", body).status() == 201
+  }
+
+  people
+}
+
+pub fn add_batch(shipper: Account, product: Str) -> Int {
+  body = json.object().put("shipper", shipper.id).put("product", product).finish()
+  admin().post("/lines/1/batches", body).int_at("id")
+}
+
+pub data Delivery is Json { tank: Int, batch: Int, liters: Int, mixed: Bool = false }
+
+pub fn clean(tank: Int, batch: Int, liters: Int) -> Delivery { Delivery { tank, batch, liters } }
+
+pub fn mixed(tank: Int, batch: Int, liters: Int) -> Delivery {
+  Delivery { tank, batch, liters, mixed: true }
+}
+
+// Records a reading at a time of day, such as "08:30".
+pub fn pump(
+  client: TestClient,
+  at: Str,
+  batch: Int,
+  liters: Int,
+  deliveries: List<Delivery>,
+) -> Reply {
+  body = json.object()
+    .put("at", "2027-03-01T{at}:00Z")
+    .object("pumped", json.object().put("batch", batch).put("liters", liters))
+    .put("deliveries", deliveries)
+  client.post("/lines/1/readings", body.finish())
+}
+
+pub fn levels() -> List<Int> {
+  (midway, harbor) = (admin().get("/terminals/1/tanks"), admin().get("/terminals/2/tanks"))
+  [
+    midway.int_at("0.level"),
+    harbor.int_at("0.level"),
+    harbor.int_at("1.level"),
+    harbor.int_at("2.level"),
+  ]
 }

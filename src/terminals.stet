@@ -9,6 +9,7 @@ import server/verbs { Verbs }
 import ./access { AtTerminal }
 import ./api { Added, Name, Volume, max_liters }
 import ./products { Product, max_products }
+import ./tanks { Tank }
 
 const max_tanks = 50
 const max_mixtures = 20
@@ -50,6 +51,32 @@ data TankRow is Row {
 
 fn tank_rows(edit tx: Tx, terminal: Int) -> List<TankRow> {
   tx.all<TankRow>("select * from tank where terminal_id = {terminal} order by id")
+}
+
+// Returns the line's tanks by their ids, in the order that they were added.
+pub fn tanks_on(edit tx: Tx, line: Int) -> Map<Int, Tank> {
+  rows = tx.all<TankRow>("""
+    select * from tank where terminal_id in (select id from terminal where line_id = {line})
+    order by id
+    """)
+  Map.of(
+    rows,
+    tank => (
+      tank.id,
+      Tank {
+        id: tank.id,
+        terminal: tank.terminal_id,
+        product: tank.product,
+        mixtures: tank.mixtures.value,
+        capacity: tank.capacity,
+        level: tank.level,
+      },
+    ),
+  )
+}
+
+pub fn unknown_tank(tank: Int) -> error.Error {
+  error.bad_request("This line has no tank {tank}.", code: "unknown_tank")
 }
 
 fn find_tank(edit tx: Tx, caller: AtTerminal, id: Int) -> TankRow {
