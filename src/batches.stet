@@ -46,7 +46,8 @@ pub data Progress is Row { id: Int, product: Text, pumped: Int }
 pub fn progress(edit tx: Tx, line: Int, ids: [Int]) -> Map<Int, Progress> {
   found = tx.all<Progress>("""
     select id, product, opening_liters + (
-      select coalesce(sum(liters), 0)::bigint from reading where batch_id = batch.id
+      select coalesce(sum(liters), 0)::bigint from reading
+      where batch_id = batch.id and voided_by is null
     ) as pumped
     from {access.all_batches()} where line_id = {line} and id = any({ids})
     """)

@@ -1,5 +1,6 @@
 // The tables.
 import server/db
+import server/db_rules
 import server/idempotency_sql
 
 pub type Migrations {}
@@ -95,6 +96,12 @@ pub Migrations is db.Schema {
         create index delivery_by_reading on delivery (reading_id);
         create index delivery_by_batch on delivery (batch_id)
         """,
+    ),
+    db.step("void_reading", "alter table reading add voided_by bigint references account"),
+    db_rules.always(
+      "reading_balances",
+      "reading",
+      "liters = (select coalesce(sum(liters), 0) from delivery where reading_id = reading.id)",
     ),
   ]
 }

@@ -23,3 +23,7 @@ pub fn latest(edit tx: Tx, line: Int, until: Moment? = none) -> Snapshot {
 pub fn save(edit tx: Tx, line: Int, at: Moment, fill: Linefill) {
   tx.execute("insert into snapshot (line_id, at, fill) values ({line}, {at}, {AsText(fill)})")
 }
+
+pub fn remove(edit tx: Tx, line: Int, at: Moment) {
+  tx.must_change("delete from snapshot where line_id = {line} and at = {at}")
+}

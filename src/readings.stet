@@ -2,12 +2,12 @@
 import error
 import json { Json }
 import sql { Row }
-import server/db { Tx }
+import server/db { Page, Tx }
 import server/http { Created }
 import server/row
 import server/verbs { Verbs }
 import ./access { Controller }
-import ./api { Added, Volume }
+import ./api { Added, Paging, Volume }
 import ./batches
 import ./history
 import ./linefill { BadBalance, Injection, Linefill }
@@ -18,6 +18,8 @@ const max_deliveries = 1000
 
 pub fn add_routes(edit router: http.Router<Text>) {
   router.change("POST /lines/:line/readings", record)
+  router.change("DELETE /lines/:line/readings/:id", void)
+  router.query("GET /lines/:line/readings", list_readings)
 }
 
 data Pumped is Json { batch: Int, liters: Volume }
@@ -128,7 +130,87 @@ fn save_receipts(edit tx: Tx, reading: Int, receipts: [Receipt]) {
 
   tx.execute("""
     update tank set level = level + received.liters
-    from (select tank_id, sum(liters) as liters from delivery where reading_id = {reading} group by tank_id) received
-    where tank.id = received.tank_id
+    from ({received_by_tank(reading)}) received where tank.id = received.tank_id
     """)
+}
+
+fn received_by_tank(reading: Int) -> sql.Fragment<DeliveryRow> {
+  "select tank_id, sum(liters) as liters from delivery where reading_id = {reading} group by tank_id"
+}
+
+// Takes back a reading that was entered wrongly, but keeps it on record. Each reading builds on the
+// one before, so only the latest can be voided.
+fn void(controller: Controller, edit tx: Tx, line: Int, id: Int) {
+  at = error.found(
+    tx.one<Moment>(
+      "select at from reading where line_id = {line} and id = {id} and voided_by is null"
+    )
+  )
+  if at != history.latest(edit tx, line).at {
+    fail error.conflict("Void the readings after this one first.", code: "not_latest")
+  }
+
+  short = tx.one<Int>("""
+    select id from tank join ({received_by_tank(id)}) received on tank_id = tank.id
+    where level < received.liters order by id limit 1
+    """)
+  if short is some(tank) {
+    fail error.conflict("Tank {tank} no longer holds what it received.", code: "not_enough")
+  }
+
+  tx.execute("""
+    update tank set level = level - received.liters
+    from ({received_by_tank(id)}) received where tank.id = received.tank_id
+    """)
+  tx.must_change(
+    "update reading set voided_by = {access.account_id(controller.id)} where id = {id}"
+  )
+  history.remove(edit tx, line, at)
+}
+
+data ReadingRow is Row {
+  id: Int,
+  at: Moment,
+  batch_id: Int?,
+  liters: Int,
+  recorded_by: Int,
+  voided_by: Int?,
+}
+
+data DeliveryView is Json { tank: Int, batch: Int, mixed_with: List<Text>, liters: Int }
+
+data ReadingView is Json {
+  id: Int,
+  at: Moment,
+  batch: Int?,
+  liters: Int,
+  deliveries: List<DeliveryView>,
+  recorded_by: Int,
+  voided_by: Int?,
+}
+
+// The newest come first.
+fn list_readings(_: Controller, edit tx: Tx, line: Int, paging: Paging) -> Page<ReadingView> {
+  _ = error.found(tx.one<Int>("select id from line where id = {line}"))
+  rows: sql.Rows<ReadingRow> = "select * from reading where line_id = {line}"
+  page = tx.page<ReadingRow>(rows, "id desc", paging.page())
+  ids = page.items.map(reading => reading.id)
+  deliveries =
+    tx.all<DeliveryRow>("select * from delivery where reading_id = any({ids}) order by id")
+  items = page.items.map(reading => ReadingView {
+    id: reading.id,
+    at: reading.at,
+    batch: reading.batch_id,
+    liters: reading.liters,
+    deliveries: deliveries.filter(each => each.reading_id == reading.id).map(each => DeliveryView {
+      tank: each.tank_id,
+      batch: each.batch_id,
+      mixed_with: each.mixed_with,
+      liters: each.liters,
+    }),
+    recorded_by: reading.recorded_by,
+    voided_by: reading.voided_by,
+  })
+
+  Page { items, next: page.next }
 }

@@ -1,6 +1,7 @@
 import keys { KeyChecks }
 import tasks
 import server/scenarios
+import server/test_db
 import ./scenes { People, clean, levels, mixed, pump, sketch, test_keys, with_server }
 
 with scenarios, Keys, KeyChecks = test_keys()
@@ -102,5 +103,65 @@ test "a retry counts once, whatever fails" {
     _ = simulate(() => pump(controller, "08:10", 2, 5, [clean(2, 1, 5)]))
     expect pump(controller, "08:10", 2, 5, [clean(2, 1, 5)]).status() == 201
     expect sketch() == "75 jet, 10 jet*, 215 diesel" and levels() == [0, 5, 0, 0]
+  })
+}
+
+test "voiding readings, newest first, puts everything back" {
+  with_server(() => {
+    People { controller, ann, .. } = scenes.open_line_with_tanks()
+    diesel = scenes.add_batch(ann, "diesel")
+    expect pump(controller, "08:10", diesel, 30, [clean(2, 1, 30)]).int_at("id") == 1
+    expect pump(controller, "08:20", diesel, 9, [clean(1, 2, 4), clean(2, 1, 5)]).int_at("id") == 2
+
+    expect controller.delete("/lines/1/readings/1").text_at("code") == "not_latest"
+    expect ann.client.delete("/lines/1/readings/2").status() == 403
+    expect controller.delete("/lines/1/readings/2").status() == 204
+    expect controller.delete("/lines/1/readings/2").status() == 404
+    expect levels() == [0, 30, 0, 0]
+    expect controller.delete("/lines/1/readings/1").status() == 204
+    expect sketch() == opening and levels() == [0, 0, 0, 0]
+
+    // The jet fuel is at the source again, and the diesel hasn't started.
+    expect pump(controller, "08:10", 2, 5, [clean(2, 1, 5)]).status() == 201
+    expect pump(controller, "08:20", diesel, 5, [clean(2, 1, 5)]).status() == 201
+
+    listed = controller.get("/lines/1/readings")
+    expect listed.int_at("items.size") == 4 and listed.int_at("items.2.voided_by") == 4
+    expect listed.json_at("items.2.deliveries.0")
+      == `{"tank":1,"batch":2,"mixed_with":[],"liters":4}`
+  })
+}
+
+test "a reading can't be voided once its fuel has been loaded out" {
+  with_server(() => {
+    controller = scenes.open_line_with_tanks().controller
+    _ = pump(controller, "08:10", 2, 30, [clean(2, 1, 30)])
+    _ = controller.post("/terminals/2/tanks/2/adjustments", `{"liters": -1}`)
+    expect controller.delete("/lines/1/readings/1").text_at("code") == "not_enough"
+    expect levels() == [0, 29, 0, 0]
+  })
+}
+
+test "a void that races the next reading leaves the line and the tanks in step" {
+  with_server(() => {
+    controller = scenes.open_line_with_tanks().controller
+    _ = pump(controller, "08:10", 2, 30, [clean(2, 1, 30)])
+    (voided, recorded) = tasks.all(
+      () => controller.delete("/lines/1/readings/1").status(),
+      () => pump(controller, "08:20", 2, 5, [clean(2, 1, 5)]).status(),
+    )
+    expect recorded == 201 and voided is 204 | 409
+    expect (voided, sketch(), levels()[1]) is (204, "75 jet, 10 jet*, 215 diesel", 5)
+      | (409, "100 jet, 15 jet*, 185 diesel", 35)
+  })
+}
+
+test "the database refuses a reading that doesn't balance" {
+  with_server(() => {
+    _ = pump(scenes.open_line_with_tanks().controller, "08:10", 2, 30, [clean(2, 1, 30)])
+    with db.Pool = db.new_pool(), db.Db = test_db.of_scene() {
+      expect db.execute("update delivery set liters = 30") == 1
+      expect db.execute("update delivery set liters = 29") fails error.Error { status: 500, .. }
+    }
   })
 }
