@@ -34,7 +34,7 @@ fn Draw.names(self, parcel: Parcel) -> Bool {
   parcel.batch.id == @batch and parcel.is_mixed() == @is_mixed
 }
 
-fn Draw.may_take(self, parcel: Parcel) -> Bool { @names(parcel) and @tank.accepts(parcel) }
+pub fn Draw.may_take(self, parcel: Parcel) -> Bool { @names(parcel) and @tank.accepts(parcel) }
 
 // What a tank received. Only `draw_from` makes one.
 pub type Receipt { pub readonly tank: Tank, pub readonly parcel: Parcel }

@@ -1,0 +1,105 @@
+// Where a terminal will send each stretch of the fuel that's going to pass it.
+import ./parcels { Liters, Parcel, in_order, total }
+import ./tanks { Draw, Tank, is_among }
+
+// `nowhere` is for fuel that reaches the end of the line when no tank there may take it.
+pub type Route = onward | tank(Int) | nowhere
+
+pub data Cut { parcel: Parcel, route: Route }
+
+// `unmet` has what's left of the orders that the passing fuel can't fill.
+pub data Routing { cuts: List<Cut>, unmet: List<Draw> }
+
+// `orders` are the deliveries that are planned at this terminal. `end_tanks` has its tanks if the
+// line ends there, since it then has to take whatever comes.
+pub fn route(passing: [Parcel], orders: [Draw], end_tanks: [Tank]?) -> Routing {
+  claim every cut in result.cuts {
+    is_among(cut.parcel, passing) and is_allowed(cut, orders, end_tanks)
+  }
+
+  claim result.cuts.sum(cut => cut.parcel.liters) == total(passing)
+  claim if in_order(passing) { in_order(result.cuts.map(cut => cut.parcel)) }
+
+  var cuts = List<Cut>(), wanted = orders.map(order => Int(order.liters)), sent = Map<Int, Int>()
+  for at, parcel in passing {
+    invariant every cut in cuts {
+      is_among(cut.parcel, passing[..at]) and is_allowed(cut, orders, end_tanks)
+    }
+
+    invariant cuts.sum(cut => cut.parcel.liters) == total(passing[..at])
+    invariant if in_order(passing) { in_order(cuts.map(cut => cut.parcel)) }
+
+    var left: Int = parcel.liters
+    while left > 0 {
+      invariant every cut in cuts {
+        is_among(cut.parcel, passing[..=at]) and is_allowed(cut, orders, end_tanks)
+      }
+
+      invariant left >= 0 and cuts.sum(cut => cut.parcel.liters) + left == total(passing[..=at])
+      invariant if in_order(passing) { in_order(cuts.map(cut => cut.parcel)) }
+
+      rest = parcel.sized(left)
+      cut = planned_cut(rest, orders, edit wanted) else unplanned_cut(rest, end_tanks, sent)
+      prove is_among(cut.parcel, passing[..=at]) by { prove passing[..=at][at].is_like(cut.parcel) }
+      prove is_allowed(cut, orders, end_tanks)
+      if cut.route is :tank(id) { sent.get_or_insert(id, 0) += cut.parcel.liters }
+      left -= cut.parcel.liters
+      cuts.push(cut)
+    }
+  }
+
+  var unmet = List<Draw>()
+  for at, order in orders {
+    if wanted[at] > 0 { unmet.push(Draw { ..copy order, liters: wanted[at] }) }
+  }
+
+  Routing { cuts, unmet }
+}
+
+// Fills the first open order for the parcel. `wanted` has the liters that each still needs.
+fn planned_cut(parcel: Parcel, orders: [Draw], edit wanted: List<Int>) -> Cut? {
+  claim if result is some(cut) {
+    cut.is_from(parcel) and cut.route is :tank(_) and is_allowed(cut, orders, none)
+  }
+
+  for at, order in orders {
+    if wanted[at] > 0 and order.may_take(parcel) {
+      liters = min(wanted[at], parcel.liters)
+      wanted[at] -= liters
+      return Cut { parcel: parcel.sized(liters), route: :tank(order.tank.id) }
+    }
+  }
+
+  none
+}
+
+// At the end of the line, this fills the tanks that may take the parcel in turn. Once they're all
+// full, the rest is counted against the first, which gets a warning.
+fn unplanned_cut(parcel: Parcel, end_tanks: [Tank]?, sent: Map<Int, Int>) -> Cut {
+  claim result.is_from(parcel) and is_allowed(result, [], end_tanks)
+
+  candidates = end_tanks else return Cut { parcel, route: :onward }
+  for tank in candidates {
+    room = tank.capacity - tank.level - (sent.get(tank.id) else 0)
+    if room > 0 and tank.accepts(parcel) {
+      return Cut { parcel: parcel.sized(min(room, parcel.liters)), route: :tank(tank.id) }
+    }
+  }
+
+  first = candidates.first_where(tank => tank.accepts(parcel))
+    else return Cut { parcel, route: :nowhere }
+  Cut { parcel, route: :tank(first.id) }
+}
+
+spec fn Cut.is_from(self, parcel: Parcel) -> Bool {
+  parcel.is_like(@parcel) and @parcel.liters <= parcel.liters
+}
+
+pub spec fn is_allowed(cut: Cut, orders: [Draw], end_tanks: [Tank]?) -> Bool {
+  match cut.route {
+    :onward => end_tanks is none
+    :nowhere => end_tanks is some(all) and every tank in all { not tank.accepts(cut.parcel) }
+    :tank(id) => (any order in orders { order.tank.id == id and order.tank.accepts(cut.parcel) })
+      or (end_tanks is some(all) and any tank in all { tank.id == id and tank.accepts(cut.parcel) })
+  }
+}

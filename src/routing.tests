@@ -1,0 +1,56 @@
+import ./parcels { Batch }
+
+const diesel = Batch { id: 1, turn: 1, product: "diesel" }
+const jet = Batch { id: 2, turn: 2, product: "jet" }
+
+const passing: List<Parcel> = [
+  Parcel { batch: diesel, liters: 50 },
+  Parcel { batch: jet, mixed_with: ["diesel"], liters: 10 },
+  Parcel { batch: jet, liters: 40 },
+]
+
+fn tank_for(id: Int, product: Text?, room: Int) -> Tank {
+  mixtures: List<List<Text>> = if product is none { [["diesel", "jet"]] } else { [] }
+  Tank { id, terminal: 1, product, mixtures, capacity: 100, level: 100 - room }
+}
+
+fn Routing.sketch(self) -> List<(Int, Route)> {
+  @cuts.map(cut => (Int(cut.parcel.liters), cut.route))
+}
+
+test "a terminal on the way takes only what's planned, from the batch's head" {
+  orders = [
+    Draw { tank: tank_for(1, "jet", 100), batch: 2, is_mixed: false, liters: 15 },
+    Draw { tank: tank_for(2, "jet", 100), batch: 2, is_mixed: false, liters: 5 },
+  ]
+  routing = route(passing, orders, none)
+  expect routing.sketch()
+    == [(50, :onward), (10, :onward), (15, :tank(1)), (5, :tank(2)), (20, :onward)]
+  expect routing.unmet.is_empty()
+}
+
+test "an order is unmet if too little passes, or its tank may not take the mixture" {
+  orders = [
+    Draw { tank: tank_for(1, "diesel", 100), batch: 1, is_mixed: false, liters: 60 },
+    Draw { tank: tank_for(2, "jet", 100), batch: 2, is_mixed: true, liters: 4 },
+  ]
+  routing = route(passing, orders, none)
+  expect routing.sketch() == [(50, :tank(1)), (10, :onward), (40, :onward)]
+  expect routing.unmet.map(order => (order.tank.id, Int(order.liters))) == [(1, 10), (2, 4)]
+}
+
+test "the last terminal fills its tanks in turn, and then overfills the first" {
+  all = [
+    tank_for(1, "diesel", 20),
+    tank_for(2, "diesel", 25),
+    tank_for(3, none, 10),
+    tank_for(4, "jet", 40),
+  ]
+  expect route(passing, [], all).sketch()
+    == [(20, :tank(1)), (25, :tank(2)), (5, :tank(1)), (10, :tank(3)), (40, :tank(4))]
+}
+
+test "a mixed zone has nowhere to go if only clean tanks have room" {
+  all = [tank_for(1, "diesel", 100), tank_for(2, "jet", 100)]
+  expect route(passing, [], all).sketch() == [(50, :tank(1)), (10, :nowhere), (40, :tank(2))]
+}
