@@ -51,16 +51,35 @@ pub fn Linefill.batch_ids(self) -> Set<Int> {
   Set.of(@sections.flat_map(section => section.parcels.map(parcel => parcel.batch.id)))
 }
 
-// More of the batch at the source keeps its turn, and any other batch takes the next.
-pub fn Linefill.batch_of(self, injection: Injection) -> Batch {
+// More of the last batch keeps its turn, and any other batch takes the next.
+fn batch_behind(last: Batch, injection: Injection) -> Batch {
+  if last.id == injection.batch { return last }
+  Batch { id: injection.batch, turn: last.turn + 1, product: injection.product }
+}
+
+fn Linefill.batch_of(self, injection: Injection) -> Batch {
   claim result.id == injection.batch
   claim every section in @sections {
     every parcel in section.parcels { may_lead(parcel.batch, result) }
   }
 
-  last = @at_source()
-  if last.id == injection.batch { return last }
-  Batch { id: injection.batch, turn: last.turn + 1, product: injection.product }
+  batch_behind(@at_source(), injection)
+}
+
+// Returns the fuel that's waiting to enter, if these are pumped in turn.
+pub fn Linefill.queue(self, injections: [Injection]) -> List<Parcel> {
+  claim in_order(result) and every section in @sections { all_lead(section.parcels, result) }
+
+  var waiting = List<Parcel>(), last = @at_source()
+  for injection in injections {
+    invariant in_order(waiting) and every parcel in waiting { may_lead(@at_source(), parcel.batch) and may_lead(parcel.batch, last) }
+    invariant may_lead(@at_source(), last)
+
+    last = batch_behind(last, injection)
+    waiting.push(Parcel { batch: last, liters: injection.liters })
+  }
+
+  waiting
 }
 
 // Returns the line after a reading, and what each tank received.
