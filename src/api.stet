@@ -2,6 +2,7 @@
 import error
 import json { Json }
 import sql { Row }
+import server/db
 import server/owned
 
 pub type Name = Text where 1 <= it.char_count() <= 100
@@ -25,4 +26,8 @@ pub fn check_has_happened(at: Moment) {
   if at > Clock.now() + clock_slack {
     fail error.bad_request("That time is in the future.", code: "in_the_future")
   }
+}
+
+pub fn check_line_exists(edit tx: db.Tx, line: Int) {
+  _ = error.found(tx.one<Int>("select id from line where id = {line}"))
 }

@@ -22,7 +22,7 @@ data NewBatch is Json { shipper: Int, product: Product }
 
 // It gets its place in the line once a reading says that some of it was pumped.
 fn add_batch(_: Controller, edit tx: Tx, line: Int, new: NewBatch) -> Created<Added> {
-  _ = error.found(tx.one<Int>("select id from line where id = {line}"))
+  api.check_line_exists(edit tx, line)
   Created(Added { id: add(edit tx, line, new.shipper, new.product) })
 }
 

@@ -103,5 +103,11 @@ pub Migrations is db.Schema {
       "reading",
       "liters = (select coalesce(sum(liters), 0) from delivery where reading_id = reading.id)",
     ),
+    db.step(
+      "create_plan",
+      """
+        create table plan (line_id bigint primary key references line, body jsonb not null)
+        """,
+    ),
   ]
 }

@@ -72,7 +72,10 @@ pub fn Linefill.queue(self, injections: [Injection]) -> List<Parcel> {
 
   var waiting = List<Parcel>(), last = @at_source()
   for injection in injections {
-    invariant in_order(waiting) and every parcel in waiting { may_lead(@at_source(), parcel.batch) and may_lead(parcel.batch, last) }
+    invariant in_order(waiting) and every parcel in waiting {
+      may_lead(@at_source(), parcel.batch) and may_lead(parcel.batch, last)
+    }
+
     invariant may_lead(@at_source(), last)
 
     last = batch_behind(last, injection)

@@ -13,6 +13,7 @@ import ./accounts
 import ./batches
 import ./database
 import ./lines
+import ./plans
 import ./products
 import ./readings
 import ./terminals
@@ -24,6 +25,7 @@ fn add_routes(edit router: http.Router<Text>) {
   terminals.add_routes(edit router)
   batches.add_routes(edit router)
   readings.add_routes(edit router)
+  plans.add_routes(edit router)
   router.health("/healthz", () => true)
 }
 

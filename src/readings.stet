@@ -25,8 +25,8 @@ pub fn add_routes(edit router: http.Router<Text>) {
 data Pumped is Json { batch: Int, liters: Volume }
 
 // With `mixed`, the liters came from the mixed zone at the batch's head.
-data Delivered is Json { tank: Int, batch: Int, mixed: Bool = false, liters: Volume }
-type Deliveries = List<Delivered> where it.size <= max_deliveries
+pub data Delivered is Json { tank: Int, batch: Int, mixed: Bool = false, liters: Volume }
+pub type Deliveries = List<Delivered> where it.size <= max_deliveries
 
 // One with nothing pumped says that the line stood still until then.
 data NewReading is Json { at: Moment, pumped: Pumped? = none, deliveries: Deliveries = [] }
@@ -96,7 +96,7 @@ fn unbalanced(entered: Int, left: Int) -> error.Error {
   error.bad_request("{entered} liters entered the line, but {left} left it.", code: "unbalanced")
 }
 
-fn refusal(bad: BadDraw) -> error.Error {
+pub fn refusal(bad: BadDraw) -> error.Error {
   match bad {
     :not_passing(tank, batch, available) => error.conflict(
       "Only {available} liters of that part of batch {batch} passed for tank {tank} to draw.",
@@ -191,7 +191,7 @@ data ReadingView is Json {
 
 // The newest come first.
 fn list_readings(_: Controller, edit tx: Tx, line: Int, paging: Paging) -> Page<ReadingView> {
-  _ = error.found(tx.one<Int>("select id from line where id = {line}"))
+  api.check_line_exists(edit tx, line)
   rows: sql.Rows<ReadingRow> = "select * from reading where line_id = {line}"
   page = tx.page<ReadingRow>(rows, "id desc", paging.page())
   ids = page.items.map(reading => reading.id)

@@ -128,3 +128,15 @@ pub fn levels() -> List<Int> {
     harbor.int_at("2.level"),
   ]
 }
+
+// Each run is a batch and its liters, and is pumped at a liter a minute.
+pub fn plan_body(starts_at: Str, runs: [(Int, Int)], deliveries: List<Delivery> = []) -> Text {
+  planned = runs.map(((batch, liters)) => PlannedRun { batch, liters, liters_per_hour: 60 })
+  json.object()
+    .put("starts_at", "2027-03-01T{starts_at}:00Z")
+    .put("runs", planned)
+    .put("deliveries", deliveries)
+    .finish()
+}
+
+data PlannedRun is Json { batch: Int, liters: Int, liters_per_hour: Int }

@@ -1,0 +1,97 @@
+// Each line has one pumping plan. Its volumes are totals for each batch, and what readings have
+// recorded is taken off them, so the plan needn't be edited as it's carried out.
+import error
+import json { AsText, Json }
+import server/db { Tx }
+import server/http
+import server/verbs { Verbs }
+import ./access { Controller }
+import ./api { Volume }
+import ./batches
+import ./readings { Delivered, Deliveries }
+import ./tanks { Tank }
+import ./terminals
+import ./timetable
+
+const max_runs = 250
+
+// These two catch a slip of units or of the year, and keep every projected time in range.
+const longest_run = 24h * 366
+const furthest_start = 24h * 366 * 10
+
+pub fn add_routes(edit router: http.Router<Text>) {
+  router.change("PUT /lines/:line/plan", replace_plan)
+  router.query("GET /lines/:line/plan", show_plan)
+}
+
+pub data PlannedRun {
+  batch: Int,
+  liters: Volume,
+  liters_per_hour: Volume,
+  not_before: Moment? = none,
+}
+
+type PlannedRuns = List<PlannedRun> where it.size <= max_runs
+
+pub data Plan { starts_at: Moment, runs: PlannedRuns, deliveries: Deliveries = [] }
+pub Plan is Json { is_saved = true }
+
+pub fn find(edit tx: Tx, line: Int) -> Plan? {
+  (try tx.one<AsText<Plan>>("select body from plan where line_id = {line}")).value
+}
+
+fn show_plan(_: Controller, edit tx: Tx, line: Int) -> Plan { error.found(find(edit tx, line)) }
+
+fn replace_plan(_: Controller, edit tx: Tx, line: Int, plan: Plan) {
+  api.check_line_exists(edit tx, line)
+  known = batches.progress(
+    edit tx,
+    line,
+    plan.runs.map(run => run.batch) + plan.deliveries.map(each => each.batch),
+  )
+
+  check_start(plan.starts_at)
+  var seen = Set<Int>()
+  for run in plan.runs {
+    if not known.has(run.batch) { fail batches.unknown(run.batch) }
+    if seen.has(run.batch) {
+      fail error.bad_request("Batch {run.batch} has more than one run.", code: "repeated_batch")
+    }
+
+    seen.add(run.batch)
+
+    if run.not_before is some(at) { check_start(at) }
+    if timetable.time_to_pump(run.liters, run.liters_per_hour) > longest_run {
+      fail error.bad_request("Batch {run.batch} would take over a year to pump.", code: "too_slow")
+    }
+  }
+
+  line_tanks = terminals.tanks_on(edit tx, line)
+  for delivery in plan.deliveries {
+    batch = known.get(delivery.batch) else fail batches.unknown(delivery.batch)
+    tank = line_tanks.get(delivery.tank) else fail terminals.unknown_tank(delivery.tank)
+    if not could_take(tank, batch.product, delivery.mixed) {
+      fail readings.refusal(:not_allowed(tank.id, batch.id))
+    }
+  }
+
+  tx.execute("""
+    insert into plan (line_id, body) values ({line}, {AsText(plan)})
+    on conflict (line_id) do update set body = excluded.body
+    """)
+}
+
+fn check_start(at: Moment) {
+  if at > Clock.now() + furthest_start {
+    fail error.bad_request("A plan can't look more than ten years ahead.", code: "too_far_ahead")
+  }
+}
+
+// What a zone will be mixed with depends on the draws upstream, so the forecast has the last word.
+fn could_take(tank: Tank, product: Text, is_mixed: Bool) -> Bool {
+  if is_mixed {
+    tank.mixtures.any(mixture => mixture.has(product))
+  } else {
+    tank.product == product
+  }
+}
