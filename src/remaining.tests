@@ -1,0 +1,54 @@
+import ./parcels { Liters }
+import ./tanks { Tank }
+
+// Each of four batches is planned at 100 liters.
+fn runs_left(pumped: [Int], at_source: Int) -> List<(Int, Int)> {
+  planned = [0, 1, 2, 3].map(batch => Run {
+    batch,
+    product: "jet",
+    liters: 100,
+    liters_per_hour: 1,
+    not_before: none,
+  })
+
+  runs(planned, batch => pumped[batch], at_source).map(run => (run.batch, Int(run.liters)))
+}
+
+expect runs_left([100, 30, 0, 0], 1) == [(1, 70), (2, 100), (3, 100)]
+
+test "a batch that was cut short or overpumped has nothing left" {
+  expect runs_left([60, 100, 0, 0], 1) == [(2, 100), (3, 100)]
+  expect runs_left([60, 120, 0, 0], 1) == [(2, 100), (3, 100)]
+}
+
+test "a batch that was started out of turn is finished first" {
+  expect runs_left([100, 0, 30, 0], 2) == [(2, 70), (1, 100), (3, 100)]
+}
+
+// Tanks 10 and 11 are at terminal 1, and tank 20 is at terminal 2. Each is to get 50 liters.
+fn orders_left(received: [Received]) -> List<(Int, Int)> {
+  planned = [10, 11, 20].map(id => Draw {
+    tank: Tank { id, terminal: id / 10, product: "jet", mixtures: [], capacity: 1, level: 0 },
+    batch: 1,
+    is_mixed: false,
+    liters: 50,
+  })
+
+  orders(planned, received).map(order => (order.tank.id, Int(order.liters)))
+}
+
+fn got(tank: Int, liters: Int) -> Received {
+  Received { terminal: tank / 10, tank, batch: 1, is_mixed: false, liters }
+}
+
+test "a delivery counts against its own tank first, and then the terminal's others" {
+  expect orders_left([got(11, 50)]) == [(10, 50), (20, 50)]
+  expect orders_left([got(11, 60)]) == [(10, 40), (20, 50)]
+  expect orders_left([got(12, 70)]) == [(11, 30), (20, 50)]
+  expect orders_left([got(10, 500), got(20, 1)]) == [(20, 49)]
+}
+
+test "another batch, or the batch's mixed zone, doesn't count" {
+  others = [Received { ..got(10, 50), batch: 2 }, Received { ..got(10, 50), is_mixed: true }]
+  expect orders_left(others) == [(10, 50), (11, 50), (20, 50)]
+}
