@@ -9,6 +9,7 @@ import server/verbs { Verbs }
 import ./access { Controller }
 import ./api { Added, Paging }
 import ./products { Product }
+import ./remaining { Received }
 
 // The most that a line may hold at once. Real lines hold a few dozen.
 pub const max_in_line = 250
@@ -52,6 +53,16 @@ pub fn progress(edit tx: Tx, line: Int, ids: [Int]) -> Map<Int, Progress> {
     from {access.all_batches()} where line_id = {line} and id = any({ids})
     """)
   Map.of(found, batch => (batch.id, copy batch))
+}
+
+pub fn received(edit tx: Tx, ids: [Int]) -> List<Received> {
+  tx.all<Received>("""
+    select tank.terminal_id as terminal, tank.id as tank, delivery.batch_id as batch,
+      cardinality(mixed_with) > 0 as is_mixed, sum(delivery.liters)::bigint as liters
+    from delivery join reading on reading.id = reading_id join tank on tank.id = tank_id
+    where delivery.batch_id = any({ids}) and voided_by is null
+    group by 1, 2, 3, 4 order by 1, 2, 3, 4
+    """)
 }
 
 pub fn unknown(batch: Int) -> error.Error {

@@ -16,6 +16,7 @@ import ./lines
 import ./plans
 import ./products
 import ./readings
+import ./schedules
 import ./terminals
 
 fn add_routes(edit router: http.Router<Text>) {
@@ -26,6 +27,7 @@ fn add_routes(edit router: http.Router<Text>) {
   batches.add_routes(edit router)
   readings.add_routes(edit router)
   plans.add_routes(edit router)
+  schedules.add_routes(edit router)
   router.health("/healthz", () => true)
 }
 

@@ -8,10 +8,13 @@ import server/verbs { Verbs }
 import ./access { Controller }
 import ./api { Volume }
 import ./batches
-import ./readings { Delivered, Deliveries }
+import ./forecast { Remaining }
+import ./history { Snapshot }
+import ./readings { Deliveries }
+import ./remaining
 import ./tanks { Tank }
 import ./terminals
-import ./timetable
+import ./timetable { Run }
 
 const max_runs = 250
 
@@ -36,7 +39,7 @@ type PlannedRuns = List<PlannedRun> where it.size <= max_runs
 pub data Plan { starts_at: Moment, runs: PlannedRuns, deliveries: Deliveries = [] }
 pub Plan is Json { is_saved = true }
 
-pub fn find(edit tx: Tx, line: Int) -> Plan? {
+fn find(edit tx: Tx, line: Int) -> Plan? {
   (try tx.one<AsText<Plan>>("select body from plan where line_id = {line}")).value
 }
 
@@ -93,5 +96,32 @@ fn could_take(tank: Tank, product: Text, is_mixed: Bool) -> Bool {
     tank.mixtures.any(mixture => mixture.has(product))
   } else {
     tank.product == product
+  }
+}
+
+// Pumping goes on from the last reading, or from the plan's start if that's later. With no plan,
+// the line stands still.
+pub fn left_after(
+  edit tx: Tx,
+  line: Int,
+  snapshot: Snapshot,
+  line_tanks: Map<Int, Tank>,
+) -> Remaining {
+  plan = find(edit tx, line) else return Remaining { start: snapshot.at, runs: [], orders: [] }
+  known = batches.progress(edit tx, line, plan.runs.map(run => run.batch))
+  runs = plan.runs.map(run => Run {
+    batch: run.batch,
+    product: known[run.batch].product,
+    liters: run.liters,
+    liters_per_hour: run.liters_per_hour,
+    not_before: run.not_before,
+  })
+
+  orders = plan.deliveries.map(each => each.to_draw(line_tanks[each.tank]))
+  received = batches.received(edit tx, orders.map(order => order.batch))
+  Remaining {
+    start: max(snapshot.at, plan.starts_at),
+    runs: remaining.runs(runs, batch => known[batch].pumped, snapshot.fill.at_source().id),
+    orders: remaining.orders(orders, received),
   }
 }

@@ -11,7 +11,7 @@ import ./api { Added, Paging, Volume }
 import ./batches
 import ./history
 import ./linefill { BadBalance, Injection, Linefill }
-import ./tanks { BadDraw, Draw, Receipt }
+import ./tanks { BadDraw, Draw, Receipt, Tank }
 import ./terminals
 
 const max_deliveries = 1000
@@ -27,6 +27,10 @@ data Pumped is Json { batch: Int, liters: Volume }
 // With `mixed`, the liters came from the mixed zone at the batch's head.
 pub data Delivered is Json { tank: Int, batch: Int, mixed: Bool = false, liters: Volume }
 pub type Deliveries = List<Delivered> where it.size <= max_deliveries
+
+pub fn Delivered.to_draw(self, tank: Tank) -> Draw {
+  Draw { tank, batch: @batch, is_mixed: @mixed, liters: @liters }
+}
 
 // One with nothing pumped says that the line stood still until then.
 data NewReading is Json { at: Moment, pumped: Pumped? = none, deliveries: Deliveries = [] }
@@ -66,11 +70,8 @@ fn apply(edit tx: Tx, line: Int, before: Linefill, new: NewReading) -> (Linefill
   }
 
   line_tanks = terminals.tanks_on(edit tx, line)
-  draws = new.deliveries.map(delivered => Draw {
-    tank: line_tanks.get(delivered.tank) else fail terminals.unknown_tank(delivered.tank),
-    batch: delivered.batch,
-    is_mixed: delivered.mixed,
-    liters: delivered.liters,
+  draws = new.deliveries.map(each => {
+    each.to_draw(line_tanks.get(each.tank) else fail terminals.unknown_tank(each.tank))
   })
 
   injection = Injection { batch: batch.id, product: batch.product, liters: pumped.liters }

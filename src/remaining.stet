@@ -1,4 +1,5 @@
 // What's left of a plan, once the readings so far are taken off it.
+import sql { Row }
 import ./tanks { Draw }
 import ./timetable { Run }
 
@@ -19,7 +20,7 @@ pub fn runs(planned: [Run], pumped: fn(Int) -> Int, at_source: Int) -> List<Run>
 }
 
 // How much of a batch's clean product, or of its mixed zone, a tank has received.
-pub data Received { terminal: Int, tank: Int, batch: Int, is_mixed: Bool, liters: Int }
+pub data Received is Row { terminal: Int, tank: Int, batch: Int, is_mixed: Bool, liters: Int }
 
 // What a tank has received counts against its own orders first. Any more counts against the orders
 // of the terminal's other tanks, so fuel that went to another tank than planned isn't drawn twice.

@@ -1,4 +1,3 @@
-import ./parcels { Liters }
 import ./tanks { Tank }
 
 // Each of four batches is planned at 100 liters.

@@ -1,0 +1,102 @@
+// The forecast, as terminal operators and controllers see it. It's worked out on each request, so
+// it always follows the latest reading, plan and tank levels.
+import json { Json }
+import server/db { Tx }
+import server/http
+import server/verbs { Verbs }
+import ./access { AtTerminal, Controller }
+import ./forecast { Outlook, Passage, Warning }
+import ./history { Snapshot }
+import ./plans
+import ./routing { Route }
+import ./terminals
+
+pub fn add_routes(edit router: http.Router<Text>) {
+  router.query("GET /terminals/:terminal/schedule", show_schedule)
+  router.query("GET /lines/:line/schedules", list_schedules)
+}
+
+pub fn outlooks(edit tx: Tx, line: Int, snapshot: Snapshot) -> List<Outlook> {
+  line_tanks = terminals.tanks_on(edit tx, line)
+  plan = plans.left_after(edit tx, line, snapshot, line_tanks)
+  forecast.project(snapshot.fill, line_tanks.values(), plan)
+}
+
+type Destination = onward | tank | nowhere
+
+data Switch { at: Moment, to: Destination, tank: Int?, batch: Int, mixed: Bool }
+
+data Arrival {
+  batch: Int,
+  product: Text,
+  mixed_with: List<Text>,
+  liters: Int,
+  from: Moment,
+  until: Moment,
+  to: Destination,
+  tank: Int?,
+}
+
+data Schedule is Json {
+  terminal: Int,
+  as_of: Moment,
+  switches: List<Switch>,
+  arrivals: List<Arrival>,
+  warnings: List<Warning>,
+}
+
+fn show_schedule(caller: AtTerminal, edit tx: Tx) -> Schedule {
+  snapshot = history.latest(edit tx, caller.line)
+  all = outlooks(edit tx, caller.line, snapshot)
+  outlook = all.first_where(each => each.terminal == caller.terminal)
+    else panic("each of a line's terminals has a section")
+  schedule(outlook, snapshot.at)
+}
+
+fn list_schedules(_: Controller, edit tx: Tx, line: Int) -> List<Schedule> {
+  snapshot = history.latest(edit tx, line)
+  outlooks(edit tx, line, snapshot).map(outlook => schedule(outlook, snapshot.at))
+}
+
+fn schedule(outlook: Outlook, as_of: Moment) -> Schedule {
+  Schedule {
+    terminal: outlook.terminal,
+    as_of,
+    switches: outlook.switches().map(switch),
+    arrivals: outlook.passages.map(arrival),
+    warnings: outlook.warnings,
+  }
+}
+
+fn switch(passage: Passage) -> Switch {
+  (to, tank) = destination(passage.route)
+  Switch {
+    at: passage.from,
+    to,
+    tank,
+    batch: passage.parcel.batch.id,
+    mixed: passage.parcel.is_mixed(),
+  }
+}
+
+fn arrival(passage: Passage) -> Arrival {
+  (to, tank) = destination(passage.route)
+  Arrival {
+    batch: passage.parcel.batch.id,
+    product: passage.parcel.batch.product,
+    mixed_with: passage.parcel.mixed_with,
+    liters: passage.parcel.liters,
+    from: passage.from,
+    until: passage.until,
+    to,
+    tank,
+  }
+}
+
+fn destination(route: Route) -> (Destination, Int?) {
+  match route {
+    :onward => (:onward, none)
+    :tank(id) => (:tank, id)
+    :nowhere => (:nowhere, none)
+  }
+}

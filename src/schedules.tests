@@ -1,0 +1,92 @@
+import keys { KeyChecks }
+import server/scenarios { TestClient }
+import ./scenes { People, clean, mixed, plan_body, pump, test_keys, with_server }
+
+with scenarios, Keys, KeyChecks = test_keys()
+
+// Writes each switch as its time of day, and its tank or where else the fuel goes.
+fn switches(client: TestClient, terminal: Int) -> Text {
+  reply = client.get("/terminals/{terminal}/schedule")
+  List
+    .filled_by(reply.int_at("switches.size"), at => {
+      to = reply.text_at("switches.{at}.to")
+      tank = if to == "tank" { " {reply.int_at("switches.{at}.tank")}" } else { "" }
+      "{reply.text_at("switches.{at}.at")[11..16]} {to}{tank}"
+    })
+    .join(", ")
+}
+
+test "operators get their own valve times, which follow the readings" {
+  with_server(() => {
+    People { controller, bo, .. } = scenes.open_line_with_tanks()
+    (midway, harbor) = (scenes.add_operator("mo", 1), scenes.add_operator("hal", 2))
+    expect switches(midway, 1) == ""
+
+    _ = controller.put("/lines/1/plan", plan_body("08:00", [(2, 380)], [clean(1, 2, 25)]))
+    expect switches(midway, 1) == "08:00 onward, 08:30 tank 1, 08:55 onward"
+    expect switches(harbor, 2) == "08:00 tank 2, 12:05 tank 4, 12:25 tank 3"
+
+    // The line is ten minutes behind the plan, and Midway has drawn 10 of its 25 liters.
+    expect pump(controller, "08:50", 2, 40, [clean(1, 2, 10), clean(2, 1, 30)]).status() == 201
+    expect switches(midway, 1) == "08:50 tank 1, 09:05 onward"
+    expect switches(harbor, 2) == "09:05 tank 2, 12:15 tank 4, 12:35 tank 3"
+    expect harbor.get("/terminals/2/schedule").text_at("arrivals.2.until")
+      == "2027-03-01T13:10:00.000Z"
+
+    expect controller.delete("/lines/1/readings/1").status() == 204
+    expect switches(midway, 1) == "08:00 onward, 08:30 tank 1, 08:55 onward"
+
+    expect controller.get("/lines/1/schedules").json_at("1")
+      == harbor.get("/terminals/2/schedule").body
+    for stranger in [midway, bo.client] {
+      expect stranger.get("/terminals/2/schedule").status() == 403
+      expect stranger.get("/lines/1/schedules").status() == 403
+    }
+  })
+}
+
+test "a plan that starts later leaves the line standing until then" {
+  with_server(() => {
+    controller = scenes.open_line_with_tanks().controller
+    _ = controller.put("/lines/1/plan", plan_body("10:00", [(2, 380)], [clean(1, 2, 25)]))
+    expect switches(controller, 1) == "10:00 onward, 10:30 tank 1, 10:55 onward"
+  })
+}
+
+test "a warning about tank space ends when trucks make room" {
+  with_server(() => {
+    controller = scenes.open_line_with_tanks().controller
+    _ = controller.post("/terminals/2/tanks/2/adjustments", `{"liters": 400}`)
+    _ = controller.put("/lines/1/plan", plan_body("08:00", [(2, 300)]))
+    expect controller.get("/terminals/2/schedule").json_at("warnings")
+      == `[{"kind":"tank_full","tank":2,"at":"2027-03-01T09:40:00.000Z","excess_liters":120}]`
+
+    _ = controller.post("/terminals/2/tanks/2/adjustments", `{"liters": -120}`)
+    expect controller.get("/terminals/2/schedule").int_at("warnings.size") == 0
+  })
+}
+
+test "a reading that overfills a tank is kept, with a warning" {
+  with_server(() => {
+    controller = scenes.open_line_with_tanks().controller
+    _ = controller.post("/terminals/2/tanks/2/adjustments", `{"liters": 500}`)
+    expect pump(controller, "08:10", 2, 7, [clean(2, 1, 7)]).status() == 201
+    expect controller.get("/terminals/2/schedule").int_at("warnings.0.excess_liters") == 7
+  })
+}
+
+test "a planned tank isn't sent a mixture once it may no longer take it" {
+  with_server(() => {
+    controller = scenes.open_line_with_tanks().controller
+    _ = controller.put("/lines/1/plan", plan_body("08:00", [(2, 380)], [mixed(4, 2, 20)]))
+    _ = controller.put(
+      "/terminals/2/tanks/4",
+      `{"name": "S", "mixtures": [["jet", "regular"]], "capacity": 500}`,
+    )
+    expect switches(controller, 2) == "08:00 tank 2, 11:40 nowhere, 12:00 tank 3"
+
+    reply = controller.get("/terminals/2/schedule")
+    expect reply.text_at("warnings.0.kind") == "no_tank"
+    expect reply.text_at("warnings.1.kind") == "unmet_delivery"
+  })
+}
