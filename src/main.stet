@@ -17,6 +17,7 @@ import ./plans
 import ./products
 import ./readings
 import ./schedules
+import ./shipments
 import ./terminals
 
 fn add_routes(edit router: http.Router<Text>) {
@@ -28,6 +29,7 @@ fn add_routes(edit router: http.Router<Text>) {
   readings.add_routes(edit router)
   plans.add_routes(edit router)
   schedules.add_routes(edit router)
+  shipments.add_routes(edit router)
   router.health("/healthz", () => true)
 }
 
