@@ -23,13 +23,18 @@ import ./terminals
 fn add_routes(edit router: http.Router<Text>) {
   accounts.add_routes(edit router)
   products.add_routes(edit router)
-  lines.add_routes(edit router)
   terminals.add_routes(edit router)
   batches.add_routes(edit router)
-  readings.add_routes(edit router)
-  plans.add_routes(edit router)
-  schedules.add_routes(edit router)
-  shipments.add_routes(edit router)
+
+  // These work on a whole line. One that's at every limit takes longer than the usual 250 ms.
+  router.with(http.Options { cpu: 10s }, group => {
+    lines.add_routes(edit group)
+    readings.add_routes(edit group)
+    plans.add_routes(edit group)
+    schedules.add_routes(edit group)
+    shipments.add_routes(edit group)
+  })
+
   router.health("/healthz", () => true)
 }
 

@@ -1,0 +1,124 @@
+#!/usr/bin/env python3
+"""Runs the built server on a line that's at every limit, and prints how long each request takes."""
+import json, os, subprocess, time, urllib.error, urllib.request
+
+TOKEN = "a-token-for-this-script"
+PRODUCTS = [f"grade-{n:02}-".ljust(40, "x") for n in range(32)]
+TERMINALS, TANKS, BATCHES = 30, 50, 250
+SECTION = 10_000_000_000 // BATCHES * 8
+BATCH = SECTION * TERMINALS // BATCHES
+
+
+def call(method, path, body=None, status=None, quiet=False):
+    data = None if body is None else json.dumps(body).encode()
+    headers = {"Authorization": f"Bearer {TOKEN}", "Content-Type": "application/json"}
+    request = urllib.request.Request(os.environ["URL"] + path, data, headers, method=method)
+    started = time.monotonic()
+    try:
+        reply = urllib.request.urlopen(request, timeout=60)
+    except urllib.error.HTTPError as refusal:
+        reply = refusal
+    text = reply.read()
+    if not quiet:
+        print(f"{time.monotonic() - started:6.2f} s {len(text):9} bytes  {method} {path}", flush=True)
+    assert reply.status == status if status else reply.status < 300, (path, reply.status, text)
+    return json.loads(text) if text.startswith((b"{", b"[")) else None
+
+
+def wait_until_up():
+    for _ in range(600):
+        try:
+            return call("GET", "/healthz", quiet=True)
+        except (OSError, AssertionError):
+            time.sleep(0.1)
+    raise SystemExit("the server didn't start")
+
+
+def add_tanks(terminal):
+    """Returns a tank for each product, and the one tank that takes a mixture of them all."""
+    def add(product, mixtures):
+        body = {"name": "tank", "product": product, "mixtures": mixtures, "capacity": BATCH}
+        return call("POST", f"/terminals/{terminal}/tanks", body, quiet=True)["id"]
+
+    almost_all = [PRODUCTS[:n] + PRODUCTS[n + 1:] for n in range(12, 32)]
+    clean = {product: add(product, almost_all) for product in PRODUCTS}
+    for _ in range(TANKS - len(PRODUCTS) - 1):
+        add(None, almost_all)
+    return clean, add(None, almost_all[1:] + [PRODUCTS])
+
+
+def run_line(name, shipper, mix_liters):
+    print(name)
+    product_of = lambda n: PRODUCTS[n % len(PRODUCTS)]
+    line = call("POST", "/lines", {
+        "name": name,
+        "at": "2020-01-01T00:00:00Z",
+        "terminals": [
+            {"name": f"T{n}", "liters": SECTION, "meters": 10_000_000, "mix_liters": mix_liters + n}
+            for n in range(TERMINALS)
+        ],
+        "batches": [{"shipper": shipper, "product": product_of(n), "liters": BATCH} for n in range(BATCHES)],
+    })
+    path, terminals = f"/lines/{line['id']}", line["terminals"]
+    tanks = [add_tanks(terminal) for terminal in terminals]
+    queued = [
+        call("POST", f"{path}/batches", {"shipper": shipper, "product": product_of(n)}, quiet=True)["id"]
+        for n in range(BATCHES)
+    ]
+
+    call("PUT", f"{path}/plan", {
+        "starts_at": "2020-01-01T00:00:00Z",
+        "runs": [{"batch": batch, "liters": BATCH * 2, "liters_per_hour": 10_000} for batch in queued],
+        "deliveries": [
+            {"tank": tanks[n % TERMINALS][1], "batch": queued[n % BATCHES], "mixed": True, "liters": 1000}
+            for n in range(1000)
+        ],
+    })
+    call("GET", f"{path}/plan")
+    call("GET", f"/terminals/{terminals[-1]}/tanks")
+    assert call("GET", f"/terminals/{terminals[-1]}/schedule")["switches"]
+    assert len(call("GET", f"{path}/schedules")) == TERMINALS
+    assert call("GET", f"/batches/{queued[0]}")["arrivals"]
+
+    # One more batch than the line may hold.
+    spans = call("GET", f"{path}/fill")["spans"]
+    clean, slop = tanks[-1]
+    one = {"tank": clean[spans[-1]["product"]], "batch": spans[-1]["batch"], "liters": 1}
+    reading = {"at": "2020-01-02T00:00:00Z", "pumped": {"batch": queued[0], "liters": 1}, "deliveries": [one]}
+    assert call("POST", f"{path}/readings", reading, 409)["code"] == "over_quota"
+
+    # One reading pushes the whole line out, in the deliveries that the forecast gives.
+    volume = SECTION * TERMINALS
+    call("PUT", f"{path}/plan", {
+        "starts_at": "2020-01-01T00:00:00Z",
+        "runs": [{"batch": queued[0], "liters": volume, "liters_per_hour": volume}],
+    })
+    deliveries = [
+        {"tank": each["tank"], "batch": each["batch"], "mixed": bool(each["mixed_with"]), "liters": each["liters"]}
+        for each in call("GET", f"/terminals/{terminals[-1]}/schedule")["arrivals"]
+    ]
+    # Splitting some of them brings the reading up to its limit.
+    for n in range(1000 - len(deliveries)):
+        deliveries[n % BATCHES]["liters"] -= 1
+        deliveries.append({**deliveries[n % BATCHES], "liters": 1})
+    reading.update(pumped={"batch": queued[0], "liters": volume}, deliveries=deliveries)
+    recorded = call("POST", f"{path}/readings", reading)["id"]
+    assert {span["batch"] for span in call("GET", f"{path}/fill")["spans"]} == {queued[0]}
+    assert sum(tank["level"] for tank in call("GET", f"/terminals/{terminals[-1]}/tanks")) == volume
+    call("GET", f"{path}/readings")
+    call("DELETE", f"{path}/readings/{recorded}")
+    assert call("GET", f"{path}/fill")["spans"] == spans
+
+
+with open("server.log", "w") as log:
+    server = subprocess.Popen([os.environ["PROGRAM"]], env={**os.environ, "ADMIN_TOKEN": TOKEN}, stderr=log)
+try:
+    wait_until_up()
+    for product in PRODUCTS:
+        call("POST", "/products", {"name": product}, quiet=True)
+    shipper = call("POST", "/accounts", {"name": "shipper", "role": "shipper"}, quiet=True)["id"]
+    run_line("Short zones", shipper, BATCH // 10)
+    run_line("Zones so long that every product mixes", shipper, BATCH * 2)
+finally:
+    server.terminate()
+    server.wait()
