@@ -25,6 +25,8 @@ pub data Remaining { start: Moment, runs: List<Run>, orders: List<Draw> }
 // Returns an outlook for each terminal, from the source outward. What one terminal lets by is all
 // that the next section gets, so they can be worked out in turn.
 pub fn project(fill: Linefill, all_tanks: [Tank], plan: Remaining) -> List<Outlook> {
+  claim every outlook in result { is_safe(outlook, all_tanks, plan.orders) }
+
   var stream = fill.queue(plan.runs.map(run => Injection {
     batch: run.batch,
     product: run.product,
@@ -35,6 +37,8 @@ pub fn project(fill: Linefill, all_tanks: [Tank], plan: Remaining) -> List<Outlo
   for at, before in fill.sections {
     invariant in_order(stream)
       and every far in at..fill.sections.size { all_lead(fill.sections[far].parcels, stream) }
+
+    invariant every outlook in outlooks { is_safe(outlook, all_tanks, plan.orders) }
 
     terminal = before.pipe.terminal
     own_tanks = all_tanks.filter(tank => tank.terminal == terminal)
@@ -56,6 +60,20 @@ pub fn project(fill: Linefill, all_tanks: [Tank], plan: Remaining) -> List<Outlo
   outlooks
 }
 
+// Each tank that's sent anything is at that terminal, and may take it.
+pub spec fn is_safe(outlook: Outlook, all_tanks: [Tank], orders: [Draw]) -> Bool {
+  every passage in outlook.passages {
+    if passage.route is :tank(id) {
+      (any tank in all_tanks { is_fit(tank, id, outlook.terminal, passage.parcel) })
+        or any order in orders { is_fit(order.tank, id, outlook.terminal, passage.parcel) }
+    }
+  }
+}
+
+pub spec fn is_fit(tank: Tank, id: Int, terminal: Int, parcel: Parcel) -> Bool {
+  tank.id == id and tank.terminal == terminal and tank.accepts(parcel)
+}
+
 // The passages that begin with a change of the valves. The first gives their setting to start with.
 pub fn Outlook.switches(self) -> List<Passage> {
   var found = List<Passage>()
@@ -67,6 +85,11 @@ pub fn Outlook.switches(self) -> List<Passage> {
 }
 
 fn timed(cuts: [Cut], times: Timetable) -> List<Passage> {
+  claim result.size == cuts.size
+  claim every at in 0..cuts.size {
+    result[at].parcel == cuts[at].parcel and result[at].route == cuts[at].route
+  }
+
   var passages = List<Passage>(), passed = 0
   for cut in cuts {
     from = times.start_of(passed)

@@ -59,6 +59,7 @@ fn batch_behind(last: Batch, injection: Injection) -> Batch {
 
 fn Linefill.batch_of(self, injection: Injection) -> Batch {
   claim result.id == injection.batch
+  claim result == @at_source() or result.product == injection.product
   claim every section in @sections {
     every parcel in section.parcels { may_lead(parcel.batch, result) }
   }
