@@ -73,10 +73,6 @@ pub fn Linefill.queue(self, injections: [Injection]) -> List<Parcel> {
 
   var waiting = List<Parcel>(), last = @at_source()
   for injection in injections {
-    invariant in_order(waiting) and every parcel in waiting {
-      may_lead(@at_source(), parcel.batch) and may_lead(parcel.batch, last)
-    }
-
     invariant may_lead(@at_source(), last)
 
     last = batch_behind(last, injection)
@@ -141,7 +137,6 @@ fn Linefill.flow(self, injection: Injection, draws: [Draw]) -> Flow {
   var stream: List<Parcel> = [Parcel { batch: @batch_of(injection), liters: injection.liters }]
   var moved = List<Section>(), receipts = List<Receipt>()
   for at, before in @sections {
-    invariant same_pipes(moved, @sections[..at])
     invariant every batch: Batch {
       held(moved, batch) + received(receipts, batch) + liters_of(stream, batch)
         == held(@sections[..at], batch) + if batch == pumped { injection.liters } else { 0 }
@@ -152,10 +147,6 @@ fn Linefill.flow(self, injection: Injection, draws: [Draw]) -> Flow {
     invariant every far in at..@sections.size {
       all_lead(@sections[far].parcels, stream)
         and every near in 0..at { all_lead(@sections[far].parcels, moved[near].parcels) }
-    }
-
-    invariant every far in 0..at {
-      every near in 0..far { all_lead(moved[far].parcels, moved[near].parcels) }
     }
 
     invariant every parcel in stream {

@@ -31,16 +31,12 @@ pub fn route(passing: [Parcel], orders: [Draw], end_tanks: [Tank]?) -> Routing {
 
     var left: Int = parcel.liters
     while left > 0 {
-      invariant every cut in cuts {
-        is_among(cut.parcel, passing[..=at]) and is_allowed(cut, orders, end_tanks)
-      }
-
       invariant left >= 0 and cuts.sum(cut => cut.parcel.liters) + left == total(passing[..=at])
       invariant if in_order(passing) { in_order(cuts.map(cut => cut.parcel)) }
 
       rest = parcel.sized(left)
       cut = planned_cut(rest, orders, edit wanted) else unplanned_cut(rest, end_tanks, sent)
-      prove is_among(cut.parcel, passing[..=at]) by { prove passing[..=at][at].is_like(cut.parcel) }
+      prove is_among(cut.parcel, passing[..=at])
       prove is_allowed(cut, orders, end_tanks)
       if cut.route is :tank(id) { sent.get_or_insert(id, 0) += cut.parcel.liters }
       left -= cut.parcel.liters

@@ -39,13 +39,11 @@ pub fn Section.push(edit self, inflow: [Parcel]) -> List<Parcel> {
   claim comes_from(result, old @parcels + inflow) and comes_from(@parcels, old @parcels + inflow)
 
   for at, parcel in inflow {
-    invariant @pipe == old @pipe and total(@parcels) == @pipe.liters + total(inflow[..at])
     invariant every batch: Batch {
       liters_of(@parcels, batch) == liters_of(old @parcels, batch) + liters_of(inflow[..at], batch)
     }
 
     invariant in_order(@parcels) and all_lead(@parcels, inflow[at..])
-    invariant comes_from(@parcels, old @parcels + inflow)
 
     enter(edit @parcels, parcel, @pipe.mix_liters)
   }

@@ -55,8 +55,6 @@ pub fn draw_all(passing: [Parcel], terminal: Int, draws: [Draw]) -> (List<Parcel
 
   var rest = copy passing, receipts = List<Receipt>()
   for draw in draws {
-    invariant is_shared_out(passing, terminal, rest, receipts)
-
     if draw.tank.terminal != terminal { continue }
     (left, taken) = draw_from(rest, draw)
     rest = left
