@@ -18,3 +18,28 @@ SPEC.md is a short brief. These are the readings that were chosen, and that the 
    a tank of that product. That holds for what's recorded and for what's projected.
 5. A reading counts once or not at all, even if it's sent twice or two are sent together.
 6. A shipper sees only their own batches, and an operator only their own terminal.
+
+## Other rules
+- Volumes are whole liters, with no correction for temperature or pressure.
+- A line has one source, flows one way, and keeps the sections that it opened with.
+- A new zone forms wherever different products meet, as when a terminal has drawn what lay between
+  them. It has every product of the fuel just ahead of it. Batches of one product don't mix.
+- A reading has to be later than the last, and at most a minute ahead of the server's clock. It pumps
+  one batch, so a change of batch at the source needs a reading.
+- A batch can't be pumped again once another has entered behind it.
+- Any terminal may draw any batch that passes, into a tank that may take it, whatever the plan says.
+  Several may draw in one reading. Tanks are the terminal's, and shippers' fuel shares them.
+- If a batch's zone has several mixtures, a delivery takes the first to pass that its tank may take.
+- A voided reading stays on the list. It can't be voided if a tank now holds less than it delivered.
+- An adjustment can't take a tank below empty or above full. Only an empty tank can change product.
+- A forecast finishes the batch at the source first, and drops the rest of any that was cut short.
+- In a forecast, a terminal takes the whole stream while it draws, from the head of the batch, and
+  the line beyond it stands still. Terminals on the way take only what's planned.
+- Fuel that reaches the end unplanned fills the tanks that may take it, in the order they were added.
+- Fuel that went to another of the terminal's tanks than planned still counts against the plan.
+- A forecast assumes that nothing is loaded out of a tank, and that pumping carries on past a warning.
+- A shipper isn't told what their batch's zone is mixed with. Operators aren't told who ships a batch.
+- The first admin signs in with `ADMIN_TOKEN`, which only changing that setting revokes.
+- The limits are 32 products; for a line, 30 terminals and 250 batches in it at once; 50 tanks for a
+  terminal and 20 mixtures for a tank; 250 runs in a plan; 1,000 deliveries in a plan or a reading;
+  and 10 billion liters in any one volume. A run lasts at most a year, and starts within ten.
