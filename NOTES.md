@@ -9,6 +9,9 @@ SPEC.md is a short brief. These are the readings that were chosen, and that the 
   whose liters in and out differ is refused, and the controller settles the difference first.
 - **Should a reading that overfills a tank be refused?** It is accepted, with a warning. The fuel has
   already moved, and a truck loading that's entered late shouldn't stop the line being tracked.
+- **How much may a shipper work out about their neighbors?** They're told where their own fuel is
+  mixed, when it arrives and whether it will be drawn. So they can tell that some other product is
+  ahead of theirs, or that no tank may take part of their zone. Hiding that would hide their own fuel.
 
 ## What must always hold
 1. The batches in a line add up exactly to its volume, and no liter of a batch is lost or made up.
@@ -39,6 +42,7 @@ SPEC.md is a short brief. These are the readings that were chosen, and that the 
 - Fuel that went to another of the terminal's tanks than planned still counts against the plan.
 - A forecast assumes that nothing is loaded out of a tank, and that pumping carries on past a warning.
 - A shipper isn't told what their batch's zone is mixed with. Operators aren't told who ships a batch.
+- A shipper's view isn't split or ordered by mixture or by tank.
 - The first admin signs in with `ADMIN_TOKEN`, which only changing that setting revokes.
 - The limits are 32 products; for a line, 30 terminals and 250 batches in it at once; 50 tanks for a
   terminal and 20 mixtures for a tank; 250 runs in a plan; 1,000 deliveries in a plan or a reading;

@@ -74,20 +74,20 @@ pub fn sketch(query: Str = "") -> Text {
     .join(", ")
 }
 
+// `takes` is the tank's product or mixtures, as fields of JSON. It holds 500 liters.
+pub fn add_tank(terminal: Int, takes: Str) {
+  body = `{"name": "tank", "capacity": 500, ` + takes + "}"
+  expect admin().post("/terminals/{terminal}/tanks", body).status() == 201
+}
+
 // Tank 1 is for jet fuel at Midway. Harbor has tank 2 for diesel, 3 for jet fuel, and 4 for the two
-// mixed. Each holds 500 liters.
+// mixed.
 pub fn open_line_with_tanks() -> People {
   people = open_line()
-  for (terminal, takes) in [
-    (1, `"product": "jet"`),
-    (2, `"product": "diesel"`),
-    (2, `"product": "jet"`),
-    (2, `"mixtures": [["diesel", "jet"]]`),
-  ] {
-    body = `{"name": "tank", "capacity": 500, ` + takes + "}"
-    expect admin().post("/terminals/{terminal}/tanks", body).status() == 201
-  }
-
+  add_tank(1, `"product": "jet"`)
+  add_tank(2, `"product": "diesel"`)
+  add_tank(2, `"product": "jet"`)
+  add_tank(2, `"mixtures": [["diesel", "jet"]]`)
   people
 }
 

@@ -1,5 +1,5 @@
 // Where one batch is, as its shipper sees it. Nothing here names another batch, its product or a
-// tank.
+// tank, and no list is split or ordered by them.
 import error
 import json { Json }
 import sql { Row }
@@ -8,8 +8,9 @@ import server/http { SignedIn }
 import server/verbs { Verbs }
 import ./access
 import ./batches { Summary }
+import ./forecast { Outlook }
 import ./history
-import ./positions { Point }
+import ./positions { Point, Span }
 import ./schedules
 
 pub fn add_routes(edit router: http.Router<Text>) {
@@ -50,48 +51,59 @@ fn show_shipment(caller: SignedIn<Text>, edit tx: Tx, id: Int) -> Shipment {
   rows = tx.all<TerminalName>("select id, name from terminal where line_id = {line}")
   names = Map.of(rows, terminal => (terminal.id, copy terminal.name))
 
-  in_line = positions.spans(snapshot.fill).filter(span => span.batch == id).map(span => Stretch {
-    mixed: not span.mixed_with.is_empty(),
-    liters: span.liters,
-    tail: span.tail,
-    head: span.head,
-  })
-
-  arrivals = schedules.outlooks(edit tx, line, snapshot).flat_map(outlook => {
-    outlook.passages.filter(passage => passage.parcel.batch.id == id).map(passage => Arrival {
-      terminal: outlook.terminal,
-      terminal_name: names[outlook.terminal],
-      mixed: passage.parcel.is_mixed(),
-      liters: passage.parcel.liters,
-      from: passage.from,
-      until: passage.until,
-      drawn: passage.route is :tank(_),
-    })
-  })
-
+  outlooks = schedules.outlooks(edit tx, line, snapshot)
   Shipment {
     id,
     line,
     product,
     as_of: snapshot.at,
     pumped_liters: batches.progress(edit tx, line, [id])[id].pumped,
-    in_line,
+    in_line: stretches(positions.spans(snapshot.fill), id),
     delivered: handovers(edit tx, id, names),
-    arrivals,
+    arrivals: outlooks.flat_map(outlook => arrivals(outlook, names[outlook.terminal], id)),
   }
 }
 
-// Adds up each terminal's tanks.
+// A zone is one stretch, since a break in it would tell where its mixture changes.
+fn stretches(spans: [Span], batch: Int) -> List<Stretch> {
+  own = spans.filter(span => span.batch == batch)
+  own.chunks_by(span => span.mixed_with.is_empty()).map(alike => Stretch {
+    mixed: not alike[0].mixed_with.is_empty(),
+    liters: alike.sum(span => span.liters),
+    tail: alike[0].tail,
+    head: alike[alike.size - 1].head,
+  })
+}
+
+// Likewise, an arrival isn't split where the mixture or the tank changes.
+fn arrivals(outlook: Outlook, terminal_name: Str, batch: Int) -> List<Arrival> {
+  own = outlook.passages.filter(passage => passage.parcel.batch.id == batch)
+  own
+    .chunks_by(passage => (passage.parcel.is_mixed(), passage.route is :tank(_)))
+    .map(alike => Arrival {
+      terminal: outlook.terminal,
+      terminal_name,
+      mixed: alike[0].parcel.is_mixed(),
+      liters: alike.sum(passage => Int(passage.parcel.liters)),
+      from: alike[0].from,
+      until: alike[alike.size - 1].until,
+      drawn: alike[0].route is :tank(_),
+    })
+}
+
+// Adds up each terminal's tanks. The zone comes first, whichever tank it went to.
 fn handovers(edit tx: Tx, batch: Int, names: Map<Int, Text>) -> List<Handover> {
   var totals = Map<(Int, Bool), Int>()
   for each in batches.received(edit tx, [batch]) {
     totals.get_or_insert((each.terminal, each.is_mixed), 0) += each.liters
   }
 
-  totals.map(((terminal, mixed), liters) => Handover {
+  found = totals.map(((terminal, mixed), liters) => Handover {
     terminal,
     terminal_name: names[terminal],
     mixed,
     liters,
   })
+
+  found.sorted_by(handover => (handover.terminal, not handover.mixed))
 }

@@ -27,6 +27,33 @@ test "a shipper sees where their batch is, what's been delivered, and when the r
   })
 }
 
+test "fuel for two tanks is one arrival" {
+  with_server(() => {
+    People { controller, ann, .. } = scenes.open_line_with_tanks()
+    scenes.add_tank(2, `"product": "diesel"`)
+    _ = controller.post("/terminals/2/tanks/2/adjustments", `{"liters": 400}`)
+    _ = controller.put("/lines/1/plan", plan_body("08:00", [(2, 380)]))
+
+    reply = ann.client.get("/batches/1")
+    expect reply.int_at("arrivals.size") == 2 and reply.int_at("arrivals.1.liters") == 220
+    expect reply.text_at("arrivals.1.from") == "2027-03-01T08:00:00.000Z"
+    expect reply.text_at("arrivals.1.until") == "2027-03-01T11:40:00.000Z"
+  })
+}
+
+test "a zone of two mixtures is one stretch" {
+  zone = [span_of([], 0, 5), span_of(["regular"], 5, 25), span_of(["diesel", "regular"], 25, 35)]
+  expect stretches(zone, 3) == [
+    Stretch { mixed: false, liters: 5, tail: zone[0].tail, head: zone[0].head },
+    Stretch { mixed: true, liters: 30, tail: zone[1].tail, head: zone[2].head },
+  ]
+}
+
+fn span_of(mixed_with: List<Text>, from: Int, to: Int) -> Span {
+  (tail, head) = (Point { liters: from, meters: from }, Point { liters: to, meters: to })
+  Span { batch: 3, product: "jet", mixed_with, liters: to - from, tail, head }
+}
+
 test "only its shipper and the controllers see a batch" {
   with_server(() => {
     People { controller, ann, bo } = scenes.open_line()

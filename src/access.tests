@@ -1,0 +1,113 @@
+// Each of these plays a scene in two worlds that differ in one secret. An outsider then tries every
+// route, and has to be sent the same bytes in both.
+import json
+import keys { KeyChecks }
+import server/scenarios { Reply }
+import server/two_worlds
+import ./scenes { Account, People, admin, clean, mixed, plan_body, pump, test_keys, with_server }
+
+with scenarios, Keys, KeyChecks = test_keys()
+
+// Adds batch 3, plans it, and pumps it until Midway has drawn some.
+fn ship_jet_fuel(shipper: Account) -> Reply {
+  batch = scenes.add_batch(shipper, "jet")
+  plan = plan_body("08:00", [(batch, 900)], [clean(1, batch, 25)])
+  expect admin().put("/lines/1/plan", plan).status() == 204
+  expect pump(admin(), "08:10", batch, 110, [clean(1, batch, 10), clean(2, 1, 100)]).status() == 201
+  admin().get("/batches/{batch}")
+}
+
+test "operators and other shippers can't tell who ships a batch" {
+  set_time_limit(5m)
+  two_worlds.run(with_server, worlds => {
+    People { controller, ann, bo } = scenes.open_line_with_tanks()
+    di = scenes.add_account("di", "shipper")
+    _ = worlds.secretly_either(
+      owner: controller,
+      outsiders: [ann.client, scenes.add_operator("mo", 1), scenes.add_operator("hal", 2)],
+      () => ship_jet_fuel(bo),
+      () => ship_jet_fuel(di),
+    )
+    worlds.also_get(["/batches/1", "/batches/3", "/terminals/1/schedule", "/terminals/2/schedule"])
+  })
+}
+
+test "shippers and other operators can't tell what a terminal's tank holds" {
+  set_time_limit(5m)
+  two_worlds.run(with_server, worlds => {
+    People { controller, ann, .. } = scenes.open_line_with_tanks()
+    (midway, harbor) = (scenes.add_operator("mo", 1), scenes.add_operator("hal", 2))
+    scenes.add_tank(2, `"product": "diesel"`)
+    expect controller.put("/lines/1/plan", plan_body("08:00", [(2, 380)])).status() == 204
+
+    // In the second world, Ann's diesel will need both tanks.
+    _ = worlds.secretly_either(
+      owner: harbor,
+      outsiders: [ann.client, midway],
+      () => harbor.post("/terminals/2/tanks/2/adjustments", `{"liters": 1}`),
+      () => harbor.post("/terminals/2/tanks/2/adjustments", `{"liters": 400}`),
+    )
+    worlds.also_get(["/batches/1", "/terminals/1/schedule", "/terminals/2/tanks"])
+  })
+}
+
+// Bo's jet fuel is batch 3, behind Ann's regular. Midway is to draw all of that, so Bo's zone will
+// meet Ann's batch 1. If that's diesel, part of the zone gains a third product.
+fn open_behind(product: Str, ann: Account, bo: Account) {
+  body = `
+    {"name": "Coast", "at": "2027-03-01T08:00:00Z",
+     "terminals": [{"name": "Midway", "liters": 100, "meters": 1000, "mix_liters": 30},
+                   {"name": "Harbor", "liters": 200, "meters": 4000, "mix_liters": 10}],
+     "batches": [{"shipper": ANN, "product": "SECRET", "liters": 250},
+                 {"shipper": ANN, "product": "regular", "liters": 40},
+                 {"shipper": BO, "product": "jet", "liters": 10}]}
+    `
+  line = body.replace("ANN", "{ann.id}").replace("BO", "{bo.id}").replace("SECRET", product)
+  expect admin().post("/lines", line).status() == 201
+
+  scenes.add_tank(1, `"product": "regular", "mixtures": [["diesel", "jet", "regular"]]`)
+  scenes.add_tank(2, `"product": ` + json.quote(product))
+  scenes.add_tank(2, `"mixtures": [["jet", "regular"]]`)
+  scenes.add_tank(2, `"product": "jet"`)
+  scenes.add_tank(2, `"mixtures": [["diesel", "jet", "regular"]]`)
+
+  plan = plan_body("08:00", [(3, 500)], [mixed(1, 2, 30), clean(1, 2, 10)])
+  expect admin().put("/lines/1/plan", plan).status() == 204
+}
+
+// How far Bo's zone has got.
+type Stage = at_source | past_midway | delivered
+
+fn pump_until(stage: Stage, zone_tank: Int) {
+  if stage is :at_source { return }
+  at_midway = [mixed(1, 2, 30), clean(1, 2, 10), clean(2, 1, 90)]
+  expect pump(admin(), "08:10", 3, 130, at_midway).status() == 201
+
+  if stage is :past_midway { return }
+  at_harbor = [clean(2, 1, 160), mixed(zone_tank, 3, 30), clean(4, 3, 10)]
+  expect pump(admin(), "08:20", 3, 200, at_harbor).status() == 201
+}
+
+test "a shipper can't tell another batch's product, or what their zone is mixed with" {
+  set_time_limit(5m)
+  stage = each(Stage.all)
+  two_worlds.run(with_server, worlds => {
+    for name in ["diesel", "jet", "regular"] { _ = scenes.add_product(name) }
+    (ann, bo) = (scenes.add_account("ann", "shipper"), scenes.add_account("bo", "shipper"))
+    _ = worlds.secretly_either(
+      owner: ann.client,
+      outsiders: [bo.client],
+      () => {
+        open_behind("diesel", ann, bo)
+        pump_until(stage, zone_tank: 5)
+        admin().get("/lines/1/fill")
+      },
+      () => {
+        open_behind("jet", ann, bo)
+        pump_until(stage, zone_tank: 3)
+        admin().get("/lines/1/fill")
+      },
+    )
+    worlds.also_get(["/batches/1", "/batches/3"])
+  })
+}
