@@ -109,5 +109,45 @@ pub Migrations is db.Schema {
         create table plan (line_id bigint primary key references line, body jsonb not null)
         """,
     ),
+    // A rule that looked this up in `reading` would be checked again for each of its deliveries.
+    db.step("void_delivery", "alter table delivery add is_voided boolean not null default false"),
+    db.step(
+      "fill_void_delivery",
+      """
+        update delivery set is_voided = true
+        where reading_id in (select id from reading where voided_by is not null)
+        """,
+    ),
+    db_rules.always(
+      "reading_voids_deliveries",
+      "reading",
+      """
+        not exists (
+          select 1 from delivery
+          where reading_id = reading.id and is_voided <> (reading.voided_by is not null))
+        """,
+    ),
+    db.step(
+      "index_delivery_by_tank",
+      """
+        create index concurrently if not exists delivery_by_tank
+        on delivery (tank_id) include (liters) where not is_voided
+        """,
+    ),
+    db.step(
+      "index_adjustment_by_tank",
+      """
+        create index concurrently if not exists adjustment_by_tank
+        on adjustment (tank_id) include (liters)
+        """,
+    ),
+    db_rules.always(
+      "tank_adds_up",
+      "tank",
+      """
+        level = (select coalesce(sum(liters), 0) from adjustment where tank_id = tank.id)
+          + (select coalesce(sum(liters), 0) from delivery where tank_id = tank.id and not is_voided)
+        """,
+    ),
   ]
 }

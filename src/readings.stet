@@ -166,6 +166,7 @@ fn void(controller: Controller, edit tx: Tx, line: Int, id: Int) {
   tx.must_change(
     "update reading set voided_by = {access.account_id(controller.id)} where id = {id}"
   )
+  tx.execute("update delivery set is_voided = true where reading_id = {id}")
   history.remove(edit tx, line, at)
 }
 

@@ -1,0 +1,83 @@
+// No route should be able to break the database's rules, so these send it plain statements.
+import keys { KeyChecks }
+import sql
+import server/db { Tx }
+import server/scenarios
+import server/test_db
+import ./main
+import ./scenes { clean, mixed, pump, test_keys, with_server }
+
+with scenarios, Keys, KeyChecks = test_keys()
+
+// Reading 1 delivers all of batch 1 to tank 2. Reading 2 starts batch 3, and delivers batch 2 to
+// tanks 4 and 3. Reading 3 is voided, and a truck has loaded from tank 2.
+fn record_history() {
+  people = scenes.open_line_with_tanks()
+  (controller, diesel) = (people.controller, scenes.add_batch(people.ann, "diesel"))
+  expect pump(controller, "08:10", 2, 220, [clean(2, 1, 220)]).status() == 201
+  expect pump(controller, "08:20", diesel, 30, [mixed(4, 2, 20), clean(3, 2, 10)]).status() == 201
+  expect pump(controller, "08:30", diesel, 5, [clean(1, 2, 5)]).status() == 201
+  expect controller.delete("/lines/1/readings/3").status() == 204
+  expect controller.post("/terminals/2/tanks/2/adjustments", `{"liters": -20}`).status() == 201
+}
+
+// Whether the database refuses the change for breaking that rule.
+fn breaks(rule: Str, change: fn(edit Tx)) -> Bool {
+  db.transaction(tx => change(edit tx)) catch e { return "{e}".contains(rule) }
+  false
+}
+
+fn mark_voided(edit tx: Tx, reading: Int) {
+  tx.execute("update reading set voided_by = 1 where id = {reading}")
+  tx.execute("update delivery set is_voided = true where reading_id = {reading}")
+}
+
+test "a reading and its deliveries are voided together" {
+  with_server(() => {
+    record_history()
+    with db.Pool = db.new_pool(), db.Db = test_db.of_scene() {
+      rule = "reading_voids_deliveries"
+      expect breaks(rule, tx => tx.execute("update reading set voided_by = 1 where id = 2"))
+      expect breaks(rule, tx => tx.execute("update reading set voided_by = null where id = 3"))
+    }
+  })
+}
+
+test "the rules can be added to a database that has a voided reading" {
+  older: Sql = """
+    insert into product values ('jet');
+    insert into line values (1, 'Coast');
+    insert into terminal values (1, 1, 'Harbor', 100, 1, 1);
+    insert into batch values (1, 1, 1, 'jet', 100);
+    insert into snapshot values (1, now(), '\{"sections": [\{
+      "pipe": \{"terminal": 1, "liters": 100, "meters": 1, "mix_liters": 1},
+      "parcels": [\{"batch": \{"id": 1, "turn": 1, "product": "jet"}, "liters": 100}]}]}');
+    insert into tank values (1, 1, 'J1', 'jet', '[]', 500, 7);
+    with added as (
+      insert into reading values (1, 1, now(), 1, 5, 1, 1), (2, 1, now(), 1, 7, 1, null) returning *)
+    insert into delivery select id, id, 1, 1, '\{}', liters from added
+    """
+  test_db.run(main.main, Migrations.steps[..10], inserts: [older], () => {
+    expect scenes.admin().get("/terminals/1/tanks").int_at("0.level") == 7
+    expect test_db.rows("select liters from delivery where is_voided") == [["5"]]
+  })
+}
+
+test "a tank's level has to equal its deliveries and adjustments" {
+  with_server(() => {
+    record_history()
+    with db.Pool = db.new_pool(), db.Db = test_db.of_scene() {
+      rule = "tank_adds_up"
+      expect db.execute("update tank set level = level") == 4
+      expect breaks(rule, tx => tx.execute("update tank set level = level + 1 where id = 1"))
+      expect breaks(rule, tx => tx.execute("delete from adjustment"))
+      expect breaks(rule, tx => tx.execute("update delivery set tank_id = 1 where tank_id = 3"))
+
+      // A void that leaves the fuel in the tanks.
+      expect breaks(rule, tx => {
+        mark_voided(edit tx, reading: 2)
+        tx.execute("delete from snapshot where at = '2027-03-01T08:20:00Z'")
+      })
+    }
+  })
+}
