@@ -149,5 +149,43 @@ pub Migrations is db.Schema {
           + (select coalesce(sum(liters), 0) from delivery where tank_id = tank.id and not is_voided)
         """,
     ),
+    // The next two say that what was pumped of each batch is in its line or was delivered. This one
+    // looks only at the batches in the line, so that it doesn't slow as others pile up. Those fill
+    // it, and every reading balances, so the others are owed nothing in all. `batch_not_overdrawn`
+    // then leaves each of them at nothing.
+    db_rules.always(
+      "line_adds_up",
+      "line",
+      """
+        (select coalesce(sum(opening_liters), 0) from batch where line_id = line.id) = (
+          select sum(held.liters)
+          from (
+            select (parcel -> 'batch' ->> 'id')::bigint as id,
+              sum((parcel ->> 'liters')::bigint) as liters
+            from jsonb_path_query(
+              (select fill from snapshot where line_id = line.id order by at desc limit 1),
+              '$.sections[*].parcels[*]') parcel
+            group by 1) held
+          having bool_and(held.liters is not distinct from (
+            select batch.opening_liters
+              + (select coalesce(sum(liters), 0) from reading
+                 where line_id = line.id and batch_id = batch.id and voided_by is null)
+              - (select coalesce(sum(delivery.liters), 0)
+                 from delivery join reading on reading.id = delivery.reading_id
+                 where reading.line_id = line.id and delivery.batch_id = batch.id
+                   and not delivery.is_voided)
+            from batch where batch.line_id = line.id and batch.id = held.id)))
+        """,
+    ),
+    db_rules.always(
+      "batch_not_overdrawn",
+      "batch",
+      """
+        (select coalesce(sum(liters), 0) from delivery where batch_id = batch.id and not is_voided)
+          <= opening_liters + (
+            select coalesce(sum(liters), 0) from reading
+            where batch_id = batch.id and voided_by is null)
+        """,
+    ),
   ]
 }

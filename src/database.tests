@@ -81,3 +81,41 @@ test "a tank's level has to equal its deliveries and adjustments" {
     }
   })
 }
+
+test "what was pumped of a batch has to be in the saved line, or delivered" {
+  with_server(() => {
+    record_history()
+    with db.Pool = db.new_pool(), db.Db = test_db.of_scene() {
+      rule = "line_adds_up"
+      expect db.execute("update snapshot set fill = fill") == 3
+      expect breaks(rule, tx => tx.execute("update reading set batch_id = 2 where id = 2"))
+      expect breaks(rule, tx => tx.execute("update delivery set batch_id = 3 where tank_id = 3"))
+      expect breaks(
+        rule,
+        tx => tx.execute("delete from snapshot where at = '2027-03-01T08:20:00Z'"),
+      )
+      expect breaks(rule, tx => tx.execute("delete from snapshot"))
+      expect breaks(rule, tx => tx.execute("""
+        update snapshot set fill = replace(fill::text, '"id": 3', '"id": 9')::jsonb
+        """))
+
+      // A void that empties the tanks, but leaves the line where it was.
+      expect breaks(rule, tx => {
+        mark_voided(edit tx, reading: 2)
+        tx.execute("update tank set level = 0 where id in (3, 4)")
+      })
+    }
+  })
+}
+
+test "liters can't be moved between batches that have left the line" {
+  with_server(() => {
+    record_history()
+    expect pump(scenes.admin(), "08:40", 3, 270, [clean(3, 2, 270)]).status() == 201
+    with db.Pool = db.new_pool(), db.Db = test_db.of_scene() {
+      expect breaks("batch_not_overdrawn", tx => {
+        tx.execute("update delivery set batch_id = 1 where tank_id = 4")
+      })
+    }
+  })
+}
