@@ -187,5 +187,22 @@ pub Migrations is db.Schema {
             where batch_id = batch.id and voided_by is null)
         """,
     ),
+    // This is only for a new delivery, since a tank's product and mixtures may change later.
+    db_rules.on_insert(
+      "delivery_fits_tank",
+      "delivery",
+      """
+        exists (
+          select 1 from tank
+            join terminal on terminal.id = tank.terminal_id
+            join reading on reading.line_id = terminal.line_id
+            join batch on batch.line_id = terminal.line_id
+          where tank.id = new.tank_id and reading.id = new.reading_id and batch.id = new.batch_id
+            and case
+              when cardinality(new.mixed_with) = 0 then tank.product = batch.product
+              else tank.mixtures @> jsonb_build_array(new.mixed_with || batch.product)
+            end)
+        """,
+    ),
   ]
 }

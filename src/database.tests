@@ -119,3 +119,32 @@ test "liters can't be moved between batches that have left the line" {
     }
   })
 }
+
+// Saves the delivery of batch 2's zone again, as if it had these products.
+fn redeliver_zone(edit tx: Tx, mixed_with: List<Text>) {
+  tx.execute("delete from delivery where tank_id = 4")
+  tx.execute("""
+    insert into delivery (reading_id, tank_id, batch_id, mixed_with, liters)
+    values (2, 4, 2, {mixed_with}::text[], 20)
+    """)
+}
+
+test "a delivery can be saved only for a tank that may take it" {
+  with_server(() => {
+    record_history()
+    with db.Pool = db.new_pool(), db.Db = test_db.of_scene() {
+      rule = "delivery_fits_tank"
+      expect db.transaction(tx => redeliver_zone(edit tx, ["diesel"])) succeeds
+      expect breaks(rule, tx => redeliver_zone(edit tx, []))
+      expect breaks(rule, tx => redeliver_zone(edit tx, ["diesel", "regular"]))
+
+      // Two allowed mixtures don't add up to a third.
+      expect breaks(rule, tx => {
+        tx.execute("""
+          update tank set mixtures = '[["jet", "diesel"], ["jet", "regular"]]' where id = 4
+          """)
+        redeliver_zone(edit tx, ["diesel", "regular"])
+      })
+    }
+  })
+}
