@@ -1,3 +1,4 @@
+import ./model { Liter, Tube, liters_in }
 import ./tanks { Tank }
 
 const pipes: List<Pipe> = [
@@ -71,7 +72,7 @@ test "as much has to leave as enters" {
   expect opened().after(regular(5), [draw(3, 1, "diesel", 5)]) fails BadBalance.off_the_line
 }
 
-// ## A model that moves one liter at a time
+// ## Against the model
 
 type Fuel = diesel | jet | regular
 type Few = Int where 1 <= it <= 12
@@ -79,16 +80,6 @@ type Stop = Int where 0 <= it <= 2
 
 // `stops` says which terminal draws, for each liter in turn, and starts again when it runs out.
 data Step { new_batch: Fuel?, liters: Few, stops: [Stop; 3] }
-data Liter { batch: Int, product: Text, contains: Set<Text> }
-
-fn model_push(edit pipe: List<Liter>, take liter: Liter, mix_liters: Int) -> Liter {
-  if pipe.last_items(mix_liters).any(other => other.product != liter.product) {
-    liter.contains.add_all(pipe[pipe.size - 1].contains)
-  }
-
-  pipe.push(liter)
-  pipe.remove(0)
-}
 
 // Draws the liter into a tank that's meant for just what it contains.
 fn draw_of(liter: Liter, terminal: Int) -> Draw {
@@ -101,16 +92,7 @@ fn draw_of(liter: Liter, terminal: Int) -> Draw {
     level: 0,
   }
 
-  Draw { tank, batch: liter.batch, is_mixed: liter.contains.size > 1, liters: 1 }
-}
-
-fn liters_in(parcel: Parcel) -> List<Liter> {
-  contains = Set.of(parcel.products())
-  List.filled(parcel.liters, Liter {
-    batch: parcel.batch.id,
-    product: parcel.batch.product,
-    contains,
-  })
+  Draw { tank, batch: liter.batch, is_mixed: liter.is_mixed(), liters: 1 }
 }
 
 test "a linefill agrees with the model" (steps: List<Step>) {
@@ -121,11 +103,7 @@ test "a linefill agrees with the model" (steps: List<Step>) {
   ]
   var batch = 1, product: Text = "diesel"
   var fill = Linefill.opening(small, [Injection { batch, product, liters: 17 }])
-  var model = small.map(pipe => List.filled(pipe.liters, Liter {
-    batch,
-    product,
-    contains: Set.of([copy product]),
-  }))
+  var tubes = small.map(pipe => Tube(pipe.liters, pipe.mix_liters, Liter(batch, product)))
 
   for step in steps {
     if step.new_batch is some(fuel) {
@@ -135,11 +113,9 @@ test "a linefill agrees with the model" (steps: List<Step>) {
 
     var draws = List<Draw>(), drawn = List<Liter>()
     for count in 0..step.liters {
-      var liter = Liter { batch, product, contains: Set.of([copy product]) }
+      var liter = Liter(batch, product)
       stop = step.stops[count % 3]
-      for at in 0..=stop {
-        liter = model_push(edit model[at], liter, small[at].mix_liters)
-      }
+      for at in 0..=stop { liter = tubes[at].push(liter) }
 
       draws.push(draw_of(liter, stop))
       drawn.push(liter)
@@ -147,7 +123,8 @@ test "a linefill agrees with the model" (steps: List<Step>) {
 
     (next, receipts) = fill.after(Injection { batch, product, liters: step.liters }, draws)
     fill = next
-    expect fill.sections.map(section => section.parcels.flat_map(liters_in)) == model
+    expect fill.sections.map(section => section.parcels.flat_map(liters_in))
+      == tubes.map(tube => copy tube.liters)
     expect receipts.size == drawn.size
     for liter in drawn {
       expect receipts.count(receipt => liters_in(receipt.parcel) == [copy liter])

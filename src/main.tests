@@ -1,0 +1,179 @@
+// Runs generated readings, voids and adjustments on both the server and the model.
+import json { Json }
+import keys { KeyChecks }
+import tasks
+import server/scenarios { kill, start }
+import ./model { Liter, Tube }
+import ./positions { Span }
+import ./scenes { Account, Delivery, admin, clean, test_keys, with_server }
+
+with scenarios, Keys, KeyChecks = test_keys()
+
+type Fuel = diesel | jet
+type Amount = Int where 1 <= it <= 160
+type TankId = Int where 1 <= it <= 4
+
+// If `midway_draws`, it takes all the clean jet fuel that passes.
+data Pumping { new_batch: Fuel?, liters: Amount, midway_draws: Bool }
+
+type Action =
+  | pump(Pumping)
+  | pump_into_wrong_tank(Pumping)
+  | void
+  | load_truck(TankId, Amount)
+  | unload_truck(TankId, Amount)
+  | restart
+
+type Actions = List<Action> where 4 <= it.size <= 14
+
+// The line after a reading, and each liter that the reading put in a tank.
+data State { reading: Int = 0, midway: Tube, harbor: Tube, drawn: List<(Int, Liter)> = [] }
+
+data Model { states: List<State>, adjusted: List<Int> = [0, 0, 0, 0], batches: Int = 2 }
+
+fn Model.new() -> Model {
+  diesel = Liter(1, "diesel")
+  var opening = State { midway: Tube(100, 10, diesel), harbor: Tube(200, 20, diesel) }
+  for _ in 0..80 {
+    _ = opening.harbor.push(opening.midway.push(Liter(2, "jet")))
+  }
+
+  Model { states: [opening] }
+}
+
+fn Model.latest(self) -> State { @states[@states.size - 1] }
+
+fn State.sent_to(self, tank: Int) -> Int { @drawn.count(((to, _)) => to == tank) }
+
+fn Model.level(self, tank: Int) -> Int {
+  @adjusted[tank - 1] + @states.sum(state => state.sent_to(tank))
+}
+
+fn State.after(self, entering: Liter, pumping: Pumping) -> State {
+  var next = State { midway: @midway, harbor: @harbor }
+  for _ in 0..pumping.liters {
+    passing = next.midway.push(entering)
+    if pumping.midway_draws and passing.product == "jet" and not passing.is_mixed() {
+      next.drawn.push((1, passing))
+    } else {
+      last = next.harbor.push(passing)
+      tank = if last.is_mixed() { 4 } else if last.product == "jet" { 3 } else { 2 }
+      next.drawn.push((tank, last))
+    }
+  }
+
+  next
+}
+
+fn State.deliveries(self) -> List<Delivery> {
+  var totals = Map<(Int, Int, Bool), Int>()
+  for (tank, liter) in @drawn { totals.increment((tank, liter.batch, liter.is_mixed())) }
+  totals.map(((tank, batch, mixed), liters) => Delivery { tank, batch, mixed, liters })
+}
+
+fn Model.pump(edit self, shipper: Account, pumping: Pumping, is_misread: Bool) {
+  nearest = @latest().midway.liters[99]
+  var entering = Liter(nearest.batch, nearest.product)
+  if pumping.new_batch is some(fuel) {
+    @batches = scenes.add_batch(shipper, fuel.name)
+    entering = Liter(@batches, fuel.name)
+  }
+
+  next = @latest().after(entering, pumping)
+  var deliveries = next.deliveries()
+  if is_misread {
+    deliveries[0].tank = if deliveries[0].tank == 2 { 3 } else { 2 }
+  }
+
+  at = "08:{@states.size.zero_pad(2)}"
+  reply = scenes.pump(admin(), at, entering.batch, pumping.liters, deliveries)
+  expect reply.status() == if is_misread { 409 } else { 201 }
+  if not is_misread { @states.push(State { ..next, reading: reply.int_at("id") }) }
+}
+
+fn Model.void(edit self) {
+  latest = @latest()
+  status = admin().delete("/lines/1/readings/{latest.reading}").status()
+  is_loaded_out = [1, 2, 3, 4].any(tank => @level(tank) < latest.sent_to(tank))
+  expect status == if @states.size == 1 { 404 } else if is_loaded_out { 409 } else { 204 }
+  if status == 204 { _ = @states.pop() }
+}
+
+fn send_adjustment(tank: Int, liters: Int) -> Int {
+  body = json.object().put("liters", liters).finish()
+  admin().post("/terminals/{min(tank, 2)}/tanks/{tank}/adjustments", body).status()
+}
+
+fn Model.adjust(edit self, tank: Int, liters: Int) {
+  level = @level(tank) + liters
+  fits = if liters < 0 { level >= 0 } else { level <= 500 }
+  expect send_adjustment(tank, liters) == if fits { 201 } else { 409 }
+  if fits { @adjusted[tank - 1] += liters }
+}
+
+data Part is Json { mixed: Bool, liters: Int }
+
+// Returns how many of the liters are mixed, and how many there are in all.
+fn tally(parts_json: Str) -> (Int, Int) {
+  parts = json.decode<List<Part>>(parts_json)
+  (parts.filter(part => part.mixed).sum(part => part.liters), parts.sum(part => part.liters))
+}
+
+fn Model.compare(self) {
+  expect scenes.levels() == [1, 2, 3, 4].map(tank => @level(tank))
+
+  line = @latest().harbor.liters + @latest().midway.liters
+  spans = json.decode<List<Span>>(admin().get("/lines/1/fill").json_at("spans"))
+  expect line.reversed() == spans.flat_map(span => {
+    contains = Set.of([copy span.product] + span.mixed_with)
+    List.filled(span.liters, Liter { batch: span.batch, product: span.product, contains })
+  })
+
+  drawn = @states.flat_map(state => state.drawn.map(((_, liter)) => copy liter))
+  for batch in 1..=@batches {
+    reply = admin().get("/batches/{batch}")
+    expect reply.int_at("pumped_liters") == (line + drawn).count(liter => liter.batch == batch)
+    for (field, liters) in [("in_line", line[..]), ("delivered", drawn[..])] {
+      own = liters.filter(liter => liter.batch == batch)
+      expect tally(reply.json_at(field)) == (own.count(liter => liter.is_mixed()), own.size)
+    }
+  }
+}
+
+test "the line, the tanks and the shippers' views agree with the model" (actions: Actions) {
+  set_time_limit(5m)
+  with_server(() => {
+    shipper = scenes.open_line_with_tanks().ann
+    var expected = Model()
+    for action in actions {
+      match action {
+        :pump(pumping) => expected.pump(shipper, pumping, is_misread: false)
+        :pump_into_wrong_tank(pumping) => expected.pump(shipper, pumping, is_misread: true)
+        :void => expected.void()
+        :load_truck(tank, liters) => expected.adjust(tank, -liters)
+        :unload_truck(tank, liters) => expected.adjust(tank, liters)
+        :restart => {
+          kill()
+          start([])
+        }
+      }
+
+      expected.compare()
+    }
+  })
+}
+
+test "of a void and a truck that want the same fuel, just one gets it" {
+  with_server(() => {
+    controller = scenes.open_line_with_tanks().controller
+    _ = scenes.pump(controller, "08:10", 2, 30, [clean(2, 1, 30)])
+    (voided, loaded) = simulate(
+      only: [],
+      () => tasks.all(
+        () => controller.delete("/lines/1/readings/1").status(),
+        () => send_adjustment(2, -10),
+      ),
+    )
+    expect (voided, loaded, scenes.levels()[1]) is (204, 409, 0) | (409, 201, 20)
+  })
+}
