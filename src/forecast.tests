@@ -1,3 +1,4 @@
+import ./model { Liter, Tube, liters_in }
 import ./parcels { Liters }
 import ./sections { Pipe }
 
@@ -73,14 +74,14 @@ fn tank_for(stop: Int, fuel: Fuel?) -> Tank {
   )
 }
 
-// Pumps a liter at a time, and sets the valves as the forecast says for that moment. The readings
-// that result have to be accepted, and give each tank just what was projected.
-test "a line can be run by its forecast" (lots: List<Lot>) {
-  pipes = [3, 4, 5].map(liters => Pipe { terminal: liters - 3, liters, meters: 1, mix_liters: 2 })
-  var fill = Linefill.opening(pipes, [Injection { batch: 0, product: "diesel", liters: 12 }])
-  fuels: List<Fuel?> = [:diesel, :jet, :regular, none]
-  all = pipes.flat_map(pipe => fuels.map(fuel => tank_for(pipe.terminal, fuel)))
+const small_pipes: List<Pipe> =
+  [3, 4, 5].map(liters => Pipe { terminal: liters - 3, liters, meters: 1, mix_liters: 2 })
 
+fn small_line() -> Linefill {
+  Linefill.opening(small_pipes, [Injection { batch: 0, product: "diesel", liters: 12 }])
+}
+
+fn plan_of(lots: [Lot], choose_tank: fn(Lot, Wish) -> Tank) -> Remaining {
   var plan = Remaining { start, runs: [], orders: [] }
   for at, lot in lots {
     plan.runs.push(Run {
@@ -90,11 +91,23 @@ test "a line can be run by its forecast" (lots: List<Lot>) {
     })
 
     for wish in lot.wishes.filter_map(each => each) {
-      tank = tank_for(wish.stop, if wish.is_mixed { none } else { lot.fuel })
+      tank = choose_tank(lot, wish)
       plan.orders.push(Draw { tank, batch: at + 1, is_mixed: wish.is_mixed, liters: wish.liters })
     }
   }
 
+  plan
+}
+
+// Pumps a liter at a time, and sets the valves as the forecast says for that moment. The readings
+// that result have to be accepted, and give each tank just what was projected.
+test "a line can be run by its forecast" (lots: List<Lot>) {
+  var fill = small_line()
+  fuels: List<Fuel?> = [:diesel, :jet, :regular, none]
+  all = small_pipes.flat_map(pipe => fuels.map(fuel => tank_for(pipe.terminal, fuel)))
+
+  plan =
+    plan_of(lots, (lot, wish) => tank_for(wish.stop, if wish.is_mixed { none } else { lot.fuel }))
   outlooks = project(fill, all, plan)
   var now = start, levels = Map<Int, Int>()
   for run in plan.runs {
@@ -133,4 +146,156 @@ test "a line can be run by its forecast" (lots: List<Lot>) {
         and full.excess_liters == level - 20
     )
   }
+}
+
+// ## Against the model
+
+// Each tank holds 8 liters, so some start overfull.
+type Level = Int where 0 <= it <= 9
+type Mixes = nothing | diesel_and_jet | anything
+data TankSetup { stop: Stop, fuel: Fuel?, mixes: Mixes, level: Level }
+
+fn TankSetup.tank(self, id: Int) -> Tank {
+  mixtures: List<List<Text>> = match @mixes {
+    :nothing => []
+    :diesel_and_jet => [["diesel", "jet"]]
+    :anything => [["diesel", "jet", "regular"]]
+  }
+
+  product = @fuel.map(fuel => Text(fuel.name))
+  Tank { id, terminal: @stop, product, mixtures, capacity: 8, level: @level }
+}
+
+// One liter, as it passes a terminal.
+data Sighting { liter: Liter, route: Route, from: Moment, until: Moment }
+
+// Carries out a plan by the rules in NOTES.md. A tank's id is its place in `tanks`, and `wanted`
+// has the liters that each order still needs.
+data Trial {
+  tanks: List<Tank>,
+  orders: List<Draw>,
+  wanted: List<Int>,
+  seen: List<List<Sighting>> = [[], [], []],
+  full_at: Map<Int, Moment> = Map(),
+}
+
+fn suits(tank: Tank, stop: Int, liter: Liter) -> Bool {
+  if tank.terminal != stop { return false }
+  if not liter.is_mixed() { return tank.product == liter.product }
+  tank.mixtures.any(mixture => Set.of(mixture).has_all(liter.contains))
+}
+
+fn Trial.choose_route(edit self, stop: Int, liter: Liter) -> Route {
+  for at, order in @orders {
+    is_named = order.batch == liter.batch and order.is_mixed == liter.is_mixed()
+    if is_named and @wanted[at] > 0 and suits(order.tank, stop, liter) {
+      @wanted[at] -= 1
+      return :tank(order.tank.id)
+    }
+  }
+
+  if stop < 2 { return :onward }
+  suited = @tanks.filter(tank => suits(tank, stop, liter))
+  chosen = suited.first_where(tank => tank.level < tank.capacity) else suited.first()
+  if chosen is some(tank) { :tank(tank.id) } else { :nowhere }
+}
+
+fn Trial.run(edit self, take tubes: List<Tube>, runs: [Run]) {
+  var now = start
+  @note_full_tanks(now)
+  for run in runs {
+    now = max(now, run.not_before else now)
+    for _ in 0..run.liters {
+      until = now + 1h / run.liters_per_hour
+      var liter = Liter(run.batch, run.product)
+      for stop in 0..3 {
+        liter = tubes[stop].push(liter)
+        route = @choose_route(stop, liter)
+        @seen[stop].push(Sighting { liter, route, from: now, until })
+        if route is :tank(id) { @tanks[id].level += 1 }
+        if route is not :onward { break }
+      }
+
+      @note_full_tanks(now)
+      now = until
+    }
+  }
+}
+
+fn Trial.note_full_tanks(edit self, now: Moment) {
+  for tank in @tanks {
+    if tank.level > tank.capacity and not @full_at.has(tank.id) { @full_at[tank.id] = now }
+  }
+}
+
+// This leaves out `no_tank`, whose warnings are counted by the passage and not by the liter.
+fn Trial.warnings(self, stop: Int) -> List<Warning> {
+  var found = List<Warning>()
+  for tank in @tanks {
+    if tank.terminal == stop and @full_at.get(tank.id) is some(at) {
+      found.push(:tank_full(TankFull {
+        tank: tank.id,
+        at,
+        excess_liters: tank.level - tank.capacity,
+      }))
+    }
+  }
+
+  for at, order in @orders {
+    if order.tank.terminal == stop and @wanted[at] > 0 {
+      found.push(:unmet_delivery(UnmetDelivery {
+        tank: order.tank.id,
+        batch: order.batch,
+        mixed: order.is_mixed,
+        short_liters: @wanted[at],
+      }))
+    }
+  }
+
+  found
+}
+
+test "a forecast's routes, times and warnings agree with the model" (
+  lots: List<Lot>,
+  setups: [TankSetup; 12],
+) {
+  all = List.filled_by(12, id => setups[id].tank(id))
+  plan = plan_of(lots, (lot, wish) => {
+    all.last_where(tank => tank.terminal == wish.stop and tank.product == lot.fuel.name) else all[0]
+  })
+
+  var trial = Trial {
+    tanks: all,
+    orders: plan.orders,
+    wanted: plan.orders.map(order => Int(order.liters)),
+  }
+
+  trial.run(
+    small_pipes.map(pipe => Tube(pipe.liters, pipe.mix_liters, Liter(0, "diesel"))),
+    plan.runs,
+  )
+
+  outlooks = project(small_line(), all, plan)
+  expect outlooks.map(outlook => outlook.terminal) == [0, 1, 2]
+  for stop, outlook in outlooks {
+    var unmatched = trial.seen[stop][..], no_tanks = List<Warning>()
+    for passage in outlook.passages {
+      seen = unmatched.first_items(passage.parcel.liters)
+      unmatched = unmatched[seen.size..]
+      expect seen.map(each => copy each.liter) == liters_in(passage.parcel)
+      expect seen.all(each => each.route == passage.route)
+      expect passage.from == seen[0].from and passage.until == seen[seen.size - 1].until
+      if passage.route is :nowhere { no_tanks.push(no_tank_for(seen)) }
+    }
+
+    expect unmatched.is_empty()
+    expect outlook.warnings.filter(warning => warning is :no_tank(_)) == no_tanks
+    expect outlook.warnings.filter(warning => warning is not :no_tank(_)) == trial.warnings(stop)
+  }
+}
+
+fn no_tank_for(seen: [Sighting]) -> Warning {
+  Liter { batch, product, contains } = seen[0].liter
+  products = contains.keys().sorted_by(name => (name != product, name[..]))
+  :no_tank(NoTank { batch, products, at: seen[0].from, liters: seen.size })
 }
