@@ -2,6 +2,7 @@
 // and clock. The clock starts on 2027-03-01, just after 09:00 UTC.
 import json { Json }
 import keys { FakeKeys }
+import time
 import server/db { Schema }
 import server/scenarios { Reply, TestClient, as_user }
 import server/test_db
@@ -112,8 +113,24 @@ pub fn pump(
   liters: Int,
   deliveries: List<Delivery>,
 ) -> Reply {
+  pump_at(
+    client,
+    time.parse("2027-03-01T{at}:00Z") else panic("that isn't a time of day"),
+    batch,
+    liters,
+    deliveries,
+  )
+}
+
+pub fn pump_at(
+  client: TestClient,
+  at: Moment,
+  batch: Int,
+  liters: Int,
+  deliveries: List<Delivery>,
+) -> Reply {
   body = json.object()
-    .put("at", "2027-03-01T{at}:00Z")
+    .put("at", at)
     .object("pumped", json.object().put("batch", batch).put("liters", liters))
     .put("deliveries", deliveries)
   client.post("/lines/1/readings", body.finish())

@@ -1,6 +1,6 @@
 import keys { KeyChecks }
 import server/scenarios { TestClient }
-import ./scenes { People, clean, mixed, plan_body, pump, test_keys, with_server }
+import ./scenes { Delivery, People, clean, mixed, plan_body, pump, test_keys, with_server }
 
 with scenarios, Keys, KeyChecks = test_keys()
 
@@ -88,5 +88,98 @@ test "a planned tank isn't sent a mixture once it may no longer take it" {
     reply = controller.get("/terminals/2/schedule")
     expect reply.text_at("warnings.0.kind") == "no_tank"
     expect reply.text_at("warnings.1.kind") == "unmet_delivery"
+  })
+}
+
+// ## Following a plan part of the way
+
+type Fuel = diesel | jet
+type Amount = Int where 1 <= it <= 120
+
+// A batch that's pumped over two readings, and what's planned of it for Midway and for Harbor.
+data Lot { fuel: Fuel, readings: [Amount; 2], midway: Amount?, harbor: Amount?, zone: Amount? }
+
+fn Lot.deliveries(self, batch: Int) -> List<Delivery> {
+  var planned = List<Delivery>()
+  if @fuel is :jet and @midway is some(liters) { planned.push(clean(1, batch, liters)) }
+  if @harbor is some(liters) {
+    planned.push(clean(if @fuel is :jet { 3 } else { 2 }, batch, liters))
+  }
+
+  if @zone is some(liters) { planned.push(mixed(4, batch, liters)) }
+  planned
+}
+
+fn schedules_now() -> List<Schedule> {
+  json.decode<List<Schedule>>(scenes.admin().get("/lines/1/schedules").body)
+}
+
+// Takes the next liter off the schedule. Returns its delivery, or none if it goes onward.
+fn Schedule.pass_liter(edit self) -> Delivery? {
+  next = @arrivals[0]
+  @arrivals[0].liters -= 1
+  @arrivals.retain(each => each.liters > 0)
+  Delivery {
+    tank: try next.tank,
+    batch: next.batch,
+    mixed: not next.mixed_with.is_empty(),
+    liters: 1,
+  }
+}
+
+// What had begun by `now` is listed from then, or at Harbor, from when Midway next lets fuel by.
+fn bring_up_to(edit both: List<Schedule>, now: Moment) {
+  if edit both[0].arrivals.first() is some(first) { first.from = now }
+  if both[0].arrivals.first_where(each => each.to is :onward)?.from is some(from) {
+    both[1].arrivals[0].from = from
+  }
+
+  for edit each in both {
+    for edit warning in each.warnings {
+      if edit warning is :tank_full(full) { full.at = max(full.at, now) }
+    }
+  }
+}
+
+test "readings that keep to the forecast leave the rest of it as it was" (lots: [Lot; 4]) {
+  set_time_limit(5m)
+  with_server(() => {
+    People { controller, ann, .. } = scenes.open_line_with_tanks()
+    scenarios.move_clock(24h)
+    for path in ["/terminals/1/tanks/1", "/terminals/2/tanks/2"] {
+      _ = controller.post("{path}/adjustments", `{"liters": 450}`)
+    }
+
+    var runs = List<(Int, Int)>(), planned = List<Delivery>()
+    for lot in lots {
+      batch = scenes.add_batch(ann, lot.fuel.name)
+      runs.push((batch, lot.readings[0] + lot.readings[1]))
+      planned.append(lot.deliveries(batch))
+    }
+
+    expect controller.put("/lines/1/plan", plan_body("08:00", runs, planned)).status() == 204
+    var expected = schedules_now(), now = expected[0].as_of
+    for at, lot in lots {
+      for liters in lot.readings {
+        var drawn = List<Delivery>()
+        for _ in 0..liters {
+          drawn.push(
+            expected[0].pass_liter()
+              else expected[1].pass_liter()
+              else panic("Harbor has a tank for everything")
+          )
+        }
+
+        now += 1m * liters
+        expect scenes.pump_at(controller, now, runs[at].0, liters, drawn).status() == 201
+        bring_up_to(edit expected, now)
+        for stop, actual in schedules_now() {
+          expect actual.arrivals == expected[stop].arrivals
+          expect actual.warnings == expected[stop].warnings
+        }
+      }
+    }
+
+    expect expected.all(each => each.arrivals.is_empty())
   })
 }
