@@ -25,6 +25,11 @@ pub fn Parcel.sized(self, liters: Liters) -> Parcel {
 
 // What the parcel becomes once it has mixed with the fuel ahead of it.
 pub fn Parcel.blended_with(self, ahead: Parcel) -> Parcel {
+  claim result.batch == @batch and result.liters == @liters
+  claim every product: Text {
+    result.contains(product) == (@contains(product) or ahead.contains(product))
+  }
+
   var others = (@mixed_with + ahead.products()).filter(product => product != @batch.product)
   others.sort()
   others.dedup()
@@ -59,4 +64,19 @@ pub spec fn comes_from(parcels: [Parcel], source: [Parcel]) -> Bool {
   every parcel in parcels {
     any other in source { other.batch == parcel.batch }
   }
+}
+
+pub spec fn Parcel.contains(self, product: Text) -> Bool {
+  product == @batch.product or @mixed_with.has(product)
+}
+
+// Wherever two products meet, the one behind is mixed with all that's in the fuel ahead.
+pub spec fn has_zones(parcels: [Parcel]) -> Bool {
+  every at in 1..parcels.size { may_touch(parcels[at - 1], parcels[at]) }
+}
+
+pub spec fn may_touch(ahead: Parcel, behind: Parcel) -> Bool {
+  behind.batch.product == ahead.batch.product
+    or (behind.mixed_with.has(ahead.batch.product)
+      and every product in ahead.mixed_with { behind.contains(product) })
 }

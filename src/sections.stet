@@ -2,7 +2,7 @@
 // It's always full, so whatever enters it pushes as much out of its far end.
 import json { Json }
 import ./parcels {
-  Batch, Liters, Parcel, all_lead, comes_from, in_order, liters_of, may_lead, total,
+  Batch, Liters, Parcel, all_lead, comes_from, has_zones, in_order, liters_of, may_lead, total,
 }
 
 // A mixed zone grows to `mix_liters` as it enters the pipe. It has to fit, since a zone that's
@@ -16,6 +16,7 @@ pub type Section { pub readonly pipe: Pipe, pub readonly parcels: List<Parcel> }
   claim every j in 0..@parcels.size {
     every i in 0..j { may_lead(@parcels[i].batch, @parcels[j].batch) }
   }
+  claim has_zones(@parcels)
 
 pub Section is Json
 
@@ -38,12 +39,16 @@ pub fn Section.push(edit self, inflow: [Parcel]) -> List<Parcel> {
   claim in_order(result) and all_lead(result, @parcels)
   claim comes_from(result, old @parcels + inflow) and comes_from(@parcels, old @parcels + inflow)
 
+  // Fuel that goes right through has its zones too.
+  claim has_zones(result + @parcels)
+
   for at, parcel in inflow {
     invariant every batch: Batch {
       liters_of(@parcels, batch) == liters_of(old @parcels, batch) + liters_of(inflow[..at], batch)
     }
 
     invariant in_order(@parcels) and all_lead(@parcels, inflow[at..])
+    invariant has_zones(@parcels)
 
     enter(edit @parcels, parcel, @pipe.mix_liters)
   }
@@ -66,6 +71,7 @@ spec fn is_extended(before: [Parcel], after: [Parcel], added: Batch, liters: Int
 
 // The first `mix_liters` of a product mix with all that's in the fuel just ahead of them.
 fn enter(edit queue: List<Parcel>, parcel: Parcel, mix_liters: Liters) {
+  claim if has_zones(old queue) { has_zones(queue) }
   claim is_extended(old queue, queue, parcel.batch, parcel.liters)
 
   ahead = queue.find_last_where(other => other.batch.product != parcel.batch.product)
@@ -78,6 +84,8 @@ fn enter(edit queue: List<Parcel>, parcel: Parcel, mix_liters: Liters) {
 }
 
 fn append(edit queue: List<Parcel>, take parcel: Parcel) {
+  claim queue.last() is some(last) and last.is_like(parcel)
+  claim if has_zones(old queue + [parcel]) { has_zones(queue) }
   claim is_extended(old queue, queue, parcel.batch, parcel.liters)
 
   if queue.last() is some(last) and last.is_like(parcel) {
@@ -101,6 +109,7 @@ fn take_front(edit queue: List<Parcel>, liters: Int) -> List<Parcel> {
   }
 
   claim comes_from(result, old queue) and comes_from(queue, old queue)
+  claim if has_zones(old queue) { has_zones(queue) and has_zones(result + queue) }
 
   var whole = 0, left = liters
   while left >= queue[whole].liters {

@@ -45,13 +45,14 @@ test "a smaller zone grows as it enters" {
   expect section.parcels[1..] == [mixed(jet, ["diesel"], 10), clean(jet, 10)]
 }
 
-test "a saved section that doesn't add up, or is out of order, can't be read" {
+test "a saved section that doesn't add up, is out of order or lacks a zone can't be read" {
   var section = diesel_section()
   _ = section.push([clean(jet, 30)])
   saved = json.encode(section)
   expect json.try_decode<Section>(saved) == section
   expect json.try_decode<Section>(saved.replace("70", "71")) is none
   expect json.try_decode<Section>(saved.replace(`"turn":1`, `"turn":3`)) is none
+  expect json.try_decode<Section>(saved.replace(`["diesel"]`, "[]")) is none
 }
 
 test "what a zone grows by has all of the zone's products" {
