@@ -1,10 +1,11 @@
 // A linefill is what a whole pipeline holds at one moment, and how metered volumes move it.
 import json { Json }
 import ./parcels {
-  Batch, Liters, Parcel, all_lead, comes_from, in_order, liters_of, may_lead, total,
+  Batch, Ingredient, Liters, Parcel, all_lead, comes_from, in_order, liters_of, liters_with,
+  may_lead, total,
 }
 import ./sections { Pipe, Section }
-import ./tanks { Draw, Receipt, received }
+import ./tanks { Draw, Receipt, received, received_with }
 
 // The sections run from the source to the last terminal, where the line ends.
 pub type Linefill { pub readonly sections: List<Section> }
@@ -103,6 +104,9 @@ pub fn Linefill.after(self, injection: Injection, draws: [Draw]) -> (Linefill, L
     }
   }
 
+  // Mixed fuel never loses a product, in the line or on its way to a tank.
+  claim if succeeds { keeps_mixtures(@sections, result.0.sections, result.1, []) }
+
   drawn = draws.sum(draw => Int(draw.liters))
   if drawn != injection.liters { fail BadBalance.unbalanced(injection.liters, drawn) }
 
@@ -133,6 +137,10 @@ fn Linefill.flow(self, injection: Injection, draws: [Draw]) -> Flow {
     }
   }
 
+  claim if succeeds {
+    keeps_mixtures(@sections, result.fill.sections, result.receipts, result.overrun)
+  }
+
   spec pumped = @batch_of(injection)
   var stream: List<Parcel> = [Parcel { batch: @batch_of(injection), liters: injection.liters }]
   var moved = List<Section>(), receipts = List<Receipt>()
@@ -141,6 +149,8 @@ fn Linefill.flow(self, injection: Injection, draws: [Draw]) -> Flow {
       held(moved, batch) + received(receipts, batch) + liters_of(stream, batch)
         == held(@sections[..at], batch) + if batch == pumped { injection.liters } else { 0 }
     }
+
+    invariant keeps_mixtures(@sections[..at], moved, receipts, stream)
 
     // The stream lies between the sections that have moved and those that are about to.
     invariant in_order(stream) and every near in 0..at { all_lead(stream, moved[near].parcels) }
@@ -172,6 +182,23 @@ fn Linefill.flow(self, injection: Injection, draws: [Draw]) -> Flow {
 
 spec fn held(line: [Section], batch: Batch) -> Int {
   line.sum(section => liters_of(section.parcels, batch))
+}
+
+// At least as many of each batch's liters have each product in them as did before.
+spec fn keeps_mixtures(
+  before: [Section],
+  after: [Section],
+  receipts: [Receipt],
+  onward: [Parcel],
+) -> Bool {
+  every part: Ingredient {
+    held_with(after, part) + received_with(receipts, part) + liters_with(onward, part)
+      >= held_with(before, part)
+  }
+}
+
+spec fn held_with(line: [Section], part: Ingredient) -> Int {
+  line.sum(section => liters_with(section.parcels, part))
 }
 
 spec fn same_pipes(a: [Section], b: [Section]) -> Bool {

@@ -80,3 +80,29 @@ pub spec fn may_touch(ahead: Parcel, behind: Parcel) -> Bool {
     or (behind.mixed_with.has(ahead.batch.product)
       and every product in ahead.mixed_with { behind.contains(product) })
 }
+
+// A product that may be in some of a batch's liters.
+pub data Ingredient { batch: Batch, product: Text }
+
+// How many of the batch's liters have the product in them.
+pub spec fn liters_with(parcels: [Parcel], part: Ingredient) -> Int {
+  parcels.sum(parcel => parcel.liters_with(part))
+}
+
+pub spec fn Parcel.liters_with(self, part: Ingredient) -> Int {
+  if @batch == part.batch and @contains(part.product) { @liters } else { 0 }
+}
+
+// Whether the product is in that liter, counting from 0.
+pub spec fn is_in_liter(product: Text, parcels: [Parcel], liter: Int) -> Bool {
+  last = parcels.last() else return false
+  ahead = parcels[..parcels.size - 1]
+  is_in_liter(product, ahead, liter)
+    or (0 <= liter - total(ahead) < last.liters and last.contains(product))
+}
+
+pub proof fn liters_of_joined(ahead: [Parcel], behind: [Parcel], product: Text, liter: Int) {
+  about is_in_liter(product, ahead + behind, liter)
+  claim is_in_liter(product, ahead + behind, liter)
+    == (is_in_liter(product, ahead, liter) or is_in_liter(product, behind, liter - total(ahead)))
+}

@@ -1,5 +1,5 @@
 // Where a terminal will send each stretch of the fuel that's going to pass it.
-import ./parcels { Liters, Parcel, in_order, total }
+import ./parcels { Ingredient, Liters, Parcel, in_order, liters_with, total }
 import ./tanks { Draw, Tank, is_among }
 
 // `nowhere` is for fuel that reaches the end of the line when no tank there may take it.
@@ -19,6 +19,9 @@ pub fn route(passing: [Parcel], orders: [Draw], end_tanks: [Tank]?) -> Routing {
 
   claim result.cuts.sum(cut => cut.parcel.liters) == total(passing)
   claim if in_order(passing) { in_order(result.cuts.map(cut => cut.parcel)) }
+  claim every part: Ingredient {
+    result.cuts.sum(cut => cut.parcel.liters_with(part)) == liters_with(passing, part)
+  }
 
   var cuts = List<Cut>(), wanted = orders.map(order => Int(order.liters)), sent = Map<Int, Int>()
   for at, parcel in passing {
@@ -28,11 +31,19 @@ pub fn route(passing: [Parcel], orders: [Draw], end_tanks: [Tank]?) -> Routing {
 
     invariant cuts.sum(cut => cut.parcel.liters) == total(passing[..at])
     invariant if in_order(passing) { in_order(cuts.map(cut => cut.parcel)) }
+    invariant every part: Ingredient {
+      cuts.sum(cut => cut.parcel.liters_with(part)) == liters_with(passing[..at], part)
+    }
 
     var left: Int = parcel.liters
     while left > 0 {
       invariant left >= 0 and cuts.sum(cut => cut.parcel.liters) + left == total(passing[..=at])
       invariant if in_order(passing) { in_order(cuts.map(cut => cut.parcel)) }
+      invariant every part: Ingredient {
+        cuts.sum(cut => cut.parcel.liters_with(part))
+            + (if parcel.liters_with(part) > 0 { left } else { 0 })
+          == liters_with(passing[..=at], part)
+      }
 
       rest = parcel.sized(left)
       cut = planned_cut(rest, orders, edit wanted) else unplanned_cut(rest, end_tanks, sent)

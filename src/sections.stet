@@ -2,7 +2,8 @@
 // It's always full, so whatever enters it pushes as much out of its far end.
 import json { Json }
 import ./parcels {
-  Batch, Liters, Parcel, all_lead, comes_from, has_zones, in_order, liters_of, may_lead, total,
+  Batch, Ingredient, Liters, Parcel, all_lead, comes_from, has_zones, in_order, is_in_liter,
+  liters_of, liters_with, may_lead, total,
 }
 
 // A mixed zone grows to `mix_liters` as it enters the pipe. It has to fit, since a zone that's
@@ -42,6 +43,13 @@ pub fn Section.push(edit self, inflow: [Parcel]) -> List<Parcel> {
   // Fuel that goes right through has its zones too.
   claim has_zones(result + @parcels)
 
+  // No liter loses a product, so mixed fuel never turns clean.
+  claim keeps_products(old @parcels, inflow, result + @parcels)
+  claim every part: Ingredient {
+    liters_with(result, part) + liters_with(@parcels, part)
+      >= liters_with(old @parcels, part) + liters_with(inflow, part)
+  }
+
   for at, parcel in inflow {
     invariant every batch: Batch {
       liters_of(@parcels, batch) == liters_of(old @parcels, batch) + liters_of(inflow[..at], batch)
@@ -49,6 +57,12 @@ pub fn Section.push(edit self, inflow: [Parcel]) -> List<Parcel> {
 
     invariant in_order(@parcels) and all_lead(@parcels, inflow[at..])
     invariant has_zones(@parcels)
+    invariant keeps_products(old @parcels, inflow[..at], @parcels)
+    invariant total(@parcels) == total(old @parcels) + total(inflow[..at])
+    invariant every part: Ingredient {
+      liters_with(@parcels, part)
+        >= liters_with(old @parcels, part) + liters_with(inflow[..at], part)
+    }
 
     enter(edit @parcels, parcel, @pipe.mix_liters)
   }
@@ -69,8 +83,24 @@ spec fn is_extended(before: [Parcel], after: [Parcel], added: Batch, liters: Int
     }
 }
 
+// Each liter of `before`, and of what's added behind it, still has all its products in `after`.
+spec fn keeps_products(before: [Parcel], added: [Parcel], after: [Parcel]) -> Bool {
+  every product: Text {
+    every liter: Int {
+      if is_in_liter(product, before, liter) or is_in_liter(product, added, liter - total(before)) {
+        is_in_liter(product, after, liter)
+      }
+    }
+  }
+}
+
 // The first `mix_liters` of a product mix with all that's in the fuel just ahead of them.
 fn enter(edit queue: List<Parcel>, parcel: Parcel, mix_liters: Liters) {
+  claim keeps_products(old queue, [parcel], queue)
+  claim every part: Ingredient {
+    liters_with(queue, part) >= liters_with(old queue, part) + parcel.liters_with(part)
+  }
+
   claim if has_zones(old queue) { has_zones(queue) }
   claim is_extended(old queue, queue, parcel.batch, parcel.liters)
 
@@ -84,6 +114,11 @@ fn enter(edit queue: List<Parcel>, parcel: Parcel, mix_liters: Liters) {
 }
 
 fn append(edit queue: List<Parcel>, take parcel: Parcel) {
+  claim keeps_products(old queue, [parcel], queue)
+  claim every part: Ingredient {
+    liters_with(queue, part) == liters_with(old queue, part) + parcel.liters_with(part)
+  }
+
   claim queue.last() is some(last) and last.is_like(parcel)
   claim if has_zones(old queue + [parcel]) { has_zones(queue) }
   claim is_extended(old queue, queue, parcel.batch, parcel.liters)
@@ -110,6 +145,10 @@ fn take_front(edit queue: List<Parcel>, liters: Int) -> List<Parcel> {
 
   claim comes_from(result, old queue) and comes_from(queue, old queue)
   claim if has_zones(old queue) { has_zones(queue) and has_zones(result + queue) }
+  claim keeps_products(old queue, [], result + queue)
+  claim every part: Ingredient {
+    liters_with(result, part) + liters_with(queue, part) == liters_with(old queue, part)
+  }
 
   var whole = 0, left = liters
   while left >= queue[whole].liters {
@@ -124,7 +163,30 @@ fn take_front(edit queue: List<Parcel>, liters: Int) -> List<Parcel> {
   if left > 0 {
     front.push(queue[0].sized(left))
     queue[0].liters -= left
+
+    spec was = old queue
+    spec cut = was[whole]
+    prove was == was[..whole] + [cut] + was[whole + 1..]
+    prove front == was[..whole] + [front[whole]]
+    prove queue == [queue[0]] + was[whole + 1..]
+    prove front + queue == was[..whole] + [front[whole]] + [queue[0]] + was[whole + 1..]
+    proof split_keeps_products(was[..whole], cut, front[whole], queue[0], was[whole + 1..])
+    prove every part: Ingredient {
+      front[whole].liters_with(part) + queue[0].liters_with(part) == cut.liters_with(part)
+    }
   }
 
   front
+}
+
+proof fn split_keeps_products(
+  ahead: [Parcel],
+  whole: Parcel,
+  head: Parcel,
+  tail: Parcel,
+  behind: [Parcel],
+) {
+  require head.is_like(whole) and tail.is_like(whole) and head.liters + tail.liters == whole.liters
+
+  claim keeps_products(ahead + [whole] + behind, [], ahead + [head] + [tail] + behind)
 }

@@ -1,5 +1,7 @@
 // What a tank may take, and how a terminal draws it from the fuel that passes.
-import ./parcels { Batch, Liters, Parcel, comes_from, in_order, liters_of, total }
+import ./parcels {
+  Batch, Ingredient, Liters, Parcel, comes_from, in_order, liters_of, liters_with, total,
+}
 
 // A tank with no `product` takes only mixed zones. Each of `mixtures` lists products that may
 // arrive mixed with each other.
@@ -44,6 +46,10 @@ pub spec fn received(receipts: [Receipt], batch: Batch) -> Int {
   receipts.sum(receipt => if receipt.parcel.batch == batch { receipt.parcel.liters } else { 0 })
 }
 
+pub spec fn received_with(receipts: [Receipt], part: Ingredient) -> Int {
+  receipts.sum(receipt => receipt.parcel.liters_with(part))
+}
+
 pub type BadDraw =
   | not_passing(tank: Int, batch: Int, available: Int)
   | not_allowed(tank: Int, batch: Int)
@@ -74,6 +80,9 @@ pub spec fn is_shared_out(
   (every batch: Batch {
     liters_of(rest, batch) + received(receipts, batch) == liters_of(passing, batch)
   })
+    and (every part: Ingredient {
+      liters_with(rest, part) + received_with(receipts, part) == liters_with(passing, part)
+    })
     and (if in_order(passing) { in_order(rest) })
     and (every parcel in rest { is_among(parcel, passing) })
     and every receipt in receipts {
