@@ -5,11 +5,17 @@ import ./parcels {
   may_lead, total,
 }
 import ./sections { Pipe, Section }
-import ./tanks { Draw, Receipt, received, received_with }
+import ./tanks { Draw, Meter, Receipt, delivered, drawn_at, metered, received, received_with }
 
 // The sections run from the source to the last terminal, where the line ends.
 pub type Linefill { pub readonly sections: List<Section> }
   claim @sections.size > 0
+  // allow(slow-guard): a line has a few dozen terminals at most.
+  claim every far in 0..@sections.size {
+    every near in 0..far {
+      @sections[near].pipe.terminal != @sections[far].pipe.terminal
+    }
+  }
   // Each section keeps its own batches in order, and this keeps them in order between sections.
   // allow(slow-guard): a line holds a few hundred parcels at most, and only the server saves one.
   claim every far in 0..@sections.size {
@@ -31,6 +37,9 @@ pub type BadBalance = unbalanced(entered: Int, left: Int) | off_the_line
 pub fn Linefill.opening(pipes: [Pipe], batches: [Injection]) -> Linefill {
   require pipes.size > 0 and batches.size > 0
   require batches.sum(batch => batch.liters) == pipes.sum(pipe => pipe.liters)
+  require every far in 0..pipes.size {
+    every near in 0..far { pipes[near].terminal != pipes[far].terminal }
+  }
 
   // Pumping the others in behind the first forms their mixed zones, and pushes its surplus out.
   first = Batch { id: batches[0].batch, turn: 1, product: batches[0].product }
@@ -107,10 +116,16 @@ pub fn Linefill.after(self, injection: Injection, draws: [Draw]) -> (Linefill, L
   // Mixed fuel never loses a product, in the line or on its way to a tank.
   claim if succeeds { keeps_mixtures(@sections, result.0.sections, result.1, []) }
 
+  // Each tank gets just the liters that the reading names for it, and no other tank gets any.
+  claim if succeeds {
+    every meter: Meter { delivered(result.1, meter) == metered(draws, meter) }
+  }
+
   drawn = draws.sum(draw => Int(draw.liters))
   if drawn != injection.liters { fail BadBalance.unbalanced(injection.liters, drawn) }
 
   Flow { fill, receipts, overrun } = @flow(injection, draws)
+  proof all_drawn_on(@sections, draws)
   if not overrun.is_empty() { fail BadBalance.off_the_line }
   (fill, receipts)
 }
@@ -141,6 +156,11 @@ fn Linefill.flow(self, injection: Injection, draws: [Draw]) -> Flow {
     keeps_mixtures(@sections, result.fill.sections, result.receipts, result.overrun)
   }
 
+  claim if succeeds { is_as_metered(result.receipts, draws, @sections) }
+  claim if succeeds {
+    total(result.overrun) == injection.liters - drawn_on(@sections, draws)
+  }
+
   spec pumped = @batch_of(injection)
   var stream: List<Parcel> = [Parcel { batch: @batch_of(injection), liters: injection.liters }]
   var moved = List<Section>(), receipts = List<Receipt>()
@@ -151,6 +171,9 @@ fn Linefill.flow(self, injection: Injection, draws: [Draw]) -> Flow {
     }
 
     invariant keeps_mixtures(@sections[..at], moved, receipts, stream)
+
+    invariant is_as_metered(receipts, draws, @sections[..at])
+    invariant total(stream) == injection.liters - drawn_on(@sections[..at], draws)
 
     // The stream lies between the sections that have moved and those that are about to.
     invariant in_order(stream) and every near in 0..at { all_lead(stream, moved[near].parcels) }
@@ -166,6 +189,15 @@ fn Linefill.flow(self, injection: Injection, draws: [Draw]) -> Flow {
     invariant every receipt in receipts {
       any stop in 0..at { was_passing(receipt, stop, @sections, moved, pumped) }
     }
+
+    prove not stops_at(@sections[..at], before.pipe.terminal)
+    prove every terminal: Int {
+      stops_at(@sections[..=at], terminal)
+        == (stops_at(@sections[..at], terminal) or terminal == before.pipe.terminal)
+    }
+
+    prove drawn_on(@sections[..=at], draws)
+      == drawn_on(@sections[..at], draws) + drawn_at(draws, before.pipe.terminal)
 
     var section = copy before
     passing = section.push(stream)
@@ -201,6 +233,22 @@ spec fn held_with(line: [Section], part: Ingredient) -> Int {
   line.sum(section => liters_with(section.parcels, part))
 }
 
+spec fn stops_at(line: [Section], terminal: Int) -> Bool {
+  any section in line { section.pipe.terminal == terminal }
+}
+
+// The liters that are drawn at the ends of these sections.
+spec fn drawn_on(line: [Section], draws: [Draw]) -> Int {
+  draws.sum(draw => if stops_at(line, draw.tank.terminal) { draw.liters } else { 0 })
+}
+
+spec fn is_as_metered(receipts: [Receipt], draws: [Draw], line: [Section]) -> Bool {
+  every meter: Meter {
+    delivered(receipts, meter)
+      == if stops_at(line, meter.tank.terminal) { metered(draws, meter) } else { 0 }
+  }
+}
+
 spec fn same_pipes(a: [Section], b: [Section]) -> Bool {
   a.size == b.size and every at in 0..a.size { a[at].pipe == b[at].pipe }
 }
@@ -227,4 +275,10 @@ spec fn was_passing(
     and receipt.tank.terminal == before[at].pipe.terminal
     and (batch == pumped or is_within(batch, before, at + 1))
     and every parcel in after[at].parcels { may_lead(batch, parcel.batch) }
+}
+
+proof fn all_drawn_on(line: [Section], draws: [Draw]) {
+  claim drawn_on(line, draws) <= draws.sum(draw => draw.liters)
+  claim (drawn_on(line, draws) == draws.sum(draw => draw.liters))
+    == every draw in draws { stops_at(line, draw.tank.terminal) }
 }

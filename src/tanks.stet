@@ -50,6 +50,31 @@ pub spec fn received_with(receipts: [Receipt], part: Ingredient) -> Int {
   receipts.sum(receipt => receipt.parcel.liters_with(part))
 }
 
+// What a reading counts separately: a batch's clean product or its zone, going into one tank.
+pub data Meter { tank: Tank, batch: Int, is_mixed: Bool }
+
+pub spec fn Meter.counts(self, draw: Draw) -> Bool {
+  draw.tank == @tank and draw.batch == @batch and draw.is_mixed == @is_mixed
+}
+
+pub spec fn metered(draws: [Draw], meter: Meter) -> Int {
+  draws.sum(draw => if meter.counts(draw) { draw.liters } else { 0 })
+}
+
+pub spec fn delivered(receipts: [Receipt], meter: Meter) -> Int {
+  receipts.sum(receipt => {
+    Receipt { tank, parcel } = receipt
+    is_counted = tank == meter.tank
+      and parcel.batch.id == meter.batch
+      and (parcel.mixed_with.size > 0) == meter.is_mixed
+    if is_counted { parcel.liters } else { 0 }
+  })
+}
+
+pub spec fn drawn_at(draws: [Draw], terminal: Int) -> Int {
+  draws.sum(draw => if draw.tank.terminal == terminal { draw.liters } else { 0 })
+}
+
 pub type BadDraw =
   | not_passing(tank: Int, batch: Int, available: Int)
   | not_allowed(tank: Int, batch: Int)
@@ -58,9 +83,26 @@ pub type BadDraw =
 // and what its tanks received.
 pub fn draw_all(passing: [Parcel], terminal: Int, draws: [Draw]) -> (List<Parcel>, List<Receipt>) {
   claim if succeeds { is_shared_out(passing, terminal, result.0, result.1) }
+  claim if succeeds {
+    every meter: Meter {
+      delivered(result.1, meter)
+        == if meter.tank.terminal == terminal { metered(draws, meter) } else { 0 }
+    }
+  }
+
+  claim if succeeds {
+    total(result.0) == total(passing) - drawn_at(draws, terminal)
+  }
 
   var rest = copy passing, receipts = List<Receipt>()
-  for draw in draws {
+  for at, draw in draws {
+    invariant is_shared_out(passing, terminal, rest, receipts)
+    invariant total(rest) == total(passing) - drawn_at(draws[..at], terminal)
+    invariant every meter: Meter {
+      delivered(receipts, meter)
+        == if meter.tank.terminal == terminal { metered(draws[..at], meter) } else { 0 }
+    }
+
     if draw.tank.terminal != terminal { continue }
     (left, taken) = draw_from(rest, draw)
     rest = left
@@ -104,12 +146,22 @@ fn draw_from(passing: [Parcel], draw: Draw) -> (List<Parcel>, List<Receipt>) {
   }
 
   claim if succeeds { draw.is_met_by(result.1, draw.liters) }
+  claim if succeeds { total(result.0) == total(passing) - draw.liters }
+  claim if succeeds {
+    every meter: Meter {
+      delivered(result.1, meter) == if meter.counts(draw) { draw.liters } else { 0 }
+    }
+  }
 
   var rest = List<Parcel>(), receipts = List<Receipt>(), left: Int = draw.liters
   for at, parcel in passing {
     invariant left == max(draw.liters - drawable(passing[..at], draw), 0)
     invariant is_shared_out(passing[..at], draw.tank.terminal, rest, receipts)
     invariant draw.is_met_by(receipts, draw.liters - left)
+    invariant total(rest) == total(passing[..at]) - (draw.liters - left)
+    invariant every meter: Meter {
+      delivered(receipts, meter) == if meter.counts(draw) { draw.liters - left } else { 0 }
+    }
 
     taken = if draw.may_take(parcel) { min(left, parcel.liters) } else { 0 }
     if taken > 0 {
