@@ -5,7 +5,9 @@ import ./parcels {
   may_lead, total,
 }
 import ./sections { Pipe, Section }
-import ./tanks { Draw, Meter, Receipt, delivered, drawn_at, metered, received, received_with }
+import ./tanks {
+  Draw, Meter, Receipt, delivered, drawn_at, has_enough, metered, received, received_with,
+}
 
 // The sections run from the source to the last terminal, where the line ends.
 pub type Linefill { pub readonly sections: List<Section> }
@@ -121,6 +123,14 @@ pub fn Linefill.after(self, injection: Injection, draws: [Draw]) -> (Linefill, L
     every meter: Meter { delivered(result.1, meter) == metered(draws, meter) }
   }
 
+  // A reading is refused only if it doesn't balance, names a tank that's off the line, or draws
+  // more than passes.
+  claim if fails {
+    draws.sum(draw => draw.liters) != injection.liters
+      or (any draw in draws { not stops_at(@sections, draw.tank.terminal) })
+      or fell_short(@sections, injection.liters, draws)
+  }
+
   drawn = draws.sum(draw => Int(draw.liters))
   if drawn != injection.liters { fail BadBalance.unbalanced(injection.liters, drawn) }
 
@@ -160,6 +170,8 @@ fn Linefill.flow(self, injection: Injection, draws: [Draw]) -> Flow {
   claim if succeeds {
     total(result.overrun) == injection.liters - drawn_on(@sections, draws)
   }
+
+  claim if fails { fell_short(@sections, injection.liters, draws) }
 
   spec pumped = @batch_of(injection)
   var stream: List<Parcel> = [Parcel { batch: @batch_of(injection), liters: injection.liters }]
@@ -240,6 +252,16 @@ spec fn stops_at(line: [Section], terminal: Int) -> Bool {
 // The liters that are drawn at the ends of these sections.
 spec fn drawn_on(line: [Section], draws: [Draw]) -> Int {
   draws.sum(draw => if stops_at(line, draw.tank.terminal) { draw.liters } else { 0 })
+}
+
+// A section pushed out all the liters that weren't drawn upstream, and those weren't enough for the
+// draws at its end.
+spec fn fell_short(line: [Section], pumped: Int, draws: [Draw]) -> Bool {
+  any Section.push(section, _) returned passing {
+    not has_enough(passing, section.pipe.terminal, draws) and any at in 0..line.size {
+      section.pipe == line[at].pipe and total(passing) == pumped - drawn_on(line[..at], draws)
+    }
+  }
 }
 
 spec fn is_as_metered(receipts: [Receipt], draws: [Draw], line: [Section]) -> Bool {

@@ -15,10 +15,10 @@ pub data Tank {
 }
 
 pub fn Tank.accepts(self, parcel: Parcel) -> Bool {
-  // A tank is never sent a product that wasn't listed for it.
-  claim if result and parcel.mixed_with.is_empty() { @product == parcel.batch.product }
-  claim if result and not parcel.mixed_with.is_empty() {
-    any mixture in @mixtures {
+  // A tank takes all that was listed for it, and nothing else.
+  claim if parcel.mixed_with.is_empty() { result == (@product == parcel.batch.product) }
+  claim if not parcel.mixed_with.is_empty() {
+    result == any mixture in @mixtures {
       mixture.has(parcel.batch.product) and every other in parcel.mixed_with { mixture.has(other) }
     }
   }
@@ -36,7 +36,14 @@ fn Draw.names(self, parcel: Parcel) -> Bool {
   parcel.batch.id == @batch and parcel.is_mixed() == @is_mixed
 }
 
-pub fn Draw.may_take(self, parcel: Parcel) -> Bool { @names(parcel) and @tank.accepts(parcel) }
+pub fn Draw.may_take(self, parcel: Parcel) -> Bool {
+  claim result
+    == (parcel.batch.id == @batch
+      and (parcel.mixed_with.size > 0) == @is_mixed
+      and @tank.accepts(parcel))
+
+  @names(parcel) and @tank.accepts(parcel)
+}
 
 // What a tank received. Only `draw_from` makes one.
 pub type Receipt { pub readonly tank: Tank, pub readonly parcel: Parcel }
@@ -94,6 +101,8 @@ pub fn draw_all(passing: [Parcel], terminal: Int, draws: [Draw]) -> (List<Parcel
     total(result.0) == total(passing) - drawn_at(draws, terminal)
   }
 
+  claim if has_enough(passing, terminal, draws) { succeeds }
+
   var rest = copy passing, receipts = List<Receipt>()
   for at, draw in draws {
     invariant is_shared_out(passing, terminal, rest, receipts)
@@ -101,6 +110,10 @@ pub fn draw_all(passing: [Parcel], terminal: Int, draws: [Draw]) -> (List<Parcel
     invariant every meter: Meter {
       delivered(receipts, meter)
         == if meter.tank.terminal == terminal { metered(draws[..at], meter) } else { 0 }
+    }
+
+    invariant every other: Draw {
+      drawable(rest, other) >= drawable(passing, other) - asked_for(draws[..at], terminal, other)
     }
 
     if draw.tank.terminal != terminal { continue }
@@ -132,6 +145,28 @@ pub spec fn is_shared_out(
     }
 }
 
+// For each draw at the terminal, enough passes that it may take to cover both it and the earlier
+// draws of the same fuel.
+pub spec fn has_enough(passing: [Parcel], terminal: Int, draws: [Draw]) -> Bool {
+  every at, draw in draws {
+    if draw.tank.terminal == terminal {
+      asked_for(draws[..at], terminal, draw) + draw.liters <= drawable(passing, draw)
+    }
+  }
+}
+
+spec fn asked_for(draws: [Draw], terminal: Int, like: Draw) -> Int {
+  draws.sum(draw => if draw.tank.terminal == terminal and draw.has_fuel_of(like) {
+    draw.liters
+  } else {
+    0
+  })
+}
+
+spec fn Draw.has_fuel_of(self, other: Draw) -> Bool {
+  @batch == other.batch and @is_mixed == other.is_mixed
+}
+
 pub spec fn is_among(part: Parcel, parcels: [Parcel]) -> Bool {
   any parcel in parcels { parcel.is_like(part) }
 }
@@ -153,6 +188,13 @@ fn draw_from(passing: [Parcel], draw: Draw) -> (List<Parcel>, List<Receipt>) {
     }
   }
 
+  claim if succeeds {
+    every other: Draw {
+      drawable(result.0, other)
+        >= drawable(passing, other) - if draw.has_fuel_of(other) { draw.liters } else { 0 }
+    }
+  }
+
   var rest = List<Parcel>(), receipts = List<Receipt>(), left: Int = draw.liters
   for at, parcel in passing {
     invariant left == max(draw.liters - drawable(passing[..at], draw), 0)
@@ -161,6 +203,12 @@ fn draw_from(passing: [Parcel], draw: Draw) -> (List<Parcel>, List<Receipt>) {
     invariant total(rest) == total(passing[..at]) - (draw.liters - left)
     invariant every meter: Meter {
       delivered(receipts, meter) == if meter.counts(draw) { draw.liters - left } else { 0 }
+    }
+
+    invariant every other: Draw {
+      drawable(rest, other)
+        >= drawable(passing[..at], other)
+          - if draw.has_fuel_of(other) { draw.liters - left } else { 0 }
     }
 
     taken = if draw.may_take(parcel) { min(left, parcel.liters) } else { 0 }
