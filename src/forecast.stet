@@ -1,9 +1,9 @@
 // Projects what will pass each terminal, when, and where it will go, if the plan is followed.
 import json { Json }
 import ./linefill { Injection, Linefill }
-import ./parcels { Parcel, all_lead, in_order }
-import ./routing { Cut, Route }
-import ./tanks { Draw, Tank }
+import ./parcels { Parcel, all_lead, in_order, total }
+import ./routing { Cut, Route, Routing, sent_through }
+import ./tanks { Draw, Meter, Tank, metered }
 import ./timetable { Pause, Run, Timetable }
 
 // The flow may stop for a while between `from` and `until`.
@@ -27,6 +27,16 @@ pub data Remaining { start: Moment, runs: List<Run>, orders: List<Draw> }
 pub fn project(fill: Linefill, all_tanks: [Tank], plan: Remaining) -> List<Outlook> {
   claim every outlook in result { is_safe(outlook, all_tanks, plan.orders) }
 
+  claim every outlook in result { is_warned(outlook, all_tanks, plan.orders) }
+
+  // All that's pumped passes the first terminal, and all that one lets by passes the next.
+  claim result.size == fill.sections.size
+  claim every at, outlook in result {
+    outlook.terminal == fill.sections[at].pipe.terminal
+      and outlook.liters() == inflow(result, at, plan.runs)
+      and ends_properly(outlook, at == result.size - 1, all_tanks)
+  }
+
   var stream = fill.queue(plan.runs.map(run => Injection {
     batch: run.batch,
     product: run.product,
@@ -40,6 +50,14 @@ pub fn project(fill: Linefill, all_tanks: [Tank], plan: Remaining) -> List<Outlo
 
     invariant every outlook in outlooks { is_safe(outlook, all_tanks, plan.orders) }
 
+    invariant every outlook in outlooks { is_warned(outlook, all_tanks, plan.orders) }
+    invariant outlooks.size == at and total(stream) == inflow(outlooks, at, plan.runs)
+    invariant every stop, outlook in outlooks {
+      outlook.terminal == fill.sections[stop].pipe.terminal
+        and outlook.liters() == inflow(outlooks, stop, plan.runs)
+        and ends_properly(outlook, stop == fill.sections.size - 1, all_tanks)
+    }
+
     terminal = before.pipe.terminal
     own_tanks = all_tanks.filter(tank => tank.terminal == terminal)
     orders = plan.orders.filter(order => order.tank.terminal == terminal)
@@ -47,31 +65,47 @@ pub fn project(fill: Linefill, all_tanks: [Tank], plan: Remaining) -> List<Outlo
 
     var section = copy before
     routed = routing.route(section.push(stream), orders, if is_last { own_tanks[..] } else { none })
-    passages = timed(routed.cuts, times)
-    warnings = own_tanks.filter_map(tank => overflow(tank, routed.cuts, times, plan.start))
-      + passages.filter_map(stranded)
-      + routed.unmet.map(unmet)
-    outlooks.push(Outlook { terminal, passages, warnings })
+    outlook = Outlook(terminal, routed, own_tanks, times, plan.start)
+    prove is_safe(outlook, all_tanks, plan.orders)
+    prove is_warned(outlook, all_tanks, plan.orders)
+    prove outlook.liters() == total(stream)
+    prove ends_properly(outlook, is_last, all_tanks)
+    outlooks.push(outlook)
 
     stream = routed.cuts.filter(cut => cut.route is :onward).map(cut => copy cut.parcel)
+    prove total(stream) == outlooks[at].liters_to(:onward)
     times.go_downstream(pauses(routed.cuts))
   }
 
   outlooks
 }
 
-// Each tank that's sent anything is at that terminal, and may take it.
-pub spec fn is_safe(outlook: Outlook, all_tanks: [Tank], orders: [Draw]) -> Bool {
-  every passage in outlook.passages {
-    if passage.route is :tank(id) {
-      (any tank in all_tanks { is_fit(tank, id, outlook.terminal, passage.parcel) })
-        or any order in orders { is_fit(order.tank, id, outlook.terminal, passage.parcel) }
-    }
+fn Outlook.new(
+  terminal: Int,
+  routed: Routing,
+  own_tanks: [Tank],
+  times: Timetable,
+  start: Moment,
+) -> Outlook {
+  claim result.terminal == terminal and are_timed(routed.cuts, result.passages)
+  claim every tank in own_tanks { result.warns_if_full(tank) }
+  claim every passage in result.passages { result.warns_if_stranded(passage) }
+  claim every meter: Meter {
+    metered(routed.unmet, meter) <= short_by(result.warnings, meter)
   }
-}
 
-pub spec fn is_fit(tank: Tank, id: Int, terminal: Int, parcel: Parcel) -> Bool {
-  tank.id == id and tank.terminal == terminal and tank.accepts(parcel)
+  passages = timed(routed.cuts, times)
+  warnings = own_tanks.filter_map(tank => overflow(tank, routed.cuts, times, start))
+    + passages.filter_map(stranded)
+  shortfalls = routed.unmet.map(unmet)
+  prove every meter: Meter {
+    metered(routed.unmet, meter) <= short_by(warnings + shortfalls, meter)
+  } by {
+    shortfalls_add_up(routed.unmet, shortfalls, meter)
+    none_short(warnings, meter)
+  }
+
+  Outlook { terminal, passages, warnings: warnings + shortfalls }
 }
 
 // The passages that begin with a change of the valves. The first gives their setting to start with.
@@ -85,10 +119,7 @@ pub fn Outlook.switches(self) -> List<Passage> {
 }
 
 fn timed(cuts: [Cut], times: Timetable) -> List<Passage> {
-  claim result.size == cuts.size
-  claim every at in 0..cuts.size {
-    result[at].parcel == cuts[at].parcel and result[at].route == cuts[at].route
-  }
+  claim are_timed(cuts, result)
 
   var passages = List<Passage>(), passed = 0
   for cut in cuts {
@@ -121,9 +152,18 @@ fn pauses(cuts: [Cut]) -> List<Pause> {
 
 // This assumes that nothing is loaded out of the tank meanwhile.
 fn overflow(tank: Tank, cuts: [Cut], times: Timetable, start: Moment) -> Warning? {
+  spec excess = tank.level + routed_to(cuts, :tank(tank.id)) - tank.capacity
+  claim (result is none) == (excess <= 0)
+  claim if result is some(warning) {
+    warning is :tank_full(full) and full.tank == tank.id and full.excess_liters == excess
+  }
+
   var room = tank.capacity - tank.level, passed = 0
   var full_at: Moment? = if room < 0 { start } else { none }
-  for cut in cuts {
+  for at, cut in cuts {
+    invariant room == tank.capacity - tank.level - routed_to(cuts[..at], :tank(tank.id))
+    invariant (full_at is none) == (room >= 0)
+
     if cut.route == :tank(tank.id) {
       if full_at is none and cut.parcel.liters > room { full_at = times.start_of(passed + room) }
       room -= cut.parcel.liters
@@ -153,4 +193,117 @@ fn unmet(order: Draw) -> Warning {
     mixed: order.is_mixed,
     short_liters: order.liters,
   })
+}
+
+// ## Terms for claims
+
+// Each tank that's sent anything is at that terminal, and may take it.
+pub spec fn is_safe(outlook: Outlook, all_tanks: [Tank], orders: [Draw]) -> Bool {
+  every passage in outlook.passages {
+    if passage.route is :tank(id) {
+      (any tank in all_tanks { is_fit(tank, id, outlook.terminal, passage.parcel) })
+        or any order in orders { is_fit(order.tank, id, outlook.terminal, passage.parcel) }
+    }
+  }
+}
+
+pub spec fn is_fit(tank: Tank, id: Int, terminal: Int, parcel: Parcel) -> Bool {
+  tank.id == id and tank.terminal == terminal and tank.accepts(parcel)
+}
+
+// Fuel goes onward only before the end of the line, and nowhere only at the end, if no tank there
+// may take it.
+pub spec fn ends_properly(outlook: Outlook, is_last: Bool, all_tanks: [Tank]) -> Bool {
+  every passage in outlook.passages {
+    match passage.route {
+      :onward => not is_last
+      :tank(_) => true
+      :nowhere => is_last and every tank in all_tanks {
+        tank.terminal != outlook.terminal or not tank.accepts(passage.parcel)
+      }
+    }
+  }
+}
+
+// No warning is missing.
+pub spec fn is_warned(outlook: Outlook, all_tanks: [Tank], orders: [Draw]) -> Bool {
+  (every tank in all_tanks {
+    if tank.terminal == outlook.terminal { outlook.warns_if_full(tank) }
+  })
+    and (every passage in outlook.passages { outlook.warns_if_stranded(passage) })
+    and every meter: Meter {
+      if meter.tank.terminal == outlook.terminal {
+        metered(orders, meter) <= outlook.liters_through(meter) + short_by(outlook.warnings, meter)
+      }
+    }
+}
+
+spec fn Outlook.warns_if_full(self, tank: Tank) -> Bool {
+  excess = tank.level + @liters_to(:tank(tank.id)) - tank.capacity
+  excess <= 0 or any warning in @warnings {
+    warning is :tank_full(full) and full.tank == tank.id and full.excess_liters == excess
+  }
+}
+
+spec fn Outlook.warns_if_stranded(self, passage: Passage) -> Bool {
+  passage.route is not :nowhere or any warning in @warnings {
+    warning is :no_tank(lost)
+      and lost.batch == passage.parcel.batch.id
+      and lost.at == passage.from
+      and lost.liters == passage.parcel.liters
+  }
+}
+
+spec fn short_by(warnings: [Warning], meter: Meter) -> Int {
+  warnings.sum(warning => warning.short_by(meter))
+}
+
+spec fn Warning.short_by(self, meter: Meter) -> Int {
+  :unmet_delivery(short) = self else return 0
+  is_named =
+    short.tank == meter.tank.id and short.batch == meter.batch and short.mixed == meter.is_mixed
+  if is_named { short.short_liters } else { 0 }
+}
+
+pub spec fn inflow(outlooks: [Outlook], at: Int, runs: [Run]) -> Int {
+  if outlooks.get(at - 1) is some(upstream) {
+    upstream.liters_to(:onward)
+  } else {
+    runs.sum(run => run.liters)
+  }
+}
+
+pub spec fn Outlook.liters(self) -> Int { @passages.sum(passage => passage.parcel.liters) }
+
+spec fn Outlook.liters_to(self, route: Route) -> Int {
+  @passages.sum(passage => if passage.route == route { passage.parcel.liters } else { 0 })
+}
+
+spec fn Outlook.liters_through(self, meter: Meter) -> Int {
+  @passages.sum(passage => sent_through(meter, passage.parcel, passage.route))
+}
+
+spec fn routed_to(cuts: [Cut], route: Route) -> Int {
+  cuts.sum(cut => if cut.route == route { cut.parcel.liters } else { 0 })
+}
+
+spec fn are_timed(cuts: [Cut], passages: [Passage]) -> Bool {
+  passages.size == cuts.size and every at, cut in cuts {
+    passages[at].parcel == cut.parcel and passages[at].route == cut.route
+  }
+}
+
+proof fn shortfalls_add_up(orders: [Draw], warnings: [Warning], meter: Meter) {
+  require warnings.size == orders.size
+  require every at, order in orders {
+    warnings[at].short_by(meter) >= if meter.counts(order) { order.liters } else { 0 }
+  }
+
+  claim metered(orders, meter) <= short_by(warnings, meter)
+}
+
+proof fn none_short(warnings: [Warning], meter: Meter) {
+  require every warning in warnings { warning is not :unmet_delivery(_) }
+
+  claim short_by(warnings, meter) == 0
 }

@@ -82,6 +82,7 @@ fn Linefill.batch_of(self, injection: Injection) -> Batch {
 // Returns the fuel that's waiting to enter, if these are pumped in turn.
 pub fn Linefill.queue(self, injections: [Injection]) -> List<Parcel> {
   claim in_order(result) and every section in @sections { all_lead(section.parcels, result) }
+  claim total(result) == injections.sum(injection => injection.liters)
 
   var waiting = List<Parcel>(), last = @at_source()
   for injection in injections {

@@ -1,6 +1,6 @@
 // Where a terminal will send each stretch of the fuel that's going to pass it.
 import ./parcels { Ingredient, Liters, Parcel, in_order, liters_with, total }
-import ./tanks { Draw, Tank, is_among }
+import ./tanks { Draw, Meter, Tank, is_among, metered }
 
 // `nowhere` is for fuel that reaches the end of the line when no tank there may take it.
 pub type Route = onward | tank(Int) | nowhere
@@ -23,6 +23,13 @@ pub fn route(passing: [Parcel], orders: [Draw], end_tanks: [Tank]?) -> Routing {
     result.cuts.sum(cut => cut.parcel.liters_with(part)) == liters_with(passing, part)
   }
 
+  // What's ordered is either sent or left unmet.
+  claim every meter: Meter {
+    metered(orders, meter)
+      <= result.cuts.sum(cut => sent_through(meter, cut.parcel, cut.route))
+        + metered(result.unmet, meter)
+  }
+
   var cuts = List<Cut>(), wanted = orders.map(order => Int(order.liters)), sent = Map<Int, Int>()
   for at, parcel in passing {
     invariant every cut in cuts {
@@ -35,6 +42,8 @@ pub fn route(passing: [Parcel], orders: [Draw], end_tanks: [Tank]?) -> Routing {
       cuts.sum(cut => cut.parcel.liters_with(part)) == liters_with(passing[..at], part)
     }
 
+    invariant is_accounted_for(orders, wanted, cuts)
+
     var left: Int = parcel.liters
     while left > 0 {
       invariant left >= 0 and cuts.sum(cut => cut.parcel.liters) + left == total(passing[..=at])
@@ -44,6 +53,8 @@ pub fn route(passing: [Parcel], orders: [Draw], end_tanks: [Tank]?) -> Routing {
             + (if parcel.liters_with(part) > 0 { left } else { 0 })
           == liters_with(passing[..=at], part)
       }
+
+      invariant is_accounted_for(orders, wanted, cuts)
 
       rest = parcel.sized(left)
       cut = planned_cut(rest, orders, edit wanted) else unplanned_cut(rest, end_tanks, sent)
@@ -57,6 +68,10 @@ pub fn route(passing: [Parcel], orders: [Draw], end_tanks: [Tank]?) -> Routing {
 
   var unmet = List<Draw>()
   for at, order in orders {
+    invariant every meter: Meter {
+      metered(unmet, meter) >= still_wanted(orders, wanted, at, meter)
+    }
+
     if wanted[at] > 0 { unmet.push(Draw { ..copy order, liters: wanted[at] }) }
   }
 
@@ -69,10 +84,18 @@ fn planned_cut(parcel: Parcel, orders: [Draw], edit wanted: List<Int>) -> Cut? {
     cut.is_from(parcel) and cut.route is :tank(_) and is_allowed(cut, orders, none)
   }
 
+  claim wanted.size == old wanted.size
+  claim every meter: Meter {
+    still_wanted(orders, old wanted, orders.size, meter)
+      <= still_wanted(orders, wanted, orders.size, meter)
+        + if result is some(cut) { sent_through(meter, cut.parcel, cut.route) } else { 0 }
+  }
+
   for at, order in orders {
     if wanted[at] > 0 and order.may_take(parcel) {
       liters = min(wanted[at], parcel.liters)
       wanted[at] -= liters
+      proof wanting_less(orders, old wanted, wanted, at, orders.size)
       return Cut { parcel: parcel.sized(liters), route: :tank(order.tank.id) }
     }
   }
@@ -108,5 +131,38 @@ pub spec fn is_allowed(cut: Cut, orders: [Draw], end_tanks: [Tank]?) -> Bool {
     :nowhere => end_tanks is some(all) and every tank in all { not tank.accepts(cut.parcel) }
     :tank(id) => (any order in orders { order.tank.id == id and order.tank.accepts(cut.parcel) })
       or (end_tanks is some(all) and any tank in all { tank.id == id and tank.accepts(cut.parcel) })
+  }
+}
+
+pub spec fn sent_through(meter: Meter, parcel: Parcel, to: Route) -> Int {
+  if to == :tank(meter.tank.id) and meter.names(parcel) { parcel.liters } else { 0 }
+}
+
+// What the first `count` orders still need.
+spec fn still_wanted(orders: [Draw], wanted: [Int], count: Int, meter: Meter) -> Int {
+  if not 0 < count <= min(orders.size, wanted.size) { return 0 }
+  still_wanted(orders, wanted, count - 1, meter)
+    + if meter.counts(orders[count - 1]) { wanted[count - 1] } else { 0 }
+}
+
+spec fn is_accounted_for(orders: [Draw], wanted: [Int], cuts: [Cut]) -> Bool {
+  wanted.size == orders.size and every meter: Meter {
+    metered(orders, meter)
+      <= cuts.sum(cut => sent_through(meter, cut.parcel, cut.route))
+        + still_wanted(orders, wanted, orders.size, meter)
+  }
+}
+
+proof fn wanting_less(orders: [Draw], before: [Int], after: [Int], at: Int, count: Int) {
+  require 0 <= at < before.size == after.size and at < orders.size
+  require every i in 0..before.size { i == at or before[i] == after[i] }
+
+  claim every meter: Meter {
+    still_wanted(orders, before, count, meter) - still_wanted(orders, after, count, meter)
+      == if at < count <= min(orders.size, before.size) and meter.counts(orders[at]) {
+        before[at] - after[at]
+      } else {
+        0
+      }
   }
 }

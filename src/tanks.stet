@@ -64,17 +64,19 @@ pub spec fn Meter.counts(self, draw: Draw) -> Bool {
   draw.tank == @tank and draw.batch == @batch and draw.is_mixed == @is_mixed
 }
 
+pub spec fn Meter.names(self, parcel: Parcel) -> Bool {
+  parcel.batch.id == @batch and (parcel.mixed_with.size > 0) == @is_mixed
+}
+
 pub spec fn metered(draws: [Draw], meter: Meter) -> Int {
   draws.sum(draw => if meter.counts(draw) { draw.liters } else { 0 })
 }
 
 pub spec fn delivered(receipts: [Receipt], meter: Meter) -> Int {
-  receipts.sum(receipt => {
-    Receipt { tank, parcel } = receipt
-    is_counted = tank == meter.tank
-      and parcel.batch.id == meter.batch
-      and (parcel.mixed_with.size > 0) == meter.is_mixed
-    if is_counted { parcel.liters } else { 0 }
+  receipts.sum(receipt => if receipt.tank == meter.tank and meter.names(receipt.parcel) {
+    receipt.parcel.liters
+  } else {
+    0
   })
 }
 
