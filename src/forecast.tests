@@ -288,6 +288,12 @@ test "a forecast's routes, times and warnings agree with the model" (
       if passage.route is :nowhere { no_tanks.push(no_tank_for(seen)) }
     }
 
+    // An operator who sets the valves by the switches sends each liter the right way.
+    switches = outlook.switches()
+    for seen in trial.seen[stop] {
+      expect switches.last_where(each => each.from <= seen.from)?.route == seen.route
+    }
+
     expect unmatched.is_empty()
     expect outlook.warnings.filter(warning => warning is :no_tank(_)) == no_tanks
     expect outlook.warnings.filter(warning => warning is not :no_tank(_)) == trial.warnings(stop)
