@@ -26,7 +26,6 @@ pub data Remaining { start: Moment, runs: List<Run>, orders: List<Draw> }
 // that the next section gets, so they can be worked out in turn.
 pub fn project(fill: Linefill, all_tanks: [Tank], plan: Remaining) -> List<Outlook> {
   claim every outlook in result { is_safe(outlook, all_tanks, plan.orders) }
-
   claim every outlook in result { is_warned(outlook, all_tanks, plan.orders) }
 
   // All that's pumped passes the first terminal, and all that one lets by passes the next.
@@ -48,9 +47,6 @@ pub fn project(fill: Linefill, all_tanks: [Tank], plan: Remaining) -> List<Outlo
     invariant in_order(stream)
       and every far in at..fill.sections.size { all_lead(fill.sections[far].parcels, stream) }
 
-    invariant every outlook in outlooks { is_safe(outlook, all_tanks, plan.orders) }
-
-    invariant every outlook in outlooks { is_warned(outlook, all_tanks, plan.orders) }
     invariant outlooks.size == at and total(stream) == inflow(outlooks, at, plan.runs)
     invariant every stop, outlook in outlooks {
       outlook.terminal == fill.sections[stop].pipe.terminal
@@ -69,7 +65,6 @@ pub fn project(fill: Linefill, all_tanks: [Tank], plan: Remaining) -> List<Outlo
     prove is_safe(outlook, all_tanks, plan.orders)
     prove is_warned(outlook, all_tanks, plan.orders)
     prove outlook.liters() == total(stream)
-    prove ends_properly(outlook, is_last, all_tanks)
     outlooks.push(outlook)
 
     stream = routed.cuts.filter(cut => cut.route is :onward).map(cut => copy cut.parcel)
@@ -101,7 +96,6 @@ fn Outlook.new(
   prove every meter: Meter {
     metered(routed.unmet, meter) <= short_by(warnings + shortfalls, meter)
   } by {
-    shortfalls_add_up(routed.unmet, shortfalls, meter)
     none_short(warnings, meter)
   }
 
@@ -162,6 +156,8 @@ fn overflow(tank: Tank, cuts: [Cut], times: Timetable, start: Moment) -> Warning
   var full_at: Moment? = if room < 0 { start } else { none }
   for at, cut in cuts {
     invariant room == tank.capacity - tank.level - routed_to(cuts[..at], :tank(tank.id))
+
+    // The time is noted as soon as the room has run out.
     invariant (full_at is none) == (room >= 0)
 
     if cut.route == :tank(tank.id) {
@@ -291,15 +287,6 @@ spec fn are_timed(cuts: [Cut], passages: [Passage]) -> Bool {
   passages.size == cuts.size and every at, cut in cuts {
     passages[at].parcel == cut.parcel and passages[at].route == cut.route
   }
-}
-
-proof fn shortfalls_add_up(orders: [Draw], warnings: [Warning], meter: Meter) {
-  require warnings.size == orders.size
-  require every at, order in orders {
-    warnings[at].short_by(meter) >= if meter.counts(order) { order.liters } else { 0 }
-  }
-
-  claim metered(orders, meter) <= short_by(warnings, meter)
 }
 
 proof fn none_short(warnings: [Warning], meter: Meter) {

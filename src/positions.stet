@@ -29,7 +29,6 @@ pub fn spans(fill: Linefill) -> List<Span> {
     var tail = start, filled = 0
     for index, parcel in reverse section.parcels {
       invariant filled == total(section.parcels[index..]) and tail.liters == start.liters + filled
-      invariant covers(found, tail.liters)
 
       filled += parcel.liters
       head = Point {

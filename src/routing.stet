@@ -37,12 +37,9 @@ pub fn route(passing: [Parcel], orders: [Draw], end_tanks: [Tank]?) -> Routing {
     }
 
     invariant cuts.sum(cut => cut.parcel.liters) == total(passing[..at])
-    invariant if in_order(passing) { in_order(cuts.map(cut => cut.parcel)) }
     invariant every part: Ingredient {
       cuts.sum(cut => cut.parcel.liters_with(part)) == liters_with(passing[..at], part)
     }
-
-    invariant is_accounted_for(orders, wanted, cuts)
 
     var left: Int = parcel.liters
     while left > 0 {
@@ -59,7 +56,6 @@ pub fn route(passing: [Parcel], orders: [Draw], end_tanks: [Tank]?) -> Routing {
       rest = parcel.sized(left)
       cut = planned_cut(rest, orders, edit wanted) else unplanned_cut(rest, end_tanks, sent)
       prove is_among(cut.parcel, passing[..=at])
-      prove is_allowed(cut, orders, end_tanks)
       if cut.route is :tank(id) { sent.get_or_insert(id, 0) += cut.parcel.liters }
       left -= cut.parcel.liters
       cuts.push(cut)

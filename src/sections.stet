@@ -56,7 +56,6 @@ pub fn Section.push(edit self, inflow: [Parcel]) -> List<Parcel> {
     }
 
     invariant in_order(@parcels) and all_lead(@parcels, inflow[at..])
-    invariant has_zones(@parcels)
     invariant keeps_products(old @parcels, inflow[..at], @parcels)
     invariant total(@parcels) == total(old @parcels) + total(inflow[..at])
     invariant every part: Ingredient {
@@ -164,10 +163,10 @@ fn take_front(edit queue: List<Parcel>, liters: Int) -> List<Parcel> {
     front.push(queue[0].sized(left))
     queue[0].liters -= left
 
+    // One parcel was cut in two, and both parts have its products.
     spec was = old queue
     spec cut = was[whole]
     prove was == was[..whole] + [cut] + was[whole + 1..]
-    prove front == was[..whole] + [front[whole]]
     prove queue == [queue[0]] + was[whole + 1..]
     prove front + queue == was[..whole] + [front[whole]] + [queue[0]] + was[whole + 1..]
     proof split_keeps_products(was[..whole], cut, front[whole], queue[0], was[whole + 1..])

@@ -108,11 +108,6 @@ pub fn draw_all(passing: [Parcel], terminal: Int, draws: [Draw]) -> (List<Parcel
   var rest = copy passing, receipts = List<Receipt>()
   for at, draw in draws {
     invariant is_shared_out(passing, terminal, rest, receipts)
-    invariant total(rest) == total(passing) - drawn_at(draws[..at], terminal)
-    invariant every meter: Meter {
-      delivered(receipts, meter)
-        == if meter.tank.terminal == terminal { metered(draws[..at], meter) } else { 0 }
-    }
 
     invariant every other: Draw {
       drawable(rest, other) >= drawable(passing, other) - asked_for(draws[..at], terminal, other)
@@ -203,9 +198,6 @@ fn draw_from(passing: [Parcel], draw: Draw) -> (List<Parcel>, List<Receipt>) {
     invariant is_shared_out(passing[..at], draw.tank.terminal, rest, receipts)
     invariant draw.is_met_by(receipts, draw.liters - left)
     invariant total(rest) == total(passing[..at]) - (draw.liters - left)
-    invariant every meter: Meter {
-      delivered(receipts, meter) == if meter.counts(draw) { draw.liters - left } else { 0 }
-    }
 
     invariant every other: Draw {
       drawable(rest, other)
