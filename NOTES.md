@@ -11,7 +11,8 @@ SPEC.md is a short brief. These are the readings that were chosen, and that the 
   already moved, and a truck loading that's entered late shouldn't stop the line being tracked.
 - **How much may a shipper work out about their neighbors?** They're told where their own fuel is
   mixed, when it arrives and whether it will be drawn. So they can tell that some other product is
-  ahead of theirs, or that no tank may take part of their zone. Hiding that would hide their own fuel.
+  ahead of theirs, that no tank may take part of their zone, or that a terminal's draw is holding them
+  up. Hiding that would hide their own fuel.
 
 ## What must always hold
 1. The batches in a line add up exactly to its volume, and no liter of a batch is lost or made up.
@@ -20,7 +21,12 @@ SPEC.md is a short brief. These are the readings that were chosen, and that the 
 4. A mixed zone goes only to a tank that's allowed to take that mixture, and a pure product only to
    a tank of that product. That holds for what's recorded and for what's projected.
 5. A reading counts once or not at all, even if it's sent twice or two are sent together.
-6. A shipper sees only their own batches, and an operator only their own terminal.
+6. A shipper sees only their own batches, and an operator only their own terminal. A shipper isn't
+   told another batch's shipper or product, or what their zone is mixed with. An operator isn't told
+   who ships a batch.
+7. Wherever two products meet in a section there's a mixed zone, and mixed fuel never loses a product.
+8. A tank's level equals its adjustments plus what the readings that stand have metered into it.
+9. A forecast accounts for every liter that's still to be pumped, and leaves out no warning.
 
 ## Other rules
 - Volumes are whole liters, with no correction for temperature or pressure.
@@ -33,6 +39,7 @@ SPEC.md is a short brief. These are the readings that were chosen, and that the 
 - Any terminal may draw any batch that passes, into a tank that may take it, whatever the plan says.
   Several may draw in one reading. Tanks are the terminal's, and shippers' fuel shares them.
 - If a batch's zone has several mixtures, a delivery takes the first to pass that its tank may take.
+  A reading's deliveries are made in the order that it lists them.
 - A voided reading stays on the list. It can't be voided if a tank now holds less than it delivered.
 - An adjustment can't take a tank below empty or above full. Only an empty tank can change product.
 - A forecast finishes the batch at the source first, and drops the rest of any that was cut short.
@@ -41,7 +48,6 @@ SPEC.md is a short brief. These are the readings that were chosen, and that the 
 - Fuel that reaches the end unplanned fills the tanks that may take it, in the order they were added.
 - Fuel that went to another of the terminal's tanks than planned still counts against the plan.
 - A forecast assumes that nothing is loaded out of a tank, and that pumping carries on past a warning.
-- A shipper isn't told what their batch's zone is mixed with. Operators aren't told who ships a batch.
 - A shipper's view isn't split or ordered by mixture or by tank.
 - The first admin signs in with `ADMIN_TOKEN`, which only changing that setting revokes.
 - The limits are 32 products; for a line, 30 terminals and 250 batches in it at once; 50 tanks for a

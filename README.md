@@ -75,24 +75,61 @@ can be retried under an `Idempotency-Key` header. Paged lists take `after` and `
 
 ## What's proved
 These are about the code that moves a line and routes its fuel, for every input that it returns on.
-- The batches in each section add up exactly to its volume, and a reading never changes that volume.
-- A reading loses and makes up nothing: what the line held of each batch, plus what was pumped, is
-  what it now holds plus what tanks received.
-- The batches always lie in the order that they entered, from one end of the line to the other.
-- A terminal receives a batch only if that had reached it and hadn't wholly gone by. A single draw
-  gets just its liters, and is refused just when too little passes that it names and its tank may take.
-- A tank receives only its own clean product, or a mixed zone whose products are all in one of its
-  listed mixtures. The same goes for each tank that a forecast picks. Working out which products a
-  zone contains is only tested.
+They stop at the routes: loading the line, tanks and plan, saving the result, and writing the reply
+are checked at run time or tested.
 
-## What's checked at run time, or only tested
-- A saved line is checked for its volumes and order each time it's read, and the database refuses a
-  reading whose deliveries don't add up to what was pumped.
-- The size and contents of mixed zones, and that sound readings are accepted, are tested
-  against a model that moves one liter at a time.
-- Projected times, and which tanks will overflow, are tested by running generated plans by their own
-  forecasts.
-- Tested by example: opening a line, positions, taking readings off the plan, the other warnings,
-  what's saved and shown, voiding, and who may see what.
-- That a reading counts once is tested with simultaneous requests, crashes and lost replies.
+**The line**
+- The batches in each section add up exactly to its volume, and a reading never changes that volume.
+  The spans that are shown cover it with no gap or overlap, in liters.
+- The batches always lie in the order that they entered, from one end of the line to the other.
+- Wherever two products meet in a section, the one behind is mixed with all that's in the fuel ahead.
+- No liter loses a product as it goes through a section, so mixed fuel never turns clean. Over a whole
+  reading, the number of a batch's liters that have a product in them never falls, counting what tanks
+  received. A zone's size, and that it has no product that it shouldn't, are only tested.
+
+**A reading**
+- It loses and makes up nothing: what the line held of each batch, plus what was pumped, is what it
+  now holds plus what tanks received.
+- Each tank gets just the liters named for it, of each batch's clean product and of its zone.
+- A terminal receives a batch only if that had reached it and hadn't wholly gone by.
+- A tank receives only its own clean product, or a zone whose products are all in one of its mixtures.
+- The line accepts it if it balances, its tanks are on the line, and enough passes that each delivery's
+  tank may take to cover that delivery and the terminal's earlier ones of the same fuel. Sharing one
+  zone among tanks that each take a different part of it is only tested. So are the route's own
+  refusals, such as for a reading's time or a closed batch.
+
+**A forecast**
+- It has every terminal. All the liters still to be pumped pass the first, as many as one lets by pass
+  the next, and none go on from the last.
+- It sends fuel only to a tank of that terminal that may take it. Fuel goes `nowhere` only at the end
+  of the line, when no tank there may take it.
+- No warning is missing. A tank that's sent more than it has room for gets `tank_full`, with the exact
+  excess. Fuel that goes nowhere gets `no_tank`. Each liter of a delivery that's still planned is sent
+  or is counted in an `unmet_delivery`.
+- Its times, which batch passes when, that no warning is needless, and taking the readings off the
+  plan are only tested.
+
+## What's checked at run time
+A saved line is checked for its volumes, order and zones each time it's read. The database refuses to
+commit a change, from any route or program, unless:
+- A reading's deliveries add up to what was pumped, and are voided just when it is.
+- A tank's level equals its adjustments plus its deliveries that aren't voided.
+- What was pumped of each batch equals what the latest saved line holds of it plus what was delivered.
+- A new delivery's tank is on the line, and may take that product or mixture.
+
+These add up the history of a tank and of the batches in the line, so writes slow as that grows. A
+tank with 100,000 deliveries adds about 20 ms, and a batch with 15,000 adds about 70 ms.
+
+## What's only tested
+- **Against a model that moves one liter at a time,** on generated inputs: the size and contents of
+  zones; a forecast's routes, times, valve switches and warnings; and the server's line, tank levels
+  and shippers' totals across readings, refusals, voids, adjustments and restarts.
+- **On generated plans:** a line can be run by its forecast, and recording part of one leaves the rest
+  of its arrivals and warnings as they were.
+- **In two worlds that differ in one secret,** where an outsider tries every route and has to be sent
+  the same bytes: who ships a batch, another batch's product, what a zone is mixed with, and another
+  terminal's tank levels. These are a few fixed scenes. NOTES.md says what a shipper can still infer.
+- **With simultaneous requests, crashes and lost replies:** that a reading counts once.
+- **By example:** opening a line, distances in meters, readings that depart from the plan, and who may
+  call each route.
 - test/largest.py runs the built server on lines that are at every limit.
