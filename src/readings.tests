@@ -142,6 +142,26 @@ test "a reading can't be voided once its fuel has been loaded out" {
   })
 }
 
+test "a reading can't be voided out of a tank that has changed product since" {
+  (tank, liters) = each((2, 220), (4, 10))
+  with_server(() => {
+    controller = scenes.open_line_with_tanks().controller
+    expect pump(controller, "08:10", 2, 230, [clean(2, 1, 220), mixed(4, 2, 10)]).status() == 201
+
+    // The tank is emptied, and trucks then fill it with another product.
+    path = "/terminals/2/tanks/{tank}"
+    regular =
+      `{"name": "R", "product": "regular", "mixtures": [["diesel", "jet"]], "capacity": 500}`
+    _ = controller.post("{path}/adjustments", json.object().put("liters", -liters).finish())
+    expect controller.put(path, regular).status() == 204
+    _ = controller.post("{path}/adjustments", `{"liters": 300}`)
+
+    reply = controller.delete("/lines/1/readings/1")
+    expect levels()[tank - 1] == 300
+    expect reply.text_at("code") == "not_enough"
+  })
+}
+
 test "a void that races the next reading leaves the line and the tanks in step" {
   with_server(() => {
     controller = scenes.open_line_with_tanks().controller
