@@ -1,4 +1,4 @@
-// Runs generated readings, voids and adjustments on both the server and the model.
+// Runs generated readings, voids and changes to tanks on both the server and the model.
 import json { Json }
 import keys { KeyChecks }
 import tasks
@@ -13,6 +13,19 @@ type Fuel = diesel | jet
 type Amount = Int where 1 <= it <= 160
 type TankId = Int where 1 <= it <= 4
 
+// What a tank is for. The model counts a tank's liters of each apart.
+type Stock = diesel | jet | slop
+
+fn stock_of(liter: Liter) -> Stock {
+  if liter.is_mixed() { :slop } else if liter.product == "jet" { :jet } else { :diesel }
+}
+
+table settings_for(stock: Stock) -> Str {
+  :diesel => `{"name": "D", "product": "diesel", "capacity": 500}`
+  :jet    => `{"name": "J", "product": "jet", "capacity": 500}`
+  :slop   => `{"name": "S", "mixtures": [["diesel", "jet"]], "capacity": 500}`
+}
+
 // If `midway_draws`, it takes all the clean jet fuel that passes.
 data Pumping { new_batch: Fuel?, liters: Amount, midway_draws: Bool }
 
@@ -22,6 +35,7 @@ type Action =
   | void
   | load_truck(TankId, Amount)
   | unload_truck(TankId, Amount)
+  | swap_tanks(Stock, Stock)
   | restart
 
 type Actions = List<Action> where 4 <= it.size <= 14
@@ -29,7 +43,13 @@ type Actions = List<Action> where 4 <= it.size <= 14
 // The line after a reading, and each liter that the reading put in a tank.
 data State { reading: Int = 0, midway: Tube, harbor: Tube, drawn: List<(Int, Liter)> = [] }
 
-data Model { states: List<State>, adjusted: List<Int> = [0, 0, 0, 0], batches: Int = 2 }
+// `stocks` has what each tank is for now. Midway's is the first, and Harbor has one of each.
+data Model {
+  states: List<State>,
+  stocks: List<Stock> = [:jet, :diesel, :jet, :slop],
+  adjusted: Map<(Int, Stock), Int> = Map(),
+  batches: Int = 2,
+}
 
 fn Model.new() -> Model {
   diesel = Liter(1, "diesel")
@@ -43,22 +63,29 @@ fn Model.new() -> Model {
 
 fn Model.latest(self) -> State { @states[@states.size - 1] }
 
-fn State.sent_to(self, tank: Int) -> Int { @drawn.count(((to, _)) => to == tank) }
-
-fn Model.level(self, tank: Int) -> Int {
-  @adjusted[tank - 1] + @states.sum(state => state.sent_to(tank))
+fn State.sent_to(self, tank: Int, stock: Stock) -> Int {
+  @drawn.count(((to, liter)) => to == tank and stock_of(liter) == stock)
 }
 
-fn State.after(self, entering: Liter, pumping: Pumping) -> State {
-  var next = State { midway: @midway, harbor: @harbor }
+fn Model.held(self, tank: Int, stock: Stock) -> Int {
+  (@adjusted.get((tank, stock)) else 0) + @states.sum(state => state.sent_to(tank, stock))
+}
+
+fn Model.level(self, tank: Int) -> Int { @held(tank, @stocks[tank - 1]) }
+
+fn Model.harbor_tank(self, stock: Stock) -> Int {
+  2 + (@stocks[1..].find(stock) else panic("Harbor has a tank for each"))
+}
+
+fn Model.state_after(self, entering: Liter, pumping: Pumping) -> State {
+  var next = State { midway: @latest().midway, harbor: @latest().harbor }
   for _ in 0..pumping.liters {
     passing = next.midway.push(entering)
     if pumping.midway_draws and passing.product == "jet" and not passing.is_mixed() {
       next.drawn.push((1, passing))
     } else {
       last = next.harbor.push(passing)
-      tank = if last.is_mixed() { 4 } else if last.product == "jet" { 3 } else { 2 }
-      next.drawn.push((tank, last))
+      next.drawn.push((@harbor_tank(stock_of(last)), last))
     }
   }
 
@@ -79,10 +106,11 @@ fn Model.pump(edit self, shipper: Account, pumping: Pumping, is_misread: Bool) {
     entering = Liter(@batches, fuel.name)
   }
 
-  next = @latest().after(entering, pumping)
+  next = @state_after(entering, pumping)
   var deliveries = next.deliveries()
   if is_misread {
-    deliveries[0].tank = if deliveries[0].tank == 2 { 3 } else { 2 }
+    deliveries[0].tank =
+      @harbor_tank(if @stocks[deliveries[0].tank - 1] is :diesel { :jet } else { :diesel })
   }
 
   at = "08:{@states.size.zero_pad(2)}"
@@ -94,7 +122,9 @@ fn Model.pump(edit self, shipper: Account, pumping: Pumping, is_misread: Bool) {
 fn Model.void(edit self) {
   latest = @latest()
   status = admin().delete("/lines/1/readings/{latest.reading}").status()
-  is_loaded_out = [1, 2, 3, 4].any(tank => @level(tank) < latest.sent_to(tank))
+  is_loaded_out = [1, 2, 3, 4].any(
+    tank => Stock.all.any(stock => @held(tank, stock) < latest.sent_to(tank, stock))
+  )
   expect status == if @states.size == 1 { 404 } else if is_loaded_out { 409 } else { 204 }
   if status == 204 { _ = @states.pop() }
 }
@@ -108,7 +138,23 @@ fn Model.adjust(edit self, tank: Int, liters: Int) {
   level = @level(tank) + liters
   fits = if liters < 0 { level >= 0 } else { level <= 500 }
   expect send_adjustment(tank, liters) == if fits { 201 } else { 409 }
-  if fits { @adjusted[tank - 1] += liters }
+  if fits {
+    @adjusted.get_or_insert((tank, @stocks[tank - 1]), 0) += liters
+  }
+}
+
+// Two of Harbor's tanks trade what they're for. Trucks empty each, and then part fill it.
+fn Model.swap_tanks(edit self, one: Stock, other: Stock) {
+  (first, second) = (@harbor_tank(one), @harbor_tank(other))
+  @restock(first, other)
+  @restock(second, one)
+}
+
+fn Model.restock(edit self, tank: Int, stock: Stock) {
+  if @level(tank) > 0 { @adjust(tank, -@level(tank)) }
+  expect admin().put("/terminals/2/tanks/{tank}", settings_for(stock)).status() == 204
+  @stocks[tank - 1] = stock
+  @adjust(tank, 200)
 }
 
 data Part is Json { mixed: Bool, liters: Int }
@@ -152,6 +198,7 @@ test "the line, the tanks and the shippers' views agree with the model" (actions
         :void => expected.void()
         :load_truck(tank, liters) => expected.adjust(tank, -liters)
         :unload_truck(tank, liters) => expected.adjust(tank, liters)
+        :swap_tanks(one, other) => expected.swap_tanks(one, other)
         :restart => {
           kill()
           start([])
