@@ -40,7 +40,8 @@ SPEC.md is a short brief. These are the readings that were chosen, and that the 
   Several may draw in one reading. Tanks are the terminal's, and shippers' fuel shares them.
 - If a batch's zone has several mixtures, a delivery takes the first to pass that its tank may take.
   A reading's deliveries are made in the order that it lists them.
-- A voided reading stays on the list. It can't be voided if a tank now holds less than it delivered.
+- A voided reading stays on the list. It can't be voided if a tank now holds less than it delivered,
+  or is now for another product.
 - An adjustment can't take a tank below empty or above full. Only an empty tank can change product.
 - A forecast finishes the batch at the source first, and drops the rest of any that was cut short.
 - In a forecast, a terminal takes the whole stream while it draws, from the head of the batch, and

@@ -204,5 +204,8 @@ pub Migrations is db.Schema {
             end)
         """,
     ),
+    // What the tank was for at the time. It's '' for a tank with no product, and null in older
+    // rows.
+    db.step("delivery_tank_product", "alter table delivery add tank_product text").ignorable(),
   ]
 }

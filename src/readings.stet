@@ -113,6 +113,7 @@ pub fn refusal(bad: BadDraw) -> error.Error {
 data DeliveryRow is Row {
   reading_id: Int,
   tank_id: Int,
+  tank_product: Text?,
   batch_id: Int,
   mixed_with: List<Text>,
   liters: Int,
@@ -124,6 +125,7 @@ fn save_receipts(edit tx: Tx, reading: Int, receipts: [Receipt]) {
   _ = tx.insert_all_into("delivery", receipts.map(receipt => DeliveryRow {
     reading_id: reading,
     tank_id: receipt.tank.id,
+    tank_product: receipt.tank.product else "",
     batch_id: receipt.parcel.batch.id,
     mixed_with: receipt.parcel.mixed_with,
     liters: receipt.parcel.liters,
@@ -136,7 +138,10 @@ fn save_receipts(edit tx: Tx, reading: Int, receipts: [Receipt]) {
 }
 
 fn received_by_tank(reading: Int) -> sql.Fragment<DeliveryRow> {
-  "select tank_id, sum(liters) as liters from delivery where reading_id = {reading} group by tank_id"
+  """
+    select tank_id, tank_product, sum(liters) as liters from delivery
+    where reading_id = {reading} group by tank_id, tank_product
+    """
 }
 
 // Takes back a reading that was entered wrongly, but keeps it on record. Each reading builds on the
@@ -151,9 +156,11 @@ fn void(controller: Controller, edit tx: Tx, line: Int, id: Int) {
     fail error.conflict("Void the readings after this one first.", code: "not_latest")
   }
 
+  // A tank that has changed product was emptied first, so its level is of some other fuel.
   short = tx.one<Int>("""
     select id from tank join ({received_by_tank(id)}) received on tank_id = tank.id
-    where level < received.liters order by id limit 1
+    where level < received.liters or received.tank_product <> coalesce(product, '')
+    order by id limit 1
     """)
   if short is some(tank) {
     fail error.conflict("Tank {tank} no longer holds what it received.", code: "not_enough")
