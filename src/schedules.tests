@@ -93,6 +93,39 @@ test "a planned tank isn't sent a mixture once it may no longer take it" {
 
 // ## Following a plan part of the way
 
+test "a zone's planned delivery isn't cut by a mixture that its tank may not take" {
+  with_server(() => {
+    for name in ["diesel", "jet", "regular"] { _ = scenes.add_product(name) }
+    _ = scenes.add_account("ann", "shipper")
+    controller = scenes.admin()
+    line = `
+      {"name": "Coast", "at": "2027-03-01T01:00:00Z",
+       "terminals": [{"name": "Midway", "liters": 100, "meters": 1000, "mix_liters": 30},
+                     {"name": "Harbor", "liters": 200, "meters": 4000, "mix_liters": 10}],
+       "batches": [{"shipper": 2, "product": "diesel", "liters": 250},
+                   {"shipper": 2, "product": "regular", "liters": 40},
+                   {"shipper": 2, "product": "jet", "liters": 10}]}
+      `
+    expect controller.post("/lines", line).status() == 201
+    scenes.add_tank(1, `"product": "regular", "mixtures": [["diesel", "regular"]]`)
+    scenes.add_tank(2, `"product": "diesel"`)
+    scenes.add_tank(2, `"product": "jet"`)
+    scenes.add_tank(2, `"mixtures": [["diesel", "jet", "regular"]]`)
+    scenes.add_tank(2, `"mixtures": [["jet", "regular"]]`)
+
+    // Midway draws all the regular, so the first 10 liters of the jet fuel's zone gain diesel. Tank
+    // 5 may take only the other 20.
+    at_midway: List<Delivery> = [mixed(1, 2, 30), clean(1, 2, 10)]
+    plan = plan_body("01:00", [(3, 500)], at_midway + [mixed(5, 3, 20)])
+    expect controller.put("/lines/1/plan", plan).status() == 204
+    expect switches(controller, 2) == "01:00 tank 2, 05:50 tank 4, 06:00 tank 5, 06:20 tank 3"
+
+    drawn = at_midway + [clean(2, 1, 250), mixed(4, 3, 10)]
+    expect pump(controller, "06:00", 3, 300, drawn).status() == 201
+    expect switches(controller, 2) == "06:00 tank 5, 06:20 tank 3"
+  })
+}
+
 type Fuel = diesel | jet
 type Amount = Int where 1 <= it <= 120
 
