@@ -1,6 +1,8 @@
 import ./model { Liter, Tube, liters_in }
 import ./parcels { Liters }
+import ./remaining { Received }
 import ./sections { Pipe }
+import ./tanks { Receipt }
 
 const start = Moment.epoch()
 
@@ -146,6 +148,106 @@ test "a line can be run by its forecast" (lots: List<Lot>) {
         and full.excess_liters == level - 20
     )
   }
+}
+
+// ## Recording part of a forecast
+
+// Zones are longest in the first section, so a later one adds products to just their heads.
+const tapering_pipes: List<Pipe> =
+  [0, 1, 2].map(stop => Pipe { terminal: stop, liters: 4, meters: 1, mix_liters: 4 - stop })
+
+// Each terminal has a tank for each set of fuels. One that's for several takes only their zones.
+fn tank_of_fuels(stop: Int, fuels: [Fuel]) -> Tank {
+  own = Fuel.all.filter(fuel => fuels.has(fuel))
+  names = own.map(fuel => Text(fuel.name))
+  Tank {
+    id: 10 * stop + own.sum(fuel => 1 << Int(fuel)),
+    terminal: stop,
+    product: if names.size == 1 { names[0] } else { none },
+    mixtures: if names.size == 1 { [] } else { [copy names] },
+    capacity: 5,
+    level: 0,
+  }
+}
+
+fn Outlook.routed_liters(self) -> List<(Liter, Route)> {
+  @passages.flat_map(passage => liters_in(passage.parcel).map(liter => (copy liter, passage.route)))
+}
+
+fn Outlook.shortfalls(self) -> List<Warning> {
+  @warnings.filter(warning => warning is :unmet_delivery(_))
+}
+
+// A zone is planned for a tank that takes its own fuel and that terminal's `partners`.
+test "each liter that's recorded as forecast leaves the rest of the forecast as it was" (
+  lots: [Lot; 5],
+  partners: [Fuel; 3],
+) {
+  var all = Map<Int, Tank>()
+  for stop in 0..3 {
+    for bits in reverse 1..8 {
+      tank = tank_of_fuels(stop, Fuel.all.filter(fuel => (bits >> Int(fuel)) % 2 == 1))
+      all[tank.id] = tank
+    }
+  }
+
+  plan = plan_of(lots, (lot, wish) => {
+    if not wish.is_mixed { return tank_of_fuels(wish.stop, [lot.fuel]) }
+    if partners[wish.stop] == lot.fuel { return tank_of_fuels(wish.stop, Fuel.all) }
+    tank_of_fuels(wish.stop, [lot.fuel, partners[wish.stop]])
+  })
+
+  var fill =
+    Linefill.opening(tapering_pipes, [Injection { batch: 0, product: "diesel", liters: 12 }])
+  first = project(fill, all.values(), plan)
+  var expected = first.map(outlook => outlook.routed_liters())
+  var pumped = Map<Int, Int>(), recorded = List<Received>()
+  for run in plan.runs {
+    for _ in 0..run.liters {
+      (liter, id) = next_drawn(edit expected)
+      draw = Draw { tank: all[id], batch: liter.batch, is_mixed: liter.is_mixed(), liters: 1 }
+      (next, receipts) =
+        fill.after(Injection { batch: run.batch, product: run.product, liters: 1 }, [draw])
+      fill = next
+      all[id].level += 1
+      pumped.increment(run.batch)
+      record(edit recorded, receipts[0])
+
+      outlooks = project(fill, all.values(), Remaining {
+        start,
+        runs: remaining.runs(plan.runs, batch => pumped.get(batch) else 0, run.batch),
+        orders: remaining.orders(plan.orders, recorded),
+      })
+
+      expect outlooks.map(outlook => outlook.routed_liters()) == expected
+      expect outlooks.map(each => each.shortfalls()) == first.map(each => each.shortfalls())
+    }
+  }
+}
+
+// Takes a liter off each terminal's list, as far as the one that draws it. Returns it and its tank.
+fn next_drawn(edit expected: List<List<(Liter, Route)>>) -> (Liter, Int) {
+  for edit passing in expected {
+    (liter, route) = passing.remove(0)
+    if route is :tank(id) { return (liter, id) }
+  }
+
+  panic("the last terminal has a tank for everything")
+}
+
+// Keeps one total for each kind of delivery, as batches.received does.
+fn record(edit totals: List<Received>, receipt: Receipt) {
+  new = Received {
+    terminal: receipt.tank.terminal,
+    tank: receipt.tank.id,
+    batch: receipt.parcel.batch.id,
+    is_mixed: receipt.parcel.is_mixed(),
+    liters: receipt.parcel.liters,
+  }
+
+  at = totals.find_where(each => Received { ..each, liters: new.liters } == new)
+    else return totals.push(new)
+  totals[at].liters += new.liters
 }
 
 // ## Against the model
