@@ -47,7 +47,8 @@ SPEC.md is a short brief. These are the readings that were chosen, and that the 
 - In a forecast, a terminal takes the whole stream while it draws, from the head of the batch, and
   the line beyond it stands still. Terminals on the way take only what's planned.
 - Fuel that reaches the end unplanned fills the tanks that may take it, in the order they were added.
-- Fuel that went to another of the terminal's tanks than planned still counts against the plan.
+- Fuel that went to another of the terminal's tanks than planned still counts against the plan,
+  unless it's a mixture that the planned tank may not take.
 - A forecast assumes that nothing is loaded out of a tank, and that pumping carries on past a warning.
 - A shipper's view isn't split or ordered by mixture or by tank.
 - The first admin signs in with `ADMIN_TOKEN`, which only changing that setting revokes.

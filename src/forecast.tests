@@ -241,7 +241,8 @@ fn record(edit totals: List<Received>, receipt: Receipt) {
     terminal: receipt.tank.terminal,
     tank: receipt.tank.id,
     batch: receipt.parcel.batch.id,
-    is_mixed: receipt.parcel.is_mixed(),
+    product: receipt.parcel.batch.product,
+    mixed_with: receipt.parcel.mixed_with,
     liters: receipt.parcel.liters,
   }
 

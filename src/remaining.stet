@@ -19,44 +19,55 @@ pub fn runs(planned: [Run], pumped: fn(Int) -> Int, at_source: Int) -> List<Run>
   left
 }
 
-// How much of a batch's clean product, or of its mixed zone, a tank has received.
-pub data Received is Row { terminal: Int, tank: Int, batch: Int, is_mixed: Bool, liters: Int }
+// How much of a batch's clean product, or of one mixture in its zone, a tank has received.
+pub data Received is Row {
+  terminal: Int,
+  tank: Int,
+  batch: Int,
+  product: Text,
+  mixed_with: List<Text>,
+  liters: Int,
+}
+
+pub fn Received.is_mixed(self) -> Bool { not @mixed_with.is_empty() }
 
 // What a tank has received counts against its own orders first. Any more counts against the orders
 // of the terminal's other tanks, so fuel that went to another tank than planned isn't drawn twice.
+// But a mixture that a tank may not take was never planned for it.
 pub fn orders(planned: [Draw], received: [Received]) -> List<Draw> {
-  var by_tank = Map.of(received, each => ((each.tank, each.batch, each.is_mixed), each.liters))
+  var credits = received.group_by(each => (each.terminal, each.batch, each.is_mixed()))
   wanted = planned.map(order => {
-    offset(
-      order.liters,
-      edit by_tank.get_or_insert((order.tank.id, order.batch, order.is_mixed), 0),
-    )
+    offset(order, order.liters, edit credits, credit => credit.tank == order.tank.id)
   })
-
-  var by_terminal = Map<(Int, Int, Bool), Int>()
-  for each in received {
-    by_terminal.get_or_insert((each.terminal, each.batch, each.is_mixed), 0) += by_tank[(
-      each.tank,
-      each.batch,
-      each.is_mixed,
-    )]
-  }
 
   var left = List<Draw>()
   for at, order in planned {
-    liters = offset(
-      wanted[at],
-      edit by_terminal.get_or_insert((order.tank.terminal, order.batch, order.is_mixed), 0),
-    )
+    liters = offset(order, wanted[at], edit credits, credit => {
+      not credit.is_mixed() or order.tank.accepts_mixture(credit.product, credit.mixed_with)
+    })
+
     if liters > 0 { left.push(Draw { ..copy order, liters }) }
   }
 
   left
 }
 
-// Spends as much credit as it can on `wanted`, and returns what's still wanted.
-fn offset(wanted: Int, edit credit: Int) -> Int {
-  spent = min(wanted, credit)
-  credit -= spent
-  wanted - spent
+// What has been received and not yet counted, by its terminal, its batch and whether it's mixed.
+type Credits = Map<(Int, Int, Bool), List<Received>>
+
+// Spends as much as it can on `wanted`, from the credits for the order's fuel that `counts` allows.
+// Returns what's still wanted.
+fn offset(order: Draw, wanted: Int, edit credits: Credits, counts: fn(Received) -> Bool) -> Int {
+  edit same_fuel =
+    credits.get((order.tank.terminal, order.batch, order.is_mixed)) else return wanted
+  var left = wanted
+  for edit credit in same_fuel {
+    spent = min(left, credit.liters)
+    if spent > 0 and counts(credit) {
+      credit.liters -= spent
+      left -= spent
+    }
+  }
+
+  left
 }

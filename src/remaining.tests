@@ -37,7 +37,7 @@ fn orders_left(received: [Received]) -> List<(Int, Int)> {
 }
 
 fn got(tank: Int, liters: Int) -> Received {
-  Received { terminal: tank / 10, tank, batch: 1, is_mixed: false, liters }
+  Received { terminal: tank / 10, tank, batch: 1, product: "jet", mixed_with: [], liters }
 }
 
 test "a delivery counts against its own tank first, and then the terminal's others" {
@@ -48,6 +48,29 @@ test "a delivery counts against its own tank first, and then the terminal's othe
 }
 
 test "another batch, or the batch's mixed zone, doesn't count" {
-  others = [Received { ..got(10, 50), batch: 2 }, Received { ..got(10, 50), is_mixed: true }]
+  others = [
+    Received { ..got(10, 50), batch: 2 },
+    Received { ..got(10, 50), mixed_with: ["diesel"] },
+  ]
   expect orders_left(others) == [(10, 50), (11, 50), (20, 50)]
+}
+
+test "a zone that went to another tank counts only if the planned tank may take it" {
+  tank = Tank {
+    id: 10,
+    terminal: 1,
+    product: none,
+    mixtures: [["diesel", "jet"]],
+    capacity: 1,
+    level: 0,
+  }
+
+  order = Draw { tank, batch: 1, is_mixed: true, liters: 50 }
+  received = [
+    Received { ..got(11, 20), mixed_with: ["diesel", "regular"] },
+    Received { ..got(11, 5), mixed_with: ["diesel"] },
+    // The planned tank has stopped taking this mixture since.
+    Received { ..got(10, 1), mixed_with: ["regular"] },
+  ]
+  expect orders([copy order], received) == [Draw { ..order, liters: 44 }]
 }

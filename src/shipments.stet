@@ -95,7 +95,7 @@ fn arrivals(outlook: Outlook, terminal_name: Str, batch: Int) -> List<Arrival> {
 fn handovers(edit tx: Tx, batch: Int, names: Map<Int, Text>) -> List<Handover> {
   var totals = Map<(Int, Bool), Int>()
   for each in batches.received(edit tx, [batch]) {
-    totals.get_or_insert((each.terminal, each.is_mixed), 0) += each.liters
+    totals.get_or_insert((each.terminal, each.is_mixed()), 0) += each.liters
   }
 
   found = totals.map(((terminal, mixed), liters) => Handover {

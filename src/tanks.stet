@@ -24,9 +24,11 @@ pub fn Tank.accepts(self, parcel: Parcel) -> Bool {
   }
 
   if not parcel.is_mixed() { return @product == parcel.batch.product }
-  @mixtures.any(mixture => {
-    mixture.has(parcel.batch.product) and parcel.mixed_with.all(other => mixture.has(other))
-  })
+  @accepts_mixture(parcel.batch.product, parcel.mixed_with)
+}
+
+pub fn Tank.accepts_mixture(self, product: Text, mixed_with: [Text]) -> Bool {
+  @mixtures.any(mixture => mixture.has(product) and mixed_with.all(other => mixture.has(other)))
 }
 
 // A metered volume that went into a tank, from either a batch's clean product or its mixed zone.
