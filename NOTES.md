@@ -39,7 +39,8 @@ SPEC.md is a short brief. These are the readings that were chosen, and that the 
 - Any terminal may draw any batch that passes, into a tank that may take it, whatever the plan says.
   Several may draw in one reading. Tanks are the terminal's, and shippers' fuel shares them.
 - If a batch's zone has several mixtures, a delivery takes the first to pass that its tank may take.
-  A reading's deliveries are made in the order that it lists them.
+  A reading's deliveries are made in the order that it lists them. That can decide which tank gets
+  which mixture, but not whether the reading is accepted.
 - A voided reading stays on the list. It can't be voided if a tank now holds less than it delivered,
   or is now for another product.
 - An adjustment can't take a tank below empty or above full. Only an empty tank can change product.

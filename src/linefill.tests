@@ -132,3 +132,34 @@ test "a linefill agrees with the model" (steps: List<Step>) {
     }
   }
 }
+
+// Zones are longest in the first section, so a later one adds products to just their heads.
+const tapering: List<Pipe> =
+  [0, 1, 2].map(stop => Pipe { terminal: stop, liters: 6, meters: 1, mix_liters: 6 - 2 * stop })
+
+// Each liter that reaches `stop` goes into a tank for what it contains, and maybe more.
+data Sharing { fuel: Fuel, liters: Few, stop: Stop, also_takes: [Fuel?; 3], places: [Few; 12] }
+
+test "a zone can be shared among tanks, in whatever order a reading lists them" (
+  steps: List<Sharing>,
+) {
+  var fill = Linefill.opening(tapering, [Injection { batch: 0, product: "diesel", liters: 18 }])
+  var tubes = tapering.map(pipe => Tube(pipe.liters, pipe.mix_liters, Liter(0, "diesel")))
+  for index, step in steps {
+    injection = Injection { batch: index + 1, product: step.fuel.name, liters: step.liters }
+    var placed = List<(Few, Draw)>()
+    for count in 0..step.liters {
+      var liter = Liter(injection.batch, injection.product)
+      for at in 0..=step.stop { liter = tubes[at].push(liter) }
+
+      var next = draw_of(liter, step.stop)
+      if step.also_takes[count % 3] is some(fuel) { next.tank.mixtures[0].push(fuel.name) }
+      placed.push((step.places[count], next))
+    }
+
+    draws = placed.sorted_by(((place, _)) => place).map(((_, each)) => copy each)
+    fill = fill.after(injection, draws).0
+    expect fill.sections.map(section => section.parcels.flat_map(liters_in))
+      == tubes.map(tube => copy tube.liters)
+  }
+}
