@@ -1,37 +1,10 @@
 #!/usr/bin/env python3
 """Runs the built server on a line that's at every limit, and prints how long each request takes."""
-import json, os, subprocess, time, urllib.error, urllib.request
+from client import PRODUCTS, call, serving
 
-TOKEN = "a-token-for-this-script"
-PRODUCTS = [f"grade-{n:02}-".ljust(40, "x") for n in range(32)]
 TERMINALS, TANKS, BATCHES = 30, 50, 250
 SECTION = 10_000_000_000 // BATCHES * 8
 BATCH = SECTION * TERMINALS // BATCHES
-
-
-def call(method, path, body=None, status=None, quiet=False):
-    data = None if body is None else json.dumps(body).encode()
-    headers = {"Authorization": f"Bearer {TOKEN}", "Content-Type": "application/json"}
-    request = urllib.request.Request(os.environ["URL"] + path, data, headers, method=method)
-    started = time.monotonic()
-    try:
-        reply = urllib.request.urlopen(request, timeout=60)
-    except urllib.error.HTTPError as refusal:
-        reply = refusal
-    text = reply.read()
-    if not quiet:
-        print(f"{time.monotonic() - started:6.2f} s {len(text):9} bytes  {method} {path}", flush=True)
-    assert reply.status == status if status else reply.status < 300, (path, reply.status, text)
-    return json.loads(text) if text.startswith((b"{", b"[")) else None
-
-
-def wait_until_up():
-    for _ in range(600):
-        try:
-            return call("GET", "/healthz", quiet=True)
-        except (OSError, AssertionError):
-            time.sleep(0.1)
-    raise SystemExit("the server didn't start")
 
 
 def add_tanks(terminal):
@@ -110,15 +83,6 @@ def run_line(name, shipper, mix_liters):
     assert call("GET", f"{path}/fill")["spans"] == spans
 
 
-with open("server.log", "w") as log:
-    server = subprocess.Popen([os.environ["PROGRAM"]], env={**os.environ, "ADMIN_TOKEN": TOKEN}, stderr=log)
-try:
-    wait_until_up()
-    for product in PRODUCTS:
-        call("POST", "/products", {"name": product}, quiet=True)
-    shipper = call("POST", "/accounts", {"name": "shipper", "role": "shipper"}, quiet=True)["id"]
+with serving() as shipper:
     run_line("Short zones", shipper, BATCH // 10)
     run_line("Zones so long that every product mixes", shipper, BATCH * 2)
-finally:
-    server.terminate()
-    server.wait()
