@@ -4,6 +4,9 @@ import contextlib, json, os, subprocess, time, urllib.error, urllib.request
 TOKEN = "a-token-for-this-script"
 PRODUCTS = [f"grade-{n:02}-".ljust(40, "x") for n in range(32)]
 
+# Building a reply takes about four times its size, so this keeps far from a request's 256 MiB.
+LARGEST_REPLY = 20_000_000
+
 
 def call(method, path, body=None, status=None, quiet=False):
     data = None if body is None else json.dumps(body).encode()
@@ -18,6 +21,7 @@ def call(method, path, body=None, status=None, quiet=False):
     if not quiet:
         print(f"{time.monotonic() - started:6.2f} s {len(text):9} bytes  {method} {path}", flush=True)
     assert reply.status == status if status else reply.status < 300, (path, reply.status, text)
+    assert len(text) <= LARGEST_REPLY, f"{path} sent {len(text)} bytes"
     return json.loads(text) if text.startswith((b"{", b"[")) else None
 
 

@@ -37,7 +37,9 @@ def list_readings(shipper):
         }, quiet=True)
         newest_first.insert(0, (reading["id"], len(drawn)))
 
-    assert [(each["id"], len(each["deliveries"])) for each in read_pages(path, 100)] == newest_first
+    for limit in [1, 7, 30, 100]:
+        listed = [(each["id"], len(each["deliveries"])) for each in read_pages(path, limit)]
+        assert listed == newest_first
 
 
 with serving() as shipper:
