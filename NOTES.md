@@ -43,6 +43,7 @@ SPEC.md is a short brief. These are the readings that were chosen, and that the 
   which mixture, but not whether the reading is accepted.
 - A voided reading stays on the list. It can't be voided if a tank now holds less than it delivered,
   or is now for another product.
+- A page of readings ends early once it has 10,000 deliveries, and its `next` leads to the rest.
 - An adjustment can't take a tank below empty or above full. Only an empty tank can change product.
 - A forecast finishes the batch at the source first, and drops the rest of any that was cut short.
 - In a forecast, a terminal takes the whole stream while it draws, from the head of the batch, and

@@ -2,7 +2,7 @@
 import error
 import json { Json }
 import sql { Row }
-import server/db { Page, Tx }
+import server/db { Page, PageRequest, Tx }
 import server/http { Created }
 import server/row
 import server/verbs { Verbs }
@@ -15,6 +15,9 @@ import ./tanks { BadDraw, Draw, Receipt, Tank }
 import ./terminals
 
 const max_deliveries = 1000
+
+// A full page of the largest readings wouldn't fit in a request's memory.
+const deliveries_per_page = 10_000
 
 pub fn add_routes(edit router: http.Router<Text>) {
   router.change("POST /lines/:line/readings", record)
@@ -198,11 +201,24 @@ data ReadingView is Json {
   voided_by: Int?,
 }
 
-// The newest come first.
+// The newest come first. A page ends early once it has enough deliveries.
+fn page_of(edit tx: Tx, line: Int, wanted: PageRequest) -> Page<ReadingRow> {
+  rows: sql.Rows<ReadingRow> = "select * from reading where line_id = {line}"
+  full = tx.page<ReadingRow>(rows, "id desc", wanted)
+  ids = full.items.map(reading => reading.id)
+  oldest = tx.one<Int>("""
+    select reading_id from delivery where reading_id = any({ids})
+    order by reading_id desc offset {deliveries_per_page - 1} limit 1
+    """)
+    else return full
+
+  limit = ids.count(id => id >= oldest)
+  tx.page<ReadingRow>(rows, "id desc", PageRequest { after: wanted.after, limit })
+}
+
 fn list_readings(_: Controller, edit tx: Tx, line: Int, paging: Paging) -> Page<ReadingView> {
   api.check_line_exists(edit tx, line)
-  rows: sql.Rows<ReadingRow> = "select * from reading where line_id = {line}"
-  page = tx.page<ReadingRow>(rows, "id desc", paging.page())
+  page = page_of(edit tx, line, paging.page())
   ids = page.items.map(reading => reading.id)
   deliveries =
     tx.all<DeliveryRow>("select * from delivery where reading_id = any({ids}) order by id")
