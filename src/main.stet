@@ -8,10 +8,12 @@ import system
 import server/config
 import server/db { Db, Tx }
 import server/http
+import server/slots
 import ./access { Role }
 import ./accounts
 import ./batches
 import ./database
+import ./forecast
 import ./lines
 import ./plans
 import ./products
@@ -19,6 +21,9 @@ import ./readings
 import ./schedules
 import ./shipments
 import ./terminals
+
+// A forecast can take a second of CPU, so no route makes one without waiting for a slot.
+claim before forecast.project(_, _, _) inside slots.run_when_free { true }
 
 fn add_routes(edit router: http.Router<Text>) {
   accounts.add_routes(edit router)
