@@ -52,6 +52,8 @@ SPEC.md is a short brief. These are the readings that were chosen, and that the 
 - Fuel that went to another of the terminal's tanks than planned still counts against the plan,
   unless it's a mixture that the planned tank may not take.
 - A forecast assumes that nothing is loaded out of a tank, and that pumping carries on past a warning.
+- An account's requests for a schedule or a batch's view are answered two at a time on each server.
+  One that has waited 20 s gets 429, with the code `busy`.
 - A shipper's view isn't split or ordered by mixture or by tank.
 - The first admin signs in with `ADMIN_TOKEN`, which only changing that setting revokes.
 - The limits are 32 products; for a line, 30 terminals and 250 batches in it at once; 50 tanks for a

@@ -1,8 +1,11 @@
 // The forecast, as terminal operators and controllers see it. It's worked out on each request, so
 // it always follows the latest reading, plan and tank levels.
+import cores
+import error
 import json { Json }
 import server/db { Tx }
 import server/http
+import server/slots
 import server/verbs { Verbs }
 import ./access { AtTerminal, Controller }
 import ./forecast { Outlook, Passage, Warning }
@@ -11,15 +14,29 @@ import ./plans
 import ./routing { Route }
 import ./terminals
 
+const forecasts_at_once = 2
+
+// This leaves a forecast 10 s of its request's 30.
+const longest_wait = 20s
+
 pub fn add_routes(edit router: http.Router<Text>) {
-  router.query("GET /terminals/:terminal/schedule", show_schedule)
-  router.query("GET /lines/:line/schedules", list_schedules)
+  router.read("GET /terminals/:terminal/schedule", show_schedule)
+  router.read("GET /lines/:line/schedules", list_schedules)
+}
+
+// Each account's forecasts take turns, so that it can't use every core or every connection to the
+// database.
+pub fn in_turn<R>(account: Int, answer: fn(edit Tx) -> R fails error.Error) -> R {
+  slots.run_when_free("forecasts for {account}", () => forecasts_at_once, longest_wait, () => {
+    db.snapshot(tx => answer(edit tx))
+  }) else fail error.new(429, "Too many of your forecasts are waiting.", code: "busy")
 }
 
 pub fn outlooks(edit tx: Tx, line: Int, snapshot: Snapshot) -> List<Outlook> {
   line_tanks = terminals.tanks_on(edit tx, line)
   plan = plans.left_after(edit tx, line, snapshot, line_tanks)
-  forecast.project(snapshot.fill, line_tanks.values(), plan)
+  cores.compute(() => forecast.project(snapshot.fill, line_tanks.values(), plan))
+    else fail error.unavailable(code: "busy")
 }
 
 type Destination = onward | tank | nowhere
@@ -45,7 +62,11 @@ data Schedule is Json {
   warnings: List<Warning>,
 }
 
-fn show_schedule(caller: AtTerminal, edit tx: Tx) -> Schedule {
+fn show_schedule(caller: AtTerminal) -> Schedule {
+  in_turn(caller.account, tx => schedule_for(edit tx, caller))
+}
+
+fn schedule_for(edit tx: Tx, caller: AtTerminal) -> Schedule {
   snapshot = history.latest(edit tx, caller.line)
   all = outlooks(edit tx, caller.line, snapshot)
   outlook = all.first_where(each => each.terminal == caller.terminal)
@@ -53,9 +74,11 @@ fn show_schedule(caller: AtTerminal, edit tx: Tx) -> Schedule {
   schedule(outlook, snapshot.at)
 }
 
-fn list_schedules(_: Controller, edit tx: Tx, line: Int) -> List<Schedule> {
-  snapshot = history.latest(edit tx, line)
-  outlooks(edit tx, line, snapshot).map(outlook => schedule(outlook, snapshot.at))
+fn list_schedules(controller: Controller, line: Int) -> List<Schedule> {
+  in_turn(access.account_id(controller.id), tx => {
+    snapshot = history.latest(edit tx, line)
+    outlooks(edit tx, line, snapshot).map(outlook => schedule(outlook, snapshot.at))
+  })
 }
 
 fn schedule(outlook: Outlook, as_of: Moment) -> Schedule {

@@ -133,6 +133,17 @@ test "one account's many forecasts are all answered, and don't hold up a reading
   })
 }
 
+test "a flood of forecasts is cut short, and doesn't hold up a reading either" {
+  set_time_limit(5m)
+  with_server(() => {
+    ann = scenes.open_line_with_tanks().ann.client
+
+    // That's more requests than the server runs at once.
+    expect Set.of(crowd_a_reading(ann, "/batches/1", 600)) == Set.of([200, 429])
+    expect ann.get("/batches/1").status() == 200
+  })
+}
+
 // ## Following a plan part of the way
 
 test "a zone's planned delivery isn't cut by a mixture that its tank may not take" {

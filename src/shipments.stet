@@ -13,9 +13,7 @@ import ./history
 import ./positions { Point, Span }
 import ./schedules
 
-pub fn add_routes(edit router: http.Router<Text>) {
-  router.query("GET /batches/:id", show_shipment)
-}
+pub fn add_routes(edit router: http.Router<Text>) { router.read("GET /batches/:id", show_shipment) }
 
 data Stretch { mixed: Bool, liters: Int, tail: Point, head: Point }
 data Handover { terminal: Int, terminal_name: Text, mixed: Bool, liters: Int }
@@ -44,8 +42,12 @@ data Shipment is Json {
 
 data TerminalName is Row { id: Int, name: Text }
 
+fn show_shipment(caller: SignedIn<Text>, id: Int) -> Shipment {
+  schedules.in_turn(access.account_id(caller.id), tx => shipment(edit tx, caller, id))
+}
+
 // Someone else's batch gets 404, as if it didn't exist.
-fn show_shipment(caller: SignedIn<Text>, edit tx: Tx, id: Int) -> Shipment {
+fn shipment(edit tx: Tx, caller: SignedIn<Text>, id: Int) -> Shipment {
   Summary { line, product, .. } = error.found(tx.find<Summary>(access.visible_batches(caller), id))
   snapshot = history.latest(edit tx, line)
   rows = tx.all<TerminalName>("select id, name from terminal where line_id = {line}")
