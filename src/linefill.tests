@@ -137,6 +137,30 @@ test "a linefill agrees with the model" (steps: List<Step>) {
 const tapering: List<Pipe> =
   [0, 1, 2].map(stop => Pipe { terminal: stop, liters: 6, meters: 1, mix_liters: 6 - 2 * stop })
 
+test "a line opens with its batches in the order given, and the model's zones" (
+  lots: List<(Fuel, Few)>,
+) {
+  // The first batch has whatever room the others leave.
+  var batches: List<Injection> = [Injection { batch: 0, product: "diesel", liters: 18 }]
+  var tubes = tapering.map(pipe => Tube(pipe.liters, pipe.mix_liters, Liter(0, "diesel")))
+  for (fuel, liters) in lots {
+    if liters >= batches[0].liters { continue }
+    batches[0].liters -= liters
+    for _ in 0..liters {
+      var liter = Liter(batches.size, fuel.name)
+      for edit tube in tubes { liter = tube.push(liter) }
+    }
+
+    batches.push(Injection { batch: batches.size, product: fuel.name, liters })
+  }
+
+  fill = Linefill.opening(tapering, batches)
+  found = fill.sections.map(section => section.parcels.flat_map(liters_in))
+  expect found == tubes.map(tube => copy tube.liters)
+  expect found.reversed().flat_map(section => section.map(liter => liter.batch))
+    == batches.flat_map(each => List.filled(each.liters, each.batch))
+}
+
 // Each liter that reaches `stop` goes into a tank for what it contains, and maybe more.
 data Sharing { fuel: Fuel, liters: Few, stop: Stop, also_takes: [Fuel?; 3], places: [Few; 12] }
 
