@@ -13,6 +13,16 @@ SPEC.md is a short brief. These are the readings that were chosen, and that the 
   mixed, when it arrives and whether it will be drawn. So they can tell that some other product is
   ahead of theirs, that no tank may take part of their zone, or that a terminal's draw is holding them
   up. Hiding that would hide their own fuel.
+- **What if pumping starts ahead of the plan?** The forecast still waits for `starts_at` and
+  `not_before`, since that's also how a controller plans a stop partway through a batch. So valve times
+  are too late until the plan is changed. A reading that pumps the batch could end its wait instead.
+- **Should a tank keep room for its planned deliveries?** It doesn't. Unplanned fuel that reaches the
+  end first can take that room, so the tank gets `tank_full` even if another stands empty.
+- **Should a plan be able to split the stream?** A reading can, but a forecast has a terminal take the
+  whole stream while it draws. If it really takes a share, fuel gets downstream sooner than forecast.
+- **How much history should be kept?** All of it is, and writes slow as it grows (README.md). Nothing
+  limits an operator's adjustments, so millions of them would slow the readings into that tank. The
+  alternatives are a quota, or closing old periods with a balance that's carried forward.
 
 ## What must always hold
 1. The batches in a line add up exactly to its volume, and no liter of a batch is lost or made up.

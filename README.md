@@ -80,8 +80,10 @@ are checked at run time or tested.
 
 **The line**
 - The batches in each section add up exactly to its volume, and a reading never changes that volume.
-  The spans that are shown cover it with no gap or overlap, in liters.
-- The batches always lie in the order that they entered, from one end of the line to the other.
+  The spans that are shown cover it with no gap or overlap, in liters. Which batch and mixture a span
+  names is only tested.
+- The batches always lie in the order that they entered, from one end of the line to the other. That
+  a line opens with them in the order given is only tested.
 - Wherever two products meet in a section, the one behind is mixed with all that's in the fuel ahead.
 - No liter loses a product as it goes through a section, so mixed fuel never turns clean. Over a whole
   reading, the number of a batch's liters that have a product in them never falls, counting what tanks
@@ -101,13 +103,17 @@ are checked at run time or tested.
 **A forecast**
 - It has every terminal. All the liters still to be pumped pass the first, as many as one lets by pass
   the next, and none go on from the last.
-- It sends fuel only to a tank of that terminal that may take it. Fuel goes `nowhere` only at the end
-  of the line, when no tank there may take it.
+- It sends an arrival only to a tank of that terminal that may take what the arrival is said to
+  contain. Fuel goes `nowhere` only at the end of the line, when no tank there may take it.
 - No warning is missing. A tank that's sent more than it has room for gets `tank_full`, with the exact
   excess. Fuel that goes nowhere gets `no_tank`. Each liter of a delivery that's still planned is sent
   or is counted in an `unmet_delivery`.
-- Its times, which batch passes when, that no warning is needless, and taking the readings off the
-  plan are only tested.
+- These are only tested: its times; which batch and mixture pass when, and so that a zone is never
+  forecast as clean; that a delivery gets no more than was planned; the products that `no_tank` names;
+  that no warning is needless; and taking the readings off the plan.
+
+One claim is about the routes: none makes a forecast without first waiting for a slot. That this keeps
+one account from holding up the others is only tested.
 
 ## What's checked at run time
 A saved line is checked for its volumes, order and zones each time it's read. The database refuses to
@@ -118,18 +124,20 @@ commit a change, from any route or program, unless:
 - A new delivery's tank is on the line, and may take that product or mixture.
 
 These add up the history of a tank and of the batches in the line, so writes slow as that grows. A
-tank with 100,000 deliveries adds about 20 ms, and a batch with 15,000 adds about 70 ms.
+tank with 100,000 deliveries adds about 20 ms, and a batch with 15,000 adds about 70 ms. A tank with
+5 million adjustments adds over a second.
 
 ## What's only tested
-- **Against a model that moves one liter at a time,** on generated inputs: the size and contents of
-  zones; a forecast's routes, times, valve switches and warnings; and the server's line, tank levels
-  and shippers' totals across readings, refusals, voids, adjustments and restarts.
+- **Against a model that moves one liter at a time,** on generated inputs: opening a line; the size
+  and contents of zones; sharing a zone among tanks, in any order; a forecast's routes, times, valve
+  switches and warnings; and the server's line, tank levels and shippers' totals across readings,
+  refusals, voids, adjustments, changes of a tank's product and restarts.
 - **On generated plans:** a line can be run by its forecast, and recording part of one leaves the rest
   of its arrivals and warnings as they were.
 - **In two worlds that differ in one secret,** where an outsider tries every route and has to be sent
   the same bytes: who ships a batch, another batch's product, what a zone is mixed with, and another
   terminal's tank levels. These are a few fixed scenes. NOTES.md says what a shipper can still infer.
 - **With simultaneous requests, crashes and lost replies:** that a reading counts once.
-- **By example:** opening a line, distances in meters, readings that depart from the plan, and who may
-  call each route.
-- test/largest.py runs the built server on lines that are at every limit.
+- **By example:** distances in meters, readings that depart from the plan, and who may call each route.
+- **On the built server:** test/largest.py runs lines that are at every limit, and test/long_list.py
+  pages through the largest readings.
