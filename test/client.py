@@ -8,9 +8,9 @@ PRODUCTS = [f"grade-{n:02}-".ljust(40, "x") for n in range(32)]
 LARGEST_REPLY = 20_000_000
 
 
-def call(method, path, body=None, status=None, quiet=False):
+def call(method, path, body=None, status=None, quiet=False, token=TOKEN):
     data = None if body is None else json.dumps(body).encode()
-    headers = {"Authorization": f"Bearer {TOKEN}", "Content-Type": "application/json"}
+    headers = {"Authorization": f"Bearer {token}", "Content-Type": "application/json"}
     request = urllib.request.Request(os.environ["URL"] + path, data, headers, method=method)
     started = time.monotonic()
     try:

@@ -1,5 +1,7 @@
 #!/usr/bin/env python3
 """Runs the built server on a line that's at every limit, and prints how long each request takes."""
+from concurrent.futures import ThreadPoolExecutor
+
 from client import PRODUCTS, call, serving
 
 TERMINALS, TANKS, BATCHES = 30, 50, 250
@@ -18,6 +20,17 @@ def add_tanks(terminal):
     for _ in range(TANKS - len(PRODUCTS) - 1):
         add(None, almost_all)
     return clean, add(None, almost_all[1:] + [PRODUCTS])
+
+
+def ask_together(paths):
+    """Gets the paths all at once, each as a different controller."""
+    def ask(path):
+        account = call("POST", "/accounts", {"name": "one of many", "role": "controller"}, quiet=True)["id"]
+        token = call("POST", f"/accounts/{account}/token", quiet=True)["token"]
+        return call("GET", path, quiet=True, token=token)
+
+    with ThreadPoolExecutor(len(paths)) as pool:
+        return list(pool.map(ask, paths))
 
 
 def run_line(name, shipper, mix_liters):
@@ -52,6 +65,7 @@ def run_line(name, shipper, mix_liters):
     assert call("GET", f"/terminals/{terminals[-1]}/schedule")["switches"]
     assert len(call("GET", f"{path}/schedules")) == TERMINALS
     assert call("GET", f"/batches/{queued[0]}")["arrivals"]
+    assert all(view["arrivals"] for view in ask_together([f"/batches/{batch}" for batch in queued[:16]]))
 
     # One more batch than the line may hold.
     spans = call("GET", f"{path}/fill")["spans"]
