@@ -47,3 +47,7 @@ def serving():
     finally:
         server.terminate()
         server.wait()
+
+    # Even if its request was answered, slow work in a transaction kept a connection from the others.
+    with open("server.log") as log:
+        assert "idle for longer than its limit" not in log.read(), "a transaction was left idle"

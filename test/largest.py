@@ -65,7 +65,8 @@ def run_line(name, shipper, mix_liters):
     assert call("GET", f"/terminals/{terminals[-1]}/schedule")["switches"]
     assert len(call("GET", f"{path}/schedules")) == TERMINALS
     assert call("GET", f"/batches/{queued[0]}")["arrivals"]
-    assert all(view["arrivals"] for view in ask_together([f"/batches/{batch}" for batch in queued[:16]]))
+    for route, ids in [("/terminals/{}/schedule", terminals), ("/batches/{}", queued)]:
+        assert all(reply["arrivals"] for reply in ask_together([route.format(n) for n in ids[:16]]))
 
     # One more batch than the line may hold.
     spans = call("GET", f"{path}/fill")["spans"]
