@@ -139,5 +139,5 @@ tank with 100,000 deliveries adds about 20 ms, and a batch with 15,000 adds abou
   terminal's tank levels. These are a few fixed scenes. NOTES.md says what a shipper can still infer.
 - **With simultaneous requests, crashes and lost replies:** that a reading counts once.
 - **By example:** distances in meters, readings that depart from the plan, and who may call each route.
-- **On the built server:** test/largest.py runs lines that are at every limit, and test/long_list.py
-  pages through the largest readings.
+- **On the built server:** test/largest.py runs lines that are at every limit, with 16 accounts asking
+  for forecasts at once. test/long_list.py pages through the largest readings.

@@ -8,10 +8,11 @@ import server/http
 import server/slots
 import server/verbs { Verbs }
 import ./access { AtTerminal, Controller }
-import ./forecast { Outlook, Passage, Warning }
+import ./forecast { Outlook, Passage, Remaining, Warning }
 import ./history { Snapshot }
 import ./plans
 import ./routing { Route }
+import ./tanks { Tank }
 import ./terminals
 
 const forecasts_at_once = 2
@@ -26,16 +27,24 @@ pub fn add_routes(edit router: http.Router<Text>) {
 
 // Each account's forecasts take turns, so that it can't use every core or every connection to the
 // database.
-pub fn in_turn<R>(account: Int, answer: fn(edit Tx) -> R fails error.Error) -> R {
-  slots.run_when_free("forecasts for {account}", () => forecasts_at_once, longest_wait, () => {
-    db.snapshot(tx => answer(edit tx))
-  }) else fail error.new(429, "Too many of your forecasts are waiting.", code: "busy")
+pub fn in_turn<R>(account: Int, answer: fn() -> R fails error.Error) -> R {
+  slots.run_when_free("forecasts for {account}", () => forecasts_at_once, longest_wait, answer)
+    else fail error.new(429, "Too many of your forecasts are waiting.", code: "busy")
 }
 
-pub fn outlooks(edit tx: Tx, line: Int, snapshot: Snapshot) -> List<Outlook> {
+// All that a forecast is made from.
+pub data Basis { snapshot: Snapshot, tanks: List<Tank>, plan: Remaining }
+
+pub fn Basis.load(edit tx: Tx, line: Int) -> Basis {
+  snapshot = history.latest(edit tx, line)
   line_tanks = terminals.tanks_on(edit tx, line)
   plan = plans.left_after(edit tx, line, snapshot, line_tanks)
-  cores.compute(() => forecast.project(snapshot.fill, line_tanks.values(), plan))
+  Basis { snapshot, tanks: line_tanks.values(), plan }
+}
+
+// This may wait for a thread, so call it after the transaction, which can't be idle for long.
+pub fn Basis.outlooks(self) -> List<Outlook> {
+  cores.compute(() => forecast.project(@snapshot.fill, @tanks, @plan))
     else fail error.unavailable(code: "busy")
 }
 
@@ -63,21 +72,19 @@ data Schedule is Json {
 }
 
 fn show_schedule(caller: AtTerminal) -> Schedule {
-  in_turn(caller.account, tx => schedule_for(edit tx, caller))
-}
-
-fn schedule_for(edit tx: Tx, caller: AtTerminal) -> Schedule {
-  snapshot = history.latest(edit tx, caller.line)
-  all = outlooks(edit tx, caller.line, snapshot)
-  outlook = all.first_where(each => each.terminal == caller.terminal)
-    else panic("each of a line's terminals has a section")
-  schedule(outlook, snapshot.at)
+  in_turn(caller.account, () => {
+    basis = db.snapshot(tx => Basis.load(edit tx, caller.line))
+    all = basis.outlooks()
+    outlook = all.first_where(each => each.terminal == caller.terminal)
+      else panic("each of a line's terminals has a section")
+    schedule(outlook, basis.snapshot.at)
+  })
 }
 
 fn list_schedules(controller: Controller, line: Int) -> List<Schedule> {
-  in_turn(access.account_id(controller.id), tx => {
-    snapshot = history.latest(edit tx, line)
-    outlooks(edit tx, line, snapshot).map(outlook => schedule(outlook, snapshot.at))
+  in_turn(access.account_id(controller.id), () => {
+    basis = db.snapshot(tx => Basis.load(edit tx, line))
+    basis.outlooks().map(outlook => schedule(outlook, basis.snapshot.at))
   })
 }
 

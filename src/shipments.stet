@@ -9,9 +9,9 @@ import server/verbs { Verbs }
 import ./access
 import ./batches { Summary }
 import ./forecast { Outlook }
-import ./history
 import ./positions { Point, Span }
-import ./schedules
+import ./remaining { Received }
+import ./schedules { Basis }
 
 pub fn add_routes(edit router: http.Router<Text>) { router.read("GET /batches/:id", show_shipment) }
 
@@ -43,26 +43,45 @@ data Shipment is Json {
 data TerminalName is Row { id: Int, name: Text }
 
 fn show_shipment(caller: SignedIn<Text>, id: Int) -> Shipment {
-  schedules.in_turn(access.account_id(caller.id), tx => shipment(edit tx, caller, id))
+  schedules.in_turn(access.account_id(caller.id), () => {
+    db.snapshot(tx => Records.load(edit tx, caller, id)).to_shipment()
+  })
+}
+
+// What's saved about a batch and its line. `names` are the terminals'.
+type Records {
+  batch: Summary,
+  pumped: Int,
+  received: List<Received>,
+  names: Map<Int, Text>,
+  basis: Basis,
 }
 
 // Someone else's batch gets 404, as if it didn't exist.
-fn shipment(edit tx: Tx, caller: SignedIn<Text>, id: Int) -> Shipment {
-  Summary { line, product, .. } = error.found(tx.find<Summary>(access.visible_batches(caller), id))
-  snapshot = history.latest(edit tx, line)
-  rows = tx.all<TerminalName>("select id, name from terminal where line_id = {line}")
-  names = Map.of(rows, terminal => (terminal.id, copy terminal.name))
+fn Records.load(edit tx: Tx, caller: SignedIn<Text>, id: Int) -> Records {
+  batch = error.found(tx.find<Summary>(access.visible_batches(caller), id))
+  rows = tx.all<TerminalName>("select id, name from terminal where line_id = {batch.line}")
+  Records {
+    batch,
+    pumped: batches.progress(edit tx, batch.line, [id])[id].pumped,
+    received: batches.received(edit tx, [id]),
+    names: Map.of(rows, terminal => (terminal.id, copy terminal.name)),
+    basis: Basis.load(edit tx, batch.line),
+  }
+}
 
-  outlooks = schedules.outlooks(edit tx, line, snapshot)
+fn Records.to_shipment(self) -> Shipment {
+  Summary { id, line, product, .. } = @batch
+  outlooks = @basis.outlooks()
   Shipment {
     id,
     line,
     product,
-    as_of: snapshot.at,
-    pumped_liters: batches.progress(edit tx, line, [id])[id].pumped,
-    in_line: stretches(positions.spans(snapshot.fill), id),
-    delivered: handovers(edit tx, id, names),
-    arrivals: outlooks.flat_map(outlook => arrivals(outlook, names[outlook.terminal], id)),
+    as_of: @basis.snapshot.at,
+    pumped_liters: @pumped,
+    in_line: stretches(positions.spans(@basis.snapshot.fill), id),
+    delivered: handovers(@received, @names),
+    arrivals: outlooks.flat_map(outlook => arrivals(outlook, @names[outlook.terminal], id)),
   }
 }
 
@@ -94,9 +113,9 @@ fn arrivals(outlook: Outlook, terminal_name: Str, batch: Int) -> List<Arrival> {
 }
 
 // Adds up each terminal's tanks. The zone comes first, whichever tank it went to.
-fn handovers(edit tx: Tx, batch: Int, names: Map<Int, Text>) -> List<Handover> {
+fn handovers(received: [Received], names: Map<Int, Text>) -> List<Handover> {
   var totals = Map<(Int, Bool), Int>()
-  for each in batches.received(edit tx, [batch]) {
+  for each in received {
     totals.get_or_insert((each.terminal, each.is_mixed()), 0) += each.liters
   }
 
