@@ -3,26 +3,11 @@
 ## Open questions
 SPEC.md is a short brief. These are the readings that were chosen, and that the owner should confirm.
 
-- **How large is a mixed zone?** The spec gives no formula. Each section of a line has a set size,
-  and a zone grows to that size as it enters the section, out of the batch behind it.
-- **What if the meters disagree?** Real ones drift, but the batches have to add up exactly. A reading
-  whose liters in and out differ is refused, and the controller settles the difference first.
-- **Should a reading that overfills a tank be refused?** It is accepted, with a warning. The fuel has
-  already moved, and a truck loading that's entered late shouldn't stop the line being tracked.
-- **How much may a shipper work out about their neighbors?** They're told where their own fuel is
-  mixed, when it arrives and whether it will be drawn. So they can tell that some other product is
-  ahead of theirs, that no tank may take part of their zone, or that a terminal's draw is holding them
-  up. Hiding that would hide their own fuel.
 - **What if pumping starts ahead of the plan?** The forecast still waits for `starts_at` and
   `not_before`, since that's also how a controller plans a stop partway through a batch. So valve times
   are too late until the plan is changed. A reading that pumps the batch could end its wait instead.
 - **Should a tank keep room for its planned deliveries?** It doesn't. Unplanned fuel that reaches the
   end first can take that room, so the tank gets `tank_full` even if another stands empty.
-- **Should a plan be able to split the stream?** A reading can, but a forecast has a terminal take the
-  whole stream while it draws. If it really takes a share, fuel gets downstream sooner than forecast.
-- **How much history should be kept?** All of it is, and writes slow as it grows (README.md). Nothing
-  limits an operator's adjustments, so millions of them would slow the readings into that tank. The
-  alternatives are a quota, or closing old periods with a balance that's carried forward.
 
 ## What must always hold
 1. The batches in a line add up exactly to its volume, and no liter of a batch is lost or made up.
@@ -41,10 +26,14 @@ SPEC.md is a short brief. These are the readings that were chosen, and that the 
 ## Other rules
 - Volumes are whole liters, with no correction for temperature or pressure.
 - A line has one source, flows one way, and keeps the sections that it opened with.
+- Each section has a set size of zone. A zone grows to that size as it enters the section, out of the
+  batch behind it.
 - A new zone forms wherever different products meet, as when a terminal has drawn what lay between
   them. It has every product of the fuel just ahead of it. Batches of one product don't mix.
 - A reading has to be later than the last, and at most a minute ahead of the server's clock. It pumps
   one batch, so a change of batch at the source needs a reading.
+- A reading whose liters in and out differ is refused, so the controller settles the difference first.
+- A reading that overfills a tank is accepted, with a warning, since the fuel has already moved.
 - A batch can't be pumped again once another has entered behind it.
 - Any terminal may draw any batch that passes, into a tank that may take it, whatever the plan says.
   Several may draw in one reading. Tanks are the terminal's, and shippers' fuel shares them.
@@ -64,7 +53,11 @@ SPEC.md is a short brief. These are the readings that were chosen, and that the 
 - A forecast assumes that nothing is loaded out of a tank, and that pumping carries on past a warning.
 - An account's requests for a schedule or a batch's view are answered two at a time on each server.
   One that has waited 20 s gets 429, with the code `busy`.
+- A shipper may know whatever follows from the facts about their own fuel: where it's mixed, when it
+  arrives and whether it will be drawn. So they can tell that some other product is ahead of theirs,
+  that no tank may take part of their zone, or that a terminal's draw is holding them up.
 - A shipper's view isn't split or ordered by mixture or by tank.
+- All history is kept, with no quota on adjustments. README.md gives the cost.
 - The first admin signs in with `ADMIN_TOKEN`, which only changing that setting revokes.
 - The limits are 32 products; for a line, 30 terminals and 250 batches in it at once; 50 tanks for a
   terminal and 20 mixtures for a tank; 250 runs in a plan; 1,000 deliveries in a plan or a reading;
