@@ -1,7 +1,12 @@
 import keys { KeyChecks }
 import tasks
+import time
 import server/scenarios { TestClient }
-import ./scenes { Delivery, People, clean, mixed, plan_body, pump, test_keys, with_server }
+import ./api { Volume }
+import ./forecast { TankFull }
+import ./plans { Plan, PlannedRun }
+import ./readings { Delivered }
+import ./scenes { Account, Delivery, People, clean, mixed, plan_body, pump, test_keys, with_server }
 
 with scenarios, Keys, KeyChecks = test_keys()
 
@@ -267,5 +272,128 @@ test "readings that keep to the forecast leave the rest of it as it was" (lots: 
     }
 
     expect expected.all(each => each.arrivals.is_empty())
+  })
+}
+
+// ## Pumping that starts early
+
+// A time of day, such as "07:00", on the day of README.md's example.
+fn moment(at: Str) -> Moment {
+  time.parse("2027-01-04T{at}:00Z") else panic("that isn't a time of day")
+}
+
+fn time_of_day(at: Moment) -> Text { time.format(at)[11..19] }
+
+fn run_of(batch: Int, liters: Volume, not_before: Str? = none) -> PlannedRun {
+  PlannedRun { batch, liters, liters_per_hour: 500_000, not_before: not_before.map(moment) }
+}
+
+fn save_plan(starts_at: Str, runs: List<PlannedRun>, delivery: Delivered) {
+  plan = Plan { starts_at: moment(starts_at), runs, deliveries: [delivery] }
+  expect scenes.admin().put("/lines/1/plan", json.encode(plan)).status() == 204
+}
+
+fn create(path: Str, body: Str) { expect scenes.admin().post(path, body).status() == 201 }
+
+fn stand_still(until: Moment) {
+  create("/lines/1/readings", json.object().put("at", until).finish())
+}
+
+fn void(reading: Int) {
+  expect scenes.admin().delete("/lines/1/readings/{reading}").status() == 204
+}
+
+// The first terminal's switches, each with its tank if it has one.
+fn first_switches() -> List<(Text, Int?)> {
+  schedules_now()[0].switches.map(each => (time_of_day(each.at), each.tank))
+}
+
+// This is README.md's example. Tank 1 is J1, at Midway, and batch 2 is the jet fuel.
+fn open_coast() -> Account {
+  for name in ["diesel", "jet"] { _ = scenes.add_product(name) }
+  acme = scenes.add_account("acme", "shipper")
+  line = `
+    {"name": "Coast", "at": "2027-01-04T06:00:00Z",
+     "terminals": [{"name": "Midway", "liters": 1000000, "meters": 20000, "mix_liters": 10000},
+                   {"name": "Harbor", "liters": 2000000, "meters": 40000, "mix_liters": 20000}],
+     "batches": [{"shipper": 2, "product": "diesel", "liters": 3000000}]}
+    `
+  create("/lines", line)
+  create("/terminals/1/tanks", `{"name": "J1", "product": "jet", "capacity": 400000}`)
+  create("/terminals/2/tanks", `{"name": "D1", "product": "diesel", "capacity": 5000000}`)
+  create("/terminals/2/tanks", `{"name": "J2", "product": "jet", "capacity": 5000000}`)
+  create(
+    "/terminals/2/tanks",
+    `{"name": "Slop", "mixtures": [["diesel", "jet"]], "capacity": 90000}`,
+  )
+  _ = scenes.add_batch(acme, "jet")
+  acme
+}
+
+const jet_to_j1 = Delivered { tank: 1, batch: 2, liters: 500_000 }
+
+fn pump_until_seven(batch: Int) {
+  reply = scenes.pump_at(scenes.admin(), moment("07:00"), batch, 500_000, [clean(2, 1, 500_000)])
+  expect reply.status() == 201
+}
+
+fn j1_opens() -> Text { first_switches().filter(((_, tank)) => tank == 1)[0].0 }
+
+test "a run that's being pumped waits for neither its own time nor the plan's" {
+  with_server(() => {
+    acme = open_coast()
+    save_plan("06:00", [run_of(2, 4_000_000, "09:00")], jet_to_j1)
+    pump_until_seven(2)
+    if each(false, true) {
+      save_plan("09:00", [run_of(2, 4_000_000, "09:00")], jet_to_j1)
+    }
+
+    expect first_switches() == [("07:00:00", none), ("08:01:12", 1), ("09:01:12", none)]
+    expect schedules_now()[0].warnings
+      == [:tank_full(TankFull { tank: 1, at: moment("08:49") + 12s, excess_liters: 100_000 })]
+
+    shipment = acme.client.get("/batches/2")
+    expect shipment.int_at("arrivals.0.terminal") == 1
+    expect shipment.json_at("arrivals.0.mixed") == "true"
+    expect shipment.text_at("arrivals.0.from") == "2027-01-04T08:00:00.000Z"
+
+    saved = json.decode<Plan>(scenes.admin().get("/lines/1/plan").body)
+    expect saved.runs == [run_of(2, 4_000_000, "09:00")]
+  })
+}
+
+test "a run waits again if the line stands still, and a voided reading decides nothing" {
+  with_server(() => {
+    _ = open_coast()
+    save_plan(each("06:00", "09:00"), [run_of(2, 4_000_000, "09:00")], jet_to_j1)
+    pump_until_seven(2)
+    stand_still(moment("07:10"))
+    expect j1_opens() == "10:01:12"
+    void(2)
+    expect j1_opens() == "08:01:12"
+    void(1)
+    expect j1_opens() == "11:01:12"
+  })
+}
+
+test "once a reading has finished a run, the next waits only for its own time" {
+  with_server(() => {
+    _ = scenes.add_batch(open_coast(), "jet")
+    delivery = Delivered { tank: 1, batch: 3, liters: 400_000 }
+    save_plan("12:00", [run_of(2, 500_000), run_of(3, 3_500_000)], delivery)
+    pump_until_seven(2)
+    expect j1_opens() == "09:00:00"
+
+    save_plan("12:00", [run_of(2, 500_000), run_of(3, 3_500_000, "10:00")], delivery)
+    expect j1_opens() == "12:00:00"
+  })
+}
+
+test "pumping a batch that has no run doesn't start the plan" {
+  with_server(() => {
+    _ = open_coast()
+    save_plan("09:00", [run_of(2, 4_000_000)], jet_to_j1)
+    pump_until_seven(1)
+    expect j1_opens() == "11:01:12"
   })
 }
