@@ -288,15 +288,19 @@ fn run_of(batch: Int, liters: Volume, not_before: Str? = none) -> PlannedRun {
   PlannedRun { batch, liters, liters_per_hour: 500_000, not_before: not_before.map(moment) }
 }
 
-fn save_plan(starts_at: Str, runs: List<PlannedRun>, delivery: Delivered) {
-  plan = Plan { starts_at: moment(starts_at), runs, deliveries: [delivery] }
+fn put_plan(plan: Plan) {
   expect scenes.admin().put("/lines/1/plan", json.encode(plan)).status() == 204
+}
+
+fn save_plan(starts_at: Str, runs: List<PlannedRun>, delivery: Delivered) {
+  put_plan(Plan { starts_at: moment(starts_at), runs, deliveries: [delivery] })
 }
 
 fn create(path: Str, body: Str) { expect scenes.admin().post(path, body).status() == 201 }
 
-fn stand_still(until: Moment) {
-  create("/lines/1/readings", json.object().put("at", until).finish())
+// Returns the reading's id.
+fn stand_still(until: Moment) -> Int {
+  scenes.admin().post("/lines/1/readings", json.object().put("at", until).finish()).int_at("id")
 }
 
 fn void(reading: Int) {
@@ -367,9 +371,9 @@ test "a run waits again if the line stands still, and a voided reading decides n
     _ = open_coast()
     save_plan(each("06:00", "09:00"), [run_of(2, 4_000_000, "09:00")], jet_to_j1)
     pump_until_seven(2)
-    stand_still(moment("07:10"))
+    still = stand_still(moment("07:10"))
     expect j1_opens() == "10:01:12"
-    void(2)
+    void(still)
     expect j1_opens() == "08:01:12"
     void(1)
     expect j1_opens() == "11:01:12"
@@ -395,5 +399,117 @@ test "pumping a batch that has no run doesn't start the plan" {
     save_plan("09:00", [run_of(2, 4_000_000)], jet_to_j1)
     pump_until_seven(1)
     expect j1_opens() == "11:01:12"
+  })
+}
+
+// ## Waits, against a model
+
+type Tens = Int where 1 <= it <= 2
+type Hours = Int where 0 <= it <= 3
+data DraftRun { tens: Tens, not_before: Hours? }
+
+// The runs are of batches 2, 3 and 4. Its times are counted from when the line opened.
+data Draft { starts_at: Hours, runs: [DraftRun?; 3], is_reversed: Bool }
+
+type Step = save(Draft) | pump_same(Tens) | pump_next(Tens) | stand_still | void
+
+const opened_at = Moment.from_seconds(1_803_888_000)  // 08:00 on the day of the scenes
+
+fn opening_liters(batch: Int) -> Int {
+  if batch == 2 { 80 } else { 0 }
+}
+
+fn Draft.plan(self) -> Plan {
+  var runs = List<PlannedRun>()
+  for at, drafted in @runs {
+    run = drafted else continue
+    runs.push(PlannedRun {
+      batch: at + 2,
+      liters: opening_liters(at + 2) + 10 * run.tens,
+      liters_per_hour: 60,
+      not_before: run.not_before.map(hours => opened_at + 1h * hours),
+    })
+  }
+
+  if @is_reversed { runs.reverse() }
+  Plan { starts_at: opened_at + 1h * @starts_at, runs }
+}
+
+// A reading that isn't voided. It has no batch if the line stood still.
+data Reading { id: Int, at: Moment, batch: Int?, liters: Int }
+
+fn last_to_enter(standing: [Reading]) -> Int {
+  standing.filter_map(reading => reading.batch).last() else 2
+}
+
+// When each liter that's left of the plan will start to enter the line, by the rules in NOTES.md.
+fn pumping_times(plan: Plan, standing: [Reading]) -> List<Moment> {
+  var now = standing.last()?.at else opened_at, times = List<Moment>()
+  just_pumped = standing.last()?.batch
+  if plan.runs.all(run => run.batch != just_pumped) { now = max(now, plan.starts_at) }
+
+  at_source = last_to_enter(standing)
+  for run in plan.runs.sorted_by(each => each.batch != at_source) {
+    done = opening_liters(run.batch)
+      + standing.filter(reading => reading.batch == run.batch).sum(reading => reading.liters)
+    if done > 0 and run.batch != at_source { continue }
+    for _ in done..run.liters {
+      if run.batch != just_pumped { now = max(now, run.not_before else now) }
+      times.push(now)
+      now += 1m
+    }
+  }
+
+  times
+}
+
+// The line is full, so a liter passes Midway just as one enters.
+test "schedules and shippers' arrivals wait as the latest reading says, whenever the plan was saved" (
+  first: Draft,
+  steps: [Step; 8],
+) {
+  set_time_limit(5m)
+  with_server(() => {
+    People { controller, bo, .. } = scenes.open_line_with_tanks()
+    for _ in steps { _ = scenes.add_batch(bo, "jet") }
+    var plan = first.plan(), standing = List<Reading>(), now = opened_at
+    put_plan(plan)
+    for step in steps {
+      now += 7m
+      match step {
+        :save(draft) => {
+          plan = draft.plan()
+          put_plan(plan)
+        }
+        :pump_same(tens) | :pump_next(tens) => {
+          batch = last_to_enter(standing) + (if step is :pump_next(_) { 1 } else { 0 })
+          liters = 10 * tens
+          id = scenes.pump_at(controller, now, batch, liters, [clean(2, 1, liters)]).int_at("id")
+          standing.push(Reading { id, at: now, batch, liters })
+        }
+        :stand_still =>
+          standing.push(Reading { id: stand_still(now), at: now, batch: none, liters: 0 })
+        :void => if standing.pop() is some(latest) { void(latest.id) }
+      }
+
+      times = pumping_times(plan, standing)
+      arrivals = schedules_now()[0].arrivals
+      var passed = 0
+      for each in arrivals {
+        expect each.from == times[passed]
+        passed += each.liters
+        expect each.until == times[passed - 1] + 1m
+      }
+
+      expect passed == times.size
+
+      shipment = bo.client.get("/batches/2")
+      for at, each in arrivals.filter(other => other.batch == 2) {
+        expect time.parse(shipment.text_at("arrivals.{at}.from")) == each.from
+        expect time.parse(shipment.text_at("arrivals.{at}.until")) == each.until
+      }
+
+      expect controller.get("/lines/1/plan").body == json.encode(plan)
+    }
   })
 }
