@@ -3,9 +3,6 @@
 ## Open questions
 SPEC.md is a short brief. These are the readings that were chosen, and that the owner should confirm.
 
-- **What if pumping starts ahead of the plan?** The forecast still waits for `starts_at` and
-  `not_before`, since that's also how a controller plans a stop partway through a batch. So valve times
-  are too late until the plan is changed. A reading that pumps the batch could end its wait instead.
 - **Should a tank keep room for its planned deliveries?** It doesn't. Unplanned fuel that reaches the
   end first can take that room, so the tank gets `tank_full` even if another stands empty.
 
@@ -22,6 +19,8 @@ SPEC.md is a short brief. These are the readings that were chosen, and that the 
 7. Wherever two products meet in a section there's a mixed zone, and mixed fuel never loses a product.
 8. A tank's level equals its adjustments plus what the readings that stand have metered into it.
 9. A forecast accounts for every liter that's still to be pumped, and leaves out no warning.
+10. When the latest reading pumped a run that has liters left, the forecast has that run go on from the
+    time of that reading, with no wait.
 
 ## Other rules
 - Volumes are whole liters, with no correction for temperature or pressure.
@@ -45,6 +44,9 @@ SPEC.md is a short brief. These are the readings that were chosen, and that the 
 - A page of readings ends early once it has 10,000 deliveries, and its `next` leads to the rest.
 - An adjustment can't take a tank below empty or above full. Only an empty tank can change product.
 - A forecast finishes the batch at the source first, and drops the rest of any that was cut short.
+- If the latest reading that isn't voided pumped a batch that has a run, the plan is under way, whenever
+  it was saved and even if that run is finished. The forecast then waits neither for `starts_at` nor for
+  that run's `not_before`, but each later run waits for its own. Otherwise all the waits apply.
 - In a forecast, a terminal takes the whole stream while it draws, from the head of the batch, and
   the line beyond it stands still. Terminals on the way take only what's planned.
 - Fuel that reaches the end unplanned fills the tanks that may take it, in the order they were added.

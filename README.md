@@ -69,7 +69,10 @@ can be retried under an `Idempotency-Key` header. Paged lists take `after` and `
 - **A reading** has the liters since the last one. Without `pumped`, it says that the line stood still.
 - **A plan's** liters are totals for each batch, and what's been recorded is taken off them. Times are
   projected from the last reading (`as_of`), or from `starts_at` if that's later. A run may have a
-  `not_before`.
+  `not_before`. If the last reading pumped a batch that has a run, the plan is under way, and waits
+  neither for `starts_at` nor for that run's `not_before`. Later runs still wait for their own.
+- **To plan a stop partway through a batch,** set its run's `not_before` to the time to resume, and
+  record that the line stands still, with a reading that has no `pumped`.
 - **A warning** is `tank_full`, `no_tank` for fuel that reaches the end with no tank allowed to take
   it, or `unmet_delivery` for a delivery that the plan won't complete.
 
@@ -108,6 +111,9 @@ are checked at run time or tested.
 - No warning is missing. A tank that's sent more than it has room for gets `tank_full`, with the exact
   excess. Fuel that goes nowhere gets `no_tank`. Each liter of a delivery that's still planned is sent
   or is counted in an `unmet_delivery`.
+- In what's left of a plan, a run that's being pumped has no `not_before` and no other batch ahead of
+  it, and every other run keeps its `not_before`. Finding out that it's being pumped, and skipping
+  `starts_at`, are only tested.
 - These are only tested: its times; which batch and mixture pass when, and so that a zone is never
   forecast as clean; that a delivery gets no more than was planned; the products that `no_tank` names;
   that no warning is needless; and taking the readings off the plan.
@@ -133,7 +139,8 @@ tank with 100,000 deliveries adds about 20 ms, and a batch with 15,000 adds abou
   switches and warnings; and the server's line, tank levels and shippers' totals across readings,
   refusals, voids, adjustments, changes of a tank's product and restarts.
 - **On generated plans:** a line can be run by its forecast, and recording part of one leaves the rest
-  of its arrivals and warnings as they were.
+  of its arrivals and warnings as they were. Across readings, stops, voids and new plans, schedules
+  and shippers' arrivals wait just when they should.
 - **In two worlds that differ in one secret,** where an outsider tries every route and has to be sent
   the same bytes: who ships a batch, another batch's product, what a zone is mixed with, and another
   terminal's tank levels. These are a few fixed scenes. NOTES.md says what a shipper can still infer.

@@ -215,7 +215,12 @@ test "each liter that's recorded as forecast leaves the rest of the forecast as 
 
       outlooks = project(fill, all.values(), Remaining {
         start,
-        runs: remaining.runs(plan.runs, batch => pumped.get(batch) else 0, run.batch),
+        runs: remaining.runs(
+          plan.runs,
+          batch => pumped.get(batch) else 0,
+          run.batch,
+          is_pumping: true,
+        ),
         orders: remaining.orders(plan.orders, recorded),
       })
 

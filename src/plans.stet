@@ -99,8 +99,8 @@ fn could_take(tank: Tank, product: Text, is_mixed: Bool) -> Bool {
   }
 }
 
-// Pumping goes on from the last reading, or from the plan's start if that's later. With no plan,
-// the line stands still.
+// Pumping goes on from the last reading. It waits for the plan's start, unless that reading pumped
+// one of its runs. With no plan, the line stands still.
 pub fn left_after(
   edit tx: Tx,
   line: Int,
@@ -119,9 +119,13 @@ pub fn left_after(
 
   orders = plan.deliveries.map(each => each.to_draw(line_tanks[each.tank]))
   received = batches.received(edit tx, orders.map(order => order.batch))
+
+  at_source = snapshot.fill.at_source().id
+  is_pumping = readings.is_pumping(edit tx, line)
+  is_under_way = is_pumping and runs.any(run => run.batch == at_source)
   Remaining {
-    start: max(snapshot.at, plan.starts_at),
-    runs: remaining.runs(runs, batch => known[batch].pumped, snapshot.fill.at_source().id),
+    start: if is_under_way { snapshot.at } else { max(snapshot.at, plan.starts_at) },
+    runs: remaining.runs(runs, batch => known[batch].pumped, at_source, is_pumping),
     orders: remaining.orders(orders, received),
   }
 }

@@ -180,6 +180,15 @@ fn void(controller: Controller, edit tx: Tx, line: Int, id: Int) {
   history.remove(edit tx, line, at)
 }
 
+// Whether the latest reading that isn't voided pumped anything. If so, its batch is at the source.
+pub fn is_pumping(edit tx: Tx, line: Int) -> Bool {
+  latest = tx.one<Int>("""
+    select liters from reading where line_id = {line} and voided_by is null
+    order by id desc limit 1
+    """)
+  latest is some(liters) and liters > 0
+}
+
 data ReadingRow is Row {
   id: Int,
   at: Moment,

@@ -5,12 +5,29 @@ import ./timetable { Run }
 
 // The batch at the source is finished first, wherever the plan has it, since it can't be resumed
 // once another has entered. For the same reason, the rest of any earlier batch is dropped.
-pub fn runs(planned: [Run], pumped: fn(Int) -> Int, at_source: Int) -> List<Run> {
+// `is_pumping` says that the latest reading pumped the batch at the source.
+pub fn runs(planned: [Run], pumped: fn(Int) -> Int, at_source: Int, is_pumping: Bool) -> List<Run> {
+  // A run that's being pumped is held up neither by a time nor by another batch.
+  claim every at, run in result {
+    if is_pumping and run.batch == at_source {
+      every ahead in 0..=at {
+        result[ahead].batch == at_source and result[ahead].not_before is none
+      }
+    }
+  }
+
+  // No other run loses its wait.
+  claim every run in result {
+    (is_pumping and run.batch == at_source)
+      or any own in planned { own.batch == run.batch and own.not_before == run.not_before }
+  }
+
   var left = List<Run>()
   for run in planned {
     done = pumped(run.batch)
     if run.batch == at_source and done < run.liters {
-      left.insert(0, Run { ..copy run, liters: run.liters - done })
+      not_before = if is_pumping { none } else { run.not_before }
+      left.insert(0, Run { ..copy run, liters: run.liters - done, not_before })
     } else if done == 0 {
       left.push(run)
     }

@@ -10,7 +10,8 @@ fn runs_left(pumped: [Int], at_source: Int) -> List<(Int, Int)> {
     not_before: none,
   })
 
-  runs(planned, batch => pumped[batch], at_source).map(run => (run.batch, Int(run.liters)))
+  runs(planned, batch => pumped[batch], at_source, is_pumping: false)
+    .map(run => (run.batch, Int(run.liters)))
 }
 
 expect runs_left([100, 30, 0, 0], 1) == [(1, 70), (2, 100), (3, 100)]
