@@ -3,7 +3,7 @@ import tasks
 import time
 import server/scenarios { TestClient }
 import ./api { Volume }
-import ./forecast { TankFull }
+import ./forecast { TankFull, UnmetDelivery }
 import ./plans { Plan, PlannedRun }
 import ./readings { Delivered }
 import ./scenes { Account, Delivery, People, clean, mixed, plan_body, pump, test_keys, with_server }
@@ -511,5 +511,60 @@ test "schedules and shippers' arrivals wait as the latest reading says, whenever
 
       expect controller.get("/lines/1/plan").body == json.encode(plan)
     }
+  })
+}
+
+// ## Room for planned deliveries
+
+// The line holds 1,000,000 liters of batch 1, ahead of as much of batch 2, and both are diesel.
+// Tank 1 holds 1,000,000, and is to get that much of batch 2.
+fn plan_for_two_tanks(second_capacity: Int, run_liters: Volume) {
+  _ = scenes.add_product("diesel")
+  _ = scenes.add_account("acme", "shipper")
+  line = `
+    {"name": "Spur", "at": "2027-01-04T06:00:00Z",
+     "terminals": [{"name": "Depot", "liters": 2000000, "meters": 40000, "mix_liters": 20000}],
+     "batches": [{"shipper": 2, "product": "diesel", "liters": 1000000},
+                 {"shipper": 2, "product": "diesel", "liters": 1000000}]}
+    `
+  create("/lines", line)
+  for (name, capacity) in [("A", 1_000_000), ("B", second_capacity)] {
+    tank = json.object().put("name", name).put("product", "diesel").put("capacity", capacity)
+    create("/terminals/1/tanks", tank.finish())
+  }
+
+  save_plan("06:00", [run_of(2, run_liters)], Delivered { tank: 1, batch: 2, liters: 1_000_000 })
+}
+
+// The first terminal's arrivals, each as its liters, its batch and its tank.
+fn first_arrivals() -> List<(Int, Int, Int?)> {
+  schedules_now()[0].arrivals.map(each => (each.liters, each.batch, each.tank))
+}
+
+test "unplanned fuel leaves a tank the room for its planned delivery" {
+  with_server(() => {
+    plan_for_two_tanks(second_capacity: 1_000_000, run_liters: 3_000_000)
+    expect first_switches() == [("06:00:00", 2), ("08:00:00", 1)]
+    expect schedules_now()[0].warnings.is_empty()
+  })
+}
+
+test "unplanned fuel takes kept room once no tank has any to spare" {
+  with_server(() => {
+    plan_for_two_tanks(second_capacity: 600_000, run_liters: 3_000_000)
+    expect first_switches() == [("06:00:00", 2), ("07:12:00", 1)]
+    expect first_arrivals() == [(600_000, 1, 2), (400_000, 1, 1), (1_000_000, 2, 1)]
+    expect schedules_now()[0].warnings
+      == [:tank_full(TankFull { tank: 1, at: moment("09:12"), excess_liters: 400_000 })]
+  })
+}
+
+test "a tank keeps no room for liters that won't arrive" {
+  with_server(() => {
+    plan_for_two_tanks(second_capacity: 1_000_000, run_liters: 2_300_000)
+    expect first_switches() == [("06:00:00", 1), ("07:24:00", 2), ("08:00:00", 1)]
+    expect first_arrivals() == [(700_000, 1, 1), (300_000, 1, 2), (300_000, 2, 1)]
+    expect schedules_now()[0].warnings
+      == [:unmet_delivery(UnmetDelivery { tank: 1, batch: 2, mixed: false, short_liters: 700_000 })]
   })
 }
