@@ -277,12 +277,13 @@ fn TankSetup.tank(self, id: Int) -> Tank {
 // One liter, as it passes a terminal.
 data Sighting { liter: Liter, route: Route, from: Moment, until: Moment }
 
-// Carries out a plan by the rules in NOTES.md. A tank's id is its place in `tanks`, and `wanted`
-// has the liters that each order still needs.
+// Carries out a plan by the rules in NOTES.md. A tank's id is its place in `tanks`. `wanted` has
+// the liters that each order still needs, and `unmet` has those that it will never get.
 data Trial {
   tanks: List<Tank>,
   orders: List<Draw>,
   wanted: List<Int>,
+  unmet: List<Int>,
   seen: List<List<Sighting>> = [[], [], []],
   full_at: Map<Int, Moment> = Map(),
 }
@@ -304,8 +305,32 @@ fn Trial.choose_route(edit self, stop: Int, liter: Liter) -> Route {
 
   if stop < 2 { return :onward }
   suited = @tanks.filter(tank => suits(tank, stop, liter))
-  chosen = suited.first_where(tank => tank.level < tank.capacity) else suited.first()
+  chosen = suited.first_where(tank => tank.level + @kept_room(tank.id) < tank.capacity)
+    else suited.first_where(tank => tank.level < tank.capacity)
+    else suited.first()
   if chosen is some(tank) { :tank(tank.id) } else { :nowhere }
+}
+
+fn Trial.kept_room(self, tank: Int) -> Int {
+  var kept = 0
+  for at, order in @orders {
+    if order.tank.id == tank { kept += @wanted[at] - @unmet[at] }
+  }
+
+  kept
+}
+
+// What's unmet doesn't depend on where unplanned fuel goes, so a rehearsal finds it.
+fn Trial.of(all: [Tank], plan: Remaining) -> Trial {
+  tubes = small_pipes.map(pipe => Tube(pipe.liters, pipe.mix_liters, Liter(0, "diesel")))
+  wanted = plan.orders.map(order => Int(order.liters))
+  var rehearsal = Trial { tanks: all, orders: plan.orders, wanted, unmet: wanted }
+  rehearsal.run(tubes, plan.runs)
+
+  var trial = Trial { tanks: all, orders: plan.orders, wanted, unmet: rehearsal.wanted }
+  trial.run(tubes, plan.runs)
+  expect trial.wanted == trial.unmet
+  trial
 }
 
 fn Trial.run(edit self, take tubes: List<Tube>, runs: [Run]) {
@@ -372,17 +397,25 @@ test "a forecast's routes, times and warnings agree with the model" (
     all.last_where(tank => tank.terminal == wish.stop and tank.product == lot.fuel.name) else all[0]
   })
 
-  var trial = Trial {
-    tanks: all,
-    orders: plan.orders,
-    wanted: plan.orders.map(order => Int(order.liters)),
-  }
+  expect_as_modeled(all, plan)
+}
 
-  trial.run(
-    small_pipes.map(pipe => Tube(pipe.liters, pipe.mix_liters, Liter(0, "diesel"))),
-    plan.runs,
-  )
+// Every tank and delivery is at the end, where there are three tanks for each fuel. A wish's `stop`
+// chooses among them.
+test "a forecast agrees with the model where planned and unplanned fuel compete for room" (
+  lots: [Lot; 8],
+  setups: [(Mixes, Level); 9],
+) {
+  all = List.filled_by(9, id => {
+    (mixes, level) = setups[id]
+    TankSetup { stop: 2, fuel: Fuel.all[id % 3], mixes, level }.tank(id)
+  })
 
+  expect_as_modeled(all, plan_of(lots, (lot, wish) => all[3 * wish.stop + Int(lot.fuel)]))
+}
+
+fn expect_as_modeled(all: [Tank], plan: Remaining) {
+  trial = Trial.of(all, plan)
   outlooks = project(small_line(), all, plan)
   expect outlooks.map(outlook => outlook.terminal) == [0, 1, 2]
   for stop, outlook in outlooks {

@@ -5,7 +5,8 @@ import ./tanks { Draw, Meter, Tank, is_among, metered }
 // `nowhere` is for fuel that reaches the end of the line when no tank there may take it.
 pub type Route = onward | tank(Int) | nowhere
 
-pub data Cut { parcel: Parcel, route: Route }
+// A cut `is_planned` if it goes toward an order.
+pub data Cut { parcel: Parcel, route: Route, is_planned: Bool = false }
 
 // `unmet` has what's left of the orders that the passing fuel can't fill.
 pub data Routing { cuts: List<Cut>, unmet: List<Draw> }
@@ -28,6 +29,28 @@ pub fn route(passing: [Parcel], orders: [Draw], end_tanks: [Tank]?) -> Routing {
     metered(orders, meter)
       <= result.cuts.sum(cut => sent_through(meter, cut.parcel, cut.route))
         + metered(result.unmet, meter)
+  }
+
+  // A tank's planned cuts add up to its orders, less what's unmet.
+  claim every id: Int {
+    planned_for(result.cuts, id) == ordered_for(orders, id) - ordered_for(result.unmet, id)
+  }
+
+  claim if end_tanks is some(all) { leaves_kept_room(result.cuts, result.cuts, all) }
+
+  // A tank that has room for its planned cuts overflows only with fuel that had no other place.
+  claim if end_tanks is some(all) and have_own_ids(all) {
+    every tank in all {
+      room = tank.capacity - tank.level
+      if planned_for(result.cuts, tank.id) <= room < sent_to(result.cuts, tank.id) {
+        any cut in result.cuts {
+          cut.route == :tank(tank.id) and every other in all {
+            not other.accepts(cut.parcel)
+              or other.level + sent_to(result.cuts, other.id) >= other.capacity
+          }
+        }
+      }
+    }
   }
 
   var cuts = List<Cut>(), wanted = orders.map(order => Int(order.liters)), sent = Map<Int, Int>()
@@ -92,7 +115,7 @@ fn planned_cut(parcel: Parcel, orders: [Draw], edit wanted: List<Int>) -> Cut? {
       liters = min(wanted[at], parcel.liters)
       wanted[at] -= liters
       proof wanting_less(orders, old wanted, wanted, at, orders.size)
-      return Cut { parcel: parcel.sized(liters), route: :tank(order.tank.id) }
+      return Cut { parcel: parcel.sized(liters), route: :tank(order.tank.id), is_planned: true }
     }
   }
 
@@ -117,6 +140,14 @@ fn unplanned_cut(parcel: Parcel, end_tanks: [Tank]?, sent: Map<Int, Int>) -> Cut
   Cut { parcel, route: :tank(first.id) }
 }
 
+// ## Terms for claims
+
+spec fn Cut.liters_to(self, tank: Int) -> Int {
+  if @route is :tank(id) and id == tank { @parcel.liters } else { 0 }
+}
+
+spec fn sent_to(cuts: [Cut], tank: Int) -> Int { cuts.sum(cut => cut.liters_to(tank)) }
+
 spec fn Cut.is_from(self, parcel: Parcel) -> Bool {
   parcel.is_like(@parcel) and @parcel.liters <= parcel.liters
 }
@@ -132,6 +163,42 @@ pub spec fn is_allowed(cut: Cut, orders: [Draw], end_tanks: [Tank]?) -> Bool {
 
 pub spec fn sent_through(meter: Meter, parcel: Parcel, to: Route) -> Int {
   if to == :tank(meter.tank.id) and meter.names(parcel) { parcel.liters } else { 0 }
+}
+
+// Unplanned fuel fits in its tank's spare room, unless no other tank that may take it has any.
+// `cuts` are those made so far, and `all` has every planned cut of the forecast.
+spec fn leaves_kept_room(cuts: [Cut], all: [Cut], end_tanks: [Tank]) -> Bool {
+  every at, cut in cuts {
+    cut.is_planned
+      or (any tank in end_tanks {
+        cut.route == :tank(tank.id) and cut.parcel.liters <= spare_after(cuts[..at], all, tank)
+      })
+      or every other in end_tanks {
+        cut.route == :tank(other.id)
+          or not other.accepts(cut.parcel)
+          or spare_after(cuts[..at], all, other) <= 0
+      }
+  }
+}
+
+// The tank's room after the `earlier` cuts, beyond what's kept for the planned ones to come.
+spec fn spare_after(earlier: [Cut], all: [Cut], tank: Tank) -> Int {
+  kept = planned_for(all, tank.id) - planned_for(earlier, tank.id)
+  tank.capacity - tank.level - sent_to(earlier, tank.id) - kept
+}
+
+spec fn planned_for(cuts: [Cut], tank: Int) -> Int {
+  cuts.sum(cut => if cut.is_planned { cut.liters_to(tank) } else { 0 })
+}
+
+spec fn ordered_for(orders: [Draw], tank: Int) -> Int {
+  orders.sum(order => if order.tank.id == tank { order.liters } else { 0 })
+}
+
+spec fn have_own_ids(all: [Tank]) -> Bool {
+  every a in all {
+    every b in all { a.id != b.id or a == b }
+  }
 }
 
 // What the first `count` orders still need.

@@ -50,6 +50,12 @@ test "the last terminal fills its tanks in turn, and then overfills the first" {
     == [(20, :tank(1)), (25, :tank(2)), (5, :tank(1)), (10, :tank(3)), (40, :tank(4))]
 }
 
+test "an arrival isn't split where it goes from a tank's spare room into its kept room" {
+  all = [Tank { ..tank_for(1, "diesel", 55), mixtures: [["diesel", "jet"]] }]
+  orders = [Draw { tank: all[0], batch: 2, is_mixed: true, liters: 10 }]
+  expect route(passing, orders, all).sketch() == [(50, :tank(1)), (10, :tank(1)), (40, :nowhere)]
+}
+
 test "a mixed zone has nowhere to go if only clean tanks have room" {
   all = [tank_for(1, "diesel", 100), tank_for(2, "jet", 100)]
   expect route(passing, [], all).sketch() == [(50, :tank(1)), (10, :nowhere), (40, :tank(2))]

@@ -568,3 +568,14 @@ test "a tank keeps no room for liters that won't arrive" {
       == [:unmet_delivery(UnmetDelivery { tank: 1, batch: 2, mixed: false, short_liters: 700_000 })]
   })
 }
+
+test "a tank keeps no room for liters that are already recorded" {
+  with_server(() => {
+    plan_for_two_tanks(second_capacity: 1_000_000, run_liters: 3_000_000)
+    save_plan("06:00", [run_of(2, 3_000_000)], Delivered { tank: 1, batch: 1, liters: 600_000 })
+    reply = scenes.pump_at(scenes.admin(), moment("07:00"), 2, 500_000, [clean(1, 1, 500_000)])
+    expect reply.status() == 201
+    expect first_arrivals() == [(100_000, 1, 1), (400_000, 1, 1), (1_000_000, 2, 2)]
+    expect schedules_now()[0].warnings.is_empty()
+  })
+}
