@@ -1,10 +1,9 @@
 # Notes
 
 ## Open questions
-SPEC.md is a short brief. These are the readings that were chosen, and that the owner should confirm.
-
-- **Should a tank keep room for its planned deliveries?** It doesn't. Unplanned fuel that reaches the
-  end first can take that room, so the tank gets `tank_full` even if another stands empty.
+- **Should a tank also keep room for unplanned fuel that only it may take?** It doesn't. Clean diesel
+  can fill the one tank that may take the zone behind it, which then gets `tank_full` while another
+  diesel tank stands empty. Planning the zone's delivery avoids that.
 
 ## What must always hold
 1. The batches in a line add up exactly to its volume, and no liter of a batch is lost or made up.
@@ -21,6 +20,7 @@ SPEC.md is a short brief. These are the readings that were chosen, and that the 
 9. A forecast accounts for every liter that's still to be pumped, and leaves out no warning.
 10. When the latest reading pumped a run that has liters left, the forecast has that run go on from the
     time of that reading, with no wait.
+11. Unplanned fuel never takes a tank's kept room while a tank that may take that fuel has spare room.
 
 ## Other rules
 - Volumes are whole liters, with no correction for temperature or pressure.
@@ -49,7 +49,11 @@ SPEC.md is a short brief. These are the readings that were chosen, and that the 
   that run's `not_before`, but each later run waits for its own. Otherwise all the waits apply.
 - In a forecast, a terminal takes the whole stream while it draws, from the head of the batch, and
   the line beyond it stands still. Terminals on the way take only what's planned.
-- Fuel that reaches the end unplanned fills the tanks that may take it, in the order they were added.
+- At any point in a forecast, a tank's *kept room* is the liters that the forecast will still send it as
+  planned deliveries, clean or mixed. Liters that are recorded already, or left unmet, keep no room.
+  Its *spare room* is whatever room it then has beyond that.
+- Fuel that reaches the end unplanned goes to the tanks that may take it, in the order they were added:
+  into their spare room, then into the room that they still have, and once all are full, into the first.
 - Fuel that went to another of the terminal's tanks than planned still counts against the plan,
   unless it's a mixture that the planned tank may not take.
 - A forecast assumes that nothing is loaded out of a tank, and that pumping carries on past a warning.

@@ -73,6 +73,8 @@ can be retried under an `Idempotency-Key` header. Paged lists take `after` and `
   neither for `starts_at` nor for that run's `not_before`. Later runs still wait for their own.
 - **To plan a stop partway through a batch,** set its run's `not_before` to the time to resume, and
   record that the line stands still, with a reading that has no `pumped`.
+- **Unplanned fuel** that reaches the end of the line goes to the tanks that may take it, in the order
+  they were added. It takes the room that's kept for planned deliveries only once they have no other.
 - **A warning** is `tank_full`, `no_tank` for fuel that reaches the end with no tank allowed to take
   it, or `unmet_delivery` for a delivery that the plan won't complete.
 
@@ -111,12 +113,17 @@ are checked at run time or tested.
 - No warning is missing. A tank that's sent more than it has room for gets `tank_full`, with the exact
   excess. Fuel that goes nowhere gets `no_tank`. Each liter of a delivery that's still planned is sent
   or is counted in an `unmet_delivery`.
+- As the last terminal's fuel is routed, each tank keeps room for the planned liters that it has yet to
+  get and that aren't unmet. Unplanned fuel never takes that room while another tank that may take the
+  fuel has room to spare. A tank that has room for those liters is overfilled only if, for some fuel
+  that it's sent, every tank that may take that fuel ends up full.
 - In what's left of a plan, a run that's being pumped has no `not_before` and no other batch ahead of
   it, and every other run keeps its `not_before`. Finding out that it's being pumped, and skipping
   `starts_at`, are only tested.
 - These are only tested: its times; which batch and mixture pass when, and so that a zone is never
-  forecast as clean; that a delivery gets no more than was planned; the products that `no_tank` names;
-  that no warning is needless; and taking the readings off the plan.
+  forecast as clean; that each delivery gets no more than was planned; the order in which unplanned
+  fuel fills the tanks; the products that `no_tank` names; that no warning is needless; and taking the
+  readings off the plan.
 
 One claim is about the routes: none makes a forecast without first waiting for a slot. That this keeps
 one account from holding up the others is only tested.
@@ -129,9 +136,9 @@ commit a change, from any route or program, unless:
 - What was pumped of each batch equals what the latest saved line holds of it plus what was delivered.
 - A new delivery's tank is on the line, and may take that product or mixture.
 
-These add up the history of a tank and of the batches in the line, so writes slow as that grows. A
-tank with 100,000 deliveries adds about 20 ms, and a batch with 15,000 adds about 70 ms. A tank with
-5 million adjustments adds over a second.
+All history is kept, with no quota on adjustments. These checks add up that of a tank and of the
+batches in the line, so writes slow as it grows. A tank with 100,000 deliveries adds about 20 ms, and a
+batch with 15,000 adds about 70 ms. A tank with 5 million adjustments adds over a second.
 
 ## What's only tested
 - **Against a model that moves one liter at a time,** on generated inputs: opening a line; the size

@@ -1,6 +1,7 @@
 // Where a terminal will send each stretch of the fuel that's going to pass it.
 import ./parcels { Ingredient, Liters, Parcel, in_order, liters_with, total }
 import ./tanks { Draw, Meter, Tank, is_among, metered }
+import ./unplanned
 
 // `nowhere` is for fuel that reaches the end of the line when no tank there may take it.
 pub type Route = onward | tank(Int) | nowhere
@@ -53,10 +54,41 @@ pub fn route(passing: [Parcel], orders: [Draw], end_tanks: [Tank]?) -> Routing {
     }
   }
 
-  var cuts = List<Cut>(), wanted = orders.map(order => Int(order.liters)), sent = Map<Int, Int>()
+  // The orders come first, since a tank keeps room only for the liters that it will really get.
+  planned = fill_orders(passing, orders)
+  candidates = end_tanks else return planned
+  cuts = unplanned.place(planned.cuts, candidates)
+  proof no_needless_overflow(cuts, cuts, candidates)
+  Routing { cuts, unmet: planned.unmet }
+}
+
+// Whatever isn't ordered goes onward.
+fn fill_orders(passing: [Parcel], orders: [Draw]) -> Routing {
+  claim every cut in result.cuts {
+    is_among(cut.parcel, passing)
+      and is_allowed(cut, orders, none)
+      and cut.is_planned == (cut.route is :tank(_))
+  }
+
+  claim result.cuts.sum(cut => cut.parcel.liters) == total(passing)
+  claim if in_order(passing) { in_order(result.cuts.map(cut => cut.parcel)) }
+  claim every part: Ingredient {
+    result.cuts.sum(cut => cut.parcel.liters_with(part)) == liters_with(passing, part)
+  }
+
+  claim every meter: Meter {
+    metered(orders, meter) <= planned_through(result.cuts, meter) + metered(result.unmet, meter)
+  }
+
+  claim every id: Int {
+    planned_for(result.cuts, id) == ordered_for(orders, id) - ordered_for(result.unmet, id)
+  }
+
+  var cuts = List<Cut>(), wanted = orders.map(order => Int(order.liters))
+  proof all_wanted(orders, wanted)
   for at, parcel in passing {
     invariant every cut in cuts {
-      is_among(cut.parcel, passing[..at]) and is_allowed(cut, orders, end_tanks)
+      is_among(cut.parcel, passing[..at]) and is_allowed(cut, orders, none)
     }
 
     invariant cuts.sum(cut => cut.parcel.liters) == total(passing[..at])
@@ -74,12 +106,15 @@ pub fn route(passing: [Parcel], orders: [Draw], end_tanks: [Tank]?) -> Routing {
           == liters_with(passing[..=at], part)
       }
 
-      invariant is_accounted_for(orders, wanted, cuts)
+      invariant every cut in cuts { cut.is_planned == (cut.route is :tank(_)) }
+      invariant is_accounted_for(orders, wanted, cuts) and wanted.all(liters => liters >= 0)
+      invariant every id: Int {
+        planned_for(cuts, id) + wanted_for(orders, wanted, id) == ordered_for(orders, id)
+      }
 
       rest = parcel.sized(left)
-      cut = planned_cut(rest, orders, edit wanted) else unplanned_cut(rest, end_tanks, sent)
+      cut = planned_cut(rest, orders, edit wanted) else Cut { parcel: rest, route: :onward }
       prove is_among(cut.parcel, passing[..=at])
-      if cut.route is :tank(id) { sent.get_or_insert(id, 0) += cut.parcel.liters }
       left -= cut.parcel.liters
       cuts.push(cut)
     }
@@ -91,6 +126,10 @@ pub fn route(passing: [Parcel], orders: [Draw], end_tanks: [Tank]?) -> Routing {
       metered(unmet, meter) >= still_wanted(orders, wanted, at, meter)
     }
 
+    invariant every id: Int {
+      ordered_for(unmet, id) == wanted_for(orders[..at], wanted, id)
+    }
+
     if wanted[at] > 0 { unmet.push(Draw { ..copy order, liters: wanted[at] }) }
   }
 
@@ -100,10 +139,19 @@ pub fn route(passing: [Parcel], orders: [Draw], end_tanks: [Tank]?) -> Routing {
 // Fills the first open order for the parcel. `wanted` has the liters that each still needs.
 fn planned_cut(parcel: Parcel, orders: [Draw], edit wanted: List<Int>) -> Cut? {
   claim if result is some(cut) {
-    cut.is_from(parcel) and cut.route is :tank(_) and is_allowed(cut, orders, none)
+    cut.is_from(parcel)
+      and cut.is_planned
+      and cut.route is :tank(_)
+      and is_allowed(cut, orders, none)
   }
 
   claim wanted.size == old wanted.size
+  claim if (old wanted).all(liters => liters >= 0) { wanted.all(liters => liters >= 0) }
+  claim every id: Int {
+    wanted_for(orders, old wanted, id)
+      == wanted_for(orders, wanted, id) + if result is some(cut) { cut.liters_to(id) } else { 0 }
+  }
+
   claim every meter: Meter {
     still_wanted(orders, old wanted, orders.size, meter)
       <= still_wanted(orders, wanted, orders.size, meter)
@@ -114,6 +162,7 @@ fn planned_cut(parcel: Parcel, orders: [Draw], edit wanted: List<Int>) -> Cut? {
     if wanted[at] > 0 and order.may_take(parcel) {
       liters = min(wanted[at], parcel.liters)
       wanted[at] -= liters
+      proof tank_wants_less(orders, old wanted, wanted, at)
       proof wanting_less(orders, old wanted, wanted, at, orders.size)
       return Cut { parcel: parcel.sized(liters), route: :tank(order.tank.id), is_planned: true }
     }
@@ -122,33 +171,19 @@ fn planned_cut(parcel: Parcel, orders: [Draw], edit wanted: List<Int>) -> Cut? {
   none
 }
 
-// At the end of the line, this fills the tanks that may take the parcel in turn. Once they're all
-// full, the rest is counted against the first, which gets a warning.
-fn unplanned_cut(parcel: Parcel, end_tanks: [Tank]?, sent: Map<Int, Int>) -> Cut {
-  claim result.is_from(parcel) and is_allowed(result, [], end_tanks)
-
-  candidates = end_tanks else return Cut { parcel, route: :onward }
-  for tank in candidates {
-    room = tank.capacity - tank.level - (sent.get(tank.id) else 0)
-    if room > 0 and tank.accepts(parcel) {
-      return Cut { parcel: parcel.sized(min(room, parcel.liters)), route: :tank(tank.id) }
-    }
-  }
-
-  first = candidates.first_where(tank => tank.accepts(parcel))
-    else return Cut { parcel, route: :nowhere }
-  Cut { parcel, route: :tank(first.id) }
-}
-
 // ## Terms for claims
 
 spec fn Cut.liters_to(self, tank: Int) -> Int {
   if @route is :tank(id) and id == tank { @parcel.liters } else { 0 }
 }
 
-spec fn sent_to(cuts: [Cut], tank: Int) -> Int { cuts.sum(cut => cut.liters_to(tank)) }
+pub spec fn sent_to(cuts: [Cut], tank: Int) -> Int { cuts.sum(cut => cut.liters_to(tank)) }
 
-spec fn Cut.is_from(self, parcel: Parcel) -> Bool {
+pub spec fn planned_through(cuts: [Cut], meter: Meter) -> Int {
+  cuts.sum(cut => if cut.is_planned { sent_through(meter, cut.parcel, cut.route) } else { 0 })
+}
+
+pub spec fn Cut.is_from(self, parcel: Parcel) -> Bool {
   parcel.is_like(@parcel) and @parcel.liters <= parcel.liters
 }
 
@@ -167,7 +202,7 @@ pub spec fn sent_through(meter: Meter, parcel: Parcel, to: Route) -> Int {
 
 // Unplanned fuel fits in its tank's spare room, unless no other tank that may take it has any.
 // `cuts` are those made so far, and `all` has every planned cut of the forecast.
-spec fn leaves_kept_room(cuts: [Cut], all: [Cut], end_tanks: [Tank]) -> Bool {
+pub spec fn leaves_kept_room(cuts: [Cut], all: [Cut], end_tanks: [Tank]) -> Bool {
   every at, cut in cuts {
     cut.is_planned
       or (any tank in end_tanks {
@@ -187,12 +222,19 @@ spec fn spare_after(earlier: [Cut], all: [Cut], tank: Tank) -> Int {
   tank.capacity - tank.level - sent_to(earlier, tank.id) - kept
 }
 
-spec fn planned_for(cuts: [Cut], tank: Int) -> Int {
+pub spec fn planned_for(cuts: [Cut], tank: Int) -> Int {
   cuts.sum(cut => if cut.is_planned { cut.liters_to(tank) } else { 0 })
 }
 
 spec fn ordered_for(orders: [Draw], tank: Int) -> Int {
   orders.sum(order => if order.tank.id == tank { order.liters } else { 0 })
+}
+
+// What the tank's orders still need.
+spec fn wanted_for(orders: [Draw], wanted: [Int], tank: Int) -> Int {
+  last = orders.last() else return 0
+  wanted_for(orders[..orders.size - 1], wanted, tank)
+    + if last.tank.id == tank { wanted.get(orders.size - 1) else 0 } else { 0 }
 }
 
 spec fn have_own_ids(all: [Tank]) -> Bool {
@@ -211,8 +253,7 @@ spec fn still_wanted(orders: [Draw], wanted: [Int], count: Int, meter: Meter) ->
 spec fn is_accounted_for(orders: [Draw], wanted: [Int], cuts: [Cut]) -> Bool {
   wanted.size == orders.size and every meter: Meter {
     metered(orders, meter)
-      <= cuts.sum(cut => sent_through(meter, cut.parcel, cut.route))
-        + still_wanted(orders, wanted, orders.size, meter)
+      <= planned_through(cuts, meter) + still_wanted(orders, wanted, orders.size, meter)
   }
 }
 
@@ -228,4 +269,38 @@ proof fn wanting_less(orders: [Draw], before: [Int], after: [Int], at: Int, coun
         0
       }
   }
+}
+
+proof fn all_wanted(orders: [Draw], wanted: [Int]) {
+  require orders.size <= wanted.size
+  require every at, order in orders { wanted[at] == order.liters }
+
+  claim every id: Int { wanted_for(orders, wanted, id) == ordered_for(orders, id) }
+}
+
+proof fn tank_wants_less(orders: [Draw], before: [Int], after: [Int], at: Int) {
+  require 0 <= at < before.size == after.size
+  require every i in 0..before.size { i == at or before[i] == after[i] }
+
+  claim every id: Int {
+    wanted_for(orders, before, id) - wanted_for(orders, after, id)
+      == if at < orders.size and orders[at].tank.id == id { before[at] - after[at] } else { 0 }
+  }
+}
+
+// A tank's spare room never grows, so one that had none when a cut was made has none at the end.
+proof fn no_needless_overflow(cuts: [Cut], all: [Cut], end_tanks: [Tank]) {
+  require leaves_kept_room(cuts, all, end_tanks)
+
+  claim every tank in end_tanks {
+    if have_own_ids(end_tanks) and spare_after(cuts, all, tank) < 0 <= spare_after([], all, tank) {
+      any cut in cuts {
+        cut.route == :tank(tank.id) and every other in end_tanks {
+          not other.accepts(cut.parcel) or spare_after(cuts, all, other) <= 0
+        }
+      }
+    }
+  }
+
+  if cuts.size > 0 { no_needless_overflow(cuts[..cuts.size - 1], all, end_tanks) }
 }
