@@ -85,7 +85,6 @@ fn fill_orders(passing: [Parcel], orders: [Draw]) -> Routing {
   }
 
   var cuts = List<Cut>(), wanted = orders.map(order => Int(order.liters))
-  proof all_wanted(orders, wanted)
   for at, parcel in passing {
     invariant every cut in cuts {
       is_among(cut.parcel, passing[..at]) and is_allowed(cut, orders, none)
@@ -114,7 +113,6 @@ fn fill_orders(passing: [Parcel], orders: [Draw]) -> Routing {
 
       rest = parcel.sized(left)
       cut = planned_cut(rest, orders, edit wanted) else Cut { parcel: rest, route: :onward }
-      prove is_among(cut.parcel, passing[..=at])
       left -= cut.parcel.liters
       cuts.push(cut)
     }
@@ -269,13 +267,6 @@ proof fn wanting_less(orders: [Draw], before: [Int], after: [Int], at: Int, coun
         0
       }
   }
-}
-
-proof fn all_wanted(orders: [Draw], wanted: [Int]) {
-  require orders.size <= wanted.size
-  require every at, order in orders { wanted[at] == order.liters }
-
-  claim every id: Int { wanted_for(orders, wanted, id) == ordered_for(orders, id) }
 }
 
 proof fn tank_wants_less(orders: [Draw], before: [Int], after: [Int], at: Int) {
