@@ -94,8 +94,21 @@ def run_line(name, shipper, mix_liters):
     assert {span["batch"] for span in call("GET", f"{path}/fill")["spans"]} == {queued[0]}
     assert sum(tank["level"] for tank in call("GET", f"/terminals/{terminals[-1]}/tanks")) == volume
     call("GET", f"{path}/readings")
+
+    # That reading starts this plan early, and all its deliveries keep room at the last terminal.
+    call("PUT", f"{path}/plan", {
+        "starts_at": "2020-02-01T00:00:00Z",
+        "runs": [{"batch": batch, "liters": BATCH * 3, "liters_per_hour": 20_000} for batch in queued],
+        "deliveries": [
+            {"tank": clean[product_of(n % BATCHES)], "batch": queued[n % BATCHES], "liters": BATCH // 50}
+            for n in range(1000)
+        ],
+    })
+    assert call("GET", f"{path}/schedules")[0]["switches"][0]["at"] == "2020-01-02T00:00:00.000Z"
+
     call("DELETE", f"{path}/readings/{recorded}")
     assert call("GET", f"{path}/fill")["spans"] == spans
+    assert call("GET", f"/terminals/{terminals[-1]}/schedule")["switches"][0]["at"] == "2020-02-01T00:00:00.000Z"
 
 
 with serving() as shipper:
