@@ -116,7 +116,8 @@ are checked at run time or tested.
 - As the last terminal's fuel is routed, each tank keeps room for the planned liters that it has yet to
   get and that aren't unmet. Unplanned fuel never takes that room while another tank that may take the
   fuel has room to spare. A tank that has room for those liters is overfilled only if, for some fuel
-  that it's sent, every tank that may take that fuel ends up full.
+  that it's sent, every tank that may take that fuel ends up full. That the forecast gives this step
+  the right tank levels, and keeps its routes unchanged, is only tested.
 - In what's left of a plan, a run that's being pumped has no `not_before` and no other batch ahead of
   it, and every other run keeps its `not_before`. Finding out that it's being pumped, and skipping
   `starts_at`, are only tested.
