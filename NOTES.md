@@ -1,16 +1,18 @@
 # Notes
 
 ## Open questions
-- **Should a tank also keep room for unplanned fuel that only it may take?** It doesn't. Clean diesel
-  can fill the one tank that may take the zone behind it, which then gets `tank_full` while another
-  diesel tank stands empty. Planning the zone's delivery avoids that.
+- **Should recorded margin count against a planned tank that may not take what it guarded?** It does,
+  since a reading doesn't say what its margin guards. So at the end of the line, unplanned margin at a
+  batch's head can use up a delivery that was planned for the margin at its tail, which is then placed
+  as unplanned. Planning both avoids that.
 
 ## What must always hold
 1. The batches in a line add up exactly to its volume, and no liter of a batch is lost or made up.
 2. One batch never overtakes another.
 3. A terminal draws only what is passing it.
 4. A mixed zone goes only to a tank that's allowed to take that mixture, and a pure product only to
-   a tank of that product. That holds for what's recorded and for what's projected.
+   a tank of that product. The one exception is margin, whose tank has to list its product in a
+   mixture. That holds for what's recorded and for what's projected.
 5. A reading counts once or not at all, even if it's sent twice or two are sent together.
 6. A shipper sees only their own batches, and an operator only their own terminal. A shipper isn't
    told another batch's shipper or product, or what their zone is mixed with. An operator isn't told
@@ -21,6 +23,10 @@
 10. When the latest reading pumped a run that has liters left, the forecast has that run go on from the
     time of that reading, with no wait.
 11. Unplanned fuel never takes a tank's kept room while a tank that may take that fuel has spare room.
+12. A forecast never sends a liter that's within a terminal's margin into a tank there that may not take
+    the mixture it guards.
+13. With no margin set, planned or recorded, margins change no time, route or warning.
+14. A terminal's margin setting never changes which readings are accepted.
 
 ## Other rules
 - Volumes are whole liters, with no correction for temperature or pressure.
@@ -52,6 +58,8 @@
 - At any point in a forecast, a tank's *kept room* is the liters that the forecast will still send it as
   planned deliveries, clean or mixed. Liters that are recorded already, or left unmet, keep no room.
   Its *spare room* is whatever room it then has beyond that.
+- A tank keeps no room for unplanned fuel, even if no other tank may take it. So clean diesel can fill
+  the one tank that may take the zone behind it. Planning the zone's delivery avoids that.
 - Fuel that reaches the end unplanned goes to the tanks that may take it, in the order they were added:
   into their spare room, then into the room that they still have, and once all are full, into the first.
 - Fuel that went to another of the terminal's tanks than planned still counts against the plan,
@@ -59,12 +67,34 @@
 - A forecast assumes that nothing is loaded out of a tank, and that pumping carries on past a warning.
 - An account's requests for a schedule or a batch's view are answered two at a time on each server.
   One that has waited 20 s gets 429, with the code `busy`.
-- A shipper may know whatever follows from the facts about their own fuel: where it's mixed, when it
-  arrives and whether it will be drawn. So they can tell that some other product is ahead of theirs,
-  that no tank may take part of their zone, or that a terminal's draw is holding them up.
-- A shipper's view isn't split or ordered by mixture or by tank.
+- A shipper may know whatever follows from the facts about their own fuel: where it's mixed or margin,
+  when it arrives and whether it will be drawn. So they can tell that some other product is ahead of
+  theirs or behind it, that no tank may take part of their zone or margin, or that a terminal's draw is
+  holding them up.
+- A shipper's view isn't split or ordered by mixture, by tank or by what margin guards. At each terminal,
+  `delivered` lists zone, then margin, then clean.
 - All history is kept, with no quota on adjustments. README.md gives the cost.
 - The first admin signs in with `ADMIN_TOKEN`, which only changing that setting revokes.
 - The limits are 32 products; for a line, 30 terminals and 250 batches in it at once; 50 tanks for a
   terminal and 20 mixtures for a tank; 250 runs in a plan; 1,000 deliveries in a plan or a reading;
   and 10 billion liters in any one volume. A run lasts at most a year, and starts within ten.
+
+### Margins
+- A terminal's `before_liters` and `after_liters` start at 0. Each is at most the liters of its section.
+- In a forecast, a clean liter is *margin* at a terminal if it's among the `after_liters` that pass there
+  next after a mixed liter, or the `before_liters` just before one. It stays part of its own batch. It
+  *guards* the mixture of the last mixed liter if that's within `after_liters`, and otherwise the next's.
+- A zone counts even if readings took it past, or the plan stops short of it, whenever the setting was
+  made. One that had wholly passed when the line opened, or before the service had margins, gets none.
+- A delivery can't be both `mixed` and `margin`. A tank that doesn't list the batch's product in a mixture
+  is `not_allowed` its margin, in a reading or a plan.
+- In a reading, margin and ordinary deliveries share the batch's clean liters that passed.
+- Planned margin takes only its batch's margin, the first to pass whose guarded mixture its tank may take.
+  Other planned deliveries take no margin.
+- Recorded margin counts only against that terminal's planned margin of that batch, its own tank's first.
+  Nothing else counts against planned margin.
+- Unplanned margin at a terminal on the way is shown as margin there, and goes onward as ordinary clean
+  fuel. At the end of the line it's placed as unplanned fuel of the guarded mixture would be. Its `no_tank`
+  names its own batch and that mixture's products, with the batch's own first.
+- Margin is never shown as mixed. An operator's arrivals split it where the zone that it guards changes,
+  but a switch marks only a change of destination.
