@@ -207,5 +207,13 @@ pub Migrations is db.Schema {
     // What the tank was for at the time. It's '' for a tank with no product, and null in older
     // rows.
     db.step("delivery_tank_product", "alter table delivery add tank_product text").ignorable(),
+    db.step(
+      "terminal_margin",
+      """
+        alter table terminal
+          add before_liters bigint not null default 0 check (before_liters between 0 and liters),
+          add after_liters bigint not null default 0 check (after_liters between 0 and liters)
+        """,
+    ),
   ]
 }

@@ -92,6 +92,11 @@ pub fn open_line_with_tanks() -> People {
   people
 }
 
+pub fn put_margin(client: TestClient, terminal: Int, before: Int, after: Int) -> Reply {
+  body = json.object().put("before_liters", before).put("after_liters", after).finish()
+  client.put("/terminals/{terminal}/margin", body)
+}
+
 pub fn add_batch(shipper: Account, product: Str) -> Int {
   body = json.object().put("shipper", shipper.id).put("product", product).finish()
   admin().post("/lines/1/batches", body).int_at("id")

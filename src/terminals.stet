@@ -1,4 +1,4 @@
-// A terminal's tanks, which its operators keep up to date.
+// A terminal's tanks and margin, which its operators keep up to date.
 import error
 import json { AsText, Json }
 import sql { Row }
@@ -8,6 +8,7 @@ import server/row
 import server/verbs { Verbs }
 import ./access { AtTerminal }
 import ./api { Added, Name, Volume, max_liters }
+import ./margins { Margin }
 import ./products { Product, max_products }
 import ./tanks { Tank }
 
@@ -19,6 +20,8 @@ pub fn add_routes(edit router: http.Router<Text>) {
   router.query("GET /terminals/:terminal/tanks", list_tanks)
   router.change("PUT /terminals/:terminal/tanks/:id", change_tank)
   router.change("POST /terminals/:terminal/tanks/:id/adjustments", adjust)
+  router.change("PUT /terminals/:terminal/margin", set_margin)
+  router.query("GET /terminals/:terminal/margin", show_margin)
 }
 
 type Mixture = List<Product> where 2 <= it.size <= max_products
@@ -157,4 +160,24 @@ fn adjust(caller: AtTerminal, edit tx: Tx, id: Int, adjustment: Adjustment) -> C
   )
   tx.must_change("update tank set level = {level} where id = {id}")
   Created(Level { level })
+}
+
+// A forecast looks no further than the terminal's own section for a zone that's still to come.
+fn set_margin(caller: AtTerminal, edit tx: Tx, margin: Margin) {
+  section = row.required(tx.one<Int>("select liters from terminal where id = {caller.terminal}"))
+  if max(margin.before_liters, margin.after_liters) > section {
+    fail error.bad_request(
+      "A margin can't be wider than the {section} liters of the terminal's section.",
+      code: "too_wide",
+    )
+  }
+
+  tx.must_change("""
+    update terminal set before_liters = {margin.before_liters}, after_liters = {margin.after_liters}
+    where id = {caller.terminal}
+    """)
+}
+
+fn show_margin(caller: AtTerminal, edit tx: Tx) -> Margin {
+  row.required(tx.one<Margin>("select * from terminal where id = {caller.terminal}"))
 }

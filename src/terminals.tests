@@ -1,7 +1,7 @@
 import keys { KeyChecks }
 import tasks
 import server/scenarios { Reply, TestClient }
-import ./scenes { admin, test_keys, with_server }
+import ./scenes { admin, put_margin, test_keys, with_server }
 
 with scenarios, Keys, KeyChecks = test_keys()
 
@@ -69,5 +69,43 @@ test "trucks that load at once can't take more than the tank holds" {
     _ = adjust_by(controller, 100)
     expect tasks.map_index(3, _ => adjust_by(controller, -40).status()).sorted() == [201, 201, 409]
     expect controller.get("/terminals/1/tanks").int_at("0.level") == 20
+  })
+}
+
+const no_margin: Str = `{"before_liters":0,"after_liters":0}`
+
+test "an operator sets and reads only their own terminal's margin" {
+  with_server(() => {
+    people = scenes.open_line()
+    (midway, harbor) = (scenes.add_operator("mo", 1), scenes.add_operator("hal", 2))
+    expect put_margin(harbor, 2, 5, 10).status() == 204
+    for stranger in [midway, people.ann.client] {
+      expect put_margin(stranger, 2, 1, 1).status() == 403
+      expect stranger.get("/terminals/2/margin").status() == 403
+    }
+
+    for client in [harbor, people.controller] {
+      expect client.get("/terminals/2/margin").body == `{"before_liters":5,"after_liters":10}`
+    }
+
+    expect midway.get("/terminals/1/margin").body == no_margin
+    expect put_margin(people.controller, 3, 0, 0).status() == 404
+  })
+}
+
+test "a margin needs both widths, each from 0 to the liters of the terminal's section" {
+  with_server(() => {
+    controller = scenes.open_line().controller
+    for (before, after) in [(101, 0), (0, 101), (-1, 0), (0, -1), (Int.max_value(), 0)] {
+      expect put_margin(controller, 1, before, after).status() == 400
+    }
+
+    for body in [`{"before_liters": 5}`, `{"after_liters": 5}`] {
+      expect controller.put("/terminals/1/margin", body).status() == 400
+    }
+
+    expect controller.get("/terminals/1/margin").body == no_margin
+    expect put_margin(controller, 1, 100, 100).status() == 204
+    expect put_margin(controller, 2, 200, 200).status() == 204
   })
 }
