@@ -186,7 +186,7 @@ fn unmet(order: Draw) -> Warning {
   :unmet_delivery(UnmetDelivery {
     tank: order.tank.id,
     batch: order.batch,
-    mixed: order.is_mixed,
+    mixed: order.portion is :mixed,
     short_liters: order.liters,
   })
 }
@@ -256,8 +256,9 @@ spec fn short_by(warnings: [Warning], meter: Meter) -> Int {
 
 spec fn Warning.short_by(self, meter: Meter) -> Int {
   :unmet_delivery(short) = self else return 0
-  is_named =
-    short.tank == meter.tank.id and short.batch == meter.batch and short.mixed == meter.is_mixed
+  is_named = short.tank == meter.tank.id
+    and short.batch == meter.batch
+    and short.mixed == (meter.portion is :mixed)
   if is_named { short.short_liters } else { 0 }
 }
 

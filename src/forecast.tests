@@ -1,5 +1,5 @@
 import ./model { Liter, Tube, liters_in }
-import ./parcels { Liters }
+import ./parcels { Liters, Portion }
 import ./remaining { Received }
 import ./sections { Pipe }
 import ./tanks { Receipt }
@@ -34,7 +34,7 @@ fn Outlook.switch_minutes(self) -> List<(Int, Route)> {
 
 test "valves switch as each batch arrives, later for what's drawn upstream" {
   all = [tank_at(1, 1, "jet"), tank_at(2, 2, "diesel"), tank_at(2, 3, "jet"), tank_at(2, 4, none)]
-  orders = [Draw { tank: all[0], batch: 2, is_mixed: false, liters: 25 }]
+  orders = [Draw { tank: all[0], batch: 2, portion: :clean, liters: 25 }]
   outlooks = project(opened(), all, Remaining { start, runs: [run_of(2, "jet", 300)], orders })
   expect outlooks[0].switch_minutes() == [(0, :onward), (30, :tank(1)), (55, :onward)]
   expect outlooks[1].switch_minutes() == [(0, :tank(2)), (245, :tank(4)), (265, :tank(3))]
@@ -43,7 +43,7 @@ test "valves switch as each batch arrives, later for what's drawn upstream" {
 
 test "a terminal is warned of a full tank, a missing tank and a delivery that won't come" {
   all = [tank_at(2, 2, "diesel", capacity: 200), tank_at(2, 3, "jet", capacity: 10)]
-  orders = [Draw { tank: all[1], batch: 2, is_mixed: false, liters: 25 }]
+  orders = [Draw { tank: all[1], batch: 2, portion: :clean, liters: 25 }]
   outlooks = project(opened(), all, Remaining { start, runs: [run_of(2, "jet", 250)], orders })
   expect outlooks[1].warnings == [
     :tank_full(TankFull { tank: 2, at: start + 200m, excess_liters: 20 }),
@@ -64,7 +64,7 @@ test "with nothing to pump, only a tank that's overfull already is warned of" {
 type Fuel = diesel | jet | regular
 type Few = Int where 1 <= it <= 9
 type Stop = Int where 0 <= it <= 2
-data Wish { stop: Stop, is_mixed: Bool, liters: Few }
+data Wish { stop: Stop, portion: Portion, liters: Few }
 data Lot { fuel: Fuel, liters: Few, is_fast: Bool, waits: Bool, wishes: [Wish?; 2] }
 
 fn tank_for(stop: Int, fuel: Fuel?) -> Tank {
@@ -94,7 +94,7 @@ fn plan_of(lots: [Lot], choose_tank: fn(Lot, Wish) -> Tank) -> Remaining {
 
     for wish in lot.wishes.filter_map(each => each) {
       tank = choose_tank(lot, wish)
-      plan.orders.push(Draw { tank, batch: at + 1, is_mixed: wish.is_mixed, liters: wish.liters })
+      plan.orders.push(Draw { tank, batch: at + 1, portion: wish.portion, liters: wish.liters })
     }
   }
 
@@ -108,8 +108,10 @@ test "a line can be run by its forecast" (lots: List<Lot>) {
   fuels: List<Fuel?> = [:diesel, :jet, :regular, none]
   all = small_pipes.flat_map(pipe => fuels.map(fuel => tank_for(pipe.terminal, fuel)))
 
-  plan =
-    plan_of(lots, (lot, wish) => tank_for(wish.stop, if wish.is_mixed { none } else { lot.fuel }))
+  plan = plan_of(
+    lots,
+    (lot, wish) => tank_for(wish.stop, if wish.portion is :clean { lot.fuel } else { none }),
+  )
   outlooks = project(fill, all, plan)
   var now = start, levels = Map<Int, Int>()
   for run in plan.runs {
@@ -123,7 +125,7 @@ test "a line can be run by its forecast" (lots: List<Lot>) {
       draw = Draw {
         tank,
         batch: passage.parcel.batch.id,
-        is_mixed: passage.parcel.is_mixed(),
+        portion: passage.parcel.portion(),
         liters: 1,
       }
 
@@ -192,7 +194,7 @@ test "each liter that's recorded as forecast leaves the rest of the forecast as 
   }
 
   plan = plan_of(lots, (lot, wish) => {
-    if not wish.is_mixed { return tank_of_fuels(wish.stop, [lot.fuel]) }
+    if wish.portion is :clean { return tank_of_fuels(wish.stop, [lot.fuel]) }
     if partners[wish.stop] == lot.fuel { return tank_of_fuels(wish.stop, Fuel.all) }
     tank_of_fuels(wish.stop, [lot.fuel, partners[wish.stop]])
   })
@@ -205,7 +207,7 @@ test "each liter that's recorded as forecast leaves the rest of the forecast as 
   for run in plan.runs {
     for _ in 0..run.liters {
       (liter, id) = next_drawn(edit expected)
-      draw = Draw { tank: all[id], batch: liter.batch, is_mixed: liter.is_mixed(), liters: 1 }
+      draw = Draw { tank: all[id], batch: liter.batch, portion: liter.portion(), liters: 1 }
       (next, receipts) =
         fill.after(Injection { batch: run.batch, product: run.product, liters: 1 }, [draw])
       fill = next
@@ -296,7 +298,7 @@ fn suits(tank: Tank, stop: Int, liter: Liter) -> Bool {
 
 fn Trial.choose_route(edit self, stop: Int, liter: Liter) -> Route {
   for at, order in @orders {
-    is_named = order.batch == liter.batch and order.is_mixed == liter.is_mixed()
+    is_named = order.batch == liter.batch and order.portion == liter.portion()
     if is_named and @wanted[at] > 0 and suits(order.tank, stop, liter) {
       @wanted[at] -= 1
       return :tank(order.tank.id)
@@ -379,7 +381,7 @@ fn Trial.warnings(self, stop: Int) -> List<Warning> {
       found.push(:unmet_delivery(UnmetDelivery {
         tank: order.tank.id,
         batch: order.batch,
-        mixed: order.is_mixed,
+        mixed: order.portion is :mixed,
         short_liters: @wanted[at],
       }))
     }

@@ -26,7 +26,7 @@ fn draw(terminal: Int, batch: Int, product: Text?, liters: Liters) -> Draw {
     level: 0,
   }
 
-  Draw { tank, batch, is_mixed: product is none, liters }
+  Draw { tank, batch, portion: if product is none { :mixed } else { :clean }, liters }
 }
 
 // Writes each section's parcels, the furthest along first.
@@ -92,7 +92,7 @@ fn draw_of(liter: Liter, terminal: Int) -> Draw {
     level: 0,
   }
 
-  Draw { tank, batch: liter.batch, is_mixed: liter.is_mixed(), liters: 1 }
+  Draw { tank, batch: liter.batch, portion: liter.portion(), liters: 1 }
 }
 
 test "a linefill agrees with the model" (steps: List<Step>) {

@@ -1,5 +1,5 @@
 // A model of a line that moves one liter at a time. It calls none of the code that it checks.
-import ./parcels { Parcel }
+import ./parcels { Parcel, Portion }
 
 pub data Liter { batch: Int, product: Text, contains: Set<Text> }
 
@@ -8,6 +8,10 @@ pub fn Liter.new(batch: Int, product: Text) -> Liter {
 }
 
 pub fn Liter.is_mixed(self) -> Bool { @contains.size > 1 }
+
+pub fn Liter.portion(self) -> Portion {
+  if @is_mixed() { :mixed } else { :clean }
+}
 
 // The liter that's furthest along is first.
 pub data Tube { liters: List<Liter>, mix_liters: Int }

@@ -12,6 +12,13 @@ pub data Parcel is Json { batch: Batch, mixed_with: List<Text> = [], liters: Lit
 
 pub fn Parcel.is_mixed(self) -> Bool { not @mixed_with.is_empty() }
 
+// The portions of a batch that are delivered and counted separately.
+pub type Portion = mixed | clean
+
+pub fn Parcel.portion(self) -> Portion {
+  if @is_mixed() { :mixed } else { :clean }
+}
+
 pub fn Parcel.products(self) -> List<Text> { [copy @batch.product] + @mixed_with }
 
 // Whether the two differ only in their size.

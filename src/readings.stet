@@ -11,6 +11,7 @@ import ./api { Added, Paging, Volume }
 import ./batches
 import ./history
 import ./linefill { BadBalance, Injection, Linefill }
+import ./parcels { Portion }
 import ./tanks { BadDraw, Draw, Receipt, Tank }
 import ./terminals
 
@@ -31,8 +32,12 @@ data Pumped is Json { batch: Int, liters: Volume }
 pub data Delivered is Json { tank: Int, batch: Int, mixed: Bool = false, liters: Volume }
 pub type Deliveries = List<Delivered> where it.size <= max_deliveries
 
+pub fn Delivered.portion(self) -> Portion {
+  if @mixed { :mixed } else { :clean }
+}
+
 pub fn Delivered.to_draw(self, tank: Tank) -> Draw {
-  Draw { tank, batch: @batch, is_mixed: @mixed, liters: @liters }
+  Draw { tank, batch: @batch, portion: @portion(), liters: @liters }
 }
 
 // One with nothing pumped says that the line stood still until then.

@@ -1,5 +1,6 @@
 // What's left of a plan, once the readings so far are taken off it.
 import sql { Row }
+import ./parcels { Portion }
 import ./tanks { Draw }
 import ./timetable { Run }
 
@@ -46,13 +47,15 @@ pub data Received is Row {
   liters: Int,
 }
 
-pub fn Received.is_mixed(self) -> Bool { not @mixed_with.is_empty() }
+pub fn Received.portion(self) -> Portion {
+  if @mixed_with.is_empty() { :clean } else { :mixed }
+}
 
 // What a tank has received counts against its own orders first. Any more counts against the orders
 // of the terminal's other tanks, so fuel that went to another tank than planned isn't drawn twice.
 // But a mixture that a tank may not take was never planned for it.
 pub fn orders(planned: [Draw], received: [Received]) -> List<Draw> {
-  var credits = received.group_by(each => (each.terminal, each.batch, each.is_mixed()))
+  var credits = received.group_by(each => (each.terminal, each.batch, each.portion()))
   wanted = planned.map(order => {
     offset(order, order.liters, edit credits, credit => credit.tank == order.tank.id)
   })
@@ -60,7 +63,8 @@ pub fn orders(planned: [Draw], received: [Received]) -> List<Draw> {
   var left = List<Draw>()
   for at, order in planned {
     liters = offset(order, wanted[at], edit credits, credit => {
-      not credit.is_mixed() or order.tank.accepts_mixture(credit.product, credit.mixed_with)
+      credit.portion() is not :mixed
+        or order.tank.accepts_mixture(credit.product, credit.mixed_with)
     })
 
     if liters > 0 { left.push(Draw { ..copy order, liters }) }
@@ -69,14 +73,13 @@ pub fn orders(planned: [Draw], received: [Received]) -> List<Draw> {
   left
 }
 
-// What has been received and not yet counted, by its terminal, its batch and whether it's mixed.
-type Credits = Map<(Int, Int, Bool), List<Received>>
+// What has been received and not yet counted, by its terminal, its batch and its portion.
+type Credits = Map<(Int, Int, Portion), List<Received>>
 
 // Spends as much as it can on `wanted`, from the credits for the order's fuel that `counts` allows.
 // Returns what's still wanted.
 fn offset(order: Draw, wanted: Int, edit credits: Credits, counts: fn(Received) -> Bool) -> Int {
-  edit same_fuel =
-    credits.get((order.tank.terminal, order.batch, order.is_mixed)) else return wanted
+  edit same_fuel = credits.get((order.tank.terminal, order.batch, order.portion)) else return wanted
   var left = wanted
   for edit credit in same_fuel {
     spent = min(left, credit.liters)

@@ -30,7 +30,7 @@ fn orders_left(received: [Received]) -> List<(Int, Int)> {
   planned = [10, 11, 20].map(id => Draw {
     tank: Tank { id, terminal: id / 10, product: "jet", mixtures: [], capacity: 1, level: 0 },
     batch: 1,
-    is_mixed: false,
+    portion: :clean,
     liters: 50,
   })
 
@@ -66,7 +66,7 @@ test "a zone that went to another tank counts only if the planned tank may take 
     level: 0,
   }
 
-  order = Draw { tank, batch: 1, is_mixed: true, liters: 50 }
+  order = Draw { tank, batch: 1, portion: :mixed, liters: 50 }
   received = [
     Received { ..got(11, 20), mixed_with: ["diesel", "regular"] },
     Received { ..got(11, 5), mixed_with: ["diesel"] },

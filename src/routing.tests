@@ -20,8 +20,8 @@ fn Routing.sketch(self) -> List<(Int, Route)> {
 
 test "a terminal on the way takes only what's planned, from the batch's head" {
   orders = [
-    Draw { tank: tank_for(1, "jet", 100), batch: 2, is_mixed: false, liters: 15 },
-    Draw { tank: tank_for(2, "jet", 100), batch: 2, is_mixed: false, liters: 5 },
+    Draw { tank: tank_for(1, "jet", 100), batch: 2, portion: :clean, liters: 15 },
+    Draw { tank: tank_for(2, "jet", 100), batch: 2, portion: :clean, liters: 5 },
   ]
   routing = route(passing, orders, none)
   expect routing.sketch()
@@ -31,8 +31,8 @@ test "a terminal on the way takes only what's planned, from the batch's head" {
 
 test "an order is unmet if too little passes, or its tank may not take the mixture" {
   orders = [
-    Draw { tank: tank_for(1, "diesel", 100), batch: 1, is_mixed: false, liters: 60 },
-    Draw { tank: tank_for(2, "jet", 100), batch: 2, is_mixed: true, liters: 4 },
+    Draw { tank: tank_for(1, "diesel", 100), batch: 1, portion: :clean, liters: 60 },
+    Draw { tank: tank_for(2, "jet", 100), batch: 2, portion: :mixed, liters: 4 },
   ]
   routing = route(passing, orders, none)
   expect routing.sketch() == [(50, :tank(1)), (10, :onward), (40, :onward)]
@@ -52,7 +52,7 @@ test "the last terminal fills its tanks in turn, and then overfills the first" {
 
 test "an arrival isn't split where it goes from a tank's spare room into its kept room" {
   all = [Tank { ..tank_for(1, "diesel", 55), mixtures: [["diesel", "jet"]] }]
-  orders = [Draw { tank: all[0], batch: 2, is_mixed: true, liters: 10 }]
+  orders = [Draw { tank: all[0], batch: 2, portion: :mixed, liters: 10 }]
   expect route(passing, orders, all).sketch() == [(50, :tank(1)), (10, :tank(1)), (40, :nowhere)]
 }
 

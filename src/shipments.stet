@@ -9,6 +9,7 @@ import server/verbs { Verbs }
 import ./access
 import ./batches { Summary }
 import ./forecast { Outlook }
+import ./parcels { Portion }
 import ./positions { Point, Span }
 import ./remaining { Received }
 import ./schedules { Basis }
@@ -114,15 +115,15 @@ fn arrivals(outlook: Outlook, terminal_name: Str, batch: Int) -> List<Arrival> {
 
 // Adds up each terminal's tanks. The zone comes first, whichever tank it went to.
 fn handovers(received: [Received], names: Map<Int, Text>) -> List<Handover> {
-  var totals = Map<(Int, Bool), Int>()
+  var totals = Map<(Int, Portion), Int>()
   for each in received {
-    totals.get_or_insert((each.terminal, each.is_mixed()), 0) += each.liters
+    totals.get_or_insert((each.terminal, each.portion()), 0) += each.liters
   }
 
-  found = totals.map(((terminal, mixed), liters) => Handover {
+  found = totals.map(((terminal, portion), liters) => Handover {
     terminal,
     terminal_name: names[terminal],
-    mixed,
+    mixed: portion is :mixed,
     liters,
   })
 

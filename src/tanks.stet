@@ -1,6 +1,6 @@
 // What a tank may take, and how a terminal draws it from the fuel that passes.
 import ./parcels {
-  Batch, Ingredient, Liters, Parcel, comes_from, in_order, liters_of, liters_with, total,
+  Batch, Ingredient, Liters, Parcel, Portion, comes_from, in_order, liters_of, liters_with, total,
 }
 
 // A tank with no `product` takes only mixed zones. Each of `mixtures` lists products that may
@@ -31,17 +31,17 @@ pub fn Tank.accepts_mixture(self, product: Text, mixed_with: [Text]) -> Bool {
   @mixtures.any(mixture => mixture.has(product) and mixed_with.all(other => mixture.has(other)))
 }
 
-// A metered volume that went into a tank, from either a batch's clean product or its mixed zone.
-pub data Draw { tank: Tank, batch: Int, is_mixed: Bool, liters: Liters }
+// A metered volume that went into a tank, from one portion of a batch.
+pub data Draw { tank: Tank, batch: Int, portion: Portion, liters: Liters }
 
 fn Draw.names(self, parcel: Parcel) -> Bool {
-  parcel.batch.id == @batch and parcel.is_mixed() == @is_mixed
+  parcel.batch.id == @batch and parcel.is_mixed() == (@portion is :mixed)
 }
 
 pub fn Draw.may_take(self, parcel: Parcel) -> Bool {
   claim result
     == (parcel.batch.id == @batch
-      and (parcel.mixed_with.size > 0) == @is_mixed
+      and (parcel.mixed_with.size > 0) == (@portion is :mixed)
       and @tank.accepts(parcel))
 
   @names(parcel) and @tank.accepts(parcel)
@@ -59,15 +59,15 @@ pub spec fn received_with(receipts: [Receipt], part: Ingredient) -> Int {
   receipts.sum(receipt => receipt.parcel.liters_with(part))
 }
 
-// What a reading counts separately: a batch's clean product or its zone, going into one tank.
-pub data Meter { tank: Tank, batch: Int, is_mixed: Bool }
+// What a reading counts separately: one portion of a batch, going into one tank.
+pub data Meter { tank: Tank, batch: Int, portion: Portion }
 
 pub spec fn Meter.counts(self, draw: Draw) -> Bool {
-  draw.tank == @tank and draw.batch == @batch and draw.is_mixed == @is_mixed
+  draw.tank == @tank and draw.batch == @batch and draw.portion == @portion
 }
 
 pub spec fn Meter.names(self, parcel: Parcel) -> Bool {
-  parcel.batch.id == @batch and (parcel.mixed_with.size > 0) == @is_mixed
+  parcel.batch.id == @batch and parcel.portion() == @portion
 }
 
 pub spec fn metered(draws: [Draw], meter: Meter) -> Int {
@@ -163,7 +163,7 @@ spec fn asked_for(draws: [Draw], terminal: Int, like: Draw) -> Int {
 }
 
 spec fn Draw.has_fuel_of(self, other: Draw) -> Bool {
-  @batch == other.batch and @is_mixed == other.is_mixed
+  @batch == other.batch and @portion == other.portion
 }
 
 pub spec fn is_among(part: Parcel, parcels: [Parcel]) -> Bool {

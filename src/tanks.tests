@@ -27,17 +27,17 @@ test "two allowed mixtures don't add up to a third" {
 
 test "a draw takes its liters, and the rest carries on" {
   (rest, receipts) =
-    draw_from(passing, Draw { tank: tank_for("jet"), batch: 2, is_mixed: false, liters: 15 })
+    draw_from(passing, Draw { tank: tank_for("jet"), batch: 2, portion: :clean, liters: 15 })
   expect rest == [copy passing[0], copy passing[1], Parcel { batch: jet, liters: 25 }]
   expect receipts.map(receipt => copy receipt.parcel) == [Parcel { batch: jet, liters: 15 }]
 }
 
 test "a refused draw says why" {
-  draw = Draw { tank: tank_for("jet"), batch: 2, is_mixed: false, liters: 41 }
+  draw = Draw { tank: tank_for("jet"), batch: 2, portion: :clean, liters: 41 }
   expect draw_from(passing, draw) fails :not_passing(7, 2, 40)
   expect draw_from(passing, Draw { ..copy draw, batch: 3 }) fails :not_passing(7, 3, 0)
   expect draw_from(passing, Draw { ..copy draw, batch: 1 }) fails :not_allowed(7, 1)
-  expect draw_from(passing, Draw { ..copy draw, is_mixed: true, liters: 10 }) fails :not_allowed(
+  expect draw_from(passing, Draw { ..copy draw, portion: :mixed, liters: 10 }) fails :not_allowed(
     7,
     2,
   )
