@@ -58,11 +58,11 @@ pub fn progress(edit tx: Tx, line: Int, ids: [Int]) -> Map<Int, Progress> {
 pub fn received(edit tx: Tx, ids: [Int]) -> List<Received> {
   tx.all<Received>("""
     select tank.terminal_id as terminal, tank.id as tank, batch.id as batch, batch.product,
-      mixed_with, sum(delivery.liters)::bigint as liters
+      mixed_with, is_margin, sum(delivery.liters)::bigint as liters
     from delivery join reading on reading.id = reading_id join tank on tank.id = tank_id
       join {access.all_batches()} on batch.id = delivery.batch_id
     where delivery.batch_id = any({ids}) and voided_by is null
-    group by 1, 2, 3, 4, 5 order by 1, 2, 3, 4, 5
+    group by 1, 2, 3, 4, 5, 6 order by 1, 2, 3, 4, 5, 6
     """)
 }
 

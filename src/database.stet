@@ -215,5 +215,24 @@ pub Migrations is db.Schema {
           add after_liters bigint not null default 0 check (after_liters between 0 and liters)
         """,
     ),
+    db.step("delivery_margin", "alter table delivery add is_margin boolean not null default false"),
+    db_rules.on_insert(
+      "delivery_fits_tank_2",
+      "delivery",
+      """
+        exists (
+          select 1 from tank
+            join terminal on terminal.id = tank.terminal_id
+            join reading on reading.line_id = terminal.line_id
+            join batch on batch.line_id = terminal.line_id
+          where tank.id = new.tank_id and reading.id = new.reading_id and batch.id = new.batch_id
+            and not (new.is_margin and cardinality(new.mixed_with) > 0)
+            and case
+              when cardinality(new.mixed_with) = 0 and not new.is_margin then tank.product = batch.product
+              else tank.mixtures @> jsonb_build_array(new.mixed_with || batch.product)
+            end)
+        """,
+    ),
+    db_rules.drop("delivery_fits_tank"),
   ]
 }

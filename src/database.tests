@@ -145,7 +145,7 @@ test "a delivery can be saved only for a tank that may take it" {
   with_server(() => {
     record_history()
     with db.Pool = db.new_pool(), db.Db = test_db.of_scene() {
-      rule = "delivery_fits_tank"
+      rule = "delivery_fits_tank_2"
       expect db.transaction(tx => redeliver_zone(edit tx, ["diesel"])) succeeds
       expect breaks(rule, tx => redeliver_zone(edit tx, []))
       expect breaks(rule, tx => redeliver_zone(edit tx, ["diesel", "regular"]))
@@ -156,6 +156,33 @@ test "a delivery can be saved only for a tank that may take it" {
           update tank set mixtures = '[["jet", "diesel"], ["jet", "regular"]]' where id = 4
           """)
         redeliver_zone(edit tx, ["diesel", "regular"])
+      })
+    }
+  })
+}
+
+// Saves the tank's delivery again, as margin that has these other products.
+fn redeliver_as_margin(edit tx: Tx, tank: Int, mixed_with: List<Text>) {
+  tx.execute("""
+    with removed as (delete from delivery where tank_id = {tank} returning *)
+    insert into delivery (reading_id, tank_id, batch_id, mixed_with, is_margin, liters)
+    select reading_id, tank_id, batch_id, {mixed_with}::text[], true, liters from removed
+    """)
+}
+
+test "margin can be saved only if it's clean, and its tank has its product in a mixture" {
+  with_server(() => {
+    record_history()
+    with db.Pool = db.new_pool(), db.Db = test_db.of_scene() {
+      rule = "delivery_fits_tank_2"
+      expect db.transaction(tx => redeliver_as_margin(edit tx, 4, [])) succeeds
+      expect breaks(rule, tx => redeliver_as_margin(edit tx, 4, ["diesel"]))
+      expect breaks(rule, tx => redeliver_as_margin(edit tx, 3, []))
+      expect breaks(rule, tx => {
+        tx.execute("""
+          update tank set mixtures = '[["diesel", "regular"]]' where id = 4
+          """)
+        redeliver_as_margin(edit tx, 4, [])
       })
     }
   })

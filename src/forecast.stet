@@ -12,7 +12,7 @@ pub data Passage { parcel: Parcel, route: Route, from: Moment, until: Moment }
 // `at` is when the tank runs out of room, and `excess_liters` is how far over it will end up.
 pub data TankFull { tank: Int, at: Moment, excess_liters: Int }
 pub data NoTank { batch: Int, products: List<Text>, at: Moment, liters: Int }
-pub data UnmetDelivery { tank: Int, batch: Int, mixed: Bool, short_liters: Int }
+pub data UnmetDelivery { tank: Int, batch: Int, mixed: Bool, margin: Bool, short_liters: Int }
 
 pub type Warning = tank_full(TankFull) | no_tank(NoTank) | unmet_delivery(UnmetDelivery)
 pub Warning is Json { tag = :member("kind") }
@@ -187,6 +187,7 @@ fn unmet(order: Draw) -> Warning {
     tank: order.tank.id,
     batch: order.batch,
     mixed: order.portion is :mixed,
+    margin: order.portion is :margin,
     short_liters: order.liters,
   })
 }
@@ -259,6 +260,7 @@ spec fn Warning.short_by(self, meter: Meter) -> Int {
   is_named = short.tank == meter.tank.id
     and short.batch == meter.batch
     and short.mixed == (meter.portion is :mixed)
+    and short.margin == (meter.portion is :margin)
   if is_named { short.short_liters } else { 0 }
 }
 

@@ -48,7 +48,13 @@ test "a terminal is warned of a full tank, a missing tank and a delivery that wo
   expect outlooks[1].warnings == [
     :tank_full(TankFull { tank: 2, at: start + 200m, excess_liters: 20 }),
     :no_tank(NoTank { batch: 2, products: ["jet", "diesel"], at: start + 220m, liters: 20 }),
-    :unmet_delivery(UnmetDelivery { tank: 3, batch: 2, mixed: false, short_liters: 15 }),
+    :unmet_delivery(UnmetDelivery {
+      tank: 3,
+      batch: 2,
+      mixed: false,
+      margin: false,
+      short_liters: 15,
+    }),
   ]
 }
 
@@ -250,6 +256,7 @@ fn record(edit totals: List<Received>, receipt: Receipt) {
     batch: receipt.parcel.batch.id,
     product: receipt.parcel.batch.product,
     mixed_with: receipt.parcel.mixed_with,
+    is_margin: receipt.portion is :margin,
     liters: receipt.parcel.liters,
   }
 
@@ -382,6 +389,7 @@ fn Trial.warnings(self, stop: Int) -> List<Warning> {
         tank: order.tank.id,
         batch: order.batch,
         mixed: order.portion is :mixed,
+        margin: order.portion is :margin,
         short_liters: @wanted[at],
       }))
     }

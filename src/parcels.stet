@@ -12,8 +12,9 @@ pub data Parcel is Json { batch: Batch, mixed_with: List<Text> = [], liters: Lit
 
 pub fn Parcel.is_mixed(self) -> Bool { not @mixed_with.is_empty() }
 
-// The portions of a batch that are delivered and counted separately.
-pub type Portion = mixed | clean
+// The portions of a batch that are delivered and counted separately. `margin` is clean fuel that's
+// cut with a zone.
+pub type Portion = mixed | margin | clean
 
 pub fn Parcel.portion(self) -> Portion {
   if @is_mixed() { :mixed } else { :clean }

@@ -10,6 +10,7 @@ import ./api { Volume }
 import ./batches
 import ./forecast { Remaining }
 import ./history { Snapshot }
+import ./parcels { Portion }
 import ./readings { Deliveries }
 import ./remaining
 import ./tanks { Tank }
@@ -73,7 +74,7 @@ fn replace_plan(_: Controller, edit tx: Tx, line: Int, plan: Plan) {
   for delivery in plan.deliveries {
     batch = known.get(delivery.batch) else fail batches.unknown(delivery.batch)
     tank = line_tanks.get(delivery.tank) else fail terminals.unknown_tank(delivery.tank)
-    if not could_take(tank, batch.product, delivery.mixed) {
+    if not could_take(tank, batch.product, delivery.portion()) {
       fail readings.refusal(:not_allowed(tank.id, batch.id))
     }
   }
@@ -91,11 +92,10 @@ fn check_start(at: Moment) {
 }
 
 // What a zone will be mixed with depends on the draws upstream, so the forecast has the last word.
-fn could_take(tank: Tank, product: Text, is_mixed: Bool) -> Bool {
-  if is_mixed {
-    tank.mixtures.any(mixture => mixture.has(product))
-  } else {
-    tank.product == product
+fn could_take(tank: Tank, product: Text, portion: Portion) -> Bool {
+  match portion {
+    :mixed | :margin => tank.mixes(product)
+    :clean => tank.product == product
   }
 }
 

@@ -1,6 +1,6 @@
 import keys { KeyChecks }
 import server/scenarios
-import ./scenes { People, clean, mixed, plan_body, test_keys, with_server }
+import ./scenes { People, clean, margin, mixed, plan_body, test_keys, with_server }
 
 with scenarios, Keys, KeyChecks = test_keys()
 
@@ -33,10 +33,25 @@ test "a plan that can't be followed is refused" {
       (plan_body("09:00", [], [clean(9, 1, 5)]), "unknown_tank"),
       (plan_body("09:00", [], [clean(3, 1, 5)]), "not_allowed"),
       (plan_body("09:00", [], [mixed(3, 2, 5)]), "not_allowed"),
+      (plan_body("09:00", [], [margin(3, 2, 5)]), "not_allowed"),
     ] {
       expect controller.put("/lines/1/plan", body).text_at("code") == code
     }
 
     expect controller.get("/lines/1/plan").status() == 404
+  })
+}
+
+test "a planned delivery may be margin, unless it's mixed" {
+  with_server(() => {
+    controller = scenes.open_line_with_tanks().controller
+    both = scenes.Delivery { ..margin(4, 2, 5), mixed: true }
+    expect controller.put("/lines/1/plan", plan_body("09:00", [], [both])).status() == 400
+
+    body = plan_body("09:00", [], [margin(4, 2, 5), clean(3, 2, 5)])
+    expect controller.put("/lines/1/plan", body).status() == 204
+    saved = controller.get("/lines/1/plan")
+    expect saved.json_at("deliveries.0.margin") == "true"
+    expect saved.json_at("deliveries.1.margin") == "false"
   })
 }

@@ -28,12 +28,20 @@ pub fn add_routes(edit router: http.Router<Text>) {
 
 data Pumped is Json { batch: Int, liters: Volume }
 
-// With `mixed`, the liters came from the mixed zone at the batch's head.
-pub data Delivered is Json { tank: Int, batch: Int, mixed: Bool = false, liters: Volume }
+// With `mixed`, the liters came from the mixed zone at the batch's head. With `margin`, they're
+// clean fuel that was cut with a zone.
+pub data Delivered is Json {
+  tank: Int,
+  batch: Int,
+  mixed: Bool = false,
+  margin: Bool = false,
+  liters: Volume,
+} where not (mixed and margin), "can't be both mixed and margin"
+
 pub type Deliveries = List<Delivered> where it.size <= max_deliveries
 
 pub fn Delivered.portion(self) -> Portion {
-  if @mixed { :mixed } else { :clean }
+  if @mixed { :mixed } else if @margin { :margin } else { :clean }
 }
 
 pub fn Delivered.to_draw(self, tank: Tank) -> Draw {
@@ -124,11 +132,12 @@ data DeliveryRow is Row {
   tank_product: Text?,
   batch_id: Int,
   mixed_with: List<Text>,
+  is_margin: Bool,
   liters: Int,
 }
 
-// This is the only way from the line into a tank, and a Receipt's tank always accepts its parcel. A
-// tank may end up over its capacity, since the fuel has already moved.
+// This is the only way from the line into a tank, and a Receipt's tank may always take its parcel.
+// A tank may end up over its capacity, since the fuel has already moved.
 fn save_receipts(edit tx: Tx, reading: Int, receipts: [Receipt]) {
   _ = tx.insert_all_into("delivery", receipts.map(receipt => DeliveryRow {
     reading_id: reading,
@@ -136,6 +145,7 @@ fn save_receipts(edit tx: Tx, reading: Int, receipts: [Receipt]) {
     tank_product: receipt.tank.product else "",
     batch_id: receipt.parcel.batch.id,
     mixed_with: receipt.parcel.mixed_with,
+    is_margin: receipt.portion is :margin,
     liters: receipt.parcel.liters,
   }))
 
@@ -203,7 +213,13 @@ data ReadingRow is Row {
   voided_by: Int?,
 }
 
-data DeliveryView is Json { tank: Int, batch: Int, mixed_with: List<Text>, liters: Int }
+data DeliveryView is Json {
+  tank: Int,
+  batch: Int,
+  mixed_with: List<Text>,
+  margin: Bool,
+  liters: Int,
+}
 
 data ReadingView is Json {
   id: Int,
@@ -245,6 +261,7 @@ fn list_readings(_: Controller, edit tx: Tx, line: Int, paging: Paging) -> Page<
       tank: each.tank_id,
       batch: each.batch_id,
       mixed_with: each.mixed_with,
+      margin: each.is_margin,
       liters: each.liters,
     }),
     recorded_by: reading.recorded_by,

@@ -2,7 +2,7 @@ import keys { KeyChecks }
 import tasks
 import server/scenarios
 import server/test_db
-import ./scenes { People, clean, levels, mixed, pump, sketch, test_keys, with_server }
+import ./scenes { People, clean, levels, margin, mixed, pump, sketch, test_keys, with_server }
 
 with scenarios, Keys, KeyChecks = test_keys()
 
@@ -53,6 +53,37 @@ test "a reading that breaks a rule changes nothing" {
       expect pump(client, "08:10", 2, 20, [clean(2, 1, 20)]).status() == 403
     }
 
+    expect sketch() == opening and levels() == [0, 0, 0, 0]
+  })
+}
+
+test "margin shares a batch's clean liters, and needs a tank that has its product in a mixture" {
+  with_server(() => {
+    controller = scenes.open_line_with_tanks().controller
+    width = each(0, 2, 200)
+    expect scenes.put_margin(controller, 2, width, width).status() == 204
+
+    // 220 liters of diesel pass Harbor, and then 10 of the zone.
+    for (reply, code) in [
+      (pump(controller, "08:10", 2, 230, [clean(2, 1, 220), margin(4, 1, 10)]), "not_passing"),
+      (pump(controller, "08:10", 2, 230, [margin(4, 1, 10), clean(2, 1, 220)]), "not_passing"),
+      (pump(controller, "08:10", 2, 230, [clean(2, 1, 220), margin(4, 2, 10)]), "not_passing"),
+      (pump(controller, "08:10", 2, 230, [margin(2, 1, 220), mixed(4, 2, 10)]), "not_allowed"),
+      (pump(controller, "08:10", 2, 230, [clean(4, 1, 220), mixed(4, 2, 10)]), "not_allowed"),
+    ] {
+      expect reply.text_at("code") == code
+    }
+
+    both = scenes.Delivery { ..margin(4, 1, 5), mixed: true }
+    expect pump(controller, "08:10", 2, 5, [both]).status() == 400
+
+    drawn = [margin(4, 1, 8), clean(2, 1, 212), mixed(4, 2, 10)]
+    expect pump(controller, "08:10", 2, 230, drawn).status() == 201
+    expect levels() == [0, 212, 0, 18]
+    expect controller.get("/lines/1/readings").json_at("items.0.deliveries.0")
+      == `{"tank":4,"batch":1,"mixed_with":[],"margin":true,"liters":8}`
+
+    expect controller.delete("/lines/1/readings/1").status() == 204
     expect sketch() == opening and levels() == [0, 0, 0, 0]
   })
 }
@@ -128,7 +159,7 @@ test "voiding readings, newest first, puts everything back" {
     listed = controller.get("/lines/1/readings")
     expect listed.int_at("items.size") == 4 and listed.int_at("items.2.voided_by") == 4
     expect listed.json_at("items.2.deliveries.0")
-      == `{"tank":1,"batch":2,"mixed_with":[],"liters":4}`
+      == `{"tank":1,"batch":2,"mixed_with":[],"margin":false,"liters":4}`
   })
 }
 

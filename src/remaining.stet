@@ -37,18 +37,19 @@ pub fn runs(planned: [Run], pumped: fn(Int) -> Int, at_source: Int, is_pumping: 
   left
 }
 
-// How much of a batch's clean product, or of one mixture in its zone, a tank has received.
+// How much of a batch's clean product, its margin or one mixture in its zone, a tank has received.
 pub data Received is Row {
   terminal: Int,
   tank: Int,
   batch: Int,
   product: Text,
   mixed_with: List<Text>,
+  is_margin: Bool,
   liters: Int,
 }
 
 pub fn Received.portion(self) -> Portion {
-  if @mixed_with.is_empty() { :clean } else { :mixed }
+  if @is_margin { :margin } else if @mixed_with.is_empty() { :clean } else { :mixed }
 }
 
 // What a tank has received counts against its own orders first. Any more counts against the orders

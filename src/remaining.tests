@@ -26,11 +26,11 @@ test "a batch that was started out of turn is finished first" {
 }
 
 // Tanks 10 and 11 are at terminal 1, and tank 20 is at terminal 2. Each is to get 50 liters.
-fn orders_left(received: [Received]) -> List<(Int, Int)> {
+fn orders_left(received: [Received], portion: Portion = :clean) -> List<(Int, Int)> {
   planned = [10, 11, 20].map(id => Draw {
     tank: Tank { id, terminal: id / 10, product: "jet", mixtures: [], capacity: 1, level: 0 },
     batch: 1,
-    portion: :clean,
+    portion,
     liters: 50,
   })
 
@@ -38,7 +38,15 @@ fn orders_left(received: [Received]) -> List<(Int, Int)> {
 }
 
 fn got(tank: Int, liters: Int) -> Received {
-  Received { terminal: tank / 10, tank, batch: 1, product: "jet", mixed_with: [], liters }
+  Received {
+    terminal: tank / 10,
+    tank,
+    batch: 1,
+    product: "jet",
+    mixed_with: [],
+    is_margin: false,
+    liters,
+  }
 }
 
 test "a delivery counts against its own tank first, and then the terminal's others" {
@@ -54,6 +62,19 @@ test "another batch, or the batch's mixed zone, doesn't count" {
     Received { ..got(10, 50), mixed_with: ["diesel"] },
   ]
   expect orders_left(others) == [(10, 50), (11, 50), (20, 50)]
+}
+
+test "recorded margin counts only against planned margin, and nothing else does" {
+  margin = Received { ..got(11, 60), is_margin: true }
+  expect orders_left([copy margin], :margin) == [(10, 40), (20, 50)]
+  expect orders_left([copy margin], each(:clean, :mixed)) == [(10, 50), (11, 50), (20, 50)]
+
+  others = [
+    got(10, 50),
+    Received { ..got(10, 50), mixed_with: ["diesel"] },
+    Received { ..margin, batch: 2 },
+  ]
+  expect orders_left(others, :margin) == [(10, 50), (11, 50), (20, 50)]
 }
 
 test "a zone that went to another tank counts only if the planned tank may take it" {

@@ -157,7 +157,8 @@ fn planned_cut(parcel: Parcel, orders: [Draw], edit wanted: List<Int>) -> Cut? {
   }
 
   for at, order in orders {
-    if wanted[at] > 0 and order.may_take(parcel) {
+    is_named = order.batch == parcel.batch.id and order.portion == parcel.portion()
+    if wanted[at] > 0 and is_named and order.tank.accepts(parcel) {
       liters = min(wanted[at], parcel.liters)
       wanted[at] -= liters
       proof tank_wants_less(orders, old wanted, wanted, at)

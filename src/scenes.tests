@@ -102,12 +102,22 @@ pub fn add_batch(shipper: Account, product: Str) -> Int {
   admin().post("/lines/1/batches", body).int_at("id")
 }
 
-pub data Delivery is Json { tank: Int, batch: Int, liters: Int, mixed: Bool = false }
+pub data Delivery is Json {
+  tank: Int,
+  batch: Int,
+  liters: Int,
+  mixed: Bool = false,
+  margin: Bool = false,
+}
 
 pub fn clean(tank: Int, batch: Int, liters: Int) -> Delivery { Delivery { tank, batch, liters } }
 
 pub fn mixed(tank: Int, batch: Int, liters: Int) -> Delivery {
   Delivery { tank, batch, liters, mixed: true }
+}
+
+pub fn margin(tank: Int, batch: Int, liters: Int) -> Delivery {
+  Delivery { tank, batch, liters, margin: true }
 }
 
 // Records a reading at a time of day, such as "08:30".

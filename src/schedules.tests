@@ -564,8 +564,15 @@ test "a tank keeps no room for liters that won't arrive" {
     plan_for_two_tanks(second_capacity: 1_000_000, run_liters: 2_300_000)
     expect first_switches() == [("06:00:00", 1), ("07:24:00", 2), ("08:00:00", 1)]
     expect first_arrivals() == [(700_000, 1, 1), (300_000, 1, 2), (300_000, 2, 1)]
-    expect schedules_now()[0].warnings
-      == [:unmet_delivery(UnmetDelivery { tank: 1, batch: 2, mixed: false, short_liters: 700_000 })]
+    expect schedules_now()[0].warnings == [
+      :unmet_delivery(UnmetDelivery {
+        tank: 1,
+        batch: 2,
+        mixed: false,
+        margin: false,
+        short_liters: 700_000,
+      }),
+    ]
   })
 }
 

@@ -17,7 +17,7 @@ import ./schedules { Basis }
 pub fn add_routes(edit router: http.Router<Text>) { router.read("GET /batches/:id", show_shipment) }
 
 data Stretch { mixed: Bool, liters: Int, tail: Point, head: Point }
-data Handover { terminal: Int, terminal_name: Text, mixed: Bool, liters: Int }
+data Handover { terminal: Int, terminal_name: Text, mixed: Bool, margin: Bool, liters: Int }
 
 // If `drawn` is false, the fuel isn't due to go into a tank there.
 data Arrival {
@@ -113,7 +113,8 @@ fn arrivals(outlook: Outlook, terminal_name: Str, batch: Int) -> List<Arrival> {
     })
 }
 
-// Adds up each terminal's tanks. The zone comes first, whichever tank it went to.
+// Adds up each terminal's tanks. The zone comes first and then the margin, whichever tanks they
+// went to.
 fn handovers(received: [Received], names: Map<Int, Text>) -> List<Handover> {
   var totals = Map<(Int, Portion), Int>()
   for each in received {
@@ -124,8 +125,9 @@ fn handovers(received: [Received], names: Map<Int, Text>) -> List<Handover> {
     terminal,
     terminal_name: names[terminal],
     mixed: portion is :mixed,
+    margin: portion is :margin,
     liters,
   })
 
-  found.sorted_by(handover => (handover.terminal, not handover.mixed))
+  found.sorted_by(handover => (handover.terminal, not handover.mixed, not handover.margin))
 }

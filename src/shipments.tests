@@ -1,7 +1,7 @@
 import keys { KeyChecks }
 import server/access_test { Customer }
 import server/scenarios
-import ./scenes { People, admin, clean, plan_body, pump, test_keys, with_server }
+import ./scenes { People, admin, clean, margin, mixed, plan_body, pump, test_keys, with_server }
 
 with scenarios, Keys, KeyChecks = test_keys()
 
@@ -16,7 +16,7 @@ test "a shipper sees where their batch is, what's been delivered, and when the r
     expect reply.int_at("in_line.0.liters") == 100 and reply.int_at("in_line.1.liters") == 10
     expect reply.json_at("in_line.1.head") == `{"liters":110,"meters":1200}`
     expect reply.json_at("delivered")
-      == `[{"terminal":1,"terminal_name":"Midway","mixed":false,"liters":10}]`
+      == `[{"terminal":1,"terminal_name":"Midway","mixed":false,"margin":false,"liters":10}]`
 
     expect reply.int_at("arrivals.size") == 4
     expect reply.json_at("arrivals.0.drawn") == "true"
@@ -24,6 +24,19 @@ test "a shipper sees where their batch is, what's been delivered, and when the r
     expect reply.text_at("arrivals.3.terminal_name") == "Harbor"
     expect reply.text_at("arrivals.3.from") == "2027-03-01T12:25:00.000Z"
     expect not reply.contains("diesel")
+  })
+}
+
+test "what a terminal has received is listed as zone, margin and clean, and not by tank" {
+  with_server(() => {
+    People { controller, bo, .. } = scenes.open_line_with_tanks()
+    scenes.add_tank(2, `"mixtures": [["jet", "regular"]]`)
+    drawn = [clean(2, 1, 220), clean(3, 2, 3), margin(5, 2, 1), margin(4, 2, 6), mixed(4, 2, 20)]
+    expect pump(controller, "08:10", 2, 250, drawn).status() == 201
+
+    delivered = json.decode<Shipment>(bo.client.get("/batches/2").body).delivered
+    expect delivered.map(each => (each.mixed, each.margin, each.liters))
+      == [(true, false, 20), (false, true, 7), (false, false, 3)]
   })
 }
 

@@ -31,25 +31,42 @@ pub fn Tank.accepts_mixture(self, product: Text, mixed_with: [Text]) -> Bool {
   @mixtures.any(mixture => mixture.has(product) and mixed_with.all(other => mixture.has(other)))
 }
 
+pub fn Tank.mixes(self, product: Text) -> Bool { @mixtures.any(mixture => mixture.has(product)) }
+
 // A metered volume that went into a tank, from one portion of a batch.
 pub data Draw { tank: Tank, batch: Int, portion: Portion, liters: Liters }
 
+// Any of a batch's clean liters can be recorded as margin, whatever the terminal's setting.
 fn Draw.names(self, parcel: Parcel) -> Bool {
   parcel.batch.id == @batch and parcel.is_mixed() == (@portion is :mixed)
 }
 
-pub fn Draw.may_take(self, parcel: Parcel) -> Bool {
+fn Draw.may_take(self, parcel: Parcel) -> Bool {
   claim result
     == (parcel.batch.id == @batch
       and (parcel.mixed_with.size > 0) == (@portion is :mixed)
-      and @tank.accepts(parcel))
+      and if @portion is :margin {
+        @tank.mixes(parcel.batch.product)
+      } else {
+        @tank.accepts(parcel)
+      })
 
-  @names(parcel) and @tank.accepts(parcel)
+  @names(parcel)
+    and if @portion is :margin { @tank.mixes(parcel.batch.product) } else { @tank.accepts(parcel) }
 }
 
 // What a tank received. Only `draw_from` makes one.
-pub type Receipt { pub readonly tank: Tank, pub readonly parcel: Parcel }
-  claim @tank.accepts(@parcel)
+pub type Receipt {
+  pub readonly tank: Tank,
+  pub readonly parcel: Parcel,
+  pub readonly portion: Portion,
+}
+  claim @parcel.is_mixed() == (@portion is :mixed)
+  claim if @portion is :margin {
+    any mixture in @tank.mixtures { mixture.has(@parcel.batch.product) }
+  } else {
+    @tank.accepts(@parcel)
+  }
 
 pub spec fn received(receipts: [Receipt], batch: Batch) -> Int {
   receipts.sum(receipt => if receipt.parcel.batch == batch { receipt.parcel.liters } else { 0 })
@@ -74,12 +91,12 @@ pub spec fn metered(draws: [Draw], meter: Meter) -> Int {
   draws.sum(draw => if meter.counts(draw) { draw.liters } else { 0 })
 }
 
+spec fn Meter.covers(self, receipt: Receipt) -> Bool {
+  receipt.tank == @tank and receipt.parcel.batch.id == @batch and receipt.portion == @portion
+}
+
 pub spec fn delivered(receipts: [Receipt], meter: Meter) -> Int {
-  receipts.sum(receipt => if receipt.tank == meter.tank and meter.names(receipt.parcel) {
-    receipt.parcel.liters
-  } else {
-    0
-  })
+  receipts.sum(receipt => if meter.covers(receipt) { receipt.parcel.liters } else { 0 })
 }
 
 pub spec fn drawn_at(draws: [Draw], terminal: Int) -> Int {
@@ -209,7 +226,7 @@ fn draw_from(passing: [Parcel], draw: Draw) -> (List<Parcel>, List<Receipt>) {
 
     taken = if draw.may_take(parcel) { min(left, parcel.liters) } else { 0 }
     if taken > 0 {
-      receipts.push(Receipt { tank: draw.tank, parcel: parcel.sized(taken) })
+      receipts.push(Receipt { tank: draw.tank, parcel: parcel.sized(taken), portion: draw.portion })
     }
 
     if taken < parcel.liters { rest.push(parcel.sized(parcel.liters - taken)) }
@@ -225,8 +242,9 @@ spec fn drawable(passing: [Parcel], draw: Draw) -> Int {
 }
 
 spec fn Draw.is_met_by(self, receipts: [Receipt], liters: Int) -> Bool {
-  receipts.sum(receipt => receipt.parcel.liters) == liters
-    and every receipt in receipts { receipt.tank == @tank and @names(receipt.parcel) }
+  receipts.sum(receipt => receipt.parcel.liters) == liters and every receipt in receipts {
+    receipt.tank == @tank and receipt.portion == @portion and @names(receipt.parcel)
+  }
 }
 
 fn why_refused(passing: [Parcel], draw: Draw) -> BadDraw {
