@@ -50,6 +50,8 @@ pub fn Linefill.opening(pipes: [Pipe], batches: [Injection]) -> Linefill {
     fill = fill.flow(injection, []).fill catch _ { panic("only a draw can be refused") }
   }
 
+  // A zone that's already past a terminal when the line opens needs no margin there.
+  for edit section in fill.sections { section.last_zone = none }
   fill
 }
 

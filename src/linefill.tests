@@ -1,3 +1,4 @@
+import ./margins { NearZone }
 import ./model { Liter, Tube, liters_in }
 import ./tanks { Tank }
 
@@ -72,6 +73,23 @@ test "as much has to leave as enters" {
   expect opened().after(regular(5), [draw(3, 1, "diesel", 5)]) fails BadBalance.off_the_line
 }
 
+test "a terminal remembers a zone unless it had wholly passed when the line opened" {
+  past_midway = each(9, 10)
+  opening = Linefill.opening(pipes, [
+    Injection { batch: 1, product: "diesel", liters: 200 - past_midway },
+    Injection { batch: 2, product: "jet", liters: 100 + past_midway },
+  ])
+
+  (fill, _) = opening.after(regular(5), [draw(2, 1, "diesel", 5)])
+  expected: NearZone? = if past_midway == 9 {
+    NearZone { products: ["jet", "diesel"], gap: 4 }
+  } else {
+    none
+  }
+
+  expect fill.sections[0].last_zone == expected
+}
+
 // ## Against the model
 
 type Fuel = diesel | jet | regular
@@ -125,6 +143,12 @@ test "a linefill agrees with the model" (steps: List<Step>) {
     fill = next
     expect fill.sections.map(section => section.parcels.flat_map(liters_in))
       == tubes.map(tube => copy tube.liters)
+    for at, tube in tubes {
+      last_mixed = tube.passed.find_last_where(liter => liter.is_mixed())
+      expect fill.sections[at].last_zone.map(zone => (Set.of(zone.products), Int(zone.gap)))
+        == last_mixed.map(index => (copy tube.passed[index].contains, tube.passed.size - 1 - index))
+    }
+
     expect receipts.size == drawn.size
     for liter in drawn {
       expect receipts.count(receipt => liters_in(receipt.parcel) == [copy liter])

@@ -13,8 +13,8 @@ pub fn Liter.portion(self) -> Portion {
   if @is_mixed() { :mixed } else { :clean }
 }
 
-// The liter that's furthest along is first.
-pub data Tube { liters: List<Liter>, mix_liters: Int }
+// The liter that's furthest along is first. `passed` has all that have left.
+pub data Tube { liters: List<Liter>, mix_liters: Int, passed: List<Liter> = [] }
 
 pub fn Tube.new(liters: Int, mix_liters: Int, full_of: Liter) -> Tube {
   Tube { liters: List.filled(liters, full_of), mix_liters }
@@ -27,6 +27,7 @@ pub fn Tube.push(edit self, take liter: Liter) -> Liter {
   }
 
   @liters.push(liter)
+  @passed.push(@liters[0])
   @liters.remove(0)
 }
 

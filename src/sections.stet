@@ -1,6 +1,7 @@
 // A section is the pipe that leads to a terminal, from the source or from the terminal before.
 // It's always full, so whatever enters it pushes as much out of its far end.
 import json { Json }
+import ./margins { NearZone }
 import ./parcels {
   Batch, Ingredient, Liters, Parcel, all_lead, comes_from, has_zones, in_order, is_in_liter,
   liters_of, liters_with, may_lead, total,
@@ -11,7 +12,13 @@ import ./parcels {
 pub data Pipe { terminal: Int, liters: Liters, meters: Int, mix_liters: Liters }
   where mix_liters <= liters
 
-pub type Section { pub readonly pipe: Pipe, pub readonly parcels: List<Parcel> }
+// `last_zone` is the last to have left the far end. It's kept whatever the terminal's margin is,
+// since that can be widened later.
+pub type Section {
+  pub readonly pipe: Pipe,
+  pub readonly parcels: List<Parcel>,
+  pub last_zone: NearZone? = none,
+}
   claim @parcels.sum(parcel => parcel.liters) == @pipe.liters
   // allow(slow-guard): a line holds a few hundred parcels at most, and only the server saves one.
   claim every j in 0..@parcels.size {
@@ -66,7 +73,9 @@ pub fn Section.push(edit self, inflow: [Parcel]) -> List<Parcel> {
     enter(edit @parcels, parcel, @pipe.mix_liters)
   }
 
-  take_front(edit @parcels, inflow.sum(parcel => parcel.liters))
+  outflow = take_front(edit @parcels, inflow.sum(parcel => parcel.liters))
+  @last_zone = margins.last_zone(@last_zone, outflow)
+  outflow
 }
 
 // Whether `after` is `before` with that much of the batch added at the back, and nothing else
