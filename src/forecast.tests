@@ -452,7 +452,7 @@ fn expect_as_modeled(all: [Tank], plan: Remaining) {
 }
 
 fn no_tank_for(seen: [Sighting]) -> Warning {
-  Liter { batch, product, contains } = seen[0].liter
+  Liter { batch, product, contains, .. } = seen[0].liter
   products = contains.keys().sorted_by(name => (name != product, name[..]))
   :no_tank(NoTank { batch, products, at: seen[0].from, liters: seen.size })
 }

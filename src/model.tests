@@ -1,7 +1,9 @@
 // A model of a line that moves one liter at a time. It calls none of the code that it checks.
+import ./margins { Margin }
 import ./parcels { Parcel, Portion }
 
-pub data Liter { batch: Int, product: Text, contains: Set<Text> }
+// It has `guards` only while it's margin at a terminal.
+pub data Liter { batch: Int, product: Text, contains: Set<Text>, guards: Set<Text> = Set() }
 
 pub fn Liter.new(batch: Int, product: Text) -> Liter {
   Liter { batch, product, contains: Set.of([copy product]) }
@@ -10,7 +12,7 @@ pub fn Liter.new(batch: Int, product: Text) -> Liter {
 pub fn Liter.is_mixed(self) -> Bool { @contains.size > 1 }
 
 pub fn Liter.portion(self) -> Portion {
-  if @is_mixed() { :mixed } else { :clean }
+  if @is_mixed() { :mixed } else if @guards.size > 0 { :margin } else { :clean }
 }
 
 // The liter that's furthest along is first. `passed` has all that have left.
@@ -34,5 +36,15 @@ pub fn Tube.push(edit self, take liter: Liter) -> Liter {
 pub fn liters_in(parcel: Parcel) -> List<Liter> {
   var liter = Liter(parcel.batch.id, parcel.batch.product)
   liter.contains.extend(parcel.mixed_with)
+  if parcel.guards is some(products) { liter.guards.extend(products) }
   List.filled(parcel.liters, liter)
+}
+
+// Returns the liter as a terminal sees it, given all that pass there before it and after it.
+pub fn Liter.between(self, passed: [Liter], coming: [Liter], margin: Margin) -> Liter {
+  if @is_mixed() { return self }
+  guarded = passed.last_items(margin.after_liters).last_where(each => each.is_mixed())
+    else coming.first_items(margin.before_liters).first_where(each => each.is_mixed())
+    else return self
+  Liter { ..copy self, guards: guarded.contains }
 }

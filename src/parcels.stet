@@ -8,7 +8,15 @@ pub type Liters = Int where it >= 1
 
 // An unbroken stretch of one batch. It's in a mixed zone if `mixed_with` names other products,
 // which are kept sorted. A zone counts as part of the batch behind it.
-pub data Parcel is Json { batch: Batch, mixed_with: List<Text> = [], liters: Liters }
+//
+// A forecast sets `guards` on clean fuel that's margin at the terminal it's passing, to the
+// products of the zone that it guards. Fuel in the line has none.
+pub data Parcel is Json {
+  batch: Batch,
+  mixed_with: List<Text> = [],
+  guards: List<Text>? = none,
+  liters: Liters,
+}
 
 pub fn Parcel.is_mixed(self) -> Bool { not @mixed_with.is_empty() }
 
@@ -17,18 +25,18 @@ pub fn Parcel.is_mixed(self) -> Bool { not @mixed_with.is_empty() }
 pub type Portion = mixed | margin | clean
 
 pub fn Parcel.portion(self) -> Portion {
-  if @is_mixed() { :mixed } else { :clean }
+  if @is_mixed() { :mixed } else if @guards is none { :clean } else { :margin }
 }
 
 pub fn Parcel.products(self) -> List<Text> { [copy @batch.product] + @mixed_with }
 
 // Whether the two differ only in their size.
 pub fn Parcel.is_like(self, other: Parcel) -> Bool {
-  @batch == other.batch and @mixed_with == other.mixed_with
+  @batch == other.batch and @mixed_with == other.mixed_with and @guards == other.guards
 }
 
 pub fn Parcel.sized(self, liters: Liters) -> Parcel {
-  Parcel { batch: @batch, mixed_with: @mixed_with, liters }
+  Parcel { batch: @batch, mixed_with: @mixed_with, guards: @guards, liters }
 }
 
 // What the parcel becomes once it has mixed with the fuel ahead of it.
@@ -41,7 +49,7 @@ pub fn Parcel.blended_with(self, ahead: Parcel) -> Parcel {
   var others = (@mixed_with + ahead.products()).filter(product => product != @batch.product)
   others.sort()
   others.dedup()
-  Parcel { batch: @batch, mixed_with: others, liters: @liters }
+  Parcel { batch: @batch, mixed_with: others, guards: none, liters: @liters }
 }
 
 // ## Terms for claims
