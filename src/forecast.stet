@@ -1,6 +1,7 @@
 // Projects what will pass each terminal, when, and where it will go, if the plan is followed.
 import json { Json }
 import ./linefill { Injection, Linefill }
+import ./margins { Margin }
 import ./parcels { Parcel, all_lead, in_order, total }
 import ./routing { Cut, Route, Routing, sent_through }
 import ./tanks { Draw, Meter, Tank, metered }
@@ -23,8 +24,16 @@ pub data Outlook { terminal: Int, passages: List<Passage>, warnings: List<Warnin
 pub data Remaining { start: Moment, runs: List<Run>, orders: List<Draw> }
 
 // Returns an outlook for each terminal, from the source outward. What one terminal lets by is all
-// that the next section gets, so they can be worked out in turn.
-pub fn project(fill: Linefill, all_tanks: [Tank], plan: Remaining) -> List<Outlook> {
+// that the next section gets, so they can be worked out in turn. `widths` has their margins, in
+// that order.
+pub fn project(
+  fill: Linefill,
+  all_tanks: [Tank],
+  widths: [Margin],
+  plan: Remaining,
+) -> List<Outlook> {
+  require widths.size == fill.sections.size
+
   claim every outlook in result { is_safe(outlook, all_tanks, plan.orders) }
   claim every outlook in result { is_warned(outlook, all_tanks, plan.orders) }
 
@@ -60,14 +69,21 @@ pub fn project(fill: Linefill, all_tanks: [Tank], plan: Remaining) -> List<Outlo
     is_last = at == fill.sections.size - 1
 
     var section = copy before
-    routed = routing.route(section.push(stream), orders, if is_last { own_tanks[..] } else { none })
+    outflow = section.push(stream)
+
+    // What the plan leaves in the section will pass next, and no margin is wider than that.
+    passing = widths[at].mark(before.last_zone, outflow, margins.next_zone(section.parcels, none))
+    routed = routing.route(passing, orders, if is_last { own_tanks[..] } else { none })
     outlook = Outlook(terminal, routed, own_tanks, times, plan.start)
     prove is_safe(outlook, all_tanks, plan.orders)
     prove is_warned(outlook, all_tanks, plan.orders)
     prove outlook.liters() == total(stream)
     outlooks.push(outlook)
 
-    stream = routed.cuts.filter(cut => cut.route is :onward).map(cut => copy cut.parcel)
+    // Margin that goes onward is ordinary clean fuel again.
+    stream = routed.cuts
+      .filter(cut => cut.route is :onward)
+      .map(cut => Parcel { ..copy cut.parcel, guards: none })
     prove total(stream) == outlooks[at].liters_to(:onward)
     times.go_downstream(pauses(routed.cuts))
   }
@@ -176,10 +192,16 @@ fn stranded(passage: Passage) -> Warning? {
   parcel = passage.parcel
   :no_tank(NoTank {
     batch: parcel.batch.id,
-    products: parcel.products(),
+    products: products_to_take(parcel),
     at: passage.from,
     liters: parcel.liters,
   })
+}
+
+// What a tank would have to take, with the batch's own product first.
+fn products_to_take(parcel: Parcel) -> List<Text> {
+  guarded = parcel.guards else return parcel.products()
+  guarded.sorted_by(product => (product != parcel.batch.product, product[..]))
 }
 
 fn unmet(order: Draw) -> Warning {

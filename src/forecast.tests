@@ -18,6 +18,8 @@ fn opened() -> Linefill {
   ])
 }
 
+const no_margins = List.filled(2, Margin { before_liters: 0, after_liters: 0 })
+
 fn tank_at(terminal: Int, id: Int, product: Text?, capacity: Int = 1000) -> Tank {
   mixtures: List<List<Text>> = if product is none { [["diesel", "jet", "regular"]] } else { [] }
   Tank { id, terminal, product, mixtures, capacity, level: 0 }
@@ -35,7 +37,8 @@ fn Outlook.switch_minutes(self) -> List<(Int, Route)> {
 test "valves switch as each batch arrives, later for what's drawn upstream" {
   all = [tank_at(1, 1, "jet"), tank_at(2, 2, "diesel"), tank_at(2, 3, "jet"), tank_at(2, 4, none)]
   orders = [Draw { tank: all[0], batch: 2, portion: :clean, liters: 25 }]
-  outlooks = project(opened(), all, Remaining { start, runs: [run_of(2, "jet", 300)], orders })
+  outlooks =
+    project(opened(), all, no_margins, Remaining { start, runs: [run_of(2, "jet", 300)], orders })
   expect outlooks[0].switch_minutes() == [(0, :onward), (30, :tank(1)), (55, :onward)]
   expect outlooks[1].switch_minutes() == [(0, :tank(2)), (245, :tank(4)), (265, :tank(3))]
   expect outlooks.all(outlook => outlook.warnings.is_empty())
@@ -44,7 +47,8 @@ test "valves switch as each batch arrives, later for what's drawn upstream" {
 test "a terminal is warned of a full tank, a missing tank and a delivery that won't come" {
   all = [tank_at(2, 2, "diesel", capacity: 200), tank_at(2, 3, "jet", capacity: 10)]
   orders = [Draw { tank: all[1], batch: 2, portion: :clean, liters: 25 }]
-  outlooks = project(opened(), all, Remaining { start, runs: [run_of(2, "jet", 250)], orders })
+  outlooks =
+    project(opened(), all, no_margins, Remaining { start, runs: [run_of(2, "jet", 250)], orders })
   expect outlooks[1].warnings == [
     :tank_full(TankFull { tank: 2, at: start + 200m, excess_liters: 20 }),
     :no_tank(NoTank { batch: 2, products: ["jet", "diesel"], at: start + 220m, liters: 20 }),
@@ -60,7 +64,7 @@ test "a terminal is warned of a full tank, a missing tank and a delivery that wo
 
 test "with nothing to pump, only a tank that's overfull already is warned of" {
   all = [Tank { ..tank_at(1, 1, "jet"), level: 1001 }, Tank { ..tank_at(1, 2, "jet"), level: 1000 }]
-  outlooks = project(opened(), all, Remaining { start, runs: [], orders: [] })
+  outlooks = project(opened(), all, no_margins, Remaining { start, runs: [], orders: [] })
   expect outlooks.all(outlook => outlook.passages.is_empty())
   expect outlooks[0].warnings == [:tank_full(TankFull { tank: 1, at: start, excess_liters: 1 })]
 }
@@ -72,6 +76,18 @@ type Few = Int where 1 <= it <= 9
 type Stop = Int where 0 <= it <= 2
 data Wish { stop: Stop, portion: Portion, liters: Few }
 data Lot { fuel: Fuel, liters: Few, is_fast: Bool, waits: Bool, wishes: [Wish?; 2] }
+
+// A margin's widths before and after, in fifths of its section.
+type Fifths = Int where 0 <= it <= 5
+type Setting = (Fifths, Fifths)
+
+fn margins_of(pipes: [Pipe], settings: [Setting?]) -> List<Margin> {
+  List.filled_by(pipes.size, at => {
+    (before, after) = settings[at] else (0, 0)
+    liters = pipes[at].liters
+    Margin { before_liters: liters * before / 5, after_liters: liters * after / 5 }
+  })
+}
 
 fn tank_for(stop: Int, fuel: Fuel?) -> Tank {
   tank_at(
@@ -109,7 +125,7 @@ fn plan_of(lots: [Lot], choose_tank: fn(Lot, Wish) -> Tank) -> Remaining {
 
 // Pumps a liter at a time, and sets the valves as the forecast says for that moment. The readings
 // that result have to be accepted, and give each tank just what was projected.
-test "a line can be run by its forecast" (lots: List<Lot>) {
+test "a line can be run by its forecast" (lots: List<Lot>, settings: [Setting?; 3]) {
   var fill = small_line()
   fuels: List<Fuel?> = [:diesel, :jet, :regular, none]
   all = small_pipes.flat_map(pipe => fuels.map(fuel => tank_for(pipe.terminal, fuel)))
@@ -118,7 +134,7 @@ test "a line can be run by its forecast" (lots: List<Lot>) {
     lots,
     (lot, wish) => tank_for(wish.stop, if wish.portion is :clean { lot.fuel } else { none }),
   )
-  outlooks = project(fill, all, plan)
+  outlooks = project(fill, all, margins_of(small_pipes, settings), plan)
   var now = start, levels = Map<Int, Int>()
   for run in plan.runs {
     if run.not_before is some(earliest) and now < earliest { now = earliest }
@@ -137,7 +153,7 @@ test "a line can be run by its forecast" (lots: List<Lot>) {
 
       (next, receipts) =
         fill.after(Injection { batch: run.batch, product: run.product, liters: 1 }, [draw])
-      expect receipts[0].parcel.is_like(passage.parcel)
+      expect receipts[0].parcel.is_like(Parcel { ..copy passage.parcel, guards: none })
       fill = next
       levels.increment(id)
       now += 1h / run.liters_per_hour
@@ -186,10 +202,12 @@ fn Outlook.shortfalls(self) -> List<Warning> {
   @warnings.filter(warning => warning is :unmet_delivery(_))
 }
 
-// A zone is planned for a tank that takes its own fuel and that terminal's `partners`.
+// A zone is planned for a tank that takes its own fuel and that terminal's `partners`. Margin is
+// planned for one that takes everything, since a reading doesn't say what its margin guarded.
 test "each liter that's recorded as forecast leaves the rest of the forecast as it was" (
   lots: [Lot; 5],
   partners: [Fuel; 3],
+  settings: [Setting?; 3],
 ) {
   var all = Map<Int, Tank>()
   for stop in 0..3 {
@@ -201,13 +219,17 @@ test "each liter that's recorded as forecast leaves the rest of the forecast as 
 
   plan = plan_of(lots, (lot, wish) => {
     if wish.portion is :clean { return tank_of_fuels(wish.stop, [lot.fuel]) }
-    if partners[wish.stop] == lot.fuel { return tank_of_fuels(wish.stop, Fuel.all) }
+    if wish.portion is :margin or partners[wish.stop] == lot.fuel {
+      return tank_of_fuels(wish.stop, Fuel.all)
+    }
+
     tank_of_fuels(wish.stop, [lot.fuel, partners[wish.stop]])
   })
 
   var fill =
     Linefill.opening(tapering_pipes, [Injection { batch: 0, product: "diesel", liters: 12 }])
-  first = project(fill, all.values(), plan)
+  widths = margins_of(tapering_pipes, settings)
+  first = project(fill, all.values(), widths, plan)
   var expected = first.map(outlook => outlook.routed_liters())
   var pumped = Map<Int, Int>(), recorded = List<Received>()
   for run in plan.runs {
@@ -221,7 +243,7 @@ test "each liter that's recorded as forecast leaves the rest of the forecast as 
       pumped.increment(run.batch)
       record(edit recorded, receipts[0])
 
-      outlooks = project(fill, all.values(), Remaining {
+      outlooks = project(fill, all.values(), widths, Remaining {
         start,
         runs: remaining.runs(
           plan.runs,
@@ -290,6 +312,7 @@ data Sighting { liter: Liter, route: Route, from: Moment, until: Moment }
 // the liters that each order still needs, and `unmet` has those that it will never get.
 data Trial {
   tanks: List<Tank>,
+  widths: List<Margin>,
   orders: List<Draw>,
   wanted: List<Int>,
   unmet: List<Int>,
@@ -299,8 +322,11 @@ data Trial {
 
 fn suits(tank: Tank, stop: Int, liter: Liter) -> Bool {
   if tank.terminal != stop { return false }
-  if not liter.is_mixed() { return tank.product == liter.product }
-  tank.mixtures.any(mixture => Set.of(mixture).has_all(liter.contains))
+  match liter.portion() {
+    :clean => tank.product == liter.product
+    :mixed => tank.mixtures.any(mixture => Set.of(mixture).has_all(liter.contains))
+    :margin => tank.mixtures.any(mixture => Set.of(mixture).has_all(liter.guards))
+  }
 }
 
 fn Trial.choose_route(edit self, stop: Int, liter: Liter) -> Route {
@@ -330,13 +356,13 @@ fn Trial.kept_room(self, tank: Int) -> Int {
 }
 
 // What's unmet doesn't depend on where unplanned fuel goes, so a rehearsal finds it.
-fn Trial.of(all: [Tank], plan: Remaining) -> Trial {
+fn Trial.of(all: [Tank], widths: [Margin], plan: Remaining) -> Trial {
   tubes = small_pipes.map(pipe => Tube(pipe.liters, pipe.mix_liters, Liter(0, "diesel")))
   wanted = plan.orders.map(order => Int(order.liters))
-  var rehearsal = Trial { tanks: all, orders: plan.orders, wanted, unmet: wanted }
+  var rehearsal = Trial { tanks: all, widths, orders: plan.orders, wanted, unmet: wanted }
   rehearsal.run(tubes, plan.runs)
 
-  var trial = Trial { tanks: all, orders: plan.orders, wanted, unmet: rehearsal.wanted }
+  var trial = Trial { tanks: all, widths, orders: plan.orders, wanted, unmet: rehearsal.wanted }
   trial.run(tubes, plan.runs)
   expect trial.wanted == trial.unmet
   trial
@@ -352,8 +378,10 @@ fn Trial.run(edit self, take tubes: List<Tube>, runs: [Run]) {
       var liter = Liter(run.batch, run.product)
       for stop in 0..3 {
         liter = tubes[stop].push(liter)
-        route = @choose_route(stop, liter)
-        @seen[stop].push(Sighting { liter, route, from: now, until })
+        Tube { passed, liters: coming, .. } = tubes[stop]
+        seen = liter.between(passed[..passed.size - 1], coming, @widths[stop])
+        route = @choose_route(stop, seen)
+        @seen[stop].push(Sighting { liter: seen, route, from: now, until })
         if route is :tank(id) { @tanks[id].level += 1 }
         if route is not :onward { break }
       }
@@ -401,13 +429,14 @@ fn Trial.warnings(self, stop: Int) -> List<Warning> {
 test "a forecast's routes, times and warnings agree with the model" (
   lots: List<Lot>,
   setups: [TankSetup; 12],
+  settings: [Setting?; 3],
 ) {
   all = List.filled_by(12, id => setups[id].tank(id))
   plan = plan_of(lots, (lot, wish) => {
     all.last_where(tank => tank.terminal == wish.stop and tank.product == lot.fuel.name) else all[0]
   })
 
-  expect_as_modeled(all, plan)
+  expect_as_modeled(all, settings, plan)
 }
 
 // Every tank and delivery is at the end, where there are three tanks for each fuel. A wish's `stop`
@@ -415,18 +444,20 @@ test "a forecast's routes, times and warnings agree with the model" (
 test "a forecast agrees with the model where planned and unplanned fuel compete for room" (
   lots: [Lot; 8],
   setups: [(Mixes, Level); 9],
+  settings: [Setting?; 3],
 ) {
   all = List.filled_by(9, id => {
     (mixes, level) = setups[id]
     TankSetup { stop: 2, fuel: Fuel.all[id % 3], mixes, level }.tank(id)
   })
 
-  expect_as_modeled(all, plan_of(lots, (lot, wish) => all[3 * wish.stop + Int(lot.fuel)]))
+  expect_as_modeled(all, settings, plan_of(lots, (lot, wish) => all[3 * wish.stop + Int(lot.fuel)]))
 }
 
-fn expect_as_modeled(all: [Tank], plan: Remaining) {
-  trial = Trial.of(all, plan)
-  outlooks = project(small_line(), all, plan)
+fn expect_as_modeled(all: [Tank], settings: [Setting?], plan: Remaining) {
+  widths = margins_of(small_pipes, settings)
+  trial = Trial.of(all, widths, plan)
+  outlooks = project(small_line(), all, widths, plan)
   expect outlooks.map(outlook => outlook.terminal) == [0, 1, 2]
   for stop, outlook in outlooks {
     var unmatched = trial.seen[stop][..], no_tanks = List<Warning>()
@@ -452,7 +483,8 @@ fn expect_as_modeled(all: [Tank], plan: Remaining) {
 }
 
 fn no_tank_for(seen: [Sighting]) -> Warning {
-  Liter { batch, product, contains, .. } = seen[0].liter
-  products = contains.keys().sorted_by(name => (name != product, name[..]))
+  Liter { batch, product, contains, guards } = seen[0].liter
+  products = (if guards.size > 0 { guards } else { contains }).keys()
+    .sorted_by(name => (name != product, name[..]))
   :no_tank(NoTank { batch, products, at: seen[0].from, liters: seen.size })
 }

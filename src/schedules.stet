@@ -1,5 +1,5 @@
 // The forecast, as terminal operators and controllers see it. It's worked out on each request, so
-// it always follows the latest reading, plan and tank levels.
+// it always follows the latest reading, plan, margins and tank levels.
 import cores
 import error
 import json { Json }
@@ -10,6 +10,7 @@ import server/verbs { Verbs }
 import ./access { AtTerminal, Controller }
 import ./forecast { Outlook, Passage, Remaining, Warning }
 import ./history { Snapshot }
+import ./margins { Margin }
 import ./plans
 import ./routing { Route }
 import ./tanks { Tank }
@@ -33,29 +34,30 @@ pub fn in_turn<R>(account: Int, answer: fn() -> R fails error.Error) -> R {
 }
 
 // All that a forecast is made from.
-pub data Basis { snapshot: Snapshot, tanks: List<Tank>, plan: Remaining }
+pub data Basis { snapshot: Snapshot, tanks: List<Tank>, margins: List<Margin>, plan: Remaining }
 
 pub fn Basis.load(edit tx: Tx, line: Int) -> Basis {
   snapshot = history.latest(edit tx, line)
   line_tanks = terminals.tanks_on(edit tx, line)
   plan = plans.left_after(edit tx, line, snapshot, line_tanks)
-  Basis { snapshot, tanks: line_tanks.values(), plan }
+  Basis { snapshot, tanks: line_tanks.values(), margins: terminals.margins_on(edit tx, line), plan }
 }
 
 // This may wait for a thread, so call it after the transaction, which can't be idle for long.
 pub fn Basis.outlooks(self) -> List<Outlook> {
-  cores.compute(() => forecast.project(@snapshot.fill, @tanks, @plan))
+  cores.compute(() => forecast.project(@snapshot.fill, @tanks, @margins, @plan))
     else fail error.unavailable(code: "busy")
 }
 
 type Destination = onward | tank | nowhere
 
-data Switch { at: Moment, to: Destination, tank: Int?, batch: Int, mixed: Bool }
+data Switch { at: Moment, to: Destination, tank: Int?, batch: Int, mixed: Bool, margin: Bool }
 
 data Arrival {
   batch: Int,
   product: Text,
   mixed_with: List<Text>,
+  margin: Bool,
   liters: Int,
   from: Moment,
   until: Moment,
@@ -106,6 +108,7 @@ fn switch(passage: Passage) -> Switch {
     tank,
     batch: passage.parcel.batch.id,
     mixed: passage.parcel.is_mixed(),
+    margin: passage.parcel.portion() is :margin,
   }
 }
 
@@ -115,6 +118,7 @@ fn arrival(passage: Passage) -> Arrival {
     batch: passage.parcel.batch.id,
     product: passage.parcel.batch.product,
     mixed_with: passage.parcel.mixed_with,
+    margin: passage.parcel.portion() is :margin,
     liters: passage.parcel.liters,
     from: passage.from,
     until: passage.until,

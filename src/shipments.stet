@@ -24,6 +24,7 @@ data Arrival {
   terminal: Int,
   terminal_name: Text,
   mixed: Bool,
+  margin: Bool,
   liters: Int,
   from: Moment,
   until: Moment,
@@ -97,15 +98,16 @@ fn stretches(spans: [Span], batch: Int) -> List<Stretch> {
   })
 }
 
-// Likewise, an arrival isn't split where the mixture or the tank changes.
+// Likewise, an arrival isn't split where the mixture, the guarded zone or the tank changes.
 fn arrivals(outlook: Outlook, terminal_name: Str, batch: Int) -> List<Arrival> {
   own = outlook.passages.filter(passage => passage.parcel.batch.id == batch)
   own
-    .chunks_by(passage => (passage.parcel.is_mixed(), passage.route is :tank(_)))
+    .chunks_by(passage => (passage.parcel.portion(), passage.route is :tank(_)))
     .map(alike => Arrival {
       terminal: outlook.terminal,
       terminal_name,
       mixed: alike[0].parcel.is_mixed(),
+      margin: alike[0].parcel.portion() is :margin,
       liters: alike.sum(passage => Int(passage.parcel.liters)),
       from: alike[0].from,
       until: alike[alike.size - 1].until,

@@ -3,8 +3,8 @@ import ./parcels {
   Batch, Ingredient, Liters, Parcel, Portion, comes_from, in_order, liters_of, liters_with, total,
 }
 
-// A tank with no `product` takes only mixed zones. Each of `mixtures` lists products that may
-// arrive mixed with each other.
+// A tank with no `product` takes only mixed zones and their margins. Each of `mixtures` lists
+// products that may arrive mixed with each other.
 pub data Tank {
   id: Int,
   terminal: Int,
@@ -16,15 +16,29 @@ pub data Tank {
 
 pub fn Tank.accepts(self, parcel: Parcel) -> Bool {
   // A tank takes all that was listed for it, and nothing else.
-  claim if parcel.mixed_with.is_empty() { result == (@product == parcel.batch.product) }
+  claim if parcel.mixed_with.is_empty() and parcel.guards is none {
+    result == (@product == parcel.batch.product)
+  }
+
   claim if not parcel.mixed_with.is_empty() {
     result == any mixture in @mixtures {
       mixture.has(parcel.batch.product) and every other in parcel.mixed_with { mixture.has(other) }
     }
   }
 
-  if not parcel.is_mixed() { return @product == parcel.batch.product }
-  @accepts_mixture(parcel.batch.product, parcel.mixed_with)
+  // Margin may go just where the mixture that it guards may.
+  claim if parcel.mixed_with.is_empty() and parcel.guards is some(guarded) {
+    result == any mixture in @mixtures {
+      mixture.has(parcel.batch.product) and every product in guarded { mixture.has(product) }
+    }
+  }
+
+  if parcel.is_mixed() {
+    return @accepts_mixture(parcel.batch.product, parcel.mixed_with)
+  }
+
+  if parcel.guards is some(guarded) { return @accepts_mixture(parcel.batch.product, guarded) }
+  @product == parcel.batch.product
 }
 
 pub fn Tank.accepts_mixture(self, product: Text, mixed_with: [Text]) -> Bool {

@@ -78,6 +78,11 @@ pub fn tanks_on(edit tx: Tx, line: Int) -> Map<Int, Tank> {
   )
 }
 
+// Returns the margins of the line's terminals, from the source outward.
+pub fn margins_on(edit tx: Tx, line: Int) -> List<Margin> {
+  tx.all<Margin>("select * from terminal where line_id = {line} order by id")
+}
+
 pub fn unknown_tank(tank: Int) -> error.Error {
   error.bad_request("This line has no tank {tank}.", code: "unknown_tank")
 }
