@@ -3,10 +3,12 @@ import tasks
 import time
 import server/scenarios { TestClient }
 import ./api { Volume }
-import ./forecast { TankFull, UnmetDelivery }
+import ./forecast { NoTank, TankFull, UnmetDelivery }
 import ./plans { Plan, PlannedRun }
 import ./readings { Delivered }
-import ./scenes { Account, Delivery, People, clean, mixed, plan_body, pump, test_keys, with_server }
+import ./scenes {
+  Account, Delivery, People, clean, margin, mixed, plan_body, pump, test_keys, with_server,
+}
 
 with scenarios, Keys, KeyChecks = test_keys()
 
@@ -307,10 +309,12 @@ fn void(reading: Int) {
   expect scenes.admin().delete("/lines/1/readings/{reading}").status() == 204
 }
 
-// The first terminal's switches, each with its tank if it has one.
-fn first_switches() -> List<(Text, Int?)> {
-  schedules_now()[0].switches.map(each => (time_of_day(each.at), each.tank))
+// Its switches, each with its tank if it has one.
+fn Schedule.valves(self) -> List<(Text, Int?)> {
+  @switches.map(each => (time_of_day(each.at), each.tank))
 }
+
+fn first_switches() -> List<(Text, Int?)> { schedules_now()[0].valves() }
 
 // This is README.md's example. Tank 1 is J1, at Midway, and batch 2 is the jet fuel.
 fn open_coast() -> Account {
@@ -584,5 +588,239 @@ test "a tank keeps no room for liters that are already recorded" {
     expect reply.status() == 201
     expect first_arrivals() == [(100_000, 1, 1), (400_000, 1, 1), (1_000_000, 2, 2)]
     expect schedules_now()[0].warnings.is_empty()
+  })
+}
+
+// ## Margins
+
+fn set_margin(terminal: Int, before: Int, after: Int) {
+  expect scenes.put_margin(scenes.admin(), terminal, before, after).status() == 204
+}
+
+// README.md's plan, with these further deliveries.
+fn plan_coast(more: List<Delivered>, liters: Volume = 4_000_000) {
+  put_plan(Plan {
+    starts_at: moment("06:00"),
+    runs: [run_of(2, liters)],
+    deliveries: [jet_to_j1] + more,
+  })
+}
+
+// This goes as far as README.md's margin. Harbor's tanks are D1 (2), J2 (3) and Slop (4).
+fn coast_with_margin() -> Account {
+  acme = open_coast()
+  plan_coast([])
+  pump_until_seven(2)
+  set_margin(2, 5000, 10_000)
+  acme
+}
+
+table portion_name(is_mixed: Bool, is_margin: Bool) -> Str {
+  false | false => "clean"
+  false | true  => "margin"
+  true  | false => "mixed"
+  true  | true  => "both"
+}
+
+fn Schedule.sketch(self) -> List<Text> {
+  @arrivals.map(each => {
+    portion = portion_name(not each.mixed_with.is_empty(), each.margin)
+    to = if each.tank is some(id) { "to {id}" } else { Text(each.to.name) }
+    "{each.liters} {portion} of {each.batch} {to}"
+  })
+}
+
+data Shown is Json { terminal: Int, mixed: Bool, margin: Bool, liters: Int }
+
+// What a shipper sees of batch 2 at the terminal, in `arrivals` or `delivered`.
+fn shown_to(shipper: Account, field: Str, terminal: Int) -> List<Text> {
+  json.decode<List<Shown>>(shipper.client.get("/batches/2").json_at(field))
+    .filter(each => each.terminal == terminal)
+    .map(each => "{each.liters} {portion_name(each.mixed, each.margin)}")
+}
+
+const wide_cut: List<(Text, Int?)> = [("07:00:00", 2), ("12:59:24", 4), ("13:03:36", 3)]
+
+const wide_arrivals: List<Text> = [
+  "2495000 clean of 1 to 2",
+  "5000 margin of 1 to 4",
+  "20000 mixed of 2 to 4",
+  "10000 margin of 2 to 4",
+  "470000 clean of 2 to 3",
+]
+
+test "a terminal with a margin switches early, and switches back late" {
+  with_server(() => {
+    _ = coast_with_margin()
+    wide = schedules_now()
+    expect wide[1].valves() == wide_cut and wide[1].warnings.is_empty()
+    expect wide[1].sketch() == wide_arrivals
+    expect wide[1].switches.map(each => portion_name(each.mixed, each.margin))
+      == ["clean", "margin", "clean"]
+
+    set_margin(2, 0, 0)
+    expect schedules_now()[0] == wide[0]
+    expect schedules_now()[1].valves() == [("07:00:00", 2), ("13:00:00", 4), ("13:02:24", 3)]
+  })
+}
+
+test "unplanned margin at a terminal on the way goes onward, as ordinary clean fuel" {
+  with_server(() => {
+    _ = coast_with_margin()
+    set_margin(1, 5000, 10_000)
+    both = schedules_now()
+    expect both[0].valves() == [("07:00:00", none), ("08:02:24", 1), ("09:02:24", none)]
+    expect both[0].sketch()[1] == "5000 margin of 1 onward"
+    expect both[0].warnings
+      == [:tank_full(TankFull { tank: 1, at: moment("08:50") + 24s, excess_liters: 100_000 })]
+    expect both[1].valves() == wide_cut and both[1].sketch() == wide_arrivals
+
+    set_margin(2, 0, 0)
+    expect schedules_now()[1].sketch()
+      == ["2500000 clean of 1 to 2", "20000 mixed of 2 to 4", "480000 clean of 2 to 3"]
+  })
+}
+
+test "planned margin takes only its batch's margin" {
+  with_server(() => {
+    _ = coast_with_margin()
+    set_margin(1, 5000, 10_000)
+    create(
+      "/terminals/1/tanks",
+      `{"name": "S1", "mixtures": [["diesel", "jet"]], "capacity": 20000}`,
+    )
+    plan_coast([
+      Delivered { tank: 5, batch: 1, margin: true, liters: 5000 },
+      Delivered { tank: 5, batch: 2, mixed: true, liters: 10_000 },
+      Delivered { tank: 5, batch: 2, margin: true, liters: 12_000 },
+    ])
+    expect first_switches()
+      == [("07:00:00", none), ("07:59:24", 5), ("08:02:24", 1), ("09:02:24", none)]
+    expect schedules_now()[0].warnings == [
+      :tank_full(TankFull { tank: 1, at: moment("08:50") + 24s, excess_liters: 100_000 }),
+      :tank_full(TankFull { tank: 5, at: moment("08:01") + 48s, excess_liters: 5000 }),
+      :unmet_delivery(UnmetDelivery {
+        tank: 5,
+        batch: 2,
+        mixed: false,
+        margin: true,
+        short_liters: 2000,
+      }),
+    ]
+  })
+}
+
+test "a planned delivery of clean fuel takes no margin" {
+  with_server(() => {
+    _ = coast_with_margin()
+    plan_coast([Delivered { tank: 3, batch: 2, liters: 480_000 }])
+    harbor = schedules_now()[1]
+    expect harbor.valves() == wide_cut
+    expect harbor.warnings == [
+      :unmet_delivery(UnmetDelivery {
+        tank: 3,
+        batch: 2,
+        mixed: false,
+        margin: false,
+        short_liters: 10_000,
+      }),
+    ]
+  })
+}
+
+test "margin goes on after a zone that a reading took past, whenever it was set" {
+  is_set_afterward = each(false, true)
+  with_server(() => {
+    acme = coast_with_margin()
+    if is_set_afterward { set_margin(2, 0, 0) }
+    drawn = [
+      clean(1, 2, 500_000),
+      clean(2, 1, 2_495_000),
+      margin(4, 1, 5000),
+      mixed(4, 2, 20_000),
+      margin(4, 2, 5000),
+    ]
+    reading = scenes.pump_at(scenes.admin(), moment("13:03"), 2, 3_025_000, drawn).int_at("id")
+    if is_set_afterward { set_margin(2, 5000, 10_000) }
+    expect scenes.levels()[3] == 30_000
+    expect shown_to(acme, "delivered", 2) == ["20000 mixed", "5000 margin"]
+    expect schedules_now()[1].valves() == [("13:03:00", 4), ("13:03:36", 3)]
+
+    scenarios.kill()
+    scenarios.start([])
+    expect schedules_now()[1].valves() == [("13:03:00", 4), ("13:03:36", 3)]
+
+    void(reading)
+    expect scenes.levels()[3] == 0 and schedules_now()[1].valves() == wide_cut
+  })
+}
+
+fn pump_until_noon(last: Delivery) -> scenarios.Reply {
+  scenes.pump_at(scenes.admin(), moment("12:00"), 2, 2_500_000, [clean(2, 1, 2_492_000), last])
+}
+
+test "a reading's margin may be wider than the setting" {
+  with_server(() => {
+    _ = coast_with_margin()
+    expect pump_until_noon(clean(4, 1, 8000)).text_at("code") == "not_allowed"
+    expect pump_until_noon(margin(2, 1, 8000)).text_at("code") == "not_allowed"
+    expect pump_until_noon(margin(4, 2, 8000)).text_at("code") == "not_passing"
+    expect pump_until_noon(Delivery { ..margin(4, 1, 8000), mixed: true }).status() == 400
+    expect pump_until_noon(margin(4, 1, 8000)).status() == 201
+  })
+}
+
+test "a zone that the plan stops short of has margin, which only a tank for its mixture takes" {
+  with_server(() => {
+    _ = coast_with_margin()
+    plan_coast([], 3_498_000)
+    expect schedules_now()[1].valves() == wide_cut[..2]
+    expect schedules_now()[1].sketch() == ["2495000 clean of 1 to 2", "3000 margin of 1 to 4"]
+
+    _ = scenes.add_product("regular")
+    slop = `{"name": "Slop", "mixtures": [["diesel", "regular"]], "capacity": 90000}`
+    expect scenes.admin().put("/terminals/2/tanks/4", slop).status() == 204
+    harbor = schedules_now()[1]
+    expect harbor.sketch() == ["2495000 clean of 1 to 2", "3000 margin of 1 nowhere"]
+    expect harbor.warnings == [
+      :no_tank(NoTank {
+        batch: 1,
+        products: ["diesel", "jet"],
+        at: moment("12:59") + 24s,
+        liters: 3000,
+      }),
+    ]
+  })
+}
+
+test "a short batch is all margin, which guards two mixtures but is one arrival for its shipper" {
+  with_server(() => {
+    for name in ["diesel", "jet", "regular"] { _ = scenes.add_product(name) }
+    acme = scenes.add_account("acme", "shipper")
+    line = `
+      {"name": "Spur", "at": "2027-01-04T06:00:00Z",
+       "terminals": [{"name": "Depot", "liters": 1000000, "meters": 20000, "mix_liters": 10000}],
+       "batches": [{"shipper": 2, "product": "diesel", "liters": 500000},
+                   {"shipper": 2, "product": "jet", "liters": 25000},
+                   {"shipper": 2, "product": "regular", "liters": 475000}]}
+      `
+    create("/lines", line)
+    for takes in [
+      `"name": "D", "product": "diesel"`,
+      `"name": "J", "product": "jet"`,
+      `"name": "R", "product": "regular"`,
+      `"name": "JR", "mixtures": [["jet", "regular"]]`,
+      `"name": "DJ", "mixtures": [["diesel", "jet"]]`,
+    ] {
+      create("/terminals/1/tanks", `{"capacity": 1000000, ` + takes + "}")
+    }
+
+    set_margin(1, 10_000, 10_000)
+    put_plan(Plan { starts_at: moment("06:00"), runs: [run_of(3, 1_475_000)] })
+    depot = schedules_now()[0]
+    expect depot.valves() == [("06:00:00", 1), ("06:58:48", 5), ("07:02:24", 4), ("07:05:24", 3)]
+    expect depot.sketch().filter(each => each.contains("of 2"))
+      == ["10000 mixed of 2 to 5", "10000 margin of 2 to 5", "5000 margin of 2 to 4"]
+    expect shown_to(acme, "arrivals", 1) == ["10000 mixed", "15000 margin"]
   })
 }
