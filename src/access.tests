@@ -4,7 +4,9 @@ import json
 import keys { KeyChecks }
 import server/scenarios { Reply }
 import server/two_worlds
-import ./scenes { Account, People, admin, clean, mixed, plan_body, pump, test_keys, with_server }
+import ./scenes {
+  Account, People, admin, clean, margin, mixed, plan_body, pump, test_keys, with_server,
+}
 
 with scenarios, Keys, KeyChecks = test_keys()
 
@@ -109,5 +111,47 @@ test "a shipper can't tell another batch's product, or what their zone is mixed 
       },
     )
     worlds.also_get(["/batches/1", "/batches/3"])
+  })
+}
+
+// All of Bo's clean jet fuel will be margin, and its tail guards a zone with Ann's batch 3. If
+// that's regular, the tail needs a tank of its own.
+fn open_ahead_of(product: Str, ann: Account, bo: Account, is_delivered: Bool) -> Reply {
+  body = `
+    {"name": "Spur", "at": "2027-03-01T08:00:00Z",
+     "terminals": [{"name": "Depot", "liters": 100, "meters": 1000, "mix_liters": 10}],
+     "batches": [{"shipper": ANN, "product": "diesel", "liters": 10},
+                 {"shipper": BO, "product": "jet", "liters": 25},
+                 {"shipper": ANN, "product": "SECRET", "liters": 65}]}
+    `
+  line = body.replace("ANN", "{ann.id}").replace("BO", "{bo.id}").replace("SECRET", product)
+  expect admin().post("/lines", line).status() == 201
+
+  scenes.add_tank(1, `"mixtures": [["diesel", "jet"]]`)
+  scenes.add_tank(1, `"mixtures": [["jet", "regular"]]`)
+  expect scenes.put_margin(admin(), 1, 10, 10).status() == 204
+  expect admin().put("/lines/1/plan", plan_body("08:00", [(3, 500)])).status() == 204
+  if is_delivered {
+    tail = margin(if product == "regular" { 2 } else { 1 }, 2, 5)
+    drawn = [margin(1, 1, 10), mixed(1, 2, 10), margin(1, 2, 10), tail]
+    expect pump(admin(), "08:35", 3, 35, drawn).status() == 201
+  }
+
+  admin().get("/lines/1/fill")
+}
+
+test "a shipper can't tell what their margin guards" {
+  set_time_limit(5m)
+  is_delivered = each(false, true)
+  two_worlds.run(with_server, worlds => {
+    for name in ["diesel", "jet", "regular"] { _ = scenes.add_product(name) }
+    (ann, bo) = (scenes.add_account("ann", "shipper"), scenes.add_account("bo", "shipper"))
+    _ = worlds.secretly_either(
+      owner: ann.client,
+      outsiders: [bo.client],
+      () => open_ahead_of("diesel", ann, bo, is_delivered),
+      () => open_ahead_of("regular", ann, bo, is_delivered),
+    )
+    worlds.also_get(["/batches/2", "/batches/3"])
   })
 }

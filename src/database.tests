@@ -63,6 +63,35 @@ test "the rules can be added to a database that has a voided reading" {
   })
 }
 
+test "a line, a plan and a reading from before there were margins have none" {
+  older: Sql = """
+    insert into product values ('jet');
+    insert into line values (1, 'Coast');
+    insert into terminal values (1, 1, 'Harbor', 100, 1, 1);
+    insert into batch values (1, 1, 1, 'jet', 100);
+    insert into snapshot values (1, now(), '\{"sections": [\{
+      "pipe": \{"terminal": 1, "liters": 100, "meters": 1, "mix_liters": 1},
+      "parcels": [\{"batch": \{"id": 1, "turn": 1, "product": "jet"}, "liters": 100}]}]}');
+    insert into tank values (1, 1, 'J1', 'jet', '[]', 500, 7);
+    with added as (insert into reading values (1, 1, now(), 1, 7, 1) returning *)
+    insert into delivery select id, id, 1, 1, '\{}', liters from added;
+    insert into plan values (1, '\{"starts_at": "2027-03-01T08:00:00Z",
+      "runs": [\{"batch": 1, "liters": 150, "liters_per_hour": 60}],
+      "deliveries": [\{"tank": 1, "batch": 1, "mixed": false, "liters": 20}]}')
+    """
+  test_db.run(main.main, Migrations.steps[..10], inserts: [older], () => {
+    admin = scenes.admin()
+    expect admin.get("/terminals/1/margin").body == `{"before_liters":0,"after_liters":0}`
+    expect admin.get("/lines/1/plan").json_at("deliveries.0.margin") == "false"
+    expect admin.get("/lines/1/readings").json_at("items.0.deliveries.0.margin") == "false"
+
+    expect scenes.put_margin(admin, 1, 100, 100).status() == 204
+    schedule = admin.get("/terminals/1/schedule")
+    expect schedule.int_at("arrivals.0.liters") == 13
+    expect schedule.json_at("arrivals.0.margin") == "false"
+  })
+}
+
 test "a reading that an older build saved can still be voided" {
   with_server(() => {
     controller = scenes.open_line_with_tanks().controller

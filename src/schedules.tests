@@ -190,7 +190,14 @@ type Fuel = diesel | jet
 type Amount = Int where 1 <= it <= 120
 
 // A batch that's pumped over two readings, and what's planned of it for Midway and for Harbor.
-data Lot { fuel: Fuel, readings: [Amount; 2], midway: Amount?, harbor: Amount?, zone: Amount? }
+data Lot {
+  fuel: Fuel,
+  readings: [Amount; 2],
+  midway: Amount?,
+  harbor: Amount?,
+  zone: Amount?,
+  margin: Amount?,
+}
 
 fn Lot.deliveries(self, batch: Int) -> List<Delivery> {
   var planned = List<Delivery>()
@@ -200,6 +207,7 @@ fn Lot.deliveries(self, batch: Int) -> List<Delivery> {
   }
 
   if @zone is some(liters) { planned.push(mixed(4, batch, liters)) }
+  if @margin is some(liters) { planned.push(margin(4, batch, liters)) }
   planned
 }
 
@@ -216,6 +224,7 @@ fn Schedule.pass_liter(edit self) -> Delivery? {
     tank: try next.tank,
     batch: next.batch,
     mixed: not next.mixed_with.is_empty(),
+    margin: next.margin,
     liters: 1,
   }
 }
@@ -234,13 +243,22 @@ fn bring_up_to(edit both: List<Schedule>, now: Moment) {
   }
 }
 
-test "readings that keep to the forecast leave the rest of it as it was" (lots: [Lot; 4]) {
+type Width = Int where 0 <= it <= 100
+
+test "readings that keep to the forecast leave the rest of it as it was" (
+  lots: [Lot; 4],
+  widths: [(Width, Width)?; 2],
+) {
   set_time_limit(5m)
   with_server(() => {
     People { controller, ann, .. } = scenes.open_line_with_tanks()
     scenarios.move_clock(24h)
     for path in ["/terminals/1/tanks/1", "/terminals/2/tanks/2"] {
       _ = controller.post("{path}/adjustments", `{"liters": 450}`)
+    }
+
+    for stop, setting in widths {
+      if setting is some((before, after)) { set_margin(stop + 1, before, after) }
     }
 
     var runs = List<(Int, Int)>(), planned = List<Delivery>()

@@ -109,3 +109,15 @@ test "a margin needs both widths, each from 0 to the liters of the terminal's se
     expect put_margin(controller, 2, 200, 200).status() == 204
   })
 }
+
+test "of margins that are set at once, one is kept whole" {
+  with_server(() => {
+    controller = scenes.open_line().controller
+    expect tasks.map_index(3, at => put_margin(controller, 1, at + 1, at + 11).status())
+      == [204, 204, 204]
+    kept = controller.get("/terminals/1/margin")
+    expect (kept.int_at("before_liters"), kept.int_at("after_liters")) is (1, 11)
+      | (2, 12)
+      | (3, 13)
+  })
+}
