@@ -110,6 +110,26 @@ def run_line(name, shipper, mix_liters):
     assert call("GET", f"{path}/fill")["spans"] == spans
     assert call("GET", f"/terminals/{terminals[-1]}/schedule")["switches"][0]["at"] == "2020-02-01T00:00:00.000Z"
 
+    # Narrow margins cut each batch's clean fuel in three, and the widest take all of it.
+    call("PUT", f"{path}/plan", {
+        "starts_at": "2020-01-01T00:00:00Z",
+        "runs": [{"batch": batch, "liters": BATCH * 3, "liters_per_hour": 20_000} for batch in queued],
+        "deliveries": [
+            {"tank": tanks[n % TERMINALS][1], "batch": queued[n % BATCHES], "margin": True, "liters": 1000}
+            for n in range(1000)
+        ],
+    })
+    for width in [BATCH // 10, SECTION]:
+        for terminal in terminals:
+            call("PUT", f"/terminals/{terminal}/margin", {"before_liters": width, "after_liters": width}, quiet=True)
+        assert all(any(each["margin"] for each in one["arrivals"]) for one in call("GET", f"{path}/schedules"))
+        assert any(each["margin"] for each in call("GET", f"/batches/{queued[0]}")["arrivals"])
+
+    # The largest reading again, with all its clean fuel as margin.
+    reading["deliveries"] = [each if each["mixed"] else {**each, "tank": slop, "margin": True} for each in deliveries]
+    call("POST", f"{path}/readings", reading)
+    assert any(each["margin"] for each in call("GET", f"{path}/readings")["items"][0]["deliveries"])
+
 
 with serving() as shipper:
     run_line("Short zones", shipper, BATCH // 10)
