@@ -2,7 +2,7 @@
 // cuts with a zone is its margin.
 import json { Json }
 import sql { Row }
-import ./parcels { Parcel }
+import ./parcels { Parcel, comes_from, in_order, total }
 
 // How many liters a terminal cuts on each side of a zone.
 pub data Margin is Json, Row { before_liters: Size, after_liters: Size }
@@ -37,8 +37,14 @@ pub fn next_zone(coming: [Parcel], later: NearZone?) -> NearZone? {
 // Returns the same fuel, with its margin in parcels that say what they guard. `earlier` is the last
 // zone before this fuel, and `later` is the first after it.
 pub fn Margin.mark(self, earlier: NearZone?, passing: [Parcel], later: NearZone?) -> List<Parcel> {
+  claim total(result) == total(passing) and comes_from(result, passing)
+  claim if in_order(passing) { in_order(result) }
+
   var marked = List<Parcel>()
   for at, parcel in passing {
+    invariant total(marked) == total(passing[..at]) and comes_from(marked, passing[..at])
+    invariant if in_order(passing) { in_order(marked) }
+
     if parcel.is_mixed() {
       marked.push(parcel)
     } else {
@@ -52,6 +58,8 @@ pub fn Margin.mark(self, earlier: NearZone?, passing: [Parcel], later: NearZone?
 
 // A clean parcel's head may guard the last zone, and the tail of what's left may guard the next.
 fn Margin.split(self, last: NearZone?, clean: Parcel, next: NearZone?) -> List<Parcel> {
+  claim total(result) == clean.liters and every part in result { part.batch == clean.batch }
+
   head = min(reach(last, @after_liters), clean.liters)
   tail = min(reach(next, @before_liters), clean.liters - head)
   part_of(clean, head, last)

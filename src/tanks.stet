@@ -193,8 +193,9 @@ spec fn asked_for(draws: [Draw], terminal: Int, like: Draw) -> Int {
   })
 }
 
+// Margin shares a batch's clean liters with its ordinary draws.
 spec fn Draw.has_fuel_of(self, other: Draw) -> Bool {
-  @batch == other.batch and @portion == other.portion
+  @batch == other.batch and (@portion is :mixed) == (other.portion is :mixed)
 }
 
 pub spec fn is_among(part: Parcel, parcels: [Parcel]) -> Bool {
