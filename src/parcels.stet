@@ -122,3 +122,22 @@ pub proof fn liters_of_joined(ahead: [Parcel], behind: [Parcel], product: Text, 
   claim is_in_liter(product, ahead + behind, liter)
     == (is_in_liter(product, ahead, liter) or is_in_liter(product, behind, liter - total(ahead)))
 }
+
+// What that liter guards, counting from 0.
+pub spec fn guards_at(parcels: [Parcel], liter: Int) -> List<Text>? {
+  last = try parcels.last()
+  ahead = parcels[..parcels.size - 1]
+  if liter < total(ahead) { return guards_at(ahead, liter) }
+  if liter < total(parcels) { last.guards } else { none }
+}
+
+pub proof fn guards_of_joined(ahead: [Parcel], behind: [Parcel]) {
+  claim every liter: Int {
+    guards_at(ahead + behind, liter)
+      == if liter < total(ahead) {
+        guards_at(ahead, liter)
+      } else {
+        guards_at(behind, liter - total(ahead))
+      }
+  }
+}

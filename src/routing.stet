@@ -1,5 +1,5 @@
 // Where a terminal will send each stretch of the fuel that's going to pass it.
-import ./parcels { Ingredient, Liters, Parcel, in_order, liters_with, total }
+import ./parcels { Ingredient, Liters, Parcel, guards_at, in_order, liters_with, total }
 import ./tanks { Draw, Meter, Tank, is_among, metered }
 import ./unplanned
 
@@ -24,6 +24,9 @@ pub fn route(passing: [Parcel], orders: [Draw], end_tanks: [Tank]?) -> Routing {
   claim every part: Ingredient {
     result.cuts.sum(cut => cut.parcel.liters_with(part)) == liters_with(passing, part)
   }
+
+  // No liter of margin is routed as if it were ordinary fuel, or guarded another zone.
+  claim has_guards_of(result.cuts, passing)
 
   // What's ordered is either sent or left unmet.
   claim every meter: Meter {
@@ -76,6 +79,7 @@ fn fill_orders(passing: [Parcel], orders: [Draw]) -> Routing {
     result.cuts.sum(cut => cut.parcel.liters_with(part)) == liters_with(passing, part)
   }
 
+  claim has_guards_of(result.cuts, passing)
   claim every meter: Meter {
     metered(orders, meter) <= planned_through(result.cuts, meter) + metered(result.unmet, meter)
   }
@@ -95,6 +99,8 @@ fn fill_orders(passing: [Parcel], orders: [Draw]) -> Routing {
       cuts.sum(cut => cut.parcel.liters_with(part)) == liters_with(passing[..at], part)
     }
 
+    invariant has_guards_of(cuts, passing)
+
     var left: Int = parcel.liters
     while left > 0 {
       invariant left >= 0 and cuts.sum(cut => cut.parcel.liters) + left == total(passing[..=at])
@@ -106,6 +112,7 @@ fn fill_orders(passing: [Parcel], orders: [Draw]) -> Routing {
       }
 
       invariant every cut in cuts { cut.is_planned == (cut.route is :tank(_)) }
+      invariant has_guards_of(cuts, passing)
       invariant is_accounted_for(orders, wanted, cuts) and wanted.all(liters => liters >= 0)
       invariant every id: Int {
         planned_for(cuts, id) + wanted_for(orders, wanted, id) == ordered_for(orders, id)
@@ -113,6 +120,7 @@ fn fill_orders(passing: [Parcel], orders: [Draw]) -> Routing {
 
       rest = parcel.sized(left)
       cut = planned_cut(rest, orders, edit wanted) else Cut { parcel: rest, route: :onward }
+      proof guards_go_on(cuts, cut, passing, at)
       left -= cut.parcel.liters
       cuts.push(cut)
     }
@@ -184,6 +192,13 @@ pub spec fn planned_through(cuts: [Cut], meter: Meter) -> Int {
 
 pub spec fn Cut.is_from(self, parcel: Parcel) -> Bool {
   parcel.is_like(@parcel) and @parcel.liters <= parcel.liters
+}
+
+// Each liter that has been cut guards what it did in `passing`.
+pub spec fn has_guards_of(cuts: [Cut], passing: [Parcel]) -> Bool {
+  every liter in 0..cuts.sum(cut => cut.parcel.liters) {
+    guards_at(cuts.map(cut => cut.parcel), liter) == guards_at(passing, liter)
+  }
 }
 
 pub spec fn is_allowed(cut: Cut, orders: [Draw], end_tanks: [Tank]?) -> Bool {
@@ -295,4 +310,19 @@ proof fn no_needless_overflow(cuts: [Cut], all: [Cut], end_tanks: [Tank]) {
   }
 
   if cuts.size > 0 { no_needless_overflow(cuts[..cuts.size - 1], all, end_tanks) }
+}
+
+// The next cut lies within `passing[at]`, and guards the same.
+pub proof fn guards_go_on(cuts: [Cut], next: Cut, passing: [Parcel], at: Int) {
+  require has_guards_of(cuts, passing) and 0 <= at < passing.size
+  require next.parcel.guards == passing[at].guards
+  require total(passing[..at])
+    <= cuts.sum(cut => cut.parcel.liters)
+    <= total(passing[..=at]) - next.parcel.liters
+
+  claim has_guards_of(cuts + [next], passing)
+
+  prove passing == passing[..=at] + passing[at + 1..]
+
+  parcels.guards_of_joined(passing[..=at], passing[at + 1..])
 }

@@ -1,6 +1,8 @@
 // Which tanks get the fuel that reaches the end of the line with no delivery planned for it.
 import ./parcels { Ingredient, Liters, Parcel, in_order }
-import ./routing { Cut, is_allowed, leaves_kept_room, planned_for, planned_through, sent_to }
+import ./routing {
+  Cut, has_guards_of, is_allowed, leaves_kept_room, planned_for, planned_through, sent_to,
+}
 import ./tanks { Meter, Tank }
 
 // By tank, the liters that have been `sent` so far, and the room that's `kept` for planned cuts
@@ -16,6 +18,7 @@ pub fn place(cuts: [Cut], end_tanks: [Tank]) -> List<Cut> {
   claim every piece in result { is_placed(piece, cuts, end_tanks) }
   claim has_same_fuel(result, cuts)
   claim if in_order(cuts.map(cut => cut.parcel)) { in_order(result.map(cut => cut.parcel)) }
+  claim has_guards_of(result, cuts.map(cut => cut.parcel))
   claim has_same_deliveries(result, cuts)
   claim leaves_kept_room(result, cuts, end_tanks)
 
@@ -36,6 +39,7 @@ pub fn place(cuts: [Cut], end_tanks: [Tank]) -> List<Cut> {
       in_order(placed.map(each => each.parcel))
     }
 
+    invariant has_guards_of(placed, cuts.map(each => each.parcel))
     invariant has_same_deliveries(placed, cuts[..at])
     invariant intake.is_after(placed, cuts)
     invariant leaves_kept_room(placed, cuts, end_tanks)
@@ -43,6 +47,7 @@ pub fn place(cuts: [Cut], end_tanks: [Tank]) -> List<Cut> {
     if cut.is_planned and cut.route is :tank(id) {
       intake.kept.get_or_insert(id, 0) -= cut.parcel.liters
       intake.sent.get_or_insert(id, 0) += cut.parcel.liters
+      proof routing.guards_go_on(placed, cut, cuts.map(each => each.parcel), at)
       placed.push(cut)
       continue
     }
@@ -63,6 +68,7 @@ pub fn place(cuts: [Cut], end_tanks: [Tank]) -> List<Cut> {
         in_order(placed.map(each => each.parcel))
       }
 
+      invariant has_guards_of(placed, cuts.map(each => each.parcel))
       invariant has_same_deliveries(placed, cuts[..=at])
       invariant intake.is_after(placed, cuts)
       invariant leaves_kept_room(placed, cuts, end_tanks)
@@ -71,6 +77,7 @@ pub fn place(cuts: [Cut], end_tanks: [Tank]) -> List<Cut> {
       prove is_placed(piece, cuts[..=at], end_tanks)
       if piece.route is :tank(id) { intake.sent.get_or_insert(id, 0) += piece.parcel.liters }
       left -= piece.parcel.liters
+      proof routing.guards_go_on(placed, piece, cuts.map(each => each.parcel), at)
       placed.push(piece)
     }
   }
