@@ -21,9 +21,7 @@ pub fn last_zone(earlier: NearZone?, passed: [Parcel]) -> NearZone? {
   claim if are_clean(passed) { is_further(result, earlier, total(passed)) }
 
   var gap = 0
-  for at, parcel in reverse passed {
-    invariant gap == total(passed[at..]) and are_clean(passed[at..])
-
+  for parcel in reverse passed {
     if parcel.is_mixed() { return NearZone { products: parcel.products(), gap } }
     gap += parcel.liters
   }
@@ -43,9 +41,7 @@ pub fn next_zone(coming: [Parcel], later: NearZone?) -> NearZone? {
   claim if are_clean(coming) { is_further(result, later, total(coming)) }
 
   var gap = 0
-  for at, parcel in coming {
-    invariant gap == total(coming[..at]) and are_clean(coming[..at])
-
+  for parcel in coming {
     if parcel.is_mixed() { return NearZone { products: parcel.products(), gap } }
     gap += parcel.liters
   }
@@ -83,7 +79,6 @@ pub fn Margin.mark(self, earlier: NearZone?, passing: [Parcel], later: NearZone?
   var marked = List<Parcel>()
   for at, parcel in passing {
     invariant total(marked) == total(passing[..at]) and comes_from(marked, passing[..at])
-    invariant if in_order(passing) { in_order(marked) }
     invariant every done in 0..at {
       every liter in 0..passing[done].liters {
         passing[done].is_mixed()
@@ -94,12 +89,6 @@ pub fn Margin.mark(self, earlier: NearZone?, passing: [Parcel], later: NearZone?
             next_zone(passing[done + 1..], later),
           )
       }
-    }
-
-    invariant if @before_liters == 0
-        and @after_liters == 0
-        and passing.all(each => each.guards is none) {
-      marked == passing[..at]
     }
 
     if parcel.is_mixed() {

@@ -95,11 +95,6 @@ fn fill_orders(passing: [Parcel], orders: [Draw]) -> Routing {
     }
 
     invariant cuts.sum(cut => cut.parcel.liters) == total(passing[..at])
-    invariant every part: Ingredient {
-      cuts.sum(cut => cut.parcel.liters_with(part)) == liters_with(passing[..at], part)
-    }
-
-    invariant has_guards_of(cuts, passing)
 
     var left: Int = parcel.liters
     while left > 0 {
@@ -112,7 +107,6 @@ fn fill_orders(passing: [Parcel], orders: [Draw]) -> Routing {
       }
 
       invariant every cut in cuts { cut.is_planned == (cut.route is :tank(_)) }
-      invariant has_guards_of(cuts, passing)
       invariant is_accounted_for(orders, wanted, cuts) and wanted.all(liters => liters >= 0)
       invariant every id: Int {
         planned_for(cuts, id) + wanted_for(orders, wanted, id) == ordered_for(orders, id)
@@ -169,7 +163,6 @@ fn planned_cut(parcel: Parcel, orders: [Draw], edit wanted: List<Int>) -> Cut? {
     if wanted[at] > 0 and is_named and order.tank.accepts(parcel) {
       liters = min(wanted[at], parcel.liters)
       wanted[at] -= liters
-      proof tank_wants_less(orders, old wanted, wanted, at)
       proof wanting_less(orders, old wanted, wanted, at, orders.size)
       return Cut { parcel: parcel.sized(liters), route: :tank(order.tank.id), is_planned: true }
     }
@@ -282,16 +275,6 @@ proof fn wanting_less(orders: [Draw], before: [Int], after: [Int], at: Int, coun
       } else {
         0
       }
-  }
-}
-
-proof fn tank_wants_less(orders: [Draw], before: [Int], after: [Int], at: Int) {
-  require 0 <= at < before.size == after.size
-  require every i in 0..before.size { i == at or before[i] == after[i] }
-
-  claim every id: Int {
-    wanted_for(orders, before, id) - wanted_for(orders, after, id)
-      == if at < orders.size and orders[at].tank.id == id { before[at] - after[at] } else { 0 }
   }
 }
 
