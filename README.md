@@ -39,6 +39,19 @@ once the mixed zone has gone by, and is warned that the tank will be full at 08:
     api /terminals/1/schedule
     api /batches/2
 
+A real zone never arrives to the liter, so Harbor cuts wide of it. With this margin, Slop opens at
+12:59:24 and not 13:00:00, and J2 at 13:03:36 and not 13:02:24. The reading is taken partway through
+that cut, and records the clean fuel that went into Slop as `margin`.
+
+    api /terminals/2/margin -X PUT --json '{"before_liters": 5000, "after_liters": 10000}'
+    api /terminals/2/schedule
+    api /lines/1/readings --json '{"at": "2027-01-04T13:03:00Z", "pumped": {"batch": 2, "liters": 3025000},
+      "deliveries": [{"tank": 1, "batch": 2, "liters": 500000},
+                     {"tank": 2, "batch": 1, "liters": 2495000},
+                     {"tank": 4, "batch": 1, "margin": true, "liters": 5000},
+                     {"tank": 4, "batch": 2, "mixed": true, "liters": 20000},
+                     {"tank": 4, "batch": 2, "margin": true, "liters": 5000}]}'
+
 ## Routes
 An admin may do all that a controller may, and a controller all that an operator may. An operator
 reaches only their own terminal. A refusal has an `error` in words, and usually a `code`. A write
@@ -59,6 +72,7 @@ can be retried under an `Idempotency-Key` header. Paged lists take `after` and `
 | operator | `GET /terminals/:terminal/schedule` | Valve `switches`, `arrivals` and `warnings` |
 | operator | `POST`, `GET /terminals/:terminal/tanks`, `PUT …/tanks/:id` | Adds, lists or changes tanks |
 | operator | `POST …/tanks/:id/adjustments` | Changes a level by `liters`, which is negative for a truck's load |
+| operator | `PUT`, `GET /terminals/:terminal/margin` | Its `before_liters` and `after_liters`, each from 0 to its section's liters |
 | anyone signed in | `GET /products` | Lists them |
 | shipper, controller | `GET /batches`, `GET /batches/:id` | A shipper's batches, and one's position, deliveries and arrivals |
 
@@ -66,6 +80,10 @@ can be retried under an `Idempotency-Key` header. Paged lists take `after` and `
   to it, and ends at the last. Its opening batches are listed furthest along first.
 - **A mixed zone** counts as the head of the batch behind it. A delivery from it has `"mixed": true`.
 - **A tank** takes its `product` clean, and a zone whose products are all in one of its `mixtures`.
+- **Margin** is clean fuel that's cut with a zone, and is shown with `"margin": true`. In a forecast it's
+  what passes within the terminal's `before_liters` ahead of a zone or `after_liters` behind one. It
+  *guards* that zone's mixture, and only a tank for the mixture takes it. A reading may record any clean
+  liters as margin, whatever the setting, into a tank that has their product in one of its `mixtures`.
 - **A reading** has the liters since the last one. Without `pumped`, it says that the line stood still.
 - **A plan's** liters are totals for each batch, and what's been recorded is taken off them. Times are
   projected from the last reading (`as_of`), or from `starts_at` if that's later. A run may have a
@@ -97,19 +115,25 @@ are checked at run time or tested.
 **A reading**
 - It loses and makes up nothing: what the line held of each batch, plus what was pumped, is what it
   now holds plus what tanks received.
-- Each tank gets just the liters named for it, of each batch's clean product and of its zone.
+- Each tank gets just the liters named for it, of each batch's clean product, margin and zone.
 - A terminal receives a batch only if that had reached it and hadn't wholly gone by.
-- A tank receives only its own clean product, or a zone whose products are all in one of its mixtures.
+- A tank receives only its own clean product, a zone whose products are all in one of its mixtures, or
+  margin whose product is in one of them.
 - The line accepts it if it balances, its tanks are on the line, and enough passes that each delivery's
-  tank may take to cover that delivery and the terminal's earlier ones of the same fuel. Sharing one
-  zone among tanks that each take a different part of it is only tested. So are the route's own
-  refusals, such as for a reading's time or a closed batch.
+  tank may take to cover that delivery and the terminal's earlier ones of the same fuel, counting margin
+  as clean. Sharing one zone among tanks that each take a different part of it is only tested. So are the
+  route's own refusals, such as for a reading's time or a closed batch.
 
 **A forecast**
 - It has every terminal. All the liters still to be pumped pass the first, as many as one lets by pass
   the next, and none go on from the last.
 - It sends an arrival only to a tank of that terminal that may take what the arrival is said to
-  contain. Fuel goes `nowhere` only at the end of the line, when no tank there may take it.
+  contain, or for margin, the mixture that it guards. Fuel goes `nowhere` only at the end of the line,
+  when no tank there may take it.
+- Of the fuel that passes a terminal, a clean liter is marked as margin just if it's within the margin of
+  a zone, and guards the last zone in preference to the next. Routing keeps each liter's mark. With no
+  margin set, marking changes nothing. That the forecast gives these steps the terminal's own setting, the
+  zone that readings took past and the one that the plan stops short of, is only tested.
 - No warning is missing. A tank that's sent more than it has room for gets `tank_full`, with the exact
   excess. Fuel that goes nowhere gets `no_tank`. Each liter of a delivery that's still planned is sent
   or is counted in an `unmet_delivery`.
@@ -135,7 +159,7 @@ commit a change, from any route or program, unless:
 - A reading's deliveries add up to what was pumped, and are voided just when it is.
 - A tank's level equals its adjustments plus its deliveries that aren't voided.
 - What was pumped of each batch equals what the latest saved line holds of it plus what was delivered.
-- A new delivery's tank is on the line, and may take that product or mixture.
+- A new delivery's tank is on the line, and may take that product, mixture or margin.
 
 All history is kept, with no quota on adjustments. These checks add up that of a tank and of the
 batches in the line, so writes slow as it grows. A tank with 100,000 deliveries adds about 20 ms, and a
@@ -143,16 +167,18 @@ batch with 15,000 adds about 70 ms. A tank with 5 million adjustments adds over 
 
 ## What's only tested
 - **Against a model that moves one liter at a time,** on generated inputs: opening a line; the size
-  and contents of zones; sharing a zone among tanks, in any order; a forecast's routes, times, valve
-  switches and warnings; and the server's line, tank levels and shippers' totals across readings,
+  and contents of zones; sharing a zone among tanks, in any order; a forecast's margins, routes, times,
+  valve switches and warnings; and the server's line, tank levels and shippers' totals across readings,
   refusals, voids, adjustments, changes of a tank's product and restarts.
 - **On generated plans:** a line can be run by its forecast, and recording part of one leaves the rest
-  of its arrivals and warnings as they were. Across readings, stops, voids and new plans, schedules
-  and shippers' arrivals wait just when they should.
+  of its arrivals and warnings as they were, apart from the case in NOTES.md's open question. Across
+  readings, stops, voids and new plans, schedules and shippers' arrivals wait just when they should.
 - **In two worlds that differ in one secret,** where an outsider tries every route and has to be sent
-  the same bytes: who ships a batch, another batch's product, what a zone is mixed with, and another
-  terminal's tank levels. These are a few fixed scenes. NOTES.md says what a shipper can still infer.
+  the same bytes: who ships a batch, another batch's product, what a zone is mixed with, what margin
+  guards, and another terminal's tank levels. These are a few fixed scenes. NOTES.md says what a shipper
+  can still infer.
 - **With simultaneous requests, crashes and lost replies:** that a reading counts once.
-- **By example:** distances in meters, readings that depart from the plan, and who may call each route.
+- **By example:** distances in meters, readings that depart from the plan, data that an older build
+  saved, and who may call each route.
 - **On the built server:** test/largest.py runs lines that are at every limit, with 16 accounts asking
   for forecasts at once. test/long_list.py pages through the largest readings.
