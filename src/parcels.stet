@@ -25,6 +25,9 @@ pub fn Parcel.is_mixed(self) -> Bool { not @mixed_with.is_empty() }
 pub type Portion = mixed | margin | clean
 
 pub fn Parcel.portion(self) -> Portion {
+  claim (result is :mixed) == (@mixed_with.size > 0)
+  claim (result is :clean) == (@mixed_with.size == 0 and @guards is none)
+
   if @is_mixed() { :mixed } else if @guards is none { :clean } else { :margin }
 }
 

@@ -45,7 +45,13 @@ pub fn Tank.accepts_mixture(self, product: Text, mixed_with: [Text]) -> Bool {
   @mixtures.any(mixture => mixture.has(product) and mixed_with.all(other => mixture.has(other)))
 }
 
-pub fn Tank.mixes(self, product: Text) -> Bool { @mixtures.any(mixture => mixture.has(product)) }
+pub fn Tank.mixes(self, product: Text) -> Bool {
+  claim result == any mixture in @mixtures {
+    any listed in mixture { listed == product }
+  }
+
+  @mixtures.any(mixture => mixture.has(product))
+}
 
 // A metered volume that went into a tank, from one portion of a batch.
 pub data Draw { tank: Tank, batch: Int, portion: Portion, liters: Liters }
