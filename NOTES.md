@@ -56,8 +56,8 @@
 - In a forecast, a terminal takes the whole stream while it draws, from the head of the batch, and
   the line beyond it stands still. Terminals on the way take only what's planned.
 - At any point in a forecast, a tank's *kept room* is the liters that the forecast will still send it as
-  planned deliveries, clean or mixed. Liters that are recorded already, or left unmet, keep no room.
-  Its *spare room* is whatever room it then has beyond that.
+  planned deliveries, clean, margin or mixed. Liters that are recorded already, or left unmet, keep no
+  room. Its *spare room* is whatever room it then has beyond that.
 - A tank keeps no room for unplanned fuel, even if no other tank may take it. So clean diesel can fill
   the one tank that may take the zone behind it. Planning the zone's delivery avoids that.
 - Fuel that reaches the end unplanned goes to the tanks that may take it, in the order they were added:
