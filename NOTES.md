@@ -1,10 +1,10 @@
 # Notes
 
 ## Open questions
-- **Should recorded margin count against a planned tank that may not take what it guarded?** It does,
-  since a reading doesn't say what its margin guards. So at the end of the line, unplanned margin at a
-  batch's head can use up a delivery that was planned for the margin at its tail, which is then placed
-  as unplanned. Planning both avoids that.
+- **May a shipper see all the `products` of a `no_tank`?** The ticket for a batch's warnings asks for
+  each as the schedule shows it. But for a zone or margin, that names another batch's product, which rule
+  6 forbids. So a shipper gets those liters with only their own product named, and a controller gets them
+  as the schedule does. See "A batch's warnings" below.
 
 ## What must always hold
 1. The batches in a line add up exactly to its volume, and no liter of a batch is lost or made up.
@@ -27,6 +27,9 @@
     the mixture it guards.
 13. With no margin set, planned or recorded, margins change no time, route or warning.
 14. A terminal's margin setting never changes which readings are accepted.
+15. A batch's warnings account for every liter of it that the schedules say will fall short or go
+    nowhere, and for no other.
+16. A batch's warnings come from the same forecast as the arrivals that are shown beside them.
 
 ## Other rules
 - Volumes are whole liters, with no correction for temperature or pressure.
@@ -68,11 +71,12 @@
 - An account's requests for a schedule or a batch's view are answered two at a time on each server.
   One that has waited 20 s gets 429, with the code `busy`.
 - A shipper may know whatever follows from the facts about their own fuel: where it's mixed or margin,
-  when it arrives and whether it will be drawn. So they can tell that some other product is ahead of
-  theirs or behind it, that no tank may take part of their zone or margin, or that a terminal's draw is
-  holding them up.
-- A shipper's view isn't split or ordered by mixture, by tank or by what margin guards. At each terminal,
-  `delivered` lists zone, then margin, then clean.
+  when it arrives, whether it will be drawn, and which of its planned deliveries will fall short. So they
+  can tell that some other product is ahead of theirs or behind it, that no tank or not the planned one
+  may take part of their zone or margin, or that a terminal's draw is holding them up.
+- A shipper's view isn't split or ordered by mixture or by what margin guards. Only an `unmet_delivery`
+  tells tanks apart, by the planned tank's id. At each terminal, `delivered` lists zone, then margin, then
+  clean.
 - All history is kept, with no quota on adjustments. README.md gives the cost.
 - The first admin signs in with `ADMIN_TOKEN`, which only changing that setting revokes.
 - The limits are 32 products; for a line, 30 terminals and 250 batches in it at once; 50 tanks for a
@@ -93,8 +97,18 @@
   Other planned deliveries take no margin.
 - Recorded margin counts only against that terminal's planned margin of that batch, its own tank's first.
   Nothing else counts against planned margin.
+- Recorded margin counts whatever it guarded, even against a planned tank that may not take that mixture.
+  So at the end of the line, unplanned margin at a batch's head can use up a delivery that was planned for
+  the margin at its tail, which is then placed as unplanned. Planning both avoids that.
 - Unplanned margin at a terminal on the way is shown as margin there, and goes onward as ordinary clean
   fuel. At the end of the line it's placed as unplanned fuel of the guarded mixture would be. Its `no_tank`
   names its own batch and that mixture's products, with the batch's own first.
 - Margin is never shown as mixed. An operator's arrivals split it where the zone that it guards changes,
   but a switch marks only a change of destination.
+
+### A batch's warnings
+- They're listed by terminal, from the source outward, and at one terminal in the schedule's order.
+- A batch that hasn't been pumped, or has left the line, still gets its warnings.
+- A shipper gets one `no_tank` for each of the batch's arrivals that isn't drawn at the end of the line,
+  and its `products` has only the batch's own. So where the schedule splits a zone by mixture, or margin
+  by what it guards, they get one warning, with the first one's time and all the liters.

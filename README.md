@@ -171,8 +171,9 @@ batch with 15,000 adds about 70 ms. A tank with 5 million adjustments adds over 
   valve switches and warnings; and the server's line, tank levels and shippers' totals across readings,
   refusals, voids, adjustments, changes of a tank's product and restarts.
 - **On generated plans:** a line can be run by its forecast, and recording part of one leaves the rest
-  of its arrivals and warnings as they were, apart from the case in NOTES.md's open question. Across
-  readings, stops, voids and new plans, schedules and shippers' arrivals wait just when they should.
+  of its arrivals and warnings as they were, unless unplanned margin uses up a planned delivery, as
+  NOTES.md allows. Across readings, stops, voids and new plans, schedules and shippers' arrivals wait
+  just when they should.
 - **In two worlds that differ in one secret,** where an outsider tries every route and has to be sent
   the same bytes: who ships a batch, another batch's product, what a zone is mixed with, what margin
   guards, and another terminal's tank levels. These are a few fixed scenes. NOTES.md says what a shipper
