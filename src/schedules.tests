@@ -3,6 +3,10 @@ import tasks
 import time
 import server/scenarios { TestClient }
 import ./api { Volume }
+import ./coast {
+  create, jet_to_j1, moment, open_coast, plan_coast, pump_until_seven, put_plan, run_of, set_margin,
+  void,
+}
 import ./forecast { NoTank, TankFull, UnmetDelivery }
 import ./plans { Plan, PlannedRun }
 import ./readings { Delivered }
@@ -297,34 +301,15 @@ test "readings that keep to the forecast leave the rest of it as it was" (
 
 // ## Pumping that starts early
 
-// A time of day, such as "07:00", on the day of README.md's example.
-fn moment(at: Str) -> Moment {
-  time.parse("2027-01-04T{at}:00Z") else panic("that isn't a time of day")
-}
-
 fn time_of_day(at: Moment) -> Text { time.format(at)[11..19] }
-
-fn run_of(batch: Int, liters: Volume, not_before: Str? = none) -> PlannedRun {
-  PlannedRun { batch, liters, liters_per_hour: 500_000, not_before: not_before.map(moment) }
-}
-
-fn put_plan(plan: Plan) {
-  expect scenes.admin().put("/lines/1/plan", json.encode(plan)).status() == 204
-}
 
 fn save_plan(starts_at: Str, runs: List<PlannedRun>, delivery: Delivered) {
   put_plan(Plan { starts_at: moment(starts_at), runs, deliveries: [delivery] })
 }
 
-fn create(path: Str, body: Str) { expect scenes.admin().post(path, body).status() == 201 }
-
 // Returns the reading's id.
 fn stand_still(until: Moment) -> Int {
   scenes.admin().post("/lines/1/readings", json.object().put("at", until).finish()).int_at("id")
-}
-
-fn void(reading: Int) {
-  expect scenes.admin().delete("/lines/1/readings/{reading}").status() == 204
 }
 
 // Its switches, each with its tank if it has one.
@@ -333,35 +318,6 @@ fn Schedule.valves(self) -> List<(Text, Int?)> {
 }
 
 fn first_switches() -> List<(Text, Int?)> { schedules_now()[0].valves() }
-
-// This is README.md's example. Tank 1 is J1, at Midway, and batch 2 is the jet fuel.
-fn open_coast() -> Account {
-  for name in ["diesel", "jet"] { _ = scenes.add_product(name) }
-  acme = scenes.add_account("acme", "shipper")
-  line = `
-    {"name": "Coast", "at": "2027-01-04T06:00:00Z",
-     "terminals": [{"name": "Midway", "liters": 1000000, "meters": 20000, "mix_liters": 10000},
-                   {"name": "Harbor", "liters": 2000000, "meters": 40000, "mix_liters": 20000}],
-     "batches": [{"shipper": 2, "product": "diesel", "liters": 3000000}]}
-    `
-  create("/lines", line)
-  create("/terminals/1/tanks", `{"name": "J1", "product": "jet", "capacity": 400000}`)
-  create("/terminals/2/tanks", `{"name": "D1", "product": "diesel", "capacity": 5000000}`)
-  create("/terminals/2/tanks", `{"name": "J2", "product": "jet", "capacity": 5000000}`)
-  create(
-    "/terminals/2/tanks",
-    `{"name": "Slop", "mixtures": [["diesel", "jet"]], "capacity": 90000}`,
-  )
-  _ = scenes.add_batch(acme, "jet")
-  acme
-}
-
-const jet_to_j1 = Delivered { tank: 1, batch: 2, liters: 500_000 }
-
-fn pump_until_seven(batch: Int) {
-  reply = scenes.pump_at(scenes.admin(), moment("07:00"), batch, 500_000, [clean(2, 1, 500_000)])
-  expect reply.status() == 201
-}
 
 fn j1_opens() -> Text { first_switches().filter(((_, tank)) => tank == 1)[0].0 }
 
@@ -610,19 +566,6 @@ test "a tank keeps no room for liters that are already recorded" {
 }
 
 // ## Margins
-
-fn set_margin(terminal: Int, before: Int, after: Int) {
-  expect scenes.put_margin(scenes.admin(), terminal, before, after).status() == 204
-}
-
-// README.md's plan, with these further deliveries.
-fn plan_coast(more: List<Delivered>, liters: Volume = 4_000_000) {
-  put_plan(Plan {
-    starts_at: moment("06:00"),
-    runs: [run_of(2, liters)],
-    deliveries: [jet_to_j1] + more,
-  })
-}
 
 // This goes as far as README.md's margin. Harbor's tanks are D1 (2), J2 (3) and Slop (4).
 fn coast_with_margin() -> Account {

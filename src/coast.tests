@@ -1,0 +1,68 @@
+// Helpers for the tests that start from README.md's example, the Coast line.
+import json
+import time
+import ./api { Volume }
+import ./plans { Plan, PlannedRun }
+import ./readings { Delivered }
+import ./scenes { Account, clean }
+
+// A time of day, such as "07:00", on the day of README.md's example.
+pub fn moment(at: Str) -> Moment {
+  time.parse("2027-01-04T{at}:00Z") else panic("that isn't a time of day")
+}
+
+pub fn run_of(batch: Int, liters: Volume, not_before: Str? = none) -> PlannedRun {
+  PlannedRun { batch, liters, liters_per_hour: 500_000, not_before: not_before.map(moment) }
+}
+
+pub fn put_plan(plan: Plan) {
+  expect scenes.admin().put("/lines/1/plan", json.encode(plan)).status() == 204
+}
+
+pub fn create(path: Str, body: Str) { expect scenes.admin().post(path, body).status() == 201 }
+
+pub fn void(reading: Int) {
+  expect scenes.admin().delete("/lines/1/readings/{reading}").status() == 204
+}
+
+pub fn set_margin(terminal: Int, before: Int, after: Int) {
+  expect scenes.put_margin(scenes.admin(), terminal, before, after).status() == 204
+}
+
+// This is README.md's example. Tank 1 is J1, at Midway, and batch 2 is the jet fuel.
+pub fn open_coast() -> Account {
+  for name in ["diesel", "jet"] { _ = scenes.add_product(name) }
+  acme = scenes.add_account("acme", "shipper")
+  line = `
+    {"name": "Coast", "at": "2027-01-04T06:00:00Z",
+     "terminals": [{"name": "Midway", "liters": 1000000, "meters": 20000, "mix_liters": 10000},
+                   {"name": "Harbor", "liters": 2000000, "meters": 40000, "mix_liters": 20000}],
+     "batches": [{"shipper": 2, "product": "diesel", "liters": 3000000}]}
+    `
+  create("/lines", line)
+  create("/terminals/1/tanks", `{"name": "J1", "product": "jet", "capacity": 400000}`)
+  create("/terminals/2/tanks", `{"name": "D1", "product": "diesel", "capacity": 5000000}`)
+  create("/terminals/2/tanks", `{"name": "J2", "product": "jet", "capacity": 5000000}`)
+  create(
+    "/terminals/2/tanks",
+    `{"name": "Slop", "mixtures": [["diesel", "jet"]], "capacity": 90000}`,
+  )
+  _ = scenes.add_batch(acme, "jet")
+  acme
+}
+
+pub const jet_to_j1 = Delivered { tank: 1, batch: 2, liters: 500_000 }
+
+// README.md's plan, with these further deliveries.
+pub fn plan_coast(more: List<Delivered>, liters: Volume = 4_000_000) {
+  put_plan(Plan {
+    starts_at: moment("06:00"),
+    runs: [run_of(2, liters)],
+    deliveries: [jet_to_j1] + more,
+  })
+}
+
+pub fn pump_until_seven(batch: Int) {
+  reply = scenes.pump_at(scenes.admin(), moment("07:00"), batch, 500_000, [clean(2, 1, 500_000)])
+  expect reply.status() == 201
+}
