@@ -1,6 +1,7 @@
-// Where one batch is, as its shipper sees it. Nothing here names another batch, its product or a
-// tank, and no list is split or ordered by them.
+// Where one batch is, as its shipper sees it. Nothing here names another batch or its product, and
+// no list is split or ordered by them. Only a warning names a tank.
 import error
+import format
 import json { Json }
 import sql { Row }
 import server/db { Tx }
@@ -8,7 +9,7 @@ import server/http { SignedIn }
 import server/verbs { Verbs }
 import ./access
 import ./batches { Summary }
-import ./forecast { Outlook }
+import ./forecast { Outlook, Warning }
 import ./parcels { Portion }
 import ./positions { Point, Span }
 import ./remaining { Received }
@@ -31,6 +32,8 @@ data Arrival {
   drawn: Bool,
 }
 
+data Notice { terminal: Int, terminal_name: Text, warning: format.Flat<Warning> }
+
 data Shipment is Json {
   id: Int,
   line: Int,
@@ -40,6 +43,7 @@ data Shipment is Json {
   in_line: List<Stretch>,
   delivered: List<Handover>,
   arrivals: List<Arrival>,
+  warnings: List<Notice>,
 }
 
 data TerminalName is Row { id: Int, name: Text }
@@ -84,6 +88,11 @@ fn Records.to_shipment(self) -> Shipment {
     in_line: stretches(positions.spans(@basis.snapshot.fill), id),
     delivered: handovers(@received, @names),
     arrivals: outlooks.flat_map(outlook => arrivals(outlook, @names[outlook.terminal], id)),
+    warnings: outlooks.flat_map(outlook => shortfalls(outlook, id).map(warning => Notice {
+      terminal: outlook.terminal,
+      terminal_name: @names[outlook.terminal],
+      warning: format.Flat(warning),
+    })),
   }
 }
 
@@ -113,6 +122,10 @@ fn arrivals(outlook: Outlook, terminal_name: Str, batch: Int) -> List<Arrival> {
       until: alike[alike.size - 1].until,
       drawn: alike[0].route is :tank(_),
     })
+}
+
+fn shortfalls(outlook: Outlook, batch: Int) -> List<Warning> {
+  outlook.warnings.filter(warning => warning is :unmet_delivery(short) and short.batch == batch)
 }
 
 // Adds up each terminal's tanks. The zone comes first and then the margin, whichever tanks they

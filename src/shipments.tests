@@ -1,7 +1,12 @@
 import keys { KeyChecks }
 import server/access_test { Customer }
-import server/scenarios
-import ./scenes { People, admin, clean, margin, mixed, plan_body, pump, test_keys, with_server }
+import server/scenarios { TestClient }
+import ./coast { create, moment, plan_coast }
+import ./forecast { UnmetDelivery }
+import ./readings { Delivered }
+import ./scenes {
+  Account, People, admin, clean, margin, mixed, plan_body, pump, test_keys, with_server,
+}
 
 with scenarios, Keys, KeyChecks = test_keys()
 
@@ -101,4 +106,114 @@ fn with_line(scene: fn()) {
 test "each route keeps shippers apart" {
   set_time_limit(5m)
   access_test.run(with_line, set_up_shipper, [:shared("GET /products")])
+}
+
+// ## Warnings
+
+// README.md's example, as far as its 07:00 reading. Harbor's tanks are D1 (2), J2 (3) and Slop (4).
+fn coast_at_seven() -> Account {
+  acme = coast.open_coast()
+  plan_coast([])
+  coast.pump_until_seven(2)
+  acme
+}
+
+fn warnings_for(client: TestClient, batch: Int) -> List<Notice> {
+  json.decode<Shipment>(client.get("/batches/{batch}").body).warnings
+}
+
+// The batch's warnings, where its shipper and a controller are to get the same.
+fn warnings_of(shipper: Account, batch: Int) -> List<Notice> {
+  found = warnings_for(shipper.client, batch)
+  expect warnings_for(scenes.add_account("cy", "controller").client, batch) == found
+  found
+}
+
+fn at_midway(warning: Warning) -> Notice {
+  Notice { warning: format.Flat(warning), terminal: 1, terminal_name: "Midway" }
+}
+
+fn at_harbor(warning: Warning) -> Notice {
+  Notice { warning: format.Flat(warning), terminal: 2, terminal_name: "Harbor" }
+}
+
+fn short_of_clean(tank: Int, batch: Int, short_liters: Int) -> Warning {
+  :unmet_delivery(UnmetDelivery { tank, batch, mixed: false, margin: false, short_liters })
+}
+
+const jet_to_j2 = Delivered { tank: 3, batch: 2, liters: 500_000 }
+
+test "a full tank isn't a batch's warning" {
+  with_server(() => {
+    acme = coast_at_seven()
+    expect admin().get("/terminals/1/schedule").text_at("warnings.0.kind") == "tank_full"
+    expect warnings_of(acme, 1).is_empty() and warnings_of(acme, 2).is_empty()
+    expect acme.client.get("/batches/2").json_at("warnings") == "[]"
+  })
+}
+
+test "a delivery that will fall short is its batch's warning, until the plan pumps enough" {
+  with_server(() => {
+    acme = coast_at_seven()
+    plan_coast([jet_to_j2])
+    expect warnings_of(acme, 1).is_empty()
+    expect warnings_of(acme, 2) == [at_harbor(short_of_clean(3, 2, 20_000))]
+    expect acme.client.get("/batches/2").json_at("warnings.0")
+      == `{"kind":"unmet_delivery","terminal":2,"terminal_name":"Harbor","tank":3,"batch":2,`
+        + `"mixed":false,"margin":false,"short_liters":20000}`
+
+    plan_coast([jet_to_j2], 4_020_000)
+    expect warnings_of(acme, 2).is_empty()
+  })
+}
+
+test "warnings are listed from the source outward, and not by the plan or the tank" {
+  with_server(() => {
+    acme = coast_at_seven()
+    create("/terminals/1/tanks", `{"name": "D0", "product": "diesel", "capacity": 1000000}`)
+    plan_coast([
+      Delivered { tank: 2, batch: 1, liters: 3_000_000 },
+      Delivered { tank: 5, batch: 1, liters: 600_000 },
+    ])
+    expect warnings_of(acme, 1)
+      == [at_midway(short_of_clean(5, 1, 100_000)), at_harbor(short_of_clean(2, 1, 500_000))]
+    expect warnings_of(acme, 2).is_empty()
+  })
+}
+
+test "a batch that won't be pumped still gets its warnings" {
+  with_server(() => {
+    acme = coast_at_seven()
+    expect scenes.add_batch(acme, "jet") == 3
+    plan_coast([Delivered { tank: 1, batch: 3, liters: 100_000 }])
+    expect acme.client.get("/batches/3").int_at("arrivals.size") == 0
+    expect warnings_of(acme, 3) == [at_midway(short_of_clean(1, 3, 100_000))]
+    expect warnings_of(acme, 2).is_empty()
+  })
+}
+
+// Pumps the last of batch 1 out of the line, with no draw at Midway. Returns the reading's id.
+fn miss_midway() -> Int {
+  drawn = [clean(2, 1, 2_500_000), mixed(4, 2, 20_000), clean(3, 2, 730_000)]
+  scenes.pump_at(admin(), moment("13:30"), 2, 3_250_000, drawn).int_at("id")
+}
+
+test "a missed draw is a warning, until its reading is voided" {
+  with_server(() => {
+    acme = coast_at_seven()
+    reading = miss_midway()
+    expect warnings_of(acme, 2) == [at_midway(short_of_clean(1, 2, 250_000))]
+    coast.void(reading)
+    expect warnings_of(acme, 2).is_empty()
+  })
+}
+
+test "a batch that has left the line still gets its warnings" {
+  with_server(() => {
+    acme = coast_at_seven()
+    plan_coast([Delivered { tank: 2, batch: 1, liters: 3_000_001 }])
+    _ = miss_midway()
+    expect acme.client.get("/batches/1").int_at("in_line.size") == 0
+    expect warnings_of(acme, 1) == [at_harbor(short_of_clean(2, 1, 1))]
+  })
 }
