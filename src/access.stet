@@ -52,6 +52,9 @@ pub AtTerminal is verbs.Caller<Text> {
 
 fn is_controller(caller: SignedIn<Text>) -> Bool { caller.role >= Int(Role.controller) }
 
+// What a zone is mixed with would tell a shipper another batch's product.
+pub fn may_see_mixtures(caller: SignedIn<Text>) -> Bool { is_controller(caller) }
+
 pub fn account_id(caller_id: Str) -> Int {
   caller_id.to_int() else panic("sign_in gives each caller their account's number")
 }

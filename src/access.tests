@@ -114,9 +114,44 @@ test "a shipper can't tell another batch's product, or what their zone is mixed 
   })
 }
 
+// Harbor's tanks for mixtures are given over to clean fuel. Returns its schedule.
+fn strand_zones() -> Reply {
+  for tank in [3, 5] {
+    body = `{"name": "tank", "capacity": 500, "product": "jet"}`
+    expect admin().put("/terminals/2/tanks/{tank}", body).status() == 204
+  }
+
+  admin().get("/terminals/2/schedule")
+}
+
+test "a shipper's warnings don't tell what their zone is mixed with, or where that changes" {
+  set_time_limit(5m)
+  two_worlds.run(with_server, worlds => {
+    for name in ["diesel", "jet", "regular"] { _ = scenes.add_product(name) }
+    (ann, bo) = (scenes.add_account("ann", "shipper"), scenes.add_account("bo", "shipper"))
+    _ = worlds.secretly_either(
+      owner: ann.client,
+      outsiders: [bo.client],
+      () => {
+        open_behind("diesel", ann, bo)
+        strand_zones()
+      },
+      () => {
+        open_behind("jet", ann, bo)
+        strand_zones()
+      },
+    )
+    shipment = bo.client.get("/batches/3")
+    expect shipment.int_at("warnings.size") == 1 and shipment.int_at("warnings.0.liters") == 30
+  })
+}
+
+// What becomes of Bo's margin. It's `stranded` if there are no tanks.
+type Fate = due | delivered | stranded
+
 // All of Bo's clean jet fuel will be margin, and its tail guards a zone with Ann's batch 3. If
 // that's regular, the tail needs a tank of its own.
-fn open_ahead_of(product: Str, ann: Account, bo: Account, is_delivered: Bool) -> Reply {
+fn open_ahead_of(product: Str, ann: Account, bo: Account, fate: Fate) -> Reply {
   body = `
     {"name": "Spur", "at": "2027-03-01T08:00:00Z",
      "terminals": [{"name": "Depot", "liters": 100, "meters": 1000, "mix_liters": 10}],
@@ -127,11 +162,14 @@ fn open_ahead_of(product: Str, ann: Account, bo: Account, is_delivered: Bool) ->
   line = body.replace("ANN", "{ann.id}").replace("BO", "{bo.id}").replace("SECRET", product)
   expect admin().post("/lines", line).status() == 201
 
-  scenes.add_tank(1, `"mixtures": [["diesel", "jet"]]`)
-  scenes.add_tank(1, `"mixtures": [["jet", "regular"]]`)
+  if fate is not :stranded {
+    scenes.add_tank(1, `"mixtures": [["diesel", "jet"]]`)
+    scenes.add_tank(1, `"mixtures": [["jet", "regular"]]`)
+  }
+
   expect scenes.put_margin(admin(), 1, 10, 10).status() == 204
   expect admin().put("/lines/1/plan", plan_body("08:00", [(3, 500)])).status() == 204
-  if is_delivered {
+  if fate is :delivered {
     tail = margin(if product == "regular" { 2 } else { 1 }, 2, 5)
     drawn = [margin(1, 1, 10), mixed(1, 2, 10), margin(1, 2, 10), tail]
     expect pump(admin(), "08:35", 3, 35, drawn).status() == 201
@@ -142,15 +180,15 @@ fn open_ahead_of(product: Str, ann: Account, bo: Account, is_delivered: Bool) ->
 
 test "a shipper can't tell what their margin guards" {
   set_time_limit(5m)
-  is_delivered = each(false, true)
+  fate = each(Fate.all)
   two_worlds.run(with_server, worlds => {
     for name in ["diesel", "jet", "regular"] { _ = scenes.add_product(name) }
     (ann, bo) = (scenes.add_account("ann", "shipper"), scenes.add_account("bo", "shipper"))
     _ = worlds.secretly_either(
       owner: ann.client,
       outsiders: [bo.client],
-      () => open_ahead_of("diesel", ann, bo, is_delivered),
-      () => open_ahead_of("regular", ann, bo, is_delivered),
+      () => open_ahead_of("diesel", ann, bo, fate),
+      () => open_ahead_of("regular", ann, bo, fate),
     )
     worlds.also_get(["/batches/2", "/batches/3"])
   })

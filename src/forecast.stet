@@ -18,6 +18,14 @@ pub data UnmetDelivery { tank: Int, batch: Int, mixed: Bool, margin: Bool, short
 pub type Warning = tank_full(TankFull) | no_tank(NoTank) | unmet_delivery(UnmetDelivery)
 pub Warning is Json { tag = :member("kind") }
 
+pub fn Warning.batch(self) -> Int? {
+  match self {
+    :tank_full(_) => none
+    :no_tank(lost) => lost.batch
+    :unmet_delivery(short) => short.batch
+  }
+}
+
 pub data Outlook { terminal: Int, passages: List<Passage>, warnings: List<Warning> }
 
 // What's left of the plan. Pumping goes on from `start`.

@@ -1,5 +1,5 @@
-// Where one batch is, as its shipper sees it. Nothing here names another batch or its product, and
-// no list is split or ordered by them. Only a warning names a tank.
+// Where one batch is, and what will go wrong with it. Nothing that its shipper is shown names
+// another batch or its product, or is split or ordered by them. Only a warning names a tank.
 import error
 import format
 import json { Json }
@@ -9,7 +9,7 @@ import server/http { SignedIn }
 import server/verbs { Verbs }
 import ./access
 import ./batches { Summary }
-import ./forecast { Outlook, Warning }
+import ./forecast { NoTank, Outlook, Passage, Warning }
 import ./parcels { Portion }
 import ./positions { Point, Span }
 import ./remaining { Received }
@@ -50,7 +50,8 @@ data TerminalName is Row { id: Int, name: Text }
 
 fn show_shipment(caller: SignedIn<Text>, id: Int) -> Shipment {
   schedules.in_turn(access.account_id(caller.id), () => {
-    db.snapshot(tx => Records.load(edit tx, caller, id)).to_shipment()
+    records = db.snapshot(tx => Records.load(edit tx, caller, id))
+    records.to_shipment(shows_mixtures: access.may_see_mixtures(caller))
   })
 }
 
@@ -76,7 +77,7 @@ fn Records.load(edit tx: Tx, caller: SignedIn<Text>, id: Int) -> Records {
   }
 }
 
-fn Records.to_shipment(self) -> Shipment {
+fn Records.to_shipment(self, shows_mixtures: Bool) -> Shipment {
   Summary { id, line, product, .. } = @batch
   outlooks = @basis.outlooks()
   Shipment {
@@ -88,11 +89,13 @@ fn Records.to_shipment(self) -> Shipment {
     in_line: stretches(positions.spans(@basis.snapshot.fill), id),
     delivered: handovers(@received, @names),
     arrivals: outlooks.flat_map(outlook => arrivals(outlook, @names[outlook.terminal], id)),
-    warnings: outlooks.flat_map(outlook => shortfalls(outlook, id).map(warning => Notice {
-      terminal: outlook.terminal,
-      terminal_name: @names[outlook.terminal],
-      warning: format.Flat(warning),
-    })),
+    warnings: outlooks.flat_map(
+      outlook => warnings(outlook, id, shows_mixtures).map(warning => Notice {
+        terminal: outlook.terminal,
+        terminal_name: @names[outlook.terminal],
+        warning: format.Flat(warning),
+      })
+    ),
   }
 }
 
@@ -124,8 +127,26 @@ fn arrivals(outlook: Outlook, terminal_name: Str, batch: Int) -> List<Arrival> {
     })
 }
 
-fn shortfalls(outlook: Outlook, batch: Int) -> List<Warning> {
-  outlook.warnings.filter(warning => warning is :unmet_delivery(short) and short.batch == batch)
+// The schedule's `no_tank` names a mixture, and is split where that changes. So for a shipper it's
+// made again, from the same passages.
+fn warnings(outlook: Outlook, batch: Int, shows_mixtures: Bool) -> List<Warning> {
+  own = outlook.warnings.filter(warning => warning.batch() == batch)
+  if shows_mixtures { return own }
+  stranded(outlook.passages, batch) + own.filter(warning => warning is :unmet_delivery(_))
+}
+
+// There's one for each arrival that goes nowhere, and it names only the batch's own product.
+fn stranded(passages: [Passage], batch: Int) -> List<Warning> {
+  own = passages.filter(passage => passage.parcel.batch.id == batch)
+  own
+    .chunks_by(passage => (passage.parcel.portion(), passage.route is :nowhere))
+    .filter(alike => alike[0].route is :nowhere)
+    .map(alike => Warning.no_tank(NoTank {
+      batch,
+      products: [copy alike[0].parcel.batch.product],
+      at: alike[0].from,
+      liters: alike.sum(passage => Int(passage.parcel.liters)),
+    }))
 }
 
 // Adds up each terminal's tanks. The zone comes first and then the margin, whichever tanks they

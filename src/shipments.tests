@@ -217,3 +217,53 @@ test "a batch that has left the line still gets its warnings" {
     expect warnings_of(acme, 1) == [at_harbor(short_of_clean(2, 1, 1))]
   })
 }
+
+// `takes` is the tank's new product or mixtures, as fields of JSON.
+fn change_harbor_tank(id: Int, takes: Str) {
+  body = `{"name": "tank", "capacity": 5000000, ` + takes + "}"
+  expect admin().put("/terminals/2/tanks/{id}", body).status() == 204
+}
+
+fn no_tank(batch: Int, products: List<Text>, at: Moment, liters: Int) -> Notice {
+  at_harbor(:no_tank(NoTank { batch, products, at, liters }))
+}
+
+test "fuel that no tank may take is its batch's warning, ahead of the delivery that it leaves short" {
+  with_server(() => {
+    acme = coast_at_seven()
+    change_harbor_tank(3, `"product": "diesel"`)
+    expect warnings_of(acme, 1).is_empty()
+    expect warnings_of(acme, 2) == [no_tank(2, ["jet"], moment("13:02") + 24s, 480_000)]
+    expect acme.client.get("/batches/2").json_at("warnings.0")
+      == `{"kind":"no_tank","terminal":2,"terminal_name":"Harbor","batch":2,"products":["jet"],`
+        + `"at":"2027-01-04T13:02:24.000Z","liters":480000}`
+
+    change_harbor_tank(3, `"product": "jet"`)
+    plan_coast([jet_to_j2])
+    change_harbor_tank(3, `"product": "diesel"`)
+    expect warnings_of(acme, 2) == [
+      no_tank(2, ["jet"], moment("13:02") + 24s, 480_000),
+      at_harbor(short_of_clean(3, 2, 500_000)),
+    ]
+  })
+}
+
+test "a zone or margin that goes nowhere has its mixture named only to a controller" {
+  with_server(() => {
+    acme = coast_at_seven()
+    coast.set_margin(2, 5000, 10_000)
+    change_harbor_tank(4, `"product": "diesel"`)
+    (ahead, zone, behind) = (moment("12:59") + 24s, moment("13:00"), moment("13:02") + 24s)
+
+    expect warnings_for(acme.client, 1) == [no_tank(1, ["diesel"], ahead, 5000)]
+    expect warnings_for(acme.client, 2)
+      == [no_tank(2, ["jet"], zone, 20_000), no_tank(2, ["jet"], behind, 10_000)]
+
+    controller = scenes.add_account("cy", "controller").client
+    expect warnings_for(controller, 1) == [no_tank(1, ["diesel", "jet"], ahead, 5000)]
+    expect warnings_for(controller, 2) == [
+      no_tank(2, ["jet", "diesel"], zone, 20_000),
+      no_tank(2, ["jet", "diesel"], behind, 10_000),
+    ]
+  })
+}
