@@ -5,7 +5,7 @@ import ./coast { create, moment, plan_coast }
 import ./forecast { UnmetDelivery }
 import ./readings { Delivered }
 import ./scenes {
-  Account, People, admin, clean, margin, mixed, plan_body, pump, test_keys, with_server,
+  Account, Delivery, People, admin, clean, margin, mixed, plan_body, pump, test_keys, with_server,
 }
 
 with scenarios, Keys, KeyChecks = test_keys()
@@ -265,5 +265,102 @@ test "a zone or margin that goes nowhere has its mixture named only to a control
       no_tank(2, ["jet", "diesel"], zone, 20_000),
       no_tank(2, ["jet", "diesel"], behind, 10_000),
     ]
+  })
+}
+
+// ## Warnings, against the schedules
+
+type Fuel = diesel | jet | regular
+type Amount = Int where 1 <= it <= 60
+
+// A batch's run, and what's planned of it for a tank at Midway or at Harbor.
+data Lot { fuel: Fuel, liters: Amount, wishes: [Wish?; 3] }
+data Wish { is_at_harbor: Bool, portion: Portion, liters: Amount }
+
+// Plans the lots as batches 3 onward, and then enough diesel to push them out. Each terminal has a
+// tank for each fuel, which takes any mixture. Harbor's are 4 to 6.
+fn plan_lots(shipper: Account, lots: [Lot]) {
+  for terminal in 1..=2 {
+    for fuel in Fuel.all {
+      product = json.quote(fuel.name)
+      scenes.add_tank(terminal, `"mixtures": [["diesel", "jet", "regular"]], "product": ` + product)
+    }
+  }
+
+  var runs = List<(Int, Int)>(), planned = List<Delivery>()
+  for lot in lots {
+    batch = scenes.add_batch(shipper, lot.fuel.name)
+    runs.push((batch, lot.liters))
+    for wish in lot.wishes.filter_map(each => each) {
+      planned.push(Delivery {
+        tank: Int(lot.fuel) + if wish.is_at_harbor { 4 } else { 1 },
+        batch,
+        liters: wish.liters,
+        mixed: wish.portion is :mixed,
+        margin: wish.portion is :margin,
+      })
+    }
+  }
+
+  runs.push((scenes.add_batch(shipper, "diesel"), 500))
+  expect admin().put("/lines/1/plan", plan_body("08:00", runs, planned)).status() == 204
+}
+
+// The schedules' warnings that have the batch's id in their JSON.
+fn scheduled_for(batch: Int) -> List<Notice> {
+  reply = admin().get("/lines/1/schedules")
+  (midway, harbor) = (reply.json_at("0.warnings"), reply.json_at("1.warnings"))
+  all = json.decode<List<Warning>>(midway).map(at_midway)
+    + json.decode<List<Warning>>(harbor).map(at_harbor)
+  all.filter(notice => json.encode(notice.warning.value).contains(`"batch":` + "{batch},"))
+}
+
+fn lost_liters(notices: [Notice]) -> Int {
+  notices.sum(notice => if notice.warning.value is :no_tank(lost) { lost.liters } else { 0 })
+}
+
+test "a batch's warnings have the schedules' liters, and agree with its arrivals" (
+  lots: [Lot; 5],
+  harbor: [(Fuel, Fuel, Fuel); 3],
+  widths: [(Amount, Amount)?; 2],
+) {
+  set_time_limit(5m)
+  with_server(() => {
+    People { controller, bo, .. } = scenes.open_line()
+    plan_lots(bo, lots)
+    for stop, setting in widths {
+      if setting is some((before, after)) { coast.set_margin(stop + 1, before, after) }
+    }
+
+    // Harbor's tanks no longer take everything.
+    for at, (product, first, second) in harbor {
+      mixtures = if first == second { "[]" } else { json.encode([[first.name, second.name]]) }
+      change_harbor_tank(
+        at + 4,
+        `"mixtures": ` + mixtures + `, "product": ` + json.quote(product.name),
+      )
+    }
+
+    for batch in 2..=lots.size + 3 {
+      scheduled = scheduled_for(batch)
+      expect warnings_for(controller, batch) == scheduled
+
+      shipment = json.decode<Shipment>(bo.client.get("/batches/{batch}").body)
+      undrawn = shipment.arrivals.filter(each => each.terminal == 2 and not each.drawn)
+      (at_first, at_last) = (
+        scheduled.filter(notice => notice.terminal == 1),
+        scheduled.filter(notice => notice.terminal == 2),
+      )
+      expect shipment.warnings
+        == at_first
+          + undrawn.map(each => no_tank(batch, [copy shipment.product], each.from, each.liters))
+          + at_last.filter(notice => notice.warning.value is :unmet_delivery(_))
+      expect lost_liters(shipment.warnings) == lost_liters(scheduled)
+
+      // Nothing is kept from a shipper if only clean fuel goes nowhere.
+      if undrawn.all(each => not each.mixed and not each.margin) {
+        expect shipment.warnings == scheduled
+      }
+    }
   })
 }
