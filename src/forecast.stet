@@ -44,6 +44,9 @@ pub fn project(
 
   claim every outlook in result { is_safe(outlook, all_tanks, plan.orders) }
   claim every outlook in result { is_warned(outlook, all_tanks, plan.orders) }
+  claim every outlook in result {
+    every batch: Int { outlook.counts_stranded(batch) }
+  }
 
   // All that's pumped passes the first terminal, and all that one lets by passes the next.
   claim result.size == fill.sections.size
@@ -109,6 +112,7 @@ fn Outlook.new(
   claim result.terminal == terminal and are_timed(routed.cuts, result.passages)
   claim every tank in own_tanks { result.warns_if_full(tank) }
   claim every passage in result.passages { result.warns_if_stranded(passage) }
+  claim every batch: Int { result.counts_stranded(batch) }
   claim every meter: Meter {
     metered(routed.unmet, meter) <= short_by(result.warnings, meter)
   }
@@ -121,6 +125,14 @@ fn Outlook.new(
     metered(routed.unmet, meter) <= short_by(warnings + shortfalls, meter)
   } by {
     none_short(warnings, meter)
+  }
+
+  prove every batch: Int {
+    lost_liters(warnings + shortfalls, batch) == stranded_liters(passages, batch)
+  } by {
+    none_lost(own_tanks.filter_map(tank => overflow(tank, routed.cuts, times, start)), batch)
+    none_lost(shortfalls, batch)
+    all_lost(passages, batch)
   }
 
   Outlook { terminal, passages, warnings: warnings + shortfalls }
@@ -281,6 +293,27 @@ spec fn Outlook.warns_if_stranded(self, passage: Passage) -> Bool {
   }
 }
 
+// The batch's `no_tank` warnings add up to just its liters that go nowhere.
+pub spec fn Outlook.counts_stranded(self, batch: Int) -> Bool {
+  lost_liters(@warnings, batch) == stranded_liters(@passages, batch)
+}
+
+pub spec fn lost_liters(warnings: [Warning], batch: Int) -> Int {
+  warnings.sum(warning => if warning is :no_tank(lost) and lost.batch == batch {
+    lost.liters
+  } else {
+    0
+  })
+}
+
+pub spec fn stranded_liters(passages: [Passage], batch: Int) -> Int {
+  passages.sum(passage => passage.stranded_of(batch))
+}
+
+pub spec fn Passage.stranded_of(self, batch: Int) -> Int {
+  if @route is :nowhere and @parcel.batch.id == batch { @parcel.liters } else { 0 }
+}
+
 spec fn short_by(warnings: [Warning], meter: Meter) -> Int {
   warnings.sum(warning => warning.short_by(meter))
 }
@@ -326,4 +359,16 @@ proof fn none_short(warnings: [Warning], meter: Meter) {
   require every warning in warnings { warning is not :unmet_delivery(_) }
 
   claim short_by(warnings, meter) == 0
+}
+
+proof fn none_lost(warnings: [Warning], batch: Int) {
+  require every warning in warnings { warning is not :no_tank(_) }
+
+  claim lost_liters(warnings, batch) == 0
+}
+
+proof fn all_lost(passages: [Passage], batch: Int) {
+  require every passage in passages { stranded(passage) returns _ }
+
+  claim lost_liters(passages.filter_map(stranded), batch) == stranded_liters(passages, batch)
 }

@@ -9,7 +9,7 @@ import server/http { SignedIn }
 import server/verbs { Verbs }
 import ./access
 import ./batches { Summary }
-import ./forecast { NoTank, Outlook, Passage, Warning }
+import ./forecast { NoTank, Outlook, Passage, Warning, lost_liters, stranded_liters }
 import ./parcels { Portion }
 import ./positions { Point, Span }
 import ./remaining { Received }
@@ -130,6 +130,28 @@ fn arrivals(outlook: Outlook, terminal_name: Str, batch: Int) -> List<Arrival> {
 // The schedule's `no_tank` names a mixture, and is split where that changes. So for a shipper it's
 // made again, from the same passages.
 fn warnings(outlook: Outlook, batch: Int, shows_mixtures: Bool) -> List<Warning> {
+  claim every warning in result {
+    (warning is :no_tank(lost) and lost.batch == batch)
+      or (warning is :unmet_delivery(short) and short.batch == batch)
+  }
+
+  // Each unmet delivery of the batch is listed, in order, and so is each liter that goes nowhere.
+  claim result.filter(warning => warning is :unmet_delivery(_)) == outlook.warnings.filter(
+    warning => warning is :unmet_delivery(short) and short.batch == batch
+  )
+  claim if outlook.counts_stranded(batch) {
+    lost_liters(result, batch) == lost_liters(outlook.warnings, batch)
+  }
+
+  // A shipper is told of no product but the batch's own.
+  claim every warning in result {
+    if not shows_mixtures and warning is :no_tank(lost) {
+      any passage in outlook.passages {
+        passage.parcel.batch.id == batch and lost.products == [passage.parcel.batch.product]
+      }
+    }
+  }
+
   own = outlook.warnings.filter(warning => warning.batch() == batch)
   if shows_mixtures { return own }
   stranded(outlook.passages, batch) + own.filter(warning => warning is :unmet_delivery(_))
@@ -137,16 +159,40 @@ fn warnings(outlook: Outlook, batch: Int, shows_mixtures: Bool) -> List<Warning>
 
 // There's one for each arrival that goes nowhere, and it names only the batch's own product.
 fn stranded(passages: [Passage], batch: Int) -> List<Warning> {
+  claim lost_liters(result, batch) == stranded_liters(passages, batch)
+  claim every warning in result {
+    warning is :no_tank(lost) and lost.batch == batch and any passage in passages {
+      passage.parcel.batch.id == batch and lost.products == [passage.parcel.batch.product]
+    }
+  }
+
   own = passages.filter(passage => passage.parcel.batch.id == batch)
-  own
-    .chunks_by(passage => (passage.parcel.portion(), passage.route is :nowhere))
-    .filter(alike => alike[0].route is :nowhere)
-    .map(alike => Warning.no_tank(NoTank {
-      batch,
-      products: [copy alike[0].parcel.batch.product],
-      at: alike[0].from,
-      liters: alike.sum(passage => Int(passage.parcel.liters)),
-    }))
+  groups = own.chunks_by(passage => (passage.parcel.portion(), passage.route is :nowhere))
+  proof sum_by_pieces(own, groups, passage => passage.stranded_of(batch))
+  prove groups.sum(alike => stranded_liters(alike, batch)) == stranded_liters(own, batch)
+  prove stranded_liters(own, batch) == stranded_liters(passages, batch)
+  prove every alike in groups {
+    every passage in alike {
+      passage.parcel.batch.id == batch
+        and (passage.route is :nowhere) == (alike[0].route is :nowhere)
+    }
+  }
+
+  prove every alike in groups {
+    stranded_liters(alike, batch)
+      == if alike[0].route is :nowhere {
+        alike.sum(passage => Int(passage.parcel.liters))
+      } else {
+        0
+      }
+  }
+
+  groups.filter(alike => alike[0].route is :nowhere).map(alike => Warning.no_tank(NoTank {
+    batch,
+    products: [copy alike[0].parcel.batch.product],
+    at: alike[0].from,
+    liters: alike.sum(passage => Int(passage.parcel.liters)),
+  }))
 }
 
 // Adds up each terminal's tanks. The zone comes first and then the margin, whichever tanks they

@@ -315,7 +315,7 @@ fn scheduled_for(batch: Int) -> List<Notice> {
   all.filter(notice => json.encode(notice.warning.value).contains(`"batch":` + "{batch},"))
 }
 
-fn lost_liters(notices: [Notice]) -> Int {
+fn no_tank_total(notices: [Notice]) -> Int {
   notices.sum(notice => if notice.warning.value is :no_tank(lost) { lost.liters } else { 0 })
 }
 
@@ -355,7 +355,7 @@ test "a batch's warnings have the schedules' liters, and agree with its arrivals
         == at_first
           + undrawn.map(each => no_tank(batch, [copy shipment.product], each.from, each.liters))
           + at_last.filter(notice => notice.warning.value is :unmet_delivery(_))
-      expect lost_liters(shipment.warnings) == lost_liters(scheduled)
+      expect no_tank_total(shipment.warnings) == no_tank_total(scheduled)
 
       // Nothing is kept from a shipper if only clean fuel goes nowhere.
       if undrawn.all(each => not each.mixed and not each.margin) {
