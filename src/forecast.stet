@@ -191,6 +191,7 @@ fn overflow(tank: Tank, cuts: [Cut], times: Timetable, start: Moment) -> Warning
   var room = tank.capacity - tank.level, passed = 0
   var full_at: Moment? = if room < 0 { start } else { none }
   for at, cut in cuts {
+    // The room goes below zero by just the excess so far.
     invariant room == tank.capacity - tank.level - routed_to(cuts[..at], :tank(tank.id))
 
     // The time is noted as soon as the room has run out.

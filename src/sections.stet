@@ -175,6 +175,8 @@ fn take_front(edit queue: List<Parcel>, liters: Int) -> List<Parcel> {
     // One parcel was cut in two, and both parts have its products.
     spec was = old queue
     spec cut = was[whole]
+
+    // The old queue and the new differ only at that parcel.
     prove was == was[..whole] + [cut] + was[whole + 1..]
     prove queue == [queue[0]] + was[whole + 1..]
     prove front + queue == was[..whole] + [front[whole]] + [queue[0]] + was[whole + 1..]

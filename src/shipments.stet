@@ -168,6 +168,8 @@ fn stranded(passages: [Passage], batch: Int) -> List<Warning> {
 
   own = passages.filter(passage => passage.parcel.batch.id == batch)
   groups = own.chunks_by(passage => (passage.parcel.portion(), passage.route is :nowhere))
+
+  // The groups add up to the batch's fuel, and each goes nowhere either wholly or not at all.
   proof sum_by_pieces(own, groups, passage => passage.stranded_of(batch))
   prove groups.sum(alike => stranded_liters(alike, batch)) == stranded_liters(own, batch)
   prove stranded_liters(own, batch) == stranded_liters(passages, batch)
