@@ -2,7 +2,8 @@
 
 An HTTP service on Postgres that derives where each fuel batch sits inside a pipeline, and predicts
 when it will reach each terminal's valves. Controllers record metered volumes and a pumping plan.
-Terminal operators get valve times and warnings about tank space, and shippers see their own product.
+Terminal operators get valve times and warnings about tank space, and shippers see their own product,
+with a warning if it will fall short or have no tank.
 
 ## Running it
 Build it with `stet build`, and give it a database on Postgres 14 or later. It makes its own tables,
@@ -74,7 +75,7 @@ can be retried under an `Idempotency-Key` header. Paged lists take `after` and `
 | operator | `POST …/tanks/:id/adjustments` | Changes a level by `liters`, which is negative for a truck's load |
 | operator | `PUT`, `GET /terminals/:terminal/margin` | Its `before_liters` and `after_liters`, each from 0 to its section's liters |
 | anyone signed in | `GET /products` | Lists them |
-| shipper, controller | `GET /batches`, `GET /batches/:id` | A shipper's batches, and one's position, deliveries and arrivals |
+| shipper, controller | `GET /batches`, `GET /batches/:id` | A shipper's batches, and one's position, deliveries, arrivals and `warnings` |
 
 - **A line** lists its terminals from the source outward, each with the size of the section that leads
   to it, and ends at the last. Its opening batches are listed furthest along first.
@@ -95,6 +96,10 @@ can be retried under an `Idempotency-Key` header. Paged lists take `after` and `
   they were added. It takes the room that's kept for planned deliveries only once they have no other.
 - **A warning** is `tank_full`, `no_tank` for fuel that reaches the end with no tank allowed to take
   it, or `unmet_delivery` for a delivery that the plan won't complete.
+- **A batch's `warnings`** are the schedules' `no_tank` and `unmet_delivery` that name it, each with its
+  `terminal` and `terminal_name`. A shipper isn't told what a zone is mixed with or what margin guards, so
+  their `no_tank` has only their own product in `products`, and isn't split where the mixture changes.
+  The arrival at that terminal whose `from` is the warning's `at` says whether it's zone or margin.
 
 ## What's proved
 These are about the code that moves a line and routes its fuel, for every input that it returns on.
@@ -150,6 +155,14 @@ are checked at run time or tested.
   fuel fills the tanks; the products that `no_tank` names; that no warning is needless; and taking the
   readings off the plan.
 
+**A batch's warnings**
+- At each terminal, they have just the forecast's unmet deliveries of that batch, in order, and `no_tank`
+  warnings that add up to just its liters that go nowhere. They have no other warning.
+- In a shipper's form, `no_tank` names only the batch's own product.
+- These are only tested: that a shipper is sent that form; the time of a `no_tank`, where it's split, and
+  the products that a controller sees; the terminals' names and the list's order; and that the warnings
+  agree with the arrivals beside them.
+
 One claim is about the routes: none makes a forecast without first waiting for a slot. That this keeps
 one account from holding up the others is only tested.
 
@@ -173,7 +186,7 @@ batch with 15,000 adds about 70 ms. A tank with 5 million adjustments adds over 
 - **On generated plans:** a line can be run by its forecast, and recording part of one leaves the rest
   of its arrivals and warnings as they were, unless unplanned margin uses up a planned delivery, as
   NOTES.md allows. Across readings, stops, voids and new plans, schedules and shippers' arrivals wait
-  just when they should.
+  just when they should. A batch's warnings are compared with the schedules and with its arrivals.
 - **In two worlds that differ in one secret,** where an outsider tries every route and has to be sent
   the same bytes: who ships a batch, another batch's product, what a zone is mixed with, what margin
   guards, and another terminal's tank levels. These are a few fixed scenes. NOTES.md says what a shipper
@@ -182,4 +195,5 @@ batch with 15,000 adds about 70 ms. A tank with 5 million adjustments adds over 
 - **By example:** distances in meters, readings that depart from the plan, data that an older build
   saved, and who may call each route.
 - **On the built server:** test/largest.py runs lines that are at every limit, with 16 accounts asking
-  for forecasts at once. test/long_list.py pages through the largest readings.
+  for forecasts at once. test/long_list.py pages through the largest readings, and test/many_warnings.py
+  gets a batch that has 1,000 unmet deliveries.
