@@ -102,9 +102,9 @@ can be retried under an `Idempotency-Key` header. Paged lists take `after` and `
   The arrival at that terminal whose `from` is the warning's `at` says whether it's zone or margin.
 
 ## What's proved
-These are about the code that moves a line and routes its fuel, for every input that it returns on.
-They stop at the routes: loading the line, tanks and plan, saving the result, and writing the reply
-are checked at run time or tested.
+These hold whenever the code that moves a line and routes its fuel gives an answer. Loading the line,
+tanks and plan, saving the result, and writing the reply aren't proved, but are checked at run time or
+tested.
 
 **The line**
 - The batches in each section add up exactly to its volume, and a reading never changes that volume.
@@ -124,10 +124,11 @@ are checked at run time or tested.
 - A terminal receives a batch only if that had reached it and hadn't wholly gone by.
 - A tank receives only its own clean product, a zone whose products are all in one of its mixtures, or
   margin whose product is in one of them.
-- The line accepts it if it balances, its tanks are on the line, and enough passes that each delivery's
-  tank may take to cover that delivery and the terminal's earlier ones of the same fuel, counting margin
-  as clean. Sharing one zone among tanks that each take a different part of it is only tested. So are the
-  route's own refusals, such as for a reading's time or a closed batch.
+- It's accepted if it balances, its tanks are on the line, and enough fuel passes for each delivery.
+  Enough means that what the tank may take covers that delivery and the terminal's earlier ones of the
+  same fuel, counting margin as clean. Sharing one zone among tanks that each take a different part of it
+  is only tested. So are the other grounds for refusing a reading, such as its time, or pumping a batch
+  again after another has entered behind it.
 
 **A forecast**
 - It has every terminal. All the liters still to be pumped pass the first, as many as one lets by pass
@@ -135,36 +136,43 @@ are checked at run time or tested.
 - It sends an arrival only to a tank of that terminal that may take what the arrival is said to
   contain, or for margin, the mixture that it guards. Fuel goes `nowhere` only at the end of the line,
   when no tank there may take it.
-- Of the fuel that passes a terminal, a clean liter is marked as margin just if it's within the margin of
-  a zone, and guards the last zone in preference to the next. Routing keeps each liter's mark. With no
-  margin set, marking changes nothing. That the forecast gives these steps the terminal's own setting, the
-  zone that readings took past and the one that the plan stops short of, is only tested.
-- No warning is missing. A tank that's sent more than it has room for gets `tank_full`, with the exact
-  excess. Fuel that goes nowhere gets `no_tank`. Each liter of a delivery that's still planned is sent
-  or is counted in an `unmet_delivery`.
-- As the last terminal's fuel is routed, each tank keeps room for the planned liters that it has yet to
-  get and that aren't unmet. Unplanned fuel never takes that room while another tank that may take the
-  fuel has room to spare. A tank that has room for those liters is overfilled only if, for some fuel
-  that it's sent, every tank that may take that fuel ends up full. That the forecast gives this step
-  the right tank levels, and keeps its routes unchanged, is only tested.
-- In what's left of a plan, a run that's being pumped has no `not_before` and no other batch ahead of
-  it, and every other run keeps its `not_before`. Finding out that it's being pumped, and skipping
-  `starts_at`, are only tested.
-- These are only tested: its times; which batch and mixture pass when, and so that a zone is never
-  forecast as clean; that each delivery gets no more than was planned; the order in which unplanned
-  fuel fills the tanks; the products that `no_tank` names; that no warning is needless; and taking the
-  readings off the plan.
+- A tank that's sent more than it has room for gets `tank_full`, with the exact excess. Fuel that goes
+  nowhere gets `no_tank`. Each liter of a delivery that's still planned is sent or is counted in an
+  `unmet_delivery`.
+- These are only tested:
+  - every time, including a warning's;
+  - which batch and mixture pass when, and so that a zone is never forecast as clean;
+  - what's still planned, once the readings are taken off the plan;
+  - that a delivery is made when it can be, and gets no more than was planned;
+  - that no `tank_full` or `unmet_delivery` is needless, and that `short_liters` isn't too high;
+  - the order in which unplanned fuel fills the tanks, and the products that `no_tank` names.
+
+**Single steps of a forecast**
+
+Each of these is proved of one step. That the forecast gives the step the right facts, such as margin
+settings, nearby zones, tank levels and whether a run is being pumped, and then uses its answer
+unchanged, is only tested.
+- A clean liter is margin just if it's within the terminal's margin of a zone. If it's near two zones, it
+  guards the one that has passed. It's routed as that margin. With no margin set, no liter is margin.
+- At the last terminal, each tank keeps room for the planned liters that it will still get. Unplanned fuel
+  never takes that room while another tank that may take the fuel has room to spare.
+- If a tank there has room for its planned liters, it's overfilled only when some fuel that it's sent has
+  no other place: every tank that may take that fuel ends up full.
+- A run that's being pumped goes first, and loses its `not_before`. No other run loses its own. Skipping
+  `starts_at` is only tested.
 
 **A batch's warnings**
-- At each terminal, they have just the forecast's unmet deliveries of that batch, in order, and `no_tank`
-  warnings that add up to just its liters that go nowhere. They have no other warning.
-- In a shipper's form, `no_tank` names only the batch's own product.
-- These are only tested: that a shipper is sent that form; the time of a `no_tank`, where it's split, and
-  the products that a controller sees; the terminals' names and the list's order; and that the warnings
-  agree with the arrivals beside them.
+- From one terminal's forecast, a batch gets just its own unmet deliveries, in order, and `no_tank`
+  warnings that add up to just its liters that go nowhere. It gets no other warning.
+- In the version for shippers, `no_tank` names only the batch's own product.
+- These are only tested:
+  - that a shipper is sent that version;
+  - that the list has every terminal's warnings, in order and under the right name;
+  - where a `no_tank` is split, and that the warnings agree with the arrivals beside them.
 
-One claim is about the routes: none makes a forecast without first waiting for a slot. That this keeps
-one account from holding up the others is only tested.
+**Taking turns**
+- No request makes a forecast without first waiting its turn. That this keeps one account from holding up
+  the others is only tested.
 
 ## What's checked at run time
 A saved line is checked for its volumes, order and zones each time it's read. The database refuses to
