@@ -29,8 +29,8 @@ pub fn set_margin(terminal: Int, before: Int, after: Int) {
   expect scenes.put_margin(scenes.admin(), terminal, before, after).status() == 204
 }
 
-// This is README.md's example. Tank 1 is J1, at Midway, and batch 2 is the jet fuel.
-pub fn open_coast() -> Account {
+// README.md's line, with no tanks. Batch 2 is the jet fuel.
+pub fn open_bare_coast() -> Account {
   for name in ["diesel", "jet"] { _ = scenes.add_product(name) }
   acme = scenes.add_account("acme", "shipper")
   line = `
@@ -40,6 +40,13 @@ pub fn open_coast() -> Account {
      "batches": [{"shipper": 2, "product": "diesel", "liters": 3000000}]}
     `
   create("/lines", line)
+  _ = scenes.add_batch(acme, "jet")
+  acme
+}
+
+// This is README.md's example. Tank 1 is J1, at Midway.
+pub fn open_coast() -> Account {
+  acme = open_bare_coast()
   create("/terminals/1/tanks", `{"name": "J1", "product": "jet", "capacity": 400000}`)
   create("/terminals/2/tanks", `{"name": "D1", "product": "diesel", "capacity": 5000000}`)
   create("/terminals/2/tanks", `{"name": "J2", "product": "jet", "capacity": 5000000}`)
@@ -47,7 +54,6 @@ pub fn open_coast() -> Account {
     "/terminals/2/tanks",
     `{"name": "Slop", "mixtures": [["diesel", "jet"]], "capacity": 90000}`,
   )
-  _ = scenes.add_batch(acme, "jet")
   acme
 }
 

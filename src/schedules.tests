@@ -785,3 +785,67 @@ test "a short batch is all margin, which guards two mixtures but is one arrival 
     expect shown_to(acme, "arrivals", 1) == ["10000 mixed", "15000 margin"]
   })
 }
+
+// ## A zone behind its own product
+
+// The line is to carry diesel, jet and diesel, and Midway's J (1) takes all the jet. Harbor's tanks
+// are D1 (2) and Slop (3).
+fn plan_to_draw_all_jet(more: List<Delivered>) {
+  _ = scenes.add_batch(coast.open_bare_coast(), "diesel")
+  create(
+    "/terminals/1/tanks",
+    `{"name": "J", "product": "jet", "mixtures": [["diesel", "jet"]], "capacity": 1000000}`,
+  )
+  create("/terminals/2/tanks", `{"name": "D1", "product": "diesel", "capacity": 5000000}`)
+  create(
+    "/terminals/2/tanks",
+    `{"name": "Slop", "mixtures": [["diesel", "jet"]], "capacity": 15000}`,
+  )
+  all_jet: List<Delivered> = [
+    Delivered { tank: 1, batch: 2, mixed: true, liters: 10_000 },
+    Delivered { tank: 1, batch: 2, liters: 490_000 },
+  ]
+  put_plan(Plan {
+    starts_at: moment("06:00"),
+    runs: [run_of(2, 500_000), run_of(3, 4_000_000)],
+    deliveries: all_jet + more,
+  })
+}
+
+test "a zone grows behind clean fuel of its own product, in a forecast and in readings" {
+  with_server(() => {
+    plan_to_draw_all_jet([])
+    planned = schedules_now()[1]
+    expect planned.valves() == [("06:00:00", 2), ("13:00:00", 3), ("13:02:24", 2)]
+    expect planned.sketch()[1] == "15000 mixed of 3 to 3"
+    expect planned.sketch()[2] == "5000 mixed of 3 to 3"
+    expect planned.arrivals.filter(each => each.tank == 3).all(each => each.mixed_with == ["jet"])
+    expect planned.warnings
+      == [:tank_full(TankFull { tank: 3, at: moment("13:01") + 48s, excess_liters: 5000 })]
+
+    pump_until_seven(2)
+    drawn = [mixed(1, 2, 10_000), clean(1, 2, 490_000), clean(2, 1, 1_000_000)]
+    expect scenes.pump_at(scenes.admin(), moment("10:00"), 3, 1_500_000, drawn).status() == 201
+    expect scenes.sketch() == "1480000 diesel, 20000 diesel*, 1500000 diesel"
+    zone = scenes.admin().get("/lines/1/fill")
+    expect zone.int_at("spans.1.batch") == 3 and zone.json_at("spans.1.mixed_with") == `["jet"]`
+
+    recorded = schedules_now()[1]
+    expect recorded.valves()[1..] == planned.valves()[1..] and recorded.warnings == planned.warnings
+  })
+}
+
+test "what's left of a zone grows to full size, and one that's wholly drawn is gone" {
+  with_server(() => {
+    liters: Volume = each(5000, 10_000)
+    plan_to_draw_all_jet([Delivered { tank: 1, batch: 3, mixed: true, liters }])
+    harbor = schedules_now()[1]
+    if liters == 5000 {
+      expect harbor.valves() == [("06:00:00", 2), ("13:00:36", 3), ("13:03:00", 2)]
+      expect harbor.warnings
+        == [:tank_full(TankFull { tank: 3, at: moment("13:02") + 24s, excess_liters: 5000 })]
+    } else {
+      expect harbor.valves() == [("06:00:00", 2)] and harbor.warnings.is_empty()
+    }
+  })
+}
