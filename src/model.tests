@@ -24,9 +24,10 @@ pub fn Tube.new(liters: Int, mix_liters: Int, full_of: Liter) -> Tube {
 
 // Returns the liter that leaves the far end.
 pub fn Tube.push(edit self, take liter: Liter) -> Liter {
-  if @liters.last_items(@mix_liters).any(other => other.product != liter.product) {
-    liter.contains.add_all(@liters[@liters.size - 1].contains)
-  }
+  (nearest, ahead) = (@liters.last_items(@mix_liters), @liters[@liters.size - 1])
+  is_new_product = nearest.any(other => other.product != liter.product)
+  is_behind_small_zone = ahead.is_mixed() and nearest.any(other => not other.is_mixed())
+  if is_new_product or is_behind_small_zone { liter.contains.add_all(ahead.contains) }
 
   @liters.push(liter)
   @passed.push(@liters[0])

@@ -126,6 +126,14 @@ pub proof fn liters_of_joined(ahead: [Parcel], behind: [Parcel], product: Text, 
     == (is_in_liter(product, ahead, liter) or is_in_liter(product, behind, liter - total(ahead)))
 }
 
+// The batch's product if that liter is mixed, counting from 0.
+pub spec fn zone_at(parcels: [Parcel], liter: Int) -> Text? {
+  last = try parcels.last()
+  ahead = parcels[..parcels.size - 1]
+  if liter < total(ahead) { return zone_at(ahead, liter) }
+  if liter < total(parcels) and last.mixed_with.size > 0 { last.batch.product } else { none }
+}
+
 // What that liter guards, counting from 0.
 pub spec fn guards_at(parcels: [Parcel], liter: Int) -> List<Text>? {
   last = try parcels.last()

@@ -4,7 +4,7 @@ import json { Json }
 import ./margins { NearZone }
 import ./parcels {
   Batch, Ingredient, Liters, Parcel, all_lead, comes_from, has_zones, in_order, is_in_liter,
-  liters_of, liters_with, may_lead, total,
+  liters_of, liters_with, may_lead, total, zone_at,
 }
 
 // A mixed zone grows to `mix_liters` as it enters the pipe. It has to fit, since a zone that's
@@ -49,6 +49,9 @@ pub fn Section.push(edit self, inflow: [Parcel]) -> List<Parcel> {
 
   // Fuel that goes right through has its zones too.
   claim has_zones(result + @parcels)
+
+  // Clean fuel never enters right behind a zone that's too small for this pipe.
+  claim has_full_zones(result + @parcels, @pipe.liters, @pipe.mix_liters)
 
   // No liter loses a product, so mixed fuel never turns clean.
   claim keeps_products(old @parcels, inflow, result + @parcels)
@@ -98,6 +101,16 @@ spec fn keeps_products(before: [Parcel], added: [Parcel], after: [Parcel]) -> Bo
       if is_in_liter(product, before, liter) or is_in_liter(product, added, liter - total(before)) {
         is_in_liter(product, after, liter)
       }
+    }
+  }
+}
+
+// Each clean liter from `start` on, if it's right behind a mixed one, is behind at least
+// `mix_liters` mixed liters of one product.
+spec fn has_full_zones(fuel: [Parcel], start: Int, mix_liters: Int) -> Bool {
+  every liter in start..total(fuel) {
+    if zone_at(fuel, liter) is none and zone_at(fuel, liter - 1) is not none {
+      every ahead in liter - mix_liters..liter { zone_at(fuel, ahead) == zone_at(fuel, liter - 1) }
     }
   }
 }

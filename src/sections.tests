@@ -1,3 +1,5 @@
+import ./model { Liter, Tube, liters_in }
+
 const diesel = Batch { id: 1, turn: 1, product: "diesel" }
 const jet = Batch { id: 2, turn: 2, product: "jet" }
 const more_jet = Batch { id: 3, turn: 3, product: "jet" }
@@ -59,4 +61,40 @@ test "what a zone grows by has all of the zone's products" {
   var section = diesel_section()
   _ = section.push([mixed(regular, ["jet"], 3), clean(regular, 7)])
   expect section.parcels[1..] == [mixed(regular, ["diesel", "jet"], 10)]
+}
+
+// ## Against the model
+
+type Fuel = diesel | jet | regular
+type Few = Int where 1 <= it <= 12
+
+// Terminals upstream can draw whatever lay between two parcels, so any may follow any other.
+data Piece { new_batch: Fuel?, mixed_with: Fuel?, liters: Few }
+
+test "whatever enters a section mixes as the model says" (pushes: List<[Piece; 2]>) {
+  var section = Section.full_of(Pipe { terminal: 1, liters: 12, meters: 1, mix_liters: 10 }, diesel)
+  var tube = Tube(12, 10, Liter(diesel.id, diesel.product)), batch = diesel
+  for pieces in pushes {
+    var inflow = List<Parcel>()
+    for piece in pieces {
+      if piece.new_batch is some(fuel) {
+        batch = Batch { id: batch.id + 1, turn: batch.turn + 1, product: fuel.name }
+      }
+
+      inflow.push(
+        if piece.mixed_with is some(other) and other.name != batch.product {
+          mixed(batch, [Text(other.name)], piece.liters)
+        } else {
+          clean(batch, piece.liters)
+        }
+      )
+    }
+
+    outflow = section.push(inflow)
+    for liter in inflow.flat_map(liters_in) { _ = tube.push(liter) }
+
+    expect outflow.flat_map(liters_in)
+      == tube.passed.last_items(inflow.sum(each => Int(each.liters)))
+    expect section.parcels.flat_map(liters_in) == tube.liters
+  }
 }
