@@ -30,14 +30,18 @@
 15. A batch's warnings account for every liter of it that the schedules say will fall short or go
     nowhere, and for no other.
 16. A batch's warnings come from the same forecast as the arrivals that are shown beside them.
+17. Clean fuel never enters a section right behind a zone that's smaller than that section's size of zone.
 
 ## Other rules
 - Volumes are whole liters, with no correction for temperature or pressure.
 - A line has one source, flows one way, and keeps the sections that it opened with.
 - Each section has a set size of zone. A zone grows to that size as it enters the section, out of the
-  batch behind it.
+  fuel behind it, even behind clean fuel of its own product. A larger zone keeps its size.
+- Mixed liters of one product with no clean fuel between them are one zone, whatever their batches and
+  mixtures. Up to the section's size, each takes on the products of the liter ahead of it as it enters.
+- A zone that an older build saved too small stays as it is until it enters the next section.
 - A new zone forms wherever different products meet, as when a terminal has drawn what lay between
-  them. It has every product of the fuel just ahead of it. Batches of one product don't mix.
+  them. It has every product of the fuel just ahead of it. Clean batches of one product don't mix.
 - A reading has to be later than the last, and at most a minute ahead of the server's clock. It pumps
   one batch, so a change of batch at the source needs a reading.
 - A reading whose liters in and out differ is refused, so the controller settles the difference first.

@@ -115,7 +115,9 @@ tested.
 - Wherever two products meet in a section, the one behind is mixed with all that's in the fuel ahead.
 - No liter loses a product as it goes through a section, so mixed fuel never turns clean. Over a whole
   reading, the number of a batch's liters that have a product in them never falls, counting what tanks
-  received. A zone's size, and that it has no product that it shouldn't, are only tested.
+  received.
+- Clean fuel never enters a section right behind a zone that's smaller than that section's `mix_liters`.
+  That a zone is no larger than it should be, and has no product that it shouldn't, is only tested.
 
 **A reading**
 - It loses and makes up nothing: what the line held of each batch, plus what was pumped, is what it

@@ -33,6 +33,11 @@ pub fn Parcel.portion(self) -> Portion {
 
 pub fn Parcel.products(self) -> List<Text> { [copy @batch.product] + @mixed_with }
 
+// Whether it has nothing in it but that product.
+pub fn Parcel.is_all(self, product: Text) -> Bool {
+  @batch.product == product and @mixed_with.all(other => other == product)
+}
+
 // Whether the two differ only in their size.
 pub fn Parcel.is_like(self, other: Parcel) -> Bool {
   @batch == other.batch and @mixed_with == other.mixed_with and @guards == other.guards
@@ -48,6 +53,8 @@ pub fn Parcel.blended_with(self, ahead: Parcel) -> Parcel {
   claim every product: Text {
     result.contains(product) == (@contains(product) or ahead.contains(product))
   }
+
+  claim if not ahead.is_all(@batch.product) { not result.is_all(@batch.product) }
 
   var others = (@mixed_with + ahead.products()).filter(product => product != @batch.product)
   others.sort()
@@ -131,7 +138,18 @@ pub spec fn zone_at(parcels: [Parcel], liter: Int) -> Text? {
   last = try parcels.last()
   ahead = parcels[..parcels.size - 1]
   if liter < total(ahead) { return zone_at(ahead, liter) }
-  if liter < total(parcels) and last.mixed_with.size > 0 { last.batch.product } else { none }
+  is_mixed = any other in last.mixed_with { other != last.batch.product }
+  if liter < total(parcels) and is_mixed { last.batch.product } else { none }
+}
+
+pub proof fn zones_of_joined(ahead: [Parcel], behind: [Parcel], liter: Int) {
+  about zone_at(ahead + behind, liter)
+  claim zone_at(ahead + behind, liter)
+    == if liter < total(ahead) {
+      zone_at(ahead, liter)
+    } else {
+      zone_at(behind, liter - total(ahead))
+    }
 }
 
 // What that liter guards, counting from 0.

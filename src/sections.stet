@@ -66,6 +66,7 @@ pub fn Section.push(edit self, inflow: [Parcel]) -> List<Parcel> {
     }
 
     invariant in_order(@parcels) and all_lead(@parcels, inflow[at..])
+    invariant has_full_zones(@parcels, @pipe.liters, @pipe.mix_liters)
     invariant keeps_products(old @parcels, inflow[..at], @parcels)
     invariant total(@parcels) == total(old @parcels) + total(inflow[..at])
     invariant every part: Ingredient {
@@ -76,7 +77,9 @@ pub fn Section.push(edit self, inflow: [Parcel]) -> List<Parcel> {
     enter(edit @parcels, parcel, @pipe.mix_liters)
   }
 
+  spec entered = @parcels
   outflow = take_front(edit @parcels, inflow.sum(parcel => parcel.liters))
+  proof zones_stay_full(entered, outflow + @parcels, @pipe.mix_liters, total(entered))
   @last_zone = margins.last_zone(@last_zone, outflow)
   outflow
 }
@@ -115,7 +118,12 @@ spec fn has_full_zones(fuel: [Parcel], start: Int, mix_liters: Int) -> Bool {
   }
 }
 
-// The first `mix_liters` of a product mix with all that's in the fuel just ahead of them.
+spec fn have_same_zones(a: [Parcel], b: [Parcel]) -> Bool {
+  total(a) == total(b) and every liter in 0..total(a) { zone_at(a, liter) == zone_at(b, liter) }
+}
+
+// The first `mix_liters` of a zone mix with all that's in the fuel just ahead of them. A zone
+// starts where the product changes, or where mixed fuel follows clean.
 fn enter(edit queue: List<Parcel>, parcel: Parcel, mix_liters: Liters) {
   claim keeps_products(old queue, [parcel], queue)
   claim every part: Ingredient {
@@ -125,13 +133,40 @@ fn enter(edit queue: List<Parcel>, parcel: Parcel, mix_liters: Liters) {
   claim if has_zones(old queue) { has_zones(queue) }
   claim is_extended(old queue, queue, parcel.batch, parcel.liters)
 
-  ahead = queue.find_last_where(other => other.batch.product != parcel.batch.product)
-    else return append(edit queue, parcel)
-  to_mix = min(mix_liters - queue[ahead + 1..].sum(other => other.liters), parcel.liters)
-  if to_mix <= 0 { return append(edit queue, parcel) }
+  claim every start: Int {
+    if mix_liters <= start <= total(old queue) and has_full_zones(old queue, start, mix_liters) {
+      has_full_zones(queue, start, mix_liters)
+    }
+  }
 
-  append(edit queue, parcel.sized(to_mix).blended_with(queue[queue.size - 1]))
+  product = parcel.batch.product
+  ahead = queue[queue.size - 1]
+  missing = if ahead.is_all(product) { 0 } else { mix_liters - zone_at_back(queue, product) }
+  to_mix = min(missing, parcel.liters)
+  if to_mix <= 0 {
+    append(edit queue, parcel)
+    proof zones_stay_full(old queue, queue, mix_liters, total(old queue))
+    return
+  }
+
+  append(edit queue, parcel.sized(to_mix).blended_with(ahead))
   if to_mix < parcel.liters { append(edit queue, parcel.sized(parcel.liters - to_mix)) }
+  proof zones_stay_full(old queue, queue, mix_liters, total(old queue) + to_mix)
+}
+
+// How many of the queue's last liters are a zone of that product, whatever their batch or mixture.
+fn zone_at_back(queue: [Parcel], product: Text) -> Int {
+  claim 0 <= result <= total(queue)
+  claim every liter in total(queue) - result..total(queue) { zone_at(queue, liter) == product }
+  claim if queue.last() is some(last) and last.batch.product != product { result == 0 }
+
+  var liters = 0
+  for parcel in reverse queue {
+    if parcel.batch.product != product or parcel.is_all(product) { break }
+    liters += parcel.liters
+  }
+
+  liters
 }
 
 fn append(edit queue: List<Parcel>, take parcel: Parcel) {
@@ -142,6 +177,10 @@ fn append(edit queue: List<Parcel>, take parcel: Parcel) {
 
   claim queue.last() is some(last) and last.is_like(parcel)
   claim if has_zones(old queue + [parcel]) { has_zones(queue) }
+  claim every liter: Int {
+    zone_at(queue, liter) == zone_at(old queue + [parcel], liter)
+  }
+
   claim is_extended(old queue, queue, parcel.batch, parcel.liters)
 
   if queue.last() is some(last) and last.is_like(parcel) {
@@ -166,6 +205,7 @@ fn take_front(edit queue: List<Parcel>, liters: Int) -> List<Parcel> {
 
   claim comes_from(result, old queue) and comes_from(queue, old queue)
   claim if has_zones(old queue) { has_zones(queue) and has_zones(result + queue) }
+  claim have_same_zones(result + queue, old queue)
   claim keeps_products(old queue, [], result + queue)
   claim every part: Ingredient {
     liters_with(result, part) + liters_with(queue, part) == liters_with(old queue, part)
@@ -212,4 +252,27 @@ proof fn split_keeps_products(
   require head.is_like(whole) and tail.is_like(whole) and head.liters + tail.liters == whole.liters
 
   claim keeps_products(ahead + [whole] + behind, [], ahead + [head] + [tail] + behind)
+  claim have_same_zones(ahead + [head] + [tail] + behind, ahead + [whole] + behind)
+}
+
+// Fuel is added behind `before`, and only the liter at `edge` can be the first clean one after a
+// zone.
+proof fn zones_stay_full(before: [Parcel], after: [Parcel], mix_liters: Int, edge: Int) {
+  require mix_liters > 0
+  require every liter in 0..total(before) { zone_at(after, liter) == zone_at(before, liter) }
+  require every liter in total(before)..total(after) {
+    if zone_at(after, liter) is none and zone_at(after, liter - 1) is not none { liter == edge }
+  }
+
+  require if edge < total(after)
+      and zone_at(after, edge) is none
+      and zone_at(after, edge - 1) is not none {
+    every ahead in edge - mix_liters..edge { zone_at(after, ahead) == zone_at(after, edge - 1) }
+  }
+
+  claim every start: Int {
+    if mix_liters <= start and has_full_zones(before, start, mix_liters) {
+      has_full_zones(after, start, mix_liters)
+    }
+  }
 }

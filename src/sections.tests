@@ -63,6 +63,32 @@ test "what a zone grows by has all of the zone's products" {
   expect section.parcels[1..] == [mixed(regular, ["diesel", "jet"], 10)]
 }
 
+test "behind clean fuel of its own product, mixed liters of any batch or mixture are one zone" {
+  var section = diesel_section()
+  _ = section.push([clean(jet, 100)])
+  _ = section.push([mixed(jet, ["diesel"], 3), mixed(more_jet, ["regular"], 4), clean(more_jet, 9)])
+  expect section.parcels[1..]
+    == [mixed(jet, ["diesel"], 3), mixed(more_jet, ["diesel", "regular"], 7), clean(more_jet, 6)]
+}
+
+test "a larger zone keeps its size" {
+  var section = diesel_section()
+  inflow = [mixed(diesel, ["jet"], 11), clean(diesel, 9)]
+  _ = section.push(inflow)
+  expect section.parcels[1..] == inflow
+}
+
+test "a small zone that an older build saved stays as it is until it enters the next section" {
+  saved = [clean(diesel, 4), mixed(diesel, ["jet"], 6), clean(diesel, 90)]
+  var next = diesel_section()
+  var section = json.decode<Section>(json.encode(Section { pipe: next.pipe, parcels: saved }))
+  outflow = section.push([clean(diesel, 100)])
+  expect outflow == saved
+
+  _ = next.push(outflow)
+  expect next.parcels == [clean(diesel, 4), mixed(diesel, ["jet"], 10), clean(diesel, 86)]
+}
+
 // ## Against the model
 
 type Fuel = diesel | jet | regular
