@@ -849,3 +849,49 @@ test "what's left of a zone grows to full size, and one that's wholly drawn is g
     }
   })
 }
+
+// ## Saving a plan once a tank has changed product
+
+// Returns the reply's code, if the plan is refused.
+fn plan_for_j1_and_j3(to_j1: Volume) -> Text? {
+  plan = Plan {
+    starts_at: moment("06:00"),
+    runs: [run_of(2, 4_000_000)],
+    deliveries: [
+      Delivered { tank: 1, batch: 2, liters: to_j1 },
+      Delivered { tank: 5, batch: 2, liters: 200_000 },
+    ],
+  }
+
+  reply = scenes.admin().put("/lines/1/plan", json.encode(plan))
+  if reply.status() == 204 { return none }
+  expect reply.status() == 409
+  reply.text_at("code")
+}
+
+test "a plan may keep a finished delivery to a tank that has changed product" {
+  with_server(() => {
+    _ = open_coast()
+    plan_coast([])
+    pump_until_seven(2)
+    create("/terminals/1/tanks", `{"name": "J3", "product": "jet", "capacity": 400000}`)
+    expect plan_for_j1_and_j3(300_000) is none
+    drawn = [clean(2, 1, 510_000), clean(1, 2, 300_000), clean(5, 2, 40_000)]
+    expect scenes.pump_at(scenes.admin(), moment("08:42"), 2, 850_000, drawn).status() == 201
+    create("/terminals/1/tanks/1/adjustments", `{"liters": -300000}`)
+    diesel = `{"name": "J1", "product": "diesel", "capacity": 400000}`
+    expect scenes.admin().put("/terminals/1/tanks/1", diesel).status() == 204
+
+    expect plan_for_j1_and_j3(300_000) is none
+    expect plan_for_j1_and_j3(301_000) == "not_allowed"
+    expect first_switches() == [("08:42:00", 5), ("09:01:12", none)]
+    expect schedules_now()[0].warnings.is_empty()
+
+    // J3 gets 1,000 liters more than planned, which count against J1's delivery.
+    rest = [clean(5, 2, 161_000), clean(2, 1, 5000)]
+    expect scenes.pump_at(scenes.admin(), moment("09:02"), 2, 166_000, rest).status() == 201
+    expect plan_for_j1_and_j3(301_000) is none
+    expect schedules_now()[0].warnings.is_empty()
+    expect plan_for_j1_and_j3(302_000) == "not_allowed"
+  })
+}
