@@ -1,6 +1,7 @@
 import keys { KeyChecks }
 import server/scenarios
-import ./scenes { People, clean, margin, mixed, plan_body, test_keys, with_server }
+import ./forecast { Warning }
+import ./scenes { Delivery, People, clean, margin, mixed, plan_body, test_keys, with_server }
 
 with scenarios, Keys, KeyChecks = test_keys()
 
@@ -53,5 +54,67 @@ test "a planned delivery may be margin, unless it's mixed" {
     saved = controller.get("/lines/1/plan")
     expect saved.json_at("deliveries.0.margin") == "true"
     expect saved.json_at("deliveries.1.margin") == "false"
+  })
+}
+
+// ## Tanks that change partway through a plan
+
+type TankId = Int where 1 <= it <= 3
+type Few = Int where 1 <= it <= 2
+
+// Some of batch 2, for one of Midway's tanks.
+data Lot { tank: TankId, portion: Portion, liters: Few }
+
+fn Lot.delivery(self) -> Delivery {
+  (mixed, margin) = (@portion is :mixed, @portion is :margin)
+  Delivery { tank: @tank, batch: 2, liters: @liters, mixed, margin }
+}
+
+// What a tank may still take of the batch.
+data Use { takes_clean: Bool, takes_mixtures: Bool }
+
+fn Use.settings(self) -> Text {
+  json.object()
+    .put("name", "tank")
+    .put("capacity", 500)
+    .put("product", if @takes_clean { "jet" } else { "diesel" })
+    .put("mixtures", [["diesel", if @takes_mixtures { "jet" } else { "regular" }]])
+    .finish()
+}
+
+// The plan has no runs, so the schedule warns of just the liters that the forecast has left.
+test "a plan is refused just if a tank may not take a delivery that has liters left" (
+  planned: [Lot?; 3],
+  recorded: [Lot; 5],
+  uses: [Use; 3],
+) {
+  set_time_limit(5m)
+  with_server(() => {
+    controller = scenes.open_line().controller
+    for _ in uses {
+      scenes.add_tank(1, `"product": "jet", "mixtures": [["diesel", "jet"]]`)
+    }
+
+    scenes.add_tank(2, `"product": "diesel"`)
+    plan = plan_body("08:00", [], planned.filter_map(lot => lot.map(each => each.delivery())))
+    expect controller.put("/lines/1/plan", plan).status() == 204
+
+    onward = clean(4, 1, 60 - recorded.sum(lot => Int(lot.liters)))
+    drawn = recorded.map(lot => lot.delivery()) + [onward]
+    expect scenes.pump(controller, "08:10", 2, 60, drawn).status() == 201
+    for at, use in uses { scenes.repurpose(1, at + 1, use.settings()) }
+
+    left = json.decode<List<Warning>>(controller.get("/terminals/1/schedule").json_at("warnings"))
+    is_barred = left.any(warning => {
+      :unmet_delivery(short) = warning else panic("nothing is pumped, and no tank is full")
+      use = uses[short.tank - 1]
+      not if short.mixed or short.margin { use.takes_mixtures } else { use.takes_clean }
+    })
+
+    // What was saved before makes no difference.
+    expect controller.put("/lines/1/plan", plan_body("08:00", [])).status() == 204
+    reply = controller.put("/lines/1/plan", plan)
+    expect reply.status() == if is_barred { 409 } else { 204 }
+    if is_barred { expect reply.text_at("code") == "not_allowed" }
   })
 }

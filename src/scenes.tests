@@ -92,6 +92,20 @@ pub fn open_line_with_tanks() -> People {
   people
 }
 
+// Trucks empty the tank, and it then gets these settings.
+pub fn repurpose(terminal: Int, tank: Int, settings: Str) {
+  path = "/terminals/{terminal}/tanks"
+  listed = json.decode<List<TankLevel>>(admin().get(path).body)
+  if listed.first_where(each => each.id == tank and each.level > 0) is some(found) {
+    body = json.object().put("liters", -found.level).finish()
+    expect admin().post("{path}/{tank}/adjustments", body).status() == 201
+  }
+
+  expect admin().put("{path}/{tank}", settings).status() == 204
+}
+
+data TankLevel is Json { id: Int, level: Int }
+
 pub fn put_margin(client: TestClient, terminal: Int, before: Int, after: Int) -> Reply {
   body = json.object().put("before_liters", before).put("after_liters", after).finish()
   client.put("/terminals/{terminal}/margin", body)
