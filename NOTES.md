@@ -31,6 +31,7 @@
     nowhere, and for no other.
 16. A batch's warnings come from the same forecast as the arrivals that are shown beside them.
 17. Clean fuel never enters a section right behind a zone that's smaller than that section's size of zone.
+18. A plan is never refused as `not_allowed` for a delivery that has no liters left.
 
 ## Other rules
 - Volumes are whole liters, with no correction for temperature or pressure.
@@ -95,7 +96,7 @@
 - A zone counts even if readings took it past, or the plan stops short of it, whenever the setting was
   made. One that had wholly passed when the line opened, or before the service had margins, gets none.
 - A delivery can't be both `mixed` and `margin`. A tank that doesn't list the batch's product in a mixture
-  is `not_allowed` its margin, in a reading or a plan.
+  is `not_allowed` its margin, in a reading or in what's left of a plan.
 - In a reading, margin and ordinary deliveries share the batch's clean liters that passed.
 - Planned margin takes only its batch's margin, the first to pass whose guarded mixture its tank may take.
   Other planned deliveries take no margin.

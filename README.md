@@ -90,6 +90,9 @@ can be retried under an `Idempotency-Key` header. Paged lists take `after` and `
   projected from the last reading (`as_of`), or from `starts_at` if that's later. A run may have a
   `not_before`. If the last reading pumped a batch that has a run, the plan is under way, and waits
   neither for `starts_at` nor for that run's `not_before`. Later runs still wait for their own.
+- **A planned delivery** is `not_allowed` if its tank may not take it, but only while it has liters left
+  once the readings are taken off the plan. So leave a finished one in the plan, even if its tank is put
+  to another use.
 - **To plan a stop partway through a batch,** set its run's `not_before` to the time to resume, and
   record that the line stands still, with a reading that has no `pumped`.
 - **Unplanned fuel** that reaches the end of the line goes to the tanks that may take it, in the order
@@ -196,7 +199,8 @@ batch with 15,000 adds about 70 ms. A tank with 5 million adjustments adds over 
 - **On generated plans:** a line can be run by its forecast, and recording part of one leaves the rest
   of its arrivals and warnings as they were, unless unplanned margin uses up a planned delivery, as
   NOTES.md allows. Across readings, stops, voids and new plans, schedules and shippers' arrivals wait
-  just when they should. A batch's warnings are compared with the schedules and with its arrivals.
+  just when they should. A batch's warnings are compared with the schedules and with its arrivals. After
+  readings and changes to tanks, a plan is `not_allowed` just for liters that the forecast has left.
 - **In two worlds that differ in one secret,** where an outsider tries every route and has to be sent
   the same bytes: who ships a batch, another batch's product, what a zone is mixed with, what margin
   guards, and another terminal's tank levels. These are a few fixed scenes. NOTES.md says what a shipper

@@ -10,10 +10,9 @@ import ./api { Volume }
 import ./batches
 import ./forecast { Remaining }
 import ./history { Snapshot }
-import ./parcels { Portion }
 import ./readings { Deliveries }
 import ./remaining
-import ./tanks { Tank }
+import ./tanks { Draw, Tank }
 import ./terminals
 import ./timetable { Run }
 
@@ -71,11 +70,17 @@ fn replace_plan(_: Controller, edit tx: Tx, line: Int, plan: Plan) {
   }
 
   line_tanks = terminals.tanks_on(edit tx, line)
-  for delivery in plan.deliveries {
-    batch = known.get(delivery.batch) else fail batches.unknown(delivery.batch)
-    tank = line_tanks.get(delivery.tank) else fail terminals.unknown_tank(delivery.tank)
-    if not could_take(tank, batch.product, delivery.portion()) {
-      fail readings.refusal(:not_allowed(tank.id, batch.id))
+  orders = plan.deliveries.map(each => {
+    if not known.has(each.batch) { fail batches.unknown(each.batch) }
+    each.to_draw(line_tanks.get(each.tank) else fail terminals.unknown_tank(each.tank))
+  })
+
+  // A tank may be put to another use once its deliveries have no liters left.
+  if not orders.all(order => could_take(order, known[order.batch].product)) {
+    for order in orders_left(edit tx, orders) {
+      if not could_take(order, known[order.batch].product) {
+        fail readings.refusal(:not_allowed(order.tank.id, order.batch))
+      }
     }
   }
 
@@ -92,11 +97,15 @@ fn check_start(at: Moment) {
 }
 
 // What a zone will be mixed with depends on the draws upstream, so the forecast has the last word.
-fn could_take(tank: Tank, product: Text, portion: Portion) -> Bool {
-  match portion {
-    :mixed | :margin => tank.mixes(product)
-    :clean => tank.product == product
+fn could_take(order: Draw, product: Text) -> Bool {
+  match order.portion {
+    :mixed | :margin => order.tank.mixes(product)
+    :clean => order.tank.product == product
   }
+}
+
+fn orders_left(edit tx: Tx, orders: [Draw]) -> List<Draw> {
+  remaining.orders(orders, batches.received(edit tx, orders.map(order => order.batch)))
 }
 
 // Pumping goes on from the last reading. It waits for the plan's start, unless that reading pumped
@@ -118,7 +127,6 @@ pub fn left_after(
   })
 
   orders = plan.deliveries.map(each => each.to_draw(line_tanks[each.tank]))
-  received = batches.received(edit tx, orders.map(order => order.batch))
 
   at_source = snapshot.fill.at_source().id
   is_pumping = readings.is_pumping(edit tx, line)
@@ -126,6 +134,6 @@ pub fn left_after(
   Remaining {
     start: if is_under_way { snapshot.at } else { max(snapshot.at, plan.starts_at) },
     runs: remaining.runs(runs, batch => known[batch].pumped, at_source, is_pumping),
-    orders: remaining.orders(orders, received),
+    orders: orders_left(edit tx, orders),
   }
 }

@@ -1,6 +1,7 @@
 import keys { KeyChecks }
 import server/scenarios
 import ./forecast { Warning }
+import ./parcels { Portion }
 import ./scenes { Delivery, People, clean, margin, mixed, plan_body, test_keys, with_server }
 
 with scenarios, Keys, KeyChecks = test_keys()
