@@ -2,7 +2,10 @@ import keys { KeyChecks }
 import tasks
 import server/scenarios
 import server/test_db
-import ./scenes { People, clean, levels, margin, mixed, pump, sketch, test_keys, with_server }
+import ./coast { create, moment }
+import ./scenes {
+  Delivery, People, clean, levels, margin, mixed, pump, sketch, test_keys, with_server,
+}
 
 with scenarios, Keys, KeyChecks = test_keys()
 
@@ -214,5 +217,60 @@ test "the database refuses a reading that doesn't balance" {
       expect db.execute("update delivery set liters = 30") == 1
       expect db.execute("update delivery set liters = 29") fails error.Error { status: 500, .. }
     }
+  })
+}
+
+// ## Voids, once a tank's mixtures have changed
+
+// README.md's example through its 07:00 reading, and then reading 2, which fills Slop (4).
+fn pump_into_slop(at: Str, drawn: List<Delivery>) {
+  _ = coast.open_coast()
+  for name in ["gas", "premium"] { _ = scenes.add_product(name) }
+  coast.plan_coast([])
+  coast.pump_until_seven(2)
+  liters = drawn.sum(each => each.liters)
+  expect scenes.pump_at(scenes.admin(), moment(at), 2, liters, drawn).int_at("id") == 2
+}
+
+fn change_slop(mixture: List<Text>) {
+  body = json.object().put("name", "Slop").put("mixtures", [mixture]).put("capacity", 90_000)
+  expect scenes.admin().put("/terminals/2/tanks/4", body.finish()).status() == 204
+}
+
+fn expect_void_refused(reading: Int) {
+  before = (levels(), sketch(), scenes.admin().get("/lines/1/readings").body)
+  reply = scenes.admin().delete("/lines/1/readings/{reading}")
+  expect reply.status() == 409 and reply.text_at("code") == "not_enough"
+  expect (levels(), sketch(), scenes.admin().get("/lines/1/readings").body) == before
+}
+
+test "a zone can be voided out of a tank only while the tank may take its mixture" {
+  is_still_allowed = each(false, true)
+  with_server(() => {
+    pump_into_slop("13:03", [clean(1, 2, 500_000), clean(2, 1, 2_500_000), mixed(4, 2, 20_000)])
+    if is_still_allowed {
+      change_slop(["diesel", "jet", "gas"])
+      coast.void(2)
+      expect levels()[3] == 0
+    } else {
+      create("/terminals/2/tanks/4/adjustments", `{"liters": -20000}`)
+      change_slop(["gas", "premium"])
+      create("/terminals/2/tanks/4/adjustments", `{"liters": 30000}`)
+      expect_void_refused(2)
+      expect levels()[3] == 30_000
+    }
+  })
+}
+
+test "margin can be voided out of a tank only while the tank has its product in a mixture" {
+  with_server(() => {
+    pump_into_slop("12:00", [clean(2, 1, 2_492_000), margin(4, 1, 8000)])
+    change_slop(["gas", "premium"])
+    expect_void_refused(2)
+    expect levels()[3] == 8000
+
+    change_slop(["diesel", "gas"])
+    coast.void(2)
+    expect levels()[3] == 0
   })
 }
