@@ -274,3 +274,64 @@ test "margin can be voided out of a tank only while the tank has its product in 
     expect levels()[3] == 0
   })
 }
+
+type Fuel = diesel | jet | regular
+type HarborTank = Int where 1 <= it <= 3
+
+// What a tank is for after the reading. Each was for diesel, and for that mixed with jet.
+data Use { product: Fuel?, mixtures: [[Fuel; 2]?; 2] }
+
+fn Use.lists(self, fuels: [Fuel]) -> Bool {
+  @mixtures.any(each => each is some(mixture) and fuels.all(fuel => mixture.has(fuel)))
+}
+
+fn Use.settings(self) -> Text {
+  names = @mixtures.filter_map(each => each).map(mixture => mixture.map(fuel => Text(fuel.name)))
+  json.object()
+    .put("name", "tank")
+    .put("capacity", 500)
+    .put("product", @product.map(fuel => Text(fuel.name)))
+    .put("mixtures", names)
+    .finish()
+}
+
+// The first builds didn't save what a tank was for when it received a delivery.
+test "a void is accepted just if each tank may still take its fuel, and has the same product" (
+  takers: [HarborTank; 3],
+  changed: HarborTank,
+  use: Use,
+  is_from_first_builds: Bool,
+) {
+  set_time_limit(5m)
+  with_server(() => {
+    controller = scenes.open_line().controller
+    for _ in 1..=3 {
+      scenes.add_tank(2, `"product": "diesel", "mixtures": [["diesel", "jet"]]`)
+    }
+
+    drawn = [clean(takers[0], 1, 210), margin(takers[1], 1, 10), mixed(takers[2], 2, 10)]
+    expect pump(controller, "08:10", 2, 230, drawn).status() == 201
+    if is_from_first_builds {
+      with db.Pool = db.new_pool(), db.Db = test_db.of_scene() {
+        expect db.execute("update delivery set tank_product = null") == 3
+      }
+    }
+
+    scenes.repurpose(2, changed, use.settings())
+    create("/terminals/2/tanks/{changed}/adjustments", `{"liters": 300}`)
+    is_refused = (takers[0] == changed and use.product != :diesel)
+      or (takers[1] == changed and not use.lists([:diesel]))
+      or (takers[2] == changed and not use.lists([:diesel, :jet]))
+      or (takers.has(changed) and use.product != :diesel and not is_from_first_builds)
+
+    reply = controller.delete("/lines/1/readings/1")
+    expect reply.status() == if is_refused { 409 } else { 204 }
+    if is_refused {
+      expect reply.text_at("code") == "not_enough"
+      expect controller.get("/terminals/2/tanks").int_at("{changed - 1}.level") == 300
+    } else {
+      // What was taken out is fuel that a new reading may put in.
+      expect pump(controller, "08:10", 2, 230, drawn).status() == 201
+    }
+  })
+}
