@@ -5,6 +5,10 @@
   each as the schedule shows it. But for a zone or margin, that names another batch's product, which rule
   6 forbids. So a shipper gets those liters with only their own product named, and a controller gets them
   as the schedule does. See "A batch's warnings" below.
+- **May a reading from the first builds be voided once its tank has changed product?** The second review
+  lists that among the choices that are to stay as they are, but rule 19 forbids it where the reading gave
+  the tank clean fuel. The rule wins, so that void gets `not_enough`. Otherwise such a reading is still
+  voided after a change of product, since it doesn't say what the tank was for.
 
 ## What must always hold
 1. The batches in a line add up exactly to its volume, and no liter of a batch is lost or made up.
@@ -32,6 +36,7 @@
 16. A batch's warnings come from the same forecast as the arrivals that are shown beside them.
 17. Clean fuel never enters a section right behind a zone that's smaller than that section's size of zone.
 18. A plan is never refused as `not_allowed` for a delivery that has no liters left.
+19. A void never takes liters out of a tank that may no longer take them.
 
 ## Other rules
 - Volumes are whole liters, with no correction for temperature or pressure.
@@ -54,7 +59,7 @@
   A reading's deliveries are made in the order that it lists them. That can decide which tank gets
   which mixture, but not whether the reading is accepted.
 - A voided reading stays on the list. It can't be voided if a tank now holds less than it delivered,
-  or is now for another product.
+  is now for another product, or may no longer take what it delivered, as a new reading would be judged.
 - A page of readings ends early once it has 10,000 deliveries, and its `next` leads to the rest.
 - An adjustment can't take a tank below empty or above full. Only an empty tank can change product.
 - A forecast finishes the batch at the source first, and drops the rest of any that was cut short.

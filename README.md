@@ -86,6 +86,9 @@ can be retried under an `Idempotency-Key` header. Paged lists take `after` and `
   *guards* that zone's mixture, and only a tank for the mixture takes it. A reading may record any clean
   liters as margin, whatever the setting, into a tank that has their product in one of its `mixtures`.
 - **A reading** has the liters since the last one. Without `pumped`, it says that the line stood still.
+- **A void** gets `not_enough` if a tank holds less than the reading put into it, has changed product,
+  or may no longer take that mixture or margin. The service can't know what an adjustment put into a
+  tank. So if trucks have replaced the fuel in a tank that may still take it, a void takes out theirs.
 - **A plan's** liters are totals for each batch, and what's been recorded is taken off them. Times are
   projected from the last reading (`as_of`), or from `starts_at` if that's later. A run may have a
   `not_before`. If the last reading pumped a batch that has a run, the plan is under way, and waits
@@ -201,6 +204,8 @@ batch with 15,000 adds about 70 ms. A tank with 5 million adjustments adds over 
   NOTES.md allows. Across readings, stops, voids and new plans, schedules and shippers' arrivals wait
   just when they should. A batch's warnings are compared with the schedules and with its arrivals. After
   readings and changes to tanks, a plan is `not_allowed` just for liters that the forecast has left.
+- **On generated changes to a tank:** that a void is refused just when the tank has changed product or may
+  no longer take its fuel.
 - **In two worlds that differ in one secret,** where an outsider tries every route and has to be sent
   the same bytes: who ships a batch, another batch's product, what a zone is mixed with, what margin
   guards, and another terminal's tank levels. These are a few fixed scenes. NOTES.md says what a shipper

@@ -180,6 +180,7 @@ fn void(controller: Controller, edit tx: Tx, line: Int, id: Int) {
     where level < received.liters or received.tank_product <> coalesce(product, '')
     order by id limit 1
     """)
+    else repurposed_tank(edit tx, line, id)
   if short is some(tank) {
     fail error.conflict("Tank {tank} no longer holds what it received.", code: "not_enough")
   }
@@ -193,6 +194,18 @@ fn void(controller: Controller, edit tx: Tx, line: Int, id: Int) {
   )
   tx.execute("update delivery set is_voided = true where reading_id = {id}")
   history.remove(edit tx, line, at)
+}
+
+// Returns a tank that may no longer take something that the reading put into it.
+fn repurposed_tank(edit tx: Tx, line: Int, reading: Int) -> Int? {
+  deliveries =
+    tx.all<DeliveryRow>("select * from delivery where reading_id = {reading} order by id")
+  known = batches.progress(edit tx, line, deliveries.map(each => each.batch_id))
+  line_tanks = terminals.tanks_on(edit tx, line)
+  deliveries.first_where(each => {
+    product = known[each.batch_id].product
+    not line_tanks[each.tank_id].may_receive(product, each.mixed_with, each.is_margin)
+  })?.tank_id
 }
 
 // Whether the latest reading that isn't voided pumped anything. If so, its batch is at the source.

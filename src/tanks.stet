@@ -53,6 +53,12 @@ pub fn Tank.mixes(self, product: Text) -> Bool {
   @mixtures.any(mixture => mixture.has(product))
 }
 
+// Whether a new reading could put that fuel into the tank. A claim on `Draw.may_take` says so.
+pub fn Tank.may_receive(self, product: Text, mixed_with: [Text], is_margin: Bool) -> Bool {
+  if is_margin { return @mixes(product) }
+  if mixed_with.is_empty() { @product == product } else { @accepts_mixture(product, mixed_with) }
+}
+
 // A metered volume that went into a tank, from one portion of a batch.
 pub data Draw { tank: Tank, batch: Int, portion: Portion, liters: Liters }
 
@@ -70,6 +76,11 @@ fn Draw.may_take(self, parcel: Parcel) -> Bool {
       } else {
         @tank.accepts(parcel)
       })
+
+  // A void judges the fuel that it would take back just as a new reading would.
+  claim if @names(parcel) and parcel.guards is none {
+    result == @tank.may_receive(parcel.batch.product, parcel.mixed_with, @portion is :margin)
+  }
 
   @names(parcel)
     and if @portion is :margin { @tank.mixes(parcel.batch.product) } else { @tank.accepts(parcel) }
