@@ -895,3 +895,28 @@ test "a plan may keep a finished delivery to a tank that has changed product" {
     expect plan_for_j1_and_j3(302_000) == "not_allowed"
   })
 }
+
+// ## A tank that's overfull already
+
+test "a tank that's overfull already is full as of the last reading, whenever the plan starts" {
+  with_server(() => {
+    _ = open_coast()
+    small = `{"name": "D1", "product": "diesel", "capacity": 400000}`
+    expect scenes.admin().put("/terminals/2/tanks/2", small).status() == 204
+    plan_coast([])
+    pump_until_seven(2)
+
+    starts_at = moment("06:00") + 24h * 16
+    put_plan(Plan { starts_at, runs: [] })
+    expect schedules_now()[1].warnings
+      == [:tank_full(TankFull { tank: 2, at: moment("07:00"), excess_liters: 100_000 })]
+
+    _ = stand_still(moment("07:10"))
+    put_plan(Plan { starts_at, runs: [run_of(2, 4_000_000)], deliveries: [jet_to_j1] })
+    both = schedules_now()
+    expect both[1].warnings
+      == [:tank_full(TankFull { tank: 2, at: moment("07:10"), excess_liters: 2_600_000 })]
+    expect both[0].warnings
+      == [:tank_full(TankFull { tank: 1, at: starts_at + 1h + 49m + 12s, excess_liters: 100_000 })]
+  })
+}
