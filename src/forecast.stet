@@ -28,8 +28,8 @@ pub fn Warning.batch(self) -> Int? {
 
 pub data Outlook { terminal: Int, passages: List<Passage>, warnings: List<Warning> }
 
-// What's left of the plan. Pumping goes on from `start`.
-pub data Remaining { start: Moment, runs: List<Run>, orders: List<Draw> }
+// What's left of the plan `as_of` the last reading. Pumping goes on from `start`.
+pub data Remaining { as_of: Moment, start: Moment, runs: List<Run>, orders: List<Draw> }
 
 // Returns an outlook for each terminal, from the source outward. What one terminal lets by is all
 // that the next section gets, so they can be worked out in turn. `widths` has their margins, in
@@ -44,6 +44,7 @@ pub fn project(
 
   claim every outlook in result { is_safe(outlook, all_tanks, plan.orders) }
   claim every outlook in result { is_warned(outlook, all_tanks, plan.orders) }
+  claim every outlook in result { is_prompt(outlook, all_tanks, plan.as_of) }
   claim every outlook in result {
     every batch: Int { outlook.counts_stranded(batch) }
   }
@@ -276,6 +277,17 @@ pub spec fn is_warned(outlook: Outlook, all_tanks: [Tank], orders: [Draw]) -> Bo
         metered(orders, meter) <= outlook.liters_through(meter) + short_by(outlook.warnings, meter)
       }
     }
+}
+
+// No plan can put off the warning for a tank that's overfull already.
+pub spec fn is_prompt(outlook: Outlook, all_tanks: [Tank], as_of: Moment) -> Bool {
+  every tank in all_tanks {
+    if tank.terminal == outlook.terminal and tank.level > tank.capacity {
+      any warning in outlook.warnings {
+        warning is :tank_full(full) and full.tank == tank.id and full.at == as_of
+      }
+    }
+  }
 }
 
 spec fn Outlook.warns_if_full(self, tank: Tank) -> Bool {

@@ -6,6 +6,9 @@ import ./tanks { Receipt }
 
 const start = Moment.epoch()
 
+// The plans here start an hour after the last reading.
+const as_of = start - 1h
+
 // 70 liters of jet fuel, 10 mixed, and 220 of diesel, from the source outward.
 fn opened() -> Linefill {
   pipes: List<Pipe> = [
@@ -37,8 +40,13 @@ fn Outlook.switch_minutes(self) -> List<(Int, Route)> {
 test "valves switch as each batch arrives, later for what's drawn upstream" {
   all = [tank_at(1, 1, "jet"), tank_at(2, 2, "diesel"), tank_at(2, 3, "jet"), tank_at(2, 4, none)]
   orders = [Draw { tank: all[0], batch: 2, portion: :clean, liters: 25 }]
-  outlooks =
-    project(opened(), all, no_margins, Remaining { start, runs: [run_of(2, "jet", 300)], orders })
+  outlooks = project(opened(), all, no_margins, Remaining {
+    as_of,
+    start,
+    runs: [run_of(2, "jet", 300)],
+    orders,
+  })
+
   expect outlooks[0].switch_minutes() == [(0, :onward), (30, :tank(1)), (55, :onward)]
   expect outlooks[1].switch_minutes() == [(0, :tank(2)), (245, :tank(4)), (265, :tank(3))]
   expect outlooks.all(outlook => outlook.warnings.is_empty())
@@ -47,8 +55,13 @@ test "valves switch as each batch arrives, later for what's drawn upstream" {
 test "a terminal is warned of a full tank, a missing tank and a delivery that won't come" {
   all = [tank_at(2, 2, "diesel", capacity: 200), tank_at(2, 3, "jet", capacity: 10)]
   orders = [Draw { tank: all[1], batch: 2, portion: :clean, liters: 25 }]
-  outlooks =
-    project(opened(), all, no_margins, Remaining { start, runs: [run_of(2, "jet", 250)], orders })
+  outlooks = project(opened(), all, no_margins, Remaining {
+    as_of,
+    start,
+    runs: [run_of(2, "jet", 250)],
+    orders,
+  })
+
   expect outlooks[1].warnings == [
     :tank_full(TankFull { tank: 2, at: start + 200m, excess_liters: 20 }),
     :no_tank(NoTank { batch: 2, products: ["jet", "diesel"], at: start + 220m, liters: 20 }),
@@ -64,9 +77,9 @@ test "a terminal is warned of a full tank, a missing tank and a delivery that wo
 
 test "with nothing to pump, only a tank that's overfull already is warned of" {
   all = [Tank { ..tank_at(1, 1, "jet"), level: 1001 }, Tank { ..tank_at(1, 2, "jet"), level: 1000 }]
-  outlooks = project(opened(), all, no_margins, Remaining { start, runs: [], orders: [] })
+  outlooks = project(opened(), all, no_margins, Remaining { as_of, start, runs: [], orders: [] })
   expect outlooks.all(outlook => outlook.passages.is_empty())
-  expect outlooks[0].warnings == [:tank_full(TankFull { tank: 1, at: start, excess_liters: 1 })]
+  expect outlooks[0].warnings == [:tank_full(TankFull { tank: 1, at: as_of, excess_liters: 1 })]
 }
 
 // ## Following a forecast
@@ -106,7 +119,7 @@ fn small_line() -> Linefill {
 }
 
 fn plan_of(lots: [Lot], choose_tank: fn(Lot, Wish) -> Tank) -> Remaining {
-  var plan = Remaining { start, runs: [], orders: [] }
+  var plan = Remaining { as_of, start, runs: [], orders: [] }
   for at, lot in lots {
     plan.runs.push(Run {
       ..run_of(at + 1, lot.fuel.name, lot.liters),
@@ -244,6 +257,7 @@ test "each liter that's recorded as forecast leaves the rest of the forecast as 
       record(edit recorded, receipts[0])
 
       outlooks = project(fill, all.values(), widths, Remaining {
+        as_of,
         start,
         runs: remaining.runs(
           plan.runs,
@@ -369,8 +383,8 @@ fn Trial.of(all: [Tank], widths: [Margin], plan: Remaining) -> Trial {
 }
 
 fn Trial.run(edit self, take tubes: List<Tube>, runs: [Run]) {
+  @note_full_tanks(as_of)
   var now = start
-  @note_full_tanks(now)
   for run in runs {
     now = max(now, run.not_before else now)
     for _ in 0..run.liters {

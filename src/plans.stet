@@ -116,7 +116,7 @@ pub fn left_after(
   snapshot: Snapshot,
   line_tanks: Map<Int, Tank>,
 ) -> Remaining {
-  plan = find(edit tx, line) else return Remaining { start: snapshot.at, runs: [], orders: [] }
+  plan = find(edit tx, line) else return Remaining { as_of: snapshot.at, start: snapshot.at, runs: [], orders: [] }
   known = batches.progress(edit tx, line, plan.runs.map(run => run.batch))
   runs = plan.runs.map(run => Run {
     batch: run.batch,
@@ -132,6 +132,7 @@ pub fn left_after(
   is_pumping = readings.is_pumping(edit tx, line)
   is_under_way = is_pumping and runs.any(run => run.batch == at_source)
   Remaining {
+    as_of: snapshot.at,
     start: if is_under_way { snapshot.at } else { max(snapshot.at, plan.starts_at) },
     runs: remaining.runs(runs, batch => known[batch].pumped, at_source, is_pumping),
     orders: orders_left(edit tx, orders),
