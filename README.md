@@ -101,7 +101,8 @@ can be retried under an `Idempotency-Key` header. Paged lists take `after` and `
 - **Unplanned fuel** that reaches the end of the line goes to the tanks that may take it, in the order
   they were added. It takes the room that's kept for planned deliveries only once they have no other.
 - **A warning** is `tank_full`, `no_tank` for fuel that reaches the end with no tank allowed to take
-  it, or `unmet_delivery` for a delivery that the plan won't complete.
+  it, or `unmet_delivery` for a delivery that the plan won't complete. If a tank is above its capacity
+  already, its `tank_full` is `at` the schedule's `as_of`, whatever the plan says.
 - **A batch's `warnings`** are the schedules' `no_tank` and `unmet_delivery` that name it, each with its
   `terminal` and `terminal_name`. A shipper isn't told what a zone is mixed with or what margin guards, so
   their `no_tank` has only their own product in `products`, and isn't split where the mixture changes.
@@ -147,8 +148,10 @@ tested.
 - A tank that's sent more than it has room for gets `tank_full`, with the exact excess. Fuel that goes
   nowhere gets `no_tank`. Each liter of a delivery that's still planned is sent or is counted in an
   `unmet_delivery`.
+- A tank that's overfull already gets `tank_full` at the `as_of` that the forecast is given, whenever the
+  plan starts.
 - These are only tested:
-  - every time, including a warning's;
+  - that this `as_of` is the schedule's, and every other time, including a warning's;
   - which batch and mixture pass when, and so that a zone is never forecast as clean;
   - what's still planned, once the readings are taken off the plan;
   - that a delivery is made when it can be, and gets no more than was planned;

@@ -10,7 +10,8 @@ import ./timetable { Pause, Run, Timetable }
 // The flow may stop for a while between `from` and `until`.
 pub data Passage { parcel: Parcel, route: Route, from: Moment, until: Moment }
 
-// `at` is when the tank runs out of room, and `excess_liters` is how far over it will end up.
+// `at` is when the tank runs out of room, or the last reading's time if it's over already.
+// `excess_liters` is how far over it will end up.
 pub data TankFull { tank: Int, at: Moment, excess_liters: Int }
 pub data NoTank { batch: Int, products: List<Text>, at: Moment, liters: Int }
 pub data UnmetDelivery { tank: Int, batch: Int, mixed: Bool, margin: Bool, short_liters: Int }
@@ -86,9 +87,10 @@ pub fn project(
     // What the plan leaves in the section will pass next, and no margin is wider than that.
     passing = widths[at].mark(before.last_zone, outflow, margins.next_zone(section.parcels, none))
     routed = routing.route(passing, orders, if is_last { own_tanks[..] } else { none })
-    outlook = Outlook(terminal, routed, own_tanks, times, plan.start)
+    outlook = Outlook(terminal, routed, own_tanks, times, plan.as_of)
     prove is_safe(outlook, all_tanks, plan.orders)
     prove is_warned(outlook, all_tanks, plan.orders)
+    prove is_prompt(outlook, all_tanks, plan.as_of)
     prove outlook.liters() == total(stream)
     outlooks.push(outlook)
 
@@ -108,10 +110,11 @@ fn Outlook.new(
   routed: Routing,
   own_tanks: [Tank],
   times: Timetable,
-  start: Moment,
+  as_of: Moment,
 ) -> Outlook {
   claim result.terminal == terminal and are_timed(routed.cuts, result.passages)
   claim every tank in own_tanks { result.warns_if_full(tank) }
+  claim is_prompt(result, own_tanks, as_of)
   claim every passage in result.passages { result.warns_if_stranded(passage) }
   claim every batch: Int { result.counts_stranded(batch) }
   claim every meter: Meter {
@@ -119,7 +122,7 @@ fn Outlook.new(
   }
 
   passages = timed(routed.cuts, times)
-  warnings = own_tanks.filter_map(tank => overflow(tank, routed.cuts, times, start))
+  warnings = own_tanks.filter_map(tank => overflow(tank, routed.cuts, times, as_of))
     + passages.filter_map(stranded)
   shortfalls = routed.unmet.map(unmet)
   prove every meter: Meter {
@@ -131,7 +134,7 @@ fn Outlook.new(
   prove every batch: Int {
     lost_liters(warnings + shortfalls, batch) == stranded_liters(passages, batch)
   } by {
-    none_lost(own_tanks.filter_map(tank => overflow(tank, routed.cuts, times, start)), batch)
+    none_lost(own_tanks.filter_map(tank => overflow(tank, routed.cuts, times, as_of)), batch)
     none_lost(shortfalls, batch)
     all_lost(passages, batch)
   }
@@ -182,21 +185,24 @@ fn pauses(cuts: [Cut]) -> List<Pause> {
 }
 
 // This assumes that nothing is loaded out of the tank meanwhile.
-fn overflow(tank: Tank, cuts: [Cut], times: Timetable, start: Moment) -> Warning? {
+fn overflow(tank: Tank, cuts: [Cut], times: Timetable, as_of: Moment) -> Warning? {
   spec excess = tank.level + routed_to(cuts, :tank(tank.id)) - tank.capacity
   claim (result is none) == (excess <= 0)
   claim if result is some(warning) {
     warning is :tank_full(full) and full.tank == tank.id and full.excess_liters == excess
   }
 
+  claim if tank.level > tank.capacity { result is some(:tank_full(full)) and full.at == as_of }
+
   var room = tank.capacity - tank.level, passed = 0
-  var full_at: Moment? = if room < 0 { start } else { none }
+  var full_at: Moment? = if room < 0 { as_of } else { none }
   for at, cut in cuts {
     // The room goes below zero by just the excess so far.
     invariant room == tank.capacity - tank.level - routed_to(cuts[..at], :tank(tank.id))
 
     // The time is noted as soon as the room has run out.
     invariant (full_at is none) == (room >= 0)
+    invariant if tank.level > tank.capacity { full_at == as_of }
 
     if cut.route == :tank(tank.id) {
       if full_at is none and cut.parcel.liters > room { full_at = times.start_of(passed + room) }

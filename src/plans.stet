@@ -116,7 +116,8 @@ pub fn left_after(
   snapshot: Snapshot,
   line_tanks: Map<Int, Tank>,
 ) -> Remaining {
-  plan = find(edit tx, line) else return Remaining { as_of: snapshot.at, start: snapshot.at, runs: [], orders: [] }
+  plan = find(edit tx, line)
+    else return Remaining { as_of: snapshot.at, start: snapshot.at, runs: [], orders: [] }
   known = batches.progress(edit tx, line, plan.runs.map(run => run.batch))
   runs = plan.runs.map(run => Run {
     batch: run.batch,
