@@ -920,3 +920,77 @@ test "a tank that's overfull already is full as of the last reading, whenever th
       == [:tank_full(TankFull { tank: 1, at: starts_at + 1h + 49m + 12s, excess_liters: 100_000 })]
   })
 }
+
+// ## A zone of two mixtures that goes into one tank
+
+// The line is full of `gas`, and Midway's G (1) is to take all the diesel, batch 2. Harbor has a
+// tank for that gas (2) and one for jet (3), and then Wide (4), Narrow (5) and Third (6).
+fn open_full_of(gas: Str) -> Account {
+  for name in [gas, "diesel", "jet"] { _ = scenes.add_product(name) }
+  acme = scenes.add_account("acme", "shipper")
+  line = `
+    {"name": "Coast", "at": "2027-01-04T06:00:00Z",
+     "terminals": [{"name": "Midway", "liters": 1000000, "meters": 20000, "mix_liters": 20000},
+                   {"name": "Harbor", "liters": 2000000, "meters": 40000, "mix_liters": 10000}],
+     "batches": [{"shipper": 2, "product": "GAS", "liters": 3000000}]}
+    `
+  create("/lines", line.replace("GAS", gas))
+  for (terminal, takes) in [
+    (1, `"name": "G", "product": "diesel", "mixtures": [["diesel", "GAS"]]`),
+    (2, `"name": "Gas", "product": "GAS"`),
+    (2, `"name": "Jet", "product": "jet"`),
+    (2, `"name": "Wide", "mixtures": [["diesel", "jet", "GAS"]]`),
+    (2, `"name": "Narrow", "mixtures": [["diesel", "jet"]]`),
+    (2, `"name": "Third", "mixtures": [["diesel", "jet", "GAS"]]`),
+  ] {
+    create(
+      "/terminals/{terminal}/tanks",
+      `{"capacity": 5000000, ` + takes.replace("GAS", gas) + "}",
+    )
+  }
+
+  for product in ["diesel", "jet"] { _ = scenes.add_batch(acme, product) }
+  acme
+}
+
+fn plan_wide_and_narrow(to_narrow: Volume, is_narrow_first: Bool) {
+  to_g: List<Delivered> = [
+    Delivered { tank: 1, batch: 2, mixed: true, liters: 20_000 },
+    Delivered { tank: 1, batch: 2, liters: 480_000 },
+  ]
+  var zone: List<Delivered> = [
+    Delivered { tank: 4, batch: 3, mixed: true, liters: 10_000 },
+    Delivered { tank: 5, batch: 3, mixed: true, liters: to_narrow },
+  ]
+  if is_narrow_first { zone.reverse() }
+  put_plan(Plan {
+    starts_at: moment("06:00"),
+    runs: [run_of(2, 500_000), run_of(3, 4_000_000)],
+    deliveries: to_g + zone,
+  })
+}
+
+test "a zone that was wholly delivered covers its plan, whatever its products are called" {
+  (gas, is_narrow_first, zone_tank) = (each("gas", "avgas"), each(false, true), each(4, 6))
+  with_server(() => {
+    acme = open_full_of(gas)
+    plan_wide_and_narrow(10_000, is_narrow_first)
+    pump_until_seven(2)
+    drawn = [
+      mixed(1, 2, 20_000),
+      clean(1, 2, 480_000),
+      clean(2, 1, 2_500_000),
+      mixed(zone_tank, 3, 20_000),
+    ]
+    expect scenes.pump_at(scenes.admin(), moment("13:03"), 3, 3_020_000, drawn).status() == 201
+    expect schedules_now()[1].warnings.is_empty()
+    expect acme.client.get("/batches/3").json_at("warnings") == "[]"
+
+    plan_wide_and_narrow(15_000, is_narrow_first)
+    short = UnmetDelivery { tank: 5, batch: 3, mixed: true, margin: false, short_liters: 5000 }
+    expect schedules_now()[1].warnings == [:unmet_delivery(short)]
+    shipment = acme.client.get("/batches/3")
+    expect shipment.int_at("warnings.size") == 1
+    expect shipment.int_at("warnings.0.short_liters") == 5000
+  })
+}
