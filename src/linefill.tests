@@ -113,6 +113,16 @@ fn draw_of(liter: Liter, terminal: Int) -> Draw {
   Draw { tank, batch: liter.batch, portion: liter.portion(), liters: 1 }
 }
 
+// No liter that has passed has a product that its batch's liter ahead lacks. What's left of a plan
+// relies on that, and so does sharing a zone among tanks.
+fn have_narrowing_zones(tubes: [Tube]) -> Bool {
+  tubes.all(tube => {
+    tube.passed.chunks_by(liter => liter.batch).all(own => {
+      every at in 1..own.size { own[at - 1].contains.has_all(own[at].contains) }
+    })
+  })
+}
+
 test "a linefill agrees with the model" (steps: List<Step>) {
   small: List<Pipe> = [
     Pipe { terminal: 0, liters: 6, meters: 1, mix_liters: 2 },
@@ -155,6 +165,8 @@ test "a linefill agrees with the model" (steps: List<Step>) {
         == drawn.count(other => other == liter)
     }
   }
+
+  expect have_narrowing_zones(tubes)
 }
 
 // Zones are longest in the first section, so a later one adds products to just their heads.
@@ -210,4 +222,6 @@ test "a zone can be shared among tanks, in whatever order a reading lists them" 
     expect fill.sections.map(section => section.parcels.flat_map(liters_in))
       == tubes.map(tube => copy tube.liters)
   }
+
+  expect have_narrowing_zones(tubes)
 }

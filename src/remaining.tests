@@ -96,3 +96,72 @@ test "a zone that went to another tank counts only if the planned tank may take 
   ]
   expect orders([copy order], received) == [Draw { ..order, liters: 44 }]
 }
+
+// ## Against a search of every way to count a zone
+
+type Other = diesel | gas | premium
+type TankId = Int where 10 <= it <= 12
+type Few = Int where 1 <= it <= 2
+
+// Each of a zone's mixtures has all the products of the next, as linefill.tests checks. So one is
+// given by how many other products it has, and a tank by the most that it may take.
+type Width = Int where 1 <= it <= 3
+type Limit = Int where 0 <= it <= 3
+
+data ZoneLiter { tank: TankId, width: Width }
+data Wish { tank: TankId, liters: Few }
+
+// The liters that each wish gets from its own tank, and from others. A greater one is better, since
+// that puts own tanks first, and then the plan's order.
+type Cover = (List<Int>, List<Int>)
+
+// Returns every cover that can be had, by counting each liter against one wish or none.
+fn covers(wishes: [Wish], limits: [Limit], zone: [ZoneLiter]) -> Set<Cover> {
+  var found = Set.of([(List.filled(wishes.size, 0), List.filled(wishes.size, 0))])
+  for liter in zone {
+    for (own, others) in found.keys() {
+      for at, wish in wishes {
+        if own[at] + others[at] == wish.liters { continue }
+        var next = (copy own, copy others)
+        if wish.tank == liter.tank {
+          next.0[at] += 1
+        } else if liter.width <= limits[wish.tank - 10] {
+          next.1[at] += 1
+        }
+
+        found.add(next)
+      }
+    }
+  }
+
+  found
+}
+
+test "a zone covers all that it can, its own tanks' orders first and then in the plan's order" (
+  wishes: [Wish; 3],
+  limits: [Limit; 3],
+  zone: List<ZoneLiter>,
+  ranks: [Limit; 3],
+) {
+  // The products join the zone in any order of their names, and the liters are listed in any order.
+  names = Other.all.sorted_by(other => ranks[Int(other)]).map(other => Text(other.name))
+  received =
+    zone.map(liter => Received { ..got(liter.tank, 1), mixed_with: names[..liter.width].sorted() })
+  planned = wishes.map(wish => {
+    mixtures: List<List<Text>> = [copy names[..limits[wish.tank - 10]] + [Text("jet")]]
+    tank = Tank { id: wish.tank, terminal: 1, product: none, mixtures, capacity: 1, level: 0 }
+    Draw { tank, batch: 1, portion: :mixed, liters: wish.liters }
+  })
+
+  all = covers(wishes, limits, zone).keys()
+  (own, others) = all.max() else panic("counting nothing is a cover")
+  expect all.all(cover => cover.0 != own or cover.1.sum() <= others.sum())
+
+  var expected = List<Draw>()
+  for at, order in planned {
+    liters = order.liters - own[at] - others[at]
+    if liters > 0 { expected.push(Draw { ..copy order, liters }) }
+  }
+
+  expect orders(planned, received) == expected
+}
