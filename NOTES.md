@@ -1,10 +1,6 @@
 # Notes
 
 ## Open questions
-- **May a shipper see all the `products` of a `no_tank`?** The ticket for a batch's warnings asks for
-  each as the schedule shows it. But for a zone or margin, that names another batch's product, which rule
-  6 forbids. So a shipper gets those liters with only their own product named, and a controller gets them
-  as the schedule does. See "A batch's warnings" below.
 - **May a reading from the first builds be voided once its tank has changed product?** The second review
   lists that among the choices that are to stay as they are, but rule 19 forbids it where the reading gave
   the tank clean fuel. The rule wins, so that void gets `not_enough`. Otherwise such a reading is still
@@ -75,8 +71,9 @@
   the one tank that may take the zone behind it. Planning the zone's delivery avoids that.
 - Fuel that reaches the end unplanned goes to the tanks that may take it, in the order they were added:
   into their spare room, then into the room that they still have, and once all are full, into the first.
-- Fuel that went to another of the terminal's tanks than planned still counts against the plan,
-  unless it's a mixture that the planned tank may not take.
+- Recorded fuel counts against its own tank's deliveries first, and then against the terminal's others in
+  the plan's order, unless it's a mixture that the planned tank may not take. Within that order it covers
+  as many planned liters as it can, whatever the products are called.
 - A forecast assumes that nothing is loaded out of a tank, and that pumping carries on past a warning.
 - An account's requests for a schedule or a batch's view are answered two at a time on each server.
   One that has waited 20 s gets 429, with the code `busy`.

@@ -207,6 +207,8 @@ batch with 15,000 adds about 70 ms. A tank with 5 million adjustments adds over 
   NOTES.md allows. Across readings, stops, voids and new plans, schedules and shippers' arrivals wait
   just when they should. A batch's warnings are compared with the schedules and with its arrivals. After
   readings and changes to tanks, a plan is `not_allowed` just for liters that the forecast has left.
+- **Against a search of every way to count a zone:** that recorded fuel covers all that it can of a plan,
+  whatever its products are called.
 - **On generated changes to a tank:** that a void is refused just when the tank has changed product or may
   no longer take its fuel.
 - **In two worlds that differ in one secret,** where an outsider tries every route and has to be sent

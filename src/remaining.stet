@@ -56,7 +56,11 @@ pub fn Received.portion(self) -> Portion {
 // of the terminal's other tanks, so fuel that went to another tank than planned isn't drawn twice.
 // But a mixture that a tank may not take was never planned for it.
 pub fn orders(planned: [Draw], received: [Received]) -> List<Draw> {
-  var credits = received.group_by(each => (each.terminal, each.batch, each.portion()))
+  // Each mixture in a batch's zone has all the products of the next, so a tank that may take one
+  // may take any that has fewer. Spending the widest first leaves what the most orders can use.
+  var credits = received
+    .sorted_by(each => -each.mixed_with.size)
+    .group_by(each => (each.terminal, each.batch, each.portion()))
   wanted = planned.map(order => {
     offset(order, order.liters, edit credits, credit => credit.tank == order.tank.id)
   })
