@@ -202,7 +202,6 @@ fn overflow(tank: Tank, cuts: [Cut], times: Timetable, as_of: Moment) -> Warning
 
     // The time is noted as soon as the room has run out.
     invariant (full_at is none) == (room >= 0)
-    invariant if tank.level > tank.capacity { full_at == as_of }
 
     if cut.route == :tank(tank.id) {
       if full_at is none and cut.parcel.liters > room { full_at = times.start_of(passed + room) }

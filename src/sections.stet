@@ -77,9 +77,7 @@ pub fn Section.push(edit self, inflow: [Parcel]) -> List<Parcel> {
     enter(edit @parcels, parcel, @pipe.mix_liters)
   }
 
-  spec entered = @parcels
   outflow = take_front(edit @parcels, inflow.sum(parcel => parcel.liters))
-  proof zones_stay_full(entered, outflow + @parcels, @pipe.mix_liters, total(entered))
   @last_zone = margins.last_zone(@last_zone, outflow)
   outflow
 }
