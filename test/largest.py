@@ -127,8 +127,14 @@ def run_line(name, shipper, mix_liters):
 
     # The largest reading again, with all its clean fuel as margin.
     reading["deliveries"] = [each if each["mixed"] else {**each, "tank": slop, "margin": True} for each in deliveries]
-    call("POST", f"{path}/readings", reading)
+    recorded = call("POST", f"{path}/readings", reading)["id"]
     assert any(each["margin"] for each in call("GET", f"{path}/readings")["items"][0]["deliveries"])
+
+    # Once that tank takes no mixtures, a plan may keep those deliveries, but they can't be voided.
+    call("PUT", f"/terminals/{terminals[-1]}/tanks/{slop}", {"name": "tank", "capacity": BATCH})
+    finished = {"starts_at": "2020-01-01T00:00:00Z", "runs": [], "deliveries": reading["deliveries"]}
+    call("PUT", f"{path}/plan", finished)
+    assert call("DELETE", f"{path}/readings/{recorded}", status=409)["code"] == "not_enough"
 
 
 with serving() as shipper:
