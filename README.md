@@ -93,9 +93,9 @@ can be retried under an `Idempotency-Key` header. Paged lists take `after` and `
   projected from the last reading (`as_of`), or from `starts_at` if that's later. A run may have a
   `not_before`. If the last reading pumped a batch that has a run, the plan is under way, and waits
   neither for `starts_at` nor for that run's `not_before`. Later runs still wait for their own.
-- **A planned delivery** is `not_allowed` if its tank may not take it, but only while it has liters left
-  once the readings are taken off the plan. So leave a finished one in the plan, even if its tank is put
-  to another use.
+- **A planned delivery** is `not_allowed` if its tank isn't for the batch's product, or for a zone or
+  margin, has it in no mixture. That applies only while it has liters left once the readings are taken
+  off the plan. So leave a finished one in the plan, even if its tank is put to another use.
 - **To plan a stop partway through a batch,** set its run's `not_before` to the time to resume, and
   record that the line stands still, with a reading that has no `pumped`.
 - **Unplanned fuel** that reaches the end of the line goes to the tanks that may take it, in the order

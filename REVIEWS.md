@@ -1,4 +1,5 @@
 # Reviews
+Bugs 1 to 5 below have since been fixed.
 
 ## 2027-01-08, of fde73f3
 Three bugs, all in what the service works out. None lost data or showed it to the wrong caller.
