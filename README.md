@@ -218,6 +218,6 @@ batch with 15,000 adds about 70 ms. A tank with 5 million adjustments adds over 
 - **With simultaneous requests, crashes and lost replies:** that a reading counts once.
 - **By example:** distances in meters, readings that depart from the plan, data that an older build
   saved, and who may call each route.
-- **On the built server:** test/largest.py runs lines that are at every limit, with 16 accounts asking
+- **On the built server:** test/largest_*.py run lines that are at every limit, with 16 accounts asking
   for forecasts at once. test/long_list.py pages through the largest readings, and test/many_warnings.py
   gets a batch that has 1,000 unmet deliveries.

@@ -1,8 +1,7 @@
-#!/usr/bin/env python3
 """Runs the built server on a line that's at every limit, and prints how long each request takes."""
 from concurrent.futures import ThreadPoolExecutor
 
-from client import PRODUCTS, call, serving
+from client import PRODUCTS, call
 
 TERMINALS, TANKS, BATCHES = 30, 50, 250
 SECTION = 10_000_000_000 // BATCHES * 8
@@ -135,8 +134,3 @@ def run_line(name, shipper, mix_liters):
     finished = {"starts_at": "2020-01-01T00:00:00Z", "runs": [], "deliveries": reading["deliveries"]}
     call("PUT", f"{path}/plan", finished)
     assert call("DELETE", f"{path}/readings/{recorded}", status=409)["code"] == "not_enough"
-
-
-with serving() as shipper:
-    run_line("Short zones", shipper, BATCH // 10)
-    run_line("Zones so long that every product mixes", shipper, BATCH * 2)
