@@ -79,27 +79,31 @@ can be retried under an `Idempotency-Key` header. Paged lists take `after` and `
 
 - **A line** lists its terminals from the source outward, each with the size of the section that leads
   to it, and ends at the last. Its opening batches are listed furthest along first.
-- **A mixed zone** counts as the head of the batch behind it. A delivery from it has `"mixed": true`.
+- **A mixed zone** counts as the head of the batch behind it, and grows to a section's `mix_liters` as it
+  enters. A delivery from it has `"mixed": true`.
 - **A tank** takes its `product` clean, and a zone whose products are all in one of its `mixtures`.
 - **Margin** is clean fuel that's cut with a zone, and is shown with `"margin": true`. In a forecast it's
   what passes within the terminal's `before_liters` ahead of a zone or `after_liters` behind one. It
   *guards* that zone's mixture, and only a tank for the mixture takes it. A reading may record any clean
   liters as margin, whatever the setting, into a tank that has their product in one of its `mixtures`.
-- **A reading** has the liters since the last one. Without `pumped`, it says that the line stood still.
+- **A reading** has the liters since the last one, and is refused unless as many left the line as entered
+  it. Without `pumped`, it says that the line stood still.
 - **A void** gets `not_enough` if a tank holds less than the reading put into it, has changed product,
   or may no longer take that mixture or margin. The service can't know what an adjustment put into a
   tank. So if trucks have replaced the fuel in a tank that may still take it, a void takes out theirs.
 - **A plan's** liters are totals for each batch, and what's been recorded is taken off them. Times are
   projected from the last reading (`as_of`), or from `starts_at` if that's later. A run may have a
-  `not_before`. If the last reading pumped a batch that has a run, the plan is under way, and waits
-  neither for `starts_at` nor for that run's `not_before`. Later runs still wait for their own.
+  `not_before`. If the last reading pumped a batch that has a run, even a finished one, the plan is under
+  way, whenever it was saved. It then waits neither for `starts_at` nor for that run's `not_before`. Later
+  runs still wait for their own.
 - **A planned delivery** is `not_allowed` if its tank isn't for the batch's product, or for a zone or
   margin, has it in no mixture. That applies only while it has liters left once the readings are taken
   off the plan. So leave a finished one in the plan, even if its tank is put to another use.
 - **To plan a stop partway through a batch,** set its run's `not_before` to the time to resume, and
   record that the line stands still, with a reading that has no `pumped`.
 - **Unplanned fuel** that reaches the end of the line goes to the tanks that may take it, in the order
-  they were added. It takes the room that's kept for planned deliveries only once they have no other.
+  they were added. A tank's *kept room* is for the planned deliveries that it's still to get, and the rest
+  is *spare*. Unplanned fuel fills the tanks' spare room, then their kept room, and then overfills the first.
 - **A warning** is `tank_full`, `no_tank` for fuel that reaches the end with no tank allowed to take
   it, or `unmet_delivery` for a delivery that the plan won't complete. If a tank is above its capacity
   already, its `tank_full` is `at` the schedule's `as_of`, whatever the plan says.
