@@ -5,7 +5,7 @@ import keys { KeyChecks }
 import server/scenarios { Reply }
 import server/two_worlds
 import ./scenes {
-  Account, People, admin, clean, margin, mixed, plan_body, pump, test_keys, with_server,
+  Account, People, admin, clean, margin, mixed, plan_of, pump, save_plan, test_keys, with_server,
 }
 
 with scenarios, Keys, KeyChecks = test_keys()
@@ -13,8 +13,7 @@ with scenarios, Keys, KeyChecks = test_keys()
 // Adds batch 3, plans it, and pumps it until Midway has drawn some.
 fn ship_jet_fuel(shipper: Account) -> Reply {
   batch = scenes.add_batch(shipper, "jet")
-  plan = plan_body("08:00", [(batch, 900)], [clean(1, batch, 25)])
-  expect admin().put("/lines/1/plan", plan).status() == 204
+  save_plan(plan_of("08:00", [(batch, 900)], [clean(1, batch, 25)]))
   expect pump(admin(), "08:10", batch, 110, [clean(1, batch, 10), clean(2, 1, 100)]).status() == 201
   admin().get("/batches/{batch}")
 }
@@ -40,7 +39,7 @@ test "shippers and other operators can't tell what a terminal's tank holds" {
     People { controller, ann, .. } = scenes.open_line_with_tanks()
     (midway, harbor) = (scenes.add_operator("mo", 1), scenes.add_operator("hal", 2))
     scenes.add_tank(2, `"product": "diesel"`)
-    expect controller.put("/lines/1/plan", plan_body("08:00", [(2, 380)])).status() == 204
+    save_plan(plan_of("08:00", [(2, 380)]))
 
     // In the second world, Ann's diesel will need both tanks.
     _ = worlds.secretly_either(
@@ -73,8 +72,7 @@ fn open_behind(product: Str, ann: Account, bo: Account) {
   scenes.add_tank(2, `"product": "jet"`)
   scenes.add_tank(2, `"mixtures": [["diesel", "jet", "regular"]]`)
 
-  plan = plan_body("08:00", [(3, 500)], [mixed(1, 2, 30), clean(1, 2, 10)])
-  expect admin().put("/lines/1/plan", plan).status() == 204
+  save_plan(plan_of("08:00", [(3, 500)], [mixed(1, 2, 30), clean(1, 2, 10)]))
 }
 
 // How far Bo's zone has got.
@@ -168,7 +166,7 @@ fn open_ahead_of(product: Str, ann: Account, bo: Account, fate: Fate) -> Reply {
   }
 
   expect scenes.put_margin(admin(), 1, 10, 10).status() == 204
-  expect admin().put("/lines/1/plan", plan_body("08:00", [(3, 500)])).status() == 204
+  save_plan(plan_of("08:00", [(3, 500)]))
   if fate is :delivered {
     tail = margin(if product == "regular" { 2 } else { 1 }, 2, 5)
     drawn = [margin(1, 1, 10), mixed(1, 2, 10), margin(1, 2, 10), tail]

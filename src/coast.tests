@@ -1,9 +1,8 @@
 // Helpers for the tests that start from README.md's example, the Coast line.
-import json
 import time
 import ./api { Volume }
+import ./deliveries { Delivery }
 import ./plans { Plan, PlannedRun }
-import ./readings { Delivered }
 import ./scenes { Account, clean }
 
 // A time of day, such as "07:00", on the day of README.md's example.
@@ -15,8 +14,8 @@ pub fn run_of(batch: Int, liters: Volume, not_before: Str? = none) -> PlannedRun
   PlannedRun { batch, liters, liters_per_hour: 500_000, not_before: not_before.map(moment) }
 }
 
-pub fn put_plan(plan: Plan) {
-  expect scenes.admin().put("/lines/1/plan", json.encode(plan)).status() == 204
+pub fn plan_from(starts_at: Str, runs: List<PlannedRun>, planned: List<Delivery> = []) -> Plan {
+  Plan { starts_at: moment(starts_at), runs, deliveries: planned }
 }
 
 pub fn create(path: Str, body: Str) { expect scenes.admin().post(path, body).status() == 201 }
@@ -57,15 +56,11 @@ pub fn open_coast() -> Account {
   acme
 }
 
-pub const jet_to_j1 = Delivered { tank: 1, batch: 2, liters: 500_000 }
+pub const jet_to_j1 = clean(1, 2, 500_000)
 
 // README.md's plan, with these further deliveries.
-pub fn plan_coast(more: List<Delivered>, liters: Volume = 4_000_000) {
-  put_plan(Plan {
-    starts_at: moment("06:00"),
-    runs: [run_of(2, liters)],
-    deliveries: [jet_to_j1] + more,
-  })
+pub fn plan_coast(more: List<Delivery>, liters: Volume = 4_000_000) {
+  scenes.save_plan(plan_from("06:00", [run_of(2, liters)], [jet_to_j1] + more))
 }
 
 pub fn pump_until_seven(batch: Int) {

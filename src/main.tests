@@ -3,9 +3,10 @@ import json { Json }
 import keys { KeyChecks }
 import tasks
 import server/scenarios { kill, start }
+import ./deliveries { Delivery }
 import ./model { Liter, Tube }
 import ./positions { Span }
-import ./scenes { Account, Delivery, admin, clean, test_keys, with_server }
+import ./scenes { Account, admin, clean, test_keys, with_server }
 
 with scenarios, Keys, KeyChecks = test_keys()
 

@@ -8,9 +8,10 @@ import server/verbs { Verbs }
 import ./access { Controller }
 import ./api { Volume }
 import ./batches
+import ./deliveries { Deliveries }
 import ./forecast { Remaining }
 import ./history { Snapshot }
-import ./readings { Deliveries }
+import ./readings
 import ./remaining
 import ./tanks { Draw, Tank }
 import ./terminals
@@ -79,7 +80,7 @@ fn replace_plan(_: Controller, edit tx: Tx, line: Int, plan: Plan) {
   if not orders.all(order => could_take(order, known[order.batch].product)) {
     for order in orders_left(edit tx, orders) {
       if not could_take(order, known[order.batch].product) {
-        fail readings.refusal(:not_allowed(order.tank.id, order.batch))
+        fail deliveries.refusal(:not_allowed(order.tank.id, order.batch))
       }
     }
   }

@@ -1,8 +1,10 @@
 import keys { KeyChecks }
+import time
 import server/scenarios
+import ./deliveries { Delivery }
 import ./forecast { Warning }
 import ./parcels { Portion }
-import ./scenes { Delivery, People, clean, margin, mixed, plan_body, test_keys, with_server }
+import ./scenes { People, clean, margin, mixed, plan_of, put_plan, test_keys, with_server }
 
 with scenarios, Keys, KeyChecks = test_keys()
 
@@ -10,12 +12,12 @@ test "a controller replaces the plan, and reads it back" {
   with_server(() => {
     People { controller, bo, .. } = scenes.open_line_with_tanks()
     expect controller.get("/lines/1/plan").status() == 404
-    expect controller.put("/lines/1/plan", plan_body("09:00", [(2, 100)])).status() == 204
+    expect put_plan(controller, plan_of("09:00", [(2, 100)])).status() == 204
 
-    body = plan_body("09:00", [(2, 400)], [clean(1, 2, 25), mixed(4, 2, 20)])
-    expect bo.client.put("/lines/1/plan", body).status() == 403
-    expect controller.put("/lines/2/plan", body).status() == 404
-    expect controller.put("/lines/1/plan", body).status() == 204
+    plan = plan_of("09:00", [(2, 400)], [clean(1, 2, 25), mixed(4, 2, 20)])
+    expect put_plan(bo.client, plan).status() == 403
+    expect controller.put("/lines/2/plan", json.encode(plan)).status() == 404
+    expect put_plan(controller, plan).status() == 204
 
     saved = controller.get("/lines/1/plan")
     expect saved.int_at("runs.0.liters") == 400 and saved.int_at("deliveries.size") == 2
@@ -26,18 +28,19 @@ test "a controller replaces the plan, and reads it back" {
 test "a plan that can't be followed is refused" {
   with_server(() => {
     controller = scenes.open_line_with_tanks().controller
-    for (body, code) in [
-      (plan_body("09:00", [(9, 100)]), "unknown_batch"),
-      (plan_body("09:00", [(2, 100), (2, 50)]), "repeated_batch"),
-      (plan_body("09:00", [(2, 10_000_000_000)]), "too_slow"),
-      (plan_body("09:00", []).replace("2027", "9999"), "too_far_ahead"),
-      (plan_body("09:00", [], [clean(2, 9, 5)]), "unknown_batch"),
-      (plan_body("09:00", [], [clean(9, 1, 5)]), "unknown_tank"),
-      (plan_body("09:00", [], [clean(3, 1, 5)]), "not_allowed"),
-      (plan_body("09:00", [], [mixed(3, 2, 5)]), "not_allowed"),
-      (plan_body("09:00", [], [margin(3, 2, 5)]), "not_allowed"),
+    far_ahead = time.parse("9999-03-01T09:00:00Z") else panic("that is a time")
+    for (plan, code) in [
+      (plan_of("09:00", [(9, 100)]), "unknown_batch"),
+      (plan_of("09:00", [(2, 100), (2, 50)]), "repeated_batch"),
+      (plan_of("09:00", [(2, 10_000_000_000)]), "too_slow"),
+      (Plan { starts_at: far_ahead, runs: [] }, "too_far_ahead"),
+      (plan_of("09:00", [], [clean(2, 9, 5)]), "unknown_batch"),
+      (plan_of("09:00", [], [clean(9, 1, 5)]), "unknown_tank"),
+      (plan_of("09:00", [], [clean(3, 1, 5)]), "not_allowed"),
+      (plan_of("09:00", [], [mixed(3, 2, 5)]), "not_allowed"),
+      (plan_of("09:00", [], [margin(3, 2, 5)]), "not_allowed"),
     ] {
-      expect controller.put("/lines/1/plan", body).text_at("code") == code
+      expect put_plan(controller, plan).text_at("code") == code
     }
 
     expect controller.get("/lines/1/plan").status() == 404
@@ -47,11 +50,14 @@ test "a plan that can't be followed is refused" {
 test "a planned delivery may be margin, unless it's mixed" {
   with_server(() => {
     controller = scenes.open_line_with_tanks().controller
-    both = scenes.Delivery { ..margin(4, 2, 5), mixed: true }
-    expect controller.put("/lines/1/plan", plan_body("09:00", [], [both])).status() == 400
+    both = `
+      {"starts_at": "2027-03-01T09:00:00Z", "runs": [],
+       "deliveries": [{"tank": 4, "batch": 2, "mixed": true, "margin": true, "liters": 5}]}
+      `
+    expect controller.put("/lines/1/plan", both).status() == 400
 
-    body = plan_body("09:00", [], [margin(4, 2, 5), clean(3, 2, 5)])
-    expect controller.put("/lines/1/plan", body).status() == 204
+    plan = plan_of("09:00", [], [margin(4, 2, 5), clean(3, 2, 5)])
+    expect put_plan(controller, plan).status() == 204
     saved = controller.get("/lines/1/plan")
     expect saved.json_at("deliveries.0.margin") == "true"
     expect saved.json_at("deliveries.1.margin") == "false"
@@ -97,8 +103,8 @@ test "a plan is refused just if a tank may not take a delivery that has liters l
     }
 
     scenes.add_tank(2, `"product": "diesel"`)
-    plan = plan_body("08:00", [], planned.filter_map(lot => lot.map(each => each.delivery())))
-    expect controller.put("/lines/1/plan", plan).status() == 204
+    plan = plan_of("08:00", [], planned.filter_map(lot => lot.map(each => each.delivery())))
+    expect put_plan(controller, plan).status() == 204
 
     onward = clean(4, 1, 60 - recorded.sum(lot => Int(lot.liters)))
     drawn = recorded.map(lot => lot.delivery()) + [onward]
@@ -113,8 +119,8 @@ test "a plan is refused just if a tank may not take a delivery that has liters l
     })
 
     // What was saved before makes no difference.
-    expect controller.put("/lines/1/plan", plan_body("08:00", [])).status() == 204
-    reply = controller.put("/lines/1/plan", plan)
+    expect put_plan(controller, plan_of("08:00", [])).status() == 204
+    reply = put_plan(controller, plan)
     expect reply.status() == if is_barred { 409 } else { 204 }
     if is_barred { expect reply.text_at("code") == "not_allowed" }
   })

@@ -9,13 +9,11 @@ import server/verbs { Verbs }
 import ./access { Controller }
 import ./api { Added, Paging, Volume }
 import ./batches
+import ./deliveries { Deliveries }
 import ./history
 import ./linefill { BadBalance, Injection, Linefill }
-import ./parcels { Portion }
-import ./tanks { BadDraw, Draw, Receipt, Tank }
+import ./tanks { BadDraw, Receipt }
 import ./terminals
-
-const max_deliveries = 1000
 
 // A full page of the largest readings wouldn't fit in a request's memory.
 const deliveries_per_page = 10_000
@@ -27,26 +25,6 @@ pub fn add_routes(edit router: http.Router<Text>) {
 }
 
 data Pumped is Json { batch: Int, liters: Volume }
-
-// With `mixed`, the liters came from the mixed zone at the batch's head. With `margin`, they're
-// clean fuel that was cut with a zone.
-pub data Delivered is Json {
-  tank: Int,
-  batch: Int,
-  mixed: Bool = false,
-  margin: Bool = false,
-  liters: Volume,
-} where not (mixed and margin), "can't be both mixed and margin"
-
-pub type Deliveries = List<Delivered> where it.size <= max_deliveries
-
-pub fn Delivered.portion(self) -> Portion {
-  if @mixed { :mixed } else if @margin { :margin } else { :clean }
-}
-
-pub fn Delivered.to_draw(self, tank: Tank) -> Draw {
-  Draw { tank, batch: @batch, portion: @portion(), liters: @liters }
-}
 
 // One with nothing pumped says that the line stood still until then.
 data NewReading is Json { at: Moment, pumped: Pumped? = none, deliveries: Deliveries = [] }
@@ -76,7 +54,7 @@ fn record(controller: Controller, edit tx: Tx, line: Int, new: NewReading) -> Cr
 fn apply(edit tx: Tx, line: Int, before: Linefill, new: NewReading) -> (Linefill, List<Receipt>) {
   pumped = new.pumped else {
     if new.deliveries.is_empty() { return (before, []) }
-    fail unbalanced(0, new.deliveries.sum(delivered => Int(delivered.liters)))
+    fail unbalanced(0, new.deliveries.sum(each => Int(each.liters)))
   }
 
   batch = batches.progress(edit tx, line, [pumped.batch]).get(pumped.batch)
@@ -95,7 +73,7 @@ fn apply(edit tx: Tx, line: Int, before: Linefill, new: NewReading) -> (Linefill
     fail match e {
       BadBalance(:unbalanced(entered, left)) => unbalanced(entered, left)
       BadBalance(:off_the_line) => panic("each tank was found among the line's own")
-      BadDraw(bad) => refusal(bad)
+      BadDraw(bad) => deliveries.refusal(bad)
     }
   }
 
@@ -111,19 +89,6 @@ fn apply(edit tx: Tx, line: Int, before: Linefill, new: NewReading) -> (Linefill
 
 fn unbalanced(entered: Int, left: Int) -> error.Error {
   error.bad_request("{entered} liters entered the line, but {left} left it.", code: "unbalanced")
-}
-
-pub fn refusal(bad: BadDraw) -> error.Error {
-  match bad {
-    :not_passing(tank, batch, available) => error.conflict(
-      "Only {available} liters of that part of batch {batch} passed for tank {tank} to draw.",
-      code: "not_passing",
-    )
-    :not_allowed(tank, batch) => error.conflict(
-      "Tank {tank} isn't allowed to take that part of batch {batch}.",
-      code: "not_allowed",
-    )
-  }
 }
 
 data DeliveryRow is Row {
@@ -198,11 +163,10 @@ fn void(controller: Controller, edit tx: Tx, line: Int, id: Int) {
 
 // Returns a tank that may no longer take something that the reading put into it.
 fn repurposed_tank(edit tx: Tx, line: Int, reading: Int) -> Int? {
-  deliveries =
-    tx.all<DeliveryRow>("select * from delivery where reading_id = {reading} order by id")
-  known = batches.progress(edit tx, line, deliveries.map(each => each.batch_id))
+  saved = tx.all<DeliveryRow>("select * from delivery where reading_id = {reading} order by id")
+  known = batches.progress(edit tx, line, saved.map(each => each.batch_id))
   line_tanks = terminals.tanks_on(edit tx, line)
-  deliveries.first_where(each => {
+  saved.first_where(each => {
     product = known[each.batch_id].product
     not line_tanks[each.tank_id].may_receive(product, each.mixed_with, each.is_margin)
   })?.tank_id
@@ -263,14 +227,13 @@ fn list_readings(_: Controller, edit tx: Tx, line: Int, paging: Paging) -> Page<
   api.check_line_exists(edit tx, line)
   page = page_of(edit tx, line, paging.page())
   ids = page.items.map(reading => reading.id)
-  deliveries =
-    tx.all<DeliveryRow>("select * from delivery where reading_id = any({ids}) order by id")
+  saved = tx.all<DeliveryRow>("select * from delivery where reading_id = any({ids}) order by id")
   items = page.items.map(reading => ReadingView {
     id: reading.id,
     at: reading.at,
     batch: reading.batch_id,
     liters: reading.liters,
-    deliveries: deliveries.filter(each => each.reading_id == reading.id).map(each => DeliveryView {
+    deliveries: saved.filter(each => each.reading_id == reading.id).map(each => DeliveryView {
       tank: each.tank_id,
       batch: each.batch_id,
       mixed_with: each.mixed_with,

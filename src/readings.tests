@@ -3,9 +3,8 @@ import tasks
 import server/scenarios
 import server/test_db
 import ./coast { create, moment }
-import ./scenes {
-  Delivery, People, clean, levels, margin, mixed, pump, sketch, test_keys, with_server,
-}
+import ./deliveries { Delivery }
+import ./scenes { People, clean, levels, margin, mixed, pump, sketch, test_keys, with_server }
 
 with scenarios, Keys, KeyChecks = test_keys()
 
@@ -77,8 +76,11 @@ test "margin shares a batch's clean liters, and needs a tank that has its produc
       expect reply.text_at("code") == code
     }
 
-    both = scenes.Delivery { ..margin(4, 1, 5), mixed: true }
-    expect pump(controller, "08:10", 2, 5, [both]).status() == 400
+    both = `
+      {"at": "2027-03-01T08:10:00Z", "pumped": {"batch": 2, "liters": 5},
+       "deliveries": [{"tank": 4, "batch": 1, "mixed": true, "margin": true, "liters": 5}]}
+      `
+    expect controller.post("/lines/1/readings", both).status() == 400
 
     drawn = [margin(4, 1, 8), clean(2, 1, 212), mixed(4, 2, 10)]
     expect pump(controller, "08:10", 2, 230, drawn).status() == 201

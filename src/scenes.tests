@@ -6,8 +6,11 @@ import time
 import server/db { Schema }
 import server/scenarios { Reply, TestClient, as_user }
 import server/test_db
+import ./api { Volume }
 import ./database
+import ./deliveries { Delivery }
 import ./main
+import ./plans { Plan, PlannedRun }
 
 const admin_token: Str = "the admin's token for tests"
 
@@ -116,39 +119,24 @@ pub fn add_batch(shipper: Account, product: Str) -> Int {
   admin().post("/lines/1/batches", body).int_at("id")
 }
 
-pub data Delivery is Json {
-  tank: Int,
-  batch: Int,
-  liters: Int,
-  mixed: Bool = false,
-  margin: Bool = false,
-}
+pub fn clean(tank: Int, batch: Int, liters: Volume) -> Delivery { Delivery { tank, batch, liters } }
 
-pub fn clean(tank: Int, batch: Int, liters: Int) -> Delivery { Delivery { tank, batch, liters } }
-
-pub fn mixed(tank: Int, batch: Int, liters: Int) -> Delivery {
+pub fn mixed(tank: Int, batch: Int, liters: Volume) -> Delivery {
   Delivery { tank, batch, liters, mixed: true }
 }
 
-pub fn margin(tank: Int, batch: Int, liters: Int) -> Delivery {
+pub fn margin(tank: Int, batch: Int, liters: Volume) -> Delivery {
   Delivery { tank, batch, liters, margin: true }
 }
 
-// Records a reading at a time of day, such as "08:30".
-pub fn pump(
-  client: TestClient,
-  at: Str,
-  batch: Int,
-  liters: Int,
-  deliveries: List<Delivery>,
-) -> Reply {
-  pump_at(
-    client,
-    time.parse("2027-03-01T{at}:00Z") else panic("that isn't a time of day"),
-    batch,
-    liters,
-    deliveries,
-  )
+// A time of day, such as "08:30", on the day that the clock starts.
+pub fn today(at: Str) -> Moment {
+  time.parse("2027-03-01T{at}:00Z") else panic("that isn't a time of day")
+}
+
+// Sends a reading for that time of day.
+pub fn pump(client: TestClient, at: Str, batch: Int, liters: Int, drawn: List<Delivery>) -> Reply {
+  pump_at(client, today(at), batch, liters, drawn)
 }
 
 pub fn pump_at(
@@ -156,12 +144,12 @@ pub fn pump_at(
   at: Moment,
   batch: Int,
   liters: Int,
-  deliveries: List<Delivery>,
+  drawn: List<Delivery>,
 ) -> Reply {
   body = json.object()
     .put("at", at)
     .object("pumped", json.object().put("batch", batch).put("liters", liters))
-    .put("deliveries", deliveries)
+    .put("deliveries", drawn)
   client.post("/lines/1/readings", body.finish())
 }
 
@@ -176,13 +164,16 @@ pub fn levels() -> List<Int> {
 }
 
 // Each run is a batch and its liters, and is pumped at a liter a minute.
-pub fn plan_body(starts_at: Str, runs: [(Int, Int)], deliveries: List<Delivery> = []) -> Text {
-  planned = runs.map(((batch, liters)) => PlannedRun { batch, liters, liters_per_hour: 60 })
-  json.object()
-    .put("starts_at", "2027-03-01T{starts_at}:00Z")
-    .put("runs", planned)
-    .put("deliveries", deliveries)
-    .finish()
+pub fn plan_of(starts_at: Str, runs: [(Int, Int)], planned: List<Delivery> = []) -> Plan {
+  Plan {
+    starts_at: today(starts_at),
+    runs: runs.map(((batch, liters)) => PlannedRun { batch, liters, liters_per_hour: 60 }),
+    deliveries: planned,
+  }
 }
 
-data PlannedRun is Json { batch: Int, liters: Int, liters_per_hour: Int }
+pub fn put_plan(client: TestClient, plan: Plan) -> Reply {
+  client.put("/lines/1/plan", json.encode(plan))
+}
+
+pub fn save_plan(plan: Plan) { expect put_plan(admin(), plan).status() == 204 }

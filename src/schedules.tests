@@ -4,14 +4,14 @@ import time
 import server/scenarios { TestClient }
 import ./api { Volume }
 import ./coast {
-  create, jet_to_j1, moment, open_coast, plan_coast, pump_until_seven, put_plan, run_of, set_margin,
-  void,
+  create, jet_to_j1, moment, open_coast, plan_coast, plan_from, pump_until_seven, run_of,
+  set_margin, void,
 }
+import ./deliveries { Delivery }
 import ./forecast { NoTank, TankFull, UnmetDelivery }
 import ./plans { Plan, PlannedRun }
-import ./readings { Delivered }
 import ./scenes {
-  Account, Delivery, People, clean, margin, mixed, plan_body, pump, test_keys, with_server,
+  Account, People, clean, margin, mixed, plan_of, pump, save_plan, test_keys, with_server,
 }
 
 with scenarios, Keys, KeyChecks = test_keys()
@@ -34,7 +34,7 @@ test "operators get their own valve times, which follow the readings" {
     (midway, harbor) = (scenes.add_operator("mo", 1), scenes.add_operator("hal", 2))
     expect switches(midway, 1) == ""
 
-    _ = controller.put("/lines/1/plan", plan_body("08:00", [(2, 380)], [clean(1, 2, 25)]))
+    save_plan(plan_of("08:00", [(2, 380)], [clean(1, 2, 25)]))
     expect switches(midway, 1) == "08:00 onward, 08:30 tank 1, 08:55 onward"
     expect switches(harbor, 2) == "08:00 tank 2, 12:05 tank 4, 12:25 tank 3"
 
@@ -60,7 +60,7 @@ test "operators get their own valve times, which follow the readings" {
 test "a plan that starts later leaves the line standing until then" {
   with_server(() => {
     controller = scenes.open_line_with_tanks().controller
-    _ = controller.put("/lines/1/plan", plan_body("10:00", [(2, 380)], [clean(1, 2, 25)]))
+    save_plan(plan_of("10:00", [(2, 380)], [clean(1, 2, 25)]))
     expect switches(controller, 1) == "10:00 onward, 10:30 tank 1, 10:55 onward"
   })
 }
@@ -69,7 +69,7 @@ test "a warning about tank space ends when trucks make room" {
   with_server(() => {
     controller = scenes.open_line_with_tanks().controller
     _ = controller.post("/terminals/2/tanks/2/adjustments", `{"liters": 400}`)
-    _ = controller.put("/lines/1/plan", plan_body("08:00", [(2, 300)]))
+    save_plan(plan_of("08:00", [(2, 300)]))
     expect controller.get("/terminals/2/schedule").json_at("warnings")
       == `[{"kind":"tank_full","tank":2,"at":"2027-03-01T09:40:00.000Z","excess_liters":120}]`
 
@@ -90,7 +90,7 @@ test "a reading that overfills a tank is kept, with a warning" {
 test "a planned tank isn't sent a mixture once it may no longer take it" {
   with_server(() => {
     controller = scenes.open_line_with_tanks().controller
-    _ = controller.put("/lines/1/plan", plan_body("08:00", [(2, 380)], [mixed(4, 2, 20)]))
+    save_plan(plan_of("08:00", [(2, 380)], [mixed(4, 2, 20)]))
     _ = controller.put(
       "/terminals/2/tanks/4",
       `{"name": "S", "mixtures": [["jet", "regular"]], "capacity": 500}`,
@@ -180,8 +180,7 @@ test "a zone's planned delivery isn't cut by a mixture that its tank may not tak
     // Midway draws all the regular, so the first 10 liters of the jet fuel's zone gain diesel. Tank
     // 5 may take only the other 20.
     at_midway: List<Delivery> = [mixed(1, 2, 30), clean(1, 2, 10)]
-    plan = plan_body("01:00", [(3, 500)], at_midway + [mixed(5, 3, 20)])
-    expect controller.put("/lines/1/plan", plan).status() == 204
+    save_plan(plan_of("01:00", [(3, 500)], at_midway + [mixed(5, 3, 20)]))
     expect switches(controller, 2) == "01:00 tank 2, 05:50 tank 4, 06:00 tank 5, 06:20 tank 3"
 
     drawn = at_midway + [clean(2, 1, 250), mixed(4, 3, 10)]
@@ -272,7 +271,7 @@ test "readings that keep to the forecast leave the rest of it as it was" (
       planned.append(lot.deliveries(batch))
     }
 
-    expect controller.put("/lines/1/plan", plan_body("08:00", runs, planned)).status() == 204
+    save_plan(plan_of("08:00", runs, planned))
     var expected = schedules_now(), now = expected[0].as_of
     for at, lot in lots {
       for liters in lot.readings {
@@ -303,10 +302,6 @@ test "readings that keep to the forecast leave the rest of it as it was" (
 
 fn time_of_day(at: Moment) -> Text { time.format(at)[11..19] }
 
-fn save_plan(starts_at: Str, runs: List<PlannedRun>, delivery: Delivered) {
-  put_plan(Plan { starts_at: moment(starts_at), runs, deliveries: [delivery] })
-}
-
 // Returns the reading's id.
 fn stand_still(until: Moment) -> Int {
   scenes.admin().post("/lines/1/readings", json.object().put("at", until).finish()).int_at("id")
@@ -324,10 +319,10 @@ fn j1_opens() -> Text { first_switches().filter(((_, tank)) => tank == 1)[0].0 }
 test "a run that's being pumped waits for neither its own time nor the plan's" {
   with_server(() => {
     acme = open_coast()
-    save_plan("06:00", [run_of(2, 4_000_000, "09:00")], jet_to_j1)
+    save_plan(plan_from("06:00", [run_of(2, 4_000_000, "09:00")], [jet_to_j1]))
     pump_until_seven(2)
     if each(false, true) {
-      save_plan("09:00", [run_of(2, 4_000_000, "09:00")], jet_to_j1)
+      save_plan(plan_from("09:00", [run_of(2, 4_000_000, "09:00")], [jet_to_j1]))
     }
 
     expect first_switches() == [("07:00:00", none), ("08:01:12", 1), ("09:01:12", none)]
@@ -347,7 +342,7 @@ test "a run that's being pumped waits for neither its own time nor the plan's" {
 test "a run waits again if the line stands still, and a voided reading decides nothing" {
   with_server(() => {
     _ = open_coast()
-    save_plan(each("06:00", "09:00"), [run_of(2, 4_000_000, "09:00")], jet_to_j1)
+    save_plan(plan_from(each("06:00", "09:00"), [run_of(2, 4_000_000, "09:00")], [jet_to_j1]))
     pump_until_seven(2)
     still = stand_still(moment("07:10"))
     expect j1_opens() == "10:01:12"
@@ -361,12 +356,12 @@ test "a run waits again if the line stands still, and a voided reading decides n
 test "once a reading has finished a run, the next waits only for its own time" {
   with_server(() => {
     _ = scenes.add_batch(open_coast(), "jet")
-    delivery = Delivered { tank: 1, batch: 3, liters: 400_000 }
-    save_plan("12:00", [run_of(2, 500_000), run_of(3, 3_500_000)], delivery)
+    delivery = clean(1, 3, 400_000)
+    save_plan(plan_from("12:00", [run_of(2, 500_000), run_of(3, 3_500_000)], [delivery]))
     pump_until_seven(2)
     expect j1_opens() == "09:00:00"
 
-    save_plan("12:00", [run_of(2, 500_000), run_of(3, 3_500_000, "10:00")], delivery)
+    save_plan(plan_from("12:00", [run_of(2, 500_000), run_of(3, 3_500_000, "10:00")], [delivery]))
     expect j1_opens() == "12:00:00"
   })
 }
@@ -374,7 +369,7 @@ test "once a reading has finished a run, the next waits only for its own time" {
 test "pumping a batch that has no run doesn't start the plan" {
   with_server(() => {
     _ = open_coast()
-    save_plan("09:00", [run_of(2, 4_000_000)], jet_to_j1)
+    save_plan(plan_from("09:00", [run_of(2, 4_000_000)], [jet_to_j1]))
     pump_until_seven(1)
     expect j1_opens() == "11:01:12"
   })
@@ -451,13 +446,13 @@ test "schedules and shippers' arrivals wait as the latest reading says, whenever
     People { controller, bo, .. } = scenes.open_line_with_tanks()
     for _ in steps { _ = scenes.add_batch(bo, "jet") }
     var plan = first.plan(), standing = List<Reading>(), now = opened_at
-    put_plan(plan)
+    save_plan(plan)
     for step in steps {
       now += 7m
       match step {
         :save(draft) => {
           plan = draft.plan()
-          put_plan(plan)
+          save_plan(plan)
         }
         :pump_same(tens) | :pump_next(tens) => {
           batch = last_to_enter(standing) + (if step is :pump_next(_) { 1 } else { 0 })
@@ -511,7 +506,7 @@ fn plan_for_two_tanks(second_capacity: Int, run_liters: Volume) {
     create("/terminals/1/tanks", tank.finish())
   }
 
-  save_plan("06:00", [run_of(2, run_liters)], Delivered { tank: 1, batch: 2, liters: 1_000_000 })
+  save_plan(plan_from("06:00", [run_of(2, run_liters)], [clean(1, 2, 1_000_000)]))
 }
 
 // The first terminal's arrivals, each as its liters, its batch and its tank.
@@ -557,7 +552,7 @@ test "a tank keeps no room for liters that won't arrive" {
 test "a tank keeps no room for liters that are already recorded" {
   with_server(() => {
     plan_for_two_tanks(second_capacity: 1_000_000, run_liters: 3_000_000)
-    save_plan("06:00", [run_of(2, 3_000_000)], Delivered { tank: 1, batch: 1, liters: 600_000 })
+    save_plan(plan_from("06:00", [run_of(2, 3_000_000)], [clean(1, 1, 600_000)]))
     reply = scenes.pump_at(scenes.admin(), moment("07:00"), 2, 500_000, [clean(1, 1, 500_000)])
     expect reply.status() == 201
     expect first_arrivals() == [(100_000, 1, 1), (400_000, 1, 1), (1_000_000, 2, 2)]
@@ -650,11 +645,7 @@ test "planned margin takes only its batch's margin" {
       "/terminals/1/tanks",
       `{"name": "S1", "mixtures": [["diesel", "jet"]], "capacity": 20000}`,
     )
-    plan_coast([
-      Delivered { tank: 5, batch: 1, margin: true, liters: 5000 },
-      Delivered { tank: 5, batch: 2, mixed: true, liters: 10_000 },
-      Delivered { tank: 5, batch: 2, margin: true, liters: 12_000 },
-    ])
+    plan_coast([margin(5, 1, 5000), mixed(5, 2, 10_000), margin(5, 2, 12_000)])
     expect first_switches()
       == [("07:00:00", none), ("07:59:24", 5), ("08:02:24", 1), ("09:02:24", none)]
     expect schedules_now()[0].warnings == [
@@ -674,7 +665,7 @@ test "planned margin takes only its batch's margin" {
 test "a planned delivery of clean fuel takes no margin" {
   with_server(() => {
     _ = coast_with_margin()
-    plan_coast([Delivered { tank: 3, batch: 2, liters: 480_000 }])
+    plan_coast([clean(3, 2, 480_000)])
     harbor = schedules_now()[1]
     expect harbor.valves() == wide_cut
     expect harbor.warnings == [
@@ -726,7 +717,13 @@ test "a reading's margin may be wider than the setting" {
     expect pump_until_noon(clean(4, 1, 8000)).text_at("code") == "not_allowed"
     expect pump_until_noon(margin(2, 1, 8000)).text_at("code") == "not_allowed"
     expect pump_until_noon(margin(4, 2, 8000)).text_at("code") == "not_passing"
-    expect pump_until_noon(Delivery { ..margin(4, 1, 8000), mixed: true }).status() == 400
+
+    both = `
+      {"at": "2027-01-04T12:00:00Z", "pumped": {"batch": 2, "liters": 2500000},
+       "deliveries": [{"tank": 2, "batch": 1, "liters": 2492000},
+                      {"tank": 4, "batch": 1, "mixed": true, "margin": true, "liters": 8000}]}
+      `
+    expect scenes.admin().post("/lines/1/readings", both).status() == 400
     expect pump_until_noon(margin(4, 1, 8000)).status() == 201
   })
 }
@@ -777,7 +774,7 @@ test "a short batch is all margin, which guards two mixtures but is one arrival 
     }
 
     set_margin(1, 10_000, 10_000)
-    put_plan(Plan { starts_at: moment("06:00"), runs: [run_of(3, 1_475_000)] })
+    save_plan(plan_from("06:00", [run_of(3, 1_475_000)]))
     depot = schedules_now()[0]
     expect depot.valves() == [("06:00:00", 1), ("06:58:48", 5), ("07:02:24", 4), ("07:05:24", 3)]
     expect depot.sketch().filter(each => each.contains("of 2"))
@@ -790,7 +787,7 @@ test "a short batch is all margin, which guards two mixtures but is one arrival 
 
 // The line is to carry diesel, jet and diesel, and Midway's J (1) takes all the jet. Harbor's tanks
 // are D1 (2) and Slop (3).
-fn plan_to_draw_all_jet(more: List<Delivered>) {
+fn plan_to_draw_all_jet(more: List<Delivery>) {
   _ = scenes.add_batch(coast.open_bare_coast(), "diesel")
   create(
     "/terminals/1/tanks",
@@ -801,15 +798,8 @@ fn plan_to_draw_all_jet(more: List<Delivered>) {
     "/terminals/2/tanks",
     `{"name": "Slop", "mixtures": [["diesel", "jet"]], "capacity": 15000}`,
   )
-  all_jet: List<Delivered> = [
-    Delivered { tank: 1, batch: 2, mixed: true, liters: 10_000 },
-    Delivered { tank: 1, batch: 2, liters: 490_000 },
-  ]
-  put_plan(Plan {
-    starts_at: moment("06:00"),
-    runs: [run_of(2, 500_000), run_of(3, 4_000_000)],
-    deliveries: all_jet + more,
-  })
+  all_jet: List<Delivery> = [mixed(1, 2, 10_000), clean(1, 2, 490_000)]
+  save_plan(plan_from("06:00", [run_of(2, 500_000), run_of(3, 4_000_000)], all_jet + more))
 }
 
 test "a zone grows behind clean fuel of its own product, in a forecast and in readings" {
@@ -838,7 +828,7 @@ test "a zone grows behind clean fuel of its own product, in a forecast and in re
 test "what's left of a zone grows to full size, and one that's wholly drawn is gone" {
   with_server(() => {
     liters: Volume = each(5000, 10_000)
-    plan_to_draw_all_jet([Delivered { tank: 1, batch: 3, mixed: true, liters }])
+    plan_to_draw_all_jet([mixed(1, 3, liters)])
     harbor = schedules_now()[1]
     if liters == 5000 {
       expect harbor.valves() == [("06:00:00", 2), ("13:00:36", 3), ("13:03:00", 2)]
@@ -854,16 +844,8 @@ test "what's left of a zone grows to full size, and one that's wholly drawn is g
 
 // Returns the reply's code, if the plan is refused.
 fn plan_for_j1_and_j3(to_j1: Volume) -> Text? {
-  plan = Plan {
-    starts_at: moment("06:00"),
-    runs: [run_of(2, 4_000_000)],
-    deliveries: [
-      Delivered { tank: 1, batch: 2, liters: to_j1 },
-      Delivered { tank: 5, batch: 2, liters: 200_000 },
-    ],
-  }
-
-  reply = scenes.admin().put("/lines/1/plan", json.encode(plan))
+  planned = [clean(1, 2, to_j1), clean(5, 2, 200_000)]
+  reply = scenes.put_plan(scenes.admin(), plan_from("06:00", [run_of(2, 4_000_000)], planned))
   if reply.status() == 204 { return none }
   expect reply.status() == 409
   reply.text_at("code")
@@ -907,12 +889,12 @@ test "a tank that's overfull already is full as of the last reading, whenever th
     pump_until_seven(2)
 
     starts_at = moment("06:00") + 24h * 16
-    put_plan(Plan { starts_at, runs: [] })
+    save_plan(Plan { starts_at, runs: [] })
     expect schedules_now()[1].warnings
       == [:tank_full(TankFull { tank: 2, at: moment("07:00"), excess_liters: 100_000 })]
 
     _ = stand_still(moment("07:10"))
-    put_plan(Plan { starts_at, runs: [run_of(2, 4_000_000)], deliveries: [jet_to_j1] })
+    save_plan(Plan { starts_at, runs: [run_of(2, 4_000_000)], deliveries: [jet_to_j1] })
     both = schedules_now()
     expect both[1].warnings
       == [:tank_full(TankFull { tank: 2, at: moment("07:10"), excess_liters: 2_600_000 })]
@@ -954,20 +936,10 @@ fn open_full_of(gas: Str) -> Account {
 }
 
 fn plan_wide_and_narrow(to_narrow: Volume, is_narrow_first: Bool) {
-  to_g: List<Delivered> = [
-    Delivered { tank: 1, batch: 2, mixed: true, liters: 20_000 },
-    Delivered { tank: 1, batch: 2, liters: 480_000 },
-  ]
-  var zone: List<Delivered> = [
-    Delivered { tank: 4, batch: 3, mixed: true, liters: 10_000 },
-    Delivered { tank: 5, batch: 3, mixed: true, liters: to_narrow },
-  ]
+  to_g: List<Delivery> = [mixed(1, 2, 20_000), clean(1, 2, 480_000)]
+  var zone: List<Delivery> = [mixed(4, 3, 10_000), mixed(5, 3, to_narrow)]
   if is_narrow_first { zone.reverse() }
-  put_plan(Plan {
-    starts_at: moment("06:00"),
-    runs: [run_of(2, 500_000), run_of(3, 4_000_000)],
-    deliveries: to_g + zone,
-  })
+  save_plan(plan_from("06:00", [run_of(2, 500_000), run_of(3, 4_000_000)], to_g + zone))
 }
 
 test "a zone that was wholly delivered covers its plan, whatever its products are called" {

@@ -2,10 +2,10 @@ import keys { KeyChecks }
 import server/access_test { Customer }
 import server/scenarios { TestClient }
 import ./coast { create, moment, plan_coast }
+import ./deliveries { Delivery }
 import ./forecast { UnmetDelivery }
-import ./readings { Delivered }
 import ./scenes {
-  Account, Delivery, People, admin, clean, margin, mixed, plan_body, pump, test_keys, with_server,
+  Account, People, admin, clean, margin, mixed, plan_of, pump, save_plan, test_keys, with_server,
 }
 
 with scenarios, Keys, KeyChecks = test_keys()
@@ -13,7 +13,7 @@ with scenarios, Keys, KeyChecks = test_keys()
 test "a shipper sees where their batch is, what's been delivered, and when the rest arrives" {
   with_server(() => {
     People { controller, bo, .. } = scenes.open_line_with_tanks()
-    _ = controller.put("/lines/1/plan", plan_body("08:00", [(2, 380)], [clean(1, 2, 25)]))
+    save_plan(plan_of("08:00", [(2, 380)], [clean(1, 2, 25)]))
     _ = pump(controller, "08:40", 2, 40, [clean(1, 2, 10), clean(2, 1, 30)])
 
     reply = bo.client.get("/batches/2")
@@ -50,7 +50,7 @@ test "fuel for two tanks is one arrival" {
     People { controller, ann, .. } = scenes.open_line_with_tanks()
     scenes.add_tank(2, `"product": "diesel"`)
     _ = controller.post("/terminals/2/tanks/2/adjustments", `{"liters": 400}`)
-    _ = controller.put("/lines/1/plan", plan_body("08:00", [(2, 380)]))
+    save_plan(plan_of("08:00", [(2, 380)]))
 
     reply = ann.client.get("/batches/1")
     expect reply.int_at("arrivals.size") == 2 and reply.int_at("arrivals.1.liters") == 220
@@ -141,7 +141,7 @@ fn short_of_clean(tank: Int, batch: Int, short_liters: Int) -> Warning {
   :unmet_delivery(UnmetDelivery { tank, batch, mixed: false, margin: false, short_liters })
 }
 
-const jet_to_j2 = Delivered { tank: 3, batch: 2, liters: 500_000 }
+const jet_to_j2 = clean(3, 2, 500_000)
 
 test "a full tank isn't a batch's warning" {
   with_server(() => {
@@ -171,10 +171,7 @@ test "warnings are listed from the source outward, and not by the plan or the ta
   with_server(() => {
     acme = coast_at_seven()
     create("/terminals/1/tanks", `{"name": "D0", "product": "diesel", "capacity": 1000000}`)
-    plan_coast([
-      Delivered { tank: 2, batch: 1, liters: 3_000_000 },
-      Delivered { tank: 5, batch: 1, liters: 600_000 },
-    ])
+    plan_coast([clean(2, 1, 3_000_000), clean(5, 1, 600_000)])
     expect warnings_of(acme, 1)
       == [at_midway(short_of_clean(5, 1, 100_000)), at_harbor(short_of_clean(2, 1, 500_000))]
     expect warnings_of(acme, 2).is_empty()
@@ -185,7 +182,7 @@ test "a batch that won't be pumped still gets its warnings" {
   with_server(() => {
     acme = coast_at_seven()
     expect scenes.add_batch(acme, "jet") == 3
-    plan_coast([Delivered { tank: 1, batch: 3, liters: 100_000 }])
+    plan_coast([clean(1, 3, 100_000)])
     expect acme.client.get("/batches/3").int_at("arrivals.size") == 0
     expect warnings_of(acme, 3) == [at_midway(short_of_clean(1, 3, 100_000))]
     expect warnings_of(acme, 2).is_empty()
@@ -211,7 +208,7 @@ test "a missed draw is a warning, until its reading is voided" {
 test "a batch that has left the line still gets its warnings" {
   with_server(() => {
     acme = coast_at_seven()
-    plan_coast([Delivered { tank: 2, batch: 1, liters: 3_000_001 }])
+    plan_coast([clean(2, 1, 3_000_001)])
     _ = miss_midway()
     expect acme.client.get("/batches/1").int_at("in_line.size") == 0
     expect warnings_of(acme, 1) == [at_harbor(short_of_clean(2, 1, 1))]
@@ -303,7 +300,7 @@ fn plan_lots(shipper: Account, lots: [Lot]) {
   }
 
   runs.push((scenes.add_batch(shipper, "diesel"), 500))
-  expect admin().put("/lines/1/plan", plan_body("08:00", runs, planned)).status() == 204
+  save_plan(plan_of("08:00", runs, planned))
 }
 
 // The schedules' warnings that have the batch's id in their JSON.
