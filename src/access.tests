@@ -1,11 +1,11 @@
 // Each of these plays a scene in two worlds that differ in one secret. An outsider then tries every
 // route, and has to be sent the same bytes in both.
-import json
 import keys { KeyChecks }
 import server/scenarios { Reply }
 import server/two_worlds
 import ./scenes {
-  Account, People, admin, clean, margin, mixed, plan_of, pump, save_plan, test_keys, with_server,
+  Account, People, TankSettings, add_tank, admin, change_tank, clean, margin, mixed, plan_of,
+  post_adjustment, pump, save_plan, test_keys, with_server,
 }
 
 with scenarios, Keys, KeyChecks = test_keys()
@@ -38,15 +38,15 @@ test "shippers and other operators can't tell what a terminal's tank holds" {
   two_worlds.run(with_server, worlds => {
     People { controller, ann, .. } = scenes.open_line_with_tanks()
     (midway, harbor) = (scenes.add_operator("mo", 1), scenes.add_operator("hal", 2))
-    scenes.add_tank(2, `"product": "diesel"`)
+    add_tank(2, TankSettings { product: "diesel" })
     save_plan(plan_of("08:00", [(2, 380)]))
 
     // In the second world, Ann's diesel will need both tanks.
     _ = worlds.secretly_either(
       owner: harbor,
       outsiders: [ann.client, midway],
-      () => harbor.post("/terminals/2/tanks/2/adjustments", `{"liters": 1}`),
-      () => harbor.post("/terminals/2/tanks/2/adjustments", `{"liters": 400}`),
+      () => post_adjustment(harbor, 2, 2, 1),
+      () => post_adjustment(harbor, 2, 2, 400),
     )
     worlds.also_get(["/batches/1", "/terminals/1/schedule", "/terminals/2/tanks"])
   })
@@ -66,11 +66,11 @@ fn open_behind(product: Str, ann: Account, bo: Account) {
   line = body.replace("ANN", "{ann.id}").replace("BO", "{bo.id}").replace("SECRET", product)
   expect admin().post("/lines", line).status() == 201
 
-  scenes.add_tank(1, `"product": "regular", "mixtures": [["diesel", "jet", "regular"]]`)
-  scenes.add_tank(2, `"product": ` + json.quote(product))
-  scenes.add_tank(2, `"mixtures": [["jet", "regular"]]`)
-  scenes.add_tank(2, `"product": "jet"`)
-  scenes.add_tank(2, `"mixtures": [["diesel", "jet", "regular"]]`)
+  add_tank(1, TankSettings { product: "regular", mixtures: [["diesel", "jet", "regular"]] })
+  add_tank(2, TankSettings { product })
+  add_tank(2, TankSettings { mixtures: [["jet", "regular"]] })
+  add_tank(2, TankSettings { product: "jet" })
+  add_tank(2, TankSettings { mixtures: [["diesel", "jet", "regular"]] })
 
   save_plan(plan_of("08:00", [(3, 500)], [mixed(1, 2, 30), clean(1, 2, 10)]))
 }
@@ -114,11 +114,7 @@ test "a shipper can't tell another batch's product, or what their zone is mixed 
 
 // Harbor's tanks for mixtures are given over to clean fuel. Returns its schedule.
 fn strand_zones() -> Reply {
-  for tank in [3, 5] {
-    body = `{"name": "tank", "capacity": 500, "product": "jet"}`
-    expect admin().put("/terminals/2/tanks/{tank}", body).status() == 204
-  }
-
+  for tank in [3, 5] { change_tank(2, tank, TankSettings { product: "jet" }) }
   admin().get("/terminals/2/schedule")
 }
 
@@ -161,8 +157,8 @@ fn open_ahead_of(product: Str, ann: Account, bo: Account, fate: Fate) -> Reply {
   expect admin().post("/lines", line).status() == 201
 
   if fate is not :stranded {
-    scenes.add_tank(1, `"mixtures": [["diesel", "jet"]]`)
-    scenes.add_tank(1, `"mixtures": [["jet", "regular"]]`)
+    add_tank(1, TankSettings { mixtures: [["diesel", "jet"]] })
+    add_tank(1, TankSettings { mixtures: [["jet", "regular"]] })
   }
 
   expect scenes.put_margin(admin(), 1, 10, 10).status() == 204

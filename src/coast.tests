@@ -3,7 +3,7 @@ import time
 import ./api { Volume }
 import ./deliveries { Delivery }
 import ./plans { Plan, PlannedRun }
-import ./scenes { Account, clean }
+import ./scenes { Account, TankSettings, add_tank, clean }
 
 // A time of day, such as "07:00", on the day of README.md's example.
 pub fn moment(at: Str) -> Moment {
@@ -43,16 +43,16 @@ pub fn open_bare_coast() -> Account {
   acme
 }
 
-// This is README.md's example. Tank 1 is J1, at Midway.
+pub const j1 = TankSettings { name: "J1", product: "jet", capacity: 400_000 }
+pub const d1 = TankSettings { name: "D1", product: "diesel", capacity: 5_000_000 }
+pub const j2 = TankSettings { name: "J2", product: "jet", capacity: 5_000_000 }
+pub const slop = TankSettings { name: "Slop", mixtures: [["diesel", "jet"]], capacity: 90_000 }
+
+// README.md's line and tanks. Midway has J1 (1), and Harbor has D1 (2), J2 (3) and Slop (4).
 pub fn open_coast() -> Account {
   acme = open_bare_coast()
-  create("/terminals/1/tanks", `{"name": "J1", "product": "jet", "capacity": 400000}`)
-  create("/terminals/2/tanks", `{"name": "D1", "product": "diesel", "capacity": 5000000}`)
-  create("/terminals/2/tanks", `{"name": "J2", "product": "jet", "capacity": 5000000}`)
-  create(
-    "/terminals/2/tanks",
-    `{"name": "Slop", "mixtures": [["diesel", "jet"]], "capacity": 90000}`,
-  )
+  add_tank(1, j1)
+  for tank in [d1, j2, slop] { add_tank(2, tank) }
   acme
 }
 

@@ -6,7 +6,9 @@ import server/scenarios { kill, start }
 import ./deliveries { Delivery }
 import ./model { Liter, Tube }
 import ./positions { Span }
-import ./scenes { Account, admin, clean, test_keys, with_server }
+import ./scenes {
+  Account, TankSettings, admin, change_tank, clean, post_adjustment, test_keys, with_server,
+}
 
 with scenarios, Keys, KeyChecks = test_keys()
 
@@ -21,10 +23,10 @@ fn stock_of(liter: Liter) -> Stock {
   if liter.is_mixed() { :slop } else if liter.product == "jet" { :jet } else { :diesel }
 }
 
-table settings_for(stock: Stock) -> Str {
-  :diesel => `{"name": "D", "product": "diesel", "capacity": 500}`
-  :jet    => `{"name": "J", "product": "jet", "capacity": 500}`
-  :slop   => `{"name": "S", "mixtures": [["diesel", "jet"]], "capacity": 500}`
+table settings_for(stock: Stock) -> TankSettings {
+  :diesel => TankSettings { name: "D", product: "diesel", capacity: 500 }
+  :jet    => TankSettings { name: "J", product: "jet", capacity: 500 }
+  :slop   => TankSettings { name: "S", mixtures: [["diesel", "jet"]], capacity: 500 }
 }
 
 // If `midway_draws`, it takes all the clean jet fuel that passes.
@@ -131,8 +133,7 @@ fn Model.void(edit self) {
 }
 
 fn send_adjustment(tank: Int, liters: Int) -> Int {
-  body = json.object().put("liters", liters).finish()
-  admin().post("/terminals/{min(tank, 2)}/tanks/{tank}/adjustments", body).status()
+  post_adjustment(admin(), min(tank, 2), tank, liters).status()
 }
 
 fn Model.adjust(edit self, tank: Int, liters: Int) {
@@ -153,7 +154,7 @@ fn Model.swap_tanks(edit self, one: Stock, other: Stock) {
 
 fn Model.restock(edit self, tank: Int, stock: Stock) {
   if @level(tank) > 0 { @adjust(tank, -@level(tank)) }
-  expect admin().put("/terminals/2/tanks/{tank}", settings_for(stock)).status() == 204
+  change_tank(2, tank, settings_for(stock))
   @stocks[tank - 1] = stock
   @adjust(tank, 200)
 }

@@ -4,7 +4,10 @@ import server/scenarios
 import ./deliveries { Delivery }
 import ./forecast { Warning }
 import ./parcels { Portion }
-import ./scenes { People, clean, margin, mixed, plan_of, put_plan, test_keys, with_server }
+import ./scenes {
+  People, TankSettings, add_tank, change_tank, clean, empty_tank, margin, mixed, plan_of, put_plan,
+  test_keys, with_server,
+}
 
 with scenarios, Keys, KeyChecks = test_keys()
 
@@ -80,13 +83,11 @@ fn Lot.delivery(self) -> Delivery {
 // What a tank may still take of the batch.
 data Use { takes_clean: Bool, takes_mixtures: Bool }
 
-fn Use.settings(self) -> Text {
-  json.object()
-    .put("name", "tank")
-    .put("capacity", 500)
-    .put("product", if @takes_clean { "jet" } else { "diesel" })
-    .put("mixtures", [["diesel", if @takes_mixtures { "jet" } else { "regular" }]])
-    .finish()
+fn Use.settings(self) -> TankSettings {
+  TankSettings {
+    product: if @takes_clean { "jet" } else { "diesel" },
+    mixtures: [["diesel", if @takes_mixtures { "jet" } else { "regular" }]],
+  }
 }
 
 // The plan has no runs, so the schedule warns of just the liters that the forecast has left.
@@ -99,17 +100,20 @@ test "a plan is refused just if a tank may not take a delivery that has liters l
   with_server(() => {
     controller = scenes.open_line().controller
     for _ in uses {
-      scenes.add_tank(1, `"product": "jet", "mixtures": [["diesel", "jet"]]`)
+      add_tank(1, TankSettings { product: "jet", mixtures: [["diesel", "jet"]] })
     }
 
-    scenes.add_tank(2, `"product": "diesel"`)
+    add_tank(2, TankSettings { product: "diesel" })
     plan = plan_of("08:00", [], planned.filter_map(lot => lot.map(each => each.delivery())))
     expect put_plan(controller, plan).status() == 204
 
     onward = clean(4, 1, 60 - recorded.sum(lot => Int(lot.liters)))
     drawn = recorded.map(lot => lot.delivery()) + [onward]
     expect scenes.pump(controller, "08:10", 2, 60, drawn).status() == 201
-    for at, use in uses { scenes.repurpose(1, at + 1, use.settings()) }
+    for at, use in uses {
+      empty_tank(1, at + 1)
+      change_tank(1, at + 1, use.settings())
+    }
 
     left = json.decode<List<Warning>>(controller.get("/terminals/1/schedule").json_at("warnings"))
     is_barred = left.any(warning => {

@@ -2,9 +2,12 @@ import keys { KeyChecks }
 import tasks
 import server/scenarios
 import server/test_db
-import ./coast { create, moment }
+import ./coast { moment }
 import ./deliveries { Delivery }
-import ./scenes { People, clean, levels, margin, mixed, pump, sketch, test_keys, with_server }
+import ./scenes {
+  People, TankSettings, add_tank, adjust_tank, change_tank, clean, empty_tank, levels, margin,
+  mixed, post_tank, pump, sketch, test_keys, with_server,
+}
 
 with scenarios, Keys, KeyChecks = test_keys()
 
@@ -108,8 +111,8 @@ test "another line's batches and tanks can't be named" {
   with_server(() => {
     People { controller, ann, bo } = scenes.open_line_with_tanks()
     inland = scenes.admin().post("/lines", scenes.line_body("Inland", ann.id, bo.id))
-    body = `{"name": "D", "product": "diesel", "capacity": 500}`
-    tank = controller.post("/terminals/{inland.int_at("terminals.1")}/tanks", body).int_at("id")
+    tank = post_tank(controller, inland.int_at("terminals.1"), TankSettings { product: "diesel" })
+      .int_at("id")
     expect pump(controller, "08:10", 2, 5, [clean(tank, 1, 5)]).text_at("code") == "unknown_tank"
     expect pump(controller, "08:10", inland.int_at("batches.1"), 5, [clean(2, 1, 5)])
         .text_at("code")
@@ -172,7 +175,7 @@ test "a reading can't be voided once its fuel has been loaded out" {
   with_server(() => {
     controller = scenes.open_line_with_tanks().controller
     _ = pump(controller, "08:10", 2, 30, [clean(2, 1, 30)])
-    _ = controller.post("/terminals/2/tanks/2/adjustments", `{"liters": -1}`)
+    adjust_tank(2, 2, -1)
     expect controller.delete("/lines/1/readings/1").text_at("code") == "not_enough"
     expect levels() == [0, 29, 0, 0]
   })
@@ -185,12 +188,9 @@ test "a reading can't be voided out of a tank that has changed product since" {
     expect pump(controller, "08:10", 2, 230, [clean(2, 1, 220), mixed(4, 2, 10)]).status() == 201
 
     // The tank is emptied, and trucks then fill it with another product.
-    path = "/terminals/2/tanks/{tank}"
-    regular =
-      `{"name": "R", "product": "regular", "mixtures": [["diesel", "jet"]], "capacity": 500}`
-    _ = controller.post("{path}/adjustments", json.object().put("liters", -liters).finish())
-    expect controller.put(path, regular).status() == 204
-    _ = controller.post("{path}/adjustments", `{"liters": 300}`)
+    adjust_tank(2, tank, -liters)
+    change_tank(2, tank, TankSettings { product: "regular", mixtures: [["diesel", "jet"]] })
+    adjust_tank(2, tank, 300)
 
     reply = controller.delete("/lines/1/readings/1")
     expect levels()[tank - 1] == 300
@@ -234,11 +234,6 @@ fn pump_into_slop(at: Str, drawn: List<Delivery>) {
   expect scenes.pump_at(scenes.admin(), moment(at), 2, liters, drawn).int_at("id") == 2
 }
 
-fn change_slop(mixture: List<Text>) {
-  body = json.object().put("name", "Slop").put("mixtures", [mixture]).put("capacity", 90_000)
-  expect scenes.admin().put("/terminals/2/tanks/4", body.finish()).status() == 204
-}
-
 fn expect_void_refused(reading: Int) {
   before = (levels(), sketch(), scenes.admin().get("/lines/1/readings").body)
   reply = scenes.admin().delete("/lines/1/readings/{reading}")
@@ -251,13 +246,13 @@ test "a zone can be voided out of a tank only while the tank may take its mixtur
   with_server(() => {
     pump_into_slop("13:03", [clean(1, 2, 500_000), clean(2, 1, 2_500_000), mixed(4, 2, 20_000)])
     if is_still_allowed {
-      change_slop(["diesel", "jet", "gas"])
+      change_tank(2, 4, TankSettings { ..coast.slop, mixtures: [["diesel", "jet", "gas"]] })
       coast.void(2)
       expect levels()[3] == 0
     } else {
-      create("/terminals/2/tanks/4/adjustments", `{"liters": -20000}`)
-      change_slop(["gas", "premium"])
-      create("/terminals/2/tanks/4/adjustments", `{"liters": 30000}`)
+      adjust_tank(2, 4, -20_000)
+      change_tank(2, 4, TankSettings { ..coast.slop, mixtures: [["gas", "premium"]] })
+      adjust_tank(2, 4, 30_000)
       expect_void_refused(2)
       expect levels()[3] == 30_000
     }
@@ -267,11 +262,11 @@ test "a zone can be voided out of a tank only while the tank may take its mixtur
 test "margin can be voided out of a tank only while the tank has its product in a mixture" {
   with_server(() => {
     pump_into_slop("12:00", [clean(2, 1, 2_492_000), margin(4, 1, 8000)])
-    change_slop(["gas", "premium"])
+    change_tank(2, 4, TankSettings { ..coast.slop, mixtures: [["gas", "premium"]] })
     expect_void_refused(2)
     expect levels()[3] == 8000
 
-    change_slop(["diesel", "gas"])
+    change_tank(2, 4, TankSettings { ..coast.slop, mixtures: [["diesel", "gas"]] })
     coast.void(2)
     expect levels()[3] == 0
   })
@@ -287,14 +282,11 @@ fn Use.lists(self, fuels: [Fuel]) -> Bool {
   @mixtures.any(each => each is some(mixture) and fuels.all(fuel => mixture.has(fuel)))
 }
 
-fn Use.settings(self) -> Text {
-  names = @mixtures.filter_map(each => each).map(mixture => mixture.map(fuel => Text(fuel.name)))
-  json.object()
-    .put("name", "tank")
-    .put("capacity", 500)
-    .put("product", @product.map(fuel => Text(fuel.name)))
-    .put("mixtures", names)
-    .finish()
+fn Use.settings(self) -> TankSettings {
+  TankSettings {
+    product: @product.map(fuel => Text(fuel.name)),
+    mixtures: @mixtures.filter_map(each => each).map(each => each.map(fuel => Text(fuel.name))),
+  }
 }
 
 // The first builds didn't save what a tank was for when it received a delivery.
@@ -308,7 +300,7 @@ test "a void is accepted just if each tank may still take its fuel, and has the 
   with_server(() => {
     controller = scenes.open_line().controller
     for _ in 1..=3 {
-      scenes.add_tank(2, `"product": "diesel", "mixtures": [["diesel", "jet"]]`)
+      add_tank(2, TankSettings { product: "diesel", mixtures: [["diesel", "jet"]] })
     }
 
     drawn = [clean(takers[0], 1, 210), margin(takers[1], 1, 10), mixed(takers[2], 2, 10)]
@@ -319,8 +311,9 @@ test "a void is accepted just if each tank may still take its fuel, and has the 
       }
     }
 
-    scenes.repurpose(2, changed, use.settings())
-    create("/terminals/2/tanks/{changed}/adjustments", `{"liters": 300}`)
+    empty_tank(2, changed)
+    change_tank(2, changed, use.settings())
+    adjust_tank(2, changed, 300)
     is_refused = (takers[0] == changed and use.product != :diesel)
       or (takers[1] == changed and not use.lists([:diesel]))
       or (takers[2] == changed and not use.lists([:diesel, :jet]))

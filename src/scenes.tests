@@ -78,36 +78,57 @@ pub fn sketch(query: Str = "") -> Text {
     .join(", ")
 }
 
-// `takes` is the tank's product or mixtures, as fields of JSON. It holds 500 liters.
-pub fn add_tank(terminal: Int, takes: Str) {
-  body = `{"name": "tank", "capacity": 500, ` + takes + "}"
-  expect admin().post("/terminals/{terminal}/tanks", body).status() == 201
+pub data TankSettings is Json {
+  name: Text = "tank",
+  product: Text? = none,
+  mixtures: List<List<Text>> = [],
+  capacity: Int = 500,
+}
+
+pub fn post_tank(client: TestClient, terminal: Int, settings: TankSettings) -> Reply {
+  client.post("/terminals/{terminal}/tanks", json.encode(settings))
+}
+
+pub fn add_tank(terminal: Int, settings: TankSettings) {
+  expect post_tank(admin(), terminal, settings).status() == 201
+}
+
+pub fn put_tank(client: TestClient, terminal: Int, tank: Int, settings: TankSettings) -> Reply {
+  client.put("/terminals/{terminal}/tanks/{tank}", json.encode(settings))
+}
+
+pub fn change_tank(terminal: Int, tank: Int, settings: TankSettings) {
+  expect put_tank(admin(), terminal, tank, settings).status() == 204
+}
+
+pub fn post_adjustment(client: TestClient, terminal: Int, tank: Int, liters: Int) -> Reply {
+  body = json.object().put("liters", liters).finish()
+  client.post("/terminals/{terminal}/tanks/{tank}/adjustments", body)
+}
+
+pub fn adjust_tank(terminal: Int, tank: Int, liters: Int) {
+  expect post_adjustment(admin(), terminal, tank, liters).status() == 201
+}
+
+data TankLevel is Json { id: Int, level: Int }
+
+pub fn empty_tank(terminal: Int, tank: Int) {
+  listed = json.decode<List<TankLevel>>(admin().get("/terminals/{terminal}/tanks").body)
+  if listed.first_where(each => each.id == tank and each.level > 0) is some(found) {
+    adjust_tank(terminal, tank, -found.level)
+  }
 }
 
 // Tank 1 is for jet fuel at Midway. Harbor has tank 2 for diesel, 3 for jet fuel, and 4 for the two
 // mixed.
 pub fn open_line_with_tanks() -> People {
   people = open_line()
-  add_tank(1, `"product": "jet"`)
-  add_tank(2, `"product": "diesel"`)
-  add_tank(2, `"product": "jet"`)
-  add_tank(2, `"mixtures": [["diesel", "jet"]]`)
+  add_tank(1, TankSettings { product: "jet" })
+  add_tank(2, TankSettings { product: "diesel" })
+  add_tank(2, TankSettings { product: "jet" })
+  add_tank(2, TankSettings { mixtures: [["diesel", "jet"]] })
   people
 }
-
-// Trucks empty the tank, and it then gets these settings.
-pub fn repurpose(terminal: Int, tank: Int, settings: Str) {
-  path = "/terminals/{terminal}/tanks"
-  listed = json.decode<List<TankLevel>>(admin().get(path).body)
-  if listed.first_where(each => each.id == tank and each.level > 0) is some(found) {
-    body = json.object().put("liters", -found.level).finish()
-    expect admin().post("{path}/{tank}/adjustments", body).status() == 201
-  }
-
-  expect admin().put("{path}/{tank}", settings).status() == 204
-}
-
-data TankLevel is Json { id: Int, level: Int }
 
 pub fn put_margin(client: TestClient, terminal: Int, before: Int, after: Int) -> Reply {
   body = json.object().put("before_liters", before).put("after_liters", after).finish()

@@ -11,7 +11,8 @@ import ./deliveries { Delivery }
 import ./forecast { NoTank, TankFull, UnmetDelivery }
 import ./plans { Plan, PlannedRun }
 import ./scenes {
-  Account, People, clean, margin, mixed, plan_of, pump, save_plan, test_keys, with_server,
+  Account, People, TankSettings, add_tank, adjust_tank, change_tank, clean, margin, mixed, plan_of,
+  pump, save_plan, test_keys, with_server,
 }
 
 with scenarios, Keys, KeyChecks = test_keys()
@@ -68,12 +69,12 @@ test "a plan that starts later leaves the line standing until then" {
 test "a warning about tank space ends when trucks make room" {
   with_server(() => {
     controller = scenes.open_line_with_tanks().controller
-    _ = controller.post("/terminals/2/tanks/2/adjustments", `{"liters": 400}`)
+    adjust_tank(2, 2, 400)
     save_plan(plan_of("08:00", [(2, 300)]))
     expect controller.get("/terminals/2/schedule").json_at("warnings")
       == `[{"kind":"tank_full","tank":2,"at":"2027-03-01T09:40:00.000Z","excess_liters":120}]`
 
-    _ = controller.post("/terminals/2/tanks/2/adjustments", `{"liters": -120}`)
+    adjust_tank(2, 2, -120)
     expect controller.get("/terminals/2/schedule").int_at("warnings.size") == 0
   })
 }
@@ -81,7 +82,7 @@ test "a warning about tank space ends when trucks make room" {
 test "a reading that overfills a tank is kept, with a warning" {
   with_server(() => {
     controller = scenes.open_line_with_tanks().controller
-    _ = controller.post("/terminals/2/tanks/2/adjustments", `{"liters": 500}`)
+    adjust_tank(2, 2, 500)
     expect pump(controller, "08:10", 2, 7, [clean(2, 1, 7)]).status() == 201
     expect controller.get("/terminals/2/schedule").int_at("warnings.0.excess_liters") == 7
   })
@@ -91,10 +92,7 @@ test "a planned tank isn't sent a mixture once it may no longer take it" {
   with_server(() => {
     controller = scenes.open_line_with_tanks().controller
     save_plan(plan_of("08:00", [(2, 380)], [mixed(4, 2, 20)]))
-    _ = controller.put(
-      "/terminals/2/tanks/4",
-      `{"name": "S", "mixtures": [["jet", "regular"]], "capacity": 500}`,
-    )
+    change_tank(2, 4, TankSettings { mixtures: [["jet", "regular"]] })
     expect switches(controller, 2) == "08:00 tank 2, 11:40 nowhere, 12:00 tank 3"
 
     reply = controller.get("/terminals/2/schedule")
@@ -171,11 +169,11 @@ test "a zone's planned delivery isn't cut by a mixture that its tank may not tak
                    {"shipper": 2, "product": "jet", "liters": 10}]}
       `
     expect controller.post("/lines", line).status() == 201
-    scenes.add_tank(1, `"product": "regular", "mixtures": [["diesel", "regular"]]`)
-    scenes.add_tank(2, `"product": "diesel"`)
-    scenes.add_tank(2, `"product": "jet"`)
-    scenes.add_tank(2, `"mixtures": [["diesel", "jet", "regular"]]`)
-    scenes.add_tank(2, `"mixtures": [["jet", "regular"]]`)
+    add_tank(1, TankSettings { product: "regular", mixtures: [["diesel", "regular"]] })
+    add_tank(2, TankSettings { product: "diesel" })
+    add_tank(2, TankSettings { product: "jet" })
+    add_tank(2, TankSettings { mixtures: [["diesel", "jet", "regular"]] })
+    add_tank(2, TankSettings { mixtures: [["jet", "regular"]] })
 
     // Midway draws all the regular, so the first 10 liters of the jet fuel's zone gain diesel. Tank
     // 5 may take only the other 20.
@@ -256,10 +254,8 @@ test "readings that keep to the forecast leave the rest of it as it was" (
   with_server(() => {
     People { controller, ann, .. } = scenes.open_line_with_tanks()
     scenarios.move_clock(24h)
-    for path in ["/terminals/1/tanks/1", "/terminals/2/tanks/2"] {
-      _ = controller.post("{path}/adjustments", `{"liters": 450}`)
-    }
-
+    adjust_tank(1, 1, 450)
+    adjust_tank(2, 2, 450)
     for stop, setting in widths {
       if setting is some((before, after)) { set_margin(stop + 1, before, after) }
     }
@@ -501,9 +497,8 @@ fn plan_for_two_tanks(second_capacity: Int, run_liters: Volume) {
                  {"shipper": 2, "product": "diesel", "liters": 1000000}]}
     `
   create("/lines", line)
-  for (name, capacity) in [("A", 1_000_000), ("B", second_capacity)] {
-    tank = json.object().put("name", name).put("product", "diesel").put("capacity", capacity)
-    create("/terminals/1/tanks", tank.finish())
+  for capacity in [1_000_000, second_capacity] {
+    add_tank(1, TankSettings { product: "diesel", capacity })
   }
 
   save_plan(plan_from("06:00", [run_of(2, run_liters)], [clean(1, 2, 1_000_000)]))
@@ -641,10 +636,7 @@ test "planned margin takes only its batch's margin" {
   with_server(() => {
     _ = coast_with_margin()
     set_margin(1, 5000, 10_000)
-    create(
-      "/terminals/1/tanks",
-      `{"name": "S1", "mixtures": [["diesel", "jet"]], "capacity": 20000}`,
-    )
+    add_tank(1, TankSettings { name: "S1", mixtures: [["diesel", "jet"]], capacity: 20_000 })
     plan_coast([margin(5, 1, 5000), mixed(5, 2, 10_000), margin(5, 2, 12_000)])
     expect first_switches()
       == [("07:00:00", none), ("07:59:24", 5), ("08:02:24", 1), ("09:02:24", none)]
@@ -736,8 +728,7 @@ test "a zone that the plan stops short of has margin, which only a tank for its 
     expect schedules_now()[1].sketch() == ["2495000 clean of 1 to 2", "3000 margin of 1 to 4"]
 
     _ = scenes.add_product("regular")
-    slop = `{"name": "Slop", "mixtures": [["diesel", "regular"]], "capacity": 90000}`
-    expect scenes.admin().put("/terminals/2/tanks/4", slop).status() == 204
+    change_tank(2, 4, TankSettings { ..coast.slop, mixtures: [["diesel", "regular"]] })
     harbor = schedules_now()[1]
     expect harbor.sketch() == ["2495000 clean of 1 to 2", "3000 margin of 1 nowhere"]
     expect harbor.warnings == [
@@ -763,14 +754,14 @@ test "a short batch is all margin, which guards two mixtures but is one arrival 
                    {"shipper": 2, "product": "regular", "liters": 475000}]}
       `
     create("/lines", line)
-    for takes in [
-      `"name": "D", "product": "diesel"`,
-      `"name": "J", "product": "jet"`,
-      `"name": "R", "product": "regular"`,
-      `"name": "JR", "mixtures": [["jet", "regular"]]`,
-      `"name": "DJ", "mixtures": [["diesel", "jet"]]`,
+    for tank in [
+      TankSettings { product: "diesel" },
+      TankSettings { product: "jet" },
+      TankSettings { product: "regular" },
+      TankSettings { mixtures: [["jet", "regular"]] },
+      TankSettings { mixtures: [["diesel", "jet"]] },
     ] {
-      create("/terminals/1/tanks", `{"capacity": 1000000, ` + takes + "}")
+      add_tank(1, TankSettings { ..tank, capacity: 1_000_000 })
     }
 
     set_margin(1, 10_000, 10_000)
@@ -789,15 +780,15 @@ test "a short batch is all margin, which guards two mixtures but is one arrival 
 // are D1 (2) and Slop (3).
 fn plan_to_draw_all_jet(more: List<Delivery>) {
   _ = scenes.add_batch(coast.open_bare_coast(), "diesel")
-  create(
-    "/terminals/1/tanks",
-    `{"name": "J", "product": "jet", "mixtures": [["diesel", "jet"]], "capacity": 1000000}`,
-  )
-  create("/terminals/2/tanks", `{"name": "D1", "product": "diesel", "capacity": 5000000}`)
-  create(
-    "/terminals/2/tanks",
-    `{"name": "Slop", "mixtures": [["diesel", "jet"]], "capacity": 15000}`,
-  )
+  add_tank(1, TankSettings {
+    name: "J",
+    product: "jet",
+    mixtures: [["diesel", "jet"]],
+    capacity: 1_000_000,
+  })
+
+  add_tank(2, TankSettings { name: "D1", product: "diesel", capacity: 5_000_000 })
+  add_tank(2, TankSettings { name: "Slop", mixtures: [["diesel", "jet"]], capacity: 15_000 })
   all_jet: List<Delivery> = [mixed(1, 2, 10_000), clean(1, 2, 490_000)]
   save_plan(plan_from("06:00", [run_of(2, 500_000), run_of(3, 4_000_000)], all_jet + more))
 }
@@ -856,13 +847,12 @@ test "a plan may keep a finished delivery to a tank that has changed product" {
     _ = open_coast()
     plan_coast([])
     pump_until_seven(2)
-    create("/terminals/1/tanks", `{"name": "J3", "product": "jet", "capacity": 400000}`)
+    add_tank(1, TankSettings { name: "J3", product: "jet", capacity: 400_000 })
     expect plan_for_j1_and_j3(300_000) is none
     drawn = [clean(2, 1, 510_000), clean(1, 2, 300_000), clean(5, 2, 40_000)]
     expect scenes.pump_at(scenes.admin(), moment("08:42"), 2, 850_000, drawn).status() == 201
-    create("/terminals/1/tanks/1/adjustments", `{"liters": -300000}`)
-    diesel = `{"name": "J1", "product": "diesel", "capacity": 400000}`
-    expect scenes.admin().put("/terminals/1/tanks/1", diesel).status() == 204
+    adjust_tank(1, 1, -300_000)
+    change_tank(1, 1, TankSettings { ..coast.j1, product: "diesel" })
 
     expect plan_for_j1_and_j3(300_000) is none
     expect plan_for_j1_and_j3(301_000) == "not_allowed"
@@ -883,8 +873,7 @@ test "a plan may keep a finished delivery to a tank that has changed product" {
 test "a tank that's overfull already is full as of the last reading, whenever the plan starts" {
   with_server(() => {
     _ = open_coast()
-    small = `{"name": "D1", "product": "diesel", "capacity": 400000}`
-    expect scenes.admin().put("/terminals/2/tanks/2", small).status() == 204
+    change_tank(2, 2, TankSettings { ..coast.d1, capacity: 400_000 })
     plan_coast([])
     pump_until_seven(2)
 
@@ -917,18 +906,15 @@ fn open_full_of(gas: Str) -> Account {
      "batches": [{"shipper": 2, "product": "GAS", "liters": 3000000}]}
     `
   create("/lines", line.replace("GAS", gas))
-  for (terminal, takes) in [
-    (1, `"name": "G", "product": "diesel", "mixtures": [["diesel", "GAS"]]`),
-    (2, `"name": "Gas", "product": "GAS"`),
-    (2, `"name": "Jet", "product": "jet"`),
-    (2, `"name": "Wide", "mixtures": [["diesel", "jet", "GAS"]]`),
-    (2, `"name": "Narrow", "mixtures": [["diesel", "jet"]]`),
-    (2, `"name": "Third", "mixtures": [["diesel", "jet", "GAS"]]`),
+  for (terminal, tank) in [
+    (1, TankSettings { name: "G", product: "diesel", mixtures: [["diesel", gas]] }),
+    (2, TankSettings { name: "Gas", product: gas }),
+    (2, TankSettings { name: "Jet", product: "jet" }),
+    (2, TankSettings { name: "Wide", mixtures: [["diesel", "jet", gas]] }),
+    (2, TankSettings { name: "Narrow", mixtures: [["diesel", "jet"]] }),
+    (2, TankSettings { name: "Third", mixtures: [["diesel", "jet", gas]] }),
   ] {
-    create(
-      "/terminals/{terminal}/tanks",
-      `{"capacity": 5000000, ` + takes.replace("GAS", gas) + "}",
-    )
+    add_tank(terminal, TankSettings { ..tank, capacity: 5_000_000 })
   }
 
   for product in ["diesel", "jet"] { _ = scenes.add_batch(acme, product) }

@@ -1,11 +1,12 @@
 import keys { KeyChecks }
 import server/access_test { Customer }
 import server/scenarios { TestClient }
-import ./coast { create, moment, plan_coast }
+import ./coast { moment, plan_coast }
 import ./deliveries { Delivery }
 import ./forecast { UnmetDelivery }
 import ./scenes {
-  Account, People, admin, clean, margin, mixed, plan_of, pump, save_plan, test_keys, with_server,
+  Account, People, TankSettings, add_tank, adjust_tank, admin, change_tank, clean, margin, mixed,
+  plan_of, pump, save_plan, test_keys, with_server,
 }
 
 with scenarios, Keys, KeyChecks = test_keys()
@@ -35,7 +36,7 @@ test "a shipper sees where their batch is, what's been delivered, and when the r
 test "what a terminal has received is listed as zone, margin and clean, and not by tank" {
   with_server(() => {
     People { controller, bo, .. } = scenes.open_line_with_tanks()
-    scenes.add_tank(2, `"mixtures": [["jet", "regular"]]`)
+    add_tank(2, TankSettings { mixtures: [["jet", "regular"]] })
     drawn = [clean(2, 1, 220), clean(3, 2, 3), margin(5, 2, 1), margin(4, 2, 6), mixed(4, 2, 20)]
     expect pump(controller, "08:10", 2, 250, drawn).status() == 201
 
@@ -48,8 +49,8 @@ test "what a terminal has received is listed as zone, margin and clean, and not 
 test "fuel for two tanks is one arrival" {
   with_server(() => {
     People { controller, ann, .. } = scenes.open_line_with_tanks()
-    scenes.add_tank(2, `"product": "diesel"`)
-    _ = controller.post("/terminals/2/tanks/2/adjustments", `{"liters": 400}`)
+    add_tank(2, TankSettings { product: "diesel" })
+    adjust_tank(2, 2, 400)
     save_plan(plan_of("08:00", [(2, 380)]))
 
     reply = ann.client.get("/batches/1")
@@ -170,7 +171,7 @@ test "a delivery that will fall short is its batch's warning, until the plan pum
 test "warnings are listed from the source outward, and not by the plan or the tank" {
   with_server(() => {
     acme = coast_at_seven()
-    create("/terminals/1/tanks", `{"name": "D0", "product": "diesel", "capacity": 1000000}`)
+    add_tank(1, TankSettings { name: "D0", product: "diesel", capacity: 1_000_000 })
     plan_coast([clean(2, 1, 3_000_000), clean(5, 1, 600_000)])
     expect warnings_of(acme, 1)
       == [at_midway(short_of_clean(5, 1, 100_000)), at_harbor(short_of_clean(2, 1, 500_000))]
@@ -215,11 +216,7 @@ test "a batch that has left the line still gets its warnings" {
   })
 }
 
-// `takes` is the tank's new product or mixtures, as fields of JSON.
-fn change_harbor_tank(id: Int, takes: Str) {
-  body = `{"name": "tank", "capacity": 5000000, ` + takes + "}"
-  expect admin().put("/terminals/2/tanks/{id}", body).status() == 204
-}
+const for_diesel = TankSettings { product: "diesel", capacity: 5_000_000 }
 
 fn no_tank(batch: Int, products: List<Text>, at: Moment, liters: Int) -> Notice {
   at_harbor(:no_tank(NoTank { batch, products, at, liters }))
@@ -228,16 +225,16 @@ fn no_tank(batch: Int, products: List<Text>, at: Moment, liters: Int) -> Notice 
 test "fuel that no tank may take is its batch's warning, ahead of the delivery that it leaves short" {
   with_server(() => {
     acme = coast_at_seven()
-    change_harbor_tank(3, `"product": "diesel"`)
+    change_tank(2, 3, for_diesel)
     expect warnings_of(acme, 1).is_empty()
     expect warnings_of(acme, 2) == [no_tank(2, ["jet"], moment("13:02") + 24s, 480_000)]
     expect acme.client.get("/batches/2").json_at("warnings.0")
       == `{"kind":"no_tank","terminal":2,"terminal_name":"Harbor","batch":2,"products":["jet"],`
         + `"at":"2027-01-04T13:02:24.000Z","liters":480000}`
 
-    change_harbor_tank(3, `"product": "jet"`)
+    change_tank(2, 3, coast.j2)
     plan_coast([jet_to_j2])
-    change_harbor_tank(3, `"product": "diesel"`)
+    change_tank(2, 3, for_diesel)
     expect warnings_of(acme, 2) == [
       no_tank(2, ["jet"], moment("13:02") + 24s, 480_000),
       at_harbor(short_of_clean(3, 2, 500_000)),
@@ -249,7 +246,7 @@ test "a zone or margin that goes nowhere has its mixture named only to a control
   with_server(() => {
     acme = coast_at_seven()
     coast.set_margin(2, 5000, 10_000)
-    change_harbor_tank(4, `"product": "diesel"`)
+    change_tank(2, 4, for_diesel)
     (ahead, zone, behind) = (moment("12:59") + 24s, moment("13:00"), moment("13:02") + 24s)
 
     expect warnings_for(acme.client, 1) == [no_tank(1, ["diesel"], ahead, 5000)]
@@ -279,8 +276,10 @@ data Wish { is_at_harbor: Bool, portion: Portion, liters: Amount }
 fn plan_lots(shipper: Account, lots: [Lot]) {
   for terminal in 1..=2 {
     for fuel in Fuel.all {
-      product = json.quote(fuel.name)
-      scenes.add_tank(terminal, `"mixtures": [["diesel", "jet", "regular"]], "product": ` + product)
+      add_tank(terminal, TankSettings {
+        product: fuel.name,
+        mixtures: [["diesel", "jet", "regular"]],
+      })
     }
   }
 
@@ -331,11 +330,8 @@ test "a batch's warnings have the schedules' liters, and agree with its arrivals
 
     // Harbor's tanks no longer take everything.
     for at, (product, first, second) in harbor {
-      mixtures = if first == second { "[]" } else { json.encode([[first.name, second.name]]) }
-      change_harbor_tank(
-        at + 4,
-        `"mixtures": ` + mixtures + `, "product": ` + json.quote(product.name),
-      )
+      mixtures: List<List<Text>> = if first == second { [] } else { [[first.name, second.name]] }
+      change_tank(2, at + 4, TankSettings { product: product.name, mixtures, capacity: 5_000_000 })
     }
 
     for batch in 2..=lots.size + 3 {

@@ -1,33 +1,36 @@
 import keys { KeyChecks }
 import tasks
-import server/scenarios { Reply, TestClient }
-import ./scenes { admin, put_margin, test_keys, with_server }
+import server/scenarios
+import ./scenes {
+  TankSettings, adjust_tank, admin, post_adjustment, post_tank, put_margin, put_tank, test_keys,
+  with_server,
+}
 
 with scenarios, Keys, KeyChecks = test_keys()
 
-const jet_tank: Str =
-  `{"name": "J1", "product": "jet", "mixtures": [["jet", "diesel"]], "capacity": 100}`
-
-fn adjust_by(client: TestClient, liters: Int) -> Reply {
-  client.post("/terminals/1/tanks/1/adjustments", json.object().put("liters", liters).finish())
+const jet_tank = TankSettings {
+  name: "J1",
+  product: "jet",
+  mixtures: [["jet", "diesel"]],
+  capacity: 100,
 }
 
 test "an operator reaches only their own terminal's tanks" {
   with_server(() => {
     people = scenes.open_line()
     (midway, harbor) = (scenes.add_operator("mo", 1), scenes.add_operator("hal", 2))
-    expect midway.post("/terminals/1/tanks", jet_tank).int_at("id") == 1
+    expect post_tank(midway, 1, jet_tank).int_at("id") == 1
     expect midway.get("/terminals/1/tanks").json_at("0.mixtures") == `[["jet","diesel"]]`
     expect people.controller.get("/terminals/1/tanks").int_at("size") == 1
     expect people.controller.get("/terminals/3/tanks").status() == 404
 
     for stranger in [harbor, people.ann.client] {
       expect stranger.get("/terminals/1/tanks").status() == 403
-      expect adjust_by(stranger, 5).status() == 403
+      expect post_adjustment(stranger, 1, 1, 5).status() == 403
     }
 
-    expect harbor.put("/terminals/2/tanks/1", jet_tank).status() == 404
-    expect harbor.post("/terminals/2/tanks/1/adjustments", `{"liters": 5}`).status() == 404
+    expect put_tank(harbor, 2, 1, jet_tank).status() == 404
+    expect post_adjustment(harbor, 2, 1, 5).status() == 404
   })
 }
 
@@ -47,17 +50,18 @@ test "an operator has a terminal, and nobody else does" {
 test "a level stays between empty and full, and only an empty tank changes product" {
   with_server(() => {
     controller = scenes.open_line().controller
-    expect controller.post("/terminals/1/tanks", jet_tank.replace("diesel", "tar")).status() == 400
-    _ = controller.post("/terminals/1/tanks", jet_tank)
-    expect adjust_by(controller, 100).int_at("level") == 100
-    expect adjust_by(controller, 1).text_at("code") == "no_room"
-    expect adjust_by(controller, -101).text_at("code") == "not_enough"
+    tar_tank = TankSettings { ..jet_tank, mixtures: [["jet", "tar"]] }
+    expect post_tank(controller, 1, tar_tank).status() == 400
+    scenes.add_tank(1, jet_tank)
+    expect post_adjustment(controller, 1, 1, 100).int_at("level") == 100
+    expect post_adjustment(controller, 1, 1, 1).text_at("code") == "no_room"
+    expect post_adjustment(controller, 1, 1, -101).text_at("code") == "not_enough"
 
-    diesel_tank = `{"name": "D1", "product": "diesel", "capacity": 100}`
-    expect controller.put("/terminals/1/tanks/1", jet_tank.replace("100", "150")).status() == 204
-    expect controller.put("/terminals/1/tanks/1", diesel_tank).text_at("code") == "not_empty"
-    expect adjust_by(controller, -100).int_at("level") == 0
-    expect controller.put("/terminals/1/tanks/1", diesel_tank).status() == 204
+    diesel_tank = TankSettings { name: "D1", product: "diesel", capacity: 100 }
+    expect put_tank(controller, 1, 1, TankSettings { ..jet_tank, capacity: 150 }).status() == 204
+    expect put_tank(controller, 1, 1, diesel_tank).text_at("code") == "not_empty"
+    expect post_adjustment(controller, 1, 1, -100).int_at("level") == 0
+    expect put_tank(controller, 1, 1, diesel_tank).status() == 204
     expect controller.get("/terminals/1/tanks").text_at("0.product") == "diesel"
   })
 }
@@ -65,9 +69,10 @@ test "a level stays between empty and full, and only an empty tank changes produ
 test "trucks that load at once can't take more than the tank holds" {
   with_server(() => {
     controller = scenes.open_line().controller
-    _ = controller.post("/terminals/1/tanks", jet_tank)
-    _ = adjust_by(controller, 100)
-    expect tasks.map_index(3, _ => adjust_by(controller, -40).status()).sorted() == [201, 201, 409]
+    scenes.add_tank(1, jet_tank)
+    adjust_tank(1, 1, 100)
+    expect tasks.map_index(3, _ => post_adjustment(controller, 1, 1, -40).status()).sorted()
+      == [201, 201, 409]
     expect controller.get("/terminals/1/tanks").int_at("0.level") == 20
   })
 }
