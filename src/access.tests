@@ -4,8 +4,8 @@ import keys { KeyChecks }
 import server/scenarios { Reply }
 import server/two_worlds
 import ./scenes {
-  Account, People, TankSettings, add_tank, admin, change_tank, clean, margin, mixed, plan_of,
-  post_adjustment, pump, save_plan, test_keys, with_server,
+  Account, People, TankSettings, add_line, add_tank, admin, batch_of, change_tank, clean, margin,
+  mixed, plan_of, post_adjustment, pump, save_plan, small_line, spur, test_keys, today, with_server,
 }
 
 with scenarios, Keys, KeyChecks = test_keys()
@@ -55,16 +55,12 @@ test "shippers and other operators can't tell what a terminal's tank holds" {
 // Bo's jet fuel is batch 3, behind Ann's regular. Midway is to draw all of that, so Bo's zone will
 // meet Ann's batch 1. If that's diesel, part of the zone gains a third product.
 fn open_behind(product: Str, ann: Account, bo: Account) {
-  body = `
-    {"name": "Coast", "at": "2027-03-01T08:00:00Z",
-     "terminals": [{"name": "Midway", "liters": 100, "meters": 1000, "mix_liters": 30},
-                   {"name": "Harbor", "liters": 200, "meters": 4000, "mix_liters": 10}],
-     "batches": [{"shipper": ANN, "product": "SECRET", "liters": 250},
-                 {"shipper": ANN, "product": "regular", "liters": 40},
-                 {"shipper": BO, "product": "jet", "liters": 10}]}
-    `
-  line = body.replace("ANN", "{ann.id}").replace("BO", "{bo.id}").replace("SECRET", product)
-  expect admin().post("/lines", line).status() == 201
+  add_line(
+    small_line(
+      [batch_of(ann, product, 250), batch_of(ann, "regular", 40), batch_of(bo, "jet", 10)],
+      mix_liters: (30, 10),
+    )
+  )
 
   add_tank(1, TankSettings { product: "regular", mixtures: [["diesel", "jet", "regular"]] })
   add_tank(2, TankSettings { product })
@@ -92,7 +88,7 @@ test "a shipper can't tell another batch's product, or what their zone is mixed 
   set_time_limit(5m)
   stage = each(Stage.all)
   two_worlds.run(with_server, worlds => {
-    for name in ["diesel", "jet", "regular"] { _ = scenes.add_product(name) }
+    scenes.add_products(["diesel", "jet", "regular"])
     (ann, bo) = (scenes.add_account("ann", "shipper"), scenes.add_account("bo", "shipper"))
     _ = worlds.secretly_either(
       owner: ann.client,
@@ -121,7 +117,7 @@ fn strand_zones() -> Reply {
 test "a shipper's warnings don't tell what their zone is mixed with, or where that changes" {
   set_time_limit(5m)
   two_worlds.run(with_server, worlds => {
-    for name in ["diesel", "jet", "regular"] { _ = scenes.add_product(name) }
+    scenes.add_products(["diesel", "jet", "regular"])
     (ann, bo) = (scenes.add_account("ann", "shipper"), scenes.add_account("bo", "shipper"))
     _ = worlds.secretly_either(
       owner: ann.client,
@@ -146,15 +142,13 @@ type Fate = due | delivered | stranded
 // All of Bo's clean jet fuel will be margin, and its tail guards a zone with Ann's batch 3. If
 // that's regular, the tail needs a tank of its own.
 fn open_ahead_of(product: Str, ann: Account, bo: Account, fate: Fate) -> Reply {
-  body = `
-    {"name": "Spur", "at": "2027-03-01T08:00:00Z",
-     "terminals": [{"name": "Depot", "liters": 100, "meters": 1000, "mix_liters": 10}],
-     "batches": [{"shipper": ANN, "product": "diesel", "liters": 10},
-                 {"shipper": BO, "product": "jet", "liters": 25},
-                 {"shipper": ANN, "product": "SECRET", "liters": 65}]}
-    `
-  line = body.replace("ANN", "{ann.id}").replace("BO", "{bo.id}").replace("SECRET", product)
-  expect admin().post("/lines", line).status() == 201
+  add_line(
+    spur(
+      today("08:00"),
+      [batch_of(ann, "diesel", 10), batch_of(bo, "jet", 25), batch_of(ann, product, 65)],
+      mix_liters: 10,
+    )
+  )
 
   if fate is not :stranded {
     add_tank(1, TankSettings { mixtures: [["diesel", "jet"]] })
@@ -176,7 +170,7 @@ test "a shipper can't tell what their margin guards" {
   set_time_limit(5m)
   fate = each(Fate.all)
   two_worlds.run(with_server, worlds => {
-    for name in ["diesel", "jet", "regular"] { _ = scenes.add_product(name) }
+    scenes.add_products(["diesel", "jet", "regular"])
     (ann, bo) = (scenes.add_account("ann", "shipper"), scenes.add_account("bo", "shipper"))
     _ = worlds.secretly_either(
       owner: ann.client,

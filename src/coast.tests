@@ -3,7 +3,9 @@ import time
 import ./api { Volume }
 import ./deliveries { Delivery }
 import ./plans { Plan, PlannedRun }
-import ./scenes { Account, TankSettings, add_tank, clean }
+import ./scenes {
+  Account, BatchSetup, LineSetup, TankSettings, TerminalSetup, add_line, add_tank, batch_of, clean,
+}
 
 // A time of day, such as "07:00", on the day of README.md's example.
 pub fn moment(at: Str) -> Moment {
@@ -18,8 +20,6 @@ pub fn plan_from(starts_at: Str, runs: List<PlannedRun>, planned: List<Delivery>
   Plan { starts_at: moment(starts_at), runs, deliveries: planned }
 }
 
-pub fn create(path: Str, body: Str) { expect scenes.admin().post(path, body).status() == 201 }
-
 pub fn void(reading: Int) {
   expect scenes.admin().delete("/lines/1/readings/{reading}").status() == 204
 }
@@ -28,17 +28,26 @@ pub fn set_margin(terminal: Int, before: Int, after: Int) {
   expect scenes.put_margin(scenes.admin(), terminal, before, after).status() == 204
 }
 
+pub fn coast_line(
+  batches: List<BatchSetup>,
+  mix_liters: (Int, Int) = (10_000, 20_000),
+) -> LineSetup {
+  LineSetup {
+    name: "Coast",
+    at: moment("06:00"),
+    terminals: [
+      TerminalSetup { name: "Midway", liters: 1_000_000, meters: 20_000, mix_liters: mix_liters.0 },
+      TerminalSetup { name: "Harbor", liters: 2_000_000, meters: 40_000, mix_liters: mix_liters.1 },
+    ],
+    batches,
+  }
+}
+
 // README.md's line, with no tanks. Batch 2 is the jet fuel.
 pub fn open_bare_coast() -> Account {
-  for name in ["diesel", "jet"] { _ = scenes.add_product(name) }
+  scenes.add_products(["diesel", "jet"])
   acme = scenes.add_account("acme", "shipper")
-  line = `
-    {"name": "Coast", "at": "2027-01-04T06:00:00Z",
-     "terminals": [{"name": "Midway", "liters": 1000000, "meters": 20000, "mix_liters": 10000},
-                   {"name": "Harbor", "liters": 2000000, "meters": 40000, "mix_liters": 20000}],
-     "batches": [{"shipper": 2, "product": "diesel", "liters": 3000000}]}
-    `
-  create("/lines", line)
+  add_line(coast_line([batch_of(acme, "diesel", 3_000_000)]))
   _ = scenes.add_batch(acme, "jet")
   acme
 }

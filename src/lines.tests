@@ -1,6 +1,8 @@
 import keys { KeyChecks }
 import server/scenarios
-import ./scenes { admin, test_keys, with_server }
+import ./scenes {
+  BatchSetup, LineSetup, People, admin, batch_of, post_line, test_keys, today, with_server,
+}
 
 with scenarios, Keys, KeyChecks = test_keys()
 
@@ -24,22 +26,28 @@ test "a new line shows where its batches are" {
 
 test "a line that can't be right isn't opened" {
   with_server(() => {
-    people = scenes.open_line()
-    body = scenes.line_body("Inland", people.ann.id, people.bo.id)
-    for (from, to, code) in [
-      ("220", "219", "not_full"),
-      ("220", "221", "not_full"),
-      ("jet", "kerosene", "unknown_product"),
-      (`"shipper": 3`, `"shipper": 1`, "unknown_shipper"),
-      ("T08", "T10", "in_the_future"),
-      ("Inland", "Coast", "name_taken"),
+    People { controller, ann, bo } = scenes.open_line()
+    line = scenes.usual_line("Inland", ann, bo)
+    diesel = batch_of(ann, "diesel", 220)
+    jet = batch_of(bo, "jet", 80)
+    for (changed, code) in [
+      (LineSetup { ..line, batches: [batch_of(ann, "diesel", 219), jet] }, "not_full"),
+      (LineSetup { ..line, batches: [batch_of(ann, "diesel", 221), jet] }, "not_full"),
+      (LineSetup { ..line, batches: [diesel, batch_of(bo, "kerosene", 80)] }, "unknown_product"),
+      (
+        LineSetup { ..line, batches: [diesel, BatchSetup { ..jet, shipper: 1 }] },
+        "unknown_shipper",
+      ),
+      (LineSetup { ..line, at: today("10:00") }, "in_the_future"),
+      (LineSetup { ..line, name: "Coast" }, "name_taken"),
     ] {
-      expect admin().post("/lines", body.replace(from, to)).text_at("code") == code
+      expect post_line(admin(), changed).text_at("code") == code
     }
 
-    expect admin().post("/lines", body.replace(`"mix_liters": 10`, `"mix_liters": 101`)).status()
-      == 400
-    expect people.controller.post("/lines", body).status() == 403
+    var long_zone = copy line
+    long_zone.terminals[0].mix_liters = 101
+    expect post_line(admin(), long_zone).status() == 400
+    expect post_line(controller, line).status() == 403
     expect admin().get("/lines").int_at("items.size") == 1
   })
 }

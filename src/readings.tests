@@ -110,7 +110,7 @@ test "a batch can't enter again after it has left the line" {
 test "another line's batches and tanks can't be named" {
   with_server(() => {
     People { controller, ann, bo } = scenes.open_line_with_tanks()
-    inland = scenes.admin().post("/lines", scenes.line_body("Inland", ann.id, bo.id))
+    inland = scenes.post_line(scenes.admin(), scenes.usual_line("Inland", ann, bo))
     tank = post_tank(controller, inland.int_at("terminals.1"), TankSettings { product: "diesel" })
       .int_at("id")
     expect pump(controller, "08:10", 2, 5, [clean(tank, 1, 5)]).text_at("code") == "unknown_tank"
@@ -227,7 +227,7 @@ test "the database refuses a reading that doesn't balance" {
 // README.md's example through its 07:00 reading, and then reading 2, which fills Slop (4).
 fn pump_into_slop(at: Str, drawn: List<Delivery>) {
   _ = coast.open_coast()
-  for name in ["gas", "premium"] { _ = scenes.add_product(name) }
+  scenes.add_products(["gas", "premium"])
   coast.plan_coast([])
   coast.pump_until_seven(2)
   liters = drawn.sum(each => each.liters)

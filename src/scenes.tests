@@ -40,30 +40,66 @@ pub fn add_operator(name: Str, terminal: Int) -> TestClient {
   add_account(name, "operator", terminal).client
 }
 
-pub fn add_product(name: Str) -> Reply {
+pub fn post_product(name: Str) -> Reply {
   admin().post("/products", json.object().put("name", name).finish())
 }
 
-// This line is 100 liters to Midway, and 200 more to Harbor. It opens at 08:00 with 220 liters of
-// the first shipper's diesel, and behind that 80 of the second's jet fuel.
-pub fn line_body(name: Str, diesel_shipper: Int, jet_shipper: Int) -> Text {
-  body = `
-    {"name": "NAME", "at": "2027-03-01T08:00:00Z",
-     "terminals": [{"name": "Midway", "liters": 100, "meters": 1000, "mix_liters": 10},
-                   {"name": "Harbor", "liters": 200, "meters": 4000, "mix_liters": 20}],
-     "batches": [{"shipper": FIRST, "product": "diesel", "liters": 220},
-                 {"shipper": SECOND, "product": "jet", "liters": 80}]}
-    `
-  body.replace("NAME", name).replace("FIRST", "{diesel_shipper}").replace("SECOND", "{jet_shipper}")
+pub fn add_products(names: [Str]) {
+  for name in names { expect post_product(name).status() == 204 }
+}
+
+pub data TerminalSetup { name: Text, liters: Int, meters: Int, mix_liters: Int }
+pub data BatchSetup { shipper: Int, product: Text, liters: Int }
+
+pub data LineSetup is Json {
+  name: Text,
+  at: Moment,
+  terminals: List<TerminalSetup>,
+  batches: List<BatchSetup>,
+}
+
+pub fn batch_of(shipper: Account, product: Str, liters: Int) -> BatchSetup {
+  BatchSetup { shipper: shipper.id, product, liters }
+}
+
+pub fn post_line(client: TestClient, line: LineSetup) -> Reply {
+  client.post("/lines", json.encode(line))
+}
+
+pub fn add_line(line: LineSetup) { expect post_line(admin(), line).status() == 201 }
+
+// A line with one terminal, which holds just these batches.
+pub fn spur(at: Moment, batches: List<BatchSetup>, mix_liters: Int) -> LineSetup {
+  liters = batches.sum(batch => batch.liters)
+  depot = TerminalSetup { name: "Depot", liters, meters: 1000, mix_liters }
+  LineSetup { name: "Spur", at, terminals: [depot], batches }
+}
+
+// This line is 100 liters to Midway, and 200 more to Harbor.
+pub fn small_line(batches: List<BatchSetup>, mix_liters: (Int, Int) = (10, 20)) -> LineSetup {
+  LineSetup {
+    name: "Coast",
+    at: today("08:00"),
+    terminals: [
+      TerminalSetup { name: "Midway", liters: 100, meters: 1000, mix_liters: mix_liters.0 },
+      TerminalSetup { name: "Harbor", liters: 200, meters: 4000, mix_liters: mix_liters.1 },
+    ],
+    batches,
+  }
+}
+
+// The small line as most tests open it, with Bo's jet fuel behind Ann's diesel.
+pub fn usual_line(name: Str, ann: Account, bo: Account) -> LineSetup {
+  LineSetup { ..small_line([batch_of(ann, "diesel", 220), batch_of(bo, "jet", 80)]), name }
 }
 
 pub data People { controller: TestClient, ann: Account, bo: Account }
 
 // Opens line 1, with terminals 1 and 2. Batch 1 is Ann's diesel, and batch 2 is Bo's jet fuel.
 pub fn open_line() -> People {
-  for name in ["diesel", "jet", "regular"] { _ = add_product(name) }
+  add_products(["diesel", "jet", "regular"])
   (ann, bo) = (add_account("ann", "shipper"), add_account("bo", "shipper"))
-  expect admin().post("/lines", line_body("Coast", ann.id, bo.id)).status() == 201
+  add_line(usual_line("Coast", ann, bo))
   People { controller: add_account("cy", "controller").client, ann, bo }
 }
 

@@ -4,15 +4,16 @@ import time
 import server/scenarios { TestClient }
 import ./api { Volume }
 import ./coast {
-  create, jet_to_j1, moment, open_coast, plan_coast, plan_from, pump_until_seven, run_of,
+  coast_line, jet_to_j1, moment, open_coast, plan_coast, plan_from, pump_until_seven, run_of,
   set_margin, void,
 }
 import ./deliveries { Delivery }
 import ./forecast { NoTank, TankFull, UnmetDelivery }
 import ./plans { Plan, PlannedRun }
 import ./scenes {
-  Account, People, TankSettings, add_tank, adjust_tank, change_tank, clean, margin, mixed, plan_of,
-  pump, save_plan, test_keys, with_server,
+  Account, BatchSetup, LineSetup, People, TankSettings, add_line, add_tank, adjust_tank, batch_of,
+  change_tank, clean, margin, mixed, plan_of, pump, save_plan, small_line, spur, test_keys, today,
+  with_server,
 }
 
 with scenarios, Keys, KeyChecks = test_keys()
@@ -157,18 +158,14 @@ test "a flood of forecasts is cut short, and doesn't hold up a reading either" {
 
 test "a zone's planned delivery isn't cut by a mixture that its tank may not take" {
   with_server(() => {
-    for name in ["diesel", "jet", "regular"] { _ = scenes.add_product(name) }
-    _ = scenes.add_account("ann", "shipper")
+    scenes.add_products(["diesel", "jet", "regular"])
+    ann = scenes.add_account("ann", "shipper")
     controller = scenes.admin()
-    line = `
-      {"name": "Coast", "at": "2027-03-01T01:00:00Z",
-       "terminals": [{"name": "Midway", "liters": 100, "meters": 1000, "mix_liters": 30},
-                     {"name": "Harbor", "liters": 200, "meters": 4000, "mix_liters": 10}],
-       "batches": [{"shipper": 2, "product": "diesel", "liters": 250},
-                   {"shipper": 2, "product": "regular", "liters": 40},
-                   {"shipper": 2, "product": "jet", "liters": 10}]}
-      `
-    expect controller.post("/lines", line).status() == 201
+    line = small_line(
+      [batch_of(ann, "diesel", 250), batch_of(ann, "regular", 40), batch_of(ann, "jet", 10)],
+      mix_liters: (30, 10),
+    )
+    add_line(LineSetup { ..line, at: today("01:00") })
     add_tank(1, TankSettings { product: "regular", mixtures: [["diesel", "regular"]] })
     add_tank(2, TankSettings { product: "diesel" })
     add_tank(2, TankSettings { product: "jet" })
@@ -488,15 +485,9 @@ test "schedules and shippers' arrivals wait as the latest reading says, whenever
 // The line holds 1,000,000 liters of batch 1, ahead of as much of batch 2, and both are diesel.
 // Tank 1 holds 1,000,000, and is to get that much of batch 2.
 fn plan_for_two_tanks(second_capacity: Int, run_liters: Volume) {
-  _ = scenes.add_product("diesel")
-  _ = scenes.add_account("acme", "shipper")
-  line = `
-    {"name": "Spur", "at": "2027-01-04T06:00:00Z",
-     "terminals": [{"name": "Depot", "liters": 2000000, "meters": 40000, "mix_liters": 20000}],
-     "batches": [{"shipper": 2, "product": "diesel", "liters": 1000000},
-                 {"shipper": 2, "product": "diesel", "liters": 1000000}]}
-    `
-  create("/lines", line)
+  scenes.add_products(["diesel"])
+  diesel = batch_of(scenes.add_account("acme", "shipper"), "diesel", 1_000_000)
+  add_line(spur(moment("06:00"), [diesel, diesel], mix_liters: 20_000))
   for capacity in [1_000_000, second_capacity] {
     add_tank(1, TankSettings { product: "diesel", capacity })
   }
@@ -727,7 +718,7 @@ test "a zone that the plan stops short of has margin, which only a tank for its 
     expect schedules_now()[1].valves() == wide_cut[..2]
     expect schedules_now()[1].sketch() == ["2495000 clean of 1 to 2", "3000 margin of 1 to 4"]
 
-    _ = scenes.add_product("regular")
+    scenes.add_products(["regular"])
     change_tank(2, 4, TankSettings { ..coast.slop, mixtures: [["diesel", "regular"]] })
     harbor = schedules_now()[1]
     expect harbor.sketch() == ["2495000 clean of 1 to 2", "3000 margin of 1 nowhere"]
@@ -744,16 +735,14 @@ test "a zone that the plan stops short of has margin, which only a tank for its 
 
 test "a short batch is all margin, which guards two mixtures but is one arrival for its shipper" {
   with_server(() => {
-    for name in ["diesel", "jet", "regular"] { _ = scenes.add_product(name) }
+    scenes.add_products(["diesel", "jet", "regular"])
     acme = scenes.add_account("acme", "shipper")
-    line = `
-      {"name": "Spur", "at": "2027-01-04T06:00:00Z",
-       "terminals": [{"name": "Depot", "liters": 1000000, "meters": 20000, "mix_liters": 10000}],
-       "batches": [{"shipper": 2, "product": "diesel", "liters": 500000},
-                   {"shipper": 2, "product": "jet", "liters": 25000},
-                   {"shipper": 2, "product": "regular", "liters": 475000}]}
-      `
-    create("/lines", line)
+    opening: List<BatchSetup> = [
+      batch_of(acme, "diesel", 500_000),
+      batch_of(acme, "jet", 25_000),
+      batch_of(acme, "regular", 475_000),
+    ]
+    add_line(spur(moment("06:00"), opening, mix_liters: 10_000))
     for tank in [
       TankSettings { product: "diesel" },
       TankSettings { product: "jet" },
@@ -897,15 +886,9 @@ test "a tank that's overfull already is full as of the last reading, whenever th
 // The line is full of `gas`, and Midway's G (1) is to take all the diesel, batch 2. Harbor has a
 // tank for that gas (2) and one for jet (3), and then Wide (4), Narrow (5) and Third (6).
 fn open_full_of(gas: Str) -> Account {
-  for name in [gas, "diesel", "jet"] { _ = scenes.add_product(name) }
+  scenes.add_products([gas, "diesel", "jet"])
   acme = scenes.add_account("acme", "shipper")
-  line = `
-    {"name": "Coast", "at": "2027-01-04T06:00:00Z",
-     "terminals": [{"name": "Midway", "liters": 1000000, "meters": 20000, "mix_liters": 20000},
-                   {"name": "Harbor", "liters": 2000000, "meters": 40000, "mix_liters": 10000}],
-     "batches": [{"shipper": 2, "product": "GAS", "liters": 3000000}]}
-    `
-  create("/lines", line.replace("GAS", gas))
+  add_line(coast_line([batch_of(acme, gas, 3_000_000)], mix_liters: (20_000, 10_000)))
   for (terminal, tank) in [
     (1, TankSettings { name: "G", product: "diesel", mixtures: [["diesel", gas]] }),
     (2, TankSettings { name: "Gas", product: gas }),
