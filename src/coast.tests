@@ -20,14 +20,6 @@ pub fn plan_from(starts_at: Str, runs: List<PlannedRun>, planned: List<Delivery>
   Plan { starts_at: moment(starts_at), runs, deliveries: planned }
 }
 
-pub fn void(reading: Int) {
-  expect scenes.admin().delete("/lines/1/readings/{reading}").status() == 204
-}
-
-pub fn set_margin(terminal: Int, before: Int, after: Int) {
-  expect scenes.put_margin(scenes.admin(), terminal, before, after).status() == 204
-}
-
 pub fn coast_line(
   batches: List<BatchSetup>,
   mix_liters: (Int, Int) = (10_000, 20_000),
@@ -72,7 +64,21 @@ pub fn plan_coast(more: List<Delivery>, liters: Volume = 4_000_000) {
   scenes.save_plan(plan_from("06:00", [run_of(2, liters)], [jet_to_j1] + more))
 }
 
-pub fn pump_until_seven(batch: Int) {
-  reply = scenes.pump_at(scenes.admin(), moment("07:00"), batch, 500_000, [clean(2, 1, 500_000)])
+// Records that as much of the batch was pumped as was drawn. Returns the reading's id.
+pub fn pump_until(at: Str, batch: Int, drawn: List<Delivery>) -> Int {
+  liters = drawn.sum(each => Int(each.liters))
+  reply = scenes.pump_at(scenes.admin(), moment(at), batch, liters, drawn)
   expect reply.status() == 201
+  reply.int_at("id")
+}
+
+// README.md's first reading, which there pumps batch 2.
+pub fn pump_until_seven(batch: Int) { _ = pump_until("07:00", batch, [clean(2, 1, 500_000)]) }
+
+// README.md's example, with its tanks, its plan and its 07:00 reading.
+pub fn coast_at_seven() -> Account {
+  acme = open_coast()
+  plan_coast([])
+  pump_until_seven(2)
+  acme
 }

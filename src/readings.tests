@@ -2,11 +2,10 @@ import keys { KeyChecks }
 import tasks
 import server/scenarios
 import server/test_db
-import ./coast { moment }
-import ./deliveries { Delivery }
+import ./coast { coast_at_seven, pump_until }
 import ./scenes {
   People, TankSettings, add_tank, adjust_tank, change_tank, clean, empty_tank, levels, margin,
-  mixed, post_tank, pump, sketch, test_keys, with_server,
+  mixed, post_tank, pump, sketch, test_keys, void_reading, with_server,
 }
 
 with scenarios, Keys, KeyChecks = test_keys()
@@ -224,16 +223,6 @@ test "the database refuses a reading that doesn't balance" {
 
 // ## Voids, once a tank's mixtures have changed
 
-// README.md's example through its 07:00 reading, and then reading 2, which fills Slop (4).
-fn pump_into_slop(at: Str, drawn: List<Delivery>) {
-  _ = coast.open_coast()
-  scenes.add_products(["gas", "premium"])
-  coast.plan_coast([])
-  coast.pump_until_seven(2)
-  liters = drawn.sum(each => each.liters)
-  expect scenes.pump_at(scenes.admin(), moment(at), 2, liters, drawn).int_at("id") == 2
-}
-
 fn expect_void_refused(reading: Int) {
   before = (levels(), sketch(), scenes.admin().get("/lines/1/readings").body)
   reply = scenes.admin().delete("/lines/1/readings/{reading}")
@@ -244,16 +233,19 @@ fn expect_void_refused(reading: Int) {
 test "a zone can be voided out of a tank only while the tank may take its mixture" {
   is_still_allowed = each(false, true)
   with_server(() => {
-    pump_into_slop("13:03", [clean(1, 2, 500_000), clean(2, 1, 2_500_000), mixed(4, 2, 20_000)])
+    _ = coast_at_seven()
+    scenes.add_products(["gas", "premium"])
+    drawn = [clean(1, 2, 500_000), clean(2, 1, 2_500_000), mixed(4, 2, 20_000)]
+    reading = pump_until("13:03", 2, drawn)
     if is_still_allowed {
       change_tank(2, 4, TankSettings { ..coast.slop, mixtures: [["diesel", "jet", "gas"]] })
-      coast.void(2)
+      void_reading(reading)
       expect levels()[3] == 0
     } else {
       adjust_tank(2, 4, -20_000)
       change_tank(2, 4, TankSettings { ..coast.slop, mixtures: [["gas", "premium"]] })
       adjust_tank(2, 4, 30_000)
-      expect_void_refused(2)
+      expect_void_refused(reading)
       expect levels()[3] == 30_000
     }
   })
@@ -261,13 +253,16 @@ test "a zone can be voided out of a tank only while the tank may take its mixtur
 
 test "margin can be voided out of a tank only while the tank has its product in a mixture" {
   with_server(() => {
-    pump_into_slop("12:00", [clean(2, 1, 2_492_000), margin(4, 1, 8000)])
+    _ = coast_at_seven()
+    scenes.add_products(["gas", "premium"])
+    drawn = [clean(2, 1, 2_492_000), margin(4, 1, 8000)]
+    reading = pump_until("12:00", 2, drawn)
     change_tank(2, 4, TankSettings { ..coast.slop, mixtures: [["gas", "premium"]] })
-    expect_void_refused(2)
+    expect_void_refused(reading)
     expect levels()[3] == 8000
 
     change_tank(2, 4, TankSettings { ..coast.slop, mixtures: [["diesel", "gas"]] })
-    coast.void(2)
+    void_reading(reading)
     expect levels()[3] == 0
   })
 }

@@ -1,5 +1,8 @@
 // Helpers for the tests that run the real server beside an empty database, on a simulated network
 // and clock. The clock starts on 2027-03-01, just after 09:00 UTC.
+//
+// A helper that returns a Reply leaves it for the test to check. The others act as the admin, and
+// fail the test if they're refused. All of them work on line 1.
 import json { Json }
 import keys { FakeKeys }
 import time
@@ -21,6 +24,13 @@ pub fn test_keys() -> FakeKeys {
 
 pub fn with_server(scene: fn()) { test_db.run(main.main, database.Migrations.steps, scene) }
 
+// A time of day, such as "08:30", on the day that the clock starts.
+pub fn today(at: Str) -> Moment {
+  time.parse("2027-03-01T{at}:00Z") else panic("that isn't a time of day")
+}
+
+// ## Accounts
+
 fn with_token(name: Str, token: Str) -> TestClient {
   as_user(name).with_header("authorization", "Bearer {token}")
 }
@@ -39,6 +49,8 @@ pub fn add_account(name: Str, role: Str, terminal: Int? = none) -> Account {
 pub fn add_operator(name: Str, terminal: Int) -> TestClient {
   add_account(name, "operator", terminal).client
 }
+
+// ## Products, lines and batches
 
 pub fn post_product(name: Str) -> Reply {
   admin().post("/products", json.object().put("name", name).finish())
@@ -75,44 +87,12 @@ pub fn spur(at: Moment, batches: List<BatchSetup>, mix_liters: Int) -> LineSetup
   LineSetup { name: "Spur", at, terminals: [depot], batches }
 }
 
-// This line is 100 liters to Midway, and 200 more to Harbor.
-pub fn small_line(batches: List<BatchSetup>, mix_liters: (Int, Int) = (10, 20)) -> LineSetup {
-  LineSetup {
-    name: "Coast",
-    at: today("08:00"),
-    terminals: [
-      TerminalSetup { name: "Midway", liters: 100, meters: 1000, mix_liters: mix_liters.0 },
-      TerminalSetup { name: "Harbor", liters: 200, meters: 4000, mix_liters: mix_liters.1 },
-    ],
-    batches,
-  }
+pub fn add_batch(shipper: Account, product: Str) -> Int {
+  body = json.object().put("shipper", shipper.id).put("product", product).finish()
+  admin().post("/lines/1/batches", body).int_at("id")
 }
 
-// The small line as most tests open it, with Bo's jet fuel behind Ann's diesel.
-pub fn usual_line(name: Str, ann: Account, bo: Account) -> LineSetup {
-  LineSetup { ..small_line([batch_of(ann, "diesel", 220), batch_of(bo, "jet", 80)]), name }
-}
-
-pub data People { controller: TestClient, ann: Account, bo: Account }
-
-// Opens line 1, with terminals 1 and 2. Batch 1 is Ann's diesel, and batch 2 is Bo's jet fuel.
-pub fn open_line() -> People {
-  add_products(["diesel", "jet", "regular"])
-  (ann, bo) = (add_account("ann", "shipper"), add_account("bo", "shipper"))
-  add_line(usual_line("Coast", ann, bo))
-  People { controller: add_account("cy", "controller").client, ann, bo }
-}
-
-// Writes the line's spans from the source outward, with a star on each that's mixed.
-pub fn sketch(query: Str = "") -> Text {
-  fill = admin().get("/lines/1/fill{query}")
-  List
-    .filled_by(fill.int_at("spans.size"), at => {
-      star = if fill.int_at("spans.{at}.mixed_with.size") > 0 { "*" } else { "" }
-      "{fill.int_at("spans.{at}.liters")} {fill.text_at("spans.{at}.product")}{star}"
-    })
-    .join(", ")
-}
+// ## Tanks and margins
 
 pub data TankSettings is Json {
   name: Text = "tank",
@@ -155,26 +135,16 @@ pub fn empty_tank(terminal: Int, tank: Int) {
   }
 }
 
-// Tank 1 is for jet fuel at Midway. Harbor has tank 2 for diesel, 3 for jet fuel, and 4 for the two
-// mixed.
-pub fn open_line_with_tanks() -> People {
-  people = open_line()
-  add_tank(1, TankSettings { product: "jet" })
-  add_tank(2, TankSettings { product: "diesel" })
-  add_tank(2, TankSettings { product: "jet" })
-  add_tank(2, TankSettings { mixtures: [["diesel", "jet"]] })
-  people
-}
-
 pub fn put_margin(client: TestClient, terminal: Int, before: Int, after: Int) -> Reply {
   body = json.object().put("before_liters", before).put("after_liters", after).finish()
   client.put("/terminals/{terminal}/margin", body)
 }
 
-pub fn add_batch(shipper: Account, product: Str) -> Int {
-  body = json.object().put("shipper", shipper.id).put("product", product).finish()
-  admin().post("/lines/1/batches", body).int_at("id")
+pub fn set_margin(terminal: Int, before: Int, after: Int) {
+  expect put_margin(admin(), terminal, before, after).status() == 204
 }
+
+// ## Readings and plans
 
 pub fn clean(tank: Int, batch: Int, liters: Volume) -> Delivery { Delivery { tank, batch, liters } }
 
@@ -184,11 +154,6 @@ pub fn mixed(tank: Int, batch: Int, liters: Volume) -> Delivery {
 
 pub fn margin(tank: Int, batch: Int, liters: Volume) -> Delivery {
   Delivery { tank, batch, liters, margin: true }
-}
-
-// A time of day, such as "08:30", on the day that the clock starts.
-pub fn today(at: Str) -> Moment {
-  time.parse("2027-03-01T{at}:00Z") else panic("that isn't a time of day")
 }
 
 // Sends a reading for that time of day.
@@ -210,14 +175,24 @@ pub fn pump_at(
   client.post("/lines/1/readings", body.finish())
 }
 
-pub fn levels() -> List<Int> {
-  (midway, harbor) = (admin().get("/terminals/1/tanks"), admin().get("/terminals/2/tanks"))
-  [
-    midway.int_at("0.level"),
-    harbor.int_at("0.level"),
-    harbor.int_at("1.level"),
-    harbor.int_at("2.level"),
-  ]
+// Returns the reading's id.
+pub fn stand_still(until: Moment) -> Int {
+  admin().post("/lines/1/readings", json.object().put("at", until).finish()).int_at("id")
+}
+
+pub fn void_reading(id: Int) {
+  expect admin().delete("/lines/1/readings/{id}").status() == 204
+}
+
+// Writes the line's spans from the source outward, with a star on each that's mixed.
+pub fn sketch(query: Str = "") -> Text {
+  fill = admin().get("/lines/1/fill{query}")
+  List
+    .filled_by(fill.int_at("spans.size"), at => {
+      star = if fill.int_at("spans.{at}.mixed_with.size") > 0 { "*" } else { "" }
+      "{fill.int_at("spans.{at}.liters")} {fill.text_at("spans.{at}.product")}{star}"
+    })
+    .join(", ")
 }
 
 // Each run is a batch and its liters, and is pumped at a liter a minute.
@@ -234,3 +209,55 @@ pub fn put_plan(client: TestClient, plan: Plan) -> Reply {
 }
 
 pub fn save_plan(plan: Plan) { expect put_plan(admin(), plan).status() == 204 }
+
+// ## The small line
+
+// This line is 100 liters to Midway, and 200 more to Harbor.
+pub fn small_line(batches: List<BatchSetup>, mix_liters: (Int, Int) = (10, 20)) -> LineSetup {
+  LineSetup {
+    name: "Coast",
+    at: today("08:00"),
+    terminals: [
+      TerminalSetup { name: "Midway", liters: 100, meters: 1000, mix_liters: mix_liters.0 },
+      TerminalSetup { name: "Harbor", liters: 200, meters: 4000, mix_liters: mix_liters.1 },
+    ],
+    batches,
+  }
+}
+
+// The small line as most tests open it, with Bo's jet fuel behind Ann's diesel.
+pub fn usual_line(name: Str, ann: Account, bo: Account) -> LineSetup {
+  LineSetup { ..small_line([batch_of(ann, "diesel", 220), batch_of(bo, "jet", 80)]), name }
+}
+
+pub data People { controller: TestClient, ann: Account, bo: Account }
+
+// Opens line 1, with terminals 1 and 2. Batch 1 is Ann's diesel, and batch 2 is Bo's jet fuel.
+pub fn open_line() -> People {
+  add_products(["diesel", "jet", "regular"])
+  (ann, bo) = (add_account("ann", "shipper"), add_account("bo", "shipper"))
+  add_line(usual_line("Coast", ann, bo))
+  People { controller: add_account("cy", "controller").client, ann, bo }
+}
+
+// Tank 1 is for jet fuel at Midway. Harbor has tank 2 for diesel, 3 for jet fuel, and 4 for the two
+// mixed.
+pub fn open_line_with_tanks() -> People {
+  people = open_line()
+  add_tank(1, TankSettings { product: "jet" })
+  add_tank(2, TankSettings { product: "diesel" })
+  add_tank(2, TankSettings { product: "jet" })
+  add_tank(2, TankSettings { mixtures: [["diesel", "jet"]] })
+  people
+}
+
+// The levels of tanks 1 to 4.
+pub fn levels() -> List<Int> {
+  (midway, harbor) = (admin().get("/terminals/1/tanks"), admin().get("/terminals/2/tanks"))
+  [
+    midway.int_at("0.level"),
+    harbor.int_at("0.level"),
+    harbor.int_at("1.level"),
+    harbor.int_at("2.level"),
+  ]
+}

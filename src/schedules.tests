@@ -4,16 +4,16 @@ import time
 import server/scenarios { TestClient }
 import ./api { Volume }
 import ./coast {
-  coast_line, jet_to_j1, moment, open_coast, plan_coast, plan_from, pump_until_seven, run_of,
-  set_margin, void,
+  coast_at_seven, coast_line, jet_to_j1, moment, open_coast, plan_coast, plan_from, pump_until,
+  pump_until_seven, run_of,
 }
 import ./deliveries { Delivery }
 import ./forecast { NoTank, TankFull, UnmetDelivery }
 import ./plans { Plan, PlannedRun }
 import ./scenes {
   Account, BatchSetup, LineSetup, People, TankSettings, add_line, add_tank, adjust_tank, batch_of,
-  change_tank, clean, margin, mixed, plan_of, pump, save_plan, small_line, spur, test_keys, today,
-  with_server,
+  change_tank, clean, margin, mixed, plan_of, pump, save_plan, set_margin, small_line, spur,
+  stand_still, test_keys, today, void_reading, with_server,
 }
 
 with scenarios, Keys, KeyChecks = test_keys()
@@ -295,11 +295,6 @@ test "readings that keep to the forecast leave the rest of it as it was" (
 
 fn time_of_day(at: Moment) -> Text { time.format(at)[11..19] }
 
-// Returns the reading's id.
-fn stand_still(until: Moment) -> Int {
-  scenes.admin().post("/lines/1/readings", json.object().put("at", until).finish()).int_at("id")
-}
-
 // Its switches, each with its tank if it has one.
 fn Schedule.valves(self) -> List<(Text, Int?)> {
   @switches.map(each => (time_of_day(each.at), each.tank))
@@ -339,9 +334,9 @@ test "a run waits again if the line stands still, and a voided reading decides n
     pump_until_seven(2)
     still = stand_still(moment("07:10"))
     expect j1_opens() == "10:01:12"
-    void(still)
+    void_reading(still)
     expect j1_opens() == "08:01:12"
-    void(1)
+    void_reading(1)
     expect j1_opens() == "11:01:12"
   })
 }
@@ -455,7 +450,7 @@ test "schedules and shippers' arrivals wait as the latest reading says, whenever
         }
         :stand_still =>
           standing.push(Reading { id: stand_still(now), at: now, batch: none, liters: 0 })
-        :void => if standing.pop() is some(latest) { void(latest.id) }
+        :void => if standing.pop() is some(latest) { void_reading(latest.id) }
       }
 
       times = pumping_times(plan, standing)
@@ -539,23 +534,13 @@ test "a tank keeps no room for liters that are already recorded" {
   with_server(() => {
     plan_for_two_tanks(second_capacity: 1_000_000, run_liters: 3_000_000)
     save_plan(plan_from("06:00", [run_of(2, 3_000_000)], [clean(1, 1, 600_000)]))
-    reply = scenes.pump_at(scenes.admin(), moment("07:00"), 2, 500_000, [clean(1, 1, 500_000)])
-    expect reply.status() == 201
+    _ = pump_until("07:00", 2, [clean(1, 1, 500_000)])
     expect first_arrivals() == [(100_000, 1, 1), (400_000, 1, 1), (1_000_000, 2, 2)]
     expect schedules_now()[0].warnings.is_empty()
   })
 }
 
 // ## Margins
-
-// This goes as far as README.md's margin. Harbor's tanks are D1 (2), J2 (3) and Slop (4).
-fn coast_with_margin() -> Account {
-  acme = open_coast()
-  plan_coast([])
-  pump_until_seven(2)
-  set_margin(2, 5000, 10_000)
-  acme
-}
 
 table portion_name(is_mixed: Bool, is_margin: Bool) -> Str {
   false | false => "clean"
@@ -593,7 +578,8 @@ const wide_arrivals: List<Text> = [
 
 test "a terminal with a margin switches early, and switches back late" {
   with_server(() => {
-    _ = coast_with_margin()
+    _ = coast_at_seven()
+    set_margin(2, 5000, 10_000)
     wide = schedules_now()
     expect wide[1].valves() == wide_cut and wide[1].warnings.is_empty()
     expect wide[1].sketch() == wide_arrivals
@@ -608,7 +594,8 @@ test "a terminal with a margin switches early, and switches back late" {
 
 test "unplanned margin at a terminal on the way goes onward, as ordinary clean fuel" {
   with_server(() => {
-    _ = coast_with_margin()
+    _ = coast_at_seven()
+    set_margin(2, 5000, 10_000)
     set_margin(1, 5000, 10_000)
     both = schedules_now()
     expect both[0].valves() == [("07:00:00", none), ("08:02:24", 1), ("09:02:24", none)]
@@ -625,7 +612,8 @@ test "unplanned margin at a terminal on the way goes onward, as ordinary clean f
 
 test "planned margin takes only its batch's margin" {
   with_server(() => {
-    _ = coast_with_margin()
+    _ = coast_at_seven()
+    set_margin(2, 5000, 10_000)
     set_margin(1, 5000, 10_000)
     add_tank(1, TankSettings { name: "S1", mixtures: [["diesel", "jet"]], capacity: 20_000 })
     plan_coast([margin(5, 1, 5000), mixed(5, 2, 10_000), margin(5, 2, 12_000)])
@@ -647,7 +635,8 @@ test "planned margin takes only its batch's margin" {
 
 test "a planned delivery of clean fuel takes no margin" {
   with_server(() => {
-    _ = coast_with_margin()
+    _ = coast_at_seven()
+    set_margin(2, 5000, 10_000)
     plan_coast([clean(3, 2, 480_000)])
     harbor = schedules_now()[1]
     expect harbor.valves() == wide_cut
@@ -666,8 +655,8 @@ test "a planned delivery of clean fuel takes no margin" {
 test "margin goes on after a zone that a reading took past, whenever it was set" {
   is_set_afterward = each(false, true)
   with_server(() => {
-    acme = coast_with_margin()
-    if is_set_afterward { set_margin(2, 0, 0) }
+    acme = coast_at_seven()
+    if not is_set_afterward { set_margin(2, 5000, 10_000) }
     drawn = [
       clean(1, 2, 500_000),
       clean(2, 1, 2_495_000),
@@ -675,7 +664,7 @@ test "margin goes on after a zone that a reading took past, whenever it was set"
       mixed(4, 2, 20_000),
       margin(4, 2, 5000),
     ]
-    reading = scenes.pump_at(scenes.admin(), moment("13:03"), 2, 3_025_000, drawn).int_at("id")
+    reading = pump_until("13:03", 2, drawn)
     if is_set_afterward { set_margin(2, 5000, 10_000) }
     expect scenes.levels()[3] == 30_000
     expect shown_to(acme, "delivered", 2) == ["20000 mixed", "5000 margin"]
@@ -685,7 +674,7 @@ test "margin goes on after a zone that a reading took past, whenever it was set"
     scenarios.start([])
     expect schedules_now()[1].valves() == [("13:03:00", 4), ("13:03:36", 3)]
 
-    void(reading)
+    void_reading(reading)
     expect scenes.levels()[3] == 0 and schedules_now()[1].valves() == wide_cut
   })
 }
@@ -696,7 +685,8 @@ fn pump_until_noon(last: Delivery) -> scenarios.Reply {
 
 test "a reading's margin may be wider than the setting" {
   with_server(() => {
-    _ = coast_with_margin()
+    _ = coast_at_seven()
+    set_margin(2, 5000, 10_000)
     expect pump_until_noon(clean(4, 1, 8000)).text_at("code") == "not_allowed"
     expect pump_until_noon(margin(2, 1, 8000)).text_at("code") == "not_allowed"
     expect pump_until_noon(margin(4, 2, 8000)).text_at("code") == "not_passing"
@@ -713,7 +703,8 @@ test "a reading's margin may be wider than the setting" {
 
 test "a zone that the plan stops short of has margin, which only a tank for its mixture takes" {
   with_server(() => {
-    _ = coast_with_margin()
+    _ = coast_at_seven()
+    set_margin(2, 5000, 10_000)
     plan_coast([], 3_498_000)
     expect schedules_now()[1].valves() == wide_cut[..2]
     expect schedules_now()[1].sketch() == ["2495000 clean of 1 to 2", "3000 margin of 1 to 4"]
@@ -795,7 +786,7 @@ test "a zone grows behind clean fuel of its own product, in a forecast and in re
 
     pump_until_seven(2)
     drawn = [mixed(1, 2, 10_000), clean(1, 2, 490_000), clean(2, 1, 1_000_000)]
-    expect scenes.pump_at(scenes.admin(), moment("10:00"), 3, 1_500_000, drawn).status() == 201
+    _ = pump_until("10:00", 3, drawn)
     expect scenes.sketch() == "1480000 diesel, 20000 diesel*, 1500000 diesel"
     zone = scenes.admin().get("/lines/1/fill")
     expect zone.int_at("spans.1.batch") == 3 and zone.json_at("spans.1.mixed_with") == `["jet"]`
@@ -833,13 +824,11 @@ fn plan_for_j1_and_j3(to_j1: Volume) -> Text? {
 
 test "a plan may keep a finished delivery to a tank that has changed product" {
   with_server(() => {
-    _ = open_coast()
-    plan_coast([])
-    pump_until_seven(2)
+    _ = coast_at_seven()
     add_tank(1, TankSettings { name: "J3", product: "jet", capacity: 400_000 })
     expect plan_for_j1_and_j3(300_000) is none
     drawn = [clean(2, 1, 510_000), clean(1, 2, 300_000), clean(5, 2, 40_000)]
-    expect scenes.pump_at(scenes.admin(), moment("08:42"), 2, 850_000, drawn).status() == 201
+    _ = pump_until("08:42", 2, drawn)
     adjust_tank(1, 1, -300_000)
     change_tank(1, 1, TankSettings { ..coast.j1, product: "diesel" })
 
@@ -850,7 +839,7 @@ test "a plan may keep a finished delivery to a tank that has changed product" {
 
     // J3 gets 1,000 liters more than planned, which count against J1's delivery.
     rest = [clean(5, 2, 161_000), clean(2, 1, 5000)]
-    expect scenes.pump_at(scenes.admin(), moment("09:02"), 2, 166_000, rest).status() == 201
+    _ = pump_until("09:02", 2, rest)
     expect plan_for_j1_and_j3(301_000) is none
     expect schedules_now()[0].warnings.is_empty()
     expect plan_for_j1_and_j3(302_000) == "not_allowed"
@@ -861,10 +850,8 @@ test "a plan may keep a finished delivery to a tank that has changed product" {
 
 test "a tank that's overfull already is full as of the last reading, whenever the plan starts" {
   with_server(() => {
-    _ = open_coast()
+    _ = coast_at_seven()
     change_tank(2, 2, TankSettings { ..coast.d1, capacity: 400_000 })
-    plan_coast([])
-    pump_until_seven(2)
 
     starts_at = moment("06:00") + 24h * 16
     save_plan(Plan { starts_at, runs: [] })
@@ -923,7 +910,7 @@ test "a zone that was wholly delivered covers its plan, whatever its products ar
       clean(2, 1, 2_500_000),
       mixed(zone_tank, 3, 20_000),
     ]
-    expect scenes.pump_at(scenes.admin(), moment("13:03"), 3, 3_020_000, drawn).status() == 201
+    _ = pump_until("13:03", 3, drawn)
     expect schedules_now()[1].warnings.is_empty()
     expect acme.client.get("/batches/3").json_at("warnings") == "[]"
 

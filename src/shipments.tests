@@ -1,12 +1,12 @@
 import keys { KeyChecks }
 import server/access_test { Customer }
 import server/scenarios { TestClient }
-import ./coast { moment, plan_coast }
+import ./coast { coast_at_seven, moment, plan_coast, pump_until }
 import ./deliveries { Delivery }
 import ./forecast { UnmetDelivery }
 import ./scenes {
   Account, People, TankSettings, add_tank, adjust_tank, admin, change_tank, clean, margin, mixed,
-  plan_of, pump, save_plan, test_keys, with_server,
+  plan_of, pump, save_plan, set_margin, test_keys, void_reading, with_server,
 }
 
 with scenarios, Keys, KeyChecks = test_keys()
@@ -111,14 +111,6 @@ test "each route keeps shippers apart" {
 
 // ## Warnings
 
-// README.md's example, as far as its 07:00 reading. Harbor's tanks are D1 (2), J2 (3) and Slop (4).
-fn coast_at_seven() -> Account {
-  acme = coast.open_coast()
-  plan_coast([])
-  coast.pump_until_seven(2)
-  acme
-}
-
 fn warnings_for(client: TestClient, batch: Int) -> List<Notice> {
   json.decode<Shipment>(client.get("/batches/{batch}").body).warnings
 }
@@ -193,7 +185,7 @@ test "a batch that won't be pumped still gets its warnings" {
 // Pumps the last of batch 1 out of the line, with no draw at Midway. Returns the reading's id.
 fn miss_midway() -> Int {
   drawn = [clean(2, 1, 2_500_000), mixed(4, 2, 20_000), clean(3, 2, 730_000)]
-  scenes.pump_at(admin(), moment("13:30"), 2, 3_250_000, drawn).int_at("id")
+  pump_until("13:30", 2, drawn)
 }
 
 test "a missed draw is a warning, until its reading is voided" {
@@ -201,7 +193,7 @@ test "a missed draw is a warning, until its reading is voided" {
     acme = coast_at_seven()
     reading = miss_midway()
     expect warnings_of(acme, 2) == [at_midway(short_of_clean(1, 2, 250_000))]
-    coast.void(reading)
+    void_reading(reading)
     expect warnings_of(acme, 2).is_empty()
   })
 }
@@ -245,7 +237,7 @@ test "fuel that no tank may take is its batch's warning, ahead of the delivery t
 test "a zone or margin that goes nowhere has its mixture named only to a controller" {
   with_server(() => {
     acme = coast_at_seven()
-    coast.set_margin(2, 5000, 10_000)
+    set_margin(2, 5000, 10_000)
     change_tank(2, 4, for_diesel)
     (ahead, zone, behind) = (moment("12:59") + 24s, moment("13:00"), moment("13:02") + 24s)
 
@@ -325,7 +317,7 @@ test "a batch's warnings have the schedules' liters, and agree with its arrivals
     People { controller, bo, .. } = scenes.open_line()
     plan_lots(bo, lots)
     for stop, setting in widths {
-      if setting is some((before, after)) { coast.set_margin(stop + 1, before, after) }
+      if setting is some((before, after)) { set_margin(stop + 1, before, after) }
     }
 
     // Harbor's tanks no longer take everything.
