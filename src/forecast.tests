@@ -1,6 +1,7 @@
 import ./model { Liter, Tube, liters_in }
 import ./parcels { Liters, Portion }
 import ./remaining { Received }
+import ./samples { opened, tank_at }
 import ./sections { Pipe }
 import ./tanks { Receipt }
 
@@ -9,24 +10,7 @@ const start = Moment.epoch()
 // The plans here start an hour after the last reading.
 const as_of = start - 1h
 
-// 70 liters of jet fuel, 10 mixed, and 220 of diesel, from the source outward.
-fn opened() -> Linefill {
-  pipes: List<Pipe> = [
-    Pipe { terminal: 1, liters: 100, meters: 1, mix_liters: 10 },
-    Pipe { terminal: 2, liters: 200, meters: 1, mix_liters: 20 },
-  ]
-  Linefill.opening(pipes, [
-    Injection { batch: 1, product: "diesel", liters: 220 },
-    Injection { batch: 2, product: "jet", liters: 80 },
-  ])
-}
-
 const no_margins = List.filled(2, Margin { before_liters: 0, after_liters: 0 })
-
-fn tank_at(terminal: Int, id: Int, product: Text?, capacity: Int = 1000) -> Tank {
-  mixtures: List<List<Text>> = if product is none { [["diesel", "jet", "regular"]] } else { [] }
-  Tank { id, terminal, product, mixtures, capacity, level: 0 }
-}
 
 // A liter a minute, so that times can be read as volumes.
 fn run_of(batch: Int, product: Text, liters: Liters) -> Run {
@@ -102,7 +86,8 @@ fn margins_of(pipes: [Pipe], settings: [Setting?]) -> List<Margin> {
   })
 }
 
-fn tank_for(stop: Int, fuel: Fuel?) -> Tank {
+// Each of the small line's terminals has a tank for each fuel, and one for mixtures.
+fn small_tank(stop: Int, fuel: Fuel?) -> Tank {
   tank_at(
     stop,
     10 * stop + (fuel.map(each => Int(each)) else 3),
@@ -141,11 +126,11 @@ fn plan_of(lots: [Lot], choose_tank: fn(Lot, Wish) -> Tank) -> Remaining {
 test "a line can be run by its forecast" (lots: List<Lot>, settings: [Setting?; 3]) {
   var fill = small_line()
   fuels: List<Fuel?> = [:diesel, :jet, :regular, none]
-  all = small_pipes.flat_map(pipe => fuels.map(fuel => tank_for(pipe.terminal, fuel)))
+  all = small_pipes.flat_map(pipe => fuels.map(fuel => small_tank(pipe.terminal, fuel)))
 
   plan = plan_of(
     lots,
-    (lot, wish) => tank_for(wish.stop, if wish.portion is :clean { lot.fuel } else { none }),
+    (lot, wish) => small_tank(wish.stop, if wish.portion is :clean { lot.fuel } else { none }),
   )
   outlooks = project(fill, all, margins_of(small_pipes, settings), plan)
   var now = start, levels = Map<Int, Int>()

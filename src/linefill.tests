@@ -1,32 +1,12 @@
 import ./margins { NearZone }
 import ./model { Liter, Tube, liters_in }
+import ./samples { opened, tank_at }
 import ./tanks { Tank }
-
-const pipes: List<Pipe> = [
-  Pipe { terminal: 1, liters: 100, meters: 1000, mix_liters: 10 },
-  Pipe { terminal: 2, liters: 200, meters: 4000, mix_liters: 20 },
-]
-
-// From the far end: 220 liters of diesel, then 80 of jet, whose first 10 are mixed.
-fn opened() -> Linefill {
-  Linefill.opening(pipes, [
-    Injection { batch: 1, product: "diesel", liters: 220 },
-    Injection { batch: 2, product: "jet", liters: 80 },
-  ])
-}
 
 fn regular(liters: Liters) -> Injection { Injection { batch: 3, product: "regular", liters } }
 
 fn draw(terminal: Int, batch: Int, product: Text?, liters: Liters) -> Draw {
-  tank = Tank {
-    id: 9,
-    terminal,
-    product,
-    mixtures: [["diesel", "jet", "regular"]],
-    capacity: 1000,
-    level: 0,
-  }
-
+  tank = tank_at(terminal, 9, product)
   Draw { tank, batch, portion: if product is none { :mixed } else { :clean }, liters }
 }
 
@@ -75,12 +55,7 @@ test "as much has to leave as enters" {
 
 test "a terminal remembers a zone unless it had wholly passed when the line opened" {
   past_midway = each(9, 10)
-  opening = Linefill.opening(pipes, [
-    Injection { batch: 1, product: "diesel", liters: 200 - past_midway },
-    Injection { batch: 2, product: "jet", liters: 100 + past_midway },
-  ])
-
-  (fill, _) = opening.after(regular(5), [draw(2, 1, "diesel", 5)])
+  (fill, _) = opened(jet_liters: 100 + past_midway).after(regular(5), [draw(2, 1, "diesel", 5)])
   expected: NearZone? = if past_midway == 9 {
     NearZone { products: ["jet", "diesel"], gap: 4 }
   } else {

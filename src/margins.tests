@@ -1,7 +1,6 @@
 import ./model { liters_in }
-import ./parcels { Batch, Liters }
-
-const jet = Batch { id: 2, turn: 2, product: "jet" }
+import ./parcels { Liters }
+import ./samples { jet }
 
 fn zone_with(product: Text, gap: Size) -> NearZone { NearZone { products: ["jet", product], gap } }
 

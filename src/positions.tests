@@ -1,29 +1,14 @@
-import ./linefill { Injection }
-import ./sections { Pipe }
-
-const pipes: List<Pipe> = [
-  Pipe { terminal: 1, liters: 100, meters: 1000, mix_liters: 10 },
-  Pipe { terminal: 2, liters: 200, meters: 4000, mix_liters: 20 },
-]
-
-type JetLiters = Int where 1 <= it <= 299
-
-fn jet_behind_diesel(liters: JetLiters) -> List<Span> {
-  spans(Linefill.opening(pipes, [
-    Injection { batch: 1, product: "diesel", liters: 300 - liters },
-    Injection { batch: 2, product: "jet", liters },
-  ]))
-}
+import ./samples { opened }
 
 test "a distance follows the bore of each section" {
-  found = jet_behind_diesel(150)
+  found = spans(opened(jet_liters: 150))
   expect found.map(span => (span.batch, span.mixed_with.size, span.head.liters, span.head.meters))
     == [(2, 0, 130, 1600), (2, 1, 150, 2000), (1, 0, 300, 5000)]
 }
 
 test "the spans cover the line from end to end, and each batch has its opening volume" {
   liters = each(1..300)
-  found = jet_behind_diesel(liters)
+  found = spans(opened(jet_liters: liters))
   var reached = Point { liters: 0, meters: 0 }
   for span in found {
     expect span.tail == reached and span.head.liters == reached.liters + span.liters

@@ -1,3 +1,4 @@
+import ./samples { tank_at }
 import ./tanks { Tank }
 
 // Each of four batches is planned at 100 liters.
@@ -28,7 +29,7 @@ test "a batch that was started out of turn is finished first" {
 // Tanks 10 and 11 are at terminal 1, and tank 20 is at terminal 2. Each is to get 50 liters.
 fn orders_left(received: [Received], portion: Portion = :clean) -> List<(Int, Int)> {
   planned = [10, 11, 20].map(id => Draw {
-    tank: Tank { id, terminal: id / 10, product: "jet", mixtures: [], capacity: 1, level: 0 },
+    tank: tank_at(id / 10, id, "jet"),
     batch: 1,
     portion,
     liters: 50,
@@ -78,15 +79,7 @@ test "recorded margin counts only against planned margin, and nothing else does"
 }
 
 test "a zone that went to another tank counts only if the planned tank may take it" {
-  tank = Tank {
-    id: 10,
-    terminal: 1,
-    product: none,
-    mixtures: [["diesel", "jet"]],
-    capacity: 1,
-    level: 0,
-  }
-
+  tank = Tank { ..tank_at(1, 10, none), mixtures: [["diesel", "jet"]] }
   order = Draw { tank, batch: 1, portion: :mixed, liters: 50 }
   received = [
     Received { ..got(11, 20), mixed_with: ["diesel", "regular"] },
@@ -149,7 +142,7 @@ test "a zone covers all that it can, its own tanks' orders first and then in the
     zone.map(liter => Received { ..got(liter.tank, 1), mixed_with: names[..liter.width].sorted() })
   planned = wishes.map(wish => {
     mixtures: List<List<Text>> = [copy names[..limits[wish.tank - 10]] + [Text("jet")]]
-    tank = Tank { id: wish.tank, terminal: 1, product: none, mixtures, capacity: 1, level: 0 }
+    tank = Tank { ..tank_at(1, wish.tank, none), mixtures }
     Draw { tank, batch: 1, portion: :mixed, liters: wish.liters }
   })
 

@@ -1,17 +1,7 @@
-import ./parcels { Batch }
+import ./samples { passing, tank_at }
 
-const diesel = Batch { id: 1, turn: 1, product: "diesel" }
-const jet = Batch { id: 2, turn: 2, product: "jet" }
-
-const passing: List<Parcel> = [
-  Parcel { batch: diesel, liters: 50 },
-  Parcel { batch: jet, mixed_with: ["diesel"], liters: 10 },
-  Parcel { batch: jet, liters: 40 },
-]
-
-fn tank_for(id: Int, product: Text?, room: Int) -> Tank {
-  mixtures: List<List<Text>> = if product is none { [["diesel", "jet"]] } else { [] }
-  Tank { id, terminal: 1, product, mixtures, capacity: 100, level: 100 - room }
+fn with_room(id: Int, product: Text?, room: Int) -> Tank {
+  Tank { ..tank_at(1, id, product, capacity: 100), level: 100 - room }
 }
 
 fn Routing.sketch(self) -> List<(Int, Route)> {
@@ -20,8 +10,8 @@ fn Routing.sketch(self) -> List<(Int, Route)> {
 
 test "a terminal on the way takes only what's planned, from the batch's head" {
   orders = [
-    Draw { tank: tank_for(1, "jet", 100), batch: 2, portion: :clean, liters: 15 },
-    Draw { tank: tank_for(2, "jet", 100), batch: 2, portion: :clean, liters: 5 },
+    Draw { tank: tank_at(1, 1, "jet"), batch: 2, portion: :clean, liters: 15 },
+    Draw { tank: tank_at(1, 2, "jet"), batch: 2, portion: :clean, liters: 5 },
   ]
   routing = route(passing, orders, none)
   expect routing.sketch()
@@ -31,8 +21,8 @@ test "a terminal on the way takes only what's planned, from the batch's head" {
 
 test "an order is unmet if too little passes, or its tank may not take the mixture" {
   orders = [
-    Draw { tank: tank_for(1, "diesel", 100), batch: 1, portion: :clean, liters: 60 },
-    Draw { tank: tank_for(2, "jet", 100), batch: 2, portion: :mixed, liters: 4 },
+    Draw { tank: tank_at(1, 1, "diesel"), batch: 1, portion: :clean, liters: 60 },
+    Draw { tank: tank_at(1, 2, "jet"), batch: 2, portion: :mixed, liters: 4 },
   ]
   routing = route(passing, orders, none)
   expect routing.sketch() == [(50, :tank(1)), (10, :onward), (40, :onward)]
@@ -41,22 +31,22 @@ test "an order is unmet if too little passes, or its tank may not take the mixtu
 
 test "the last terminal fills its tanks in turn, and then overfills the first" {
   all = [
-    tank_for(1, "diesel", 20),
-    tank_for(2, "diesel", 25),
-    tank_for(3, none, 10),
-    tank_for(4, "jet", 40),
+    with_room(1, "diesel", 20),
+    with_room(2, "diesel", 25),
+    with_room(3, none, 10),
+    with_room(4, "jet", 40),
   ]
   expect route(passing, [], all).sketch()
     == [(20, :tank(1)), (25, :tank(2)), (5, :tank(1)), (10, :tank(3)), (40, :tank(4))]
 }
 
 test "an arrival isn't split where it goes from a tank's spare room into its kept room" {
-  all = [Tank { ..tank_for(1, "diesel", 55), mixtures: [["diesel", "jet"]] }]
+  all = [Tank { ..with_room(1, "diesel", 55), mixtures: [["diesel", "jet"]] }]
   orders = [Draw { tank: all[0], batch: 2, portion: :mixed, liters: 10 }]
   expect route(passing, orders, all).sketch() == [(50, :tank(1)), (10, :tank(1)), (40, :nowhere)]
 }
 
 test "a mixed zone has nowhere to go if only clean tanks have room" {
-  all = [tank_for(1, "diesel", 100), tank_for(2, "jet", 100)]
+  all = [tank_at(1, 1, "diesel"), tank_at(1, 2, "jet")]
   expect route(passing, [], all).sketch() == [(50, :tank(1)), (10, :nowhere), (40, :tank(2))]
 }

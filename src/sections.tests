@@ -1,7 +1,6 @@
 import ./model { Liter, Tube, liters_in }
+import ./samples { diesel, jet }
 
-const diesel = Batch { id: 1, turn: 1, product: "diesel" }
-const jet = Batch { id: 2, turn: 2, product: "jet" }
 const more_jet = Batch { id: 3, turn: 3, product: "jet" }
 const regular = Batch { id: 4, turn: 4, product: "regular" }
 
