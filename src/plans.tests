@@ -2,12 +2,12 @@ import keys { KeyChecks }
 import time
 import server/scenarios
 import ./deliveries { Delivery }
-import ./forecast { Warning }
 import ./parcels { Portion }
 import ./scenes {
   People, TankSettings, add_tank, change_tank, clean, empty_tank, margin, mixed, plan_of, put_plan,
   test_keys, with_server,
 }
+import ./views { schedule_for }
 
 with scenarios, Keys, KeyChecks = test_keys()
 
@@ -115,7 +115,7 @@ test "a plan is refused just if a tank may not take a delivery that has liters l
       change_tank(1, at + 1, use.settings())
     }
 
-    left = json.decode<List<Warning>>(controller.get("/terminals/1/schedule").json_at("warnings"))
+    left = schedule_for(controller, 1).warnings
     is_barred = left.any(warning => {
       :unmet_delivery(short) = warning else panic("nothing is pumped, and no tank is full")
       use = uses[short.tank - 1]

@@ -49,11 +49,11 @@ pub fn Basis.outlooks(self) -> List<Outlook> {
     else fail error.unavailable(code: "busy")
 }
 
-type Destination = onward | tank | nowhere
+pub type Destination = onward | tank | nowhere
 
-data Switch { at: Moment, to: Destination, tank: Int?, batch: Int, mixed: Bool, margin: Bool }
+pub data Switch { at: Moment, to: Destination, tank: Int?, batch: Int, mixed: Bool, margin: Bool }
 
-data Arrival {
+pub data Arrival {
   batch: Int,
   product: Text,
   mixed_with: List<Text>,
@@ -65,7 +65,7 @@ data Arrival {
   tank: Int?,
 }
 
-data Schedule is Json {
+pub data Schedule is Json {
   terminal: Int,
   as_of: Moment,
   switches: List<Switch>,

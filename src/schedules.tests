@@ -8,47 +8,41 @@ import ./coast {
   pump_until_seven, run_of,
 }
 import ./deliveries { Delivery }
-import ./forecast { NoTank, TankFull, UnmetDelivery }
 import ./plans { Plan, PlannedRun }
 import ./scenes {
   Account, BatchSetup, LineSetup, People, TankSettings, add_line, add_tank, adjust_tank, batch_of,
   change_tank, clean, margin, mixed, plan_of, pump, save_plan, set_margin, small_line, spur,
   stand_still, test_keys, today, void_reading, with_server,
 }
+import ./views {
+  all_schedules, flows, no_tank, portion_name, schedule_at, schedule_for, tank_full, unmet, valves,
+}
 
 with scenarios, Keys, KeyChecks = test_keys()
-
-// Writes each switch as its time of day, and its tank or where else the fuel goes.
-fn switches(client: TestClient, terminal: Int) -> Text {
-  reply = client.get("/terminals/{terminal}/schedule")
-  List
-    .filled_by(reply.int_at("switches.size"), at => {
-      to = reply.text_at("switches.{at}.to")
-      tank = if to == "tank" { " {reply.int_at("switches.{at}.tank")}" } else { "" }
-      "{reply.text_at("switches.{at}.at")[11..16]} {to}{tank}"
-    })
-    .join(", ")
-}
 
 test "operators get their own valve times, which follow the readings" {
   with_server(() => {
     People { controller, bo, .. } = scenes.open_line_with_tanks()
     (midway, harbor) = (scenes.add_operator("mo", 1), scenes.add_operator("hal", 2))
-    expect switches(midway, 1) == ""
+    expect valves(schedule_for(midway, 1)).is_empty()
 
     save_plan(plan_of("08:00", [(2, 380)], [clean(1, 2, 25)]))
-    expect switches(midway, 1) == "08:00 onward, 08:30 tank 1, 08:55 onward"
-    expect switches(harbor, 2) == "08:00 tank 2, 12:05 tank 4, 12:25 tank 3"
+    expect valves(schedule_for(midway, 1))
+      == ["08:00:00 onward", "08:30:00 tank 1", "08:55:00 onward"]
+    expect valves(schedule_for(harbor, 2))
+      == ["08:00:00 tank 2", "12:05:00 tank 4", "12:25:00 tank 3"]
 
     // The line is ten minutes behind the plan, and Midway has drawn 10 of its 25 liters.
     expect pump(controller, "08:50", 2, 40, [clean(1, 2, 10), clean(2, 1, 30)]).status() == 201
-    expect switches(midway, 1) == "08:50 tank 1, 09:05 onward"
-    expect switches(harbor, 2) == "09:05 tank 2, 12:15 tank 4, 12:35 tank 3"
+    expect valves(schedule_for(midway, 1)) == ["08:50:00 tank 1", "09:05:00 onward"]
+    expect valves(schedule_for(harbor, 2))
+      == ["09:05:00 tank 2", "12:15:00 tank 4", "12:35:00 tank 3"]
     expect harbor.get("/terminals/2/schedule").text_at("arrivals.2.until")
       == "2027-03-01T13:10:00.000Z"
 
     expect controller.delete("/lines/1/readings/1").status() == 204
-    expect switches(midway, 1) == "08:00 onward, 08:30 tank 1, 08:55 onward"
+    expect valves(schedule_for(midway, 1))
+      == ["08:00:00 onward", "08:30:00 tank 1", "08:55:00 onward"]
 
     expect controller.get("/lines/1/schedules").json_at("1")
       == harbor.get("/terminals/2/schedule").body
@@ -63,7 +57,8 @@ test "a plan that starts later leaves the line standing until then" {
   with_server(() => {
     controller = scenes.open_line_with_tanks().controller
     save_plan(plan_of("10:00", [(2, 380)], [clean(1, 2, 25)]))
-    expect switches(controller, 1) == "10:00 onward, 10:30 tank 1, 10:55 onward"
+    expect valves(schedule_for(controller, 1))
+      == ["10:00:00 onward", "10:30:00 tank 1", "10:55:00 onward"]
   })
 }
 
@@ -94,7 +89,8 @@ test "a planned tank isn't sent a mixture once it may no longer take it" {
     controller = scenes.open_line_with_tanks().controller
     save_plan(plan_of("08:00", [(2, 380)], [mixed(4, 2, 20)]))
     change_tank(2, 4, TankSettings { mixtures: [["jet", "regular"]] })
-    expect switches(controller, 2) == "08:00 tank 2, 11:40 nowhere, 12:00 tank 3"
+    expect valves(schedule_for(controller, 2))
+      == ["08:00:00 tank 2", "11:40:00 nowhere", "12:00:00 tank 3"]
 
     reply = controller.get("/terminals/2/schedule")
     expect reply.text_at("warnings.0.kind") == "no_tank"
@@ -176,11 +172,12 @@ test "a zone's planned delivery isn't cut by a mixture that its tank may not tak
     // 5 may take only the other 20.
     at_midway: List<Delivery> = [mixed(1, 2, 30), clean(1, 2, 10)]
     save_plan(plan_of("01:00", [(3, 500)], at_midway + [mixed(5, 3, 20)]))
-    expect switches(controller, 2) == "01:00 tank 2, 05:50 tank 4, 06:00 tank 5, 06:20 tank 3"
+    expect valves(schedule_for(controller, 2))
+      == ["01:00:00 tank 2", "05:50:00 tank 4", "06:00:00 tank 5", "06:20:00 tank 3"]
 
     drawn = at_midway + [clean(2, 1, 250), mixed(4, 3, 10)]
     expect pump(controller, "06:00", 3, 300, drawn).status() == 201
-    expect switches(controller, 2) == "06:00 tank 5, 06:20 tank 3"
+    expect valves(schedule_for(controller, 2)) == ["06:00:00 tank 5", "06:20:00 tank 3"]
   })
 }
 
@@ -207,10 +204,6 @@ fn Lot.deliveries(self, batch: Int) -> List<Delivery> {
   if @zone is some(liters) { planned.push(mixed(4, batch, liters)) }
   if @margin is some(liters) { planned.push(margin(4, batch, liters)) }
   planned
-}
-
-fn schedules_now() -> List<Schedule> {
-  json.decode<List<Schedule>>(scenes.admin().get("/lines/1/schedules").body)
 }
 
 // Takes the next liter off the schedule. Returns its delivery, or none if it goes onward.
@@ -265,7 +258,7 @@ test "readings that keep to the forecast leave the rest of it as it was" (
     }
 
     save_plan(plan_of("08:00", runs, planned))
-    var expected = schedules_now(), now = expected[0].as_of
+    var expected = all_schedules(), now = expected[0].as_of
     for at, lot in lots {
       for liters in lot.readings {
         var drawn = List<Delivery>()
@@ -280,7 +273,7 @@ test "readings that keep to the forecast leave the rest of it as it was" (
         now += 1m * liters
         expect scenes.pump_at(controller, now, runs[at].0, liters, drawn).status() == 201
         bring_up_to(edit expected, now)
-        for stop, actual in schedules_now() {
+        for stop, actual in all_schedules() {
           expect actual.arrivals == expected[stop].arrivals
           expect actual.warnings == expected[stop].warnings
         }
@@ -293,16 +286,9 @@ test "readings that keep to the forecast leave the rest of it as it was" (
 
 // ## Pumping that starts early
 
-fn time_of_day(at: Moment) -> Text { time.format(at)[11..19] }
-
-// Its switches, each with its tank if it has one.
-fn Schedule.valves(self) -> List<(Text, Int?)> {
-  @switches.map(each => (time_of_day(each.at), each.tank))
+fn j1_opens() -> Text {
+  valves(schedule_at(1)).filter(each => each.ends_with(" tank 1"))[0][..8]
 }
-
-fn first_switches() -> List<(Text, Int?)> { schedules_now()[0].valves() }
-
-fn j1_opens() -> Text { first_switches().filter(((_, tank)) => tank == 1)[0].0 }
 
 test "a run that's being pumped waits for neither its own time nor the plan's" {
   with_server(() => {
@@ -313,9 +299,8 @@ test "a run that's being pumped waits for neither its own time nor the plan's" {
       save_plan(plan_from("09:00", [run_of(2, 4_000_000, "09:00")], [jet_to_j1]))
     }
 
-    expect first_switches() == [("07:00:00", none), ("08:01:12", 1), ("09:01:12", none)]
-    expect schedules_now()[0].warnings
-      == [:tank_full(TankFull { tank: 1, at: moment("08:49") + 12s, excess_liters: 100_000 })]
+    expect valves(schedule_at(1)) == ["07:00:00 onward", "08:01:12 tank 1", "09:01:12 onward"]
+    expect schedule_at(1).warnings == [tank_full(1, moment("08:49") + 12s, excess_liters: 100_000)]
 
     shipment = acme.client.get("/batches/2")
     expect shipment.int_at("arrivals.0.terminal") == 1
@@ -454,7 +439,7 @@ test "schedules and shippers' arrivals wait as the latest reading says, whenever
       }
 
       times = pumping_times(plan, standing)
-      arrivals = schedules_now()[0].arrivals
+      arrivals = schedule_at(1).arrivals
       var passed = 0
       for each in arrivals {
         expect each.from == times[passed]
@@ -490,43 +475,31 @@ fn plan_for_two_tanks(second_capacity: Int, run_liters: Volume) {
   save_plan(plan_from("06:00", [run_of(2, run_liters)], [clean(1, 2, 1_000_000)]))
 }
 
-// The first terminal's arrivals, each as its liters, its batch and its tank.
-fn first_arrivals() -> List<(Int, Int, Int?)> {
-  schedules_now()[0].arrivals.map(each => (each.liters, each.batch, each.tank))
-}
-
 test "unplanned fuel leaves a tank the room for its planned delivery" {
   with_server(() => {
     plan_for_two_tanks(second_capacity: 1_000_000, run_liters: 3_000_000)
-    expect first_switches() == [("06:00:00", 2), ("08:00:00", 1)]
-    expect schedules_now()[0].warnings.is_empty()
+    expect valves(schedule_at(1)) == ["06:00:00 tank 2", "08:00:00 tank 1"]
+    expect schedule_at(1).warnings.is_empty()
   })
 }
 
 test "unplanned fuel takes kept room once no tank has any to spare" {
   with_server(() => {
     plan_for_two_tanks(second_capacity: 600_000, run_liters: 3_000_000)
-    expect first_switches() == [("06:00:00", 2), ("07:12:00", 1)]
-    expect first_arrivals() == [(600_000, 1, 2), (400_000, 1, 1), (1_000_000, 2, 1)]
-    expect schedules_now()[0].warnings
-      == [:tank_full(TankFull { tank: 1, at: moment("09:12"), excess_liters: 400_000 })]
+    expect valves(schedule_at(1)) == ["06:00:00 tank 2", "07:12:00 tank 1"]
+    expect flows(schedule_at(1))
+      == ["600000 clean of 1 to 2", "400000 clean of 1 to 1", "1000000 clean of 2 to 1"]
+    expect schedule_at(1).warnings == [tank_full(1, moment("09:12"), excess_liters: 400_000)]
   })
 }
 
 test "a tank keeps no room for liters that won't arrive" {
   with_server(() => {
     plan_for_two_tanks(second_capacity: 1_000_000, run_liters: 2_300_000)
-    expect first_switches() == [("06:00:00", 1), ("07:24:00", 2), ("08:00:00", 1)]
-    expect first_arrivals() == [(700_000, 1, 1), (300_000, 1, 2), (300_000, 2, 1)]
-    expect schedules_now()[0].warnings == [
-      :unmet_delivery(UnmetDelivery {
-        tank: 1,
-        batch: 2,
-        mixed: false,
-        margin: false,
-        short_liters: 700_000,
-      }),
-    ]
+    expect valves(schedule_at(1)) == ["06:00:00 tank 1", "07:24:00 tank 2", "08:00:00 tank 1"]
+    expect flows(schedule_at(1))
+      == ["700000 clean of 1 to 1", "300000 clean of 1 to 2", "300000 clean of 2 to 1"]
+    expect schedule_at(1).warnings == [unmet(clean(1, 2, 700_000))]
   })
 }
 
@@ -535,27 +508,13 @@ test "a tank keeps no room for liters that are already recorded" {
     plan_for_two_tanks(second_capacity: 1_000_000, run_liters: 3_000_000)
     save_plan(plan_from("06:00", [run_of(2, 3_000_000)], [clean(1, 1, 600_000)]))
     _ = pump_until("07:00", 2, [clean(1, 1, 500_000)])
-    expect first_arrivals() == [(100_000, 1, 1), (400_000, 1, 1), (1_000_000, 2, 2)]
-    expect schedules_now()[0].warnings.is_empty()
+    expect flows(schedule_at(1))
+      == ["100000 clean of 1 to 1", "400000 clean of 1 to 1", "1000000 clean of 2 to 2"]
+    expect schedule_at(1).warnings.is_empty()
   })
 }
 
 // ## Margins
-
-table portion_name(is_mixed: Bool, is_margin: Bool) -> Str {
-  false | false => "clean"
-  false | true  => "margin"
-  true  | false => "mixed"
-  true  | true  => "both"
-}
-
-fn Schedule.sketch(self) -> List<Text> {
-  @arrivals.map(each => {
-    portion = portion_name(not each.mixed_with.is_empty(), each.margin)
-    to = if each.tank is some(id) { "to {id}" } else { Text(each.to.name) }
-    "{each.liters} {portion} of {each.batch} {to}"
-  })
-}
 
 data Shown is Json { terminal: Int, mixed: Bool, margin: Bool, liters: Int }
 
@@ -566,7 +525,7 @@ fn shown_to(shipper: Account, field: Str, terminal: Int) -> List<Text> {
     .map(each => "{each.liters} {portion_name(each.mixed, each.margin)}")
 }
 
-const wide_cut: List<(Text, Int?)> = [("07:00:00", 2), ("12:59:24", 4), ("13:03:36", 3)]
+const wide_cut: List<Text> = ["07:00:00 tank 2", "12:59:24 tank 4", "13:03:36 tank 3"]
 
 const wide_arrivals: List<Text> = [
   "2495000 clean of 1 to 2",
@@ -580,15 +539,15 @@ test "a terminal with a margin switches early, and switches back late" {
   with_server(() => {
     _ = coast_at_seven()
     set_margin(2, 5000, 10_000)
-    wide = schedules_now()
-    expect wide[1].valves() == wide_cut and wide[1].warnings.is_empty()
-    expect wide[1].sketch() == wide_arrivals
+    wide = all_schedules()
+    expect valves(wide[1]) == wide_cut and wide[1].warnings.is_empty()
+    expect flows(wide[1]) == wide_arrivals
     expect wide[1].switches.map(each => portion_name(each.mixed, each.margin))
       == ["clean", "margin", "clean"]
 
     set_margin(2, 0, 0)
-    expect schedules_now()[0] == wide[0]
-    expect schedules_now()[1].valves() == [("07:00:00", 2), ("13:00:00", 4), ("13:02:24", 3)]
+    expect schedule_at(1) == wide[0]
+    expect valves(schedule_at(2)) == ["07:00:00 tank 2", "13:00:00 tank 4", "13:02:24 tank 3"]
   })
 }
 
@@ -597,15 +556,14 @@ test "unplanned margin at a terminal on the way goes onward, as ordinary clean f
     _ = coast_at_seven()
     set_margin(2, 5000, 10_000)
     set_margin(1, 5000, 10_000)
-    both = schedules_now()
-    expect both[0].valves() == [("07:00:00", none), ("08:02:24", 1), ("09:02:24", none)]
-    expect both[0].sketch()[1] == "5000 margin of 1 onward"
-    expect both[0].warnings
-      == [:tank_full(TankFull { tank: 1, at: moment("08:50") + 24s, excess_liters: 100_000 })]
-    expect both[1].valves() == wide_cut and both[1].sketch() == wide_arrivals
+    both = all_schedules()
+    expect valves(both[0]) == ["07:00:00 onward", "08:02:24 tank 1", "09:02:24 onward"]
+    expect flows(both[0])[1] == "5000 margin of 1 onward"
+    expect both[0].warnings == [tank_full(1, moment("08:50") + 24s, excess_liters: 100_000)]
+    expect valves(both[1]) == wide_cut and flows(both[1]) == wide_arrivals
 
     set_margin(2, 0, 0)
-    expect schedules_now()[1].sketch()
+    expect flows(schedule_at(2))
       == ["2500000 clean of 1 to 2", "20000 mixed of 2 to 4", "480000 clean of 2 to 3"]
   })
 }
@@ -617,18 +575,12 @@ test "planned margin takes only its batch's margin" {
     set_margin(1, 5000, 10_000)
     add_tank(1, TankSettings { name: "S1", mixtures: [["diesel", "jet"]], capacity: 20_000 })
     plan_coast([margin(5, 1, 5000), mixed(5, 2, 10_000), margin(5, 2, 12_000)])
-    expect first_switches()
-      == [("07:00:00", none), ("07:59:24", 5), ("08:02:24", 1), ("09:02:24", none)]
-    expect schedules_now()[0].warnings == [
-      :tank_full(TankFull { tank: 1, at: moment("08:50") + 24s, excess_liters: 100_000 }),
-      :tank_full(TankFull { tank: 5, at: moment("08:01") + 48s, excess_liters: 5000 }),
-      :unmet_delivery(UnmetDelivery {
-        tank: 5,
-        batch: 2,
-        mixed: false,
-        margin: true,
-        short_liters: 2000,
-      }),
+    expect valves(schedule_at(1))
+      == ["07:00:00 onward", "07:59:24 tank 5", "08:02:24 tank 1", "09:02:24 onward"]
+    expect schedule_at(1).warnings == [
+      tank_full(1, moment("08:50") + 24s, excess_liters: 100_000),
+      tank_full(5, moment("08:01") + 48s, excess_liters: 5000),
+      unmet(margin(5, 2, 2000)),
     ]
   })
 }
@@ -638,17 +590,9 @@ test "a planned delivery of clean fuel takes no margin" {
     _ = coast_at_seven()
     set_margin(2, 5000, 10_000)
     plan_coast([clean(3, 2, 480_000)])
-    harbor = schedules_now()[1]
-    expect harbor.valves() == wide_cut
-    expect harbor.warnings == [
-      :unmet_delivery(UnmetDelivery {
-        tank: 3,
-        batch: 2,
-        mixed: false,
-        margin: false,
-        short_liters: 10_000,
-      }),
-    ]
+    harbor = schedule_at(2)
+    expect valves(harbor) == wide_cut
+    expect harbor.warnings == [unmet(clean(3, 2, 10_000))]
   })
 }
 
@@ -668,14 +612,14 @@ test "margin goes on after a zone that a reading took past, whenever it was set"
     if is_set_afterward { set_margin(2, 5000, 10_000) }
     expect scenes.levels()[3] == 30_000
     expect shown_to(acme, "delivered", 2) == ["20000 mixed", "5000 margin"]
-    expect schedules_now()[1].valves() == [("13:03:00", 4), ("13:03:36", 3)]
+    expect valves(schedule_at(2)) == ["13:03:00 tank 4", "13:03:36 tank 3"]
 
     scenarios.kill()
     scenarios.start([])
-    expect schedules_now()[1].valves() == [("13:03:00", 4), ("13:03:36", 3)]
+    expect valves(schedule_at(2)) == ["13:03:00 tank 4", "13:03:36 tank 3"]
 
     void_reading(reading)
-    expect scenes.levels()[3] == 0 and schedules_now()[1].valves() == wide_cut
+    expect scenes.levels()[3] == 0 and valves(schedule_at(2)) == wide_cut
   })
 }
 
@@ -706,21 +650,14 @@ test "a zone that the plan stops short of has margin, which only a tank for its 
     _ = coast_at_seven()
     set_margin(2, 5000, 10_000)
     plan_coast([], 3_498_000)
-    expect schedules_now()[1].valves() == wide_cut[..2]
-    expect schedules_now()[1].sketch() == ["2495000 clean of 1 to 2", "3000 margin of 1 to 4"]
+    expect valves(schedule_at(2)) == wide_cut[..2]
+    expect flows(schedule_at(2)) == ["2495000 clean of 1 to 2", "3000 margin of 1 to 4"]
 
     scenes.add_products(["regular"])
     change_tank(2, 4, TankSettings { ..coast.slop, mixtures: [["diesel", "regular"]] })
-    harbor = schedules_now()[1]
-    expect harbor.sketch() == ["2495000 clean of 1 to 2", "3000 margin of 1 nowhere"]
-    expect harbor.warnings == [
-      :no_tank(NoTank {
-        batch: 1,
-        products: ["diesel", "jet"],
-        at: moment("12:59") + 24s,
-        liters: 3000,
-      }),
-    ]
+    harbor = schedule_at(2)
+    expect flows(harbor) == ["2495000 clean of 1 to 2", "3000 margin of 1 nowhere"]
+    expect harbor.warnings == [no_tank(1, ["diesel", "jet"], moment("12:59") + 24s, 3000)]
   })
 }
 
@@ -746,9 +683,10 @@ test "a short batch is all margin, which guards two mixtures but is one arrival 
 
     set_margin(1, 10_000, 10_000)
     save_plan(plan_from("06:00", [run_of(3, 1_475_000)]))
-    depot = schedules_now()[0]
-    expect depot.valves() == [("06:00:00", 1), ("06:58:48", 5), ("07:02:24", 4), ("07:05:24", 3)]
-    expect depot.sketch().filter(each => each.contains("of 2"))
+    depot = schedule_at(1)
+    expect valves(depot)
+      == ["06:00:00 tank 1", "06:58:48 tank 5", "07:02:24 tank 4", "07:05:24 tank 3"]
+    expect flows(depot).filter(each => each.contains("of 2"))
       == ["10000 mixed of 2 to 5", "10000 margin of 2 to 5", "5000 margin of 2 to 4"]
     expect shown_to(acme, "arrivals", 1) == ["10000 mixed", "15000 margin"]
   })
@@ -776,13 +714,12 @@ fn plan_to_draw_all_jet(more: List<Delivery>) {
 test "a zone grows behind clean fuel of its own product, in a forecast and in readings" {
   with_server(() => {
     plan_to_draw_all_jet([])
-    planned = schedules_now()[1]
-    expect planned.valves() == [("06:00:00", 2), ("13:00:00", 3), ("13:02:24", 2)]
-    expect planned.sketch()[1] == "15000 mixed of 3 to 3"
-    expect planned.sketch()[2] == "5000 mixed of 3 to 3"
+    planned = schedule_at(2)
+    expect valves(planned) == ["06:00:00 tank 2", "13:00:00 tank 3", "13:02:24 tank 2"]
+    expect flows(planned)[1] == "15000 mixed of 3 to 3"
+    expect flows(planned)[2] == "5000 mixed of 3 to 3"
     expect planned.arrivals.filter(each => each.tank == 3).all(each => each.mixed_with == ["jet"])
-    expect planned.warnings
-      == [:tank_full(TankFull { tank: 3, at: moment("13:01") + 48s, excess_liters: 5000 })]
+    expect planned.warnings == [tank_full(3, moment("13:01") + 48s, excess_liters: 5000)]
 
     pump_until_seven(2)
     drawn = [mixed(1, 2, 10_000), clean(1, 2, 490_000), clean(2, 1, 1_000_000)]
@@ -791,8 +728,8 @@ test "a zone grows behind clean fuel of its own product, in a forecast and in re
     zone = scenes.admin().get("/lines/1/fill")
     expect zone.int_at("spans.1.batch") == 3 and zone.json_at("spans.1.mixed_with") == `["jet"]`
 
-    recorded = schedules_now()[1]
-    expect recorded.valves()[1..] == planned.valves()[1..] and recorded.warnings == planned.warnings
+    recorded = schedule_at(2)
+    expect valves(recorded)[1..] == valves(planned)[1..] and recorded.warnings == planned.warnings
   })
 }
 
@@ -800,13 +737,12 @@ test "what's left of a zone grows to full size, and one that's wholly drawn is g
   with_server(() => {
     liters: Volume = each(5000, 10_000)
     plan_to_draw_all_jet([mixed(1, 3, liters)])
-    harbor = schedules_now()[1]
+    harbor = schedule_at(2)
     if liters == 5000 {
-      expect harbor.valves() == [("06:00:00", 2), ("13:00:36", 3), ("13:03:00", 2)]
-      expect harbor.warnings
-        == [:tank_full(TankFull { tank: 3, at: moment("13:02") + 24s, excess_liters: 5000 })]
+      expect valves(harbor) == ["06:00:00 tank 2", "13:00:36 tank 3", "13:03:00 tank 2"]
+      expect harbor.warnings == [tank_full(3, moment("13:02") + 24s, excess_liters: 5000)]
     } else {
-      expect harbor.valves() == [("06:00:00", 2)] and harbor.warnings.is_empty()
+      expect valves(harbor) == ["06:00:00 tank 2"] and harbor.warnings.is_empty()
     }
   })
 }
@@ -834,14 +770,14 @@ test "a plan may keep a finished delivery to a tank that has changed product" {
 
     expect plan_for_j1_and_j3(300_000) is none
     expect plan_for_j1_and_j3(301_000) == "not_allowed"
-    expect first_switches() == [("08:42:00", 5), ("09:01:12", none)]
-    expect schedules_now()[0].warnings.is_empty()
+    expect valves(schedule_at(1)) == ["08:42:00 tank 5", "09:01:12 onward"]
+    expect schedule_at(1).warnings.is_empty()
 
     // J3 gets 1,000 liters more than planned, which count against J1's delivery.
     rest = [clean(5, 2, 161_000), clean(2, 1, 5000)]
     _ = pump_until("09:02", 2, rest)
     expect plan_for_j1_and_j3(301_000) is none
-    expect schedules_now()[0].warnings.is_empty()
+    expect schedule_at(1).warnings.is_empty()
     expect plan_for_j1_and_j3(302_000) == "not_allowed"
   })
 }
@@ -855,16 +791,13 @@ test "a tank that's overfull already is full as of the last reading, whenever th
 
     starts_at = moment("06:00") + 24h * 16
     save_plan(Plan { starts_at, runs: [] })
-    expect schedules_now()[1].warnings
-      == [:tank_full(TankFull { tank: 2, at: moment("07:00"), excess_liters: 100_000 })]
+    expect schedule_at(2).warnings == [tank_full(2, moment("07:00"), excess_liters: 100_000)]
 
     _ = stand_still(moment("07:10"))
     save_plan(Plan { starts_at, runs: [run_of(2, 4_000_000)], deliveries: [jet_to_j1] })
-    both = schedules_now()
-    expect both[1].warnings
-      == [:tank_full(TankFull { tank: 2, at: moment("07:10"), excess_liters: 2_600_000 })]
-    expect both[0].warnings
-      == [:tank_full(TankFull { tank: 1, at: starts_at + 1h + 49m + 12s, excess_liters: 100_000 })]
+    both = all_schedules()
+    expect both[1].warnings == [tank_full(2, moment("07:10"), excess_liters: 2_600_000)]
+    expect both[0].warnings == [tank_full(1, starts_at + 1h + 49m + 12s, excess_liters: 100_000)]
   })
 }
 
@@ -911,12 +844,11 @@ test "a zone that was wholly delivered covers its plan, whatever its products ar
       mixed(zone_tank, 3, 20_000),
     ]
     _ = pump_until("13:03", 3, drawn)
-    expect schedules_now()[1].warnings.is_empty()
+    expect schedule_at(2).warnings.is_empty()
     expect acme.client.get("/batches/3").json_at("warnings") == "[]"
 
     plan_wide_and_narrow(15_000, is_narrow_first)
-    short = UnmetDelivery { tank: 5, batch: 3, mixed: true, margin: false, short_liters: 5000 }
-    expect schedules_now()[1].warnings == [:unmet_delivery(short)]
+    expect schedule_at(2).warnings == [unmet(mixed(5, 3, 5000))]
     shipment = acme.client.get("/batches/3")
     expect shipment.int_at("warnings.size") == 1
     expect shipment.int_at("warnings.0.short_liters") == 5000

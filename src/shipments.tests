@@ -3,11 +3,11 @@ import server/access_test { Customer }
 import server/scenarios { TestClient }
 import ./coast { coast_at_seven, moment, plan_coast, pump_until }
 import ./deliveries { Delivery }
-import ./forecast { UnmetDelivery }
 import ./scenes {
   Account, People, TankSettings, add_tank, adjust_tank, admin, change_tank, clean, margin, mixed,
   plan_of, pump, save_plan, set_margin, test_keys, void_reading, with_server,
 }
+import ./views { all_schedules, no_tank, unmet }
 
 with scenarios, Keys, KeyChecks = test_keys()
 
@@ -130,10 +130,6 @@ fn at_harbor(warning: Warning) -> Notice {
   Notice { warning: format.Flat(warning), terminal: 2, terminal_name: "Harbor" }
 }
 
-fn short_of_clean(tank: Int, batch: Int, short_liters: Int) -> Warning {
-  :unmet_delivery(UnmetDelivery { tank, batch, mixed: false, margin: false, short_liters })
-}
-
 const jet_to_j2 = clean(3, 2, 500_000)
 
 test "a full tank isn't a batch's warning" {
@@ -150,7 +146,7 @@ test "a delivery that will fall short is its batch's warning, until the plan pum
     acme = coast_at_seven()
     plan_coast([jet_to_j2])
     expect warnings_of(acme, 1).is_empty()
-    expect warnings_of(acme, 2) == [at_harbor(short_of_clean(3, 2, 20_000))]
+    expect warnings_of(acme, 2) == [at_harbor(unmet(clean(3, 2, 20_000)))]
     expect acme.client.get("/batches/2").json_at("warnings.0")
       == `{"kind":"unmet_delivery","terminal":2,"terminal_name":"Harbor","tank":3,"batch":2,`
         + `"mixed":false,"margin":false,"short_liters":20000}`
@@ -166,7 +162,7 @@ test "warnings are listed from the source outward, and not by the plan or the ta
     add_tank(1, TankSettings { name: "D0", product: "diesel", capacity: 1_000_000 })
     plan_coast([clean(2, 1, 3_000_000), clean(5, 1, 600_000)])
     expect warnings_of(acme, 1)
-      == [at_midway(short_of_clean(5, 1, 100_000)), at_harbor(short_of_clean(2, 1, 500_000))]
+      == [at_midway(unmet(clean(5, 1, 100_000))), at_harbor(unmet(clean(2, 1, 500_000)))]
     expect warnings_of(acme, 2).is_empty()
   })
 }
@@ -177,7 +173,7 @@ test "a batch that won't be pumped still gets its warnings" {
     expect scenes.add_batch(acme, "jet") == 3
     plan_coast([clean(1, 3, 100_000)])
     expect acme.client.get("/batches/3").int_at("arrivals.size") == 0
-    expect warnings_of(acme, 3) == [at_midway(short_of_clean(1, 3, 100_000))]
+    expect warnings_of(acme, 3) == [at_midway(unmet(clean(1, 3, 100_000)))]
     expect warnings_of(acme, 2).is_empty()
   })
 }
@@ -192,7 +188,7 @@ test "a missed draw is a warning, until its reading is voided" {
   with_server(() => {
     acme = coast_at_seven()
     reading = miss_midway()
-    expect warnings_of(acme, 2) == [at_midway(short_of_clean(1, 2, 250_000))]
+    expect warnings_of(acme, 2) == [at_midway(unmet(clean(1, 2, 250_000)))]
     void_reading(reading)
     expect warnings_of(acme, 2).is_empty()
   })
@@ -204,14 +200,14 @@ test "a batch that has left the line still gets its warnings" {
     plan_coast([clean(2, 1, 3_000_001)])
     _ = miss_midway()
     expect acme.client.get("/batches/1").int_at("in_line.size") == 0
-    expect warnings_of(acme, 1) == [at_harbor(short_of_clean(2, 1, 1))]
+    expect warnings_of(acme, 1) == [at_harbor(unmet(clean(2, 1, 1)))]
   })
 }
 
 const for_diesel = TankSettings { product: "diesel", capacity: 5_000_000 }
 
-fn no_tank(batch: Int, products: List<Text>, at: Moment, liters: Int) -> Notice {
-  at_harbor(:no_tank(NoTank { batch, products, at, liters }))
+fn no_tank_at_harbor(batch: Int, products: List<Text>, at: Moment, liters: Int) -> Notice {
+  at_harbor(no_tank(batch, products, at, liters))
 }
 
 test "fuel that no tank may take is its batch's warning, ahead of the delivery that it leaves short" {
@@ -219,7 +215,7 @@ test "fuel that no tank may take is its batch's warning, ahead of the delivery t
     acme = coast_at_seven()
     change_tank(2, 3, for_diesel)
     expect warnings_of(acme, 1).is_empty()
-    expect warnings_of(acme, 2) == [no_tank(2, ["jet"], moment("13:02") + 24s, 480_000)]
+    expect warnings_of(acme, 2) == [no_tank_at_harbor(2, ["jet"], moment("13:02") + 24s, 480_000)]
     expect acme.client.get("/batches/2").json_at("warnings.0")
       == `{"kind":"no_tank","terminal":2,"terminal_name":"Harbor","batch":2,"products":["jet"],`
         + `"at":"2027-01-04T13:02:24.000Z","liters":480000}`
@@ -228,8 +224,8 @@ test "fuel that no tank may take is its batch's warning, ahead of the delivery t
     plan_coast([jet_to_j2])
     change_tank(2, 3, for_diesel)
     expect warnings_of(acme, 2) == [
-      no_tank(2, ["jet"], moment("13:02") + 24s, 480_000),
-      at_harbor(short_of_clean(3, 2, 500_000)),
+      no_tank_at_harbor(2, ["jet"], moment("13:02") + 24s, 480_000),
+      at_harbor(unmet(clean(3, 2, 500_000))),
     ]
   })
 }
@@ -241,15 +237,17 @@ test "a zone or margin that goes nowhere has its mixture named only to a control
     change_tank(2, 4, for_diesel)
     (ahead, zone, behind) = (moment("12:59") + 24s, moment("13:00"), moment("13:02") + 24s)
 
-    expect warnings_for(acme.client, 1) == [no_tank(1, ["diesel"], ahead, 5000)]
-    expect warnings_for(acme.client, 2)
-      == [no_tank(2, ["jet"], zone, 20_000), no_tank(2, ["jet"], behind, 10_000)]
+    expect warnings_for(acme.client, 1) == [no_tank_at_harbor(1, ["diesel"], ahead, 5000)]
+    expect warnings_for(acme.client, 2) == [
+      no_tank_at_harbor(2, ["jet"], zone, 20_000),
+      no_tank_at_harbor(2, ["jet"], behind, 10_000),
+    ]
 
     controller = scenes.add_account("cy", "controller").client
-    expect warnings_for(controller, 1) == [no_tank(1, ["diesel", "jet"], ahead, 5000)]
+    expect warnings_for(controller, 1) == [no_tank_at_harbor(1, ["diesel", "jet"], ahead, 5000)]
     expect warnings_for(controller, 2) == [
-      no_tank(2, ["jet", "diesel"], zone, 20_000),
-      no_tank(2, ["jet", "diesel"], behind, 10_000),
+      no_tank_at_harbor(2, ["jet", "diesel"], zone, 20_000),
+      no_tank_at_harbor(2, ["jet", "diesel"], behind, 10_000),
     ]
   })
 }
@@ -296,10 +294,8 @@ fn plan_lots(shipper: Account, lots: [Lot]) {
 
 // The schedules' warnings that have the batch's id in their JSON.
 fn scheduled_for(batch: Int) -> List<Notice> {
-  reply = admin().get("/lines/1/schedules")
-  (midway, harbor) = (reply.json_at("0.warnings"), reply.json_at("1.warnings"))
-  all = json.decode<List<Warning>>(midway).map(at_midway)
-    + json.decode<List<Warning>>(harbor).map(at_harbor)
+  both = all_schedules()
+  all = both[0].warnings.map(at_midway) + both[1].warnings.map(at_harbor)
   all.filter(notice => json.encode(notice.warning.value).contains(`"batch":` + "{batch},"))
 }
 
@@ -338,7 +334,9 @@ test "a batch's warnings have the schedules' liters, and agree with its arrivals
       )
       expect shipment.warnings
         == at_first
-          + undrawn.map(each => no_tank(batch, [copy shipment.product], each.from, each.liters))
+          + undrawn.map(
+            each => no_tank_at_harbor(batch, [copy shipment.product], each.from, each.liters)
+          )
           + at_last.filter(notice => notice.warning.value is :unmet_delivery(_))
       expect no_tank_total(shipment.warnings) == no_tank_total(scheduled)
 
