@@ -1,13 +1,14 @@
 import keys { KeyChecks }
 import time
 import server/scenarios
+import ./coast { coast_at_seven, plan_from, pump_until, run_of }
 import ./deliveries { Delivery }
 import ./parcels { Portion }
 import ./scenes {
-  People, TankSettings, add_tank, change_tank, clean, empty_tank, margin, mixed, plan_of, put_plan,
-  test_keys, with_server,
+  People, TankSettings, add_tank, adjust_tank, change_tank, clean, empty_tank, margin, mixed,
+  plan_of, put_plan, test_keys, with_server,
 }
-import ./views { schedule_for }
+import ./views { schedule_at, schedule_for, valves }
 
 with scenarios, Keys, KeyChecks = test_keys()
 
@@ -68,6 +69,39 @@ test "a planned delivery may be margin, unless it's mixed" {
 }
 
 // ## Tanks that change partway through a plan
+
+// Returns the reply's code, if the plan is refused.
+fn plan_for_j1_and_j3(to_j1: Volume) -> Text? {
+  planned = [clean(1, 2, to_j1), clean(5, 2, 200_000)]
+  reply = scenes.put_plan(scenes.admin(), plan_from("06:00", [run_of(2, 4_000_000)], planned))
+  if reply.status() == 204 { return none }
+  expect reply.status() == 409
+  reply.text_at("code")
+}
+
+test "a plan may keep a finished delivery to a tank that has changed product" {
+  with_server(() => {
+    _ = coast_at_seven()
+    add_tank(1, TankSettings { name: "J3", product: "jet", capacity: 400_000 })
+    expect plan_for_j1_and_j3(300_000) is none
+    drawn = [clean(2, 1, 510_000), clean(1, 2, 300_000), clean(5, 2, 40_000)]
+    _ = pump_until("08:42", 2, drawn)
+    adjust_tank(1, 1, -300_000)
+    change_tank(1, 1, TankSettings { ..coast.j1, product: "diesel" })
+
+    expect plan_for_j1_and_j3(300_000) is none
+    expect plan_for_j1_and_j3(301_000) == "not_allowed"
+    expect valves(schedule_at(1)) == ["08:42:00 tank 5", "09:01:12 onward"]
+    expect schedule_at(1).warnings.is_empty()
+
+    // J3 gets 1,000 liters more than planned, which count against J1's delivery.
+    rest = [clean(5, 2, 161_000), clean(2, 1, 5000)]
+    _ = pump_until("09:02", 2, rest)
+    expect plan_for_j1_and_j3(301_000) is none
+    expect schedule_at(1).warnings.is_empty()
+    expect plan_for_j1_and_j3(302_000) == "not_allowed"
+  })
+}
 
 type TankId = Int where 1 <= it <= 3
 type Few = Int where 1 <= it <= 2

@@ -2,10 +2,11 @@ import keys { KeyChecks }
 import tasks
 import server/scenarios
 import server/test_db
-import ./coast { coast_at_seven, pump_until }
+import ./coast { coast_at_seven, moment, pump_until }
+import ./deliveries { Delivery }
 import ./scenes {
   People, TankSettings, add_tank, adjust_tank, change_tank, clean, empty_tank, levels, margin,
-  mixed, post_tank, pump, sketch, test_keys, void_reading, with_server,
+  mixed, post_tank, pump, set_margin, sketch, test_keys, void_reading, with_server,
 }
 
 with scenarios, Keys, KeyChecks = test_keys()
@@ -92,6 +93,28 @@ test "margin shares a batch's clean liters, and needs a tank that has its produc
 
     expect controller.delete("/lines/1/readings/1").status() == 204
     expect sketch() == opening and levels() == [0, 0, 0, 0]
+  })
+}
+
+fn pump_until_noon(last: Delivery) -> scenarios.Reply {
+  scenes.pump_at(scenes.admin(), moment("12:00"), 2, 2_500_000, [clean(2, 1, 2_492_000), last])
+}
+
+test "a reading's margin may be wider than the setting" {
+  with_server(() => {
+    _ = coast_at_seven()
+    set_margin(2, 5000, 10_000)
+    expect pump_until_noon(clean(4, 1, 8000)).text_at("code") == "not_allowed"
+    expect pump_until_noon(margin(2, 1, 8000)).text_at("code") == "not_allowed"
+    expect pump_until_noon(margin(4, 2, 8000)).text_at("code") == "not_passing"
+
+    both = `
+      {"at": "2027-01-04T12:00:00Z", "pumped": {"batch": 2, "liters": 2500000},
+       "deliveries": [{"tank": 2, "batch": 1, "liters": 2492000},
+                      {"tank": 4, "batch": 1, "mixed": true, "margin": true, "liters": 8000}]}
+      `
+    expect scenes.admin().post("/lines/1/readings", both).status() == 400
+    expect pump_until_noon(margin(4, 1, 8000)).status() == 201
   })
 }
 
