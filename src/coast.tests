@@ -5,6 +5,7 @@ import ./deliveries { Delivery }
 import ./plans { Plan, PlannedRun }
 import ./scenes {
   Account, BatchSetup, LineSetup, TankSettings, TerminalSetup, add_line, add_tank, batch_of, clean,
+  mixed,
 }
 
 // A time of day, such as "07:00", on the day of README.md's example.
@@ -49,6 +50,9 @@ pub const d1 = TankSettings { name: "D1", product: "diesel", capacity: 5_000_000
 pub const j2 = TankSettings { name: "J2", product: "jet", capacity: 5_000_000 }
 pub const slop = TankSettings { name: "Slop", mixtures: [["diesel", "jet"]], capacity: 90_000 }
 
+// README.md doesn't have this one. It's tank 5 where a test adds it at Harbor.
+pub const j4 = TankSettings { name: "J4", product: "jet", capacity: 1_000_000 }
+
 // README.md's line and tanks. Midway has J1 (1), and Harbor has D1 (2), J2 (3) and Slop (4).
 pub fn open_coast() -> Account {
   acme = open_bare_coast()
@@ -81,4 +85,16 @@ pub fn coast_at_seven() -> Account {
   plan_coast([])
   pump_until_seven(2)
   acme
+}
+
+// Follows the plan from 07:00 to 13:30, by when this tank at Harbor has 230,000 liters of clean jet
+// fuel. Returns the reading's id.
+pub fn pump_jet_into(tank: Int) -> Int {
+  drawn = [
+    clean(1, 2, 500_000),
+    clean(2, 1, 2_500_000),
+    mixed(4, 2, 20_000),
+    clean(tank, 2, 230_000),
+  ]
+  pump_until("13:30", 2, drawn)
 }

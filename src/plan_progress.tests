@@ -2,16 +2,53 @@
 import keys { KeyChecks }
 import server/scenarios
 import ./api { Volume }
-import ./coast { coast_line, plan_from, pump_until, pump_until_seven, run_of }
+import ./coast {
+  coast_at_seven, coast_line, jet_to_j1, plan_coast, plan_from, pump_jet_into, pump_until,
+  pump_until_seven, run_of,
+}
 import ./deliveries { Delivery }
 import ./scenes {
   Account, LineSetup, People, TankSettings, add_line, add_tank, adjust_tank, batch_of, clean,
   margin, mixed, plan_of, pump, save_plan, set_margin, small_line, test_keys, today, with_server,
 }
 import ./schedules { Schedule }
-import ./views { all_schedules, schedule_at, schedule_for, unmet, valves }
+import ./views { all_schedules, flows, schedule_at, schedule_for, unmet, valves }
 
 with scenarios, Keys, KeyChecks = test_keys()
+
+test "a run that's cut short is dropped, and only its planned delivery is warned of" {
+  with_server(() => {
+    acme = coast_at_seven()
+    _ = pump_until("07:06", scenes.add_batch(acme, "jet"), [clean(2, 1, 50_000)])
+    both = all_schedules()
+    expect both.all(each => each.switches.is_empty() and each.arrivals.is_empty())
+    expect both[0].warnings == [unmet(jet_to_j1)] and both[1].warnings.is_empty()
+    expect acme.client.get("/batches/2").json_at("warnings")
+      == `[{"kind":"unmet_delivery","terminal":1,"terminal_name":"Midway","tank":1,"batch":2,`
+        + `"mixed":false,"margin":false,"short_liters":500000}]`
+
+    save_plan(plan_from("06:00", [run_of(2, 4_000_000)]))
+    for batch in 1..=3 {
+      expect acme.client.get("/batches/{batch}").json_at("warnings") == "[]"
+    }
+  })
+}
+
+test "a delivery that's planned partway through a batch counts what the terminal has had" {
+  with_server(() => {
+    _ = coast_at_seven()
+    add_tank(2, coast.j4)
+    _ = pump_jet_into(3)
+
+    plan_coast([clean(5, 2, 200_000)])
+    expect valves(schedule_at(2)) == ["13:30:00 tank 3"] and schedule_at(2).warnings.is_empty()
+
+    plan_coast([clean(5, 2, 300_000)])
+    harbor = schedule_at(2)
+    expect valves(harbor) == ["13:30:00 tank 5", "13:38:24 tank 3"] and harbor.warnings.is_empty()
+    expect flows(harbor) == ["70000 clean of 2 to 5", "180000 clean of 2 to 3"]
+  })
+}
 
 test "a zone's planned delivery isn't cut by a mixture that its tank may not take" {
   with_server(() => {

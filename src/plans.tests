@@ -51,6 +51,23 @@ test "a plan that can't be followed is refused" {
   })
 }
 
+fn refusal_of(runs: List<PlannedRun>, planned: List<Delivery>) -> (Int, Text) {
+  reply = put_plan(scenes.admin(), plan_from("06:00", runs, planned))
+  (reply.status(), reply.text_at("code"))
+}
+
+test "a plan is refused for its runs, then for an unknown tank, and last for what a tank may take" {
+  with_server(() => {
+    _ = coast_at_seven()
+    (to_d1, to_unknown) = (clean(2, 2, 1000), clean(9, 2, 1000))
+    late = PlannedRun { ..run_of(2, 4_000_000), not_before: time.parse("2099-01-04T06:00:00Z") }
+    expect refusal_of([], [to_d1]) == (409, "not_allowed")
+    expect refusal_of([], [to_d1, to_unknown]) == (400, "unknown_tank")
+    expect refusal_of([late], [to_d1, to_unknown]) == (400, "too_far_ahead")
+    expect valves(schedule_at(1)) == ["07:00:00 onward", "08:01:12 tank 1", "09:01:12 onward"]
+  })
+}
+
 test "a planned delivery may be margin, unless it's mixed" {
   with_server(() => {
     controller = scenes.open_line_with_tanks().controller

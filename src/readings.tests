@@ -2,7 +2,7 @@ import keys { KeyChecks }
 import tasks
 import server/scenarios
 import server/test_db
-import ./coast { coast_at_seven, moment, pump_until }
+import ./coast { coast_at_seven, moment, pump_jet_into, pump_until }
 import ./deliveries { Delivery }
 import ./scenes {
   People, TankSettings, add_tank, adjust_tank, change_tank, clean, empty_tank, levels, margin,
@@ -246,10 +246,11 @@ test "the database refuses a reading that doesn't balance" {
 
 // ## Voids, once a tank's mixtures have changed
 
-fn expect_void_refused(reading: Int) {
+fn expect_void_refused(reading: Int, tank: Int) {
   before = (levels(), sketch(), scenes.admin().get("/lines/1/readings").body)
   reply = scenes.admin().delete("/lines/1/readings/{reading}")
   expect reply.status() == 409 and reply.text_at("code") == "not_enough"
+  expect reply.text_at("error") == "Tank {tank} no longer holds what it received."
   expect (levels(), sketch(), scenes.admin().get("/lines/1/readings").body) == before
 }
 
@@ -268,7 +269,7 @@ test "a zone can be voided out of a tank only while the tank may take its mixtur
       adjust_tank(2, 4, -20_000)
       change_tank(2, 4, TankSettings { ..coast.slop, mixtures: [["gas", "premium"]] })
       adjust_tank(2, 4, 30_000)
-      expect_void_refused(reading)
+      expect_void_refused(reading, tank: 4)
       expect levels()[3] == 30_000
     }
   })
@@ -281,12 +282,32 @@ test "margin can be voided out of a tank only while the tank has its product in 
     drawn = [clean(2, 1, 2_492_000), margin(4, 1, 8000)]
     reading = pump_until("12:00", 2, drawn)
     change_tank(2, 4, TankSettings { ..coast.slop, mixtures: [["gas", "premium"]] })
-    expect_void_refused(reading)
+    expect_void_refused(reading, tank: 4)
     expect levels()[3] == 8000
 
     change_tank(2, 4, TankSettings { ..coast.slop, mixtures: [["diesel", "gas"]] })
     void_reading(reading)
     expect levels()[3] == 0
+  })
+}
+
+test "a refused void names the lowest tank that's short, before one that may not take its fuel" {
+  with_server(() => {
+    _ = coast_at_seven()
+    add_tank(2, coast.j4)
+    reading = pump_jet_into(5)
+    scenes.add_products(["gas", "premium"])
+    change_tank(2, 4, TankSettings { ..coast.slop, mixtures: [["gas", "premium"]] })
+    expect_void_refused(reading, tank: 4)
+
+    adjust_tank(2, 5, -1)
+    expect_void_refused(reading, tank: 5)
+
+    // D1 is left with just what this reading gave it.
+    adjust_tank(2, 2, -500_000)
+    expect_void_refused(reading, tank: 5)
+    adjust_tank(2, 2, -1)
+    expect_void_refused(reading, tank: 2)
   })
 }
 

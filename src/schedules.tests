@@ -1,6 +1,7 @@
 import keys { KeyChecks }
 import server/scenarios
-import ./scenes { People, clean, plan_of, pump, save_plan, test_keys, with_server }
+import ./coast { coast_at_seven }
+import ./scenes { People, admin, clean, plan_of, pump, save_plan, test_keys, with_server }
 import ./views { schedule_for, valves }
 
 with scenarios, Keys, KeyChecks = test_keys()
@@ -35,5 +36,18 @@ test "operators get their own valve times, which follow the readings" {
       expect stranger.get("/terminals/2/schedule").status() == 403
       expect stranger.get("/lines/1/schedules").status() == 403
     }
+  })
+}
+
+test "Midway's schedule is as README.md shows it" {
+  with_server(() => {
+    _ = coast_at_seven()
+    reply = admin().get("/terminals/1/schedule")
+    expect reply.json_at("switches")
+      == `[{"at":"2027-01-04T07:00:00.000Z","to":"onward","batch":1,"mixed":false,"margin":false},`
+        + `{"at":"2027-01-04T08:01:12.000Z","to":"tank","tank":1,"batch":2,"mixed":false,"margin":false},`
+        + `{"at":"2027-01-04T09:01:12.000Z","to":"onward","batch":2,"mixed":false,"margin":false}]`
+    expect reply.json_at("warnings")
+      == `[{"kind":"tank_full","tank":1,"at":"2027-01-04T08:49:12.000Z","excess_liters":100000}]`
   })
 }

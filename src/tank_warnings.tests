@@ -1,11 +1,11 @@
 // A schedule's warnings about a tank that's full, or may no longer take its fuel.
 import keys { KeyChecks }
 import server/scenarios
-import ./coast { coast_at_seven, jet_to_j1, moment, run_of }
+import ./coast { coast_at_seven, jet_to_j1, moment, plan_from, run_of }
 import ./plans { Plan }
 import ./scenes {
-  TankSettings, adjust_tank, change_tank, clean, mixed, plan_of, pump, save_plan, stand_still,
-  test_keys, with_server,
+  TankSettings, adjust_tank, admin, change_tank, clean, mixed, plan_of, post_adjustment, pump,
+  save_plan, stand_still, test_keys, with_server,
 }
 import ./views { all_schedules, schedule_at, schedule_for, tank_full, valves }
 
@@ -47,6 +47,23 @@ test "a tank that's overfull already is full as of the last reading, whenever th
     both = all_schedules()
     expect both[1].warnings == [tank_full(2, moment("07:10"), excess_liters: 2_600_000)]
     expect both[0].warnings == [tank_full(1, starts_at + 1h + 49m + 12s, excess_liters: 100_000)]
+  })
+}
+
+test "a tank whose capacity is cut below its level is warned of until trucks take the excess" {
+  with_server(() => {
+    _ = coast_at_seven()
+    save_plan(plan_from("06:00", []))
+    change_tank(2, 2, TankSettings { ..coast.d1, capacity: 400_000 })
+    adjust_tank(2, 2, -40_000)
+    expect schedule_at(2).warnings == [tank_full(2, moment("07:00"), excess_liters: 60_000)]
+
+    reply = post_adjustment(admin(), 2, 2, 1)
+    expect reply.status() == 409 and reply.text_at("code") == "no_room"
+    expect post_adjustment(admin(), 2, 2, 0).status() == 400
+
+    adjust_tank(2, 2, -60_000)
+    expect schedule_at(2).warnings.is_empty()
   })
 }
 

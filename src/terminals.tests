@@ -1,6 +1,7 @@
 import keys { KeyChecks }
 import tasks
 import server/scenarios
+import ./coast { coast_at_seven }
 import ./scenes {
   TankSettings, adjust_tank, admin, post_adjustment, post_tank, put_margin, put_tank, test_keys,
   with_server,
@@ -63,6 +64,20 @@ test "a level stays between empty and full, and only an empty tank changes produ
     expect post_adjustment(controller, 1, 1, -100).int_at("level") == 0
     expect put_tank(controller, 1, 1, diesel_tank).status() == 204
     expect controller.get("/terminals/1/tanks").text_at("0.product") == "diesel"
+  })
+}
+
+test "a terminal may have 50 tanks, and a tank 20 mixtures" {
+  with_server(() => {
+    _ = coast_at_seven()
+    for _ in 0..49 { scenes.add_tank(1, jet_tank) }
+    reply = post_tank(admin(), 1, jet_tank)
+    expect reply.status() == 409 and reply.text_at("code") == "over_quota"
+
+    for (count, status) in [(20, 201), (21, 400)] {
+      mixtures = List.filled(count, jet_tank.mixtures[0])
+      expect post_tank(admin(), 2, TankSettings { mixtures }).status() == status
+    }
   })
 }
 
