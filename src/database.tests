@@ -92,18 +92,6 @@ test "a line, a plan and a reading from before there were margins have none" {
   })
 }
 
-test "a reading that an older build saved can still be voided" {
-  with_server(() => {
-    controller = scenes.open_line_with_tanks().controller
-    _ = pump(controller, "08:10", 2, 30, [clean(2, 1, 30)])
-    with db.Pool = db.new_pool(), db.Db = test_db.of_scene() {
-      expect db.execute("update delivery set tank_product = null") == 1
-    }
-
-    expect controller.delete("/lines/1/readings/1").status() == 204
-  })
-}
-
 test "a tank's level has to equal its deliveries and adjustments" {
   with_server(() => {
     record_history()

@@ -15,12 +15,14 @@ import ./batches
 import ./database
 import ./forecast
 import ./lines
+import ./logbook
 import ./plans
 import ./products
 import ./readings
 import ./schedules
 import ./shipments
 import ./terminals
+import ./voids
 
 // A forecast can take a second of CPU, so no route makes one without waiting for a slot.
 claim before forecast.project(_, _, _) inside slots.run_when_free { true }
@@ -35,6 +37,8 @@ fn add_routes(edit router: http.Router<Text>) {
   router.with(http.Options { cpu: 10s }, group => {
     lines.add_routes(edit group)
     readings.add_routes(edit group)
+    voids.add_routes(edit group)
+    logbook.add_routes(edit group)
     plans.add_routes(edit group)
     schedules.add_routes(edit group)
     shipments.add_routes(edit group)

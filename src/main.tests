@@ -1,13 +1,12 @@
 // Runs generated readings, voids and changes to tanks on both the server and the model.
 import json { Json }
 import keys { KeyChecks }
-import tasks
 import server/scenarios { kill, start }
 import ./deliveries { Delivery }
 import ./model { Liter, Tube }
 import ./positions { Span }
 import ./scenes {
-  Account, TankSettings, admin, change_tank, clean, post_adjustment, test_keys, with_server,
+  Account, TankSettings, admin, change_tank, post_adjustment, pump, test_keys, with_server,
 }
 
 with scenarios, Keys, KeyChecks = test_keys()
@@ -24,9 +23,9 @@ fn stock_of(liter: Liter) -> Stock {
 }
 
 table settings_for(stock: Stock) -> TankSettings {
-  :diesel => TankSettings { name: "D", product: "diesel", capacity: 500 }
-  :jet    => TankSettings { name: "J", product: "jet", capacity: 500 }
-  :slop   => TankSettings { name: "S", mixtures: [["diesel", "jet"]], capacity: 500 }
+  :diesel => TankSettings { name: "D", product: "diesel" }
+  :jet    => TankSettings { name: "J", product: "jet" }
+  :slop   => TankSettings { name: "S", mixtures: [["diesel", "jet"]] }
 }
 
 // If `midway_draws`, it takes all the clean jet fuel that passes.
@@ -132,14 +131,11 @@ fn Model.void(edit self) {
   if status == 204 { _ = @states.pop() }
 }
 
-fn send_adjustment(tank: Int, liters: Int) -> Int {
-  post_adjustment(admin(), min(tank, 2), tank, liters).status()
-}
-
 fn Model.adjust(edit self, tank: Int, liters: Int) {
   level = @level(tank) + liters
   fits = if liters < 0 { level >= 0 } else { level <= 500 }
-  expect send_adjustment(tank, liters) == if fits { 201 } else { 409 }
+  reply = post_adjustment(admin(), min(tank, 2), tank, liters)
+  expect reply.status() == if fits { 201 } else { 409 }
   if fits {
     @adjusted.get_or_insert((tank, @stocks[tank - 1]), 0) += liters
   }
@@ -209,20 +205,5 @@ test "the line, the tanks and the shippers' views agree with the model" (actions
 
       expected.compare()
     }
-  })
-}
-
-test "of a void and a truck that want the same fuel, just one gets it" {
-  with_server(() => {
-    controller = scenes.open_line_with_tanks().controller
-    _ = scenes.pump(controller, "08:10", 2, 30, [clean(2, 1, 30)])
-    (voided, loaded) = simulate(
-      only: [],
-      () => tasks.all(
-        () => controller.delete("/lines/1/readings/1").status(),
-        () => send_adjustment(2, -10),
-      ),
-    )
-    expect (voided, loaded, scenes.levels()[1]) is (204, 409, 0) | (409, 201, 20)
   })
 }

@@ -230,6 +230,8 @@ pub fn usual_line(name: Str, ann: Account, bo: Account) -> LineSetup {
   LineSetup { ..small_line([batch_of(ann, "diesel", 220), batch_of(bo, "jet", 80)]), name }
 }
 
+pub const opening_sketch: Str = "70 jet, 10 jet*, 220 diesel"
+
 pub data People { controller: TestClient, ann: Account, bo: Account }
 
 // Opens line 1, with terminals 1 and 2. Batch 1 is Ann's diesel, and batch 2 is Bo's jet fuel.
