@@ -55,6 +55,7 @@ pub fn progress(edit tx: Tx, line: Int, ids: [Int]) -> Map<Int, Progress> {
   Map.of(found, batch => (batch.id, copy batch))
 }
 
+// Adds up what each tank has received of these batches, over the readings that stand.
 pub fn received(edit tx: Tx, ids: [Int]) -> List<Received> {
   tx.all<Received>("""
     select tank.terminal_id as terminal, tank.id as tank, batch.id as batch, batch.product,
@@ -63,6 +64,17 @@ pub fn received(edit tx: Tx, ids: [Int]) -> List<Received> {
       join {access.all_batches()} on batch.id = delivery.batch_id
     where delivery.batch_id = any({ids}) and voided_by is null
     group by 1, 2, 3, 4, 5, 6 order by 1, 2, 3, 4, 5, 6
+    """)
+}
+
+// Lists what tanks received in one reading, in the order that it was saved.
+pub fn received_in(edit tx: Tx, reading: Int) -> List<Received> {
+  tx.all<Received>("""
+    select tank.terminal_id as terminal, tank.id as tank, batch.id as batch, batch.product,
+      mixed_with, is_margin, delivery.liters
+    from delivery join tank on tank.id = tank_id
+      join {access.all_batches()} on batch.id = delivery.batch_id
+    where reading_id = {reading} order by delivery.id
     """)
 }
 

@@ -254,7 +254,7 @@ pub spec fn is_safe(outlook: Outlook, all_tanks: [Tank], orders: [Draw]) -> Bool
 }
 
 pub spec fn is_fit(tank: Tank, id: Int, terminal: Int, parcel: Parcel) -> Bool {
-  tank.id == id and tank.terminal == terminal and tank.accepts(parcel)
+  tank.id == id and tank.terminal == terminal and tank.may_take_in_forecast(parcel)
 }
 
 // Fuel goes onward only before the end of the line, and nowhere only at the end, if no tank there
@@ -265,7 +265,7 @@ pub spec fn ends_properly(outlook: Outlook, is_last: Bool, all_tanks: [Tank]) ->
       :onward => not is_last
       :tank(_) => true
       :nowhere => is_last and every tank in all_tanks {
-        tank.terminal != outlook.terminal or not tank.accepts(passage.parcel)
+        tank.terminal != outlook.terminal or not tank.may_take_in_forecast(passage.parcel)
       }
     }
   }

@@ -275,9 +275,7 @@ fn record(edit totals: List<Received>, receipt: Receipt) {
     terminal: receipt.tank.terminal,
     tank: receipt.tank.id,
     batch: receipt.parcel.batch.id,
-    product: receipt.parcel.batch.product,
-    mixed_with: receipt.parcel.mixed_with,
-    is_margin: receipt.portion is :margin,
+    fuel: receipt.parcel.recorded_as(receipt.portion),
     liters: receipt.parcel.liters,
   }
 

@@ -1,5 +1,6 @@
 // The fuel in a pipeline. Volumes are whole liters, so they add up exactly.
 import json { Json }
+import sql { Row }
 
 // `turn` is the batch's place in the order of pumping, so a lower one is further down the line.
 pub data Batch { id: Int, turn: Int, product: Text }
@@ -34,6 +35,10 @@ pub fn Parcel.portion(self) -> Portion {
 pub fn Parcel.products(self) -> List<Text> { [copy @batch.product] + @mixed_with }
 
 // Whether it has nothing in it but that product.
+//
+// `blended_with` never puts a batch's own product in `mixed_with`, and `is_mixed` relies on that.
+// But the type doesn't rule it out, and the claims about a zone's size are proved of any Parcel. So
+// this function, which decides where a zone grows, has to allow for it as `zone_at` does.
 pub fn Parcel.is_all(self, product: Text) -> Bool {
   @batch.product == product and @mixed_with.all(other => other == product)
 }
@@ -60,6 +65,17 @@ pub fn Parcel.blended_with(self, ahead: Parcel) -> Parcel {
   others.sort()
   others.dedup()
   Parcel { batch: @batch, mixed_with: others, guards: none, liters: @liters }
+}
+
+// Fuel as a reading records it. Unlike a forecast's Parcel, it doesn't say what its margin guards.
+pub data RecordedFuel is Row { product: Text, mixed_with: List<Text>, is_margin: Bool }
+
+pub fn RecordedFuel.portion(self) -> Portion {
+  if @is_margin { :margin } else if @mixed_with.is_empty() { :clean } else { :mixed }
+}
+
+pub fn Parcel.recorded_as(self, portion: Portion) -> RecordedFuel {
+  RecordedFuel { product: @batch.product, mixed_with: @mixed_with, is_margin: portion is :margin }
 }
 
 // ## Terms for claims

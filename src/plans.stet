@@ -77,9 +77,11 @@ fn replace_plan(_: Controller, edit tx: Tx, line: Int, plan: Plan) {
   })
 
   // A tank may be put to another use once its deliveries have no liters left.
-  if not orders.all(order => could_take(order, known[order.batch].product)) {
+  if not orders.all(
+    order => order.tank.may_take_in_plan(known[order.batch].product, order.portion)
+  ) {
     for order in orders_left(edit tx, orders) {
-      if not could_take(order, known[order.batch].product) {
+      if not order.tank.may_take_in_plan(known[order.batch].product, order.portion) {
         fail deliveries.refusal(:not_allowed(order.tank.id, order.batch))
       }
     }
@@ -94,14 +96,6 @@ fn replace_plan(_: Controller, edit tx: Tx, line: Int, plan: Plan) {
 fn check_start(at: Moment) {
   if at > Clock.now() + furthest_start {
     fail error.bad_request("A plan can't look more than ten years ahead.", code: "too_far_ahead")
-  }
-}
-
-// What a zone will be mixed with depends on the draws upstream, so the forecast has the last word.
-fn could_take(order: Draw, product: Text) -> Bool {
-  match order.portion {
-    :mixed | :margin => order.tank.mixes(product)
-    :clean => order.tank.product == product
   }
 }
 

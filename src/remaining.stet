@@ -1,6 +1,6 @@
 // What's left of a plan, once the readings so far are taken off it.
 import sql { Row }
-import ./parcels { Portion }
+import ./parcels { Portion, RecordedFuel }
 import ./tanks { Draw }
 import ./timetable { Run }
 
@@ -38,19 +38,7 @@ pub fn runs(planned: [Run], pumped: fn(Int) -> Int, at_source: Int, is_pumping: 
 }
 
 // How much of a batch's clean product, its margin or one mixture in its zone, a tank has received.
-pub data Received is Row {
-  terminal: Int,
-  tank: Int,
-  batch: Int,
-  product: Text,
-  mixed_with: List<Text>,
-  is_margin: Bool,
-  liters: Int,
-}
-
-pub fn Received.portion(self) -> Portion {
-  if @is_margin { :margin } else if @mixed_with.is_empty() { :clean } else { :mixed }
-}
+pub data Received is Row { terminal: Int, tank: Int, batch: Int, fuel: RecordedFuel, liters: Int }
 
 // What a tank has received counts against its own orders first. Any more counts against the orders
 // of the terminal's other tanks, so fuel that went to another tank than planned isn't drawn twice.
@@ -59,8 +47,8 @@ pub fn orders(planned: [Draw], received: [Received]) -> List<Draw> {
   // Each mixture in a batch's zone has all the products of the next, so a tank that may take one
   // may take any that has fewer. Spending the widest first leaves what the most orders can use.
   var credits = received
-    .sorted_by(each => -each.mixed_with.size)
-    .group_by(each => (each.terminal, each.batch, each.portion()))
+    .sorted_by(each => -each.fuel.mixed_with.size)
+    .group_by(each => (each.terminal, each.batch, each.fuel.portion()))
   wanted = planned.map(order => {
     offset(order, order.liters, edit credits, credit => credit.tank == order.tank.id)
   })
@@ -68,8 +56,7 @@ pub fn orders(planned: [Draw], received: [Received]) -> List<Draw> {
   var left = List<Draw>()
   for at, order in planned {
     liters = offset(order, wanted[at], edit credits, credit => {
-      credit.portion() is not :mixed
-        or order.tank.accepts_mixture(credit.product, credit.mixed_with)
+      credit.fuel.portion() is not :mixed or order.tank.may_take_in_reading(credit.fuel)
     })
 
     if liters > 0 { left.push(Draw { ..copy order, liters }) }

@@ -38,16 +38,9 @@ fn orders_left(received: [Received], portion: Portion = :clean) -> List<(Int, In
   orders(planned, received).map(order => (order.tank.id, Int(order.liters)))
 }
 
-fn got(tank: Int, liters: Int) -> Received {
-  Received {
-    terminal: tank / 10,
-    tank,
-    batch: 1,
-    product: "jet",
-    mixed_with: [],
-    is_margin: false,
-    liters,
-  }
+fn got(tank: Int, liters: Int, mixed_with: List<Text> = [], is_margin: Bool = false) -> Received {
+  fuel = RecordedFuel { product: "jet", mixed_with, is_margin }
+  Received { terminal: tank / 10, tank, batch: 1, fuel, liters }
 }
 
 test "a delivery counts against its own tank first, and then the terminal's others" {
@@ -58,23 +51,16 @@ test "a delivery counts against its own tank first, and then the terminal's othe
 }
 
 test "another batch, or the batch's mixed zone, doesn't count" {
-  others = [
-    Received { ..got(10, 50), batch: 2 },
-    Received { ..got(10, 50), mixed_with: ["diesel"] },
-  ]
+  others = [Received { ..got(10, 50), batch: 2 }, got(10, 50, mixed_with: ["diesel"])]
   expect orders_left(others) == [(10, 50), (11, 50), (20, 50)]
 }
 
 test "recorded margin counts only against planned margin, and nothing else does" {
-  margin = Received { ..got(11, 60), is_margin: true }
+  margin = got(11, 60, is_margin: true)
   expect orders_left([copy margin], :margin) == [(10, 40), (20, 50)]
   expect orders_left([copy margin], each(:clean, :mixed)) == [(10, 50), (11, 50), (20, 50)]
 
-  others = [
-    got(10, 50),
-    Received { ..got(10, 50), mixed_with: ["diesel"] },
-    Received { ..margin, batch: 2 },
-  ]
+  others = [got(10, 50), got(10, 50, mixed_with: ["diesel"]), Received { ..margin, batch: 2 }]
   expect orders_left(others, :margin) == [(10, 50), (11, 50), (20, 50)]
 }
 
@@ -82,10 +68,10 @@ test "a zone that went to another tank counts only if the planned tank may take 
   tank = Tank { ..tank_at(1, 10, none), mixtures: [["diesel", "jet"]] }
   order = Draw { tank, batch: 1, portion: :mixed, liters: 50 }
   received = [
-    Received { ..got(11, 20), mixed_with: ["diesel", "regular"] },
-    Received { ..got(11, 5), mixed_with: ["diesel"] },
+    got(11, 20, mixed_with: ["diesel", "regular"]),
+    got(11, 5, mixed_with: ["diesel"]),
     // The planned tank has stopped taking this mixture since.
-    Received { ..got(10, 1), mixed_with: ["regular"] },
+    got(10, 1, mixed_with: ["regular"]),
   ]
   expect orders([copy order], received) == [Draw { ..order, liters: 44 }]
 }
@@ -138,8 +124,7 @@ test "a zone covers all that it can, its own tanks' orders first and then in the
 ) {
   // The products join the zone in any order of their names, and the liters are listed in any order.
   names = Other.all.sorted_by(other => ranks[Int(other)]).map(other => Text(other.name))
-  received =
-    zone.map(liter => Received { ..got(liter.tank, 1), mixed_with: names[..liter.width].sorted() })
+  received = zone.map(liter => got(liter.tank, 1, mixed_with: names[..liter.width].sorted()))
   planned = wishes.map(wish => {
     mixtures: List<List<Text>> = [copy names[..limits[wish.tank - 10]] + [Text("jet")]]
     tank = Tank { ..tank_at(1, wish.tank, none), mixtures }

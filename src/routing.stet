@@ -49,7 +49,7 @@ pub fn route(passing: [Parcel], orders: [Draw], end_tanks: [Tank]?) -> Routing {
       if planned_for(result.cuts, tank.id) <= room < sent_to(result.cuts, tank.id) {
         any cut in result.cuts {
           cut.route == :tank(tank.id) and every other in all {
-            not other.accepts(cut.parcel)
+            not other.may_take_in_forecast(cut.parcel)
               or other.level + sent_to(result.cuts, other.id) >= other.capacity
           }
         }
@@ -160,7 +160,7 @@ fn planned_cut(parcel: Parcel, orders: [Draw], edit wanted: List<Int>) -> Cut? {
 
   for at, order in orders {
     is_named = order.batch == parcel.batch.id and order.portion == parcel.portion()
-    if wanted[at] > 0 and is_named and order.tank.accepts(parcel) {
+    if wanted[at] > 0 and is_named and order.tank.may_take_in_forecast(parcel) {
       liters = min(wanted[at], parcel.liters)
       wanted[at] -= liters
       proof wanting_less(orders, old wanted, wanted, at, orders.size)
@@ -197,9 +197,13 @@ pub spec fn has_guards_of(cuts: [Cut], passing: [Parcel]) -> Bool {
 pub spec fn is_allowed(cut: Cut, orders: [Draw], end_tanks: [Tank]?) -> Bool {
   match cut.route {
     :onward => end_tanks is none
-    :nowhere => end_tanks is some(all) and every tank in all { not tank.accepts(cut.parcel) }
-    :tank(id) => (any order in orders { order.tank.id == id and order.tank.accepts(cut.parcel) })
-      or (end_tanks is some(all) and any tank in all { tank.id == id and tank.accepts(cut.parcel) })
+    :nowhere => end_tanks is some(all)
+      and every tank in all { not tank.may_take_in_forecast(cut.parcel) }
+    :tank(id) => (any order in orders {
+      order.tank.id == id and order.tank.may_take_in_forecast(cut.parcel)
+    })
+      or (end_tanks is some(all)
+        and any tank in all { tank.id == id and tank.may_take_in_forecast(cut.parcel) })
   }
 }
 
@@ -217,7 +221,7 @@ pub spec fn leaves_kept_room(cuts: [Cut], all: [Cut], end_tanks: [Tank]) -> Bool
       })
       or every other in end_tanks {
         cut.route == :tank(other.id)
-          or not other.accepts(cut.parcel)
+          or not other.may_take_in_forecast(cut.parcel)
           or spare_after(cuts[..at], all, other) <= 0
       }
   }
@@ -286,7 +290,7 @@ proof fn no_needless_overflow(cuts: [Cut], all: [Cut], end_tanks: [Tank]) {
     if have_own_ids(end_tanks) and spare_after(cuts, all, tank) < 0 <= spare_after([], all, tank) {
       any cut in cuts {
         cut.route == :tank(tank.id) and every other in end_tanks {
-          not other.accepts(cut.parcel) or spare_after(cuts, all, other) <= 0
+          not other.may_take_in_forecast(cut.parcel) or spare_after(cuts, all, other) <= 0
         }
       }
     }

@@ -202,7 +202,7 @@ fn stranded(passages: [Passage], batch: Int) -> List<Warning> {
 fn handovers(received: [Received], names: Map<Int, Text>) -> List<Handover> {
   var totals = Map<(Int, Portion), Int>()
   for each in received {
-    totals.get_or_insert((each.terminal, each.portion()), 0) += each.liters
+    totals.get_or_insert((each.terminal, each.fuel.portion()), 0) += each.liters
   }
 
   found = totals.map(((terminal, portion), liters) => Handover {

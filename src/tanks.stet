@@ -1,6 +1,7 @@
 // What a tank may take, and how a terminal draws it from the fuel that passes.
 import ./parcels {
-  Batch, Ingredient, Liters, Parcel, Portion, comes_from, in_order, liters_of, liters_with, total,
+  Batch, Ingredient, Liters, Parcel, Portion, RecordedFuel, comes_from, in_order, liters_of,
+  liters_with, total,
 }
 
 // A tank with no `product` takes only mixed zones and their margins. Each of `mixtures` lists
@@ -14,7 +15,30 @@ pub data Tank {
   level: Int,
 }
 
-pub fn Tank.accepts(self, parcel: Parcel) -> Bool {
+// ## What a tank may take
+// A plan, a reading and a forecast each know more about the fuel than the one before, so each has
+// its own test.
+
+// A plan doesn't know what a zone will be mixed with, since that depends on the draws upstream.
+pub fn Tank.may_take_in_plan(self, product: Text, portion: Portion) -> Bool {
+  match portion {
+    :clean => @product == product
+    :mixed | :margin => @mixes(product)
+  }
+}
+
+// A reading knows a zone's mixture, but not what margin guarded. A void asks this again, of the
+// fuel that it would take back.
+pub fn Tank.may_take_in_reading(self, fuel: RecordedFuel) -> Bool {
+  match fuel.portion() {
+    :clean => @product == fuel.product
+    :mixed => @has_mixture(fuel.product, fuel.mixed_with)
+    :margin => @mixes(fuel.product)
+  }
+}
+
+// A forecast also knows what margin guards.
+pub fn Tank.may_take_in_forecast(self, parcel: Parcel) -> Bool {
   // A tank takes all that was listed for it, and nothing else.
   claim if parcel.mixed_with.is_empty() and parcel.guards is none {
     result == (@product == parcel.batch.product)
@@ -33,19 +57,17 @@ pub fn Tank.accepts(self, parcel: Parcel) -> Bool {
     }
   }
 
-  if parcel.is_mixed() {
-    return @accepts_mixture(parcel.batch.product, parcel.mixed_with)
-  }
+  if parcel.is_mixed() { return @has_mixture(parcel.batch.product, parcel.mixed_with) }
 
-  if parcel.guards is some(guarded) { return @accepts_mixture(parcel.batch.product, guarded) }
+  if parcel.guards is some(guarded) { return @has_mixture(parcel.batch.product, guarded) }
   @product == parcel.batch.product
 }
 
-pub fn Tank.accepts_mixture(self, product: Text, mixed_with: [Text]) -> Bool {
+fn Tank.has_mixture(self, product: Text, mixed_with: [Text]) -> Bool {
   @mixtures.any(mixture => mixture.has(product) and mixed_with.all(other => mixture.has(other)))
 }
 
-pub fn Tank.mixes(self, product: Text) -> Bool {
+fn Tank.mixes(self, product: Text) -> Bool {
   claim result == any mixture in @mixtures {
     any listed in mixture { listed == product }
   }
@@ -53,13 +75,10 @@ pub fn Tank.mixes(self, product: Text) -> Bool {
   @mixtures.any(mixture => mixture.has(product))
 }
 
-// Whether a new reading could put that fuel into the tank. A claim on `Draw.may_take` says so.
-pub fn Tank.may_receive(self, product: Text, mixed_with: [Text], is_margin: Bool) -> Bool {
-  if is_margin { return @mixes(product) }
-  if mixed_with.is_empty() { @product == product } else { @accepts_mixture(product, mixed_with) }
-}
+// ## Drawing from the line
 
-// A metered volume that went into a tank, from one portion of a batch.
+// A delivery whose tank has been looked up: so many liters of one portion of a batch. A reading's
+// draws have been made, and a plan's are still to be.
 pub data Draw { tank: Tank, batch: Int, portion: Portion, liters: Liters }
 
 // Any of a batch's clean liters can be recorded as margin, whatever the terminal's setting.
@@ -67,23 +86,23 @@ fn Draw.names(self, parcel: Parcel) -> Bool {
   parcel.batch.id == @batch and parcel.is_mixed() == (@portion is :mixed)
 }
 
-fn Draw.may_take(self, parcel: Parcel) -> Bool {
+fn Draw.can_use(self, parcel: Parcel) -> Bool {
+  // Apart from margin, a reading lets a tank take just what a forecast would.
   claim result
     == (parcel.batch.id == @batch
       and (parcel.mixed_with.size > 0) == (@portion is :mixed)
-      and if @portion is :margin {
-        @tank.mixes(parcel.batch.product)
-      } else {
-        @tank.accepts(parcel)
+      and match @portion {
+        :clean => @tank.product == parcel.batch.product
+        :mixed => @tank.may_take_in_forecast(parcel)
+        :margin => @tank.mixes(parcel.batch.product)
       })
 
   // A void judges the fuel that it would take back just as a new reading would.
-  claim if @names(parcel) and parcel.guards is none {
-    result == @tank.may_receive(parcel.batch.product, parcel.mixed_with, @portion is :margin)
+  claim if @names(parcel) {
+    result == @tank.may_take_in_reading(parcel.recorded_as(@portion))
   }
 
-  @names(parcel)
-    and if @portion is :margin { @tank.mixes(parcel.batch.product) } else { @tank.accepts(parcel) }
+  @names(parcel) and @tank.may_take_in_reading(parcel.recorded_as(@portion))
 }
 
 // What a tank received. Only `draw_from` makes one.
@@ -93,10 +112,10 @@ pub type Receipt {
   pub readonly portion: Portion,
 }
   claim @parcel.is_mixed() == (@portion is :mixed)
-  claim if @portion is :margin {
-    any mixture in @tank.mixtures { mixture.has(@parcel.batch.product) }
-  } else {
-    @tank.accepts(@parcel)
+  claim match @portion {
+    :clean => @tank.product == @parcel.batch.product
+    :mixed => @tank.may_take_in_forecast(@parcel)
+    :margin => any mixture in @tank.mixtures { mixture.has(@parcel.batch.product) }
   }
 
 pub spec fn received(receipts: [Receipt], batch: Batch) -> Int {
@@ -256,7 +275,7 @@ fn draw_from(passing: [Parcel], draw: Draw) -> (List<Parcel>, List<Receipt>) {
           - if draw.has_fuel_of(other) { draw.liters - left } else { 0 }
     }
 
-    taken = if draw.may_take(parcel) { min(left, parcel.liters) } else { 0 }
+    taken = if draw.can_use(parcel) { min(left, parcel.liters) } else { 0 }
     if taken > 0 {
       receipts.push(Receipt { tank: draw.tank, parcel: parcel.sized(taken), portion: draw.portion })
     }
@@ -270,7 +289,7 @@ fn draw_from(passing: [Parcel], draw: Draw) -> (List<Parcel>, List<Receipt>) {
 }
 
 spec fn drawable(passing: [Parcel], draw: Draw) -> Int {
-  passing.sum(parcel => if draw.may_take(parcel) { parcel.liters } else { 0 })
+  passing.sum(parcel => if draw.can_use(parcel) { parcel.liters } else { 0 })
 }
 
 spec fn Draw.is_met_by(self, receipts: [Receipt], liters: Int) -> Bool {

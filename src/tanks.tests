@@ -5,15 +5,19 @@ const slop = tank_at(1, 7, none)
 
 test "a tank takes its own product, and no mixture unless that's listed" {
   diesel_tank = Tank { ..tank_at(1, 7, "diesel"), mixtures: [["jet", "diesel"]] }
-  expect passing.map(parcel => jet_tank.accepts(parcel)) == [false, false, true]
-  expect passing.map(parcel => diesel_tank.accepts(parcel)) == [true, true, false]
-  expect passing.map(parcel => slop.accepts(parcel)) == [false, true, false]
+  expect passing.map(parcel => jet_tank.may_take_in_forecast(parcel)) == [false, false, true]
+  expect passing.map(parcel => diesel_tank.may_take_in_forecast(parcel)) == [true, true, false]
+  expect passing.map(parcel => slop.may_take_in_forecast(parcel)) == [false, true, false]
 }
 
 test "two allowed mixtures don't add up to a third" {
   tank = Tank { ..slop, mixtures: [["diesel", "regular"], ["jet", "regular"]] }
-  expect not tank.accepts(passing[1])
-  expect not tank.accepts(Parcel { batch: jet, mixed_with: ["diesel", "regular"], liters: 1 })
+  expect not tank.may_take_in_forecast(passing[1])
+  expect not tank.may_take_in_forecast(Parcel {
+    batch: jet,
+    mixed_with: ["diesel", "regular"],
+    liters: 1,
+  })
 }
 
 test "a draw takes its liters, and the rest carries on" {

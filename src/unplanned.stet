@@ -94,19 +94,21 @@ fn next_cut(parcel: Parcel, end_tanks: [Tank], intake: Intake) -> Cut {
   })
     or every other in end_tanks {
       result.route == :tank(other.id)
-        or not other.accepts(result.parcel)
+        or not other.may_take_in_forecast(result.parcel)
         or intake.exact_spare(other) <= 0
     }
 
-  open = end_tanks.first_where(tank => intake.room(tank) > 0 and tank.accepts(parcel)) else {
-    first = end_tanks.first_where(tank => tank.accepts(parcel))
+  open = end_tanks.first_where(
+    tank => intake.room(tank) > 0 and tank.may_take_in_forecast(parcel)
+  ) else {
+    first = end_tanks.first_where(tank => tank.may_take_in_forecast(parcel))
       else return Cut { parcel, route: :nowhere }
     return Cut { parcel, route: :tank(first.id) }
   }
 
   // If no other tank has spare room, this one's spare and kept room are filled by one cut.
   other = end_tanks.first_where(
-    tank => tank.id != open.id and intake.spare_room(tank) > 0 and tank.accepts(parcel)
+    tank => tank.id != open.id and intake.spare_room(tank) > 0 and tank.may_take_in_forecast(parcel)
   ) else return cut_to_fit(parcel, open, intake.room(open))
   chosen = if intake.spare_room(open) > 0 { open } else { other }
   cut_to_fit(parcel, chosen, intake.spare_room(chosen))

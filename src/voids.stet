@@ -6,7 +6,7 @@ import server/verbs { Verbs }
 import ./access { Controller }
 import ./batches
 import ./history
-import ./readings { DeliveryRow, received_by_tank }
+import ./readings { received_by_tank }
 import ./terminals
 
 pub fn add_routes(edit router: http.Router<Text>) {
@@ -48,11 +48,7 @@ fn void(controller: Controller, edit tx: Tx, line: Int, id: Int) {
 
 // Returns a tank that may no longer take something that the reading put into it.
 fn repurposed_tank(edit tx: Tx, line: Int, reading: Int) -> Int? {
-  saved = tx.all<DeliveryRow>("select * from delivery where reading_id = {reading} order by id")
-  known = batches.progress(edit tx, line, saved.map(each => each.batch_id))
   line_tanks = terminals.tanks_on(edit tx, line)
-  saved.first_where(each => {
-    product = known[each.batch_id].product
-    not line_tanks[each.tank_id].may_receive(product, each.mixed_with, each.is_margin)
-  })?.tank_id
+  received = batches.received_in(edit tx, reading)
+  received.first_where(each => not line_tanks[each.tank].may_take_in_reading(each.fuel))?.tank
 }
