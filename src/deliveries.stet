@@ -19,11 +19,14 @@ pub data Delivery is Json {
 
 pub type Deliveries = List<Delivery> where it.size <= max_deliveries
 
-pub fn Delivery.portion(self) -> Portion {
+fn Delivery.portion(self) -> Portion {
   if @mixed { :mixed } else if @margin { :margin } else { :clean }
 }
 
-pub fn Delivery.to_draw(self, tank: Tank) -> Draw {
+// Fails with 400 unless its tank is one of the line's.
+pub fn Delivery.to_draw(self, line_tanks: Map<Int, Tank>) -> Draw {
+  tank = line_tanks.get(@tank)
+    else fail error.bad_request("This line has no tank {@tank}.", code: "unknown_tank")
   Draw { tank, batch: @batch, portion: @portion(), liters: @liters }
 }
 

@@ -7,13 +7,13 @@ import server/http
 import server/verbs { Verbs }
 import ./access { Controller }
 import ./api { Volume }
-import ./batches
-import ./deliveries { Deliveries }
+import ./batches { Progress }
+import ./deliveries { Deliveries, Delivery }
 import ./forecast { Remaining }
 import ./history { Snapshot }
 import ./readings
 import ./remaining
-import ./tanks { Draw, Tank }
+import ./tanks { BadDraw, Draw, Tank }
 import ./terminals
 import ./timetable { Run }
 
@@ -55,8 +55,25 @@ fn replace_plan(_: Controller, edit tx: Tx, line: Int, plan: Plan) {
   )
 
   check_start(plan.starts_at)
+  check_runs(plan.runs, known)
+  planned = to_draws(plan.deliveries, known, terminals.tanks_on(edit tx, line))
+  check_allowed(edit tx, planned, known)
+
+  tx.execute("""
+    insert into plan (line_id, body) values ({line}, {AsText(plan)})
+    on conflict (line_id) do update set body = excluded.body
+    """)
+}
+
+fn check_start(at: Moment) {
+  if at > Clock.now() + furthest_start {
+    fail error.bad_request("A plan can't look more than ten years ahead.", code: "too_far_ahead")
+  }
+}
+
+fn check_runs(runs: [PlannedRun], known: Map<Int, Progress>) {
   var seen = Set<Int>()
-  for run in plan.runs {
+  for run in runs {
     if not known.has(run.batch) { fail batches.unknown(run.batch) }
     if seen.has(run.batch) {
       fail error.bad_request("Batch {run.batch} has more than one run.", code: "repeated_batch")
@@ -69,34 +86,34 @@ fn replace_plan(_: Controller, edit tx: Tx, line: Int, plan: Plan) {
       fail error.bad_request("Batch {run.batch} would take over a year to pump.", code: "too_slow")
     }
   }
-
-  line_tanks = terminals.tanks_on(edit tx, line)
-  orders = plan.deliveries.map(each => {
-    if not known.has(each.batch) { fail batches.unknown(each.batch) }
-    each.to_draw(line_tanks.get(each.tank) else fail terminals.unknown_tank(each.tank))
-  })
-
-  // A tank may be put to another use once its deliveries have no liters left.
-  if not orders.all(
-    order => order.tank.may_take_in_plan(known[order.batch].product, order.portion)
-  ) {
-    for order in orders_left(edit tx, orders) {
-      if not order.tank.may_take_in_plan(known[order.batch].product, order.portion) {
-        fail deliveries.refusal(:not_allowed(order.tank.id, order.batch))
-      }
-    }
-  }
-
-  tx.execute("""
-    insert into plan (line_id, body) values ({line}, {AsText(plan)})
-    on conflict (line_id) do update set body = excluded.body
-    """)
 }
 
-fn check_start(at: Moment) {
-  if at > Clock.now() + furthest_start {
-    fail error.bad_request("A plan can't look more than ten years ahead.", code: "too_far_ahead")
+// Fails with 400 at the first delivery whose batch or tank isn't the line's.
+fn to_draws(
+  listed: [Delivery],
+  known: Map<Int, Progress>,
+  line_tanks: Map<Int, Tank>,
+) -> List<Draw> {
+  listed.map(each => {
+    if not known.has(each.batch) { fail batches.unknown(each.batch) }
+    each.to_draw(line_tanks)
+  })
+}
+
+// A tank may be put to another use once its deliveries have no liters left.
+fn check_allowed(edit tx: Tx, planned: [Draw], known: Map<Int, Progress>) {
+  // Finding what's left adds up the batches' whole history, which most plans can do without.
+  if first_disallowed(planned, known) is none { return }
+  if first_disallowed(orders_left(edit tx, planned), known) is some(bad) {
+    fail deliveries.refusal(bad)
   }
+}
+
+fn first_disallowed(planned: [Draw], known: Map<Int, Progress>) -> BadDraw? {
+  found = try planned.first_where(
+    each => not each.tank.may_take_in_plan(known[each.batch].product, each.portion)
+  )
+  :not_allowed(found.tank.id, found.batch)
 }
 
 fn orders_left(edit tx: Tx, orders: [Draw]) -> List<Draw> {
@@ -122,7 +139,7 @@ pub fn left_after(
     not_before: run.not_before,
   })
 
-  orders = plan.deliveries.map(each => each.to_draw(line_tanks[each.tank]))
+  orders = plan.deliveries.map(each => each.to_draw(line_tanks))
 
   at_source = snapshot.fill.at_source().id
   is_pumping = readings.is_pumping(edit tx, line)

@@ -59,10 +59,7 @@ fn apply(edit tx: Tx, line: Int, before: Linefill, new: NewReading) -> (Linefill
   }
 
   line_tanks = terminals.tanks_on(edit tx, line)
-  draws = new.deliveries.map(each => {
-    each.to_draw(line_tanks.get(each.tank) else fail terminals.unknown_tank(each.tank))
-  })
-
+  draws = new.deliveries.map(each => each.to_draw(line_tanks))
   injection = Injection { batch: batch.id, product: batch.product, liters: pumped.liters }
   (after, receipts) = before.after(injection, draws) catch e {
     fail match e {

@@ -83,10 +83,6 @@ pub fn margins_on(edit tx: Tx, line: Int) -> List<Margin> {
   tx.all<Margin>("select * from terminal where line_id = {line} order by id")
 }
 
-pub fn unknown_tank(tank: Int) -> error.Error {
-  error.bad_request("This line has no tank {tank}.", code: "unknown_tank")
-}
-
 fn find_tank(edit tx: Tx, caller: AtTerminal, id: Int) -> TankRow {
   error.found(
     tx.one<TankRow>("select * from tank where terminal_id = {caller.terminal} and id = {id}")
