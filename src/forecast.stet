@@ -30,7 +30,7 @@ pub fn Warning.batch(self) -> Int? {
 pub data Outlook { terminal: Int, passages: List<Passage>, warnings: List<Warning> }
 
 // What's left of the plan `as_of` the last reading. Pumping goes on from `start`.
-pub data Remaining { as_of: Moment, start: Moment, runs: List<Run>, orders: List<Draw> }
+pub data Remaining { as_of: Moment, start: Moment, runs: List<Run>, deliveries: List<Draw> }
 
 // Returns an outlook for each terminal, from the source outward. What one terminal lets by is all
 // that the next section gets, so they can be worked out in turn. `widths` has their margins, in
@@ -43,8 +43,8 @@ pub fn project(
 ) -> List<Outlook> {
   require widths.size == fill.sections.size
 
-  claim every outlook in result { is_safe(outlook, all_tanks, plan.orders) }
-  claim every outlook in result { is_warned(outlook, all_tanks, plan.orders) }
+  claim every outlook in result { is_safe(outlook, all_tanks, plan.deliveries) }
+  claim every outlook in result { is_warned(outlook, all_tanks, plan.deliveries) }
   claim every outlook in result { is_prompt(outlook, all_tanks, plan.as_of) }
   claim every outlook in result {
     every batch: Int { outlook.counts_stranded(batch) }
@@ -78,7 +78,7 @@ pub fn project(
 
     terminal = before.pipe.terminal
     own_tanks = all_tanks.filter(tank => tank.terminal == terminal)
-    orders = plan.orders.filter(order => order.tank.terminal == terminal)
+    deliveries = plan.deliveries.filter(delivery => delivery.tank.terminal == terminal)
     is_last = at == fill.sections.size - 1
 
     var section = copy before
@@ -86,10 +86,10 @@ pub fn project(
 
     // What the plan leaves in the section will pass next, and no margin is wider than that.
     passing = widths[at].mark(before.last_zone, outflow, margins.next_zone(section.parcels, none))
-    routed = routing.route(passing, orders, if is_last { own_tanks[..] } else { none })
+    routed = routing.route(passing, deliveries, if is_last { own_tanks[..] } else { none })
     outlook = Outlook(terminal, routed, own_tanks, times, plan.as_of)
-    prove is_safe(outlook, all_tanks, plan.orders)
-    prove is_warned(outlook, all_tanks, plan.orders)
+    prove is_safe(outlook, all_tanks, plan.deliveries)
+    prove is_warned(outlook, all_tanks, plan.deliveries)
     prove is_prompt(outlook, all_tanks, plan.as_of)
     prove outlook.liters() == total(stream)
     outlooks.push(outlook)
@@ -231,24 +231,26 @@ fn products_to_take(parcel: Parcel) -> List<Text> {
   guarded.sorted_by(product => (product != parcel.batch.product, product[..]))
 }
 
-fn unmet(order: Draw) -> Warning {
+fn unmet(delivery: Draw) -> Warning {
   :unmet_delivery(UnmetDelivery {
-    tank: order.tank.id,
-    batch: order.batch,
-    mixed: order.portion is :mixed,
-    margin: order.portion is :margin,
-    short_liters: order.liters,
+    tank: delivery.tank.id,
+    batch: delivery.batch,
+    mixed: delivery.portion is :mixed,
+    margin: delivery.portion is :margin,
+    short_liters: delivery.liters,
   })
 }
 
 // ## Terms for claims
 
 // Each tank that's sent anything is at that terminal, and may take it.
-pub spec fn is_safe(outlook: Outlook, all_tanks: [Tank], orders: [Draw]) -> Bool {
+pub spec fn is_safe(outlook: Outlook, all_tanks: [Tank], deliveries: [Draw]) -> Bool {
   every passage in outlook.passages {
     if passage.route is :tank(id) {
       (any tank in all_tanks { is_fit(tank, id, outlook.terminal, passage.parcel) })
-        or any order in orders { is_fit(order.tank, id, outlook.terminal, passage.parcel) }
+        or any delivery in deliveries {
+          is_fit(delivery.tank, id, outlook.terminal, passage.parcel)
+        }
     }
   }
 }
@@ -272,14 +274,15 @@ pub spec fn ends_properly(outlook: Outlook, is_last: Bool, all_tanks: [Tank]) ->
 }
 
 // No warning is missing.
-pub spec fn is_warned(outlook: Outlook, all_tanks: [Tank], orders: [Draw]) -> Bool {
+pub spec fn is_warned(outlook: Outlook, all_tanks: [Tank], deliveries: [Draw]) -> Bool {
   (every tank in all_tanks {
     if tank.terminal == outlook.terminal { outlook.warns_if_full(tank) }
   })
     and (every passage in outlook.passages { outlook.warns_if_stranded(passage) })
     and every meter: Meter {
       if meter.tank.terminal == outlook.terminal {
-        metered(orders, meter) <= outlook.liters_through(meter) + short_by(outlook.warnings, meter)
+        metered(deliveries, meter)
+          <= outlook.liters_through(meter) + short_by(outlook.warnings, meter)
       }
     }
 }

@@ -23,12 +23,12 @@ fn Outlook.switch_minutes(self) -> List<(Int, Route)> {
 
 test "valves switch as each batch arrives, later for what's drawn upstream" {
   all = [tank_at(1, 1, "jet"), tank_at(2, 2, "diesel"), tank_at(2, 3, "jet"), tank_at(2, 4, none)]
-  orders = [Draw { tank: all[0], batch: 2, portion: :clean, liters: 25 }]
+  deliveries = [Draw { tank: all[0], batch: 2, portion: :clean, liters: 25 }]
   outlooks = project(opened(), all, no_margins, Remaining {
     as_of,
     start,
     runs: [run_of(2, "jet", 300)],
-    orders,
+    deliveries,
   })
 
   expect outlooks[0].switch_minutes() == [(0, :onward), (30, :tank(1)), (55, :onward)]
@@ -38,12 +38,12 @@ test "valves switch as each batch arrives, later for what's drawn upstream" {
 
 test "a terminal is warned of a full tank, a missing tank and a delivery that won't come" {
   all = [tank_at(2, 2, "diesel", capacity: 200), tank_at(2, 3, "jet", capacity: 10)]
-  orders = [Draw { tank: all[1], batch: 2, portion: :clean, liters: 25 }]
+  deliveries = [Draw { tank: all[1], batch: 2, portion: :clean, liters: 25 }]
   outlooks = project(opened(), all, no_margins, Remaining {
     as_of,
     start,
     runs: [run_of(2, "jet", 250)],
-    orders,
+    deliveries,
   })
 
   expect outlooks[1].warnings == [
@@ -61,7 +61,8 @@ test "a terminal is warned of a full tank, a missing tank and a delivery that wo
 
 test "with nothing to pump, only a tank that's overfull already is warned of" {
   all = [Tank { ..tank_at(1, 1, "jet"), level: 1001 }, Tank { ..tank_at(1, 2, "jet"), level: 1000 }]
-  outlooks = project(opened(), all, no_margins, Remaining { as_of, start, runs: [], orders: [] })
+  outlooks =
+    project(opened(), all, no_margins, Remaining { as_of, start, runs: [], deliveries: [] })
   expect outlooks.all(outlook => outlook.passages.is_empty())
   expect outlooks[0].warnings == [:tank_full(TankFull { tank: 1, at: as_of, excess_liters: 1 })]
 }
@@ -104,7 +105,7 @@ fn small_line() -> Linefill {
 }
 
 fn plan_of(lots: [Lot], choose_tank: fn(Lot, Wish) -> Tank) -> Remaining {
-  var plan = Remaining { as_of, start, runs: [], orders: [] }
+  var plan = Remaining { as_of, start, runs: [], deliveries: [] }
   for at, lot in lots {
     plan.runs.push(Run {
       ..run_of(at + 1, lot.fuel.name, lot.liters),
@@ -114,7 +115,7 @@ fn plan_of(lots: [Lot], choose_tank: fn(Lot, Wish) -> Tank) -> Remaining {
 
     for wish in lot.wishes.filter_map(each => each) {
       tank = choose_tank(lot, wish)
-      plan.orders.push(Draw { tank, batch: at + 1, portion: wish.portion, liters: wish.liters })
+      plan.deliveries.push(Draw { tank, batch: at + 1, portion: wish.portion, liters: wish.liters })
     }
   }
 
@@ -250,7 +251,7 @@ test "each liter that's recorded as forecast leaves the rest of the forecast as 
           run.batch,
           is_pumping: true,
         ),
-        orders: remaining.orders(plan.orders, recorded),
+        deliveries: remaining.deliveries(plan.deliveries, recorded),
       })
 
       expect outlooks.map(outlook => outlook.routed_liters()) == expected
@@ -306,11 +307,11 @@ fn TankSetup.tank(self, id: Int) -> Tank {
 data Sighting { liter: Liter, route: Route, from: Moment, until: Moment }
 
 // Carries out a plan by the rules in NOTES.md. A tank's id is its place in `tanks`. `wanted` has
-// the liters that each order still needs, and `unmet` has those that it will never get.
+// the liters that each delivery still needs, and `unmet` has those that it will never get.
 data Trial {
   tanks: List<Tank>,
   widths: List<Margin>,
-  orders: List<Draw>,
+  deliveries: List<Draw>,
   wanted: List<Int>,
   unmet: List<Int>,
   seen: List<List<Sighting>> = [[], [], []],
@@ -327,11 +328,11 @@ fn suits(tank: Tank, stop: Int, liter: Liter) -> Bool {
 }
 
 fn Trial.choose_route(edit self, stop: Int, liter: Liter) -> Route {
-  for at, order in @orders {
-    is_named = order.batch == liter.batch and order.portion == liter.portion()
-    if is_named and @wanted[at] > 0 and suits(order.tank, stop, liter) {
+  for at, delivery in @deliveries {
+    is_named = delivery.batch == liter.batch and delivery.portion == liter.portion()
+    if is_named and @wanted[at] > 0 and suits(delivery.tank, stop, liter) {
       @wanted[at] -= 1
-      return :tank(order.tank.id)
+      return :tank(delivery.tank.id)
     }
   }
 
@@ -345,8 +346,8 @@ fn Trial.choose_route(edit self, stop: Int, liter: Liter) -> Route {
 
 fn Trial.kept_room(self, tank: Int) -> Int {
   var kept = 0
-  for at, order in @orders {
-    if order.tank.id == tank { kept += @wanted[at] - @unmet[at] }
+  for at, delivery in @deliveries {
+    if delivery.tank.id == tank { kept += @wanted[at] - @unmet[at] }
   }
 
   kept
@@ -355,11 +356,18 @@ fn Trial.kept_room(self, tank: Int) -> Int {
 // What's unmet doesn't depend on where unplanned fuel goes, so a rehearsal finds it.
 fn Trial.of(all: [Tank], widths: [Margin], plan: Remaining) -> Trial {
   tubes = small_pipes.map(pipe => Tube(pipe.liters, pipe.mix_liters, Liter(0, "diesel")))
-  wanted = plan.orders.map(order => Int(order.liters))
-  var rehearsal = Trial { tanks: all, widths, orders: plan.orders, wanted, unmet: wanted }
+  wanted = plan.deliveries.map(delivery => Int(delivery.liters))
+  var rehearsal = Trial { tanks: all, widths, deliveries: plan.deliveries, wanted, unmet: wanted }
   rehearsal.run(tubes, plan.runs)
 
-  var trial = Trial { tanks: all, widths, orders: plan.orders, wanted, unmet: rehearsal.wanted }
+  var trial = Trial {
+    tanks: all,
+    widths,
+    deliveries: plan.deliveries,
+    wanted,
+    unmet: rehearsal.wanted,
+  }
+
   trial.run(tubes, plan.runs)
   expect trial.wanted == trial.unmet
   trial
@@ -408,13 +416,13 @@ fn Trial.warnings(self, stop: Int) -> List<Warning> {
     }
   }
 
-  for at, order in @orders {
-    if order.tank.terminal == stop and @wanted[at] > 0 {
+  for at, delivery in @deliveries {
+    if delivery.tank.terminal == stop and @wanted[at] > 0 {
       found.push(:unmet_delivery(UnmetDelivery {
-        tank: order.tank.id,
-        batch: order.batch,
-        mixed: order.portion is :mixed,
-        margin: order.portion is :margin,
+        tank: delivery.tank.id,
+        batch: delivery.batch,
+        mixed: delivery.portion is :mixed,
+        margin: delivery.portion is :margin,
         short_liters: @wanted[at],
       }))
     }

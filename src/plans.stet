@@ -104,7 +104,7 @@ fn to_draws(
 fn check_allowed(edit tx: Tx, planned: [Draw], known: Map<Int, Progress>) {
   // Finding what's left adds up the batches' whole history, which most plans can do without.
   if first_disallowed(planned, known) is none { return }
-  if first_disallowed(orders_left(edit tx, planned), known) is some(bad) {
+  if first_disallowed(deliveries_left(edit tx, planned), known) is some(bad) {
     fail deliveries.refusal(bad)
   }
 }
@@ -116,8 +116,8 @@ fn first_disallowed(planned: [Draw], known: Map<Int, Progress>) -> BadDraw? {
   :not_allowed(found.tank.id, found.batch)
 }
 
-fn orders_left(edit tx: Tx, orders: [Draw]) -> List<Draw> {
-  remaining.orders(orders, batches.received(edit tx, orders.map(order => order.batch)))
+fn deliveries_left(edit tx: Tx, planned: [Draw]) -> List<Draw> {
+  remaining.deliveries(planned, batches.received(edit tx, planned.map(each => each.batch)))
 }
 
 // Pumping goes on from the last reading. It waits for the plan's start, unless that reading pumped
@@ -129,7 +129,7 @@ pub fn left_after(
   line_tanks: Map<Int, Tank>,
 ) -> Remaining {
   plan = find(edit tx, line)
-    else return Remaining { as_of: snapshot.at, start: snapshot.at, runs: [], orders: [] }
+    else return Remaining { as_of: snapshot.at, start: snapshot.at, runs: [], deliveries: [] }
   known = batches.progress(edit tx, line, plan.runs.map(run => run.batch))
   runs = plan.runs.map(run => Run {
     batch: run.batch,
@@ -139,7 +139,7 @@ pub fn left_after(
     not_before: run.not_before,
   })
 
-  orders = plan.deliveries.map(each => each.to_draw(line_tanks))
+  planned = plan.deliveries.map(each => each.to_draw(line_tanks))
 
   at_source = snapshot.fill.at_source().id
   is_pumping = readings.is_pumping(edit tx, line)
@@ -148,6 +148,6 @@ pub fn left_after(
     as_of: snapshot.at,
     start: if is_under_way { snapshot.at } else { max(snapshot.at, plan.starts_at) },
     runs: remaining.runs(runs, batch => known[batch].pumped, at_source, is_pumping),
-    orders: orders_left(edit tx, orders),
+    deliveries: deliveries_left(edit tx, planned),
   }
 }

@@ -40,26 +40,26 @@ pub fn runs(planned: [Run], pumped: fn(Int) -> Int, at_source: Int, is_pumping: 
 // How much of a batch's clean product, its margin or one mixture in its zone, a tank has received.
 pub data Received is Row { terminal: Int, tank: Int, batch: Int, fuel: RecordedFuel, liters: Int }
 
-// What a tank has received counts against its own orders first. Any more counts against the orders
-// of the terminal's other tanks, so fuel that went to another tank than planned isn't drawn twice.
-// But a mixture that a tank may not take was never planned for it.
-pub fn orders(planned: [Draw], received: [Received]) -> List<Draw> {
+// What a tank has received counts against its own deliveries first. Any more counts against the
+// deliveries of the terminal's other tanks, so fuel that went to another tank than planned isn't
+// drawn twice. But a mixture that a tank may not take was never planned for it.
+pub fn deliveries(planned: [Draw], received: [Received]) -> List<Draw> {
   // Each mixture in a batch's zone has all the products of the next, so a tank that may take one
-  // may take any that has fewer. Spending the widest first leaves what the most orders can use.
+  // may take any that has fewer. Spending the widest first leaves what the most deliveries can use.
   var credits = received
     .sorted_by(each => -each.fuel.mixed_with.size)
     .group_by(each => (each.terminal, each.batch, each.fuel.portion()))
-  wanted = planned.map(order => {
-    offset(order, order.liters, edit credits, credit => credit.tank == order.tank.id)
+  wanted = planned.map(delivery => {
+    offset(delivery, delivery.liters, edit credits, credit => credit.tank == delivery.tank.id)
   })
 
   var left = List<Draw>()
-  for at, order in planned {
-    liters = offset(order, wanted[at], edit credits, credit => {
-      credit.fuel.portion() is not :mixed or order.tank.may_take_in_reading(credit.fuel)
+  for at, delivery in planned {
+    liters = offset(delivery, wanted[at], edit credits, credit => {
+      credit.fuel.portion() is not :mixed or delivery.tank.may_take_in_reading(credit.fuel)
     })
 
-    if liters > 0 { left.push(Draw { ..copy order, liters }) }
+    if liters > 0 { left.push(Draw { ..copy delivery, liters }) }
   }
 
   left
@@ -68,10 +68,11 @@ pub fn orders(planned: [Draw], received: [Received]) -> List<Draw> {
 // What has been received and not yet counted, by its terminal, its batch and its portion.
 type Credits = Map<(Int, Int, Portion), List<Received>>
 
-// Spends as much as it can on `wanted`, from the credits for the order's fuel that `counts` allows.
-// Returns what's still wanted.
-fn offset(order: Draw, wanted: Int, edit credits: Credits, counts: fn(Received) -> Bool) -> Int {
-  edit same_fuel = credits.get((order.tank.terminal, order.batch, order.portion)) else return wanted
+// Spends as much as it can on `wanted`, from the credits for the delivery's fuel that `counts`
+// allows. Returns what's still wanted.
+fn offset(delivery: Draw, wanted: Int, edit credits: Credits, counts: fn(Received) -> Bool) -> Int {
+  edit same_fuel =
+    credits.get((delivery.tank.terminal, delivery.batch, delivery.portion)) else return wanted
   var left = wanted
   for edit credit in same_fuel {
     spent = min(left, credit.liters)

@@ -27,7 +27,7 @@ test "a batch that was started out of turn is finished first" {
 }
 
 // Tanks 10 and 11 are at terminal 1, and tank 20 is at terminal 2. Each is to get 50 liters.
-fn orders_left(received: [Received], portion: Portion = :clean) -> List<(Int, Int)> {
+fn deliveries_left(received: [Received], portion: Portion = :clean) -> List<(Int, Int)> {
   planned = [10, 11, 20].map(id => Draw {
     tank: tank_at(id / 10, id, "jet"),
     batch: 1,
@@ -35,7 +35,7 @@ fn orders_left(received: [Received], portion: Portion = :clean) -> List<(Int, In
     liters: 50,
   })
 
-  orders(planned, received).map(order => (order.tank.id, Int(order.liters)))
+  deliveries(planned, received).map(delivery => (delivery.tank.id, Int(delivery.liters)))
 }
 
 fn got(tank: Int, liters: Int, mixed_with: List<Text> = [], is_margin: Bool = false) -> Received {
@@ -44,36 +44,36 @@ fn got(tank: Int, liters: Int, mixed_with: List<Text> = [], is_margin: Bool = fa
 }
 
 test "a delivery counts against its own tank first, and then the terminal's others" {
-  expect orders_left([got(11, 50)]) == [(10, 50), (20, 50)]
-  expect orders_left([got(11, 60)]) == [(10, 40), (20, 50)]
-  expect orders_left([got(12, 70)]) == [(11, 30), (20, 50)]
-  expect orders_left([got(10, 500), got(20, 1)]) == [(20, 49)]
+  expect deliveries_left([got(11, 50)]) == [(10, 50), (20, 50)]
+  expect deliveries_left([got(11, 60)]) == [(10, 40), (20, 50)]
+  expect deliveries_left([got(12, 70)]) == [(11, 30), (20, 50)]
+  expect deliveries_left([got(10, 500), got(20, 1)]) == [(20, 49)]
 }
 
 test "another batch, or the batch's mixed zone, doesn't count" {
   others = [Received { ..got(10, 50), batch: 2 }, got(10, 50, mixed_with: ["diesel"])]
-  expect orders_left(others) == [(10, 50), (11, 50), (20, 50)]
+  expect deliveries_left(others) == [(10, 50), (11, 50), (20, 50)]
 }
 
 test "recorded margin counts only against planned margin, and nothing else does" {
   margin = got(11, 60, is_margin: true)
-  expect orders_left([copy margin], :margin) == [(10, 40), (20, 50)]
-  expect orders_left([copy margin], each(:clean, :mixed)) == [(10, 50), (11, 50), (20, 50)]
+  expect deliveries_left([copy margin], :margin) == [(10, 40), (20, 50)]
+  expect deliveries_left([copy margin], each(:clean, :mixed)) == [(10, 50), (11, 50), (20, 50)]
 
   others = [got(10, 50), got(10, 50, mixed_with: ["diesel"]), Received { ..margin, batch: 2 }]
-  expect orders_left(others, :margin) == [(10, 50), (11, 50), (20, 50)]
+  expect deliveries_left(others, :margin) == [(10, 50), (11, 50), (20, 50)]
 }
 
 test "a zone that went to another tank counts only if the planned tank may take it" {
   tank = Tank { ..tank_at(1, 10, none), mixtures: [["diesel", "jet"]] }
-  order = Draw { tank, batch: 1, portion: :mixed, liters: 50 }
+  delivery = Draw { tank, batch: 1, portion: :mixed, liters: 50 }
   received = [
     got(11, 20, mixed_with: ["diesel", "regular"]),
     got(11, 5, mixed_with: ["diesel"]),
     // The planned tank has stopped taking this mixture since.
     got(10, 1, mixed_with: ["regular"]),
   ]
-  expect orders([copy order], received) == [Draw { ..order, liters: 44 }]
+  expect deliveries([copy delivery], received) == [Draw { ..delivery, liters: 44 }]
 }
 
 // ## Against a search of every way to count a zone
@@ -116,7 +116,7 @@ fn covers(wishes: [Wish], limits: [Limit], zone: [ZoneLiter]) -> Set<Cover> {
   found
 }
 
-test "a zone covers all that it can, its own tanks' orders first and then in the plan's order" (
+test "a zone covers all that it can, its own tanks' deliveries first and then in the plan's order" (
   wishes: [Wish; 3],
   limits: [Limit; 3],
   zone: List<ZoneLiter>,
@@ -136,10 +136,10 @@ test "a zone covers all that it can, its own tanks' orders first and then in the
   expect all.all(cover => cover.0 != own or cover.1.sum() <= others.sum())
 
   var expected = List<Draw>()
-  for at, order in planned {
-    liters = order.liters - own[at] - others[at]
-    if liters > 0 { expected.push(Draw { ..copy order, liters }) }
+  for at, delivery in planned {
+    liters = delivery.liters - own[at] - others[at]
+    if liters > 0 { expected.push(Draw { ..copy delivery, liters }) }
   }
 
-  expect orders(planned, received) == expected
+  expect deliveries(planned, received) == expected
 }

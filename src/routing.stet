@@ -6,17 +6,17 @@ import ./unplanned
 // `nowhere` is for fuel that reaches the end of the line when no tank there may take it.
 pub type Route = onward | tank(Int) | nowhere
 
-// A cut `is_planned` if it goes toward an order.
+// A cut `is_planned` if it goes toward a planned delivery.
 pub data Cut { parcel: Parcel, route: Route, is_planned: Bool = false }
 
-// `unmet` has what's left of the orders that the passing fuel can't fill.
+// `unmet` has what's left of the deliveries that the passing fuel can't fill.
 pub data Routing { cuts: List<Cut>, unmet: List<Draw> }
 
-// `orders` are the deliveries that are planned at this terminal. `end_tanks` has its tanks if the
+// `deliveries` are those that are planned at this terminal. `end_tanks` has its tanks if the
 // line ends there, since it then has to take whatever comes.
-pub fn route(passing: [Parcel], orders: [Draw], end_tanks: [Tank]?) -> Routing {
+pub fn route(passing: [Parcel], deliveries: [Draw], end_tanks: [Tank]?) -> Routing {
   claim every cut in result.cuts {
-    is_among(cut.parcel, passing) and is_allowed(cut, orders, end_tanks)
+    is_among(cut.parcel, passing) and is_allowed(cut, deliveries, end_tanks)
   }
 
   claim result.cuts.sum(cut => cut.parcel.liters) == total(passing)
@@ -28,16 +28,16 @@ pub fn route(passing: [Parcel], orders: [Draw], end_tanks: [Tank]?) -> Routing {
   // No liter of margin is routed as if it were ordinary fuel, or guarded another zone.
   claim has_guards_of(result.cuts, passing)
 
-  // What's ordered is either sent or left unmet.
+  // What's planned is either sent or left unmet.
   claim every meter: Meter {
-    metered(orders, meter)
+    metered(deliveries, meter)
       <= result.cuts.sum(cut => sent_through(meter, cut.parcel, cut.route))
         + metered(result.unmet, meter)
   }
 
-  // A tank's planned cuts add up to its orders, less what's unmet.
+  // A tank's planned cuts add up to its deliveries, less what's unmet.
   claim every id: Int {
-    planned_for(result.cuts, id) == ordered_for(orders, id) - ordered_for(result.unmet, id)
+    planned_for(result.cuts, id) == due_to(deliveries, id) - due_to(result.unmet, id)
   }
 
   claim if end_tanks is some(all) { leaves_kept_room(result.cuts, result.cuts, all) }
@@ -57,19 +57,19 @@ pub fn route(passing: [Parcel], orders: [Draw], end_tanks: [Tank]?) -> Routing {
     }
   }
 
-  // The orders come first, since a tank keeps room only for the liters that it will really get.
-  planned = fill_orders(passing, orders)
+  // Deliveries come first, since a tank keeps room only for the liters that it will really get.
+  planned = make_deliveries(passing, deliveries)
   candidates = end_tanks else return planned
   cuts = unplanned.place(planned.cuts, candidates)
   proof no_needless_overflow(cuts, cuts, candidates)
   Routing { cuts, unmet: planned.unmet }
 }
 
-// Whatever isn't ordered goes onward.
-fn fill_orders(passing: [Parcel], orders: [Draw]) -> Routing {
+// Whatever isn't planned goes onward.
+fn make_deliveries(passing: [Parcel], deliveries: [Draw]) -> Routing {
   claim every cut in result.cuts {
     is_among(cut.parcel, passing)
-      and is_allowed(cut, orders, none)
+      and is_allowed(cut, deliveries, none)
       and cut.is_planned == (cut.route is :tank(_))
   }
 
@@ -81,17 +81,17 @@ fn fill_orders(passing: [Parcel], orders: [Draw]) -> Routing {
 
   claim has_guards_of(result.cuts, passing)
   claim every meter: Meter {
-    metered(orders, meter) <= planned_through(result.cuts, meter) + metered(result.unmet, meter)
+    metered(deliveries, meter) <= planned_through(result.cuts, meter) + metered(result.unmet, meter)
   }
 
   claim every id: Int {
-    planned_for(result.cuts, id) == ordered_for(orders, id) - ordered_for(result.unmet, id)
+    planned_for(result.cuts, id) == due_to(deliveries, id) - due_to(result.unmet, id)
   }
 
-  var cuts = List<Cut>(), wanted = orders.map(order => Int(order.liters))
+  var cuts = List<Cut>(), wanted = deliveries.map(delivery => Int(delivery.liters))
   for at, parcel in passing {
     invariant every cut in cuts {
-      is_among(cut.parcel, passing[..at]) and is_allowed(cut, orders, none)
+      is_among(cut.parcel, passing[..at]) and is_allowed(cut, deliveries, none)
     }
 
     invariant cuts.sum(cut => cut.parcel.liters) == total(passing[..at])
@@ -107,13 +107,13 @@ fn fill_orders(passing: [Parcel], orders: [Draw]) -> Routing {
       }
 
       invariant every cut in cuts { cut.is_planned == (cut.route is :tank(_)) }
-      invariant is_accounted_for(orders, wanted, cuts) and wanted.all(liters => liters >= 0)
+      invariant is_accounted_for(deliveries, wanted, cuts) and wanted.all(liters => liters >= 0)
       invariant every id: Int {
-        planned_for(cuts, id) + wanted_for(orders, wanted, id) == ordered_for(orders, id)
+        planned_for(cuts, id) + wanted_for(deliveries, wanted, id) == due_to(deliveries, id)
       }
 
       rest = parcel.sized(left)
-      cut = planned_cut(rest, orders, edit wanted) else Cut { parcel: rest, route: :onward }
+      cut = planned_cut(rest, deliveries, edit wanted) else Cut { parcel: rest, route: :onward }
       proof guards_go_on(cuts, cut, passing, at)
       left -= cut.parcel.liters
       cuts.push(cut)
@@ -121,50 +121,51 @@ fn fill_orders(passing: [Parcel], orders: [Draw]) -> Routing {
   }
 
   var unmet = List<Draw>()
-  for at, order in orders {
+  for at, delivery in deliveries {
     invariant every meter: Meter {
-      metered(unmet, meter) >= still_wanted(orders, wanted, at, meter)
+      metered(unmet, meter) >= still_wanted(deliveries, wanted, at, meter)
     }
 
     invariant every id: Int {
-      ordered_for(unmet, id) == wanted_for(orders[..at], wanted, id)
+      due_to(unmet, id) == wanted_for(deliveries[..at], wanted, id)
     }
 
-    if wanted[at] > 0 { unmet.push(Draw { ..copy order, liters: wanted[at] }) }
+    if wanted[at] > 0 { unmet.push(Draw { ..copy delivery, liters: wanted[at] }) }
   }
 
   Routing { cuts, unmet }
 }
 
-// Fills the first open order for the parcel. `wanted` has the liters that each still needs.
-fn planned_cut(parcel: Parcel, orders: [Draw], edit wanted: List<Int>) -> Cut? {
+// Fills the first open delivery for the parcel. `wanted` has the liters that each still needs.
+fn planned_cut(parcel: Parcel, deliveries: [Draw], edit wanted: List<Int>) -> Cut? {
   claim if result is some(cut) {
     cut.is_from(parcel)
       and cut.is_planned
       and cut.route is :tank(_)
-      and is_allowed(cut, orders, none)
+      and is_allowed(cut, deliveries, none)
   }
 
   claim wanted.size == old wanted.size
   claim if (old wanted).all(liters => liters >= 0) { wanted.all(liters => liters >= 0) }
   claim every id: Int {
-    wanted_for(orders, old wanted, id)
-      == wanted_for(orders, wanted, id) + if result is some(cut) { cut.liters_to(id) } else { 0 }
+    wanted_for(deliveries, old wanted, id)
+      == wanted_for(deliveries, wanted, id)
+        + if result is some(cut) { cut.liters_to(id) } else { 0 }
   }
 
   claim every meter: Meter {
-    still_wanted(orders, old wanted, orders.size, meter)
-      <= still_wanted(orders, wanted, orders.size, meter)
+    still_wanted(deliveries, old wanted, deliveries.size, meter)
+      <= still_wanted(deliveries, wanted, deliveries.size, meter)
         + if result is some(cut) { sent_through(meter, cut.parcel, cut.route) } else { 0 }
   }
 
-  for at, order in orders {
-    is_named = order.batch == parcel.batch.id and order.portion == parcel.portion()
-    if wanted[at] > 0 and is_named and order.tank.may_take_in_forecast(parcel) {
+  for at, delivery in deliveries {
+    is_named = delivery.batch == parcel.batch.id and delivery.portion == parcel.portion()
+    if wanted[at] > 0 and is_named and delivery.tank.may_take_in_forecast(parcel) {
       liters = min(wanted[at], parcel.liters)
       wanted[at] -= liters
-      proof wanting_less(orders, old wanted, wanted, at, orders.size)
-      return Cut { parcel: parcel.sized(liters), route: :tank(order.tank.id), is_planned: true }
+      proof wanting_less(deliveries, old wanted, wanted, at, deliveries.size)
+      return Cut { parcel: parcel.sized(liters), route: :tank(delivery.tank.id), is_planned: true }
     }
   }
 
@@ -194,13 +195,13 @@ pub spec fn has_guards_of(cuts: [Cut], passing: [Parcel]) -> Bool {
   }
 }
 
-pub spec fn is_allowed(cut: Cut, orders: [Draw], end_tanks: [Tank]?) -> Bool {
+pub spec fn is_allowed(cut: Cut, deliveries: [Draw], end_tanks: [Tank]?) -> Bool {
   match cut.route {
     :onward => end_tanks is none
     :nowhere => end_tanks is some(all)
       and every tank in all { not tank.may_take_in_forecast(cut.parcel) }
-    :tank(id) => (any order in orders {
-      order.tank.id == id and order.tank.may_take_in_forecast(cut.parcel)
+    :tank(id) => (any delivery in deliveries {
+      delivery.tank.id == id and delivery.tank.may_take_in_forecast(cut.parcel)
     })
       or (end_tanks is some(all)
         and any tank in all { tank.id == id and tank.may_take_in_forecast(cut.parcel) })
@@ -237,15 +238,15 @@ pub spec fn planned_for(cuts: [Cut], tank: Int) -> Int {
   cuts.sum(cut => if cut.is_planned { cut.liters_to(tank) } else { 0 })
 }
 
-spec fn ordered_for(orders: [Draw], tank: Int) -> Int {
-  orders.sum(order => if order.tank.id == tank { order.liters } else { 0 })
+spec fn due_to(deliveries: [Draw], tank: Int) -> Int {
+  deliveries.sum(delivery => if delivery.tank.id == tank { delivery.liters } else { 0 })
 }
 
-// What the tank's orders still need.
-spec fn wanted_for(orders: [Draw], wanted: [Int], tank: Int) -> Int {
-  last = orders.last() else return 0
-  wanted_for(orders[..orders.size - 1], wanted, tank)
-    + if last.tank.id == tank { wanted.get(orders.size - 1) else 0 } else { 0 }
+// What the tank's deliveries still need.
+spec fn wanted_for(deliveries: [Draw], wanted: [Int], tank: Int) -> Int {
+  last = deliveries.last() else return 0
+  wanted_for(deliveries[..deliveries.size - 1], wanted, tank)
+    + if last.tank.id == tank { wanted.get(deliveries.size - 1) else 0 } else { 0 }
 }
 
 spec fn have_own_ids(all: [Tank]) -> Bool {
@@ -254,27 +255,27 @@ spec fn have_own_ids(all: [Tank]) -> Bool {
   }
 }
 
-// What the first `count` orders still need.
-spec fn still_wanted(orders: [Draw], wanted: [Int], count: Int, meter: Meter) -> Int {
-  if not 0 < count <= min(orders.size, wanted.size) { return 0 }
-  still_wanted(orders, wanted, count - 1, meter)
-    + if meter.counts(orders[count - 1]) { wanted[count - 1] } else { 0 }
+// What the first `count` deliveries still need.
+spec fn still_wanted(deliveries: [Draw], wanted: [Int], count: Int, meter: Meter) -> Int {
+  if not 0 < count <= min(deliveries.size, wanted.size) { return 0 }
+  still_wanted(deliveries, wanted, count - 1, meter)
+    + if meter.counts(deliveries[count - 1]) { wanted[count - 1] } else { 0 }
 }
 
-spec fn is_accounted_for(orders: [Draw], wanted: [Int], cuts: [Cut]) -> Bool {
-  wanted.size == orders.size and every meter: Meter {
-    metered(orders, meter)
-      <= planned_through(cuts, meter) + still_wanted(orders, wanted, orders.size, meter)
+spec fn is_accounted_for(deliveries: [Draw], wanted: [Int], cuts: [Cut]) -> Bool {
+  wanted.size == deliveries.size and every meter: Meter {
+    metered(deliveries, meter)
+      <= planned_through(cuts, meter) + still_wanted(deliveries, wanted, deliveries.size, meter)
   }
 }
 
-proof fn wanting_less(orders: [Draw], before: [Int], after: [Int], at: Int, count: Int) {
-  require 0 <= at < before.size == after.size and at < orders.size
+proof fn wanting_less(deliveries: [Draw], before: [Int], after: [Int], at: Int, count: Int) {
+  require 0 <= at < before.size == after.size and at < deliveries.size
   require every i in 0..before.size { i == at or before[i] == after[i] }
 
   claim every meter: Meter {
-    still_wanted(orders, before, count, meter) - still_wanted(orders, after, count, meter)
-      == if at < count <= min(orders.size, before.size) and meter.counts(orders[at]) {
+    still_wanted(deliveries, before, count, meter) - still_wanted(deliveries, after, count, meter)
+      == if at < count <= min(deliveries.size, before.size) and meter.counts(deliveries[at]) {
         before[at] - after[at]
       } else {
         0

@@ -9,24 +9,25 @@ fn Routing.sketch(self) -> List<(Int, Route)> {
 }
 
 test "a terminal on the way takes only what's planned, from the batch's head" {
-  orders = [
+  deliveries = [
     Draw { tank: tank_at(1, 1, "jet"), batch: 2, portion: :clean, liters: 15 },
     Draw { tank: tank_at(1, 2, "jet"), batch: 2, portion: :clean, liters: 5 },
   ]
-  routing = route(passing, orders, none)
+  routing = route(passing, deliveries, none)
   expect routing.sketch()
     == [(50, :onward), (10, :onward), (15, :tank(1)), (5, :tank(2)), (20, :onward)]
   expect routing.unmet.is_empty()
 }
 
-test "an order is unmet if too little passes, or its tank may not take the mixture" {
-  orders = [
+test "a delivery is unmet if too little passes, or its tank may not take the mixture" {
+  deliveries = [
     Draw { tank: tank_at(1, 1, "diesel"), batch: 1, portion: :clean, liters: 60 },
     Draw { tank: tank_at(1, 2, "jet"), batch: 2, portion: :mixed, liters: 4 },
   ]
-  routing = route(passing, orders, none)
+  routing = route(passing, deliveries, none)
   expect routing.sketch() == [(50, :tank(1)), (10, :onward), (40, :onward)]
-  expect routing.unmet.map(order => (order.tank.id, Int(order.liters))) == [(1, 10), (2, 4)]
+  expect routing.unmet.map(delivery => (delivery.tank.id, Int(delivery.liters)))
+    == [(1, 10), (2, 4)]
 }
 
 test "the last terminal fills its tanks in turn, and then overfills the first" {
@@ -42,8 +43,9 @@ test "the last terminal fills its tanks in turn, and then overfills the first" {
 
 test "an arrival isn't split where it goes from a tank's spare room into its kept room" {
   all = [Tank { ..with_room(1, "diesel", 55), mixtures: [["diesel", "jet"]] }]
-  orders = [Draw { tank: all[0], batch: 2, portion: :mixed, liters: 10 }]
-  expect route(passing, orders, all).sketch() == [(50, :tank(1)), (10, :tank(1)), (40, :nowhere)]
+  deliveries = [Draw { tank: all[0], batch: 2, portion: :mixed, liters: 10 }]
+  expect route(passing, deliveries, all).sketch()
+    == [(50, :tank(1)), (10, :tank(1)), (40, :nowhere)]
 }
 
 test "a mixed zone has nowhere to go if only clean tanks have room" {
