@@ -48,6 +48,8 @@ const guarded_routes: List<(Role, Text, Text)> = [
   (:operator, "GET", "/terminals/1/tanks"),
   (:operator, "PUT", "/terminals/1/tanks/1"),
   (:operator, "POST", "/terminals/1/tanks/1/adjustments"),
+  (:operator, "PUT", "/terminals/1/margin"),
+  (:operator, "GET", "/terminals/1/margin"),
 ]
 
 test "each route refuses just the roles below its own, and another terminal's operator" {

@@ -45,7 +45,7 @@ pub fn project(
 
   claim every outlook in result { is_safe(outlook, all_tanks, plan.deliveries) }
   claim every outlook in result { is_warned(outlook, all_tanks, plan.deliveries) }
-  claim every outlook in result { is_prompt(outlook, all_tanks, plan.as_of) }
+  claim every outlook in result { warns_now_if_overfull(outlook, all_tanks, plan.as_of) }
   claim every outlook in result {
     every batch: Int { outlook.counts_stranded(batch) }
   }
@@ -90,7 +90,7 @@ pub fn project(
     outlook = Outlook(terminal, routed, own_tanks, times, plan.as_of)
     prove is_safe(outlook, all_tanks, plan.deliveries)
     prove is_warned(outlook, all_tanks, plan.deliveries)
-    prove is_prompt(outlook, all_tanks, plan.as_of)
+    prove warns_now_if_overfull(outlook, all_tanks, plan.as_of)
     prove outlook.liters() == total(stream)
     outlooks.push(outlook)
 
@@ -114,7 +114,7 @@ fn Outlook.new(
 ) -> Outlook {
   claim result.terminal == terminal and are_timed(routed.cuts, result.passages)
   claim every tank in own_tanks { result.warns_if_full(tank) }
-  claim is_prompt(result, own_tanks, as_of)
+  claim warns_now_if_overfull(result, own_tanks, as_of)
   claim every passage in result.passages { result.warns_if_stranded(passage) }
   claim every batch: Int { result.counts_stranded(batch) }
   claim every meter: Meter {
@@ -123,8 +123,8 @@ fn Outlook.new(
 
   passages = timed(routed.cuts, times)
   warnings = own_tanks.filter_map(tank => overflow(tank, routed.cuts, times, as_of))
-    + passages.filter_map(stranded)
-  shortfalls = routed.unmet.map(unmet)
+    + passages.filter_map(no_tank_warning)
+  shortfalls = routed.unmet.map(unmet_warning)
   prove every meter: Meter {
     metered(routed.unmet, meter) <= short_by(warnings + shortfalls, meter)
   } by {
@@ -214,7 +214,7 @@ fn overflow(tank: Tank, cuts: [Cut], times: Timetable, as_of: Moment) -> Warning
   :tank_full(TankFull { tank: tank.id, at: try full_at, excess_liters: -room })
 }
 
-fn stranded(passage: Passage) -> Warning? {
+fn no_tank_warning(passage: Passage) -> Warning? {
   if passage.route is not :nowhere { return none }
   parcel = passage.parcel
   :no_tank(NoTank {
@@ -231,7 +231,7 @@ fn products_to_take(parcel: Parcel) -> List<Text> {
   guarded.sorted_by(product => (product != parcel.batch.product, product[..]))
 }
 
-fn unmet(delivery: Draw) -> Warning {
+fn unmet_warning(delivery: Draw) -> Warning {
   :unmet_delivery(UnmetDelivery {
     tank: delivery.tank.id,
     batch: delivery.batch,
@@ -288,7 +288,7 @@ pub spec fn is_warned(outlook: Outlook, all_tanks: [Tank], deliveries: [Draw]) -
 }
 
 // No plan can put off the warning for a tank that's overfull already.
-pub spec fn is_prompt(outlook: Outlook, all_tanks: [Tank], as_of: Moment) -> Bool {
+pub spec fn warns_now_if_overfull(outlook: Outlook, all_tanks: [Tank], as_of: Moment) -> Bool {
   every tank in all_tanks {
     if tank.terminal == outlook.terminal and tank.level > tank.capacity {
       any warning in outlook.warnings {
@@ -389,7 +389,7 @@ proof fn none_lost(warnings: [Warning], batch: Int) {
 }
 
 proof fn all_lost(passages: [Passage], batch: Int) {
-  require every passage in passages { stranded(passage) returns _ }
+  require every passage in passages { no_tank_warning(passage) returns _ }
 
-  claim lost_liters(passages.filter_map(stranded), batch) == stranded_liters(passages, batch)
+  claim lost_liters(passages.filter_map(no_tank_warning), batch) == stranded_liters(passages, batch)
 }

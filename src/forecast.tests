@@ -306,8 +306,8 @@ fn TankSetup.tank(self, id: Int) -> Tank {
 // One liter, as it passes a terminal.
 data Sighting { liter: Liter, route: Route, from: Moment, until: Moment }
 
-// Carries out a plan by the rules in NOTES.md. A tank's id is its place in `tanks`. `wanted` has
-// the liters that each delivery still needs, and `unmet` has those that it will never get.
+// Carries out a plan as README.md and NOTES.md say. A tank's id is its place in `tanks`. `wanted`
+// has the liters that each delivery still needs, and `unmet` has those that it will never get.
 data Trial {
   tanks: List<Tank>,
   widths: List<Margin>,

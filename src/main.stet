@@ -25,7 +25,7 @@ import ./terminals
 import ./voids
 
 // A forecast can take a second of CPU, so no route makes one without waiting for a slot.
-claim before forecast.project(_, _, _) inside slots.run_when_free { true }
+claim before forecast.project(_, _, _, _) inside slots.run_when_free { true }
 
 fn add_routes(edit router: http.Router<Text>) {
   accounts.add_routes(edit router)

@@ -154,11 +154,12 @@ fn warnings(outlook: Outlook, batch: Int, shows_mixtures: Bool) -> List<Warning>
 
   own = outlook.warnings.filter(warning => warning.batch() == batch)
   if shows_mixtures { return own }
-  stranded(outlook.passages, batch) + own.filter(warning => warning is :unmet_delivery(_))
+  no_tanks_for_shipper(outlook.passages, batch)
+    + own.filter(warning => warning is :unmet_delivery(_))
 }
 
 // There's one for each arrival that goes nowhere, and it names only the batch's own product.
-fn stranded(passages: [Passage], batch: Int) -> List<Warning> {
+fn no_tanks_for_shipper(passages: [Passage], batch: Int) -> List<Warning> {
   claim lost_liters(result, batch) == stranded_liters(passages, batch)
   claim every warning in result {
     warning is :no_tank(lost) and lost.batch == batch and any passage in passages {
