@@ -1,7 +1,8 @@
 #!/usr/bin/env python3
 """Runs the largest line, with zones so long that every product mixes."""
 from client import serving
-from largest_line import BATCH, run_line
+from largest_line import BATCH
+from largest_scenes import run_scenes
 
 with serving() as shipper:
-    run_line("Long zones", shipper, BATCH * 2)
+    run_scenes(shipper, mix_liters=BATCH * 2)
