@@ -187,7 +187,7 @@ fn tank_of_fuels(stop: Int, fuels: [Fuel]) -> Tank {
     id: 10 * stop + own.sum(fuel => 1 << Int(fuel)),
     terminal: stop,
     product: if names.size == 1 { names[0] } else { none },
-    mixtures: if names.size == 1 { [] } else { [copy names] },
+    mixtures: Frozen.of(if names.size == 1 { [] } else { [copy names] }),
     capacity: 5,
     level: 0,
   }
@@ -300,7 +300,7 @@ fn TankSetup.tank(self, id: Int) -> Tank {
   }
 
   product = @fuel.map(fuel => Text(fuel.name))
-  Tank { id, terminal: @stop, product, mixtures, capacity: 8, level: @level }
+  Tank { id, terminal: @stop, product, mixtures: Frozen.of(mixtures), capacity: 8, level: @level }
 }
 
 // One liter, as it passes a terminal.

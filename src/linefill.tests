@@ -1,6 +1,6 @@
 import ./margins { NearZone }
 import ./model { Liter, Tube, liters_in }
-import ./samples { opened, tank_at }
+import ./samples { opened, tank_at, with_mixtures }
 import ./tanks { Tank }
 
 fn regular(liters: Liters) -> Injection { Injection { batch: 3, product: "regular", liters } }
@@ -76,15 +76,7 @@ data Step { new_batch: Fuel?, liters: Few, stops: [Stop; 3] }
 
 // Draws the liter into a tank that's meant for just what it contains.
 fn draw_of(liter: Liter, terminal: Int) -> Draw {
-  tank = Tank {
-    id: 9,
-    terminal,
-    product: liter.product,
-    mixtures: [liter.contains.keys()],
-    capacity: 1,
-    level: 0,
-  }
-
+  tank = with_mixtures(tank_at(terminal, 9, liter.product, capacity: 1), [liter.contains.keys()])
   Draw { tank, batch: liter.batch, portion: liter.portion(), liters: 1 }
 }
 
@@ -188,7 +180,10 @@ test "a zone can be shared among tanks, in whatever order a reading lists them" 
       for at in 0..=step.stop { liter = tubes[at].push(liter) }
 
       var next = draw_of(liter, step.stop)
-      if step.also_takes[count % 3] is some(fuel) { next.tank.mixtures[0].push(fuel.name) }
+      if step.also_takes[count % 3] is some(fuel) {
+        next.tank.mixtures.edit_value(all => all[0].push(fuel.name))
+      }
+
       placed.push((step.places[count], next))
     }
 

@@ -1,4 +1,4 @@
-import ./samples { tank_at }
+import ./samples { tank_at, with_mixtures }
 import ./tanks { Tank }
 
 // Each of four batches is planned at 100 liters.
@@ -65,7 +65,7 @@ test "recorded margin counts only against planned margin, and nothing else does"
 }
 
 test "a zone that went to another tank counts only if the planned tank may take it" {
-  tank = Tank { ..tank_at(1, 10, none), mixtures: [["diesel", "jet"]] }
+  tank = with_mixtures(tank_at(1, 10, none), [["diesel", "jet"]])
   delivery = Draw { tank, batch: 1, portion: :mixed, liters: 50 }
   received = [
     got(11, 20, mixed_with: ["diesel", "regular"]),
@@ -127,7 +127,7 @@ test "a zone covers all that it can, its own tanks' deliveries first and then in
   received = zone.map(liter => got(liter.tank, 1, mixed_with: names[..liter.width].sorted()))
   planned = wishes.map(wish => {
     mixtures: List<List<Text>> = [copy names[..limits[wish.tank - 10]] + [Text("jet")]]
-    tank = Tank { ..tank_at(1, wish.tank, none), mixtures }
+    tank = with_mixtures(tank_at(1, wish.tank, none), mixtures)
     Draw { tank, batch: 1, portion: :mixed, liters: wish.liters }
   })
 

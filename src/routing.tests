@@ -1,4 +1,4 @@
-import ./samples { passing, tank_at }
+import ./samples { passing, tank_at, with_mixtures }
 
 fn with_room(id: Int, product: Text?, room: Int) -> Tank {
   Tank { ..tank_at(1, id, product, capacity: 100), level: 100 - room }
@@ -42,7 +42,7 @@ test "the last terminal fills its tanks in turn, and then overfills the first" {
 }
 
 test "an arrival isn't split where it goes from a tank's spare room into its kept room" {
-  all = [Tank { ..with_room(1, "diesel", 55), mixtures: [["diesel", "jet"]] }]
+  all = [with_mixtures(with_room(1, "diesel", 55), [["diesel", "jet"]])]
   deliveries = [Draw { tank: all[0], batch: 2, portion: :mixed, liters: 10 }]
   expect route(passing, deliveries, all).sketch()
     == [(50, :tank(1)), (10, :tank(1)), (40, :nowhere)]

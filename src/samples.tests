@@ -29,5 +29,9 @@ pub fn opened(jet_liters: Liters = 80) -> Linefill {
 // An empty tank for just that product. With none, it takes any mixture of the tests' fuels.
 pub fn tank_at(terminal: Int, id: Int, product: Text?, capacity: Int = 1000) -> Tank {
   mixtures: List<List<Text>> = if product is none { [["diesel", "jet", "regular"]] } else { [] }
-  Tank { id, terminal, product, mixtures, capacity, level: 0 }
+  Tank { id, terminal, product, mixtures: Frozen.of(mixtures), capacity, level: 0 }
+}
+
+pub fn with_mixtures(tank: Tank, mixtures: List<List<Text>>) -> Tank {
+  Tank { ..tank, mixtures: Frozen.of(mixtures) }
 }

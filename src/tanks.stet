@@ -5,12 +5,13 @@ import ./parcels {
 }
 
 // A tank with no `product` takes only mixed zones and their margins. Each of `mixtures` lists
-// products that may arrive mixed with each other.
+// products that may arrive mixed with each other. They're shared, since every draw and receipt has
+// a copy of its tank, and a tank may list hundreds of names.
 pub data Tank {
   id: Int,
   terminal: Int,
   product: Text?,
-  mixtures: List<List<Text>>,
+  mixtures: Frozen<List<List<Text>>>,
   capacity: Int,
   level: Int,
 }

@@ -70,7 +70,7 @@ pub fn tanks_on(edit tx: Tx, line: Int) -> Map<Int, Tank> {
         id: tank.id,
         terminal: tank.terminal_id,
         product: tank.product,
-        mixtures: tank.mixtures.value,
+        mixtures: Frozen.of(tank.mixtures.value),
         capacity: tank.capacity,
         level: tank.level,
       },
